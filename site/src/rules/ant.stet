@@ -1,0 +1,52 @@
+// One ant as the rules see her: whom she's with, and what she knows.
+import ./helpers { Helpers }
+import ./landmark { Landmark }
+import ./units { AntId, Tick }
+
+// A way isn't learned until it has this many landmarks.
+pub const fewest_landmarks = 2
+
+// `waited` is how long it's been since the pupil last touched her leader.
+pub type Tie =
+  | alone
+  | leading(pupil: AntId, waited: Tick)
+  | following(leader: AntId)
+  | carrying(passenger: AntId)
+  | carried(carrier: AntId)
+
+pub fn Tie.partner(self) -> AntId? {
+  match self {
+    :alone => none
+    :leading(other, _) | :following(other) | :carrying(other) | :carried(other) => other
+  }
+}
+
+// `landmarks` run from the old nest toward the new one.
+pub data Ant {
+  tie: Tie = :alone,
+  landmarks: List<Landmark> = [],
+  knows_way: Bool = false,
+  helpers: Helpers = Helpers(),
+}
+
+// Only an ant who knows the way leads or carries, and only one who doesn't is led or carried. A
+// passenger has no landmarks at all.
+pub spec fn is_fit_for_her_part(ant: Ant) -> Bool {
+  match ant.tie {
+    :alone => true
+    :leading(_, _) | :carrying(_) => ant.knows_way
+    :following(_) => not ant.knows_way
+    :carried(_) => not ant.knows_way and ant.landmarks.is_empty()
+  }
+}
+
+// Whether this ant's partner, if she has one, has the other half of the same tie.
+pub spec fn is_tied_back(ants: [Ant], id: Int) -> Bool {
+  match ants[id].tie {
+    :alone => true
+    :leading(pupil, _) => ants[pupil].tie is :following(back) and back == id
+    :following(leader) => ants[leader].tie is :leading(back, _) and back == id
+    :carrying(passenger) => ants[passenger].tie is :carried(back) and back == id
+    :carried(carrier) => ants[carrier].tie is :carrying(back) and back == id
+  }
+}

@@ -1,0 +1,185 @@
+// Who is with whom, and who knows what. Other modules can only change a Colony through these
+// methods, so the rules here hold however the ants move and whatever the viewer does.
+import ./ant { Ant, fewest_landmarks, is_fit_for_her_part, is_tied_back }
+import ./landmark { Landmark }
+import ./units { AntId, Tick, head_count }
+
+pub type Colony { pub readonly ants: List<Ant> }
+  // The head count never changes.
+  claim @ants.size == head_count
+  // Every ant has at most one partner, whose only partner she is.
+  claim every id in 0..head_count { is_tied_back(@ants, id) }
+  claim every id in 0..head_count { is_fit_for_her_part(@ants[id]) }
+
+pub fn Colony.new() -> Colony {
+  claim every one in result.ants {
+    one.tie is :alone and one.landmarks.is_empty() and not one.knows_way
+  }
+
+  Colony { ants: List.filled(head_count, Ant {}) }
+}
+
+// No two ants have the same partner, and nobody is her own.
+pub proof fn nobody_is_shared(colony: Colony, first: AntId, second: AntId) {
+  spec partner = colony.ants[first].tie.partner()
+  claim partner != some(first)
+  claim partner is none or first == second or partner != colony.ants[second].tie.partner()
+}
+
+spec fn others_are_unchanged(before: Colony, after: Colony, first: Int, second: Int) -> Bool {
+  every id in 0..head_count {
+    id == first or id == second or identical(after.ants[id], before.ants[id])
+  }
+}
+
+// ## Learning
+
+// Adds a landmark that an ant is passing, unless she's being carried past it.
+pub fn Colony.notice(edit self, id: AntId, seen: Landmark) {
+  spec before = old @ants[id]
+  claim @ants[id].landmarks
+    == if before.tie is :carried(_) { before.landmarks } else { before.landmarks + [seen] }
+  claim identical(@ants[id], Ant { ..before, landmarks: @ants[id].landmarks })
+  claim others_are_unchanged(old self, self, id, id)
+
+  if @ants[id].tie is not :carried(_) { @ants[id].landmarks.push(seen) }
+}
+
+// An ant who has got to a new nest by herself knows the way, if she has enough landmarks.
+pub fn Colony.find_way(edit self, id: AntId) {
+  spec before = old @ants[id]
+  spec has_found = before.tie is :alone and before.landmarks.size >= fewest_landmarks
+  claim identical(@ants[id], Ant { ..before, knows_way: before.knows_way or has_found })
+  claim others_are_unchanged(old self, self, id, id)
+
+  if @ants[id].tie is :alone and @ants[id].landmarks.size >= fewest_landmarks {
+    @ants[id].knows_way = true
+  }
+}
+
+// An ant passes another, and counts her as a helper only if she knows the way.
+pub fn Colony.meet(edit self, id: AntId, other: AntId, now: Tick) {
+  spec is_helper = id != other and old @ants[other].knows_way
+  claim if is_helper {
+    @ants[id].helpers.meetings.any(meeting => meeting.helper == other and meeting.time == now)
+  } else {
+    identical(self, old self)
+  }
+
+  claim identical(@ants[id], Ant { ..old @ants[id], helpers: @ants[id].helpers })
+  claim others_are_unchanged(old self, self, id, id)
+
+  if id != other and @ants[other].knows_way { @ants[id].helpers.meet(other, now) }
+}
+
+// ## Pairing and parting
+
+// A guide takes a nestmate along. She carries her if she has lately met at least `quorum` helpers,
+// and otherwise leads her. Returns false if either has a partner, or if they aren't one who knows
+// the way and one who doesn't.
+pub fn Colony.recruit(edit self, guide: AntId, nestmate: AntId, quorum: Size, now: Tick) -> Bool {
+  spec asker = old @ants[guide]
+  spec asked = old @ants[nestmate]
+  spec has_quorum = asker.helpers.met_lately(now) >= quorum
+  claim result
+    == (asker.tie is :alone and asked.tie is :alone and asker.knows_way and not asked.knows_way)
+  claim if not result { identical(self, old self) }
+  claim if result {
+    identical(@ants[guide], Ant {
+      ..asker,
+      tie: if has_quorum { :carrying(nestmate) } else { :leading(nestmate, 0) },
+    })
+  }
+
+  // Nothing is copied from the guide's memory.
+  claim if result { @ants[nestmate].landmarks.is_empty() }
+  claim others_are_unchanged(old self, self, guide, nestmate)
+
+  if @ants[guide].tie is not :alone or @ants[nestmate].tie is not :alone { return false }
+  if not @ants[guide].knows_way or @ants[nestmate].knows_way { return false }
+
+  if @ants[guide].helpers.met_lately(now) >= quorum {
+    @ants[guide].tie = :carrying(nestmate)
+    @ants[nestmate] = Ant { tie: :carried(guide) }
+  } else {
+    @ants[guide].tie = :leading(nestmate, 0)
+    @ants[nestmate] = Ant { tie: :following(guide) }
+  }
+
+  true
+}
+
+pub type Pace = walk | wait | give_up
+
+// Decides what a leader does for one tick. She walks only while her pupil touches her, and gives up
+// only once she has waited for `patience` ticks in a row. Returns none if she isn't leading.
+pub fn Colony.keep_pace(edit self, leader: AntId, is_touched: Bool, patience: Tick) -> Pace? {
+  spec before = old @ants[leader]
+  claim match before.tie {
+    :leading(pupil, waited) => {
+      (pace, tie) = if is_touched {
+        (Pace.walk, ant.Tie.leading(pupil, 0))
+      } else if waited < patience {
+        (Pace.wait, ant.Tie.leading(pupil, waited + 1))
+      } else {
+        (Pace.give_up, ant.Tie.alone)
+      }
+
+      result == pace
+        and identical(@ants[leader], Ant { ..before, tie })
+        and identical(@ants[pupil], Ant { ..old @ants[pupil], tie: @ants[pupil].tie })
+        and others_are_unchanged(old self, self, leader, pupil)
+    }
+    else => result is none and identical(self, old self)
+  }
+
+  :leading(pupil, waited) = @ants[leader].tie else return none
+  if is_touched {
+    @ants[leader].tie = :leading(pupil, 0)
+    return :walk
+  }
+
+  if waited < patience {
+    @ants[leader].tie = :leading(pupil, waited + 1)
+    return :wait
+  }
+
+  @ants[leader].tie = :alone
+  @ants[pupil].tie = :alone
+  :give_up
+}
+
+// Ends a lesson at the new nest. The pupil then knows the way, if she noticed enough landmarks. A
+// leader who is waiting can't end one, so this is no way around her patience.
+pub fn Colony.finish_lesson(edit self, leader: AntId) {
+  claim match old @ants[leader].tie {
+    :leading(pupil, 0) => {
+      knows_way = (old @ants[pupil]).landmarks.size >= fewest_landmarks
+      identical(@ants[leader], Ant { ..old @ants[leader], tie: :alone })
+        and identical(@ants[pupil], Ant { ..old @ants[pupil], tie: :alone, knows_way })
+        and others_are_unchanged(old self, self, leader, pupil)
+    }
+    else => identical(self, old self)
+  }
+
+  :leading(pupil, 0) = @ants[leader].tie else return
+  @ants[leader].tie = :alone
+  @ants[pupil].tie = :alone
+  @ants[pupil].knows_way = @ants[pupil].landmarks.size >= fewest_landmarks
+}
+
+// Wherever a passenger is put down, she has learned nothing, and so can't guide anyone.
+pub fn Colony.put_down(edit self, carrier: AntId) {
+  claim match old @ants[carrier].tie {
+    :carrying(passenger) => identical(@ants[carrier], Ant { ..old @ants[carrier], tie: :alone })
+      and @ants[passenger].tie is :alone
+      and @ants[passenger].landmarks.is_empty()
+      and not @ants[passenger].knows_way
+      and others_are_unchanged(old self, self, carrier, passenger)
+    else => identical(self, old self)
+  }
+
+  :carrying(passenger) = @ants[carrier].tie else return
+  @ants[carrier].tie = :alone
+  @ants[passenger].tie = :alone
+}
