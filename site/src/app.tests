@@ -1,0 +1,38 @@
+import shading { Vec2 }
+import test_tabs { BrowserTab, TestColor, css, open_blank_tab, open_tab, wait }
+
+with test_tabs
+
+// In a window of this size, one of the world's units is two pixels.
+fn open_world() -> BrowserTab {
+  tab = open_blank_tab()
+  tab.add_gpu()
+  tab.resize(728, 456)
+  tab.visit("/")
+  wait(50ms)
+  tab
+}
+
+fn color_at(tab: BrowserTab, at: Vec2) -> TestColor {
+  tab.color_at(css("canvas"), 364 + F64(at.x) * 2, 228 + F64(at.y) * 2)
+}
+
+fn is_sand(color: TestColor) -> Bool { color.r > 190 and color.r > color.g > color.b + 10 }
+
+test "the sand, the moss, the pebbles and the roofs are drawn where they are" {
+  tab = open_world()
+  terrain = World.new(1).terrain
+  moss = color_at(tab, vec2(180, 112))
+  expect moss.g > moss.r and moss.r < 110
+  for pebble in terrain.pebbles.all[..8] {
+    expect not is_sand(color_at(tab, pebble.at)) and is_sand(color_at(tab, pebble.at - vec2(5, 0)))
+  }
+
+  mica = color_at(tab, terrain.nest(:clover).center)
+  expect mica.g > mica.r + 10 and mica.b > 140
+}
+
+test "a browser that has no GPU is told so" {
+  tab = open_tab("/")
+  expect tab.is_visible("This page needs WebGPU.")
+}

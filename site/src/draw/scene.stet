@@ -1,0 +1,60 @@
+// Draws the world, from the ground up.
+import browser
+import gpu
+import graphics { Frame, RenderPass }
+import shading { Camera2d, black }
+import /site/src/rules/units { ticks_per_second }
+import /site/src/sim/terrain { Terrain }
+import /site/src/sim/world { World }
+import ./ground
+import ./hollows
+import ./paint { Lens }
+import ./stones
+
+pub fn draw(canvas: HTMLCanvasElement, world: World, camera: Camera2d) {
+  frame = Frame.new(canvas)
+  lens = Lens { pixel: camera.size.y / F32(frame.height), time: F32(world.now) / ticks_per_second }
+  frame.render_to_screen(black, (edit pass) => {
+    pass.camera = camera
+    draw_ground(edit pass, world.terrain, lens)
+    draw_pebbles(edit pass, world.terrain, lens)
+    draw_roofs(edit pass, world.terrain, lens)
+    pass.fill_with_alpha(:multiply, pixel => ground.shade_at(pixel.position_2d(), lens).opaque())
+  })
+}
+
+fn draw_ground(edit pass: RenderPass, terrain: Terrain, lens: Lens) {
+  half_size = terrain.half_size
+  pass.fill(pixel => ground.color_at(pixel.position_2d(), half_size, lens))
+  pass.draw_quads(
+    gpu.Buffer.of(terrain.nests),
+    :premultiplied,
+    nest => hollows.floor_quad(nest),
+    (pixel, nest) => hollows.floor_at(nest, pixel.position_2d(), lens),
+  )
+}
+
+fn draw_pebbles(edit pass: RenderPass, terrain: Terrain, lens: Lens) {
+  pass.draw_quads(
+    gpu.Buffer.of(terrain.pebbles.all),
+    :premultiplied,
+    pebble => stones.quad(pebble),
+    (pixel, pebble) => stones.color_at(pebble, pixel.position_2d(), lens),
+  )
+}
+
+fn draw_roofs(edit pass: RenderPass, terrain: Terrain, lens: Lens) {
+  nests = gpu.Buffer.of(terrain.nests)
+  pass.draw_quads(
+    nests,
+    :multiply,
+    nest => hollows.roof_quad(nest),
+    (pixel, nest) => hollows.roof_tint_at(nest, pixel.position_2d(), lens).opaque(),
+  )
+  pass.draw_quads(
+    nests,
+    :add,
+    nest => hollows.roof_quad(nest),
+    (pixel, nest) => hollows.roof_shine_at(nest, pixel.position_2d(), lens),
+  )
+}
