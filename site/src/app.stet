@@ -5,6 +5,7 @@ import graphics
 import shading { vec2 }
 import ./camera { Camera }
 import ./draw/scene
+import ./sim/body { tick_seconds }
 import ./sim/world { World }
 
 var screen: HTMLCanvasElement? = none
@@ -27,13 +28,29 @@ task play {
   run while @screen is some(canvas)
 
   var world = World.new(1)
+  var last_frame = await Window.next_frame(), unspent: F32 = 0
   loop {
-    _ = await Window.next_frame()
+    now = await Window.next_frame()
+
+    // A hidden tab gets no frames, so the gap is limited.
+    seconds = F32(min(now - last_frame, 100.0) / 1000.0)
+    last_frame = now
     if @has_gpu != true { continue }
+
+    unspent += seconds / tick_seconds
+    while unspent >= 1 {
+      world.step()
+      unspent -= 1
+    }
+
     graphics.resize_to_display(canvas)
-    world.step()
     window = vec2(F32(max(canvas.client_width, 1)), F32(max(canvas.client_height, 1)))
-    scene.draw(canvas, world, Camera { half_size: world.terrain.half_size, window }.rectangle())
+    scene.draw(
+      canvas,
+      world,
+      Camera { half_size: world.terrain.half_size, window }.rectangle(),
+      unspent,
+    )
   }
 }
 

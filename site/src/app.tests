@@ -36,3 +36,15 @@ test "a browser that has no GPU is told so" {
   tab = open_tab("/")
   expect tab.is_visible("This page needs WebGPU.")
 }
+
+// Many ants overlap in a nest, so this finds the share of a patch that's dark.
+fn crowding(tab: BrowserTab, center: Vec2) -> Int {
+  List
+    .filled_by(10, k => color_at(tab, center + vec2(F32(k) * 3 - 15, 4)))
+    .count(color => color.g < 125)
+}
+
+test "the colony is drawn in its own nest, and in no other" {
+  tab = open_world()
+  expect crowding(tab, vec2(-128, 10)) >= 5 and crowding(tab, vec2(126, 50)) == 0
+}

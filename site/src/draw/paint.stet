@@ -25,3 +25,8 @@ pub fn over(below: Rgba, color: Rgb, alpha: F32) -> Rgba {
 pub fn clouds(at: Vec2) -> F32 {
   noise(at.rotate(vec2(0.92, 0.39))) * 0.67 + noise(at.rotate(vec2(1.2, -2.1))) * 0.33
 }
+
+pub fn distance_to_line(at: Vec2, from: Vec2, to: Vec2) -> F32 {
+  along = saturate((at - from).dot(to - from) / max((to - from).length_squared(), 0.0001))
+  (at - from.mix(to, along)).length()
+}

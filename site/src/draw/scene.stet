@@ -6,18 +6,21 @@ import shading { Camera2d, black }
 import /site/src/rules/units { ticks_per_second }
 import /site/src/sim/terrain { Terrain }
 import /site/src/sim/world { World }
+import ./ants
 import ./ground
 import ./hollows
 import ./paint { Lens }
 import ./stones
 
-pub fn draw(canvas: HTMLCanvasElement, world: World, camera: Camera2d) {
+// `between` is how far the picture is from the last tick but one to the last, from 0 to 1.
+pub fn draw(canvas: HTMLCanvasElement, world: World, camera: Camera2d, between: F32) {
   frame = Frame.new(canvas)
   lens = Lens { pixel: camera.size.y / F32(frame.height), time: F32(world.now) / ticks_per_second }
   frame.render_to_screen(black, (edit pass) => {
     pass.camera = camera
     draw_ground(edit pass, world.terrain, lens)
     draw_pebbles(edit pass, world.terrain, lens)
+    draw_ants(edit pass, world, between, lens)
     draw_roofs(edit pass, world.terrain, lens)
     pass.fill_with_alpha(:multiply, pixel => ground.shade_at(pixel.position_2d(), lens).opaque())
   })
@@ -40,6 +43,15 @@ fn draw_pebbles(edit pass: RenderPass, terrain: Terrain, lens: Lens) {
     :premultiplied,
     pebble => stones.quad(pebble),
     (pixel, pebble) => stones.color_at(pebble, pixel.position_2d(), lens),
+  )
+}
+
+fn draw_ants(edit pass: RenderPass, world: World, between: F32, lens: Lens) {
+  pass.draw_quads(
+    gpu.Buffer.of(ants.figures(world, between)),
+    :premultiplied,
+    figure => figure.quad(),
+    (pixel, figure) => figure.color_at(pixel.position_2d(), lens),
   )
 }
 

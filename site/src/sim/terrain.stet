@@ -1,6 +1,7 @@
 // A patch of sand, with its nests and pebbles. The origin is in the middle, and y runs down.
-import random { Rng }
-import shading { Vec2, vec2 }
+import shading { Vec2, saturate, vec2 }
+import ./body { tick_seconds }
+import ./dice { Dice }
 import ./nests { Nest, NestId, nest_radius }
 import ./pebbles { Pebble, Pebbles }
 
@@ -11,27 +12,33 @@ const pebble_spacing: F32 = 17
 pub data Terrain { half_size: Vec2, nests: List<Nest>, pebbles: Pebbles }
 
 // A tall terrain is a wide one on its side, to suit a phone.
-pub fn Terrain.new(edit rng: Rng, is_tall: Bool) -> Terrain {
+pub fn Terrain.new(edit dice: Dice, is_tall: Bool) -> Terrain {
   half_size = upright(vec2(170, 98), is_tall)
   all_nests = NestId.all.map(id => Nest { id, center: upright(id.center, is_tall) })
-  Terrain { half_size, pebbles: scatter_pebbles(edit rng, half_size, all_nests), nests: all_nests }
+  Terrain { half_size, pebbles: scatter_pebbles(edit dice, half_size, all_nests), nests: all_nests }
 }
 
 fn upright(at: Vec2, is_tall: Bool) -> Vec2 {
   if is_tall { vec2(at.y, at.x) } else { at }
 }
 
-fn scatter_pebbles(edit rng: Rng, half_size: Vec2, all_nests: [Nest]) -> Pebbles {
+fn scatter_pebbles(edit dice: Dice, half_size: Vec2, all_nests: [Nest]) -> Pebbles {
   var placed = List<Pebble>()
   while placed.size < pebble_count {
-    (across, down) = rng.float32_pair()
-    at = (vec2(across, down) * 2 - 1) * (half_size - 4)
+    at = vec2(dice.between(-1, 1), dice.between(-1, 1)) * (half_size - 4)
     if all_nests.any(nest => (at - nest.center).length() < nest_radius + 10) { continue }
     if placed.any(pebble => (at - pebble.at).length() < pebble_spacing) { continue }
-    placed.push(Pebble { id: placed.size, at, radius: 1.9 + F32(rng.float()).powi(2) * 1.8 })
+    placed.push(Pebble { id: placed.size, at, radius: 1.9 + dice.between(0, 1).powi(2) * 1.8 })
   }
 
   Pebbles(placed)
+}
+
+pub fn Terrain.step(edit self) {
+  for edit nest in @nests {
+    nest.openness =
+      saturate(nest.openness + tick_seconds * (if nest.has_roof { -1.2 } else { 0.7 }))
+  }
 }
 
 pub fn Terrain.nest(self, id: NestId) -> read Nest { @nests[Int(id)] }
@@ -55,8 +62,8 @@ pub fn Terrain.move_pebble(edit self, id: Size, to: Vec2) {
 }
 
 test "a pebble that's put anywhere lands on the sand" (seed: u8, x: i16, y: i16) {
-  var rng = random.new(seed)
-  var terrain = Terrain.new(edit rng, is_tall: seed % 2 == 1)
+  var dice = Dice(seed)
+  var terrain = Terrain.new(edit dice, is_tall: seed % 2 == 1)
   for to in [vec2(F32(x), F32(y)), terrain.nest(:thyme).center] {
     terrain.move_pebble(5, to)
     at = terrain.pebbles.all[5].at

@@ -1,0 +1,70 @@
+// Where an ant is, what she's doing, and how she walks.
+import shading { Vec2, saturate }
+import /site/src/rules/units { Tick, ticks_per_second }
+import ./nests { NestId }
+import ./pebbles { Pebbles }
+
+pub const tick_seconds: F32 = 1.0 / 30.0
+
+pub fn ticks(seconds: F32) -> Tick { (seconds * ticks_per_second).to_int_clamped(0, 1_000_000) }
+
+pub type Task = | resting
+
+// `was_at` is where she was a tick ago, and `stride` is how far she has walked, which swings her
+// legs. `home` is the nest that she last rested in. She stands still while `pause` counts down.
+pub data Body {
+  at: Vec2,
+  was_at: Vec2,
+  facing: Vec2,
+  goal: Vec2,
+  home: NestId,
+  task: Task = :resting,
+  stride: F32 = 0,
+  pause: Tick = 0,
+}
+
+pub fn Body.is_near(self, place: Vec2, distance: F32) -> Bool {
+  (place - @at).length_squared() < distance * distance
+}
+
+// Counts a tick off her pause. Returns false if it's over.
+pub fn Body.keep_pausing(edit self) -> Bool {
+  if @pause == 0 { return false }
+  @pause -= 1
+  true
+}
+
+pub fn Body.turn_toward(edit self, way: Vec2) {
+  // Adding the opposite of her facing would never turn her, so she starts off to one side.
+  aim = if way.dot(@facing) < -0.95 { @facing.perpendicular() } else { way }
+  @facing = (@facing + aim * 0.28).normalize_or_zero()
+}
+
+// She slows down for a sharp turn, which keeps her from circling a goal that she can't reach.
+pub fn Body.walk(edit self, way: Vec2, speed: F32) {
+  @turn_toward(way)
+  distance = speed * tick_seconds * (0.2 + 0.8 * saturate(way.dot(@facing)))
+  @at += @facing * distance
+  @stride += distance
+}
+
+pub fn Body.way_to(self, place: Vec2) -> Vec2 { (place - @at).normalize_or_zero() }
+
+// Walks toward a place, and swerves around the nearest pebble. She can climb too, so a heap of them
+// doesn't trap her.
+pub fn Body.walk_around(edit self, pebbles: Pebbles, place: Vec2, speed: F32) {
+  pebble = pebbles.nearest(@at)
+  (way, inward) = (@way_to(place), @way_to(pebble.at))
+  clearance = pebble.radius + 3.5
+  if not @is_near(pebble.at, clearance)
+      or way.dot(inward) < 0
+      or (place - pebble.at).length() < clearance {
+    return @walk(way, speed)
+  }
+
+  aside = inward.perpendicular() * (if inward.cross(way) < 0 { -1 } else { 1 })
+  @walk(
+    way.mix(aside, saturate((clearance - (pebble.at - @at).length()) / 2.5)).normalize_or_zero(),
+    speed,
+  )
+}

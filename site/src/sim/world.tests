@@ -1,0 +1,17 @@
+import ./body { ticks }
+
+pub fn run_for(edit world: World, seconds: F32) {
+  for _ in 0..ticks(seconds) { world.step() }
+}
+
+test "a colony that has a roof stays under it" {
+  var world = World.new(1)
+  run_for(edit world, 20)
+  expect world.bodies.all(one => world.terrain.nest_at(one.at) == :old_oak)
+}
+
+test "the last roof can't be lifted" {
+  var world = World.new(1)
+  expect NestId.all.map(id => world.lift_roof(id)) == [true, true, false]
+  expect world.terrain.nests.map(nest => nest.has_roof) == [false, false, true]
+}
