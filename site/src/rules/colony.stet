@@ -183,3 +183,13 @@ pub fn Colony.put_down(edit self, carrier: AntId) {
   @ants[carrier].tie = :alone
   @ants[passenger].tie = :alone
 }
+
+// ## Forgetting
+
+// An ant forgets the way once she has settled, or is lost. One who has a partner can't.
+pub fn Colony.forget_way(edit self, id: AntId) {
+  claim identical(@ants[id], if old @ants[id].tie is :alone { Ant {} } else { old @ants[id] })
+  claim others_are_unchanged(old self, self, id, id)
+
+  if @ants[id].tie is :alone { @ants[id] = Ant {} }
+}

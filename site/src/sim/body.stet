@@ -8,7 +8,10 @@ pub const tick_seconds: F32 = 1.0 / 30.0
 
 pub fn ticks(seconds: F32) -> Tick { (seconds * ticks_per_second).to_int_clamped(0, 1_000_000) }
 
-pub type Task = | resting
+// `veer` is the angle by which she sets out to one side.
+pub data Search { veer: F32, since: Tick }
+
+pub type Task = resting | scouting(Search)
 
 // `was_at` is where she was a tick ago, and `stride` is how far she has walked, which swings her
 // legs. `home` is the nest that she last rested in. She stands still while `pause` counts down.
@@ -22,6 +25,10 @@ pub data Body {
   stride: F32 = 0,
   pause: Tick = 0,
 }
+
+pub fn Body.start(edit self, task: Task) { (@task, @pause) = (task, 0) }
+
+pub fn Body.is_resting_in(self, nest: NestId) -> Bool { @task is :resting and @home == nest }
 
 pub fn Body.is_near(self, place: Vec2, distance: F32) -> Bool {
   (place - @at).length_squared() < distance * distance

@@ -1,7 +1,9 @@
 // Life in a nest. Ants doze under a roof, and mill about in alarm without one.
+import /site/src/rules/units { AntId }
 import ./body { Body, ticks }
 import ./dice { Dice }
-import ./nests { Nest, nest_radius }
+import ./nests { Nest, NestId, nest_radius }
+import ./world { World }
 
 const room: F32 = nest_radius - 2
 
@@ -15,6 +17,14 @@ pub fn new_body(edit dice: Dice, nest: Nest) -> Body {
     home: nest.id,
     pause: ticks(dice.between(0, 9)),
   }
+}
+
+// An ant who has no partner makes this nest her home, and looks for a place in it.
+pub fn settle(edit world: World, id: AntId, home: NestId) {
+  world.colony.forget_way(id)
+  edit one = world.bodies[id]
+  one.start(:resting)
+  (one.home, one.goal) = (home, world.terrain.nest(home).center + world.dice.within(room))
 }
 
 pub fn step(edit body: Body, edit dice: Dice, nest: Nest) {

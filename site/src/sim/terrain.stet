@@ -47,6 +47,11 @@ pub fn Terrain.nest_at(self, at: Vec2) -> NestId? {
   @nests.first_where(nest => nest.covers(at))?.id
 }
 
+pub fn Terrain.nearest_shelter(self, at: Vec2) -> Nest {
+  @nests.filter(nest => nest.has_roof).min_by(nest => (nest.center - at).length_squared())
+    else panic("the last roof is never lifted")
+}
+
 pub fn Terrain.keep_inside(self, at: Vec2) -> Vec2 { at.min(@half_size).max(@half_size * -1) }
 
 // A pebble can go anywhere on the sand, but not into a nest.

@@ -1,10 +1,11 @@
 // Everything that's simulated. It knows nothing of the page or the GPU.
 import /site/src/rules/colony { Colony }
-import /site/src/rules/units { Tick, head_count }
+import /site/src/rules/units { AntId, Tick, head_count }
 import ./body { Body }
 import ./dice { Dice }
 import ./nests { NestId }
 import ./resting
+import ./scouting
 import ./terrain { Terrain }
 
 // An ant's id is her place both in `bodies` and in the colony.
@@ -20,9 +21,15 @@ pub fn World.new(seed: u32, is_tall: Bool = false) -> World {
 pub fn World.step(edit self) {
   @now += 1
   @terrain.step()
-  for edit one in @bodies {
-    one.was_at = one.at
-    resting.step(edit one, edit @dice, @terrain.nest(one.home))
+  if @now % 10 == 0 { scouting.send_scouts(edit self) }
+  for edit one in @bodies { one.was_at = one.at }
+  for id in 0..head_count { @step_ant(id) }
+}
+
+fn World.step_ant(edit self, id: AntId) {
+  match @bodies[id].task {
+    :resting => resting.step(edit @bodies[id], edit @dice, @terrain.nest(@bodies[id].home))
+    :scouting(search) => scouting.step(edit self, id, search)
   }
 }
 
@@ -33,7 +40,7 @@ pub fn World.lift_roof(edit self, id: NestId) -> Bool {
 
   // The light wakes everyone within a second.
   for edit one in @bodies {
-    if one.task is :resting and one.home == id { one.pause /= 14 }
+    if one.is_resting_in(id) { one.pause /= 14 }
   }
 
   true

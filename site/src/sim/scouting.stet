@@ -1,0 +1,46 @@
+// Ants who are out by themselves without knowing the way.
+import shading { Vec2, direction, exp, fract, noise, smoothstep, vec2 }
+import /site/src/rules/units { AntId }
+import ./body { Search, tick_seconds }
+import ./nests { Nest, NestId }
+import ./noticing
+import ./resting
+import ./world { World }
+
+const scout_speed: F32 = 17
+
+// An open nest keeps this many ants at work for each nest that they might move to.
+const scouts_per_shelter = 5
+
+// Sends out a scout from each open nest that has too few ants at work.
+pub fn send_scouts(edit world: World) {
+  wanted = scouts_per_shelter * world.terrain.nests.count(nest => nest.has_roof)
+  for from in NestId.all {
+    if world.terrain.nest(from).has_roof { continue }
+    at_work = world.bodies.count(one => one.home == from and one.task is not :resting)
+    if at_work >= wanted { continue }
+    id = world.bodies.find_where(one => one.is_resting_in(from)) else continue
+
+    // Steps of the golden ratio fan the scouts out evenly, however many there are.
+    veer = fract(F32(at_work) * 0.618 + world.dice.between(0, 0.12)) * 2.2 - 1.1
+    world.bodies[id].start(:scouting(Search { veer, since: world.now }))
+  }
+}
+
+// A scout meanders, off to one side at first, but the faint scent of shelter draws her on.
+pub fn step(edit world: World, id: AntId, search: Search) {
+  edit one = world.bodies[id]
+  if one.keep_pausing() { return one.turn_toward(one.way_to(one.goal)) }
+
+  shelter = world.terrain.nearest_shelter(one.at)
+  if shelter.covers(one.at) { return resting.settle(edit world, id, shelter.id) }
+
+  seconds = F32(world.now - search.since) * tick_seconds
+  turn = search.veer * exp(-seconds / 7) + meander(id, seconds * 0.7) * 1.3
+  way = one.way_to(shelter.center).rotate(direction(turn))
+  one.walk_around(world.terrain.pebbles, world.terrain.keep_inside(one.at + way * 12), scout_speed)
+  noticing.look_around(edit world, id, study_seconds: 0.25)
+}
+
+// A number from -0.5 to 0.5 that changes smoothly, and is different for each ant.
+pub fn meander(id: AntId, time: F32) -> F32 { noise(vec2(F32(id) * 3.7, time)) - 0.5 }
