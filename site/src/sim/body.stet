@@ -1,8 +1,9 @@
 // Where an ant is, what she's doing, and how she walks.
 import shading { Vec2, saturate }
-import /site/src/rules/units { Tick, ticks_per_second }
+import /site/src/rules/units { AntId, Tick, ticks_per_second }
 import ./nests { NestId }
 import ./pebbles { Pebbles }
+import ./route { Trip }
 
 pub const tick_seconds: F32 = 1.0 / 30.0
 
@@ -11,7 +12,9 @@ pub fn ticks(seconds: F32) -> Tick { (seconds * ticks_per_second).to_int_clamped
 // `veer` is the angle by which she sets out to one side.
 pub data Search { veer: F32, since: Tick }
 
-pub type Task = resting | scouting(Search)
+// A guide goes round from `returning` to `fetching` to `outbound`, when her pupil or her passenger
+// is `accompanying` her.
+pub type Task = resting | scouting(Search) | returning | fetching(AntId) | outbound | accompanying
 
 // `was_at` is where she was a tick ago, and `stride` is how far she has walked, which swings her
 // legs. `home` is the nest that she last rested in. She stands still while `pause` counts down.
@@ -22,6 +25,7 @@ pub data Body {
   goal: Vec2,
   home: NestId,
   task: Task = :resting,
+  trip: Trip = Trip {},
   stride: F32 = 0,
   pause: Tick = 0,
 }

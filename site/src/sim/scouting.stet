@@ -2,15 +2,15 @@
 import shading { Vec2, direction, exp, fract, noise, smoothstep, vec2 }
 import /site/src/rules/units { AntId }
 import ./body { Search, tick_seconds }
+import ./guiding
 import ./nests { Nest, NestId }
 import ./noticing
-import ./resting
 import ./world { World }
 
-const scout_speed: F32 = 17
+const scout_speed: F32 = 20
 
 // An open nest keeps this many ants at work for each nest that they might move to.
-const scouts_per_shelter = 5
+const scouts_per_shelter = 6
 
 // Sends out a scout from each open nest that has too few ants at work.
 pub fn send_scouts(edit world: World) {
@@ -33,10 +33,13 @@ pub fn step(edit world: World, id: AntId, search: Search) {
   if one.keep_pausing() { return one.turn_toward(one.way_to(one.goal)) }
 
   shelter = world.terrain.nearest_shelter(one.at)
-  if shelter.covers(one.at) { return resting.settle(edit world, id, shelter.id) }
+  if shelter.covers(one.at) {
+    world.colony.find_way(id)
+    return guiding.begin_or_settle(edit world, id, shelter.id)
+  }
 
   seconds = F32(world.now - search.since) * tick_seconds
-  turn = search.veer * exp(-seconds / 7) + meander(id, seconds * 0.7) * 1.3
+  turn = search.veer * exp(-seconds / 6) + meander(id, seconds * 0.7) * 1.3
   way = one.way_to(shelter.center).rotate(direction(turn))
   one.walk_around(world.terrain.pebbles, world.terrain.keep_inside(one.at + way * 12), scout_speed)
   noticing.look_around(edit world, id, study_seconds: 0.25)

@@ -1,15 +1,28 @@
 // Everything that's simulated. It knows nothing of the page or the GPU.
 import /site/src/rules/colony { Colony }
 import /site/src/rules/units { AntId, Tick, head_count }
-import ./body { Body }
+import ./accompanying
+import ./body { Body, ticks }
 import ./dice { Dice }
+import ./guiding
+import ./meeting
 import ./nests { NestId }
 import ./resting
 import ./scouting
 import ./terrain { Terrain }
 
+// A guide carries once she has lately met `quorum` helpers, and waits for a pupil for `patience`.
+pub data Temperament { quorum: Size = 8, patience: Tick = ticks(4) }
+
 // An ant's id is her place both in `bodies` and in the colony.
-pub data World { dice: Dice, terrain: Terrain, colony: Colony, bodies: List<Body>, now: Tick = 0 }
+pub data World {
+  dice: Dice,
+  terrain: Terrain,
+  colony: Colony,
+  bodies: List<Body>,
+  temperament: Temperament = Temperament {},
+  now: Tick = 0,
+}
 
 pub fn World.new(seed: u32, is_tall: Bool = false) -> World {
   var dice = Dice(seed)
@@ -24,12 +37,23 @@ pub fn World.step(edit self) {
   if @now % 10 == 0 { scouting.send_scouts(edit self) }
   for edit one in @bodies { one.was_at = one.at }
   for id in 0..head_count { @step_ant(id) }
+
+  // Pupils and passengers go last, so that they keep up with where their guides are now.
+  for id in 0..head_count {
+    if @bodies[id].task is :accompanying { accompanying.step(edit self, id) }
+  }
+
+  if @now % 3 == 0 { meeting.introduce_neighbors(edit self) }
 }
 
 fn World.step_ant(edit self, id: AntId) {
   match @bodies[id].task {
     :resting => resting.step(edit @bodies[id], edit @dice, @terrain.nest(@bodies[id].home))
     :scouting(search) => scouting.step(edit self, id, search)
+    :returning => guiding.go_back(edit self, id)
+    :fetching(nestmate) => guiding.fetch(edit self, id, nestmate)
+    :outbound => guiding.go_out(edit self, id)
+    :accompanying => {}
   }
 }
 

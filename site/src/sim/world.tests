@@ -1,7 +1,13 @@
-import ./body { ticks }
-
 pub fn run_for(edit world: World, seconds: F32) {
   for _ in 0..ticks(seconds) { world.step() }
+}
+
+// The colony, this long after the roof came off its first nest.
+pub fn moving_world(seconds: F32) -> World {
+  var world = World.new(1)
+  expect world.lift_roof(:old_oak)
+  run_for(edit world, seconds)
+  world
 }
 
 test "a colony that has a roof stays under it" {

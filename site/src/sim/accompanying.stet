@@ -1,0 +1,47 @@
+// Pupils and passengers.
+import shading { direction }
+import /site/src/rules/units { AntId }
+import ./body { tick_seconds }
+import ./guiding { touching_distance }
+import ./noticing
+import ./scouting { meander }
+import ./world { World }
+
+const catching_up_speed: F32 = 14
+const study_seconds: F32 = 1.1
+
+// A pupil who's farther from her leader than this has lost her scent.
+const scent_distance: F32 = 8
+
+pub fn step(edit world: World, id: AntId) {
+  match world.colony.ants[id].tie {
+    :following(leader) => follow(edit world, id, leader)
+    :carried(carrier) => ride(edit world, id, carrier)
+    else => panic("an ant who loses her partner is given something else to do")
+  }
+}
+
+// A passenger is curled over her carrier's back, upside down and facing the way that they came.
+fn ride(edit world: World, id: AntId, carrier: AntId) {
+  (at, facing) = (world.bodies[carrier].at, world.bodies[carrier].facing)
+  (world.bodies[id].at, world.bodies[id].facing) = (at, facing * -1)
+}
+
+fn follow(edit world: World, id: AntId, leader: AntId) {
+  ahead = world.bodies[leader].at
+  edit one = world.bodies[id]
+  if one.keep_pausing() { return one.turn_toward(one.way_to(one.goal)) }
+
+  if not one.is_near(ahead, scent_distance) {
+    // She casts about in loops, with only a rough idea of where she lost touch.
+    way = one.way_to(ahead).rotate(direction(meander(id, F32(world.now) * tick_seconds * 1.6) * 8))
+    return one.walk(
+      one.way_to(world.terrain.keep_inside(one.at + way * 4)),
+      catching_up_speed * 0.7,
+    )
+  }
+
+  if one.is_near(ahead, touching_distance - 0.5) { return one.turn_toward(one.way_to(ahead)) }
+  one.walk(one.way_to(ahead), catching_up_speed)
+  if one.is_near(ahead, touching_distance) { noticing.look_around(edit world, id, study_seconds) }
+}

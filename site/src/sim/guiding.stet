@@ -1,0 +1,115 @@
+// The round that an ant makes once she knows the way: back to the old nest, and out with a
+// nestmate.
+import shading { random }
+import /site/src/rules/units { AntId }
+import ./body { Search }
+import ./nests { NestId }
+import ./resting
+import ./route { Trip }
+import ./world { World }
+
+const running_speed: F32 = 32
+const carrying_speed: F32 = 30
+const leading_speed: F32 = 9.5
+
+// A pupil's feelers reach her leader while their middles are this close.
+pub const touching_distance: F32 = 3.3
+
+// An ant has walked into a nest on her own feet. If she now knows the way there, she goes back for
+// the others.
+pub fn begin_or_settle(edit world: World, id: AntId, nest: NestId) {
+  ant = world.colony.ants[id]
+  if not ant.knows_way or not world.terrain.nest(nest).has_roof or nest == world.bodies[id].home {
+    return resting.settle(edit world, id, nest)
+  }
+
+  world.bodies[id].trip = Trip { to: nest, next: ant.landmarks.size - 1 }
+  world.bodies[id].start(:returning)
+}
+
+pub fn go_back(edit world: World, id: AntId) {
+  if route.follow(edit world, id, running_speed) is :arrived { choose_nestmate(edit world, id) }
+}
+
+// She picks one of the nearest who are waiting. If nobody is, she goes to the new nest alone.
+fn choose_nestmate(edit world: World, id: AntId) {
+  (at, home) = (world.bodies[id].at, world.bodies[id].home)
+  var chosen: AntId? = none, least = F32.infinity()
+  for other, one in world.bodies {
+    if not one.is_resting_in(home) { continue }
+
+    // Without a whim of her own, every guide who's near would make for the same ant.
+    distance = (one.at - at).length() + random(id * 4096 + other) * 9
+    if distance < least { (chosen, least) = (AntId(other), distance) }
+  }
+
+  if chosen is some(nestmate) and not world.terrain.nest(home).has_roof {
+    world.bodies[id].start(:fetching(nestmate))
+  } else {
+    set_out(edit world, id)
+  }
+}
+
+pub fn fetch(edit world: World, id: AntId, nestmate: AntId) {
+  if not world.bodies[nestmate].is_resting_in(world.bodies[id].home) {
+    return choose_nestmate(edit world, id)
+  }
+
+  place = world.bodies[nestmate].at
+  edit one = world.bodies[id]
+  if not one.is_near(place, 2.4) { return one.walk(one.way_to(place), running_speed * 0.6) }
+
+  is_paired = world.colony.recruit(id, nestmate, world.temperament.quorum, world.now)
+  if not is_paired { panic("a guide and a resting ant can always pair") }
+  world.bodies[nestmate].start(:accompanying)
+  set_out(edit world, id)
+}
+
+fn set_out(edit world: World, id: AntId) {
+  edit one = world.bodies[id]
+  (one.trip.next, one.trip.is_outbound) = (0, true)
+  one.start(:outbound)
+}
+
+pub fn go_out(edit world: World, id: AntId) {
+  to = world.bodies[id].trip.to
+  match world.colony.ants[id].tie {
+    :leading(pupil, _) => lead(edit world, id, pupil)
+    :carrying(passenger) => if route.follow(edit world, id, carrying_speed) is :arrived {
+      world.colony.put_down(id)
+      resting.settle(edit world, passenger, to)
+      begin_or_settle(edit world, id, to)
+    }
+    else => if route.follow(edit world, id, running_speed) is :arrived {
+      resting.settle(edit world, id, to)
+    }
+  }
+}
+
+fn lead(edit world: World, id: AntId, pupil: AntId) {
+  to = world.bodies[id].trip.to
+  is_touched = world.bodies[id].is_near(world.bodies[pupil].at, touching_distance)
+  match world.colony.keep_pace(id, is_touched, world.temperament.patience)
+      else panic("she's leading") {
+    :wait => {}
+    :walk => if route.follow(edit world, id, leading_speed) is :arrived {
+      world.colony.finish_lesson(id)
+      begin_or_settle(edit world, pupil, to)
+      begin_or_settle(edit world, id, to)
+    }
+    :give_up => {
+      // The pupil keeps what she has learned so far, and looks for the rest of the way herself.
+      world.bodies[pupil].start(:scouting(Search {
+        veer: world.dice.between(-1.4, 1.4),
+        since: world.now,
+      }))
+
+      turn_back(edit world, id)
+    }
+  }
+}
+
+pub fn turn_back(edit world: World, id: AntId) {
+  world.bodies[id].trip.turn_back()
+  world.bodies[id].start(:returning)
+}

@@ -1,0 +1,21 @@
+// Finds the ants who are passing each other.
+import /site/src/rules/units { AntId, head_count }
+import ./world { World }
+
+const cell_size: F32 = 3
+
+// Each guide meets the last one who was found in the same small cell of ground.
+pub fn introduce_neighbors(edit world: World) {
+  var last_in_cell = Map<Int, AntId>()
+  for id in 0..head_count {
+    if not world.colony.ants[id].knows_way { continue }
+    place = world.bodies[id].at / cell_size + 100
+    cell = place.y.to_int_clamped(0, 199) * 200 + place.x.to_int_clamped(0, 199)
+    if last_in_cell.get(cell) is some(other) {
+      world.colony.meet(id, other, world.now)
+      world.colony.meet(other, id, world.now)
+    }
+
+    last_in_cell[cell] = id
+  }
+}
