@@ -1,6 +1,7 @@
 // Where an ant is, what she's doing, and how she walks.
 import shading { Vec2, saturate }
 import /site/src/rules/units { AntId, Tick, ticks_per_second }
+import ./families { Lineage }
 import ./nests { NestId }
 import ./pebbles { Pebbles }
 import ./route { Trip }
@@ -25,6 +26,7 @@ pub data Body {
   goal: Vec2,
   home: NestId,
   task: Task = :resting,
+  lineage: Lineage? = none,
   trip: Trip = Trip {},
   stride: F32 = 0,
   pause: Tick = 0,

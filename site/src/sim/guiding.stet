@@ -3,6 +3,7 @@
 import shading { random }
 import /site/src/rules/units { AntId }
 import ./body { Search }
+import ./families { Lineage }
 import ./nests { NestId }
 import ./resting
 import ./route { Trip }
@@ -19,7 +20,7 @@ pub const touching_distance: F32 = 3.3
 // the others.
 pub fn begin_or_settle(edit world: World, id: AntId, nest: NestId) {
   ant = world.colony.ants[id]
-  if not ant.knows_way or not world.terrain.nest(nest).has_roof or nest == world.bodies[id].home {
+  if not ant.knows_way or not world.terrain.nest(nest).has_roof {
     return resting.settle(edit world, id, nest)
   }
 
@@ -61,7 +62,12 @@ pub fn fetch(edit world: World, id: AntId, nestmate: AntId) {
 
   is_paired = world.colony.recruit(id, nestmate, world.temperament.quorum, world.now)
   if not is_paired { panic("a guide and a resting ant can always pair") }
+  world.bodies[nestmate].lineage = none
   world.bodies[nestmate].start(:accompanying)
+  if world.colony.ants[id].tie is :leading(_, _) {
+    world.bodies[id].trip.detour = world.tree.plan_detour(lineage_of(world, id), edit world.dice)
+  }
+
   set_out(edit world, id)
 }
 
@@ -87,15 +93,12 @@ pub fn go_out(edit world: World, id: AntId) {
 }
 
 fn lead(edit world: World, id: AntId, pupil: AntId) {
-  to = world.bodies[id].trip.to
   is_touched = world.bodies[id].is_near(world.bodies[pupil].at, touching_distance)
   match world.colony.keep_pace(id, is_touched, world.temperament.patience)
       else panic("she's leading") {
     :wait => {}
     :walk => if route.follow(edit world, id, leading_speed) is :arrived {
-      world.colony.finish_lesson(id)
-      begin_or_settle(edit world, pupil, to)
-      begin_or_settle(edit world, id, to)
+      finish_lesson(edit world, id, pupil)
     }
     :give_up => {
       // The pupil keeps what she has learned so far, and looks for the rest of the way herself.
@@ -107,6 +110,23 @@ fn lead(edit world: World, id: AntId, pupil: AntId) {
       turn_back(edit world, id)
     }
   }
+}
+
+fn finish_lesson(edit world: World, id: AntId, pupil: AntId) {
+  trip = world.bodies[id].trip
+  world.colony.finish_lesson(id)
+  if world.colony.ants[pupil].knows_way {
+    path = route.remembered_path(world, pupil, trip.to)
+    world.bodies[pupil].lineage =
+      world.tree.record_lesson(lineage_of(world, id), pupil, path, trip.detour, world.now)
+  }
+
+  begin_or_settle(edit world, pupil, trip.to)
+  begin_or_settle(edit world, id, trip.to)
+}
+
+fn lineage_of(world: World, guide: AntId) -> Lineage {
+  world.bodies[guide].lineage else panic("every guide has a place in the tree")
 }
 
 pub fn turn_back(edit world: World, id: AntId) {

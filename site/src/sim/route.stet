@@ -1,16 +1,25 @@
 // How a guide walks her route from memory, one landmark after another.
 import shading { Vec2 }
 import /site/src/rules/units { AntId }
+import ./course { Course, Detour }
 import ./nests { NestId, nest_radius }
 import ./noticing { place_of }
+import ./terrain { Terrain }
 import ./world { World }
 
 // A guide's way from her home to the nest `to`. `next` is the landmark that she's making for. It's
 // past one end of her list when she's making for a nest.
-pub data Trip { to: NestId = :old_oak, next: Int = 0, is_outbound: Bool = false }
+pub data Trip {
+  to: NestId = :old_oak,
+  next: Int = 0,
+  is_outbound: Bool = false,
+  detour: Detour = Detour {},
+}
 
 pub fn Trip.turn_back(edit self) {
-  if @is_outbound { (@next, @is_outbound) = (@next - 1, false) }
+  if @is_outbound {
+    (@next, @is_outbound, @detour) = (@next - 1, false, Detour {})
+  }
 }
 
 pub type Progress = on_the_way | arrived
@@ -24,7 +33,9 @@ pub fn follow(edit world: World, id: AntId, speed: F32) -> Progress {
     return :on_the_way
   }
 
-  place = place_of(landmark.stood) + lane(id, one.facing)
+  stood = place_of(landmark.stood)
+  shift = one.trip.detour.shift(course_of(world.terrain, one.home, one.trip.to), stood)
+  place = world.terrain.keep_inside(stood + shift + lane(id, one.facing))
   one.walk_around(world.terrain.pebbles, place, speed)
   if one.is_near(place, 3.5) {
     one.trip.next += if one.trip.is_outbound { 1 } else { -1 }
@@ -36,3 +47,17 @@ pub fn follow(edit world: World, id: AntId, speed: F32) -> Progress {
 // Each ant keeps a little to her right, so that those coming and going don't walk through each
 // other.
 fn lane(id: AntId, facing: Vec2) -> Vec2 { facing.perpendicular() * (0.5 + F32(id % 5) * 0.3) }
+
+pub fn course_of(terrain: Terrain, from: NestId, to: NestId) -> Course {
+  Course.between(terrain.nest(from), terrain.nest(to))
+}
+
+// The places where an ant stood to look at her landmarks, with the rim of a nest at each end.
+pub fn remembered_path(world: World, id: AntId, to: NestId) -> List<Vec2> {
+  stops = world.colony.ants[id].landmarks.map(landmark => place_of(landmark.stood))
+  (start, end) = (world.terrain.nest(world.bodies[id].home), world.terrain.nest(to))
+  var path: List<Vec2> = [start.rim_toward(stops.first() else end.center)]
+  path.extend(stops)
+  path.push(end.rim_toward(stops.last() else start.center))
+  path
+}

@@ -5,6 +5,8 @@ import ./body { Search, tick_seconds }
 import ./guiding
 import ./nests { Nest, NestId }
 import ./noticing
+import ./resting
+import ./route
 import ./world { World }
 
 const scout_speed: F32 = 20
@@ -23,6 +25,7 @@ pub fn send_scouts(edit world: World) {
 
     // Steps of the golden ratio fan the scouts out evenly, however many there are.
     veer = fract(F32(at_work) * 0.618 + world.dice.between(0, 0.12)) * 2.2 - 1.1
+    world.bodies[id].lineage = none
     world.bodies[id].start(:scouting(Search { veer, since: world.now }))
   }
 }
@@ -33,16 +36,26 @@ pub fn step(edit world: World, id: AntId, search: Search) {
   if one.keep_pausing() { return one.turn_toward(one.way_to(one.goal)) }
 
   shelter = world.terrain.nearest_shelter(one.at)
-  if shelter.covers(one.at) {
-    world.colony.find_way(id)
-    return guiding.begin_or_settle(edit world, id, shelter.id)
-  }
+  if shelter.covers(one.at) { return arrive(edit world, id, shelter.id) }
 
   seconds = F32(world.now - search.since) * tick_seconds
   turn = search.veer * exp(-seconds / 6) + meander(id, seconds * 0.7) * 1.3
   way = one.way_to(shelter.center).rotate(direction(turn))
   one.walk_around(world.terrain.pebbles, world.terrain.keep_inside(one.at + way * 12), scout_speed)
   noticing.look_around(edit world, id, study_seconds: 0.25)
+}
+
+fn arrive(edit world: World, id: AntId, shelter: NestId) {
+  home = world.bodies[id].home
+  world.colony.find_way(id)
+  if shelter == home or not world.colony.ants[id].knows_way {
+    return resting.settle(edit world, id, shelter)
+  }
+
+  (path, course) =
+    (route.remembered_path(world, id, shelter), route.course_of(world.terrain, home, shelter))
+  world.bodies[id].lineage = world.tree.found(id, path, shelter, course, world.now)
+  guiding.begin_or_settle(edit world, id, shelter)
 }
 
 // A number from -0.5 to 0.5 that changes smoothly, and is different for each ant.

@@ -4,6 +4,7 @@ import /site/src/rules/units { AntId, Tick, head_count }
 import ./accompanying
 import ./body { Body, ticks }
 import ./dice { Dice }
+import ./families { Tree }
 import ./guiding
 import ./meeting
 import ./nests { NestId }
@@ -20,6 +21,7 @@ pub data World {
   terrain: Terrain,
   colony: Colony,
   bodies: List<Body>,
+  tree: Tree = Tree(),
   temperament: Temperament = Temperament {},
   now: Tick = 0,
 }

@@ -1,0 +1,123 @@
+// The family tree that the ground keeps. A scout who finds a route founds a family, and each ant
+// who learns it is a branch on her teacher's.
+import shading { Vec2 }
+import /site/src/rules/units { AntId, Tick }
+import ./course { Course, Detour }
+import ./dice { Dice }
+import ./nests { NestId }
+
+pub table Pigment | title: Str  | hex: u32 {
+  madder          | "Madder"    | 0xd6283c
+  cobalt          | "Cobalt"    | 0x1f62d0
+  saffron         | "Saffron"   | 0xe89a00
+  verdigris       | "Verdigris" | 0x009e8e
+  orchid          | "Orchid"    | 0xc93bb4
+  fern            | "Fern"      | 0x4f9e22
+  indigo          | "Indigo"    | 0x4b37b8
+  ember           | "Ember"     | 0xf2601a
+  sky             | "Sky"       | 0x16a2dc
+  rose            | "Rose"      | 0xf2578f
+  pine            | "Pine"      | 0x11704a
+  violet          | "Violet"    | 0x9048e0
+}
+
+// A founder's branch ends this far along her course.
+const trunk_length: F32 = 0.17
+
+// `route` is the way that `ant` learned, from rim to rim. Her branch is the stretch of it from her
+// teacher's `bud` to her own, which is `progress` along the course. `teacher` is a place in the
+// family's list, and `heirs` counts all who learned through her.
+pub data Branch {
+  ant: AntId,
+  teacher: Size?,
+  route: List<Vec2>,
+  progress: F32,
+  bud: Vec2,
+  heading: Vec2,
+  born: Tick,
+  pupils: Int = 0,
+  heirs: Int = 0,
+}
+
+// `age` is how many moves have begun since this family's work was done.
+pub data Family {
+  id: Int,
+  pigment: Pigment,
+  to: NestId,
+  course: Course,
+  branches: List<Branch> = [],
+  age: Int = 0,
+}
+
+// An ant's place in the tree.
+pub data Lineage { family: Int, branch: Size }
+
+// `revision` counts the changes, so that the picture is only made again when there's been one.
+pub type Tree {
+  pub readonly families: Map<Int, Family> = Map(),
+  next_id: Int = 0,
+  pub readonly revision: Int = 0,
+}
+
+pub fn Tree.new() -> Tree { Tree {} }
+
+pub fn Tree.family_of(self, lineage: Lineage?) -> read Family? {
+  @families.get((try lineage).family)
+}
+
+pub fn Tree.found(
+  edit self,
+  scout: AntId,
+  route: [Vec2],
+  to: NestId,
+  course: Course,
+  now: Tick,
+) -> Lineage {
+  id = @next_id
+  var family = Family { id, pigment: Pigment.all[id % Pigment.all.size], to, course }
+  family.sprout(scout, none, route, trunk_length, now)
+  @families[id] = family
+  @next_id += 1
+  @revision += 1
+  Lineage { family: id, branch: 0 }
+}
+
+pub fn Tree.record_lesson(
+  edit self,
+  teacher: Lineage,
+  pupil: AntId,
+  route: [Vec2],
+  detour: Detour,
+  now: Tick,
+) -> Lineage {
+  edit family = @families.get(teacher.family) else panic("a family is kept while it has a guide")
+  family.sprout(pupil, teacher.branch, route, detour.bud, now)
+  family.branches[teacher.branch].pupils += 1
+  for elder in family.ancestry(teacher.branch) { family.branches[elder].heirs += 1 }
+  @revision += 1
+  Lineage { family: teacher.family, branch: family.branches.size - 1 }
+}
+
+fn Family.sprout(edit self, ant: AntId, teacher: Size?, route: [Vec2], progress: F32, now: Tick) {
+  (bud, heading) = @course.crossing(route, progress)
+  @branches.push(Branch { ant, teacher, route, progress, bud, heading, born: now })
+}
+
+// A branch, then its teacher's, and so on back to the founder's.
+pub fn Family.ancestry(self, branch: Size) -> List<Size> {
+  var line: List<Size> = [branch]
+  while @branches[line[line.size - 1]].teacher is some(teacher) { line.push(teacher) }
+  line
+}
+
+// A teacher takes her pupils to left and right by turns, and each generation buds farther along.
+pub fn Tree.plan_detour(self, teacher: Lineage, edit dice: Dice) -> Detour {
+  family = @family_of(teacher) else panic("a family is kept while it has a guide")
+  branch = family.branches[teacher.branch]
+  hand: F32 = if (branch.pupils + teacher.branch + teacher.family) % 2 == 0 { 1 } else { -1 }
+  Detour {
+    fork: branch.progress,
+    bud: branch.progress + (0.98 - branch.progress) * dice.between(0.17, 0.36),
+    side: hand * dice.between(4, 13),
+  }
+}
