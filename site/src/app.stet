@@ -4,9 +4,12 @@ import gpu
 import graphics
 import shading { vec2 }
 import ./camera { Camera }
+import ./draw/ink { Ink }
 import ./draw/scene
-import ./sim/body { tick_seconds }
+import ./sim/body { tick_seconds, ticks }
 import ./sim/world { World }
+
+const head_start_seconds: F32 = 200
 
 var screen: HTMLCanvasElement? = none
 var has_gpu: Bool? = none
@@ -24,10 +27,18 @@ task find_gpu {
   }
 }
 
+// The page opens in the middle of a move, when there's already a tree to see.
+fn opening_world() -> World {
+  var world = World.new(1)
+  _ = world.lift_roof(:old_oak)
+  for _ in 0..ticks(head_start_seconds) { world.step() }
+  world
+}
+
 task play {
   run while @screen is some(canvas)
 
-  var world = World.new(1)
+  var world = opening_world(), tree: Ink? = none
   var last_frame = await Window.next_frame(), unspent: F32 = 0
   loop {
     now = await Window.next_frame()
@@ -43,11 +54,14 @@ task play {
       unspent -= 1
     }
 
+    if tree?.revision != world.tree.revision { tree = Ink.of(world.tree) }
+    inked = tree else continue
     graphics.resize_to_display(canvas)
     window = vec2(F32(max(canvas.client_width, 1)), F32(max(canvas.client_height, 1)))
     scene.draw(
       canvas,
       world,
+      inked,
       Camera { half_size: world.terrain.half_size, window }.rectangle(),
       unspent,
     )

@@ -21,10 +21,10 @@ fn is_sand(color: TestColor) -> Bool { color.r > 190 and color.r > color.g > col
 
 test "the sand, the moss, the pebbles and the roofs are drawn where they are" {
   tab = open_world()
-  terrain = World.new(1).terrain
+  terrain = opening_world().terrain
   moss = color_at(tab, vec2(180, 112))
   expect moss.g > moss.r and moss.r < 110
-  for pebble in terrain.pebbles.all[..8] {
+  for pebble in terrain.pebbles.all.filter(pebble => pebble.at.x < -135) {
     expect not is_sand(color_at(tab, pebble.at)) and is_sand(color_at(tab, pebble.at - vec2(5, 0)))
   }
 
@@ -44,7 +44,25 @@ fn crowding(tab: BrowserTab, center: Vec2) -> Int {
     .count(color => color.g < 125)
 }
 
-test "the colony is drawn in its own nest, and in no other" {
+test "the colony is drawn crowded in its old nest, and not in a new one" {
   tab = open_world()
-  expect crowding(tab, vec2(-128, 10)) >= 5 and crowding(tab, vec2(126, 50)) == 0
+  expect crowding(tab, vec2(-128, 10)) >= 5 and crowding(tab, vec2(126, 50)) <= 2
+}
+
+fn is_near(color: TestColor, hex: u32, slack: Int) -> Bool {
+  max(
+    (color.r - Int(hex >> 16)).abs(),
+    max((color.g - Int((hex >> 8) & 255)).abs(), (color.b - Int(hex & 255)).abs()),
+  ) <= slack
+}
+
+// Families cross each other, and ants walk over them, so not every trunk can be seen.
+test "the trunks of the tree are drawn in their families' colors" {
+  tab = open_world()
+  trunks_seen = opening_world().tree.families.count((_, family) => {
+    founder = family.branches[0]
+    is_near(color_at(tab, founder.bud - founder.heading * 2.5), family.pigment.hex, 70)
+  })
+
+  expect trunks_seen >= 7
 }

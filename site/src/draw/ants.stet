@@ -3,27 +3,50 @@ import shading {
   Quad, Rgb, Rgba, Vec2, fract, random, rgb, saturate, sin, smoothstep, srgb, transparent, vec2,
 }
 import /site/src/sim/world { World }
+import ./ink
 import ./paint { Lens, distance_to_line, over, shadow_color, shadow_direction }
 
-const dark_ant = srgb(0x3a1c10)
-const amber_ant = srgb(0x9a4d18)
+const dark_ant = srgb(0x2a130b)
+const amber_ant = srgb(0xa8581c)
+const pale_belly = srgb(0xc26f1e)
 
-// `tone` runs from 0 for a dark ant to 1 for an amber one.
-pub data Figure { at: Vec2, facing: Vec2, stride: F32, tone: F32, size: F32 }
+// `tone` runs from 0 for a dark ant to 1 for an amber one. An ant who has a place in the family
+// tree has its color painted on her tail. `curl` is 1 for a passenger, whose legs are folded.
+pub data Figure {
+  at: Vec2,
+  facing: Vec2,
+  stride: F32,
+  tone: F32,
+  size: F32,
+  paint: Rgba,
+  curl: F32 = 0,
+}
 
+// Passengers come last, so that they're drawn on top.
 pub fn figures(world: World, between: F32) -> List<Figure> {
-  var all = List<Figure>()
+  var walkers = List<Figure>(), passengers = List<Figure>()
   for id, body in world.bodies {
-    all.push(Figure {
-      at: body.was_at.mix(body.at, between),
+    figure = Figure {
+      at: body.place(between),
       facing: body.facing,
       stride: body.stride,
-      tone: random(id),
-      size: 0.9,
-    })
+      tone: random(id).powi(2) * (if body.task is :resting { 1 } else { 0.3 }),
+      size: if body.task is :resting { 0.95 } else { 1.25 },
+      paint: if world.tree.family_of(body.lineage) is some(family) {
+        ink.color_of(family.pigment).opaque()
+      } else {
+        transparent
+      },
+    }
+
+    if world.colony.ants[id].tie is :carried(_) {
+      passengers.push(Figure { ..figure, at: figure.at - body.facing * 1.25, curl: 1 })
+    } else {
+      walkers.push(figure)
+    }
   }
 
-  all
+  walkers + passengers
 }
 
 pub fn Figure.quad(self) -> Quad {
@@ -37,26 +60,32 @@ pub fn Figure.quad(self) -> Quad {
 pub fn Figure.color_at(self, at: Vec2, lens: Lens) -> Rgba {
   unturn = vec2(@facing.x, -@facing.y)
   (on_ant, shadeward) = ((at - @at).rotate(unturn) / @size, shadow_direction.rotate(unturn))
-  outside = distance_from_body(on_ant)
-  toward_shade = distance_from_body(on_ant - shadeward * 0.2)
+  curled = on_ant * vec2(1 + @curl * 0.35, 1 - @curl * 0.15)
+  outside = distance_from_body(curled)
+  toward_shade = distance_from_body(curled - shadeward * 0.2)
 
   // Where a step toward the sun leads out of her body, she faces the sun.
   sunlit = smoothstep(-0.15, 0.2, toward_shade - outside)
   gloss = smoothstep(0.1, 0.2, toward_shade - outside) * smoothstep(-0.06, -0.16, outside)
-  shell = @shell_at(on_ant) * (0.55 + sunlit * 0.8) + rgb(0.3, 0.2, 0.12) * gloss
+  shell = @shell_at(curled) * (0.55 + sunlit * 0.8) + rgb(0.3, 0.2, 0.12) * gloss
 
   // A leg may be thinner than a pixel, and is then faint.
-  limb = lens.coverage(@distance_from_limbs(on_ant, lens.time) * @size - 0.04)
+  limb = lens.coverage(@distance_from_limbs(on_ant * (1 + @curl * 0.7), lens.time) * @size - 0.04)
     * saturate(0.16 / lens.pixel + 0.25)
+
+  // From far away she's drawn a little stout, since the bright sand would otherwise swallow her.
   shadow = over(transparent, shadow_color, smoothstep(0.25, -0.15, toward_shade) * 0.35)
-  over(over(shadow, dark_ant, limb), shell, lens.coverage(outside * @size))
+  over(over(shadow, dark_ant, limb), shell, lens.coverage(outside * @size - lens.pixel * 0.25))
 }
 
 // Her waist is paler than her head and her banded tail.
 fn Figure.shell_at(self, on_ant: Vec2) -> Rgb {
   waist = smoothstep(0.55, 0.2, (on_ant.x - 0.1).abs())
   bands = smoothstep(-0.4, -0.5, on_ant.x) * fract(on_ant.x * 4.5) * 0.2
-  dark_ant.mix(amber_ant, saturate(@tone * 0.5 + waist * 0.45 + bands))
+  dark_ant
+    .mix(amber_ant, saturate(@tone * 0.9 + waist * 0.4 + bands))
+    .mix(pale_belly, @curl * (0.85 - bands * 2))
+    .mix(@paint.rgb(), @paint.a * smoothstep(-0.35, -0.5, on_ant.x))
 }
 
 fn distance_from_body(on_ant: Vec2) -> F32 {

@@ -10,8 +10,8 @@ import ./paint { Lens, clouds, over, shadow_color, shadow_direction }
 const earth = srgb(0xe2c9a2)
 const dark_grain = srgb(0x8a6f55)
 const pale_grain = srgb(0xf6eedd)
-const mica = rgb(0.36, 0.8, 1)
-const thick_mica = rgb(0.27, 0.66, 1)
+const mica = rgb(0.5, 0.86, 1)
+const thick_mica = rgb(0.4, 0.74, 1)
 
 pub fn floor_quad(nest: Nest) -> Quad { Quad.square(nest.center, nest_radius + 6) }
 

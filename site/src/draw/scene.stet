@@ -7,18 +7,27 @@ import /site/src/rules/units { ticks_per_second }
 import /site/src/sim/terrain { Terrain }
 import /site/src/sim/world { World }
 import ./ants
+import ./curves
 import ./ground
 import ./hollows
+import ./ink { Ink }
+import ./lessons { Lessons }
 import ./paint { Lens }
 import ./stones
 
 // `between` is how far the picture is from the last tick but one to the last, from 0 to 1.
-pub fn draw(canvas: HTMLCanvasElement, world: World, camera: Camera2d, between: F32) {
+pub fn draw(canvas: HTMLCanvasElement, world: World, tree: Ink, camera: Camera2d, between: F32) {
   frame = Frame.new(canvas)
-  lens = Lens { pixel: camera.size.y / F32(frame.height), time: F32(world.now) / ticks_per_second }
+  lens = Lens {
+    pixel: camera.size.y / F32(frame.height),
+    time: (F32(world.now) + between) / ticks_per_second,
+  }
+
   frame.render_to_screen(black, (edit pass) => {
     pass.camera = camera
     draw_ground(edit pass, world.terrain, lens)
+    tree.draw(edit pass, lens)
+    draw_lessons(edit pass, Lessons.of(world, between), lens)
     draw_pebbles(edit pass, world.terrain, lens)
     draw_ants(edit pass, world, between, lens)
     draw_roofs(edit pass, world.terrain, lens)
@@ -34,6 +43,16 @@ fn draw_ground(edit pass: RenderPass, terrain: Terrain, lens: Lens) {
     :premultiplied,
     nest => hollows.floor_quad(nest),
     (pixel, nest) => hollows.floor_at(nest, pixel.position_2d(), lens),
+  )
+}
+
+fn draw_lessons(edit pass: RenderPass, all: Lessons, lens: Lens) {
+  curves.draw(edit pass, gpu.Buffer.of(all.threads), lens)
+  pass.draw_quads(
+    gpu.Buffer.of(all.tandems),
+    :premultiplied,
+    tandem => tandem.quad(),
+    (pixel, tandem) => tandem.color_at(pixel.position_2d(), lens),
   )
 }
 

@@ -11,7 +11,7 @@ const catching_up_speed: F32 = 14
 const study_seconds: F32 = 1.1
 
 // A pupil who's farther from her leader than this has lost her scent.
-const scent_distance: F32 = 8
+const scent_distance: F32 = 9
 
 pub fn step(edit world: World, id: AntId) {
   match world.colony.ants[id].tie {

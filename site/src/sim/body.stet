@@ -36,6 +36,9 @@ pub fn Body.start(edit self, task: Task) { (@task, @pause) = (task, 0) }
 
 pub fn Body.is_resting_in(self, nest: NestId) -> Bool { @task is :resting and @home == nest }
 
+// Where she's drawn, as `between` runs from 0 to 1 through the latest tick.
+pub fn Body.place(self, between: F32) -> Vec2 { @was_at.mix(@at, between) }
+
 pub fn Body.is_near(self, place: Vec2, distance: F32) -> Bool {
   (place - @at).length_squared() < distance * distance
 }

@@ -14,7 +14,7 @@ const carrying_speed: F32 = 30
 const leading_speed: F32 = 9.5
 
 // A pupil's feelers reach her leader while their middles are this close.
-pub const touching_distance: F32 = 3.3
+pub const touching_distance: F32 = 4.1
 
 // An ant has walked into a nest on her own feet. If she now knows the way there, she goes back for
 // the others.
