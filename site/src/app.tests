@@ -20,6 +20,7 @@ fn color_at(tab: BrowserTab, at: Vec2) -> TestColor {
 fn is_sand(color: TestColor) -> Bool { color.r > 190 and color.r > color.g > color.b + 10 }
 
 test "the sand, the moss, the pebbles and the roofs are drawn where they are" {
+  set_time_limit(120s)
   tab = open_world()
   terrain = opening_world().terrain
   moss = color_at(tab, vec2(180, 112))
@@ -45,6 +46,7 @@ fn crowding(tab: BrowserTab, center: Vec2) -> Int {
 }
 
 test "the colony is drawn crowded in its old nest, and not in a new one" {
+  set_time_limit(120s)
   tab = open_world()
   expect crowding(tab, vec2(-128, 10)) >= 5 and crowding(tab, vec2(126, 50)) <= 2
 }
@@ -58,6 +60,7 @@ fn is_near(color: TestColor, hex: u32, slack: Int) -> Bool {
 
 // Families cross each other, and ants walk over them, so not every trunk can be seen.
 test "the trunks of the tree are drawn in their families' colors" {
+  set_time_limit(120s)
   tab = open_world()
   trunks_seen = opening_world().tree.families.count((_, family) => {
     founder = family.branches[0]

@@ -1,7 +1,7 @@
 // Pupils and passengers.
 import shading { direction }
 import /site/src/rules/units { AntId }
-import ./body { tick_seconds }
+import ./body { briskness, tick_seconds }
 import ./guiding { touching_distance }
 import ./noticing
 import ./scouting { meander }
@@ -43,5 +43,7 @@ fn follow(edit world: World, id: AntId, leader: AntId) {
 
   if one.is_near(ahead, touching_distance - 0.5) { return one.turn_toward(one.way_to(ahead)) }
   one.walk(one.way_to(ahead), catching_up_speed)
-  if one.is_near(ahead, touching_distance) { noticing.look_around(edit world, id, study_seconds) }
+  if one.is_near(ahead, touching_distance) {
+    noticing.look_around(edit world, id, study_seconds / briskness(id))
+  }
 }

@@ -1,5 +1,5 @@
 // Where an ant is, what she's doing, and how she walks.
-import shading { Vec2, saturate }
+import shading { Vec2, random, saturate }
 import /site/src/rules/units { AntId, Tick, ticks_per_second }
 import ./families { Lineage }
 import ./nests { NestId }
@@ -9,6 +9,10 @@ import ./route { Trip }
 pub const tick_seconds: F32 = 1.0 / 30.0
 
 pub fn ticks(seconds: F32) -> Tick { (seconds * ticks_per_second).to_int_clamped(0, 1_000_000) }
+
+// Some ants are a fifth quicker than most, and some a fifth slower, so that they don't move in
+// waves.
+pub fn briskness(id: AntId) -> F32 { 0.8 + random(id + 5000) * 0.4 }
 
 // `veer` is the angle by which she sets out to one side.
 pub data Search { veer: F32, since: Tick }

@@ -1,4 +1,5 @@
 // Life in a nest. Ants doze under a roof, and mill about in alarm without one.
+import shading { random }
 import /site/src/rules/units { AntId }
 import ./body { Body, ticks }
 import ./dice { Dice }
@@ -27,18 +28,18 @@ pub fn settle(edit world: World, id: AntId, home: NestId) {
   (one.home, one.goal) = (home, world.terrain.nest(home).center + world.dice.within(room))
 }
 
-pub fn step(edit body: Body, edit dice: Dice, nest: Nest) {
+pub fn step(edit body: Body, id: AntId, edit dice: Dice, nest: Nest) {
   if body.keep_pausing() { return }
   if not body.is_near(body.goal, 1) {
-    return body.walk(body.way_to(body.goal), if nest.has_roof { 5 } else { 9 })
+    return body.walk(body.way_to(body.goal), if nest.has_roof { 6 } else { 10 })
   }
 
-  nearby = body.at + dice.within(8)
-  body.goal = if (nearby - nest.center).length() < room {
-    nearby
+  // Without a roof, the most restless ants spill over the wall.
+  range = if nest.has_roof { room } else { room + 2 + random(id + 9000).powi(5) * 17 }
+  body.goal = body.at + dice.within(9)
+  if (body.goal - nest.center).length() < range {
+    body.pause = ticks(dice.between(0, if nest.has_roof { 14 } else { 3 }))
   } else {
-    body.at + body.way_to(nest.center) * 2
+    body.goal = nest.center - body.way_to(nest.center) * (range - dice.between(1, 9))
   }
-
-  body.pause = ticks(dice.between(0, if nest.has_roof { 14 } else { 3 }))
 }

@@ -1,6 +1,7 @@
 // How a guide walks her route from memory, one landmark after another.
 import shading { Vec2 }
 import /site/src/rules/units { AntId }
+import ./body { briskness }
 import ./course { Course, Detour }
 import ./nests { NestId, nest_radius }
 import ./noticing { place_of }
@@ -24,7 +25,8 @@ pub fn Trip.turn_back(edit self) {
 
 pub type Progress = on_the_way | arrived
 
-pub fn follow(edit world: World, id: AntId, speed: F32) -> Progress {
+pub fn follow(edit world: World, id: AntId, usual_speed: F32) -> Progress {
+  speed = usual_speed * briskness(id)
   edit one = world.bodies[id]
   landmark = world.colony.ants[id].landmarks.get(one.trip.next) else {
     nest = world.terrain.nest(if one.trip.is_outbound { one.trip.to } else { one.home })

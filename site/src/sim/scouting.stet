@@ -1,7 +1,7 @@
 // Ants who are out by themselves without knowing the way.
 import shading { Vec2, direction, exp, fract, noise, smoothstep, vec2 }
 import /site/src/rules/units { AntId }
-import ./body { Search, tick_seconds }
+import ./body { Search, briskness, tick_seconds }
 import ./guiding
 import ./nests { Nest, NestId }
 import ./noticing
@@ -41,7 +41,11 @@ pub fn step(edit world: World, id: AntId, search: Search) {
   seconds = F32(world.now - search.since) * tick_seconds
   turn = search.veer * exp(-seconds / 6) + meander(id, seconds * 0.7) * 1.3
   way = one.way_to(shelter.center).rotate(direction(turn))
-  one.walk_around(world.terrain.pebbles, world.terrain.keep_inside(one.at + way * 12), scout_speed)
+  one.walk_around(
+    world.terrain.pebbles,
+    world.terrain.keep_inside(one.at + way * 12),
+    scout_speed * briskness(id),
+  )
   noticing.look_around(edit world, id, study_seconds: 0.25)
 }
 

@@ -50,7 +50,8 @@ pub fn World.step(edit self) {
 
 fn World.step_ant(edit self, id: AntId) {
   match @bodies[id].task {
-    :resting => resting.step(edit @bodies[id], edit @dice, @terrain.nest(@bodies[id].home))
+    :resting =>
+      resting.step(edit @bodies[id], id, edit @dice, @terrain.nests[Int(@bodies[id].home)])
     :scouting(search) => scouting.step(edit self, id, search)
     :returning => guiding.go_back(edit self, id)
     :fetching(nestmate) => guiding.fetch(edit self, id, nestmate)

@@ -21,3 +21,15 @@ test "the last roof can't be lifted" {
   expect NestId.all.map(id => world.lift_roof(id)) == [true, true, false]
   expect world.terrain.nests.map(nest => nest.has_roof) == [false, false, true]
 }
+
+test "ants spill out of an open nest, and go back in when it has its roof again" {
+  var world = moving_world(seconds: 10)
+  expect world.bodies.count(one => one.task is :resting and world.terrain.nest_at(one.at) is none)
+    > 100
+
+  world.replace_roof(:old_oak)
+  run_for(edit world, 25)
+  expect world.bodies.all(
+    one => one.task is not :resting or world.terrain.nest_at(one.at) == one.home
+  )
+}
