@@ -193,3 +193,22 @@ pub fn Colony.forget_way(edit self, id: AntId) {
 
   if @ants[id].tie is :alone { @ants[id] = Ant {} }
 }
+
+// An ant has come back to one of her landmarks. She remembers it as she now sees it, or crosses it
+// off if it's gone. A passenger has none, so this can't teach her any.
+pub fn Colony.look_again(edit self, id: AntId, index: Size, seen: Landmark?) {
+  require index < @ants[id].landmarks.size
+  spec before = old @ants[id].landmarks
+  claim @ants[id].landmarks
+    == before[..index]
+      + (if seen is some(landmark) { [landmark] } else { [] })
+      + before[index + 1..]
+  claim identical(@ants[id], Ant { ..old @ants[id], landmarks: @ants[id].landmarks })
+  claim others_are_unchanged(old self, self, id, id)
+
+  if seen is some(landmark) {
+    @ants[id].landmarks[index] = landmark
+  } else {
+    _ = @ants[id].landmarks.remove(index)
+  }
+}

@@ -1,10 +1,9 @@
 // Pupils and passengers.
 import shading { direction }
 import /site/src/rules/units { AntId }
-import ./body { briskness, tick_seconds }
+import ./body { briskness, meander, tick_seconds }
 import ./guiding { touching_distance }
 import ./noticing
-import ./scouting { meander }
 import ./world { World }
 
 const catching_up_speed: F32 = 14

@@ -1,5 +1,5 @@
 // Where an ant is, what she's doing, and how she walks.
-import shading { Vec2, random, saturate }
+import shading { Vec2, noise, random, saturate, vec2 }
 import /site/src/rules/units { AntId, Tick, ticks_per_second }
 import ./families { Lineage }
 import ./nests { NestId }
@@ -14,12 +14,22 @@ pub fn ticks(seconds: F32) -> Tick { (seconds * ticks_per_second).to_int_clamped
 // waves.
 pub fn briskness(id: AntId) -> F32 { 0.8 + random(id + 5000) * 0.4 }
 
+// A number from -0.5 to 0.5 that changes smoothly, and is different for each ant.
+pub fn meander(id: AntId, time: F32) -> F32 { noise(vec2(F32(id) * 3.7, time)) - 0.5 }
+
 // `veer` is the angle by which she sets out to one side.
 pub data Search { veer: F32, since: Tick }
 
 // A guide goes round from `returning` to `fetching` to `outbound`, when her pupil or her passenger
 // is `accompanying` her.
-pub type Task = resting | scouting(Search) | returning | fetching(AntId) | outbound | accompanying
+pub type Task =
+  | resting
+  | scouting(Search)
+  | straying(since: Tick)
+  | returning
+  | fetching(AntId)
+  | outbound
+  | accompanying
 
 // `was_at` is where she was a tick ago, and `stride` is how far she has walked, which swings her
 // legs. `home` is the nest that she last rested in. She stands still while `pause` counts down.

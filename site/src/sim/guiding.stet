@@ -1,12 +1,14 @@
 // The round that an ant makes once she knows the way: back to the old nest, and out with a
 // nestmate.
 import shading { random }
+import /site/src/rules/ant { fewest_landmarks }
 import /site/src/rules/units { AntId }
 import ./body { Search }
 import ./families { Lineage }
 import ./nests { NestId }
 import ./resting
 import ./route { Trip }
+import ./straying
 import ./world { World }
 
 const running_speed: F32 = 32
@@ -20,7 +22,9 @@ pub const touching_distance: F32 = 4.1
 // the others.
 pub fn begin_or_settle(edit world: World, id: AntId, nest: NestId) {
   ant = world.colony.ants[id]
-  if not ant.knows_way or not world.terrain.nest(nest).has_roof {
+  if not ant.knows_way
+      or ant.landmarks.size < fewest_landmarks
+      or not world.terrain.nest(nest).has_roof {
     return resting.settle(edit world, id, nest)
   }
 
@@ -29,6 +33,7 @@ pub fn begin_or_settle(edit world: World, id: AntId, nest: NestId) {
 }
 
 pub fn go_back(edit world: World, id: AntId) {
+  if world.bodies[id].trip.is_lost() { return straying.begin(edit world, id) }
   if route.follow(edit world, id, running_speed) is :arrived { choose_nestmate(edit world, id) }
 }
 
@@ -101,15 +106,21 @@ fn lead(edit world: World, id: AntId, pupil: AntId) {
       finish_lesson(edit world, id, pupil)
     }
     :give_up => {
-      // The pupil keeps what she has learned so far, and looks for the rest of the way herself.
-      world.bodies[pupil].start(:scouting(Search {
-        veer: world.dice.between(-1.4, 1.4),
-        since: world.now,
-      }))
-
+      go_on_alone(edit world, pupil, world.bodies[id].trip.to)
       turn_back(edit world, id)
     }
   }
+}
+
+// A pupil who's left behind is lost, unless she has come over half of the way. Then she keeps what
+// she has learned, and scouts for the rest.
+fn go_on_alone(edit world: World, pupil: AntId, to: NestId) {
+  edit one = world.bodies[pupil]
+  if route.course_of(world.terrain, one.home, to).progress(one.at) < 0.5 {
+    return straying.begin(edit world, pupil)
+  }
+
+  one.start(:scouting(Search { veer: world.dice.between(-1.4, 1.4), since: world.now }))
 }
 
 fn finish_lesson(edit world: World, id: AntId, pupil: AntId) {

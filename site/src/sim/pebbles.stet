@@ -1,8 +1,7 @@
 // The pebbles that the ants find their way by.
 import shading { Vec2, vec2 }
 
-// `glint` fades from 1 after an ant has studied it, and shows her family's `hue`.
-pub data Pebble { id: Size, at: Vec2, radius: F32, glint: F32 = 0, hue: F32 = 0 }
+pub data Pebble { id: Size, at: Vec2, radius: F32 }
 
 const cell_size: F32 = 4
 const cells_across = 90

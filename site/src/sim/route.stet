@@ -1,27 +1,34 @@
 // How a guide walks her route from memory, one landmark after another.
-import shading { Vec2 }
-import /site/src/rules/units { AntId }
-import ./body { briskness }
+import shading { Vec2, direction }
+import /site/src/rules/landmark { Landmark, sight }
+import /site/src/rules/units { AntId, Tick }
+import ./body { briskness, ticks }
 import ./course { Course, Detour }
 import ./nests { NestId, nest_radius }
 import ./noticing { place_of }
+import ./pebbles { Pebbles }
 import ./terrain { Terrain }
 import ./world { World }
 
+const search_ticks = ticks(3.5)
+
 // A guide's way from her home to the nest `to`. `next` is the landmark that she's making for. It's
-// past one end of her list when she's making for a nest.
+// past one end of her list when she's making for a nest. `searched` is how long she has looked for
+// a landmark that isn't there, and `misses` is how many in a row have been gone.
 pub data Trip {
   to: NestId = :old_oak,
   next: Int = 0,
   is_outbound: Bool = false,
   detour: Detour = Detour {},
+  searched: Tick = 0,
+  misses: Int = 0,
 }
 
 pub fn Trip.turn_back(edit self) {
-  if @is_outbound {
-    (@next, @is_outbound, @detour) = (@next - 1, false, Detour {})
-  }
+  if @is_outbound { self = Trip { to: @to, next: @next - 1, misses: @misses } }
 }
+
+pub fn Trip.is_lost(self) -> Bool { @misses >= 2 }
 
 pub type Progress = on_the_way | arrived
 
@@ -35,15 +42,49 @@ pub fn follow(edit world: World, id: AntId, usual_speed: F32) -> Progress {
     return :on_the_way
   }
 
-  stood = place_of(landmark.stood)
+  // She steers by the pebble and not by the ground, so her route bends if it's been nudged.
+  slip = slip_of(landmark, world.terrain.pebbles)
+  stood = place_of(landmark.stood) + (slip else Vec2.zero())
   shift = one.trip.detour.shift(course_of(world.terrain, one.home, one.trip.to), stood)
   place = world.terrain.keep_inside(stood + shift + lane(id, one.facing))
-  one.walk_around(world.terrain.pebbles, place, speed)
-  if one.is_near(place, 3.5) {
-    one.trip.next += if one.trip.is_outbound { 1 } else { -1 }
+  if one.trip.searched == 0 and not one.is_near(place, 3.5) {
+    one.walk_around(world.terrain.pebbles, place, speed)
+  } else if slip is some(moved) {
+    pass_landmark(edit world, id, landmark.pebble, has_moved: moved.length() > 1)
+  } else {
+    search(edit world, id, place, speed)
   }
 
   :on_the_way
+}
+
+// How far a pebble is from where it's remembered, or none if that's too far to recognize it.
+pub fn slip_of(landmark: Landmark, pebbles: Pebbles) -> Vec2? {
+  slip = pebbles.all[landmark.pebble].at - place_of(landmark.lay)
+  if slip.length() <= sight { slip } else { none }
+}
+
+fn pass_landmark(edit world: World, id: AntId, pebble: Size, has_moved: Bool) {
+  edit one = world.bodies[id]
+  if has_moved and noticing.sighting(world.terrain.pebbles.all[pebble], one.at) is some(seen) {
+    world.colony.look_again(id, Size(one.trip.next), seen)
+  }
+
+  one.trip.next += if one.trip.is_outbound { 1 } else { -1 }
+  (one.trip.searched, one.trip.misses) = (0, 0)
+}
+
+// She circles the place where a landmark should be, and at last crosses it off.
+fn search(edit world: World, id: AntId, place: Vec2, speed: F32) {
+  edit one = world.bodies[id]
+  one.trip.searched += 1
+  around = direction(F32(one.trip.searched) * 0.09 + F32(id)) * (3 + F32(id % 4))
+  one.walk(one.way_to(world.terrain.keep_inside(place + around)), min(speed, 14))
+  if one.trip.searched < search_ticks { return }
+
+  world.colony.look_again(id, Size(one.trip.next), none)
+  if not one.trip.is_outbound { one.trip.next -= 1 }
+  (one.trip.searched, one.trip.misses) = (0, one.trip.misses + 1)
 }
 
 // Each ant keeps a little to her right, so that those coming and going don't walk through each

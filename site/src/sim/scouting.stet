@@ -1,7 +1,7 @@
 // Ants who are out by themselves without knowing the way.
 import shading { Vec2, direction, exp, fract, noise, smoothstep, vec2 }
 import /site/src/rules/units { AntId }
-import ./body { Search, briskness, tick_seconds }
+import ./body { Search, briskness, meander, tick_seconds }
 import ./guiding
 import ./nests { Nest, NestId }
 import ./noticing
@@ -19,7 +19,8 @@ pub fn send_scouts(edit world: World) {
   wanted = scouts_per_shelter * world.terrain.nests.count(nest => nest.has_roof)
   for from in NestId.all {
     if world.terrain.nest(from).has_roof { continue }
-    at_work = world.bodies.count(one => one.home == from and one.task is not :resting)
+    at_work =
+      world.bodies.count(one => one.home == from and one.task is not :resting | :straying(_))
     if at_work >= wanted { continue }
     id = world.bodies.find_where(one => one.is_resting_in(from)) else continue
 
@@ -61,6 +62,3 @@ fn arrive(edit world: World, id: AntId, shelter: NestId) {
   world.bodies[id].lineage = world.tree.found(id, path, shelter, course, world.now)
   guiding.begin_or_settle(edit world, id, shelter)
 }
-
-// A number from -0.5 to 0.5 that changes smoothly, and is different for each ant.
-pub fn meander(id: AntId, time: F32) -> F32 { noise(vec2(F32(id) * 3.7, time)) - 0.5 }

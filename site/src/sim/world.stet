@@ -10,6 +10,7 @@ import ./meeting
 import ./nests { NestId }
 import ./resting
 import ./scouting
+import ./straying
 import ./terrain { Terrain }
 
 // A guide carries once she has lately met `quorum` helpers, and waits for a pupil for `patience`.
@@ -53,6 +54,7 @@ fn World.step_ant(edit self, id: AntId) {
     :resting =>
       resting.step(edit @bodies[id], id, edit @dice, @terrain.nests[Int(@bodies[id].home)])
     :scouting(search) => scouting.step(edit self, id, search)
+    :straying(since) => straying.step(edit self, id, since)
     :returning => guiding.go_back(edit self, id)
     :fetching(nestmate) => guiding.fetch(edit self, id, nestmate)
     :outbound => guiding.go_out(edit self, id)

@@ -1,0 +1,52 @@
+import shading { vec2 }
+import ./world { moving_world, run_for }
+
+// A world in which a guide has just turned back from the new nest, and that guide.
+fn returning_guide() -> (World, AntId) {
+  var world = moving_world(seconds: 0)
+  loop {
+    world.step()
+    if world.bodies.find_where(one => one.task is :returning) is some(id) {
+      return (world, AntId(id))
+    }
+  }
+}
+
+fn pebbles_known(world: World, id: AntId) -> List<Size> {
+  world.colony.ants[id].landmarks.map(landmark => landmark.pebble)
+}
+
+const far_corner = vec2(-165, -95)
+
+test "a route bends to follow a pebble that's nudged" {
+  (start, id) = returning_guide()
+  var world = start
+  (known, before) = (pebbles_known(world, id), world.colony.ants[id].landmarks[2])
+  world.terrain.move_pebble(before.pebble, place_of(before.lay) + vec2(0, 9))
+  run_for(edit world, 9)
+
+  after = world.colony.ants[id].landmarks[2]
+  expect pebbles_known(world, id) == known
+  expect after.lay.y == before.lay.y + 9 and after.stood.y > before.stood.y + 4
+}
+
+test "a guide crosses off a pebble that's gone, and goes on" {
+  (start, id) = returning_guide()
+  var world = start
+  known = pebbles_known(world, id)
+  world.terrain.move_pebble(known[2], far_corner)
+  run_for(edit world, 16)
+  expect pebbles_known(world, id) == known[..2] + known[3..]
+  expect world.colony.ants[id].tie is :leading(_, _)
+}
+
+test "a guide who misses two pebbles in a row is lost, and in time finds a nest" {
+  (start, id) = returning_guide()
+  var world = start
+  for pebble in pebbles_known(world, id)[2..4] { world.terrain.move_pebble(pebble, far_corner) }
+  run_for(edit world, 16)
+  expect world.bodies[id].task is :straying(_) and not world.colony.ants[id].knows_way
+
+  run_for(edit world, 45)
+  expect world.bodies[id].task is not :straying(_)
+}
