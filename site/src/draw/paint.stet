@@ -1,5 +1,6 @@
 // What all the shaders share: the lens that they look through, the sun, and a few shapes.
 import shading { Rgb, Rgba, Vec2, noise, rgb, rgba, saturate, smoothstep, vec2 }
+import /site/src/sim/geometry { nearest_on_line }
 
 // `pixel` is the width of one pixel in the world's units, and `time` is in seconds.
 pub data Lens { pixel: F32, time: F32 }
@@ -27,6 +28,5 @@ pub fn clouds(at: Vec2) -> F32 {
 }
 
 pub fn distance_to_line(at: Vec2, from: Vec2, to: Vec2) -> F32 {
-  along = saturate((at - from).dot(to - from) / max((to - from).length_squared(), 0.0001))
-  (at - from.mix(to, along)).length()
+  (at - nearest_on_line(at, from, to)).length()
 }

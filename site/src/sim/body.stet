@@ -1,10 +1,11 @@
 // Where an ant is, what she's doing, and how she walks.
-import shading { Vec2, noise, random, saturate, vec2 }
+import shading { Vec2, direction, noise, random, saturate, vec2 }
 import /site/src/rules/units { AntId, Tick, ticks_per_second }
 import ./families { Lineage }
 import ./nests { NestId }
 import ./pebbles { Pebbles }
 import ./route { Trip }
+import ./terrain { Terrain }
 
 pub const tick_seconds: F32 = 1.0 / 30.0
 
@@ -33,6 +34,7 @@ pub type Task =
 
 // `was_at` is where she was a tick ago, and `stride` is how far she has walked, which swings her
 // legs. `home` is the nest that she last rested in. She stands still while `pause` counts down.
+// `tumble` is her velocity while she rolls away from the brush.
 pub data Body {
   at: Vec2,
   was_at: Vec2,
@@ -44,6 +46,7 @@ pub data Body {
   trip: Trip = Trip {},
   stride: F32 = 0,
   pause: Tick = 0,
+  tumble: Vec2? = none,
 }
 
 pub fn Body.start(edit self, task: Task) { (@task, @pause) = (task, 0) }
@@ -61,6 +64,16 @@ pub fn Body.is_near(self, place: Vec2, distance: F32) -> Bool {
 pub fn Body.keep_pausing(edit self) -> Bool {
   if @pause == 0 { return false }
   @pause -= 1
+  true
+}
+
+// Rolls her on for a tick, and slows her down. Returns false if she's on her feet.
+pub fn Body.keep_tumbling(edit self, terrain: Terrain) -> Bool {
+  velocity = @tumble else return false
+  @at = terrain.keep_inside(@at + velocity * tick_seconds)
+  @facing = @facing.rotate(direction(velocity.length() * 0.012))
+  @stride += 0.4
+  @tumble = if velocity.length() > 3 { velocity * 0.88 } else { none }
   true
 }
 

@@ -67,7 +67,7 @@ pub fn fetch(edit world: World, id: AntId, nestmate: AntId) {
 
   is_paired = world.colony.recruit(id, nestmate, world.temperament.quorum, world.now)
   if not is_paired { panic("a guide and a resting ant can always pair") }
-  world.bodies[nestmate].lineage = none
+  (world.bodies[nestmate].lineage, world.bodies[nestmate].tumble) = (none, none)
   world.bodies[nestmate].start(:accompanying)
   if world.colony.ants[id].tie is :leading(_, _) {
     world.bodies[id].trip.detour = world.tree.plan_detour(lineage_of(world, id), edit world.dice)

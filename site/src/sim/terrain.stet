@@ -47,6 +47,10 @@ pub fn Terrain.nest_at(self, at: Vec2) -> NestId? {
   @nests.first_where(nest => nest.covers(at))?.id
 }
 
+pub fn Terrain.is_under_roof(self, at: Vec2) -> Bool {
+  @nests.any(nest => nest.has_roof and nest.covers(at))
+}
+
 pub fn Terrain.nearest_shelter(self, at: Vec2) -> Nest {
   @nests.filter(nest => nest.has_roof).min_by(nest => (nest.center - at).length_squared())
     else panic("the last roof is never lifted")

@@ -43,13 +43,16 @@ pub fn World.step(edit self) {
 
   // Pupils and passengers go last, so that they keep up with where their guides are now.
   for id in 0..head_count {
-    if @bodies[id].task is :accompanying { accompanying.step(edit self, id) }
+    if @bodies[id].task is :accompanying and @bodies[id].tumble is none {
+      accompanying.step(edit self, id)
+    }
   }
 
   if @now % 3 == 0 { meeting.introduce_neighbors(edit self) }
 }
 
 fn World.step_ant(edit self, id: AntId) {
+  if @bodies[id].keep_tumbling(@terrain) { return }
   match @bodies[id].task {
     :resting =>
       resting.step(edit @bodies[id], id, edit @dice, @terrain.nests[Int(@bodies[id].home)])
