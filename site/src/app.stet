@@ -30,6 +30,7 @@ task find_gpu {
 // The page opens in the middle of a move, when there's already a tree to see.
 fn opening_world() -> World {
   var world = World.new(1)
+  world.is_windy = true
   _ = world.lift_roof(:old_oak)
   for _ in 0..ticks(head_start_seconds) { world.step() }
   world

@@ -4,11 +4,13 @@ import graphics { RenderPass }
 import shading { Rgba, Vec2, mix, saturate }
 import ./paint { Lens }
 
+pub const not_yet: F32 = 1e9
+
 const joints = 10
 const seconds_to_grow: F32 = 1.5
 
 // A cubic curve, which leaves `start` at the velocity `leaving` and reaches `end` at `arriving`. It
-// begins to grow at the time `born`.
+// begins to grow at the time `born`, and to fade at the time `retired`.
 pub data Curve {
   start: Vec2,
   leaving: Vec2,
@@ -18,10 +20,17 @@ pub data Curve {
   end_radius: F32,
   color: Rgba,
   born: F32 = -100,
+  retired: F32 = not_yet,
 }
 
 // Adds curves that run smoothly through each point of a path.
-pub fn add_path(edit all: List<Curve>, path: [Vec2], radius: F32, color: Rgba) {
+pub fn add_path(
+  edit all: List<Curve>,
+  path: [Vec2],
+  radius: F32,
+  color: Rgba,
+  retired: F32 = not_yet,
+) {
   for k in 1..path.size {
     (start, end) = (path[k - 1], path[k])
     length = (end - start).length()
@@ -35,11 +44,16 @@ pub fn add_path(edit all: List<Curve>, path: [Vec2], radius: F32, color: Rgba) {
       start_radius: radius,
       end_radius: radius,
       color,
+      retired,
     })
   }
 }
 
 pub fn growth(born: F32, lens: Lens) -> F32 { saturate((lens.time - born) / seconds_to_grow) }
+
+pub fn strength(retired: F32, lens: Lens) -> F32 {
+  mix(1, 0.2, saturate((lens.time - retired) / 12))
+}
 
 fn Curve.point(self, t: F32) -> Vec2 {
   @start.mix(@end, t * t * (3 - 2 * t)) + (@leaving * (1 - t) - @arriving * t) * (t * (1 - t))
@@ -64,8 +78,11 @@ pub fn draw(edit pass: RenderPass, all: gpu.Buffer<Curve>, lens: Lens) {
       (camera.project(curve.point(t) + sideways * across), Stripe { across, radius })
     },
     (_, stripe, index) => {
-      color = all.items()[index].color
-      color.rgb().with_alpha(color.a * lens.coverage(stripe.across.abs() - stripe.radius))
+      curve = all.items()[index]
+      curve.color.rgb().with_alpha(
+        curve.color.a * strength(curve.retired, lens)
+          * lens.coverage(stripe.across.abs() - stripe.radius)
+      )
     },
   )
 }

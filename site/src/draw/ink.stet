@@ -12,7 +12,7 @@ const pigments: List<Rgb> = Pigment.all.map(pigment => srgb(pigment.hex))
 
 pub fn color_of(pigment: Pigment) -> Rgb { pigments[Int(pigment)] }
 
-pub data Bud { at: Vec2, radius: F32, color: Rgb, born: F32 }
+pub data Bud { at: Vec2, radius: F32, color: Rgb, born: F32, retired: F32 }
 
 // This is kept from frame to frame, until the tree's `revision` changes.
 pub data Ink { revision: Int, strokes: gpu.Buffer<Curve>, buds: gpu.Buffer<Bud> }
@@ -22,10 +22,22 @@ pub fn Ink.of(tree: Tree) -> Ink {
   for _, family in tree.families {
     color = color_of(family.pigment)
     for branch in family.branches {
-      curves.add_path(edit threads, branch.route, 0.12, color.with_alpha(0.2))
       limb = limb_of(family, branch, color)
+      curves.add_path(
+        edit threads,
+        branch.route,
+        0.12,
+        color.with_alpha(0.2),
+        retired: limb.retired,
+      )
       limbs.push(limb)
-      buds.push(Bud { at: branch.bud, radius: limb.end_radius + 0.6, color, born: limb.born })
+      buds.push(Bud {
+        at: branch.bud,
+        radius: limb.end_radius + 0.6,
+        color,
+        born: limb.born,
+        retired: limb.retired,
+      })
     }
   }
 
@@ -55,6 +67,7 @@ pub fn limb_of(family: Family, branch: Branch, color: Rgb) -> Curve {
     end_radius: radius,
     color: color.mix(white, 0.06).opaque(),
     born: F32(branch.born) * tick_seconds,
+    retired: family.retired.map(tick => F32(tick) * tick_seconds) else curves.not_yet,
   }
 }
 
@@ -75,6 +88,6 @@ fn Bud.color_at(self, at: Vec2, lens: Lens) -> Rgba {
   over(
     transparent,
     @color.mix(white, lens.coverage(outside + 0.38) * 0.7),
-    lens.coverage(outside) * sqrt(opened),
+    lens.coverage(outside) * sqrt(opened) * curves.strength(@retired, lens),
   )
 }

@@ -2,6 +2,7 @@
 // who learns it is a branch on her teacher's.
 import shading { Vec2 }
 import /site/src/rules/units { AntId, Tick }
+import ./body { ticks }
 import ./course { Course, Detour }
 import ./dice { Dice }
 import ./nests { NestId }
@@ -39,14 +40,14 @@ pub data Branch {
   heirs: Int = 0,
 }
 
-// `age` is how many moves have begun since this family's work was done.
+// A family is `retired`, and fades, when a new move begins after its own work is done.
 pub data Family {
   id: Int,
   pigment: Pigment,
   to: NestId,
   course: Course,
   branches: List<Branch> = [],
-  age: Int = 0,
+  retired: Tick? = none,
 }
 
 // An ant's place in the tree.
@@ -96,6 +97,16 @@ pub fn Tree.record_lesson(
   for elder in family.ancestry(teacher.branch) { family.branches[elder].heirs += 1 }
   @revision += 1
   Lineage { family: teacher.family, branch: family.branches.size - 1 }
+}
+
+// Families that faded a while ago are wiped away, which keeps the tree from growing forever.
+pub fn Tree.retire_all_but(edit self, working: Set<Int>, now: Tick) {
+  @families.retain((_, family) => now - (family.retired else now) < ticks(60))
+  for id, edit family in @families {
+    if family.retired is none and not working.has(id) { family.retired = now }
+  }
+
+  @revision += 1
 }
 
 fn Family.sprout(edit self, ant: AntId, teacher: Size?, route: [Vec2], progress: F32, now: Tick) {

@@ -88,6 +88,7 @@ pub fn go_out(edit world: World, id: AntId) {
     :leading(pupil, _) => lead(edit world, id, pupil)
     :carrying(passenger) => if route.follow(edit world, id, carrying_speed) is :arrived {
       world.colony.put_down(id)
+      world.record.current.carried += 1
       resting.settle(edit world, passenger, to)
       begin_or_settle(edit world, id, to)
     }
@@ -127,6 +128,7 @@ fn finish_lesson(edit world: World, id: AntId, pupil: AntId) {
   trip = world.bodies[id].trip
   world.colony.finish_lesson(id)
   if world.colony.ants[pupil].knows_way {
+    world.record.current.taught += 1
     path = route.remembered_path(world, pupil, trip.to)
     world.bodies[pupil].lineage =
       world.tree.record_lesson(lineage_of(world, id), pupil, path, trip.detour, world.now)

@@ -3,10 +3,10 @@ import shading { Vec2, vec2 }
 
 pub const nest_radius: F32 = 28
 
-pub table NestId | title: Str | center: Vec2 {
-  old_oak        | "Old Oak"  | vec2(-128, 10)
-  thyme          | "Thyme"    | vec2(114, -58)
-  clover         | "Clover"   | vec2(126, 50)
+pub table NestId | center: Vec2 {
+  old_oak        | vec2(-128, 10)
+  thyme          | vec2(114, -58)
+  clover         | vec2(126, 50)
 }
 
 // `openness` eases from 0 to 1 as the roof comes off.

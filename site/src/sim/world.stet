@@ -7,6 +7,7 @@ import ./dice { Dice }
 import ./families { Tree }
 import ./guiding
 import ./meeting
+import ./moves { Record }
 import ./nests { NestId }
 import ./resting
 import ./scouting
@@ -23,6 +24,8 @@ pub data World {
   colony: Colony,
   bodies: List<Body>,
   tree: Tree = Tree(),
+  record: Record = Record {},
+  is_windy: Bool = false,
   temperament: Temperament = Temperament {},
   now: Tick = 0,
 }
@@ -37,6 +40,7 @@ pub fn World.new(seed: u32, is_tall: Bool = false) -> World {
 pub fn World.step(edit self) {
   @now += 1
   @terrain.step()
+  if @now % 30 == 0 { moves.review(edit self) }
   if @now % 10 == 0 { scouting.send_scouts(edit self) }
   for edit one in @bodies { one.was_at = one.at }
   for id in 0..head_count { @step_ant(id) }
@@ -68,7 +72,11 @@ fn World.step_ant(edit self, id: AntId) {
 // Returns false, and leaves the roof on, if the ants would have nowhere to go.
 pub fn World.lift_roof(edit self, id: NestId) -> Bool {
   if not @terrain.nests.any(nest => nest.has_roof and nest.id != id) { return false }
-  @terrain.nests[Int(id)].has_roof = false
+  if not replace(edit @terrain.nests[Int(id)].has_roof, false) { return true }
+  if @bodies.any(one => one.is_resting_in(id)) {
+    @record.begin(@now)
+    @tree.retire_all_but(@working_families(), @now)
+  }
 
   // The light wakes everyone within a second.
   for edit one in @bodies {
@@ -76,6 +84,10 @@ pub fn World.lift_roof(edit self, id: NestId) -> Bool {
   }
 
   true
+}
+
+fn World.working_families(self) -> Set<Int> {
+  Set.of(@bodies.filter_map(one => if one.task is :resting { none } else { one.lineage?.family }))
 }
 
 pub fn World.replace_roof(edit self, id: NestId) { @terrain.nests[Int(id)].has_roof = true }

@@ -1,0 +1,43 @@
+// The record of each move, and the wind that starts the next one.
+import /site/src/rules/units { Tick, head_count }
+import ./body { ticks }
+import ./census { Census }
+import ./nests { NestId }
+import ./world { World }
+
+const moves_kept = 6
+const calm_ticks = ticks(15)
+
+// A move lasts from when an ant loses her roof until every ant rests under one.
+pub data Move { number: Int, began: Tick, ended: Tick? = none, taught: Int = 0, carried: Int = 0 }
+
+pub data Record { current: Move = Move { number: 0, began: 0, ended: 0 }, earlier: List<Move> = [] }
+
+pub fn Record.begin(edit self, now: Tick) {
+  if @current.ended is none { return }
+  if @current.number > 0 { @earlier.insert(0, @current) }
+  @earlier.truncate(moves_kept - 1)
+  @current = Move { number: @current.number + 1, began: now }
+}
+
+pub fn review(edit world: World) {
+  if world.record.current.ended is some(ended) {
+    if world.is_windy and world.now - ended >= calm_ticks { gust(edit world) }
+  } else if Census.of(world).sheltered == head_count {
+    world.record.current.ended = world.now
+  }
+}
+
+// Blows the roof off each nest that the colony is in, and onto each that's all but empty. If
+// there's no such nest, the emptiest gets one.
+pub fn gust(edit world: World) {
+  residents = NestId.all.map(id => world.bodies.count(one => one.is_resting_in(id)))
+  few = max(residents.min() else 0, head_count / 50)
+  for id in NestId.all {
+    if residents[Int(id)] <= few { world.replace_roof(id) }
+  }
+
+  for id in NestId.all {
+    if residents[Int(id)] > few { _ = world.lift_roof(id) }
+  }
+}
