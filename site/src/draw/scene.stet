@@ -2,10 +2,11 @@
 import browser
 import gpu
 import graphics { Frame, RenderPass }
-import shading { Camera2d, black }
+import shading { black }
 import /site/src/rules/units { ticks_per_second }
 import /site/src/sim/terrain { Terrain }
 import /site/src/sim/world { World }
+import /site/src/viewer/session { Session }
 import ./ants
 import ./curves
 import ./ground
@@ -15,8 +16,9 @@ import ./lessons { Lessons }
 import ./paint { Lens }
 import ./stones
 
-// `between` is how far the picture is from the last tick but one to the last, from 0 to 1.
-pub fn draw(canvas: HTMLCanvasElement, world: World, tree: Ink, camera: Camera2d, between: F32) {
+pub fn draw(canvas: HTMLCanvasElement, session: Session, tree: Ink) {
+  world = session.world
+  (camera, between) = (session.camera.rectangle(), session.between)
   frame = Frame.new(canvas)
   lens = Lens {
     pixel: camera.size.y / F32(frame.height),

@@ -1,0 +1,93 @@
+// The page's state, and the canvas that it's drawn on.
+import browser
+import extra/gestures { Motion, Pointers }
+import gpu
+import graphics
+import shading { Vec2, vec2 }
+import widgets/toasts
+import ./draw/ink { Ink }
+import ./draw/scene
+import ./viewer/session { Session, opening_world }
+
+var current = first_session()
+var screen: HTMLCanvasElement? = none
+var has_gpu: Bool? = none
+
+fn first_session() -> Session {
+  (width, height) = Window.size()
+  Session(opening_world(is_tall: height > width), vec2(F32(width), F32(height)))
+}
+
+// A browser may take its GPU away, as after a long sleep, and then have none for a while.
+task find_gpu {
+  loop {
+    @has_gpu = await gpu.start()
+    if @has_gpu == true {
+      await gpu.lost()
+      @has_gpu = none
+    }
+
+    await sleep(2s)
+  }
+}
+
+// The world is kept on the CPU, so it outlives a GPU that's lost. Only the ink has to be made again.
+task play {
+  run while @has_gpu == true and @screen is some(canvas)
+
+  var tree = Ink.of(@current.world.tree)
+  var last_frame = await Window.next_frame()
+  loop {
+    now = await Window.next_frame()
+
+    // A hidden tab gets no frames, so the gap is limited.
+    @current.advance(F32(min(now - last_frame, 100.0) / 1000.0))
+    last_frame = now
+    if tree.revision != @current.world.tree.revision { tree = Ink.of(@current.world.tree) }
+
+    graphics.resize_to_display(canvas)
+    @current.camera.window = vec2(F32(max(canvas.client_width, 1)), F32(max(canvas.client_height, 1)))
+    scene.draw(canvas, @current, tree)
+  }
+}
+
+fn point_of(event: PointerEvent) -> Vec2 { vec2(F32(event.x), F32(event.y)) }
+
+pub view Stage() {
+  var pointers = Pointers.new()
+  var moves_view = false
+
+  fn press(event: PointerEvent) {
+    @pointers.press(event)
+    @moves_view = event.button != 0 or event.shift
+  }
+
+  fn move(event: PointerEvent) {
+    @current.pointer = point_of(event)
+    if @pointers.move(event) is some(motion) { @current.drag(motion, @moves_view) }
+  }
+
+  fn lift(event: PointerEvent) {
+    is_tap = @pointers.lift(event) and not @moves_view
+    if @pointers.count() == 0 { @current.grip = none }
+    if is_tap and @current.tap(point_of(event)) is some(:last_roof) {
+      toasts.show("That's the last roof. The ants need somewhere to go.")
+    }
+  }
+
+  <div class="stage">
+    <canvas
+      role="img"
+      aria-label="Ants moving between three nests on a patch of sand, over a colored family tree of their routes"
+      on.mount={@screen = element}
+      on.pointerdown={press(event)}
+      on.pointermove={move(event)}
+      on.pointerup={lift(event)}
+      on.pointercancel={@pointers.cancel(event); @current.grip = none}
+      on.pointerleave={@current.pointer = none}
+      on.contextmenu={event.prevent_default()}
+      on.wheel={event.prevent_default(); @current.camera.follow(gestures.wheel(event, always_zooms: true))}
+    ></canvas>
+    if @has_gpu == false { <p role="alert">"This page needs WebGPU."</p> }
+  </div>
+}

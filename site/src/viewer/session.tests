@@ -1,0 +1,42 @@
+import /site/src/sim/world { moving_world }
+
+// One of the world's units is two pixels in this window.
+const window = vec2(728, 440)
+
+fn pixel_at(at: Vec2) -> Vec2 { window / 2 + at * 2 }
+
+fn stroke(from: Vec2, to: Vec2, fingers: Size = 1) -> Motion {
+  (end, moved) = (pixel_at(to), (to - from) * 2)
+  Motion {
+    x: F64(end.x),
+    y: F64(end.y),
+    dx: F64(moved.x),
+    dy: F64(moved.y),
+    pointer_count: fingers,
+  }
+}
+
+test "a drag that begins on a pebble moves it, and sweeps nobody" {
+  var session = Session(moving_world(seconds: 5), window)
+  from = session.world.terrain.pebbles.all[3].at + vec2(1, 0)
+  session.drag(stroke(from, vec2(-128, 10)), moves_view: false)
+  session.drag(stroke(vec2(-128, 10), vec2(21, 30)), moves_view: false)
+  expect (session.world.terrain.pebbles.all[3].at - vec2(20, 30)).length() < 0.01
+  expect session.world.bodies.all(one => one.tumble is none)
+}
+
+test "one finger sweeps the ants, but two move the view" {
+  var session = Session(moving_world(seconds: 5), window)
+  fingers = each(1, 2)
+  session.drag(stroke(vec2(-140, 10), vec2(-120, 10), fingers), moves_view: false)
+  expect session.world.bodies.any(one => one.tumble is not none) == (fingers == 1)
+}
+
+test "a tap lifts a roof or puts it back, but never takes the last" {
+  var session = Session(moving_world(seconds: 0), window)
+  (oak, thyme, clover) =
+    (pixel_at(vec2(-128, 10)), pixel_at(vec2(114, -58)), pixel_at(vec2(126, 50)))
+  expect [thyme, clover, oak, clover].map(point => session.tap(point))
+    == [none, :last_roof, none, none]
+  expect session.world.terrain.nests.map(nest => nest.has_roof) == [true, false, false]
+}
