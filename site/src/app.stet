@@ -1,10 +1,14 @@
 // The page.
 import widgets/toasts
-import ./stage { Stage }
+import ./page/controls { Controls }
+import ./page/masthead { Masthead }
+import ./page/stage { Stage }
 
 view Page() {
-  <main>
+  <main class="dark">
+    <Masthead/>
     <Stage/>
+    <Controls/>
     <toasts.ToastList/>
   </main>
 }

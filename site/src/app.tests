@@ -1,98 +1,106 @@
 import shading { Vec2, vec2 }
-import test_tabs { BrowserTab, TestColor, css, open_blank_tab, open_tab, wait }
+import test_tabs { BrowserTab, css, open_tab }
+import ./sim/census { Census }
+import ./tab { Viewport, is_dark, is_mica, is_near, is_sand, open_paused, play_for, redraw }
 import ./viewer/session { opening_world }
 
 with test_tabs
 
-// In a window of this size, one of the world's units is two pixels.
-fn open_world() -> BrowserTab {
-  tab = open_blank_tab()
-  tab.add_gpu()
-  tab.resize(728, 440)
-  tab.visit("/")
-  wait(50ms)
-  tab
+const old_oak = vec2(-128, 10)
+const thyme = vec2(114, -58)
+const clover = vec2(126, 50)
+
+// How many of ten places across a nest have an ant on them.
+fn crowding(seen: Viewport, center: Vec2) -> Int {
+  List.filled_by(10, k => seen.color_at(center + vec2(F32(k) * 3 - 15, 4))).count(is_dark)
 }
 
-fn color_at(tab: BrowserTab, at: Vec2) -> TestColor {
-  tab.color_at(css("canvas"), 364 + F64(at.x) * 2, 220 + F64(at.y) * 2)
+fn count_of(tab: BrowserTab, kind: Str) -> Int {
+  tab.texts(css(".census .{kind} dd"))[0].replace(",", "").to_int() else panic("it's a number")
 }
 
-fn is_sand(color: TestColor) -> Bool { color.r > 190 and color.r > color.g > color.b + 10 }
-
-test "the sand, the moss, the pebbles and the roofs are drawn where they are" {
-  set_time_limit(120s)
-  tab = open_world()
-  terrain = opening_world(is_tall: false).terrain
-  moss = color_at(tab, vec2(180, 108))
+test "the first screen has moss, pebbles, roofs, a crowded nest and a colored tree" {
+  set_time_limit(180s)
+  (tab, world) = (open_paused(), opening_world(is_tall: false))
+  redraw(tab)
+  seen = Viewport.of(tab)
+  moss = seen.color_at(vec2(180, 108))
   expect moss.g > moss.r and moss.r < 110
-  for pebble in terrain.pebbles.all.filter(pebble => pebble.at.x < -135) {
-    expect not is_sand(color_at(tab, pebble.at)) and is_sand(color_at(tab, pebble.at - vec2(5, 0)))
+  for pebble in world.terrain.pebbles.all.filter(
+    pebble => pebble.at.x < -130 and pebble.at.y.abs() > 60
+  ) {
+    expect not is_sand(seen.color_at(pebble.at)) and is_sand(seen.color_at(pebble.at - vec2(5, 0)))
   }
 
-  mica = color_at(tab, terrain.nest(:clover).center)
-  expect mica.g > mica.r + 10 and mica.b > 140
-}
+  expect is_mica(seen.color_at(clover + vec2(14, 0)))
+  expect crowding(seen, old_oak) >= 5 and crowding(seen, clover) <= 2
 
-test "a browser that has no GPU is told so" {
-  tab = open_tab("/")
-  expect tab.is_visible("This page needs WebGPU.")
-}
-
-// Many ants overlap in a nest, so this finds the share of a patch that's dark.
-fn crowding(tab: BrowserTab, center: Vec2) -> Int {
-  List
-    .filled_by(10, k => color_at(tab, center + vec2(F32(k) * 3 - 15, 4)))
-    .count(color => color.g < 125)
-}
-
-test "the colony is drawn crowded in its old nest, and not in a new one" {
-  set_time_limit(120s)
-  tab = open_world()
-  expect crowding(tab, vec2(-128, 10)) >= 5 and crowding(tab, vec2(126, 50)) <= 2
-}
-
-fn is_near(color: TestColor, hex: u32, slack: Int) -> Bool {
-  max(
-    (color.r - Int(hex >> 16)).abs(),
-    max((color.g - Int((hex >> 8) & 255)).abs(), (color.b - Int(hex & 255)).abs()),
-  ) <= slack
-}
-
-// Families cross each other, and ants walk over them, so not every trunk can be seen.
-test "the trunks of the tree are drawn in their families' colors" {
-  set_time_limit(120s)
-  tab = open_world()
-  trunks_seen = opening_world(is_tall: false).tree.families.count((_, family) => {
+  // Families cross each other, and ants walk over them, so not every trunk can be seen.
+  trunks_seen = world.tree.families.count((_, family) => {
     founder = family.branches[0]
-    is_near(color_at(tab, founder.bud - founder.heading * 2.5), family.pigment.hex, 70)
+    is_near(seen.color_at(founder.bud - founder.heading * 2.5), family.pigment.hex, 70)
   })
 
   expect trunks_seen >= 7
 }
 
-fn point_at(tab: BrowserTab, at: Vec2) {
-  tab.point_at(css("canvas"), 364 + F64(at.x) * 2, 220 + F64(at.y) * 2)
+test "a pebble is drawn where it's dragged to, and every roof but the last can be tapped off" {
+  set_time_limit(180s)
+  (tab, world) = (open_paused(), opening_world(is_tall: false))
+  seen = Viewport.of(tab)
+  pebble = world.terrain.pebbles.all.min_by(pebble => pebble.at.x + pebble.at.y)
+    else panic("there are pebbles")
+  seen.drag(pebble.at, vec2(-160, 60))
+  expect tab.has_text(css(".hint"), "Nudge this pebble")
+  seen.tap(clover)
+  expect tab.has_text(css(".hint"), "Tap to put the roof back.")
+  seen.tap(thyme)
+  expect tab.is_visible("That's the last roof. The ants need somewhere to go.")
+
+  play_for(tab, 2s)
+  redraw(tab)
+  expect is_sand(seen.color_at(pebble.at)) and not is_sand(seen.color_at(vec2(-160, 60)))
+  expect is_sand(seen.color_at(clover + vec2(14, 0)))
+    and is_mica(seen.color_at(thyme + vec2(24, 0)))
 }
 
-test "a pebble is drawn where it's dragged to, and a roof that's clicked comes off" {
-  set_time_limit(120s)
-  tab = open_world()
-  tab.set_gpu_drawing(false)
-  pebble = opening_world(is_tall: false).terrain.pebbles.all
-      .min_by(pebble => pebble.at.x + pebble.at.y)
-    else panic("there are pebbles")
-  point_at(tab, pebble.at)
-  tab.pointer_down()
-  point_at(tab, vec2(-160, 50))
-  tab.pointer_up()
-  point_at(tab, vec2(126, 50))
-  tab.pointer_down()
-  tab.pointer_up()
-  wait(2s)
-  tab.set_gpu_drawing(true)
-  wait(50ms)
+test "the page shows the census, and brushing and the sliders change it" {
+  set_time_limit(180s)
+  (tab, census) = (open_paused(), Census.of(opening_world(is_tall: false)))
+  expect tab.texts(css(".census dt"))
+    == ["No roof", "Out alone", "In lessons", "In carries", "Sheltered"]
+  expect ["waiting", "running", "teaching", "carrying", "sheltered"].map(
+    kind => count_of(tab, kind)
+  ) == [census.waiting, census.running, census.in_lessons, census.in_carries, census.sheltered]
+  expect tab.is_visible("Guides who have met enough helpers have begun to carry.")
 
-  expect is_sand(color_at(tab, pebble.at)) and not is_sand(color_at(tab, vec2(-160, 50)))
-  expect is_sand(color_at(tab, vec2(140, 50)))
+  seen = Viewport.of(tab)
+  for x in -80..80 by 16 { seen.drag(vec2(F32(x), -104), vec2(F32(x), 100)) }
+  expect count_of(tab, "carrying") < census.in_carries
+
+  tab.type(css("#quorum"), "0")
+  tab.type(css("#patience"), "9")
+  expect tab.texts(css(".sliders b")) == ["0 helpers", "9 s"]
+  tab.set_frame_rate(10)
+  tab.click("12×")
+  test_tabs.wait(6s)
+  expect count_of(tab, "teaching") == 0 and count_of(tab, "sheltered") > 500
+}
+
+test "the world goes on from where it was after the GPU is lost" {
+  set_time_limit(180s)
+  tab = open_paused()
+  seen = Viewport.of(tab)
+  seen.tap(clover)
+  play_for(tab, 2s)
+  tab.lose_gpu(missing_for: 1s)
+  test_tabs.wait(5s)
+  redraw(tab)
+  expect is_sand(seen.color_at(clover + vec2(14, 0))) and crowding(seen, old_oak) >= 5
+}
+
+test "a browser that has no GPU is told so" {
+  set_time_limit(120s)
+  tab = open_tab("/")
+  expect tab.is_visible("This page needs WebGPU.")
 }

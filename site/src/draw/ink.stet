@@ -57,7 +57,7 @@ pub fn limb_of(family: Family, branch: Branch, color: Rgb) -> Curve {
   }
 
   length = (branch.bud - start).length()
-  radius = 0.15 + 0.11 * sqrt(F32(branch.heirs))
+  radius = 0.19 + 0.135 * sqrt(F32(branch.heirs))
   Curve {
     start,
     leaving: heading * length,

@@ -3,6 +3,7 @@ import shading { Vec2, vec2 }
 import /site/src/rules/landmark { Landmark, Spot }
 import /site/src/rules/units { AntId }
 import ./body { ticks }
+import ./nests { nest_radius }
 import ./pebbles { Pebble }
 import ./world { World }
 
@@ -27,6 +28,10 @@ pub fn look_around(edit world: World, id: AntId, study_seconds: F32) {
   edit one = world.bodies[id]
   pebble = world.terrain.pebbles.nearest(one.at)
   if one.facing.dot(pebble.at - one.at) > 0 or world.terrain.nest_at(one.at) is not none { return }
+
+  // A route begins where she heads away from home, and not while she's still finding her way out.
+  home = world.terrain.nest(one.home).center
+  if one.is_near(home, nest_radius * 2) and one.facing.dot(one.way_to(home)) > -0.5 { return }
 
   known = world.colony.ants[id].landmarks
   if known.last() is some(last) and one.is_near(place_of(last.stood), landmark_spacing) { return }

@@ -10,6 +10,12 @@ import ./picking { Target }
 // The page opens in the middle of a move, when there's already a tree to see.
 const head_start = ticks(205)
 
+pub table Speed | times: Int {
+  natural       | 1
+  brisk         | 4
+  time_lapse    | 12
+}
+
 // A pebble is held by a point that's `offset` from its middle.
 pub type Grip = pebble(id: Size, offset: Vec2) | brush | view
 
@@ -19,6 +25,8 @@ pub data Session {
   camera: Camera,
   pointer: Vec2? = none,
   grip: Grip? = none,
+  speed: Speed = :natural,
+  is_paused: Bool = false,
   between: F32 = 0,
 }
 
@@ -35,7 +43,7 @@ pub fn opening_world(is_tall: Bool) -> World {
 }
 
 pub fn Session.advance(edit self, seconds: F32) {
-  @between += seconds / tick_seconds
+  if not @is_paused { @between += seconds * F32(@speed.times) / tick_seconds }
   while @between >= 1 {
     // A brush that's held still goes on keeping ants away.
     if @brush() is some(at) { brushing.sweep(edit @world, at, at) }

@@ -1,15 +1,18 @@
 // The page's state, and the canvas that it's drawn on.
 import browser
-import extra/gestures { Motion, Pointers }
 import gpu
 import graphics
 import shading { Vec2, vec2 }
+import extra/gestures { Motion, Pointers }
 import widgets/toasts
-import ./draw/ink { Ink }
-import ./draw/scene
-import ./viewer/session { Session, opening_world }
+import /site/src/draw/ink { Ink }
+import /site/src/draw/scene
+import /site/src/sim/body { ticks }
+import /site/src/sim/moves
+import /site/src/viewer/hints
+import /site/src/viewer/session { Session, Speed, opening_world }
 
-var current = first_session()
+pub var current = first_session()
 var screen: HTMLCanvasElement? = none
 var has_gpu: Bool? = none
 
@@ -31,7 +34,8 @@ task find_gpu {
   }
 }
 
-// The world is kept on the CPU, so it outlives a GPU that's lost. Only the ink has to be made again.
+// The world is kept on the CPU, so it outlives a GPU that's lost. Only the ink has to be made
+// again.
 task play {
   run while @has_gpu == true and @screen is some(canvas)
 
@@ -46,16 +50,28 @@ task play {
     if tree.revision != @current.world.tree.revision { tree = Ink.of(@current.world.tree) }
 
     graphics.resize_to_display(canvas)
-    @current.camera.window = vec2(F32(max(canvas.client_width, 1)), F32(max(canvas.client_height, 1)))
+    @current.camera.window =
+      vec2(F32(max(canvas.client_width, 1)), F32(max(canvas.client_height, 1)))
     scene.draw(canvas, @current, tree)
   }
 }
+
+pub fn toggle_pause() { @current.is_paused = not @current.is_paused }
+
+pub fn set_speed(speed: Speed) { (@current.speed, @current.is_paused) = (speed, false) }
+
+pub fn set_quorum(helpers: Int) { @current.world.temperament.quorum = Size(helpers) }
+
+pub fn set_patience(seconds: Int) { @current.world.temperament.patience = ticks(F32(seconds)) }
+
+pub fn gust() { moves.gust(edit @current.world) }
 
 fn point_of(event: PointerEvent) -> Vec2 { vec2(F32(event.x), F32(event.y)) }
 
 pub view Stage() {
   var pointers = Pointers.new()
   var moves_view = false
+  live hint = hints.hint_for(@current)
 
   fn press(event: PointerEvent) {
     @pointers.press(event)
@@ -78,16 +94,27 @@ pub view Stage() {
   <div class="stage">
     <canvas
       role="img"
+      style.cursor={@hint.cursor}
       aria-label="Ants moving between three nests on a patch of sand, over a colored family tree of their routes"
       on.mount={@screen = element}
       on.pointerdown={press(event)}
       on.pointermove={move(event)}
       on.pointerup={lift(event)}
-      on.pointercancel={@pointers.cancel(event); @current.grip = none}
+      on.pointercancel={
+        @pointers.cancel(event)
+        @current.grip = none
+      }
       on.pointerleave={@current.pointer = none}
       on.contextmenu={event.prevent_default()}
-      on.wheel={event.prevent_default(); @current.camera.follow(gestures.wheel(event, always_zooms: true))}
+      on.wheel={
+        event.prevent_default()
+        @current.camera.follow(gestures.wheel(event, always_zooms: true))
+      }
     ></canvas>
-    if @has_gpu == false { <p role="alert">"This page needs WebGPU."</p> }
+    if @has_gpu == false {
+      <p role="alert">"This page needs WebGPU."</p>
+    } else {
+      <p class="hint">{@hint.text}</p>
+    }
   </div>
 }

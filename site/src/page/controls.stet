@@ -1,0 +1,57 @@
+// The buttons and sliders along the bottom.
+import icons { Icon }
+import /site/src/rules/units { ticks_per_second }
+import /site/src/viewer/session { Speed }
+import ./stage
+
+live quorum: Int = stage.current.world.temperament.quorum
+live patience_seconds: Int = stage.current.world.temperament.patience / ticks_per_second
+
+pub view Controls() {
+  live is_paused = stage.current.is_paused
+  live speed = stage.current.speed
+
+  <footer class="controls">
+    <div class="row">
+      <button
+        class="ghost icon"
+        aria-label={if @is_paused { "Play" } else { "Pause" }}
+        on.click={stage.toggle_pause()}
+      >
+        <Icon name={if @is_paused { icons.play } else { icons.pause }}/>
+      </button>
+      <div class="segmented" role="group" aria-label="Speed">
+        for choice in Speed.all {
+          <button aria-pressed={choice == @speed} on.click={stage.set_speed(choice)}>
+            "{choice.times}×"
+          </button>
+        }
+      </div>
+      <button class="ghost" on.click={stage.gust()}><Icon name={icons.wind}/>"Gust"</button>
+    </div>
+    <div class="sliders">
+      <label>
+        <span>"Carry after meeting " <b>{@quorum.with_noun("helper", "helpers")}</b></span>
+        <input
+          type="range"
+          id="quorum"
+          min="0"
+          max="30"
+          value={@quorum}
+          on.input={stage.set_quorum(value)}
+        />
+      </label>
+      <label>
+        <span>"Wait for a pupil for " <b>"{@patience_seconds} s"</b></span>
+        <input
+          type="range"
+          id="patience"
+          min="1"
+          max="15"
+          value={@patience_seconds}
+          on.input={stage.set_patience(value)}
+        />
+      </label>
+    </div>
+  </footer>
+}

@@ -1,0 +1,73 @@
+// Helpers for tests that open the page in a tab with a GPU.
+import shading { Vec2 }
+import test_tabs { BrowserTab, TestColor, css, open_blank_tab, wait }
+
+// The page is paused before its first tick, so it shows just what `opening_world` holds.
+pub fn open_paused(width: Int = 900, height: Int = 620) -> BrowserTab {
+  tab = open_blank_tab()
+  tab.add_gpu()
+  tab.resize(width, height)
+  tab.set_gpu_drawing(false)
+  tab.visit("/")
+  tab.click("Pause")
+  tab
+}
+
+// Drawing in software is slow, so it's only turned on for a frame or two before a look.
+pub fn redraw(tab: BrowserTab) {
+  tab.set_gpu_drawing(true)
+  wait(35ms)
+  tab.set_gpu_drawing(false)
+}
+
+pub fn play_for(tab: BrowserTab, time: Duration) {
+  tab.click("Play")
+  wait(time)
+  tab.click("Pause")
+}
+
+// Where a place is on the canvas, if the view is centered on `center` and zoomed in by `zoom`.
+pub data Viewport { tab: BrowserTab, middle: (F64, F64), scale: F64, center: Vec2 }
+
+pub fn Viewport.of(tab: BrowserTab, center: Vec2 = Vec2.zero(), zoom: F64 = 1.0) -> Viewport {
+  box = tab.bounding_box(css("canvas"))
+  scale = min(box.width / 364.0, box.height / 220.0) * zoom
+  Viewport { tab, middle: (box.width / 2.0, box.height / 2.0), scale, center }
+}
+
+fn Viewport.pixel(self, at: Vec2) -> (F64, F64) {
+  (@middle.0 + F64(at.x - @center.x) * @scale, @middle.1 + F64(at.y - @center.y) * @scale)
+}
+
+pub fn Viewport.color_at(self, at: Vec2) -> TestColor {
+  (x, y) = @pixel(at)
+  @tab.color_at(css("canvas"), x, y)
+}
+
+pub fn Viewport.point_at(self, at: Vec2) {
+  (x, y) = @pixel(at)
+  @tab.point_at(css("canvas"), x, y)
+}
+
+pub fn Viewport.drag(self, from: Vec2, to: Vec2) {
+  @point_at(from)
+  @tab.pointer_down()
+  @point_at(to)
+  @tab.pointer_up()
+}
+
+pub fn Viewport.tap(self, at: Vec2) { @drag(at, at) }
+
+pub fn is_sand(color: TestColor) -> Bool { color.r > 190 and color.r > color.g > color.b + 10 }
+
+pub fn is_mica(color: TestColor) -> Bool { color.g > color.r + 5 and color.b > 140 }
+
+pub fn is_dark(color: TestColor) -> Bool { color.g < 125 and color.b < 110 }
+
+// Whether no channel is more than `slack` from that of a color written as 0xrrggbb.
+pub fn is_near(color: TestColor, hex: u32, slack: Int) -> Bool {
+  wanted = [Int(hex >> 16), Int((hex >> 8) & 255), Int(hex & 255)]
+  (color.r - wanted[0]).abs() <= slack
+    and (color.g - wanted[1]).abs() <= slack
+    and (color.b - wanted[2]).abs() <= slack
+}

@@ -1,0 +1,20 @@
+// What the viewer can do with whatever is under the pointer.
+import ./session { Session }
+
+pub table Hint | cursor: Literal | text: Str {
+  anything     | "crosshair"     | "Brush across a pair to separate them. Drag a pebble, or tap a roof."
+  brush        | "crosshair"     | "A leader waits until her patience runs out. A dropped passenger is lost."
+  pebble       | "grab"          | "Nudge this pebble to bend the routes that pass it, or take it away to break them."
+  roof         | "pointer"       | "Tap to lift this roof."
+  open_nest    | "pointer"       | "Tap to put the roof back."
+}
+
+pub fn hint_for(session: Session) -> Hint {
+  if session.grip is some(:brush) { return :brush }
+  if session.grip is some(:pebble(_, _)) { return :pebble }
+  match session.target() else :sand {
+    :sand => :anything
+    :pebble(_) => :pebble
+    :nest(id) => if session.world.terrain.nest(id).has_roof { :roof } else { :open_nest }
+  }
+}

@@ -1,0 +1,36 @@
+// The move so far, in words.
+import /site/src/rules/units { Tick, ticks_per_second }
+import /site/src/sim/census { Census }
+
+pub fn headline(census: Census) -> Str {
+  pairs = census.in_lessons + census.in_carries
+  if census.waiting + census.running + pairs == 0 {
+    "Everyone is under a roof. Lift it, and they'll have to move."
+  } else if census.waiting == 0 {
+    "The last ants are on their way in."
+  } else if pairs == 0 {
+    "The roof is off. A few ants are out finding the way."
+  } else if census.in_carries == 0 {
+    "The guides are teaching. It's slow, but every pupil becomes a guide."
+  } else if census.in_carries < census.in_lessons {
+    "Guides who have met enough helpers have begun to carry."
+  } else {
+    "Most guides are carrying. It's quick, but a passenger learns nothing."
+  }
+}
+
+test "the headline follows the move" {
+  expect headline(Census { sheltered: 9 }).starts_with("Everyone is under")
+  expect headline(Census { waiting: 8, running: 1 }).starts_with("The roof is off")
+  expect headline(Census { waiting: 7, in_lessons: 2 }).starts_with("The guides are teaching")
+  expect headline(Census { waiting: 3, in_lessons: 4, in_carries: 2 }).ends_with("begun to carry.")
+  expect headline(Census { waiting: 3, in_lessons: 2, in_carries: 4 }).starts_with("Most guides")
+  expect headline(Census { sheltered: 8, running: 1 }).starts_with("The last ants")
+}
+
+pub fn minutes_and_seconds(time: Tick) -> Text {
+  seconds = time / ticks_per_second
+  "{seconds / 60}:{(seconds % 60).zero_pad(2)}"
+}
+
+expect minutes_and_seconds(1979) == "1:05"
