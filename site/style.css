@@ -34,6 +34,14 @@ canvas { position: absolute; inset: 0; width: 100%; height: 100%; touch-action: 
 .stage > p { position: absolute; inset: auto 0.5rem 0.4rem; width: fit-content; margin: 0 auto; padding: 0.15rem 0.9rem; border-radius: 1rem; text-align: center; background: #131f15d9; pointer-events: none; }
 .stage > [role=alert] { bottom: 50%; font-size: 1.2rem; }
 
+.ant-card { position: absolute; top: 0.8rem; left: 0.8rem; width: 16.5rem; padding: 0.5rem 0.9rem 0.8rem; border-radius: 0.7rem; font-size: 0.85rem; background: #131f15ee; box-shadow: 0 4px 16px #0005; }
+.ant-card header { display: flex; align-items: center; justify-content: space-between; }
+.ant-card h2 { margin: 0; font-size: 1.25rem; font-weight: 500; font-style: italic; }
+.ant-card p { margin: 0.15rem 0; color: var(--faded); }
+.ant-card .doing { color: var(--cream); }
+.ant-card > button { margin-top: 0.5rem; }
+.kin { margin-top: 0.5rem; padding-left: 0.6rem; border-left: 4px solid; }
+
 .controls { flex-wrap: wrap; }
 .controls .row { --gap: 0.4rem; }
 .sliders { display: flex; gap: 1.5rem; }
@@ -48,5 +56,6 @@ canvas { position: absolute; inset: 0; width: 100%; height: 100%; touch-action: 
   .census div, .sliders label { flex: 1; width: auto; min-width: 0; }
   .controls .row, .sliders { width: 100%; justify-content: space-between; gap: 0.2rem; }
   .sliders { gap: 1rem; }
+  .ant-card { top: 0.4rem; left: 0.4rem; width: calc(100% - 0.8rem); font-size: 0.75rem; }
   .sliders label, .stage > p { font-size: 0.72rem; }
 }

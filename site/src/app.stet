@@ -1,5 +1,6 @@
 // The page.
 import widgets/toasts
+import ./page/ant_card { AntCard }
 import ./page/controls { Controls }
 import ./page/masthead { Masthead }
 import ./page/stage { Stage }
@@ -7,7 +8,7 @@ import ./page/stage { Stage }
 view Page() {
   <main class="dark">
     <Masthead/>
-    <Stage/>
+    <Stage><AntCard/></Stage>
     <Controls/>
     <toasts.ToastList/>
   </main>

@@ -1,8 +1,11 @@
 import shading { Vec2, vec2 }
 import test_tabs { BrowserTab, css, open_tab }
 import ./sim/census { Census }
-import ./tab { Viewport, is_dark, is_mica, is_near, is_sand, open_paused, play_for, redraw }
+import ./tab {
+  Viewport, is_dark, is_mica, is_near, is_sand, lone_leader, open_paused, play_for, redraw,
+}
 import ./viewer/session { opening_world }
+import ./viewer/story { name_of }
 
 with test_tabs
 
@@ -103,4 +106,30 @@ test "a browser that has no GPU is told so" {
   set_time_limit(120s)
   tab = open_tab("/")
   expect tab.is_visible("This page needs WebGPU.")
+}
+
+test "tapping an ant tells her story, and her pair can be separated from her card" {
+  set_time_limit(180s)
+  (tab, world) = (open_paused(), opening_world(is_tall: false))
+  leader = lone_leader(world)
+  Viewport.of(tab).tap(world.bodies[leader].at)
+
+  ant = world.colony.ants[leader]
+  lineage = world.bodies[leader].lineage else panic("a guide has one")
+  family = world.tree.family_of(lineage) else panic("a guide has one")
+  teacher =
+    family.branches[family.branches[lineage.branch].teacher else panic("she was taught")].ant
+  pupil = name_of(ant.tie.partner() else panic("she's leading"))
+  expect tab.texts(css(".ant-card h2")) == [name_of(leader)]
+  expect tab.texts(css(".doing")) == ["Leading {pupil}."]
+  expect tab.texts(css(".landmarks")) == ["Remembers {ant.landmarks.size} landmarks."]
+  expect tab.has_text(css(".helpers"), "Has lately met {ant.helpers.met_lately(world.now)} helper")
+  expect tab.has_text(css(".kin"), "{family.pigment.title} family")
+  expect tab.has_text(css(".kin"), "Learned from {name_of(teacher)},")
+
+  tab.click("Separate them")
+  play_for(tab, 1s)
+  expect tab.texts(css(".doing")) == ["Waiting for {pupil}."]
+  tab.click("Stop following")
+  expect not tab.is_visible(css(".ant-card"))
 }

@@ -1,6 +1,8 @@
 // Helpers for tests that open the page in a tab with a GPU.
 import shading { Vec2 }
 import test_tabs { BrowserTab, TestColor, css, open_blank_tab, wait }
+import ./rules/units { AntId, head_count }
+import ./sim/world { World }
 
 // The page is paused before its first tick, so it shows just what `opening_world` holds.
 pub fn open_paused(width: Int = 900, height: Int = 620) -> BrowserTab {
@@ -70,4 +72,28 @@ pub fn is_near(color: TestColor, hex: u32, slack: Int) -> Bool {
   (color.r - wanted[0]).abs() <= slack
     and (color.g - wanted[1]).abs() <= slack
     and (color.b - wanted[2]).abs() <= slack
+}
+
+// How far an ant is from the nearest pebble, nest or ant who isn't her partner.
+pub fn elbow_room(world: World, id: AntId) -> F32 {
+  at = world.bodies[id].at
+  var least = (world.terrain.pebbles.nearest(at).at - at).length() - 2
+  for nest in world.terrain.nests { least = min(least, (nest.center - at).length() - 34) }
+  for other, one in world.bodies {
+    if other != id and world.colony.ants[id].tie.partner() != AntId.of(other) {
+      least = min(least, (one.at - at).length())
+    }
+  }
+
+  least
+}
+
+pub fn loneliest(world: World, is_wanted: fn(AntId) -> Bool) -> AntId {
+  List.filled_by(head_count, id => AntId(id)).filter(is_wanted).max_by(id => elbow_room(world, id))
+    else panic("no ant is doing that")
+}
+
+// A leader who's in touch with her pupil, was taught herself, and is clear of the crowd.
+pub fn lone_leader(world: World) -> AntId {
+  loneliest(world, id => world.colony.ants[id].tie is :leading(_, 0) and world.bodies[id].lineage?.branch != 0)
 }

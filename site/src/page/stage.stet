@@ -66,9 +66,19 @@ pub fn set_patience(seconds: Int) { @current.world.temperament.patience = ticks(
 
 pub fn gust() { moves.gust(edit @current.world) }
 
+pub fn watch_a_lesson() {
+  if not @current.watch_a_lesson() { toasts.show("Nobody is out just now. Lift a roof first.") }
+}
+
+pub fn stop_following() { @current.stop_following() }
+
+pub fn separate() { @current.separate_followed() }
+
+pub fn move_view(motion: Motion) { @current.move_view(motion) }
+
 fn point_of(event: PointerEvent) -> Vec2 { vec2(F32(event.x), F32(event.y)) }
 
-pub view Stage() {
+pub view Stage(children: view()) {
   var pointers = Pointers.new()
   var moves_view = false
   live hint = hints.hint_for(@current)
@@ -108,9 +118,10 @@ pub view Stage() {
       on.contextmenu={event.prevent_default()}
       on.wheel={
         event.prevent_default()
-        @current.camera.follow(gestures.wheel(event, always_zooms: true))
+        move_view(gestures.wheel(event, always_zooms: true))
       }
     ></canvas>
+    children()
     if @has_gpu == false {
       <p role="alert">"This page needs WebGPU."</p>
     } else {

@@ -1,5 +1,5 @@
 // The part of the world that the window shows.
-import shading { Camera2d, Vec2, vec2 }
+import shading { Camera2d, Vec2, exp, vec2 }
 import extra/gestures { Motion }
 
 // The whole view has this much moss around the sand.
@@ -28,6 +28,16 @@ pub fn Camera.follow(edit self, motion: Motion) {
   @zoom = (@zoom * F32(motion.scale)).clamp(1, most_zoom)
   @look_at(@center + held - @to_world(point))
 }
+
+// Moves a share of the way toward a place and a zoom, for a smooth approach.
+pub fn Camera.glide(edit self, center: Vec2, zoom: F32, seconds: F32) {
+  share = 1 - exp(-seconds * 3.5)
+  @zoom *= (zoom / @zoom).pow(share)
+  @look_at(@center.mix(center, share))
+}
+
+// The zoom at which an ant is about 50 pixels long, whatever the window's size.
+pub fn Camera.close_up(self) -> F32 { (@zoom * 16 / @scale()).clamp(1, most_zoom) }
 
 fn Camera.look_at(edit self, center: Vec2) {
   slack = (@half_size + margin - @window / @scale() / 2).max(Vec2.zero())

@@ -2,7 +2,7 @@
 import ./session { Session }
 
 pub table Hint | cursor: Literal | text: Str {
-  anything     | "crosshair"     | "Brush across a pair to separate them. Drag a pebble, or tap a roof."
+  anything     | "crosshair"     | "Brush across a pair to separate them. Drag a pebble, or tap a roof or an ant."
   brush        | "crosshair"     | "A leader waits until her patience runs out. A dropped passenger is lost."
   pebble       | "grab"          | "Nudge this pebble to bend the routes that pass it, or take it away to break them."
   roof         | "pointer"       | "Tap to lift this roof."

@@ -1,6 +1,7 @@
 // The world together with the person who's watching it: their view, their hand and their clock.
 import shading { Vec2, vec2 }
 import extra/gestures { Motion }
+import /site/src/rules/units { AntId }
 import /site/src/sim/body { tick_seconds, ticks }
 import /site/src/sim/brushing
 import /site/src/sim/world { World }
@@ -19,12 +20,17 @@ pub table Speed | times: Int {
 // A pebble is held by a point that's `offset` from its middle.
 pub type Grip = pebble(id: Size, offset: Vec2) | brush | view
 
+// The camera is left to the viewer, or keeps up with the ant that's followed, or shows everything.
+pub type Gaze = free | tracking(zoom: F32) | overview
+
 // `pointer` is in CSS pixels. `between` is the part of a tick that has passed since the last.
 pub data Session {
   world: World,
   camera: Camera,
   pointer: Vec2? = none,
   grip: Grip? = none,
+  followed: AntId? = none,
+  gaze: Gaze = :free,
   speed: Speed = :natural,
   is_paused: Bool = false,
   between: F32 = 0,
@@ -50,6 +56,35 @@ pub fn Session.advance(edit self, seconds: F32) {
     @world.step()
     @between -= 1
   }
+
+  match @gaze {
+    :free => {}
+    :tracking(zoom) => if @followed is some(id) {
+      @camera.glide(@world.bodies[id].place(@between), zoom, seconds * F32(@speed.times))
+    }
+    :overview => @camera.glide(Vec2.zero(), 1, seconds)
+  }
+}
+
+// Zooming goes on tracking an ant, but panning takes the camera back.
+pub fn Session.move_view(edit self, motion: Motion) {
+  @camera.follow(motion)
+  is_zoom = motion.scale != 1.0
+  @gaze = if @gaze is :tracking(_) and is_zoom { :tracking(@camera.zoom) } else { :free }
+}
+
+// Returns false if every ant is resting.
+pub fn Session.watch_a_lesson(edit self) -> Bool {
+  @followed = picking.ant_worth_watching(@world, except: @followed) else return false
+  @gaze = :tracking(@camera.close_up())
+  true
+}
+
+pub fn Session.stop_following(edit self) { (@followed, @gaze) = (none, :overview) }
+
+pub fn Session.separate_followed(edit self) {
+  id = @followed else return
+  brushing.separate(edit @world, id, @world.bodies[id].facing.perpendicular())
 }
 
 pub fn Session.brush(self) -> Vec2? {
@@ -57,8 +92,15 @@ pub fn Session.brush(self) -> Vec2? {
 }
 
 pub fn Session.target(self) -> Target? {
-  picking.target_at(@world, @camera.to_world(try @pointer), slack: 5 / @camera.scale())
+  picking.target_at(@world, @camera.to_world(try @pointer), @slack())
 }
+
+pub fn Session.ant_under_pointer(self) -> AntId? {
+  picking.ant_at(@world, @camera.to_world(try @pointer), @slack())
+}
+
+// The pointer may miss a small thing by a few pixels.
+fn Session.slack(self) -> F32 { 5 / @camera.scale() }
 
 // This is called once the pointer has moved too far for its press to be a tap.
 pub fn Session.drag(edit self, motion: Motion, moves_view: Bool) {
@@ -69,13 +111,13 @@ pub fn Session.drag(edit self, motion: Motion, moves_view: Bool) {
   match grip {
     :pebble(id, offset) => @world.terrain.move_pebble(id, @camera.to_world(to) - offset)
     :brush => brushing.sweep(edit @world, @camera.to_world(from), @camera.to_world(to))
-    :view => @camera.follow(motion)
+    :view => @move_view(motion)
   }
 }
 
 fn Session.grip_at(self, point: Vec2) -> Grip {
   at = @camera.to_world(point)
-  :pebble(id) = picking.target_at(@world, at, slack: 5 / @camera.scale()) else return :brush
+  :pebble(id) = picking.target_at(@world, at, @slack()) else return :brush
   :pebble(id, at - @world.terrain.pebbles.all[id].at)
 }
 
@@ -83,7 +125,12 @@ pub type Refusal = last_roof
 
 pub fn Session.tap(edit self, point: Vec2) -> Refusal? {
   @pointer = point
-  some(:nest(id)) = @target() else return none
+  some(:nest(id)) = @target() else {
+    @followed = @ant_under_pointer()
+    @gaze = :tracking(@camera.zoom)
+    return none
+  }
+
   if not @world.terrain.nest(id).has_roof {
     @world.replace_roof(id)
   } else if not @world.lift_roof(id) {

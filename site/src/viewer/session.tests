@@ -40,3 +40,22 @@ test "a tap lifts a roof or puts it back, but never takes the last" {
     == [none, :last_roof, none, none]
   expect session.world.terrain.nests.map(nest => nest.has_roof) == [true, false, false]
 }
+
+test "the camera keeps up with the pupil who's watched, and draws back when she's let go" {
+  var session = Session(moving_world(seconds: 40), window)
+  expect session.watch_a_lesson()
+  for _ in 0..180 { session.advance(1.0 / 60.0) }
+  pupil = session.followed else panic("somebody is followed")
+  expect session.world.colony.ants[pupil].tie is :following(_)
+  expect session.camera.scale() > 15
+    and session.world.bodies[pupil].is_near(session.camera.center, 5)
+
+  session.stop_following()
+  for _ in 0..180 { session.advance(1.0 / 60.0) }
+  expect session.camera.zoom < 1.01
+}
+
+test "there's no lesson to watch in a colony at rest" {
+  var session = Session(World.new(1), window)
+  expect not session.watch_a_lesson() and session.followed is none
+}
