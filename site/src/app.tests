@@ -1,8 +1,9 @@
 import shading { Vec2, vec2 }
-import test_tabs { BrowserTab, css, open_tab }
+import test_tabs { BrowserTab, css, open_tab, wait }
 import ./sim/census { Census }
 import ./tab {
-  Viewport, is_dark, is_mica, is_near, is_sand, lone_leader, open_paused, play_for, redraw,
+  Viewport, is_dark, is_mica, is_near, is_sand, lone_leader, loneliest, zoom_in_on, open_paused,
+  play_for, redraw,
 }
 import ./viewer/session { opening_world }
 import ./viewer/story { name_of }
@@ -86,7 +87,7 @@ test "the page shows the census, and brushing and the sliders change it" {
   expect tab.texts(css(".sliders b")) == ["0 helpers", "9 s"]
   tab.set_frame_rate(10)
   tab.click("12×")
-  test_tabs.wait(6s)
+  wait(6s)
   expect count_of(tab, "teaching") == 0 and count_of(tab, "sheltered") > 500
 }
 
@@ -97,7 +98,7 @@ test "the world goes on from where it was after the GPU is lost" {
   seen.tap(clover)
   play_for(tab, 2s)
   tab.lose_gpu(missing_for: 1s)
-  test_tabs.wait(5s)
+  wait(5s)
   redraw(tab)
   expect is_sand(seen.color_at(clover + vec2(14, 0))) and crowding(seen, old_oak) >= 5
 }
@@ -132,4 +133,51 @@ test "tapping an ant tells her story, and her pair can be separated from her car
   expect tab.texts(css(".doing")) == ["Waiting for {pupil}."]
   tab.click("Stop following")
   expect not tab.is_visible(css(".ant-card"))
+}
+
+test "close up, a leader has a painted tail, a pupil behind her, and a ring of patience" {
+  set_time_limit(180s)
+  (tab, world) = (open_paused(), opening_world(is_tall: false))
+  id = lone_leader(world)
+  (leader, pupil) = (
+    world.bodies[id],
+    world.bodies[world.colony.ants[id].tie.partner() else panic("she's leading")],
+  )
+  paint = (world.tree.family_of(leader.lineage) else panic("a guide has one")).pigment.hex
+  seen = zoom_in_on(tab, leader)
+
+  // This looks at the side of her tail that's away from the sun, where there's no white gleam.
+  expect is_near(seen.color_at(leader.was_at - leader.facing + vec2(0.12, 0.16)), paint, 60)
+  expect is_dark(seen.color_at(leader.was_at + leader.facing))
+  expect is_dark(seen.color_at(pupil.was_at - pupil.facing * 1.1))
+  expect seen.colors_around(1.9).count(is_sand) < 3
+  expect seen.colors_around(3.8).count(color => is_near(color, 0xffffff, 30)) > 10
+
+  // After two seconds apart, the ring has drained from the top to about half way round.
+  tab.click("Separate them")
+  play_for(tab, 2s)
+  redraw(tab)
+  expect tab.has_text(css(".doing"), "Waiting for")
+  ring = seen.colors_around(3.1).map(color => is_near(color, paint, 30))
+  expect ring[..8].count(is_left => is_left) <= 3 and ring[14..].count(is_left => is_left) >= 8
+}
+
+test "close up, a passenger rides ahead of her carrier, and is ringed as lost when she's dropped" {
+  set_time_limit(180s)
+  (tab, world) = (open_paused(), opening_world(is_tall: false))
+  carrier = world.bodies[loneliest(world, id => world.colony.ants[id].tie is :carrying(_))]
+  seen = zoom_in_on(tab, carrier)
+  expect is_near(
+    seen.color_at(carrier.was_at + carrier.facing * 2 + vec2(0.12, 0.16)),
+    0xb06a20,
+    55,
+  )
+  expect tab.has_text(css(".doing"), "Being carried by")
+
+  tab.click("Separate them")
+  play_for(tab, 2s)
+  wait(3s)
+  redraw(tab)
+  expect tab.texts(css(".doing")) == ["Lost."]
+  expect 9 <= seen.colors_around(2.7).count(color => color.r < 185 and color.b < 150) <= 20
 }

@@ -1,7 +1,8 @@
 // Helpers for tests that open the page in a tab with a GPU.
-import shading { Vec2 }
+import shading { Vec2, direction }
 import test_tabs { BrowserTab, TestColor, css, open_blank_tab, wait }
 import ./rules/units { AntId, head_count }
+import ./sim/body { Body }
 import ./sim/world { World }
 
 // The page is paused before its first tick, so it shows just what `opening_world` holds.
@@ -95,5 +96,22 @@ pub fn loneliest(world: World, is_wanted: fn(AntId) -> Bool) -> AntId {
 
 // A leader who's in touch with her pupil, was taught herself, and is clear of the crowd.
 pub fn lone_leader(world: World) -> AntId {
-  loneliest(world, id => world.colony.ants[id].tie is :leading(_, 0) and world.bodies[id].lineage?.branch != 0)
+  loneliest(
+    world,
+    id => world.colony.ants[id].tie is :leading(_, 0) and world.bodies[id].lineage?.branch != 0,
+  )
+}
+
+// Taps an ant in a paused tab, and zooms all the way in. The view then keeps her in its middle.
+pub fn zoom_in_on(tab: BrowserTab, one: Body) -> Viewport {
+  Viewport.of(tab).tap(one.at)
+  for _ in 0..12 { tab.scroll_by(css("canvas"), 0.0, -400.0) }
+  wait(3s)
+  redraw(tab)
+  Viewport.of(tab, center: one.was_at, zoom: 12.0)
+}
+
+// The colors at 24 places on a circle around the middle of the view, clockwise from the top.
+pub fn Viewport.colors_around(self, radius: F32) -> List<TestColor> {
+  List.filled_by(24, k => @color_at(@center + direction((F32(k) - 5.5) * 0.2618) * radius))
 }

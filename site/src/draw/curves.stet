@@ -49,6 +49,10 @@ pub fn add_path(
   }
 }
 
+pub fn Curve.widened(self, by: F32, color: Rgba) -> Curve {
+  Curve { ..self, start_radius: @start_radius + by, end_radius: @end_radius + by, color }
+}
+
 pub fn growth(born: F32, lens: Lens) -> F32 { saturate((lens.time - born) / seconds_to_grow) }
 
 pub fn strength(retired: F32, lens: Lens) -> F32 {

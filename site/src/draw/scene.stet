@@ -13,6 +13,7 @@ import ./ground
 import ./hollows
 import ./ink { Ink }
 import ./lessons { Lessons }
+import ./marks { Marks }
 import ./paint { Lens }
 import ./stones
 
@@ -29,6 +30,7 @@ pub fn draw(canvas: HTMLCanvasElement, session: Session, tree: Ink) {
     pass.camera = camera
     draw_ground(edit pass, world.terrain, lens)
     tree.draw(edit pass, lens)
+    draw_marks(edit pass, Marks.of(session), lens)
     draw_lessons(edit pass, Lessons.of(world, between), lens)
     draw_pebbles(edit pass, world.terrain, lens)
     draw_ants(edit pass, world, between, lens)
@@ -45,6 +47,16 @@ fn draw_ground(edit pass: RenderPass, terrain: Terrain, lens: Lens) {
     :premultiplied,
     nest => hollows.floor_quad(nest),
     (pixel, nest) => hollows.floor_at(nest, pixel.position_2d(), lens),
+  )
+}
+
+fn draw_marks(edit pass: RenderPass, all: Marks, lens: Lens) {
+  curves.draw(edit pass, gpu.Buffer.of(all.lines), lens)
+  pass.draw_quads(
+    gpu.Buffer.of(all.rings),
+    :premultiplied,
+    ring => ring.quad(lens),
+    (pixel, ring) => ring.color_at(pixel.position_2d(), lens),
   )
 }
 

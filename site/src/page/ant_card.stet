@@ -8,23 +8,35 @@ live quorum = stage.current.world.temperament.quorum
 
 pub view AntCard() {
   ant = @followed else return
+
   <aside class="ant-card" aria-label="The ant you're following">
     <header>
       <h2>{ant.name}</h2>
-      <button class="ghost icon small" aria-label="Stop following" on.click={stage.stop_following()}><Icon name={icons.x}/></button>
+      <button
+        class="ghost icon small"
+        aria-label="Stop following"
+        on.click={stage.stop_following()}
+      >
+        <Icon name={icons.x}/>
+      </button>
     </header>
     <p class="doing">{ant.doing}</p>
     <p class="landmarks">"Remembers {ant.landmarks.with_noun("landmark", "landmarks")}."</p>
     if ant.helpers is some(helpers) {
-      <p class="helpers">"Has lately met {helpers.with_noun("helper", "helpers")}, so she'd now {if helpers >= @quorum { "carry" } else { "teach" }}."</p>
+      <p class="helpers">
+        "Has lately met {helpers.with_noun("helper", "helpers")}, so she'd now {if helpers >= @quorum { "carry" } else { "teach" }}."
+      </p>
     }
     if ant.kin is some(kin) { <Kinship kin={kin}/> }
-    <button class="small" disabled={not ant.has_partner} on.click={stage.separate()}>"Separate them"</button>
+    <button class="small" disabled={not ant.has_partner} on.click={stage.separate()}>
+      "Separate them"
+    </button>
   </aside>
 }
 
 view Kinship(kin: Kin) {
   hex = kin.pigment.hex
+
   <div class="kin" style.border-color="rgb({hex >> 16} {(hex >> 8) & 255} {hex & 255})">
     <b>"{kin.pigment.title} family"</b>
     <p>

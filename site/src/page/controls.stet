@@ -27,8 +27,12 @@ pub view Controls() {
           </button>
         }
       </div>
-      <button class="primary" on.click={stage.watch_a_lesson()}><Icon name={icons.eye}/>"Watch a lesson"</button>
-      <button class="ghost" aria-label="Gust" on.click={stage.gust()}><Icon name={icons.wind}/><span class="wide-only">"Gust"</span></button>
+      <button class="primary" on.click={stage.watch_a_lesson()}>
+        <Icon name={icons.eye}/>"Watch a lesson"
+      </button>
+      <button class="ghost" aria-label="Gust" on.click={stage.gust()}>
+        <Icon name={icons.wind}/><span class="wide-only">"Gust"</span>
+      </button>
     </div>
     <div class="sliders">
       <label>

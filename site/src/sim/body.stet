@@ -53,6 +53,10 @@ pub fn Body.start(edit self, task: Task) { (@task, @pause) = (task, 0) }
 
 pub fn Body.is_resting_in(self, nest: NestId) -> Bool { @task is :resting and @home == nest }
 
+pub fn Body.is_missing_a_pebble(self) -> Bool {
+  @task is :returning | :outbound and @trip.searched > 0
+}
+
 // Where she's drawn, as `between` runs from 0 to 1 through the latest tick.
 pub fn Body.place(self, between: F32) -> Vec2 { @was_at.mix(@at, between) }
 

@@ -41,6 +41,6 @@ pub fn separate(edit world: World, id: AntId, way: Vec2) {
 
 fn throw(edit world: World, id: AntId, way: Vec2) {
   edit one = world.bodies[id]
-  one.tumble = way.rotate(direction(world.dice.between(-0.4, 0.4))) * world.dice.between(45, 80)
+  one.tumble = way.rotate(direction(world.dice.between(-0.4, 0.4))) * world.dice.between(52, 85)
   one.pause = 0
 }

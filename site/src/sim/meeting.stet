@@ -1,13 +1,13 @@
 // Finds the ants who are passing each other.
-import /site/src/rules/units { AntId, head_count }
+import /site/src/rules/units { AntId }
 import ./world { World }
 
 const cell_size: F32 = 3
 
 // Each guide meets the last one who was found in the same small cell of ground.
-pub fn introduce_neighbors(edit world: World) {
+pub fn introduce(edit world: World, ants: [AntId]) {
   var last_in_cell = Map<Int, AntId>()
-  for id in 0..head_count {
+  for id in ants {
     if not world.colony.ants[id].knows_way { continue }
     place = world.bodies[id].at / cell_size + 100
     cell = place.y.to_int_clamped(0, 199) * 200 + place.x.to_int_clamped(0, 199)

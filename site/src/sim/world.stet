@@ -38,34 +38,60 @@ pub fn World.new(seed: u32, is_tall: Bool = false) -> World {
 }
 
 pub fn World.step(edit self) {
+  for id, edit one in @bodies {
+    if one.task is not :resting { continue }
+    one.was_at = one.at
+    if not one.keep_tumbling(@terrain) {
+      resting.step(edit one, AntId(id), edit @dice, @terrain.nests[Int(one.home)])
+    }
+  }
+
+  @step_busy_ants()
+}
+
+// Lets time pass quickly, by leaving the resting ants where they are.
+pub fn World.skip_ahead(edit self, time: Tick) {
+  for _ in 0..time { @step_busy_ants() }
+}
+
+fn World.step_busy_ants(edit self) {
   @now += 1
   @terrain.step()
   if @now % 30 == 0 { moves.review(edit self) }
   if @now % 10 == 0 { scouting.send_scouts(edit self) }
-  for edit one in @bodies { one.was_at = one.at }
-  for id in 0..head_count { @step_ant(id) }
+
+  busy = @busy_ants()
+  for id in busy { @bodies[id].was_at = @bodies[id].at }
+  for id in busy { @step_ant(id) }
 
   // Pupils and passengers go last, so that they keep up with where their guides are now.
-  for id in 0..head_count {
-    if @bodies[id].task is :accompanying and @bodies[id].tumble is none {
-      accompanying.step(edit self, id)
-    }
+  for id in busy {
+    :leading(partner, _) | :carrying(partner) = @colony.ants[id].tie else continue
+    if @bodies[partner].tumble is none { accompanying.step(edit self, partner) }
   }
 
-  if @now % 3 == 0 { meeting.introduce_neighbors(edit self) }
+  if @now % 3 == 0 { meeting.introduce(edit self, busy) }
+}
+
+// Everyone who isn't resting.
+pub fn World.busy_ants(self) -> List<AntId> {
+  var busy = List<AntId>()
+  for id, one in @bodies {
+    if one.task is not :resting { busy.push(AntId(id)) }
+  }
+
+  busy
 }
 
 fn World.step_ant(edit self, id: AntId) {
   if @bodies[id].keep_tumbling(@terrain) { return }
   match @bodies[id].task {
-    :resting =>
-      resting.step(edit @bodies[id], id, edit @dice, @terrain.nests[Int(@bodies[id].home)])
     :scouting(search) => scouting.step(edit self, id, search)
     :straying(since) => straying.step(edit self, id, since)
     :returning => guiding.go_back(edit self, id)
     :fetching(nestmate) => guiding.fetch(edit self, id, nestmate)
     :outbound => guiding.go_out(edit self, id)
-    :accompanying => {}
+    :resting | :accompanying => {}
   }
 }
 

@@ -24,7 +24,11 @@ pub fn ant_at(world: World, at: Vec2, slack: F32) -> AntId? {
   var nearest: AntId? = none, least = 2 + slack
   for id in 0..head_count {
     distance = (world.bodies[id].at - at).length()
-    if world.bodies[id].task is not :resting and distance < least { (nearest, least) = (id, distance) }
+
+    // A passenger is drawn on top of her carrier, so she's the one who's tapped.
+    is_on_top =
+      world.bodies[id].task is not :resting and world.colony.ants[id].tie is not :carrying(_)
+    if is_on_top and distance < least { (nearest, least) = (id, distance) }
   }
 
   nearest else ant_of_bud_at(world, at, 1 + slack)
@@ -46,7 +50,11 @@ fn ant_of_bud_at(world: World, at: Vec2, reach: F32) -> AntId? {
 // The pupil who has the most of her lesson still to come, of those who are well out on the sand.
 // If there's no such lesson, any ant who's up and about will do.
 pub fn ant_worth_watching(world: World, except: AntId?) -> AntId? {
-  about = List.filled_by(head_count, id => AntId(id)).filter(id => world.bodies[id].task is not :resting and some(id) != except)
-  pupils = about.filter(id => world.colony.ants[id].tie is :following(_) and world.colony.ants[id].landmarks.size >= 2)
+  about = List
+    .filled_by(head_count, id => AntId(id))
+    .filter(id => world.bodies[id].task is not :resting and some(id) != except)
+  pupils = about.filter(
+    id => world.colony.ants[id].tie is :following(_) and world.colony.ants[id].landmarks.size >= 2
+  )
   pupils.min_by(id => world.colony.ants[id].landmarks.size) else about.first()
 }

@@ -9,7 +9,7 @@ import ./camera { Camera }
 import ./picking { Target }
 
 // The page opens in the middle of a move, when there's already a tree to see.
-const head_start = ticks(205)
+const head_start = ticks(203)
 
 pub table Speed | times: Int {
   natural       | 1
@@ -44,7 +44,10 @@ pub fn opening_world(is_tall: Bool) -> World {
   var opening = World.new(1, is_tall)
   opening.is_windy = true
   _ = opening.lift_roof(:old_oak)
-  for _ in 0..head_start { opening.step() }
+  opening.skip_ahead(head_start)
+
+  // The resting ants need a few seconds to spread out.
+  for _ in 0..ticks(7) { opening.step() }
   opening
 }
 

@@ -58,9 +58,7 @@ fn kin_of(world: World, id: AntId) -> Kin? {
 fn doing(world: World, id: AntId) -> Text {
   one = world.bodies[id]
   if one.tumble is not none { return "Tumbling head over heels." }
-  if one.task is :returning | :outbound and one.trip.searched > 0 {
-    return "Looking for a pebble that used to be here."
-  }
+  if one.is_missing_a_pebble() { return "Looking for a pebble that used to be here." }
 
   match world.colony.ants[id].tie {
     :leading(pupil, waited) if waited > 2 => "Waiting for {name_of(pupil)}."
