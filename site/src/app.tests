@@ -1,6 +1,7 @@
 import shading { Vec2, vec2 }
 import test_tabs { BrowserTab, css, open_tab, wait }
 import ./sim/census { Census }
+import ./sim/world { World }
 import ./tab {
   Viewport, is_dark, is_mica, is_near, is_sand, lone_leader, loneliest, zoom_in_on, open_paused,
   play_for, redraw,
@@ -17,6 +18,13 @@ const clover = vec2(126, 50)
 // How many of ten places across a nest have an ant on them.
 fn crowding(seen: Viewport, center: Vec2) -> Int {
   List.filled_by(10, k => seen.color_at(center + vec2(F32(k) * 3 - 15, 4))).count(is_dark)
+}
+
+fn trunks_seen(seen: Viewport, world: World) -> Int {
+  world.tree.families.count((_, family) => {
+    founder = family.branches[0]
+    is_near(seen.color_at(founder.bud - founder.heading * 2.5), family.pigment.hex, 70)
+  })
 }
 
 fn count_of(tab: BrowserTab, kind: Str) -> Int {
@@ -40,12 +48,12 @@ test "the first screen has moss, pebbles, roofs, a crowded nest and a colored tr
   expect crowding(seen, old_oak) >= 5 and crowding(seen, clover) <= 2
 
   // Families cross each other, and ants walk over them, so not every trunk can be seen.
-  trunks_seen = world.tree.families.count((_, family) => {
-    founder = family.branches[0]
-    is_near(seen.color_at(founder.bud - founder.heading * 2.5), family.pigment.hex, 70)
-  })
+  expect trunks_seen(seen, world) >= 7
 
-  expect trunks_seen >= 7
+  // The family of an ant who's tapped stands out, and the rest grow pale.
+  seen.tap(world.bodies[lone_leader(world)].at)
+  redraw(tab)
+  expect 1 <= trunks_seen(seen, world) <= 3
 }
 
 test "a pebble is drawn where it's dragged to, and every roof but the last can be tapped off" {
@@ -153,7 +161,7 @@ test "close up, a leader has a painted tail, a pupil behind her, and a ring of p
   expect seen.colors_around(1.9).count(is_sand) < 3
   expect seen.colors_around(3.8).count(color => is_near(color, 0xffffff, 30)) > 10
 
-  // After two seconds apart, the ring has drained from the top to about half way round.
+  // After two seconds apart, the ring has drained from the top to two fifths of the way round.
   tab.click("Separate them")
   play_for(tab, 2s)
   redraw(tab)

@@ -6,7 +6,7 @@ import ./paint { Lens }
 
 pub const not_yet: F32 = 1e9
 
-const joints = 10
+const joints = 14
 const seconds_to_grow: F32 = 1.5
 
 // A cubic curve, which leaves `start` at the velocity `leaving` and reaches `end` at `arriving`. It
@@ -64,7 +64,7 @@ fn Curve.point(self, t: F32) -> Vec2 {
 }
 
 // `across` is how far a pixel is from the middle of the stroke.
-data Stripe { across: F32, radius: F32 }
+data Stripe { at: Vec2, across: F32, radius: F32 }
 
 pub fn draw(edit pass: RenderPass, all: gpu.Buffer<Curve>, lens: Lens) {
   camera = pass.camera
@@ -77,16 +77,19 @@ pub fn draw(edit pass: RenderPass, all: gpu.Buffer<Curve>, lens: Lens) {
       curve = all.items()[index]
       t = F32(corner / 2) / joints * growth(curve.born, lens)
       sideways = (curve.point(t + 0.01) - curve.point(t - 0.01)).normalize_or_zero().perpendicular()
-      radius = mix(curve.start_radius, curve.end_radius, t)
+      radius = mix(curve.start_radius, curve.end_radius, t) * lens.line_weight
       across = (radius + lens.pixel) * (F32(corner % 2) * 2 - 1)
-      (camera.project(curve.point(t) + sideways * across), Stripe { across, radius })
+      at = curve.point(t) + sideways * across
+      (camera.project(at), Stripe { at, across, radius })
     },
     (_, stripe, index) => {
       curve = all.items()[index]
-      curve.color.rgb().with_alpha(
-        curve.color.a * strength(curve.retired, lens)
-          * lens.coverage(stripe.across.abs() - stripe.radius)
-      )
+
+      // The ink lies on sand, so close up its edge is rough and grains show through it.
+      grain = lens.grain(stripe.at, 0.16)
+      covered = lens.coverage(stripe.across.abs() - stripe.radius + max(grain, 0) * 0.2)
+        * (1 - max(grain, 0) * 0.7)
+      curve.color.rgb().with_alpha(curve.color.a * strength(curve.retired, lens) * covered)
     },
   )
 }

@@ -19,7 +19,8 @@ pub fn floor_at(nest: Nest, at: Vec2, lens: Lens) -> Rgba {
   offset = at - nest.center
   outside = offset.length() - nest_radius
   under_wall = smoothstep(-7, 1, (offset - shadow_direction * 2).length() - nest_radius)
-  soil = earth * (1.05 - under_wall * 0.45 + lens.grain(at, 0.5) * 0.25)
+  soil =
+    earth * (1.05 - under_wall * 0.45 + lens.grain(at, 0.5) * 0.15 + lens.grain(at, 0.14) * 0.25)
 
   var color = over(transparent, soil, smoothstep(3, -0.5, outside + clouds(at * 0.3) * 2 - 1))
   if outside.abs() > 4 { return color }

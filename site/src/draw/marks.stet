@@ -1,7 +1,7 @@
 // Rings and lines that show what the ants are thinking, and what the viewer is doing.
 import math { tau }
 import shading { Quad, Rgb, Rgba, Vec2, fract, round, srgb, transparent, white }
-import /site/src/rules/units { AntId, head_count }
+import /site/src/rules/units { AntId }
 import /site/src/sim/brushing { brush_radius }
 import /site/src/sim/families { Lineage }
 import /site/src/sim/noticing { place_of }
@@ -20,18 +20,14 @@ pub data Marks { rings: List<Ring> = [], lines: List<Curve> = [] }
 
 pub fn Marks.of(session: Session) -> Marks {
   var marks = Marks {}
-  for id in 0..head_count {
-    if session.world.bodies[id].task is not :resting {
-      marks.add_thoughts(session.world, id, session.between)
-    }
-  }
+  for id in session.world.busy_ants() { marks.add_thoughts(session.world, id, session.between) }
 
   if session.followed is some(id) {
     marks.add_ancestry(session.world, id)
     marks.add_memory(session.world, id)
     at = session.world.bodies[id].place(session.between)
     marks.rings.push(Ring { at, radius: 3.8, color: white.opaque() })
-    marks.rings.push(Ring { at, radius: 4.1, color: charcoal.opaque() })
+    marks.rings.push(Ring { at, radius: 4.05, color: charcoal.opaque() })
   }
 
   if session.brush() is some(at) {
@@ -41,14 +37,8 @@ pub fn Marks.of(session: Session) -> Marks {
   marks
 }
 
-// A pupil has no place in the tree yet, so she's shown with her leader's.
-fn lineage_for(world: World, id: AntId) -> Lineage? {
-  guide = if world.colony.ants[id].tie is :following(leader) { leader } else { id }
-  world.bodies[guide].lineage
-}
-
 fn color_for(world: World, id: AntId) -> Rgb {
-  if world.tree.family_of(lineage_for(world, id)) is some(family) {
+  if world.tree.family_of(world.lineage_shown(id)) is some(family) {
     ink.color_of(family.pigment)
   } else {
     charcoal
@@ -96,14 +86,15 @@ fn Marks.add_memory(edit self, world: World, id: AntId) {
 
 // The limbs from the root of the tree to her own bud are outlined in white.
 fn Marks.add_ancestry(edit self, world: World, id: AntId) {
-  lineage = lineage_for(world, id) else return
+  lineage = world.lineage_shown(id) else return
   family = world.tree.family_of(lineage) else return
-  limbs = family.ancestry(lineage.branch)
-    .map(elder => ink.limb_of(family, family.branches[elder], ink.color_of(family.pigment)))
-  for limb in limbs { @lines.push(limb.widened(0.75, white.opaque())) }
+  limbs = family.ancestry(lineage.branch).map(
+    elder => ink.limb_of(family, family.branches[elder], ink.color_of(family.pigment).opaque())
+  )
+  for limb in limbs { @lines.push(limb.widened(0.65, white.opaque())) }
   for limb in limbs { @lines.push(limb.widened(0.2, limb.color)) }
   for limb in limbs {
-    @rings.push(Ring { at: limb.end, radius: limb.end_radius + 0.6, color: white.opaque() })
+    @rings.push(Ring { at: limb.end, radius: limb.end_radius + 0.4, color: charcoal.opaque() })
   }
 }
 
@@ -114,6 +105,6 @@ pub fn Ring.color_at(self, at: Vec2, lens: Lens) -> Rgba {
   is_gap =
     @is_dashed and fract(offset.y.atan2(offset.x) / tau * round(@radius * 3) + lens.time) > 0.6
   if is_gap { return transparent }
-  outside = (offset.length() - @radius).abs() - max(0.14, lens.pixel * 0.7)
+  outside = (offset.length() - @radius).abs() - max(0.2 * lens.line_weight, lens.pixel * 0.7)
   over(transparent, @color.rgb(), @color.a * lens.coverage(outside))
 }

@@ -2,8 +2,10 @@
 import shading { Rgb, Rgba, Vec2, noise, rgb, rgba, saturate, smoothstep, vec2 }
 import /site/src/sim/geometry { nearest_on_line }
 
-// `pixel` is the width of one pixel in the world's units, and `time` is in seconds.
-pub data Lens { pixel: F32, time: F32 }
+// `pixel` is the width of one pixel in the world's units, and `time` is in seconds. Lines are
+// drawn at `line_weight` times their width, which falls as the view closes in, so that they don't
+// bury the ants.
+pub data Lens { pixel: F32, time: F32, line_weight: F32 }
 
 // How much of a pixel a shape covers, from the distance to its edge, which is negative inside.
 pub fn Lens.coverage(self, distance: F32) -> F32 { saturate(0.5 - distance / @pixel) }

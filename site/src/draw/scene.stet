@@ -2,7 +2,7 @@
 import browser
 import gpu
 import graphics { Frame, RenderPass }
-import shading { black }
+import shading { black, sqrt }
 import /site/src/rules/units { ticks_per_second }
 import /site/src/sim/terrain { Terrain }
 import /site/src/sim/world { World }
@@ -24,6 +24,7 @@ pub fn draw(canvas: HTMLCanvasElement, session: Session, tree: Ink) {
   lens = Lens {
     pixel: camera.size.y / F32(frame.height),
     time: (F32(world.now) + between) / ticks_per_second,
+    line_weight: min(sqrt(4.5 / session.camera.scale()), 1.1),
   }
 
   frame.render_to_screen(black, (edit pass) => {

@@ -39,7 +39,7 @@ task find_gpu {
 task play {
   run while @has_gpu == true and @screen is some(canvas)
 
-  var tree = Ink.of(@current.world.tree)
+  var tree = Ink.of(@current.world.tree, spotlit: none)
   var last_frame = await Window.next_frame()
   loop {
     now = await Window.next_frame()
@@ -47,7 +47,7 @@ task play {
     // A hidden tab gets no frames, so the gap is limited.
     @current.advance(F32(min(now - last_frame, 100.0) / 1000.0))
     last_frame = now
-    if tree.revision != @current.world.tree.revision { tree = Ink.of(@current.world.tree) }
+    tree.refresh(@current.world.tree, @current.spotlit_family())
 
     graphics.resize_to_display(canvas)
     @current.camera.window =

@@ -4,7 +4,7 @@ import /site/src/rules/units { AntId, Tick, head_count }
 import ./accompanying
 import ./body { Body, ticks }
 import ./dice { Dice }
-import ./families { Tree }
+import ./families { Lineage, Tree }
 import ./guiding
 import ./meeting
 import ./moves { Record }
@@ -15,7 +15,7 @@ import ./straying
 import ./terrain { Terrain }
 
 // A guide carries once she has lately met `quorum` helpers, and waits for a pupil for `patience`.
-pub data Temperament { quorum: Size = 8, patience: Tick = ticks(4) }
+pub data Temperament { quorum: Size = 8, patience: Tick = ticks(5) }
 
 // An ant's id is her place both in `bodies` and in the colony.
 pub data World {
@@ -110,6 +110,12 @@ pub fn World.lift_roof(edit self, id: NestId) -> Bool {
   }
 
   true
+}
+
+// A pupil or a passenger has no place in the tree, so she's shown with her guide's.
+pub fn World.lineage_shown(self, id: AntId) -> Lineage? {
+  guide = if @colony.ants[id].tie is :following(other) | :carried(other) { other } else { id }
+  @bodies[guide].lineage
 }
 
 fn World.working_families(self) -> Set<Int> {

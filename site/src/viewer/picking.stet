@@ -47,14 +47,22 @@ fn ant_of_bud_at(world: World, at: Vec2, reach: F32) -> AntId? {
   nearest
 }
 
-// The pupil who has the most of her lesson still to come, of those who are well out on the sand.
-// If there's no such lesson, any ant who's up and about will do.
+// Of the pupils who are early in their lessons, the one who's farthest from any other pupil. If
+// there are none, any ant who's up and about will do.
 pub fn ant_worth_watching(world: World, except: AntId?) -> AntId? {
-  about = List
-    .filled_by(head_count, id => AntId(id))
-    .filter(id => world.bodies[id].task is not :resting and some(id) != except)
-  pupils = about.filter(
-    id => world.colony.ants[id].tie is :following(_) and world.colony.ants[id].landmarks.size >= 2
-  )
-  pupils.min_by(id => world.colony.ants[id].landmarks.size) else about.first()
+  busy = world.busy_ants().filter(id => some(id) != except)
+  pupils = busy.filter(id => world.colony.ants[id].tie is :following(_))
+  early = pupils.filter(id => 1 <= world.colony.ants[id].landmarks.size <= 4)
+  early.max_by(id => distance_from_others(world, id, pupils)) else pupils.first() else busy.first()
+}
+
+fn distance_from_others(world: World, id: AntId, others: [AntId]) -> F32 {
+  var least = F32.infinity()
+  for other in others {
+    if other != id {
+      least = min(least, (world.bodies[other].at - world.bodies[id].at).length())
+    }
+  }
+
+  least
 }

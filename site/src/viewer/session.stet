@@ -83,6 +83,9 @@ pub fn Session.watch_a_lesson(edit self) -> Bool {
   true
 }
 
+// The family of the ant who's followed stands out from the others.
+pub fn Session.spotlit_family(self) -> Int? { @world.lineage_shown(try @followed)?.family }
+
 pub fn Session.stop_following(edit self) { (@followed, @gaze) = (none, :overview) }
 
 pub fn Session.separate_followed(edit self) {
