@@ -1,5 +1,5 @@
 @import "stet/look";
-@palette { color: #b9c96a; gray: warm }
+@palette { color: #b9c96a }
 
 :root {
   --moss: #131f15;
@@ -49,6 +49,13 @@ canvas { position: absolute; inset: 0; width: 100%; height: 100%; touch-action: 
 .sliders b { color: var(--cream); font-weight: 600; }
 .sliders input { width: 100%; height: 1.2rem; min-height: 0; margin: 0; }
 
+.notebook { width: min(38rem, 94vw); max-width: none; color: var(--cream); background: var(--moss); }
+.notebook header, .notebook > .row { display: flex; align-items: center; justify-content: space-between; }
+.notebook h2 { margin: 0; font-size: 1.35rem; font-weight: 500; font-style: italic; }
+.notebook :is(ul, p) { color: var(--faded); }
+.notebook table :is(th, td, tr), .notebook table { background: var(--moss); }
+.notebook b { color: var(--cream); }
+
 @media (max-width: 700px) {
   .masthead { flex-direction: column; align-items: stretch; }
   .masthead p { font-size: 0.7rem; }
@@ -56,6 +63,8 @@ canvas { position: absolute; inset: 0; width: 100%; height: 100%; touch-action: 
   .census div, .sliders label { flex: 1; width: auto; min-width: 0; }
   .controls .row, .sliders { width: 100%; justify-content: space-between; gap: 0.2rem; }
   .sliders { gap: 1rem; }
+  .stage > .hint { right: 7.5rem; border-radius: 0.6rem; line-height: 1.3; }
+  .controls button { padding-inline: 0.5rem; }
   .ant-card { top: 0.4rem; left: 0.4rem; width: calc(100% - 0.8rem); font-size: 0.75rem; }
   .sliders label, .stage > p { font-size: 0.72rem; }
 }

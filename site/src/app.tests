@@ -23,7 +23,11 @@ fn crowding(seen: Viewport, center: Vec2) -> Int {
 fn trunks_seen(seen: Viewport, world: World) -> Int {
   world.tree.families.count((_, family) => {
     founder = family.branches[0]
-    is_near(seen.color_at(founder.bud - founder.heading * 2.5), family.pigment.hex, 70)
+    color = seen.color_at(founder.bud - founder.heading * 2.5)
+
+    // A gray pebble is fairly near some of the darker pigments, so the color must be vivid too.
+    is_near(color, family.pigment.hex, 70)
+      and max(color.r, max(color.g, color.b)) - min(color.r, min(color.g, color.b)) > 40
   })
 }
 
@@ -188,4 +192,33 @@ test "close up, a passenger rides ahead of her carrier, and is ringed as lost wh
   redraw(tab)
   expect tab.texts(css(".doing")) == ["Lost."]
   expect 9 <= seen.colors_around(2.7).count(color => color.r < 185 and color.b < 150) <= 20
+}
+
+test "the notebook lists the moves, and starting over clears the sand" {
+  set_time_limit(180s)
+  (tab, world) = (open_paused(), opening_world(is_tall: false))
+  tab.click("Notebook")
+  move = world.record.current
+  expect tab.texts(css(".notebook td")) == ["1", "3:30 so far", "{move.taught}", "{move.carried}"]
+
+  tab.click("Start over on new sand")
+  redraw(tab)
+  expect count_of(tab, "sheltered") == 2400 and trunks_seen(Viewport.of(tab), world) == 0
+  tab.click("Watch a lesson")
+  expect tab.is_visible("Nobody is out just now. Lift a roof first.")
+  tab.click("Gust")
+  expect count_of(tab, "waiting") == 2400
+}
+
+test "the keys work, and the page fits a phone" {
+  set_time_limit(180s)
+  tab = open_paused(390, 800)
+  tab.press("w")
+  expect tab.has_text(css(".ant-card"), "Remembers")
+  tab.press("escape")
+  expect not tab.is_visible(css(".ant-card"))
+  tab.press("f")
+  expect tab.attribute("4×", "aria-pressed") == "true" and tab.is_visible("Pause")
+  expect not tab.overflows_horizontally(css("main"))
+    and tab.bounding_box(css("canvas")).height > 560
 }

@@ -7,7 +7,7 @@ import ./stage
 live quorum: Int = stage.current.world.temperament.quorum
 live patience_seconds: Int = stage.current.world.temperament.patience / ticks_per_second
 
-pub view Controls() {
+pub view Controls(on.notebook) {
   live is_paused = stage.current.is_paused
   live speed = stage.current.speed
 
@@ -27,11 +27,14 @@ pub view Controls() {
           </button>
         }
       </div>
-      <button class="primary" on.click={stage.watch_a_lesson()}>
-        <Icon name={icons.eye}/>"Watch a lesson"
+      <button class="primary" aria-label="Watch a lesson" on.click={stage.watch_a_lesson()}>
+        <Icon name={icons.eye}/><span>"Watch" <span class="wide-only">" a lesson"</span></span>
       </button>
       <button class="ghost" aria-label="Gust" on.click={stage.gust()}>
         <Icon name={icons.wind}/><span class="wide-only">"Gust"</span>
+      </button>
+      <button class="ghost" aria-label="Notebook" on.click={on.notebook()}>
+        <Icon name={icons.book_open}/><span class="wide-only">"Notebook"</span>
       </button>
     </div>
     <div class="sliders">

@@ -4,15 +4,18 @@ import gpu
 import graphics
 import shading { Vec2, vec2 }
 import extra/gestures { Motion, Pointers }
+import extra/zoomable/buttons { Buttons }
 import widgets/toasts
 import /site/src/draw/ink { Ink }
 import /site/src/draw/scene
 import /site/src/sim/body { ticks }
 import /site/src/sim/moves
+import /site/src/viewer/camera { most_zoom }
 import /site/src/viewer/hints
 import /site/src/viewer/session { Session, Speed, opening_world }
 
 pub var current = first_session()
+var fresh_starts = 0
 var screen: HTMLCanvasElement? = none
 var has_gpu: Bool? = none
 
@@ -38,6 +41,7 @@ task find_gpu {
 // again.
 task play {
   run while @has_gpu == true and @screen is some(canvas)
+  restart on @fresh_starts
 
   var tree = Ink.of(@current.world.tree, spotlit: none)
   var last_frame = await Window.next_frame()
@@ -64,6 +68,13 @@ pub fn set_quorum(helpers: Int) { @current.world.temperament.quorum = Size(helpe
 
 pub fn set_patience(seconds: Int) { @current.world.temperament.patience = ticks(F32(seconds)) }
 
+pub fn set_windy(is_windy: Bool) { @current.world.is_windy = is_windy }
+
+pub fn start_over() {
+  @current.start_over(seed: u32(Random.below(1_000_000)))
+  @fresh_starts += 1
+}
+
 pub fn gust() { moves.gust(edit @current.world) }
 
 pub fn watch_a_lesson() {
@@ -76,11 +87,17 @@ pub fn separate() { @current.separate_followed() }
 
 pub fn move_view(motion: Motion) { @current.move_view(motion) }
 
+fn zoom_by(scale: F64) {
+  middle = @current.camera.window / 2
+  move_view(Motion { x: F64(middle.x), y: F64(middle.y), scale })
+}
+
 fn point_of(event: PointerEvent) -> Vec2 { vec2(F32(event.x), F32(event.y)) }
 
 pub view Stage(children: view()) {
   var pointers = Pointers.new()
   var moves_view = false
+  live zoom = @current.camera.zoom
   live hint = hints.hint_for(@current)
 
   fn press(event: PointerEvent) {
@@ -122,6 +139,7 @@ pub view Stage(children: view()) {
       }
     ></canvas>
     children()
+    <Buttons can_zoom_in={@zoom < most_zoom} can_zoom_out={@zoom > 1.01} on.zoom={zoom_by(value)}/>
     if @has_gpu == false {
       <p role="alert">"This page needs WebGPU."</p>
     } else {

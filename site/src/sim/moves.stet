@@ -15,9 +15,14 @@ pub data Record { current: Move = Move { number: 0, began: 0, ended: 0 }, earlie
 
 pub fn Record.begin(edit self, now: Tick) {
   if @current.ended is none { return }
-  if @current.number > 0 { @earlier.insert(0, @current) }
+  @earlier = @latest()
   @earlier.truncate(moves_kept - 1)
   @current = Move { number: @current.number + 1, began: now }
+}
+
+// The newest comes first.
+pub fn Record.latest(self) -> List<Move> {
+  if @current.number == 0 { [] } else { [@current] + @earlier }
 }
 
 pub fn review(edit world: World) {

@@ -4,7 +4,7 @@ import extra/gestures { Motion }
 
 // The whole view has this much moss around the sand.
 const margin: F32 = 12
-const most_zoom: F32 = 12
+pub const most_zoom: F32 = 12
 
 // `window` is in CSS pixels. At a zoom of 1, all of the terrain fits in it.
 pub data Camera { half_size: Vec2, window: Vec2, center: Vec2 = Vec2.zero(), zoom: F32 = 1 }
@@ -36,8 +36,10 @@ pub fn Camera.glide(edit self, center: Vec2, zoom: F32, seconds: F32) {
   @look_at(@center.mix(center, share))
 }
 
-// The zoom at which an ant is about 50 pixels long, whatever the window's size.
-pub fn Camera.close_up(self) -> F32 { (@zoom * 16 / @scale()).clamp(1, most_zoom) }
+// The zoom at which the window's shorter side shows about fifteen ants' lengths.
+pub fn Camera.close_up(self) -> F32 {
+  (min(@window.x, @window.y) / 46 * @zoom / @scale()).clamp(1, most_zoom)
+}
 
 fn Camera.look_at(edit self, center: Vec2) {
   slack = (@half_size + margin - @window / @scale() / 2).max(Vec2.zero())

@@ -1,6 +1,7 @@
 // The move so far, in words.
 import /site/src/rules/units { Tick, ticks_per_second }
 import /site/src/sim/census { Census }
+import /site/src/sim/moves { Move }
 
 pub fn headline(census: Census) -> Str {
   pairs = census.in_lessons + census.in_carries
@@ -28,9 +29,10 @@ test "the headline follows the move" {
   expect headline(Census { sheltered: 8, running: 1 }).starts_with("The last ants")
 }
 
-pub fn minutes_and_seconds(time: Tick) -> Text {
-  seconds = time / ticks_per_second
-  "{seconds / 60}:{(seconds % 60).zero_pad(2)}"
+pub fn duration_of(move: Move, now: Tick) -> Text {
+  seconds = ((move.ended else now) - move.began) / ticks_per_second
+  "{seconds / 60}:{(seconds % 60).zero_pad(2)}{if move.ended is none { " so far" } else { "" }}"
 }
 
-expect minutes_and_seconds(1979) == "1:05"
+expect duration_of(Move { number: 1, began: 100, ended: 2079 }, now: 9000) == "1:05"
+expect duration_of(Move { number: 1, began: 100 }, now: 9000) == "4:56 so far"

@@ -17,6 +17,8 @@ pub table Speed | times: Int {
   time_lapse    | 12
 }
 
+pub fn Speed.next(self) -> Speed { Speed.all[(Int(self) + 1) % Speed.all.size] }
+
 // A pebble is held by a point that's `offset` from its middle.
 pub type Grip = pebble(id: Size, offset: Vec2) | brush | view
 
@@ -49,6 +51,17 @@ pub fn opening_world(is_tall: Bool) -> World {
   // The resting ants need a few seconds to spread out.
   for _ in 0..ticks(7) { opening.step() }
   opening
+}
+
+// A new colony rests on new sand, with the viewer's settings kept.
+pub fn Session.start_over(edit self, seed: u32) {
+  fresh = World {
+    ..World.new(seed, is_tall: @camera.window.y > @camera.window.x),
+    temperament: @world.temperament,
+    is_windy: @world.is_windy,
+  }
+
+  self = Session(fresh, @camera.window)
 }
 
 pub fn Session.advance(edit self, seconds: F32) {

@@ -47,7 +47,7 @@ test "the camera keeps up with the pupil who's watched, and draws back when she'
   for _ in 0..180 { session.advance(1.0 / 60.0) }
   pupil = session.followed else panic("somebody is followed")
   expect session.world.colony.ants[pupil].tie is :following(_)
-  expect session.camera.scale() > 15
+  expect (session.camera.rectangle().size.y - 46).abs() < 1
     and session.world.bodies[pupil].is_near(session.camera.center, 5)
 
   session.stop_following()

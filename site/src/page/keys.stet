@@ -1,0 +1,34 @@
+// The keyboard's shortcuts.
+import extra/gestures
+import widgets/shortcuts { Command }
+import ./stage
+
+pub type Action = pause | change_speed | watch | separate | stop_following | gust
+
+pub const commands: List<Command<Action>> = [
+  Command { id: :pause, label: "Pause or play", keys: "p" },
+  Command { id: :change_speed, label: "Change the speed", keys: "f" },
+  Command { id: :watch, label: "Watch a lesson", keys: "w" },
+  Command { id: :separate, label: "Separate the pair that you're watching", keys: "s" },
+  Command { id: :stop_following, label: "Stop following", keys: "escape" },
+  Command { id: :gust, label: "Blow the roofs off", keys: "g" },
+]
+
+var listener = shortcuts.Listener()
+
+pub fn press(event: KeyEvent) {
+  window = stage.current.camera.window
+  if gestures.key(event, F64(window.x), F64(window.y)) is some(motion) {
+    return stage.move_view(motion)
+  }
+
+  chosen = @listener.press(event, commands) else return
+  match chosen {
+    :pause => stage.toggle_pause()
+    :change_speed => stage.set_speed(stage.current.speed.next())
+    :watch => stage.watch_a_lesson()
+    :separate => stage.separate()
+    :stop_following => stage.stop_following()
+    :gust => stage.gust()
+  }
+}

@@ -1,0 +1,98 @@
+// A dialog that explains the picture, and lists the latest moves so that they can be compared.
+import fields { Fields }
+import extra/data_table { Table }
+import widgets/dialog
+import widgets/shortcuts
+import /site/src/viewer/report
+import ./keys
+import ./stage
+
+data MoveRow { number: Int, time: Text, taught: Int, carried: Int }
+MoveRow is Fields
+
+pub view Notebook(on.close) {
+  <dialog.Dialog class="notebook" aria-label="Notebook" on.close={on.close()}>
+    <header>
+      <h2>"Notebook"</h2>
+      <button class="ghost small" on.click={on.close()}>"Close"</button>
+    </header>
+    <Legend/>
+    <h3>"The latest moves"</h3>
+    <Moves/>
+    <div class="row">
+      <label>
+        <input
+          type="checkbox"
+          role="switch"
+          checked={stage.current.world.is_windy}
+          on.change={stage.set_windy(checked)}
+        />
+        "Let the wind start each move"
+      </label>
+      <button
+        on.click={
+          stage.start_over()
+          on.close()
+        }
+      >
+        "Start over on new sand"
+      </button>
+    </div>
+    <h3>"Getting about"</h3>
+    <p>
+      "Scroll or pinch to zoom. To pan, drag with Shift, the right button or two fingers, or use the arrow keys."
+    </p>
+    <shortcuts.Sheet commands={keys.commands}/>
+  </dialog.Dialog>
+}
+
+view Legend() {
+  <ul>
+    <li>
+      <b>"A painted tail"</b> " marks an ant who has learned a way. Its color is her family's."
+    </li>
+    <li>
+      <b>"A wash of color"</b>
+      " joins a leader and her pupil, who stops to study pebbles. If they're parted, a ring shows the leader's patience running out."
+    </li>
+    <li>
+      <b>"A curled, amber ant"</b>
+      " is a passenger. She gets there much sooner, but learns nothing."
+    </li>
+    <li>
+      <b>"The tree"</b>
+      " has a trunk for each scout who found a route. Each bud is an ant, and grows from her teacher's. Tap one to find her."
+    </li>
+    <li>
+      <b>"Dashes"</b> " circle an ant who's lost, or the place where a pebble should have been."
+    </li>
+  </ul>
+}
+
+view Moves() {
+  live rows = latest_moves()
+  live columns = [
+    data_table.column("number", "Move", sortable: false),
+    data_table.column("time", "Time", sortable: false, numeric: true),
+    data_table.column("taught", "Taught", sortable: false, numeric: true),
+    data_table.column("carried", "Carried", sortable: false, numeric: true),
+  ]
+  live table = data_table.table(@rows, row => "{row.number}", @columns, is_paged: false)
+
+  <Table
+    table={@table}
+    label="The latest moves"
+    empty="No roof has been lifted yet."
+    cards={false}
+  />
+}
+
+fn latest_moves() -> List<MoveRow> {
+  world = stage.current.world
+  world.record.latest().map(move => MoveRow {
+    number: move.number,
+    time: report.duration_of(move, world.now),
+    taught: move.taught,
+    carried: move.carried,
+  })
+}
