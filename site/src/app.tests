@@ -1,10 +1,10 @@
 import shading { Vec2, vec2 }
-import test_tabs { BrowserTab, css, open_tab, wait }
+import test_tabs { BrowserTab, becomes_true, css, open_tab, wait }
 import ./sim/census { Census }
 import ./sim/world { World }
 import ./tab {
-  Viewport, is_dark, is_mica, is_near, is_sand, lone_leader, loneliest, zoom_in_on, open_paused,
-  play_for, redraw,
+  Viewport, brightness, is_dark, is_mica, is_near, is_sand, lone_leader, loneliest, zoom_in_on,
+  open_paused, play_for, redraw,
 }
 import ./viewer/session { opening_world }
 import ./viewer/story { name_of }
@@ -54,10 +54,39 @@ test "the first screen has moss, pebbles, roofs, a crowded nest and a colored tr
   // Families cross each other, and ants walk over them, so not every trunk can be seen.
   expect trunks_seen(seen, world) >= 7
 
+  // A bud has a pale heart, where the limbs that meet there would be dark.
+  founders = world.tree.families.map((_, family) => family.branches[0])
+  expect founders.count(founder => brightness(seen.color_at(founder.bud)) > 580) >= 6
+
+  // Only threads reach as far as the last landmark of a route.
+  last_stops = founders.map(founder => founder.route[founder.route.size - 2])
+  threads = last_stops.map(stop => brightness(seen.color_at(stop)))
+
   // The family of an ant who's tapped stands out, and the rest grow pale.
   seen.tap(world.bodies[lone_leader(world)].at)
   redraw(tab)
   expect 1 <= trunks_seen(seen, world) <= 3
+  expect List
+      .filled_by(12, k => brightness(seen.color_at(last_stops[k])) - threads[k])
+      .count(gain => gain > 8)
+    >= 6
+}
+
+test "some minutes on, the wind has moved the roofs and the old tree has faded" {
+  set_time_limit(180s)
+  (tab, world) = (open_paused(), opening_world(is_tall: false))
+  tab.set_frame_rate(10)
+  tab.click("12×")
+  expect becomes_true(25s, () => tab.has_text(css(".masthead"), "Everyone is under a roof."))
+  wait(3s)
+  tab.click("Pause")
+  tab.set_frame_rate(60)
+  wait(100ms)
+  redraw(tab)
+
+  seen = Viewport.of(tab)
+  expect count_of(tab, "waiting") > 2300 and trunks_seen(seen, world) == 0
+  expect is_mica(seen.color_at(old_oak)) and crowding(seen, thyme) >= 4
 }
 
 test "a pebble is drawn where it's dragged to, and every roof but the last can be tapped off" {

@@ -61,6 +61,8 @@ pub fn Viewport.drag(self, from: Vec2, to: Vec2) {
 
 pub fn Viewport.tap(self, at: Vec2) { @drag(at, at) }
 
+pub fn brightness(color: TestColor) -> Int { color.r + color.g + color.b }
+
 pub fn is_sand(color: TestColor) -> Bool { color.r > 190 and color.r > color.g > color.b + 10 }
 
 pub fn is_mica(color: TestColor) -> Bool { color.g > color.r + 5 and color.b > 140 }

@@ -1,4 +1,5 @@
 import /site/src/rules/units { head_count }
+import ./body
 import ./census { Census }
 import ./world { moving_world, run_for }
 
@@ -30,4 +31,12 @@ test "putting the roof back ends the move, and leaves nobody outside" {
   run_for(edit world, 90)
   expect Census.of(world) == Census { sheltered: head_count }
   expect world.bodies.count(one => one.home == :old_oak) > 2300
+}
+
+test "the colony gets under a roof on other sand too, wide or tall" {
+  set_time_limit(120s)
+  var world = World.new(each(2, 3, 4), is_tall: each(false, true))
+  expect world.lift_roof(:old_oak)
+  world.skip_ahead(body.ticks(450))
+  expect Census.of(world) == Census { sheltered: head_count }
 }
