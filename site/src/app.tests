@@ -215,6 +215,9 @@ test "close up, a passenger rides ahead of her carrier, and is ringed as lost wh
   )
   expect tab.has_text(css(".doing"), "Being carried by")
 
+  // She's on top, so her amber hides her carrier's dark head.
+  expect seen.color_at(carrier.was_at + carrier.facing * 0.75).r > 150
+
   tab.click("Separate them")
   play_for(tab, 2s)
   wait(3s)
