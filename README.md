@@ -26,7 +26,7 @@ who knows what. They don't know where an ant is. The simulation tells them, and 
 
 | Rule | Proved | Only tested |
 |-|-|-|
-| The head count never changes. | The colony always has 2,400 ants. | Each has one body, and the census counts them all. |
+| The head count never changes. | The colony always has 2,400 ants. | Each has one body, and all 2,400 are under a roof when a move ends. |
 | Every ant has at most one partner. | Her partner's only partner is her, and nobody is her own. | A passenger is where her carrier is. |
 | A pupil remembers only landmarks that she passed on her own feet. | A pupil starts with no landmarks, so none come from her leader. A passenger has none, while she's carried or when she's put down. Each landmark lay within sight of the spot that's remembered with it. | She really stood on that spot, neither carried nor tumbling, and the pebble was really there. |
 | A leader waits when contact breaks, and gives up only after her patience runs out. | She's told to walk while she's touched, to wait while she isn't, and to give up just when she has waited out her patience. A touch renews it. A lesson can't end in any other way while she's waiting. | Whether the two are touching, that she really stands still, and that a lesson is finished only in the new nest. |
