@@ -50,3 +50,32 @@ test "a guide who misses two pebbles in a row is lost, and in time finds a nest"
   run_for(edit world, 45)
   expect world.bodies[id].task is not :straying(_)
 }
+
+fn run_until_crossed_off(edit world: World, id: AntId, pebble: Size) {
+  while pebbles_known(world, id).has(pebble) { world.step() }
+}
+
+test "a guide who's going to the new nest alone is lost at once on her second miss" {
+  (start, id) = returning_guide()
+  var world = start
+  world.replace_roof(:old_oak)
+  while world.bodies[id].task is not :outbound { world.step() }
+  known = pebbles_known(world, id)
+  for pebble in known[2..4] { world.terrain.move_pebble(pebble, far_corner) }
+  run_until_crossed_off(edit world, id, known[3])
+  expect world.bodies[id].task is :straying(_) and not world.colony.ants[id].knows_way
+}
+
+test "a miss on the way in to the new nest and another on the way back are two in a row" {
+  (start, id) = returning_guide()
+  var world = start
+  while world.bodies[id].task is not :outbound { world.step() }
+  known = pebbles_known(world, id).reversed()
+  world.terrain.move_pebble(known[0], far_corner)
+  while world.bodies[id].task is :outbound { world.step() }
+  expect world.bodies[id].task is :returning and pebbles_known(world, id) == known[1..].reversed()
+
+  world.terrain.move_pebble(known[1], far_corner)
+  run_until_crossed_off(edit world, id, known[1])
+  expect world.bodies[id].task is :straying(_) and not world.colony.ants[id].knows_way
+}

@@ -1,0 +1,103 @@
+// What the cards say of the ants on the opening screen, once pebbles have been taken from a route.
+import shading { vec2 }
+import /site/src/rules/units { head_count }
+import /site/src/sim/body { ticks }
+import /site/src/sim/brushing
+import /site/src/sim/world { run_for }
+import ./session { opening_world }
+
+pub fn ant_named(name: Str) -> AntId {
+  List.filled_by(head_count, id => AntId(id)).first_where(id => name_of(id) == name)
+    else panic("no ant has that name")
+}
+
+// What she's doing, and how many landmarks she remembers.
+fn card(world: World, name: Str) -> (Text, Int) {
+  story = Story.of(world, ant_named(name))
+  (story.doing, story.landmarks)
+}
+
+// `taken` counts her landmarks from 1.
+fn opening_without(guide: Str, taken: [Int]) -> World {
+  var world = opening_world(is_tall: false)
+  known = copy world.colony.ants[ant_named(guide)].landmarks
+  expect known.size == 8
+  for nth in taken {
+    world.terrain.move_pebble(known[nth - 1].pebble, vec2(-165, -95))
+  }
+
+  world
+}
+
+// Returns how many seconds that took.
+fn run_until_parted(edit world: World, guide: Str) -> F32 {
+  (id, start) = (ant_named(guide), world.now)
+  while world.colony.ants[id].tie is not :alone { world.step() }
+  F32(world.now - start) / 30
+}
+
+test "a leader who misses two pebbles in a row finishes the lesson, and then settles" {
+  var world = opening_without("Ada", [3, 4])
+  run_for(edit world, 18)
+  expect world.colony.ants[ant_named("Ada")].tie is :leading(_, _) and card(world, "Ada").1 == 6
+
+  arrival = 18 + run_until_parted(edit world, "Ada")
+  expect 36 < arrival < 38
+  pupil = Story.of(world, ant_named("Pimith"))
+  expect pupil.doing == "Running back for a nestmate."
+  expect pupil.kin is some(kin) and kin.teachers[0] == "Ada"
+
+  run_for(edit world, 45 - arrival)
+  expect card(world, "Ada") == ("Resting under a roof.", 0)
+  expect world.bodies[ant_named("Ada")].home == world.bodies[ant_named("Pimith")].trip.to
+}
+
+test "one miss costs a leader only that landmark" {
+  var world = opening_without("Ada", [3])
+  _ = run_until_parted(edit world, "Ada")
+  run_for(edit world, 1)
+  expect card(world, "Ada") == ("Running back for a nestmate.", 7)
+}
+
+test "two misses with a pebble found between them cost a leader only those landmarks" {
+  var world = opening_without("Ada", [3, 5])
+  _ = run_until_parted(edit world, "Ada")
+  run_for(edit world, 1)
+  expect card(world, "Ada") == ("Running back for a nestmate.", 6)
+}
+
+test "a leader who has missed two pebbles in a row waits out her patience, and then is lost" {
+  var world = opening_without("Ada", [3, 4])
+  run_for(edit world, 28)
+  ada = ant_named("Ada")
+  var last_touched = world.now, stood = world.bodies[ada].at
+  while world.colony.ants[ada].tie is :leading(_, waited) {
+    if waited == 0 { (last_touched, stood) = (world.now, world.bodies[ada].at) }
+    brushing.separate(edit world, ada, world.bodies[ada].facing.perpendicular())
+    world.step()
+  }
+
+  expect world.now - last_touched == ticks(5) + 1 and world.bodies[ada].at == stood
+  expect card(world, "Ada") == ("Lost.", 0)
+}
+
+test "a carrier who misses two pebbles in a row brings her passenger in, and then settles" {
+  var world = opening_without("Odadis", [4, 5])
+  expect card(world, "Odadis").0 == "Carrying Lilady."
+  arrival = run_until_parted(edit world, "Odadis")
+  expect 12 < arrival < 14
+
+  run_for(edit world, 20 - arrival)
+  for name in ["Odadis", "Lilady"] { expect card(world, name) == ("Resting under a roof.", 0) }
+  expect world.bodies[ant_named("Odadis")].home == world.bodies[ant_named("Lilady")].home
+}
+
+test "a carrier who has missed two pebbles in a row is lost as her passenger is knocked off" {
+  var world = opening_without("Odadis", [4, 5])
+  run_for(edit world, 11)
+  brushing.separate(edit world, ant_named("Odadis"), vec2(0, 1))
+  expect card(world, "Odadis") == ("Lost.", 0)
+
+  run_for(edit world, 1)
+  for name in ["Odadis", "Lilady"] { expect card(world, name) == ("Lost.", 0) }
+}
