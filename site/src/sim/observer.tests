@@ -5,6 +5,7 @@ import /site/src/rules/units { AntId, head_count }
 import ./body { ticks }
 import ./brushing
 import ./census { Census }
+import ./dice { Dice }
 import ./nests { NestId }
 import ./noticing { place_of }
 import ./world { World, moving_world, run_for }
@@ -18,7 +19,8 @@ type Meddling =
 
 type Meddlings = List<Meddling> where it.size <= 8
 
-fn meddle(edit world: World, meddling: Meddling) {
+fn meddle(edit world: World, edit tallies: List<Tally>, meddling: Meddling) {
+  before = copy world
   match meddling {
     :sweep_across(x) => brushing.sweep(edit world, vec2(F32(x), -99), vec2(F32(x), 99))
     :move_pebbles(first, x, y) => for k in 0..20 {
@@ -32,10 +34,16 @@ fn meddle(edit world: World, meddling: Meddling) {
     :set_quorum(quorum) => world.temperament.quorum = quorum % 8
     :set_patience(patience) => world.temperament.patience = patience
   }
+
+  for id in 0..head_count { check_lost(before, world, id, edit tallies[id]) }
 }
 
-// `apart` counts the ticks for which each leader has been out of her pupil's reach.
-fn watch(edit world: World, edit apart: List<Int>, seconds: F32) {
+// What the observer has counted of one ant: the ticks for which she has been out of her pupil's
+// reach, the pebbles that she has missed since she last found one, and whether that ever came to
+// two since she learned her way.
+data Tally { apart: Int = 0, misses: Int = 0, has_missed_two: Bool = false }
+
+fn watch(edit world: World, edit tallies: List<Tally>, seconds: F32) {
   for _ in 0..ticks(seconds) {
     before = copy world
     world.step()
@@ -44,7 +52,10 @@ fn watch(edit world: World, edit apart: List<Int>, seconds: F32) {
       if before.bodies[id].task is :resting and world.bodies[id].task is :resting { continue }
       check_partner(world, id)
       check_memory(before, world, id)
-      check_patience(before, world, id, edit apart[id])
+      check_patience(before, world, id, edit tallies[id].apart)
+      check_carrying(before, world, id)
+      count_misses(before, world, id, edit tallies[id])
+      check_lost(before, world, id, edit tallies[id])
     }
   }
 }
@@ -87,20 +98,59 @@ fn check_patience(before: World, world: World, id: AntId, edit apart: Int) {
   }
 }
 
+// Only the viewer can end a carry before it gets to the new nest.
+fn check_carrying(before: World, world: World, id: AntId) {
+  if before.colony.ants[id].tie is :carrying(_) and world.colony.ants[id].tie is :alone {
+    expect world.terrain.nest_at(world.bodies[id].at) == before.bodies[id].trip.to
+  }
+}
+
+// A guide who stops making for a landmark, without turning round, has either found it or missed it.
+fn count_misses(before: World, world: World, id: AntId, edit tally: Tally) {
+  (was, one, ant) = (before.bodies[id], world.bodies[id], world.colony.ants[id])
+  if was.task is not :returning | :outbound
+      or before.colony.ants[id].tie.partner() != ant.tie.partner() {
+    return
+  }
+
+  sought = before.colony.ants[id].landmarks.get(was.trip.next) else return
+  if ant.landmarks.get(one.trip.next)?.pebble == sought.pebble { return }
+
+  is_gone = (world.terrain.pebbles.all[sought.pebble].at - place_of(sought.lay)).length() > 13
+  tally.misses = if is_gone { tally.misses + 1 } else { 0 }
+  if tally.misses == 2 { tally.has_missed_two = true }
+}
+
+// A guide is lost just when she has missed two in a row and has no partner. Any other guide only
+// forgets the way by settling.
+fn check_lost(before: World, world: World, id: AntId, edit tally: Tally) {
+  if not before.colony.ants[id].knows_way { return }
+  (one, ant) = (world.bodies[id], world.colony.ants[id])
+  has_settled = one.task is :resting and world.terrain.nest_at(one.at) == one.home
+  if tally.has_missed_two and ant.tie is :alone {
+    expect not ant.knows_way and ant.landmarks.is_empty()
+    expect one.task is :straying(_) or has_settled
+  } else {
+    expect ant.knows_way or has_settled
+  }
+
+  if not ant.knows_way { tally = Tally {} }
+}
+
 test "the rules hold at every tick, whatever the viewer does" (meddlings: Meddlings) {
   set_time_limit(120s)
-  var world = moving_world(seconds: 0), apart = List.filled(head_count, 0)
-  watch(edit world, edit apart, 30)
+  var world = moving_world(seconds: 0), tallies = List.filled(head_count, Tally {})
+  watch(edit world, edit tallies, 30)
   for meddling in meddlings {
-    meddle(edit world, meddling)
-    watch(edit world, edit apart, 5)
+    meddle(edit world, edit tallies, meddling)
+    watch(edit world, edit tallies, 5)
   }
 }
 
 test "a colony that's meddled with at the height of its move keeps the rules, and gets under a roof" {
   set_time_limit(240s)
-  var world = moving_world(seconds: 0), apart = List.filled(head_count, 0)
-  watch(edit world, edit apart, 220)
+  var world = moving_world(seconds: 0), tallies = List.filled(head_count, Tally {})
+  watch(edit world, edit tallies, 220)
   for meddling in [
     Meddling.sweep_across(-60),
     :sweep_across(40),
@@ -109,10 +159,32 @@ test "a colony that's meddled with at the height of its move keeps the rules, an
     :set_patience(10),
     :set_patience(120),
   ] {
-    meddle(edit world, meddling)
-    watch(edit world, edit apart, 8)
+    meddle(edit world, edit tallies, meddling)
+    watch(edit world, edit tallies, 8)
   }
 
   run_for(edit world, 500)
   expect Census.of(world) == Census { sheltered: head_count }
+}
+
+test "guides are lost just when they should be, whichever pebbles are taken" (seed: u32) {
+  set_time_limit(240s)
+  var world = World.new(1), tallies = List.filled(head_count, Tally {}), dice = Dice(seed)
+  world.temperament.quorum = seed % 4
+  expect world.lift_roof(:old_oak)
+  world.skip_ahead(ticks(70))
+
+  // Pebbles go one at a time and all over the sand, so that some misses are in a row and some not.
+  for _ in 0..20 {
+    for _ in 0..3 {
+      world.terrain.move_pebble(dice.between(0, 100).to_int_clamped(0, 99), vec2(-165, -95))
+    }
+
+    meddle(
+      edit world,
+      edit tallies,
+      :sweep_across(i8(dice.between(-100, 100).to_int_clamped(-100, 100))),
+    )
+    watch(edit world, edit tallies, 2)
+  }
 }
