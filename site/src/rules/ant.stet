@@ -21,13 +21,17 @@ pub fn Tie.partner(self) -> AntId? {
   }
 }
 
-// `landmarks` run from the old nest toward the new one.
+// `landmarks` run from the old nest toward the new one. `misses` is how many of them she has found
+// gone in a row. Once it gets to two it stays there, until she forgets the way.
 pub data Ant {
   tie: Tie = :alone,
   landmarks: List<Landmark> = [],
   knows_way: Bool = false,
+  misses: Size = 0,
   helpers: Helpers = Helpers(),
 }
+
+pub fn Ant.has_missed_two(self) -> Bool { @misses >= 2 }
 
 // Only an ant who knows the way leads or carries, and only one who doesn't is led or carried. A
 // passenger has no landmarks at all.

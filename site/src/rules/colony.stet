@@ -10,6 +10,10 @@ pub type Colony { pub readonly ants: List<Ant> }
   // Every ant has at most one partner, whose only partner she is.
   claim every id in 0..head_count { is_tied_back(@ants, id) }
   claim every id in 0..head_count { is_fit_for_her_part(@ants[id]) }
+  // A guide who has missed two pebbles in a row is never free to take another partner.
+  claim every id in 0..head_count { @ants[id].misses < 2 or @ants[id].tie is not :alone }
+  // Misses are forgotten with the way, so one who learns it afresh starts with none.
+  claim every id in 0..head_count { @ants[id].knows_way or @ants[id].misses == 0 }
 
 pub fn Colony.new() -> Colony {
   claim every one in result.ants {
@@ -194,21 +198,27 @@ pub fn Colony.forget_way(edit self, id: AntId) {
   if @ants[id].tie is :alone { @ants[id] = Ant {} }
 }
 
-// An ant has come back to one of her landmarks. She remembers it as she now sees it, or crosses it
+// A guide has come back to one of her landmarks. She remembers it as she now sees it, or crosses it
 // off if it's gone. A passenger has none, so this can't teach her any.
 pub fn Colony.look_again(edit self, id: AntId, index: Size, seen: Landmark?) {
-  require index < @ants[id].landmarks.size
+  require @ants[id].knows_way and index < @ants[id].landmarks.size
   spec before = old @ants[id].landmarks
   claim @ants[id].landmarks
     == before[..index]
       + (if seen is some(landmark) { [landmark] } else { [] })
       + before[index + 1..]
-  claim identical(@ants[id], Ant { ..old @ants[id], landmarks: @ants[id].landmarks })
+  spec missed = old @ants[id].misses
+  spec misses = if missed >= 2 { missed } else if seen is none { missed + 1 } else { 0 }
+  claim identical(@ants[id], Ant { ..old @ants[id], landmarks: @ants[id].landmarks, misses })
   claim others_are_unchanged(old self, self, id, id)
 
   if seen is some(landmark) {
     @ants[id].landmarks[index] = landmark
   } else {
     _ = @ants[id].landmarks.remove(index)
+  }
+
+  if not @ants[id].has_missed_two() {
+    @ants[id].misses = if seen is none { @ants[id].misses + 1 } else { 0 }
   }
 }

@@ -50,7 +50,7 @@ pub fn follow(edit world: World, id: AntId, usual_speed: F32) -> Progress {
   if one.trip.searched == 0 and not one.is_near(place, 3.5) {
     one.walk_around(world.terrain.pebbles, place, speed)
   } else if slip is some(moved) {
-    pass_landmark(edit world, id, landmark.pebble, has_moved: moved.length() > 1)
+    pass_landmark(edit world, id, landmark, has_moved: moved.length() > 1)
   } else {
     search(edit world, id, place, speed)
   }
@@ -64,12 +64,11 @@ pub fn slip_of(landmark: Landmark, pebbles: Pebbles) -> Vec2? {
   if slip.length() <= sight { slip } else { none }
 }
 
-fn pass_landmark(edit world: World, id: AntId, pebble: Size, has_moved: Bool) {
+fn pass_landmark(edit world: World, id: AntId, known: Landmark, has_moved: Bool) {
   edit one = world.bodies[id]
-  if has_moved and noticing.sighting(world.terrain.pebbles.all[pebble], one.at) is some(seen) {
-    world.colony.look_again(id, Size(one.trip.next), seen)
-  }
-
+  pebble = world.terrain.pebbles.all[known.pebble]
+  seen = if has_moved { noticing.sighting(pebble, one.at) else known } else { known }
+  world.colony.look_again(id, Size(one.trip.next), seen)
   one.trip.next += if one.trip.is_outbound { 1 } else { -1 }
   (one.trip.searched, one.trip.misses) = (0, 0)
 }
