@@ -32,9 +32,11 @@ who knows what. They don't know where an ant is. The simulation tells them, and 
 | A leader waits when contact breaks, and gives up only after her patience runs out. | She's told to walk while she's touched, to wait while she isn't, and to give up just when she has waited out her patience. A touch renews it. A lesson can't end in any other way while she's waiting. | Whether the two are touching, that she really stands still, and that a lesson is finished only in the new nest. |
 | Carrying leaves an ant unable to guide. | Only an ant who knows the way leads or carries. A passenger is put down not knowing it, and it takes two landmarks to learn it. | A colony whose guides always carry gains no guides by it. |
 | A guide chooses by the helpers that she has lately met. | She carries just when she remembers meeting enough helpers in the last 20 seconds, and otherwise leads. Nobody counts twice, and meeting an ant who doesn't know the way counts for nothing. | Who meets whom is tested only by its effect: a move is mostly teaching at first, and mostly carrying later. |
+| A guide who has missed two pebbles in a row takes no other partner, until she has learned a way afresh. | She forgets the way on her second miss if she's alone, and otherwise just when her pair ends. One miss, or two with a find between them, costs her only those landmarks. | Whether a pebble is found or missed, and that she then wanders, or settles if she's in a nest. |
+| Missing pebbles never part a pair, or cut a leader's patience short. | A miss changes nobody's partner and uses up no patience, and a leader waits as long however many she has missed. | That a carrier who has missed pebbles still takes her passenger all the way. |
 
-sim/observer.tests checks the ants' bodies against the first four rules at every tick, while a viewer
-brushes, moves pebbles and lifts roofs at random.
+sim/observer.tests checks the ants' bodies against the first four rules and the last two at every tick,
+while a viewer brushes, moves pebbles and lifts roofs at random.
 
 These are only tested, too: that the whole colony gets under a roof, that the tree has each guide
 under the ant who really led her, and what a moved pebble does. app.tests opens the page with a
@@ -50,7 +52,10 @@ It hasn't been run on a real GPU.
 - A pupil who's given up on is lost, unless she has come over half of the way. Then she scouts for the
   rest, and founds a family of her own.
 - A guide crosses off a pebble that she can't find. If she misses two in a row, she's lost as soon as
-  she has no partner. A lost ant settles in the first nest that she finds.
+  she has no partner, whichever way she's going. One who has a partner goes on with her until the pair
+  ends, and finding a later pebble doesn't save her. Only a pebble that's found comes between two
+  misses, so turning round in a nest doesn't.
+- A lost ant settles in the first nest that she finds, which may be the one that she's in.
 - The brush doesn't reach under a roof.
 
 ## The code

@@ -33,6 +33,11 @@ pub data Ant {
 
 pub fn Ant.has_missed_two(self) -> Bool { @misses >= 2 }
 
+// Only a partner keeps a guide going once she has missed two pebbles in a row.
+pub fn Ant.go_alone(edit self) {
+  if @has_missed_two() { self = Ant {} } else { @tie = :alone }
+}
+
 // Only an ant who knows the way leads or carries, and only one who doesn't is led or carried. A
 // passenger has no landmarks at all.
 pub spec fn is_fit_for_her_part(ant: Ant) -> Bool {

@@ -36,6 +36,12 @@ spec fn others_are_unchanged(before: Colony, after: Colony, first: Int, second: 
   }
 }
 
+// A guide whose pair has ended is as she was, unless she has missed two pebbles in a row. Then she
+// has forgotten everything.
+spec fn once_parted(guide: Ant) -> Ant {
+  if guide.misses >= 2 { Ant {} } else { Ant { ..guide, tie: :alone } }
+}
+
 // ## Learning
 
 // Adds a landmark that an ant is passing, unless she's being carried past it.
@@ -121,16 +127,16 @@ pub fn Colony.keep_pace(edit self, leader: AntId, is_touched: Bool, patience: Ti
   spec before = old @ants[leader]
   claim match before.tie {
     :leading(pupil, waited) => {
-      (pace, tie) = if is_touched {
-        (Pace.walk, ant.Tie.leading(pupil, 0))
+      (pace, after) = if is_touched {
+        (Pace.walk, Ant { ..before, tie: :leading(pupil, 0) })
       } else if waited < patience {
-        (Pace.wait, ant.Tie.leading(pupil, waited + 1))
+        (Pace.wait, Ant { ..before, tie: :leading(pupil, waited + 1) })
       } else {
-        (Pace.give_up, ant.Tie.alone)
+        (Pace.give_up, once_parted(before))
       }
 
       result == pace
-        and identical(@ants[leader], Ant { ..before, tie })
+        and identical(@ants[leader], after)
         and identical(@ants[pupil], Ant { ..old @ants[pupil], tie: @ants[pupil].tie })
         and others_are_unchanged(old self, self, leader, pupil)
     }
@@ -148,7 +154,7 @@ pub fn Colony.keep_pace(edit self, leader: AntId, is_touched: Bool, patience: Ti
     return :wait
   }
 
-  @ants[leader].tie = :alone
+  @ants[leader].go_alone()
   @ants[pupil].tie = :alone
   :give_up
 }
@@ -159,7 +165,7 @@ pub fn Colony.finish_lesson(edit self, leader: AntId) {
   claim match old @ants[leader].tie {
     :leading(pupil, 0) => {
       knows_way = (old @ants[pupil]).landmarks.size >= fewest_landmarks
-      identical(@ants[leader], Ant { ..old @ants[leader], tie: :alone })
+      identical(@ants[leader], once_parted(old @ants[leader]))
         and identical(@ants[pupil], Ant { ..old @ants[pupil], tie: :alone, knows_way })
         and others_are_unchanged(old self, self, leader, pupil)
     }
@@ -167,7 +173,7 @@ pub fn Colony.finish_lesson(edit self, leader: AntId) {
   }
 
   :leading(pupil, 0) = @ants[leader].tie else return
-  @ants[leader].tie = :alone
+  @ants[leader].go_alone()
   @ants[pupil].tie = :alone
   @ants[pupil].knows_way = @ants[pupil].landmarks.size >= fewest_landmarks
 }
@@ -175,7 +181,7 @@ pub fn Colony.finish_lesson(edit self, leader: AntId) {
 // Wherever a passenger is put down, she has learned nothing, and so can't guide anyone.
 pub fn Colony.put_down(edit self, carrier: AntId) {
   claim match old @ants[carrier].tie {
-    :carrying(passenger) => identical(@ants[carrier], Ant { ..old @ants[carrier], tie: :alone })
+    :carrying(passenger) => identical(@ants[carrier], once_parted(old @ants[carrier]))
       and @ants[passenger].tie is :alone
       and @ants[passenger].landmarks.is_empty()
       and not @ants[passenger].knows_way
@@ -184,7 +190,7 @@ pub fn Colony.put_down(edit self, carrier: AntId) {
   }
 
   :carrying(passenger) = @ants[carrier].tie else return
-  @ants[carrier].tie = :alone
+  @ants[carrier].go_alone()
   @ants[passenger].tie = :alone
 }
 
@@ -199,17 +205,32 @@ pub fn Colony.forget_way(edit self, id: AntId) {
 }
 
 // A guide has come back to one of her landmarks. She remembers it as she now sees it, or crosses it
-// off if it's gone. A passenger has none, so this can't teach her any.
+// off if it's gone. A passenger has none, so this can't teach her any. If she's alone, her second
+// miss in a row makes her forget the way.
 pub fn Colony.look_again(edit self, id: AntId, index: Size, seen: Landmark?) {
   require @ants[id].knows_way and index < @ants[id].landmarks.size
-  spec before = old @ants[id].landmarks
-  claim @ants[id].landmarks
-    == before[..index]
-      + (if seen is some(landmark) { [landmark] } else { [] })
-      + before[index + 1..]
-  spec missed = old @ants[id].misses
-  spec misses = if missed >= 2 { missed } else if seen is none { missed + 1 } else { 0 }
-  claim identical(@ants[id], Ant { ..old @ants[id], landmarks: @ants[id].landmarks, misses })
+  spec before = old @ants[id]
+  spec misses = if before.misses >= 2 {
+    before.misses
+  } else if seen is none {
+    before.misses + 1
+  } else {
+    0
+  }
+
+  spec is_lost = misses >= 2 and before.tie is :alone
+  claim is_lost
+    or @ants[id].landmarks
+      == before.landmarks[..index]
+        + (if seen is some(landmark) { [landmark] } else { [] })
+        + before.landmarks[index + 1..]
+  claim identical(
+    @ants[id],
+    if is_lost { Ant {} } else { Ant { ..before, landmarks: @ants[id].landmarks, misses } },
+  )
+
+  // A missing pebble never parts a pair, or uses up any of a leader's patience.
+  claim @ants[id].tie == before.tie
   claim others_are_unchanged(old self, self, id, id)
 
   if seen is some(landmark) {
@@ -221,4 +242,6 @@ pub fn Colony.look_again(edit self, id: AntId, index: Size, seen: Landmark?) {
   if not @ants[id].has_missed_two() {
     @ants[id].misses = if seen is none { @ants[id].misses + 1 } else { 0 }
   }
+
+  if @ants[id].tie is :alone { @ants[id].go_alone() }
 }

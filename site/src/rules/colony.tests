@@ -68,3 +68,20 @@ test "an ant who has a partner can't take another, or be taken" {
   expect not colony.recruit(guide, bystander, 1, 0)
   expect not colony.recruit(3, nestmate, 1, 0)
 }
+
+test "a guide who has missed two pebbles in a row can recruit again only by learning afresh" {
+  quorum: Size = each(0, 1)
+  var colony = colony_with_pair(quorum)
+  colony.notice(guide, landmark_at(50))
+  colony.look_again(guide, 0, none)
+  colony.look_again(guide, 0, none)
+  colony.look_again(guide, 0, landmark_at(50))
+  expect colony.ants[guide].tie.partner() == nestmate
+
+  if quorum == 0 { colony.put_down(guide) } else { colony.finish_lesson(guide) }
+  expect not colony.recruit(guide, bystander, quorum, 0)
+
+  make_guide(edit colony, guide)
+  colony.look_again(guide, 0, none)
+  expect colony.recruit(guide, bystander, quorum, 0)
+}

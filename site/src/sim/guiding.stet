@@ -33,7 +33,6 @@ pub fn begin_or_settle(edit world: World, id: AntId, nest: NestId) {
 }
 
 pub fn go_back(edit world: World, id: AntId) {
-  if world.bodies[id].trip.is_lost() { return straying.begin(edit world, id) }
   if route.follow(edit world, id, running_speed) is :arrived { choose_nestmate(edit world, id) }
 }
 
@@ -142,7 +141,9 @@ fn lineage_of(world: World, guide: AntId) -> Lineage {
   world.bodies[guide].lineage else panic("every guide has a place in the tree")
 }
 
+// A guide whose pair has ended on the way goes back for another nestmate, if she still knows how.
 pub fn turn_back(edit world: World, id: AntId) {
+  if not world.colony.ants[id].knows_way { return straying.begin(edit world, id) }
   world.bodies[id].trip.turn_back()
   world.bodies[id].start(:returning)
 }

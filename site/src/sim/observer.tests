@@ -169,10 +169,15 @@ test "a colony that's meddled with at the height of its move keeps the rules, an
 
 test "guides are lost just when they should be, whichever pebbles are taken" (seed: u32) {
   set_time_limit(240s)
-  var world = World.new(1), tallies = List.filled(head_count, Tally {}), dice = Dice(seed)
+  var world = World.new(1), dice = Dice(seed)
   world.temperament.quorum = seed % 4
   expect world.lift_roof(:old_oak)
   world.skip_ahead(ticks(70))
+
+  // Some leaders are already waiting when the observer comes.
+  var tallies = world.colony.ants.map(ant => Tally {
+    apart: if ant.tie is :leading(_, waited) { waited } else { 0 },
+  })
 
   // Pebbles go one at a time and all over the sand, so that some misses are in a row and some not.
   for _ in 0..20 {

@@ -7,6 +7,7 @@ import ./course { Course, Detour }
 import ./nests { NestId, nest_radius }
 import ./noticing { place_of }
 import ./pebbles { Pebbles }
+import ./straying
 import ./terrain { Terrain }
 import ./world { World }
 
@@ -14,21 +15,18 @@ const search_ticks = ticks(3.5)
 
 // A guide's way from her home to the nest `to`. `next` is the landmark that she's making for. It's
 // past one end of her list when she's making for a nest. `searched` is how long she has looked for
-// a landmark that isn't there, and `misses` is how many in a row have been gone.
+// a landmark that isn't there.
 pub data Trip {
   to: NestId = :old_oak,
   next: Int = 0,
   is_outbound: Bool = false,
   detour: Detour = Detour {},
   searched: Tick = 0,
-  misses: Int = 0,
 }
 
 pub fn Trip.turn_back(edit self) {
-  if @is_outbound { self = Trip { to: @to, next: @next - 1, misses: @misses } }
+  if @is_outbound { self = Trip { to: @to, next: @next - 1 } }
 }
-
-pub fn Trip.is_lost(self) -> Bool { @misses >= 2 }
 
 pub type Progress = on_the_way | arrived
 
@@ -70,10 +68,11 @@ fn pass_landmark(edit world: World, id: AntId, known: Landmark, has_moved: Bool)
   seen = if has_moved { noticing.sighting(pebble, one.at) else known } else { known }
   world.colony.look_again(id, Size(one.trip.next), seen)
   one.trip.next += if one.trip.is_outbound { 1 } else { -1 }
-  (one.trip.searched, one.trip.misses) = (0, 0)
+  one.trip.searched = 0
 }
 
-// She circles the place where a landmark should be, and at last crosses it off.
+// She circles the place where a landmark should be, and at last crosses it off. If that has
+// cost her the way, she's lost.
 fn search(edit world: World, id: AntId, place: Vec2, speed: F32) {
   edit one = world.bodies[id]
   one.trip.searched += 1
@@ -83,7 +82,8 @@ fn search(edit world: World, id: AntId, place: Vec2, speed: F32) {
 
   world.colony.look_again(id, Size(one.trip.next), none)
   if not one.trip.is_outbound { one.trip.next -= 1 }
-  (one.trip.searched, one.trip.misses) = (0, one.trip.misses + 1)
+  one.trip.searched = 0
+  if not world.colony.ants[id].knows_way { straying.begin(edit world, id) }
 }
 
 // Each ant keeps a little to her right, so that those coming and going don't walk through each
