@@ -239,7 +239,29 @@ test "the notebook lists the moves, and starting over clears the sand" {
   tab.click("Watch a lesson")
   expect tab.is_visible("Nobody is out just now. Lift a roof first.")
   tab.click("Gust")
-  expect count_of(tab, "waiting") == 2400
+  expect count_of(tab, "waiting") == 2400 and not tab.is_visible(no_roof_to_blow)
+}
+
+const no_roof_to_blow = "There's no crowded nest with a roof to blow off."
+
+// The hint over a nest tells whether it has a roof.
+fn roofs_seen(seen: Viewport) -> List<Bool> {
+  [old_oak, thyme, clover].map(nest => {
+    seen.point_at(nest)
+    seen.tab.has_text(css(".hint"), "Tap to lift this roof.")
+  })
+}
+
+test "Gust and its key say so when there's no roof to blow off" {
+  set_time_limit(180s)
+  tab = open_paused()
+  tab.click("Gust")
+  expect tab.is_visible(no_roof_to_blow) and roofs_seen(Viewport.of(tab)) == [false, true, true]
+
+  wait(6s)
+  expect not tab.is_visible(no_roof_to_blow)
+  tab.press("g")
+  expect tab.is_visible(no_roof_to_blow) and roofs_seen(Viewport.of(tab)) == [false, true, true]
 }
 
 test "the keys work, and the page fits a phone" {
