@@ -85,6 +85,7 @@ test "some minutes on, the wind has moved the roofs and the old tree has faded" 
   redraw(tab)
 
   seen = Viewport.of(tab)
+  expect not tab.is_visible(no_roof_to_blow)
   expect count_of(tab, "waiting") > 2300 and trunks_seen(seen, world) == 0
   expect is_mica(seen.color_at(old_oak)) and crowding(seen, thyme) >= 4
 }
@@ -262,6 +263,37 @@ test "Gust and its key say so when there's no roof to blow off" {
   expect not tab.is_visible(no_roof_to_blow)
   tab.press("g")
   expect tab.is_visible(no_roof_to_blow) and roofs_seen(Viewport.of(tab)) == [false, true, true]
+}
+
+// Roofs go on before any come off, since the last can't be lifted.
+fn arrange_roofs(seen: Viewport, wanted: [Bool]) {
+  for has_roof in [true, false] {
+    roofs = roofs_seen(seen)
+    for k, nest in [old_oak, thyme, clover] {
+      if wanted[k] == has_roof and roofs[k] != has_roof { seen.tap(nest) }
+    }
+  }
+
+  expect roofs_seen(seen) == wanted
+}
+
+test "however the roofs are, Gust either moves one or says that it can't, and never both" {
+  set_time_limit(180s)
+  tab = open_paused()
+  tab.set_frame_rate(10)
+  if each(false, true) {
+    tab.click("Notebook")
+    tab.click("Start over on new sand")
+  }
+
+  seen = Viewport.of(tab)
+  for bits in 1..8 {
+    roofs = [1, 2, 4].map(bit => (bits & bit) != 0)
+    arrange_roofs(seen, roofs)
+    tab.click("Gust")
+    expect tab.is_visible(no_roof_to_blow) == (roofs_seen(seen) == roofs)
+    wait(6s)
+  }
 }
 
 test "the keys work, and the page fits a phone" {
