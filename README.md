@@ -15,6 +15,9 @@ branch to a family tree that's inked on the sand, in the color of the scout who 
   running out. A passenger who's dropped is lost.
 - **Drag a pebble.** Nudge it, and the routes that use it bend. Take it away, and guides search for it.
 - **Tap a nest** to lift its roof or put it back.
+- **Press Gust, or G,** to blow the roof off each crowded nest, and put one on each of the others. A nest
+  is crowded if over 48 ants rest in it, and it isn't the emptiest. If that changes no roof, as for the
+  first minutes of a move, a message says so. The wind's own gusts do the same, but show no message.
 - **Tap an ant, or a bud of the tree,** to follow her and read who taught her. Scroll or pinch to zoom.
 - **Set how soon guides carry, and how long they wait.** The notebook compares the latest moves, and
   has a legend and the keys.
@@ -39,9 +42,9 @@ sim/observer.tests checks the ants' bodies against the first four rules and the 
 while a viewer brushes, moves pebbles and lifts roofs at random.
 
 These are only tested, too: that the whole colony gets under a roof, that the tree has each guide
-under the ant who really led her, and what a moved pebble does. app.tests opens the page with a
-software GPU, reads its text, and looks in the picture for the ants, pairs, pebbles, roofs and tree.
-It hasn't been run on a real GPU.
+under the ant who really led her, what a moved pebble does, and what Gust does and says. app.tests
+opens the page with a software GPU, reads its text, and looks in the picture for the ants, pairs,
+pebbles, roofs and tree. It hasn't been run on a real GPU.
 
 ## What the brief left open
 

@@ -75,7 +75,11 @@ pub fn start_over() {
   @fresh_starts += 1
 }
 
-pub fn gust() { moves.gust(edit @current.world) }
+pub fn gust() {
+  if not moves.gust(edit @current.world) {
+    toasts.show("There's no crowded nest with a roof to blow off.")
+  }
+}
 
 pub fn watch_a_lesson() {
   if not @current.watch_a_lesson() { toasts.show("Nobody is out just now. Lift a roof first.") }

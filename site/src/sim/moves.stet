@@ -27,15 +27,16 @@ pub fn Record.latest(self) -> List<Move> {
 
 pub fn review(edit world: World) {
   if world.record.current.ended is some(ended) {
-    if world.is_windy and world.now - ended >= calm_ticks { gust(edit world) }
+    if world.is_windy and world.now - ended >= calm_ticks { _ = gust(edit world) }
   } else if Census.of(world).sheltered == head_count {
     world.record.current.ended = world.now
   }
 }
 
 // Blows the roof off each nest that the colony is in, and onto each that's all but empty. If
-// there's no such nest, the emptiest gets one.
-pub fn gust(edit world: World) {
+// there's no such nest, the emptiest gets one. Returns false if no roof has changed.
+pub fn gust(edit world: World) -> Bool {
+  had_roofs = world.terrain.nests.map(nest => nest.has_roof)
   residents = NestId.all.map(id => world.bodies.count(one => one.is_resting_in(id)))
   few = max(residents.min() else 0, head_count / 50)
   for id in NestId.all {
@@ -45,4 +46,6 @@ pub fn gust(edit world: World) {
   for id in NestId.all {
     if residents[Int(id)] > few { _ = world.lift_roof(id) }
   }
+
+  world.terrain.nests.map(nest => nest.has_roof) != had_roofs
 }
