@@ -7,7 +7,7 @@ import ./tab {
   open_paused, play_for, redraw,
 }
 import ./viewer/session { opening_world }
-import ./viewer/story { name_of }
+import ./viewer/story { ant_named, name_of }
 
 with test_tabs
 
@@ -175,6 +175,23 @@ test "tapping an ant tells her story, and her pair can be separated from her car
   expect tab.texts(css(".doing")) == ["Waiting for {pupil}."]
   tab.click("Stop following")
   expect not tab.is_visible(css(".ant-card"))
+}
+
+test "a leader whose route is broken brings her pupil in, and then her card says that she rests" {
+  set_time_limit(180s)
+  (tab, world) = (open_paused(), opening_world(is_tall: false))
+  seen = Viewport.of(tab)
+  for pebble in [vec2(-68, -31), vec2(-34, -29)] { seen.drag(pebble, vec2(-165, -95)) }
+  seen.tap(world.bodies[ant_named("Ada")].at)
+  expect tab.texts(css(".doing, .landmarks")) == ["Waiting for Pimith.", "Remembers 8 landmarks."]
+
+  tab.set_frame_rate(10)
+  tab.click("12×")
+  wait(2s)
+  expect tab.has_text(css(".doing"), "Pimith")
+  expect tab.texts(css(".landmarks")) == ["Remembers 6 landmarks."]
+  wait(1.8s)
+  expect tab.texts(css(".doing, .landmarks")) == ["Resting under a roof.", "Remembers 0 landmarks."]
 }
 
 test "close up, a leader has a painted tail, a pupil behind her, and a ring of patience" {
