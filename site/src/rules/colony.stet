@@ -1,6 +1,7 @@
 // Who is with whom, and who knows what. Other modules can only change a Colony through these
 // methods, so the rules here hold however the ants move and whatever the viewer does.
 import ./ant { Ant, fewest_landmarks, is_fit_for_her_part, is_tied_back }
+import ./helpers { adds_only }
 import ./landmark { Landmark }
 import ./units { AntId, Tick, head_count }
 
@@ -14,6 +15,19 @@ pub type Colony { pub readonly ants: List<Ant> }
   claim every id in 0..head_count { @ants[id].misses < 2 or @ants[id].tie is not :alone }
   // Misses are forgotten with the way, so one who learns it afresh starts with none.
   claim every id in 0..head_count { @ants[id].knows_way or @ants[id].misses == 0 }
+  // Nobody counts herself as one of her own helpers.
+  claim every id in 0..head_count {
+    every meeting in @ants[id].helpers.meetings { meeting.helper != id }
+  }
+  // Only `meet` gives an ant a helper. Any other change leaves her meetings alone, or wipes them.
+  claim every method except [meet] { gains_no_helper(old self, self) }
+
+spec fn gains_no_helper(before: Colony, after: Colony) -> Bool {
+  every id in 0..head_count {
+    after.ants[id].helpers.meetings.is_empty()
+      or identical(after.ants[id].helpers, before.ants[id].helpers)
+  }
+}
 
 pub fn Colony.new() -> Colony {
   claim every one in result.ants {
@@ -71,7 +85,7 @@ pub fn Colony.find_way(edit self, id: AntId) {
 pub fn Colony.meet(edit self, id: AntId, other: AntId, now: Tick) {
   spec is_helper = id != other and old @ants[other].knows_way
   claim if is_helper {
-    @ants[id].helpers.meetings.any(meeting => meeting.helper == other and meeting.time == now)
+    adds_only(old @ants[id].helpers, @ants[id].helpers, other, now)
   } else {
     identical(self, old self)
   }

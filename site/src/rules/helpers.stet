@@ -18,19 +18,30 @@ pub fn Helpers.new() -> Helpers {
   Helpers { meetings: [] }
 }
 
+// Whether `after` is `before` with this one meeting added. Nobody else has come in, and no meeting
+// with anyone else has gone while it still counts.
+pub spec fn adds_only(before: Helpers, after: Helpers, helper: AntId, now: Tick) -> Bool {
+  after.meetings.has(Meeting { helper, time: now })
+    and (every meeting in after.meetings {
+      meeting.helper == helper or before.meetings.has(meeting)
+    })
+    and every meeting in before.meetings {
+      meeting.helper == helper or now - meeting.time >= lately or after.meetings.has(meeting)
+    }
+}
+
 pub fn Helpers.meet(edit self, helper: AntId, now: Tick) {
-  claim @meetings.has(Meeting { helper, time: now })
-  claim every meeting in @meetings { meeting.helper == helper or (old @meetings).has(meeting) }
-  claim every meeting in old @meetings {
-    meeting.helper == helper or now - meeting.time >= lately or @meetings.has(meeting)
-  }
+  claim adds_only(old self, self, helper, now)
+
+  // A meeting brings her no more than one helper nearer to a quorum.
+  claim @met_lately(now) <= (old self).met_lately(now) + 1
 
   @meetings.retain(meeting => meeting.helper != helper and now - meeting.time < lately)
   @meetings.push(Meeting { helper, time: now })
 }
 
 pub fn Helpers.met_lately(self, now: Tick) -> Int {
-  claim result == @meetings.count(meeting => meeting.time > now - lately)
+  claim result == @meetings.count(meeting => meeting.time > now - 20 * ticks_per_second)
 
   @meetings.count(meeting => now - meeting.time < lately)
 }
