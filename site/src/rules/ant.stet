@@ -15,6 +15,8 @@ pub type Tie =
   | carried(carrier: AntId)
 
 pub fn Tie.partner(self) -> AntId? {
+  claim (result is none) == (self is :alone)
+
   match self {
     :alone => none
     :leading(other, _) | :following(other) | :carrying(other) | :carried(other) => other

@@ -1,7 +1,7 @@
 // The record of each move, and the wind that starts the next one.
 import /site/src/rules/units { Tick, head_count }
 import ./body { ticks }
-import ./census { Census }
+import ./census { Census, is_sheltered }
 import ./nests { NestId }
 import ./world { World }
 
@@ -26,6 +26,12 @@ pub fn Record.latest(self) -> List<Move> {
 }
 
 pub fn review(edit world: World) {
+  // A move that's under way is ended just when every ant rests under a roof.
+  claim if old world.record.current.ended is none {
+    (world.record.current.ended is not none)
+      == every id in 0..head_count { is_sheltered(world, id) }
+  }
+
   if world.record.current.ended is some(ended) {
     if world.is_windy and world.now - ended >= calm_ticks { _ = gust(edit world) }
   } else if Census.of(world).sheltered == head_count {

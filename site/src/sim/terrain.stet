@@ -8,8 +8,10 @@ import ./pebbles { Pebble, Pebbles }
 const pebble_count = 100
 const pebble_spacing: F32 = 17
 
+pub type Nests = List<Nest> where it.size == NestId.all.size
+
 // The ants stay within `half_size` of the origin.
-pub data Terrain { half_size: Vec2, nests: List<Nest>, pebbles: Pebbles }
+pub data Terrain { half_size: Vec2, nests: Nests, pebbles: Pebbles }
 
 // A tall terrain is a wide one on its side, to suit a phone.
 pub fn Terrain.new(edit dice: Dice, is_tall: Bool) -> Terrain {

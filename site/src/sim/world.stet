@@ -17,12 +17,15 @@ import ./terrain { Terrain }
 // A guide carries once she has lately met `quorum` helpers, and waits for a pupil for `patience`.
 pub data Temperament { quorum: Size = 8, patience: Tick = ticks(5) }
 
+// Each ant has one body.
+pub type Bodies = List<Body> where it.size == head_count
+
 // An ant's id is her place both in `bodies` and in the colony.
 pub data World {
   dice: Dice,
   terrain: Terrain,
   colony: Colony,
-  bodies: List<Body>,
+  bodies: Bodies,
   tree: Tree = Tree(),
   record: Record = Record {},
   is_windy: Bool = false,
