@@ -8,7 +8,7 @@ fn landmark_at(x: i16) -> Landmark {
   Landmark.sighted(Size(x), Spot { x, y: 3 }, Spot { x, y: 0 }) else panic("it's in sight")
 }
 
-fn make_guide(edit colony: Colony, id: AntId) {
+pub fn make_guide(edit colony: Colony, id: AntId) {
   colony.notice(id, landmark_at(10))
   colony.notice(id, landmark_at(30))
   colony.find_way(id)
