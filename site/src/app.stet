@@ -6,6 +6,14 @@ import ./page/keys
 import ./page/masthead { Masthead }
 import ./page/notebook { Notebook }
 import ./page/stage { Stage }
+import ./rules/colony { Colony }
+import ./sim/noticing
+import ./sim/route
+
+// Whatever the viewer does, an ant's landmarks come only from these functions, each of which claims
+// that she was looking at them.
+claim never uses Colony.notice except [noticing.look_around]
+claim never uses Colony.look_again except [route.pass_landmark, route.search]
 
 view Page() {
   var shows_notebook = false

@@ -21,6 +21,14 @@ pub type Colony { pub readonly ants: List<Ant> }
   }
   // Only `meet` gives an ant a helper. Any other change leaves her meetings alone, or wipes them.
   claim every method except [meet] { gains_no_helper(old self, self) }
+  // Nor does any change but these two give her a landmark.
+  claim every method except [notice, look_again] { gains_no_landmark(old self, self) }
+
+spec fn gains_no_landmark(before: Colony, after: Colony) -> Bool {
+  every id in 0..head_count {
+    after.ants[id].landmarks.is_empty() or after.ants[id].landmarks == before.ants[id].landmarks
+  }
+}
 
 spec fn gains_no_helper(before: Colony, after: Colony) -> Bool {
   every id in 0..head_count {

@@ -13,6 +13,8 @@ const study_seconds: F32 = 1.1
 const scent_distance: F32 = 9
 
 pub fn step(edit world: World, id: AntId) {
+  proved require world.bodies[id].tumble is none
+
   match world.colony.ants[id].tie {
     :following(leader) => follow(edit world, id, leader)
     :carried(carrier) => ride(edit world, id, carrier)
@@ -27,6 +29,8 @@ fn ride(edit world: World, id: AntId, carrier: AntId) {
 }
 
 fn follow(edit world: World, id: AntId, leader: AntId) {
+  proved require world.bodies[id].tumble is none
+
   ahead = world.bodies[leader].at
   edit one = world.bodies[id]
   if one.keep_pausing() { return one.turn_toward(one.way_to(one.goal)) }

@@ -33,6 +33,8 @@ pub fn begin_or_settle(edit world: World, id: AntId, nest: NestId) {
 }
 
 pub fn go_back(edit world: World, id: AntId) {
+  proved require world.bodies[id].tumble is none
+
   if route.follow(edit world, id, running_speed) is :arrived { choose_nestmate(edit world, id) }
 }
 
@@ -82,6 +84,8 @@ fn set_out(edit world: World, id: AntId) {
 }
 
 pub fn go_out(edit world: World, id: AntId) {
+  proved require world.bodies[id].tumble is none
+
   to = world.bodies[id].trip.to
   match world.colony.ants[id].tie {
     :leading(pupil, _) => lead(edit world, id, pupil)
@@ -98,6 +102,8 @@ pub fn go_out(edit world: World, id: AntId) {
 }
 
 fn lead(edit world: World, id: AntId, pupil: AntId) {
+  proved require world.bodies[id].tumble is none
+
   is_touched = world.bodies[id].is_near(world.bodies[pupil].at, touching_distance)
   match world.colony.keep_pace(id, is_touched, world.temperament.patience)
       else panic("she's leading") {

@@ -1,6 +1,5 @@
 import shading { vec2 }
 import /site/src/rules/colony { make_guide }
-import /site/src/rules/helpers { Meeting }
 
 // An ant stands in the middle of a square that's one unit across.
 data Stand { x: Int, y: Int, is_guide: Bool = true }

@@ -1,7 +1,7 @@
 // How an ant on her own feet picks out landmarks.
 import shading { Vec2, vec2 }
 import /site/src/rules/landmark { Landmark, Spot }
-import /site/src/rules/units { AntId }
+import /site/src/rules/units { AntId, head_count }
 import ./body { ticks }
 import ./nests { nest_radius }
 import ./pebbles { Pebble }
@@ -10,7 +10,36 @@ import ./world { World }
 // She doesn't stop for a new landmark until she's this far from the last.
 const landmark_spacing: F32 = 15
 
+// Whether a spot is this place, to the nearest whole unit. The extra thousandth is for the rounding
+// of this test itself. The sand ends far short of 999.
+spec fn is_spot_of(spot: Spot, at: Vec2) -> Bool {
+  (if at.x.abs() <= 999 { (F32(spot.x) - at.x).abs() <= 0.501 })
+    and (if at.y.abs() <= 999 { (F32(spot.y) - at.y).abs() <= 0.501 })
+}
+
+// Whether an ant is looking at a landmark now. She stands on its spot, on her own feet, and its
+// pebble really lies where it says.
+spec fn is_looking_at(world: World, id: Int, landmark: Landmark) -> Bool {
+  pebbles = world.terrain.pebbles.all
+  world.colony.ants[id].tie is not :carried(_)
+    and world.bodies[id].tumble is none
+    and is_spot_of(landmark.stood, world.bodies[id].at)
+    and landmark.pebble < pebbles.size
+    and is_spot_of(landmark.lay, pebbles[landmark.pebble].at)
+}
+
+// Whether each landmark that any ant has `after` is one that she had `before`, or was looking at.
+pub spec fn learns_only_by_looking(before: World, after: World) -> Bool {
+  every id in 0..head_count {
+    every landmark in after.colony.ants[id].landmarks {
+      before.colony.ants[id].landmarks.has(landmark) or is_looking_at(before, id, landmark)
+    }
+  }
+}
+
 fn spot_at(at: Vec2) -> Spot {
+  claim is_spot_of(result, at)
+
   Spot {
     x: i16(at.x.round().to_int_clamped(-999, 999)),
     y: i16(at.y.round().to_int_clamped(-999, 999)),
@@ -25,6 +54,9 @@ pub fn sighting(pebble: Pebble, from: Vec2) -> Landmark? {
 
 // If she has just drawn level with a pebble that's new to her, she stops and turns to study it.
 pub fn look_around(edit world: World, id: AntId, study_seconds: F32) {
+  proved require world.bodies[id].tumble is none
+  claim learns_only_by_looking(old world, world)
+
   edit one = world.bodies[id]
   pebble = world.terrain.pebbles.nearest(one.at)
   if one.facing.dot(pebble.at - one.at) > 0 or world.terrain.nest_at(one.at) is not none { return }

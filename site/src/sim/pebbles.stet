@@ -9,8 +9,12 @@ const cells_across = 90
 // Every walking ant looks for her nearest pebble at every tick, so `nearest_in_cell` has the answer
 // for each cell of a square grid around the origin.
 pub type Pebbles { pub readonly all: List<Pebble>, nearest_in_cell: List<u16> }
+  // A landmark names its pebble by this id, so it has to lead back to the same one.
+  claim every index, pebble in @all { pebble.id == index }
 
 pub fn Pebbles.new(take all: List<Pebble>) -> Pebbles {
+  proved require every index, pebble in all { pebble.id == index }
+
   Pebbles { nearest_in_cell: find_nearest_in_cells(all), all }
 }
 

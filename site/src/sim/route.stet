@@ -5,7 +5,7 @@ import /site/src/rules/units { AntId, Tick }
 import ./body { briskness, ticks }
 import ./course { Course, Detour }
 import ./nests { NestId, nest_radius }
-import ./noticing { place_of }
+import ./noticing { learns_only_by_looking, place_of }
 import ./pebbles { Pebbles }
 import ./straying
 import ./terrain { Terrain }
@@ -31,6 +31,8 @@ pub fn Trip.turn_back(edit self) {
 pub type Progress = on_the_way | arrived
 
 pub fn follow(edit world: World, id: AntId, usual_speed: F32) -> Progress {
+  proved require world.bodies[id].tumble is none
+
   speed = usual_speed * briskness(id)
   edit one = world.bodies[id]
   landmark = world.colony.ants[id].landmarks.get(one.trip.next) else {
@@ -63,6 +65,10 @@ pub fn slip_of(landmark: Landmark, pebbles: Pebbles) -> Vec2? {
 }
 
 fn pass_landmark(edit world: World, id: AntId, known: Landmark, has_moved: Bool) {
+  proved require world.bodies[id].tumble is none
+  proved require world.colony.ants[id].landmarks.has(known)
+  claim learns_only_by_looking(old world, world)
+
   edit one = world.bodies[id]
   pebble = world.terrain.pebbles.all[known.pebble]
   seen = if has_moved { noticing.sighting(pebble, one.at) else known } else { known }
@@ -74,6 +80,8 @@ fn pass_landmark(edit world: World, id: AntId, known: Landmark, has_moved: Bool)
 // She circles the place where a landmark should be, and at last crosses it off. If that has
 // cost her the way, she's lost.
 fn search(edit world: World, id: AntId, place: Vec2, speed: F32) {
+  claim learns_only_by_looking(old world, world)
+
   edit one = world.bodies[id]
   one.trip.searched += 1
   around = direction(F32(one.trip.searched) * 0.09 + F32(id)) * (3 + F32(id % 4))

@@ -33,6 +33,8 @@ pub fn send_scouts(edit world: World) {
 
 // A scout meanders, off to one side at first, but the faint scent of shelter draws her on.
 pub fn step(edit world: World, id: AntId, search: Search) {
+  proved require world.bodies[id].tumble is none
+
   edit one = world.bodies[id]
   if one.keep_pausing() { return one.turn_toward(one.way_to(one.goal)) }
 
