@@ -7,6 +7,8 @@ import ./page/masthead { Masthead }
 import ./page/notebook { Notebook }
 import ./page/stage { Stage }
 import ./rules/colony { Colony }
+import ./sim/guiding
+import ./sim/meeting
 import ./sim/noticing
 import ./sim/route
 
@@ -14,6 +16,12 @@ import ./sim/route
 // that she was looking at them.
 claim never uses Colony.notice except [noticing.look_around]
 claim never uses Colony.look_again except [route.pass_landmark, route.search]
+
+// In the same way, these have claims that they tell the rules what's really so.
+claim never uses Colony.keep_pace except [guiding.lead]
+claim never uses Colony.finish_lesson except [guiding.lead]
+claim never uses Colony.recruit except [guiding.fetch]
+claim never uses Colony.meet except [meeting.introduce]
 
 view Page() {
   var shows_notebook = false

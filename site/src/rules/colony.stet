@@ -23,6 +23,10 @@ pub type Colony { pub readonly ants: List<Ant> }
   claim every method except [meet] { gains_no_helper(old self, self) }
   // Nor does any change but these two give her a landmark.
   claim every method except [notice, look_again] { gains_no_landmark(old self, self) }
+  // The way is learned only by finding it or by being led.
+  claim every method except [find_way, finish_lesson] { gains_no_guide(old self, self) }
+  // Nothing else ends a lesson, or uses up any of a leader's patience.
+  claim every method except [keep_pace, finish_lesson] { keeps_every_lesson(old self, self) }
 
 spec fn gains_no_landmark(before: Colony, after: Colony) -> Bool {
   every id in 0..head_count {
@@ -34,6 +38,16 @@ spec fn gains_no_helper(before: Colony, after: Colony) -> Bool {
   every id in 0..head_count {
     after.ants[id].helpers.meetings.is_empty()
       or identical(after.ants[id].helpers, before.ants[id].helpers)
+  }
+}
+
+spec fn gains_no_guide(before: Colony, after: Colony) -> Bool {
+  every id in 0..head_count { before.ants[id].knows_way or not after.ants[id].knows_way }
+}
+
+spec fn keeps_every_lesson(before: Colony, after: Colony) -> Bool {
+  every id in 0..head_count {
+    before.ants[id].tie is not :leading(_, _) or after.ants[id].tie == before.ants[id].tie
   }
 }
 

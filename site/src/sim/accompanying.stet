@@ -31,6 +31,14 @@ fn ride(edit world: World, id: AntId, carrier: AntId) {
 fn follow(edit world: World, id: AntId, leader: AntId) {
   proved require world.bodies[id].tumble is none
 
+  // A pupil who's studying stands still until her pause has run out, and learns nothing else.
+  spec was = old world.bodies[id]
+  claim if was.pause > 0 {
+    identical(world.bodies[id].at, was.at)
+      and world.bodies[id].pause == was.pause - 1
+      and identical(world.colony, old world.colony)
+  }
+
   ahead = world.bodies[leader].at
   edit one = world.bodies[id]
   if one.keep_pausing() { return one.turn_toward(one.way_to(one.goal)) }

@@ -58,6 +58,13 @@ fn choose_nestmate(edit world: World, id: AntId) {
 }
 
 pub fn fetch(edit world: World, id: AntId, nestmate: AntId) {
+  // She chooses by the quorum that the viewer has set, and by the helpers that count just now.
+  spec was = old world.colony.ants[id]
+  spec has_quorum = was.helpers.met_lately(old world.now) >= old world.temperament.quorum
+  claim world.colony.ants[id].tie == was.tie
+    or world.colony.ants[id].tie
+      == if has_quorum { :carrying(nestmate) } else { :leading(nestmate, 0) }
+
   if not world.bodies[nestmate].is_resting_in(world.bodies[id].home) {
     return choose_nestmate(edit world, id)
   }
@@ -101,8 +108,32 @@ pub fn go_out(edit world: World, id: AntId) {
   }
 }
 
+spec fn are_touching(world: World, leader: Int, pupil: Int) -> Bool {
+  (world.bodies[pupil].at - world.bodies[leader].at).length_squared()
+    < touching_distance * touching_distance
+}
+
 fn lead(edit world: World, id: AntId, pupil: AntId) {
   proved require world.bodies[id].tumble is none
+  proved require world.colony.ants[id].tie is :leading(led, _) and led == pupil
+  spec is_in_touch = are_touching(old world, id, pupil)
+  spec waited = if old world.colony.ants[id].tie is :leading(_, so_far) { so_far } else { 0 }
+
+  // Out of touch, she stands where she is, for all of the patience that the viewer has set.
+  claim if not is_in_touch {
+    identical(world.bodies[id].at, old world.bodies[id].at)
+      and world.colony.ants[id].tie
+        == if waited < old world.temperament.patience {
+          :leading(pupil, waited + 1)
+        } else {
+          :alone
+        }
+  }
+
+  // In touch, she has all her patience again, and only the new nest ends the lesson.
+  claim if is_in_touch {
+    world.colony.ants[id].tie == :leading(pupil, 0) or route.has_arrived(old world, id)
+  }
 
   is_touched = world.bodies[id].is_near(world.bodies[pupil].at, touching_distance)
   match world.colony.keep_pace(id, is_touched, world.temperament.patience)

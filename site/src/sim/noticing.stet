@@ -57,6 +57,17 @@ pub fn look_around(edit world: World, id: AntId, study_seconds: F32) {
   proved require world.bodies[id].tumble is none
   claim learns_only_by_looking(old world, world)
 
+  // She stops for each pebble that she learns, and for nothing else.
+  spec had = old world.colony.ants[id].landmarks.size
+  claim if world.colony.ants[id].landmarks.size > had {
+    world.bodies[id].pause == ticks(study_seconds)
+  }
+
+  claim if world.colony.ants[id].landmarks.size <= had
+      and world.colony.ants[id].tie is not :carried(_) {
+    identical(world.bodies, old world.bodies)
+  }
+
   edit one = world.bodies[id]
   pebble = world.terrain.pebbles.nearest(one.at)
   if one.facing.dot(pebble.at - one.at) > 0 or world.terrain.nest_at(one.at) is not none { return }

@@ -30,8 +30,19 @@ pub fn Trip.turn_back(edit self) {
 
 pub type Progress = on_the_way | arrived
 
+// Whether a guide is well inside the nest that she's making for.
+pub spec fn has_arrived(world: World, id: Int) -> Bool {
+  one = world.bodies[id]
+  nest = world.terrain.nest(if one.trip.is_outbound { one.trip.to } else { one.home })
+  one.is_near(nest.center, nest_radius - 5)
+}
+
 pub fn follow(edit world: World, id: AntId, usual_speed: F32) -> Progress {
   proved require world.bodies[id].tumble is none
+  claim if result is :arrived { has_arrived(old world, id) }
+
+  // Whatever has become of her pebbles, she keeps her partner and her patience.
+  claim world.colony.ants[id].tie == old world.colony.ants[id].tie
 
   speed = usual_speed * briskness(id)
   edit one = world.bodies[id]
