@@ -1,6 +1,7 @@
 // The colony's proofs don't know where an ant is. These tests watch the ants' bodies at every tick,
 // as an observer with a ruler would, while a viewer meddles at random.
-import shading { vec2 }
+import shading { Vec2, vec2 }
+import /site/src/rules/helpers { Meeting }
 import /site/src/rules/units { AntId, head_count }
 import ./body { ticks }
 import ./brushing
@@ -39,9 +40,9 @@ fn meddle(edit world: World, edit tallies: List<Tally>, meddling: Meddling) {
 }
 
 // What the observer has counted of one ant: the ticks for which she has been out of her pupil's
-// reach, the pebbles that she has missed since she last found one, and whether that ever came to
-// two since she learned her way.
-data Tally { apart: Int = 0, misses: Int = 0, has_missed_two: Bool = false }
+// reach, the pebbles that she has missed since she last found one, whether that ever came to two
+// since she learned her way, and the ticks for which she has yet to study a pebble.
+data Tally { apart: Int = 0, misses: Int = 0, has_missed_two: Bool = false, study: Int = 0 }
 
 fn watch(edit world: World, edit tallies: List<Tally>, seconds: F32) {
   for _ in 0..ticks(seconds) {
@@ -51,12 +52,18 @@ fn watch(edit world: World, edit tallies: List<Tally>, seconds: F32) {
     for id in 0..head_count {
       if before.bodies[id].task is :resting and world.bodies[id].task is :resting { continue }
       check_partner(world, id)
+      check_stride(before, world, id)
       check_memory(before, world, id)
+      check_study(before, world, id, edit tallies[id].study)
+      check_meetings(before, world, id)
+      check_choice(before, world, id)
       check_patience(before, world, id, edit tallies[id].apart)
       check_carrying(before, world, id)
       count_misses(before, world, id, edit tallies[id])
       check_lost(before, world, id, edit tallies[id])
     }
+
+    if world.now % 3 == 0 { check_neighbors_have_met(world) }
   }
 }
 
@@ -68,6 +75,12 @@ fn check_partner(world: World, id: AntId) {
   if tie is :leading(_, _) | :carrying(_) { expect one.task is :outbound }
 }
 
+// An ant on her own feet walks to wherever she gets. The quickest runs 1.28 units in a tick.
+fn check_stride(before: World, world: World, id: AntId) {
+  if world.colony.ants[id].tie is :carried(_) or before.bodies[id].tumble is not none { return }
+  expect world.bodies[id].is_near(before.bodies[id].at, 1.3)
+}
+
 // Memory is rounded to whole units, which can move a place by three quarters of one.
 fn check_memory(before: World, world: World, id: AntId) {
   one = world.bodies[id]
@@ -76,7 +89,78 @@ fn check_memory(before: World, world: World, id: AntId) {
     expect world.colony.ants[id].tie is not :carried(_) and one.tumble is none
     expect one.is_near(place_of(landmark.stood), 0.75)
     expect one.is_near(world.terrain.pebbles.all[landmark.pebble].at, 14.5)
+    expect (world.terrain.pebbles.all[landmark.pebble].at - place_of(landmark.lay)).length() < 0.75
   }
+}
+
+// The quickest pupil studies each landmark for 27 ticks, unless she's knocked off her feet.
+fn check_study(before: World, world: World, id: AntId, edit study: Int) {
+  (was, ant) = (before.colony.ants[id], world.colony.ants[id])
+  if ant.tie is not :following(_) or before.bodies[id].tumble is not none { study = 0 }
+  if study > 0 {
+    expect world.bodies[id].at == before.bodies[id].at
+    study -= 1
+  }
+
+  if ant.tie is :following(_) and ant.landmarks.size > was.landmarks.size { study = 27 }
+}
+
+// A new meeting is with a guide who's beside her, and who has met her too. The farthest corners of
+// a square of ground are 4.25 units apart. She keeps it for 20 seconds, or until she forgets the
+// way.
+fn check_meetings(before: World, world: World, id: AntId) {
+  (had, has) = (before.colony.ants[id].helpers.meetings, world.colony.ants[id].helpers.meetings)
+  if not world.colony.ants[id].knows_way {
+    expect has.is_empty()
+    return
+  }
+
+  if has == had { return }
+  for meeting in has.filter(meeting => not had.has(meeting)) {
+    helper = world.colony.ants[meeting.helper]
+    expect meeting.time == world.now and meeting.helper != id and helper.knows_way
+    expect world.bodies[id].is_near(world.bodies[meeting.helper].at, 4.25)
+    expect helper.helpers.meetings.has(Meeting { helper: id, time: world.now })
+  }
+
+  for meeting in had.filter(meeting => world.now - meeting.time < 600) {
+    expect has.any(kept => kept.helper == meeting.helper)
+  }
+}
+
+// Any guide who shares a square with another has just met someone. One who's on the very edge of a
+// square could be counted in either, so she's left out.
+fn check_neighbors_have_met(world: World) {
+  var last_in_square = Map<(Int, Int), Int>()
+  for id, ant in world.colony.ants {
+    if not ant.knows_way { continue }
+    square = square_at(world.bodies[id].at - 0.001)
+    if square != square_at(world.bodies[id].at + 0.001) { continue }
+    if last_in_square.get(square) is some(other) {
+      for guide in [id, other] {
+        expect world.colony.ants[guide].helpers.meetings.any(meeting => meeting.time == world.now)
+      }
+    }
+
+    last_in_square[square] = id
+  }
+}
+
+fn square_at(at: Vec2) -> (Int, Int) {
+  ((at.x / 3).floor().to_int_clamped(), (at.y / 3).floor().to_int_clamped())
+}
+
+// A guide takes a nestmate who's resting within her reach, and carries her just if she has a
+// quorum.
+fn check_choice(before: World, world: World, id: AntId) {
+  (was, tie) = (before.colony.ants[id], world.colony.ants[id].tie)
+  :leading(nestmate, _) | :carrying(nestmate) = tie else return
+  if was.tie is not :alone { return }
+
+  expect before.bodies[nestmate].is_resting_in(before.bodies[id].home)
+  expect before.bodies[id].is_near(before.bodies[nestmate].at, 3.5)
+  met = was.helpers.meetings.count(meeting => world.now - meeting.time < 600)
+  expect (tie is :carrying(_)) == (met >= world.temperament.quorum)
 }
 
 fn check_patience(before: World, world: World, id: AntId, edit apart: Int) {
