@@ -59,6 +59,26 @@ pub type Tree {
   next_id: Int = 0,
   pub readonly revision: Int = 0,
 }
+  // A new family never takes the place of an old one.
+  claim every id, _ in @families { id < @next_id }
+  claim every _, family in @families { descends_from_founder(family.branches) }
+
+// Only the first branch has no teacher, and each of the others grows from an earlier one. So nobody
+// is her own ancestor, and every line ends at the scout who found the route.
+spec fn descends_from_founder(branches: [Branch]) -> Bool {
+  every index, branch in branches {
+    if branch.teacher is some(teacher) { teacher < index } else { index == 0 }
+  }
+}
+
+// Whether this place in the tree is that ant's, and grows from that teacher's.
+pub spec fn has_branch(tree: Tree, place: Lineage, ant: AntId, teacher: Lineage?) -> Bool {
+  family = tree.families.get(place.family) else return false
+  branch = family.branches.get(place.branch) else return false
+  branch.ant == ant
+    and teacher
+      == if branch.teacher is some(elder) { Lineage { ..place, branch: elder } } else { none }
+}
 
 pub fn Tree.new() -> Tree { Tree {} }
 
@@ -74,6 +94,8 @@ pub fn Tree.found(
   course: Course,
   now: Tick,
 ) -> Lineage {
+  claim has_branch(self, result, scout, none)
+
   id = @next_id
   var family = Family { id, pigment: Pigment.all[id % Pigment.all.size], to, course }
   family.sprout(scout, none, route, trunk_length, now)
@@ -91,6 +113,9 @@ pub fn Tree.record_lesson(
   detour: Detour,
   now: Tick,
 ) -> Lineage {
+  require @family_of(teacher) is some(known) and teacher.branch < known.branches.size
+  claim has_branch(self, result, pupil, teacher)
+
   edit family = @families.get(teacher.family) else panic("a family is kept while it has a guide")
   family.sprout(pupil, teacher.branch, route, detour.bud, now)
   family.branches[teacher.branch].pupils += 1

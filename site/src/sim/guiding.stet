@@ -4,7 +4,7 @@ import shading { random }
 import /site/src/rules/ant { fewest_landmarks }
 import /site/src/rules/units { AntId }
 import ./body { Search }
-import ./families { Lineage }
+import ./families { Lineage, has_branch }
 import ./nests { NestId }
 import ./resting
 import ./route { Trip }
@@ -161,6 +161,15 @@ fn go_on_alone(edit world: World, pupil: AntId, to: NestId) {
 }
 
 fn finish_lesson(edit world: World, id: AntId, pupil: AntId) {
+  proved require world.colony.ants[id].tie == :leading(pupil, 0)
+
+  // A pupil who has learned the way gets a branch that grows from her own leader's place.
+  claim if old world.colony.ants[pupil].landmarks.size >= fewest_landmarks {
+    world.bodies[pupil].lineage is some(place)
+      and old world.bodies[id].lineage is some(teacher)
+      and has_branch(world.tree, place, pupil, teacher)
+  }
+
   trip = world.bodies[id].trip
   world.colony.finish_lesson(id)
   if world.colony.ants[pupil].knows_way {
