@@ -7,6 +7,7 @@ import ./body { ticks }
 import ./brushing
 import ./census { Census }
 import ./dice { Dice }
+import ./genealogist { Learner, check_tree }
 import ./nests { NestId }
 import ./noticing { place_of }
 import ./world { World, moving_world, run_for }
@@ -37,6 +38,7 @@ fn meddle(edit world: World, edit tallies: List<Tally>, meddling: Meddling) {
   }
 
   for id in 0..head_count { check_lost(before, world, id, edit tallies[id]) }
+  check_tree(before, world, [])
 }
 
 // What the observer has counted of one ant: the ticks for which she has been out of her pupil's
@@ -64,6 +66,7 @@ fn watch(edit world: World, edit tallies: List<Tally>, seconds: F32) {
     }
 
     if world.now % 3 == 0 { check_neighbors_have_met(world) }
+    check_tree(before, world, find_learners(before, world))
   }
 }
 
@@ -163,15 +166,38 @@ fn check_choice(before: World, world: World, id: AntId) {
   expect (tie is :carrying(_)) == (met >= world.temperament.quorum)
 }
 
+fn was_in_reach(before: World, world: World, leader: AntId, pupil: AntId) -> Bool {
+  // A tumbling pupil rolls in her own turn, which may come before her leader's.
+  seen = if pupil < leader and before.bodies[pupil].tumble is not none { world } else { before }
+  before.bodies[leader].is_near(seen.bodies[pupil].at, 4.1)
+}
+
+// A pupil learns the way if she has two landmarks when her leader brings her in, even if that nest
+// has no roof and she settles at once. Anyone else who comes to know it has found it herself.
+fn find_learners(before: World, world: World) -> List<Learner> {
+  var learners = List<Learner>()
+  for id in 0..head_count {
+    (was, ant) = (before.colony.ants[id], world.colony.ants[id])
+    if was.tie is :following(leader)
+        and ant.tie is :alone
+        and was_in_reach(before, world, leader, id) {
+      if was.landmarks.size >= 2 { learners.push(Learner { ant: id, leader }) }
+    } else if ant.knows_way and not was.knows_way {
+      expect before.bodies[id].task is :scouting(_) or was.tie is :following(_)
+      learners.push(Learner { ant: id, leader: none })
+    }
+  }
+
+  learners
+}
+
 fn check_patience(before: World, world: World, id: AntId, edit apart: Int) {
   :leading(pupil, _) = before.colony.ants[id].tie else {
     apart = 0
     return
   }
 
-  // A tumbling pupil rolls in her own turn, which may come before her leader's.
-  seen = if pupil < id and before.bodies[pupil].tumble is not none { world } else { before }
-  is_in_reach = before.bodies[id].is_near(seen.bodies[pupil].at, 4.1)
+  is_in_reach = was_in_reach(before, world, id, pupil)
   apart = if is_in_reach { 0 } else { apart + 1 }
   is_over = world.colony.ants[id].tie is :alone
   if is_in_reach {
