@@ -1,5 +1,5 @@
-// The colony's proofs don't know where an ant is. These tests watch the ants' bodies at every tick,
-// as an observer with a ruler would, while a viewer meddles at random.
+// Checks that watch the ants' bodies at every tick, as an observer with a ruler would. They cover
+// what the proofs leave out, and meddling.tests runs them while a viewer meddles.
 import shading { Vec2, vec2 }
 import /site/src/rules/helpers { Meeting }
 import /site/src/rules/units { AntId, head_count }
@@ -12,41 +12,35 @@ import ./nests { NestId }
 import ./noticing { place_of }
 import ./world { World, moving_world, run_for }
 
-type Meddling =
-  | sweep_across(x: i8)
-  | move_pebbles(first: u8, x: i8, y: i8)
-  | toggle_roof(NestId)
-  | set_quorum(u8)
-  | set_patience(u8)
-
-type Meddlings = List<Meddling> where it.size <= 8
-
-fn meddle(edit world: World, edit tallies: List<Tally>, meddling: Meddling) {
-  before = copy world
-  match meddling {
-    :sweep_across(x) => brushing.sweep(edit world, vec2(F32(x), -99), vec2(F32(x), 99))
-    :move_pebbles(first, x, y) => for k in 0..20 {
-      world.terrain.move_pebble((Int(first) + k) % 100, vec2(F32(x) * 1.5, F32(y) + F32(k)))
-    }
-    :toggle_roof(id) => if world.terrain.nest(id).has_roof {
-      _ = world.lift_roof(id)
-    } else {
-      world.replace_roof(id)
-    }
-    :set_quorum(quorum) => world.temperament.quorum = quorum % 8
-    :set_patience(patience) => world.temperament.patience = patience
-  }
-
-  for id in 0..head_count { check_lost(before, world, id, edit tallies[id]) }
-  check_tree(before, world, [])
-}
-
 // What the observer has counted of one ant: the ticks for which she has been out of her pupil's
 // reach, the pebbles that she has missed since she last found one, whether that ever came to two
 // since she learned her way, and the ticks for which she has yet to study a pebble.
-data Tally { apart: Int = 0, misses: Int = 0, has_missed_two: Bool = false, study: Int = 0 }
+pub data Tally { apart: Int = 0, misses: Int = 0, has_missed_two: Bool = false, study: Int = 0 }
 
-fn watch(edit world: World, edit tallies: List<Tally>, seconds: F32) {
+// An observer who comes partway through a move takes the ants' word for what she has missed.
+pub fn tallies_on_arrival(world: World) -> List<Tally> {
+  world.colony.ants.map(ant => Tally {
+    apart: if ant.tie is :leading(_, waited) { waited } else { 0 },
+    misses: ant.misses,
+    has_missed_two: ant.misses >= 2,
+  })
+}
+
+// Whatever a viewer does between ticks, it teaches nobody and ends no lesson.
+pub fn check_meddling(before: World, world: World, edit tallies: List<Tally>) {
+  for id in 0..head_count {
+    (was, ant) = (before.colony.ants[id], world.colony.ants[id])
+    expect world.bodies[id].at == before.bodies[id].at
+    expect ant == was or was.tie is :carrying(_) | :carried(_)
+    check_partner(world, id)
+    check_lost(before, world, id, edit tallies[id])
+  }
+
+  check_tree(before, world, [])
+  expect world.terrain.nests.any(nest => nest.has_roof)
+}
+
+pub fn watch(edit world: World, edit tallies: List<Tally>, seconds: F32) {
   for _ in 0..ticks(seconds) {
     before = copy world
     world.step()
@@ -67,7 +61,25 @@ fn watch(edit world: World, edit tallies: List<Tally>, seconds: F32) {
 
     if world.now % 3 == 0 { check_neighbors_have_met(world) }
     check_tree(before, world, find_learners(before, world))
+    check_wind(before, world)
   }
+}
+
+pub fn roofs_of(world: World) -> List<Bool> { world.terrain.nests.map(nest => nest.has_roof) }
+
+// A nest is crowded if over 48 ants rest in it, and it isn't the emptiest.
+pub fn roofs_after_gust(world: World) -> List<Bool> {
+  residents = NestId.all.map(nest => world.bodies.count(one => one.task is :resting and one.home == nest))
+  residents.map(count => count <= 48 or residents.all(other => other >= count))
+}
+
+// The wind looks in once a second, and blows only when a move has been over for fifteen.
+fn check_wind(before: World, world: World) {
+  is_due = world.is_windy
+    and world.now % 30 == 0
+    and before.record.current.ended is some(ended)
+    and world.now - ended >= 15 * 30
+  expect roofs_of(world) == if is_due { roofs_after_gust(before) } else { roofs_of(before) }
 }
 
 fn check_partner(world: World, id: AntId) {
@@ -245,61 +257,4 @@ fn check_lost(before: World, world: World, id: AntId, edit tally: Tally) {
   }
 
   if not ant.knows_way { tally = Tally {} }
-}
-
-test "the rules hold at every tick, whatever the viewer does" (meddlings: Meddlings) {
-  set_time_limit(120s)
-  var world = moving_world(seconds: 0), tallies = List.filled(head_count, Tally {})
-  watch(edit world, edit tallies, 30)
-  for meddling in meddlings {
-    meddle(edit world, edit tallies, meddling)
-    watch(edit world, edit tallies, 5)
-  }
-}
-
-test "a colony that's meddled with at the height of its move keeps the rules, and gets under a roof" {
-  set_time_limit(240s)
-  var world = moving_world(seconds: 0), tallies = List.filled(head_count, Tally {})
-  watch(edit world, edit tallies, 220)
-  for meddling in [
-    Meddling.sweep_across(-60),
-    :sweep_across(40),
-    :move_pebbles(0, 0, 0),
-    :toggle_roof(:thyme),
-    :set_patience(10),
-    :set_patience(120),
-  ] {
-    meddle(edit world, edit tallies, meddling)
-    watch(edit world, edit tallies, 8)
-  }
-
-  run_for(edit world, 500)
-  expect Census.of(world) == Census { sheltered: head_count }
-}
-
-test "guides are lost just when they should be, whichever pebbles are taken" (seed: u32) {
-  set_time_limit(240s)
-  var world = World.new(1), dice = Dice(seed)
-  world.temperament.quorum = seed % 4
-  expect world.lift_roof(:old_oak)
-  world.skip_ahead(ticks(70))
-
-  // Some leaders are already waiting when the observer comes.
-  var tallies = world.colony.ants.map(ant => Tally {
-    apart: if ant.tie is :leading(_, waited) { waited } else { 0 },
-  })
-
-  // Pebbles go one at a time and all over the sand, so that some misses are in a row and some not.
-  for _ in 0..20 {
-    for _ in 0..3 {
-      world.terrain.move_pebble(dice.between(0, 100).to_int_clamped(0, 99), vec2(-165, -95))
-    }
-
-    meddle(
-      edit world,
-      edit tallies,
-      :sweep_across(i8(dice.between(-100, 100).to_int_clamped(-100, 100))),
-    )
-    watch(edit world, edit tallies, 2)
-  }
 }

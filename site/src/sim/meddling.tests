@@ -1,0 +1,182 @@
+// A viewer meddles at random, while the observer checks the rules at every tick.
+import shading { direction, vec2 }
+import /site/src/rules/units { AntId, head_count }
+import /site/src/viewer/session { Session }
+import ./body { ticks }
+import ./brushing
+import ./census { Census }
+import ./dice { Dice }
+import ./moves
+import ./nests { NestId }
+import ./observer { Tally, check_meddling, roofs_after_gust, roofs_of, tallies_on_arrival, watch }
+import ./world { World, moving_world, run_for }
+
+type Meddling =
+  | sweep_across(x: i8)
+  | sweep_along(y: i8)
+  | separate_from_card(nth: u16)
+  | move_pebbles(first: u8, x: i8, y: i8)
+  | nudge_pebbles(first: u8, angle: u8)
+  | toggle_roof(NestId)
+  | gust
+  | toggle_wind
+  | set_quorum(u8)
+  | set_patience(u8)
+
+type Meddlings = List<Meddling> where it.size <= 8
+
+fn meddle(edit world: World, edit tallies: List<Tally>, meddling: Meddling) {
+  before = copy world
+  match meddling {
+    :sweep_across(x) => brushing.sweep(edit world, vec2(F32(x), -99), vec2(F32(x), 99))
+    :sweep_along(y) => brushing.sweep(edit world, vec2(-171, F32(y)), vec2(171, F32(y)))
+    :separate_from_card(nth) => separate_from_card(edit world, nth)
+    :move_pebbles(first, x, y) => for k in 0..20 {
+      world.terrain.move_pebble((Int(first) + k) % 100, vec2(F32(x) * 1.5, F32(y) + F32(k)))
+    }
+    :nudge_pebbles(first, angle) => for k in 0..20 {
+      pebble = world.terrain.pebbles.all[(Int(first) + k) % 100]
+      world.terrain.move_pebble(pebble.id, pebble.at + direction(F32(angle)) * F32(k))
+    }
+    :toggle_roof(id) => if world.terrain.nest(id).has_roof {
+      _ = world.lift_roof(id)
+    } else {
+      world.replace_roof(id)
+    }
+    :gust => {
+      expect moves.gust(edit world) == (roofs_after_gust(before) != roofs_of(before))
+      expect roofs_of(world) == roofs_after_gust(before)
+    }
+    :toggle_wind => world.is_windy = not world.is_windy
+    :set_quorum(quorum) => world.temperament.quorum = quorum % 31
+    :set_patience(patience) => world.temperament.patience = patience
+  }
+
+  check_meddling(before, world, edit tallies)
+}
+
+// The card may be either partner's, and the S key works on an ant who has none too.
+fn separate_from_card(edit world: World, nth: Int) {
+  busy = world.busy_ants()
+  id = busy.get(nth % max(busy.size, 1)) else AntId(nth % head_count)
+  var session = Session { ..Session(world, vec2(728, 440)), followed: id }
+  session.separate_followed()
+
+  thrown = match world.colony.ants[id].tie {
+    :alone => none
+    :leading(partner, _) | :carrying(partner) => some(partner)
+    :following(_) | :carried(_) => some(id)
+  }
+
+  for other, one in session.world.bodies {
+    if thrown == AntId.of(other) {
+      expect one.tumble is not none and session.world.colony.ants[other].tie is not :carried(_)
+    } else {
+      expect one.tumble == world.bodies[other].tumble
+    }
+  }
+
+  world = session.world
+}
+
+// Moments in the life of a colony that's left to the wind. Its second move is from two nests to
+// one.
+table Stage             | seconds: F32 | move: Int {
+  first_carries         | 210          | 1
+  most_pairs            | 270          | 1
+  last_ants             | 320          | 1
+  calm                  | 375          | 1
+  second_move_begins    | 420          | 2
+  second_move_at_height | 620          | 2
+  third_move_at_height  | 1030         | 3
+}
+
+fn world_at(stage: Stage) -> World {
+  var world = moving_world(seconds: 0)
+  world.is_windy = true
+  world.skip_ahead(ticks(stage.seconds))
+  world
+}
+
+test "each stage is what its name says" {
+  set_time_limit(120s)
+  stage = each(Stage.all)
+  world = world_at(stage)
+  census = Census.of(world)
+  expect world.record.current.number == stage.move
+  expect match stage {
+    :first_carries => census.in_lessons > 200 and census.in_carries > 20
+    :most_pairs | :second_move_at_height | :third_move_at_height =>
+      census.in_lessons > 100 and census.in_carries > 100
+    :last_ants => census.waiting < 100 and census.in_carries > 100
+    :calm => census.sheltered == head_count
+    :second_move_begins => census.in_lessons > 10 and world.tree.families.size > 12
+  }
+}
+
+test "the rules hold at every stage of three moves, whatever the viewer does" (
+  stage: Stage,
+  meddlings: Meddlings,
+) {
+  set_time_limit(240s)
+  var world = world_at(stage), tallies = tallies_on_arrival(world)
+  for meddling in meddlings {
+    meddle(edit world, edit tallies, meddling)
+    watch(edit world, edit tallies, 5)
+  }
+
+  watch(edit world, edit tallies, 5)
+}
+
+test "the rules hold at every tick, whatever the viewer does" (meddlings: Meddlings) {
+  set_time_limit(120s)
+  var world = moving_world(seconds: 0), tallies = List.filled(head_count, Tally {})
+  watch(edit world, edit tallies, 30)
+  for meddling in meddlings {
+    meddle(edit world, edit tallies, meddling)
+    watch(edit world, edit tallies, 5)
+  }
+}
+
+test "a colony that's meddled with at the height of its move keeps the rules, and gets under a roof" {
+  set_time_limit(240s)
+  var world = moving_world(seconds: 0), tallies = List.filled(head_count, Tally {})
+  watch(edit world, edit tallies, 220)
+  for meddling in [
+    Meddling.sweep_across(-60),
+    :sweep_across(40),
+    :move_pebbles(0, 0, 0),
+    :toggle_roof(:thyme),
+    :set_patience(10),
+    :set_patience(120),
+  ] {
+    meddle(edit world, edit tallies, meddling)
+    watch(edit world, edit tallies, 8)
+  }
+
+  run_for(edit world, 500)
+  expect Census.of(world) == Census { sheltered: head_count }
+}
+
+test "guides are lost just when they should be, whichever pebbles are taken" (seed: u32) {
+  set_time_limit(240s)
+  var world = World.new(1), dice = Dice(seed)
+  world.temperament.quorum = seed % 4
+  expect world.lift_roof(:old_oak)
+  world.skip_ahead(ticks(70))
+  var tallies = tallies_on_arrival(world)
+
+  // Pebbles go one at a time and all over the sand, so that some misses are in a row and some not.
+  for _ in 0..20 {
+    for _ in 0..3 {
+      world.terrain.move_pebble(dice.between(0, 100).to_int_clamped(0, 99), vec2(-165, -95))
+    }
+
+    meddle(
+      edit world,
+      edit tallies,
+      :sweep_across(i8(dice.between(-100, 100).to_int_clamped(-100, 100))),
+    )
+    watch(edit world, edit tallies, 2)
+  }
+}
