@@ -1,7 +1,11 @@
 // A viewer meddles at random, while the observer checks the rules at every tick.
 import shading { direction, vec2 }
+import /site/src/draw/ants
+import /site/src/draw/lessons { Lessons }
+import /site/src/draw/marks { Marks }
 import /site/src/rules/units { AntId, head_count }
 import /site/src/viewer/session { Session }
+import /site/src/viewer/story { Story }
 import ./body { ticks }
 import ./brushing
 import ./census { Census }
@@ -9,7 +13,7 @@ import ./dice { Dice }
 import ./moves
 import ./nests { NestId }
 import ./observer { Tally, check_meddling, roofs_after_gust, roofs_of, tallies_on_arrival, watch }
-import ./world { World, moving_world, run_for }
+import ./world { Temperament, World, moving_world, run_for }
 
 type Meddling =
   | sweep_across(x: i8)
@@ -179,4 +183,64 @@ test "guides are lost just when they should be, whichever pebbles are taken" (se
     )
     watch(edit world, edit tallies, 2)
   }
+}
+
+fn roll(edit dice: Dice, sides: Int) -> Int {
+  dice.between(0, F32(sides)).to_int_clamped(0, sides - 1)
+}
+
+// This leaves the pebbles spread out, since a colony that has no landmarks takes an hour to move.
+fn any_meddling(edit dice: Dice) -> Meddling {
+  number = u8(roll(edit dice, 256))
+  match roll(edit dice, 12) {
+    0 | 1 => :sweep_across(i8.wrap(number))
+    2 | 3 => :sweep_along(i8.wrap(number))
+    4 | 5 => :separate_from_card(number)
+    6 => :nudge_pebbles(number, number)
+    7 => :toggle_roof(NestId.all[number % 3])
+    8 => :gust
+    9 => :toggle_wind
+    10 => :set_quorum(number % 12)
+    else => :set_patience(30 + number % 200)
+  }
+}
+
+// A panic in any of these would stop the page's frames, or blank the card.
+fn show(world: World) {
+  expect ants.figures(world, 0.5).size == head_count
+  expect Lessons.of(world, 0.5).tandems.size * 2 == Census.of(world).in_lessons
+  var session = Session(world, vec2(728, 440))
+  for id in world.busy_ants() {
+    expect Story.of(world, id).has_partner == (world.colony.ants[id].tie is not :alone)
+    session.followed = id
+  }
+
+  expect Marks.of(session).rings.all(ring => ring.at.length() < 220)
+}
+
+fn live_through_three_moves(seed: u32, is_tall: Bool) {
+  var world = World.new(seed, is_tall), dice = Dice(seed), tallies = tallies_on_arrival(world)
+  for move in 1..=3 {
+    meddle(edit world, edit tallies, :gust)
+    for _ in 0..40 {
+      watch(edit world, edit tallies, 6)
+      meddle(edit world, edit tallies, any_meddling(edit dice))
+      show(world)
+    }
+
+    // Left alone, the colony always gets under a roof.
+    (world.is_windy, world.temperament) = (false, Temperament {})
+    for _ in 0..200 {
+      if world.record.current.ended is none { watch(edit world, edit tallies, 5) }
+    }
+
+    expect world.record.current.number >= move and world.record.current.ended is not none
+    watch(edit world, edit tallies, 20)
+    expect world.bodies.all(one => world.terrain.is_under_roof(one.at))
+  }
+}
+
+test "a colony that's meddled with all through three moves keeps the rules, and ends each one" {
+  set_time_limit(240s)
+  live_through_three_moves(each(2, 3), each(false, true))
 }

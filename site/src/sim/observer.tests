@@ -69,7 +69,8 @@ pub fn roofs_of(world: World) -> List<Bool> { world.terrain.nests.map(nest => ne
 
 // A nest is crowded if over 48 ants rest in it, and it isn't the emptiest.
 pub fn roofs_after_gust(world: World) -> List<Bool> {
-  residents = NestId.all.map(nest => world.bodies.count(one => one.task is :resting and one.home == nest))
+  residents =
+    NestId.all.map(nest => world.bodies.count(one => one.task is :resting and one.home == nest))
   residents.map(count => count <= 48 or residents.all(other => other >= count))
 }
 
