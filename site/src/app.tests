@@ -313,6 +313,43 @@ test "however the roofs are, Gust either moves one or says that it can't, and ne
   }
 }
 
+test "the S key parts a pair, and her leader gives up when the slider says" {
+  set_time_limit(180s)
+  (tab, world) = (open_paused(), opening_world(is_tall: false))
+  leader = lone_leader(world)
+  pupil = name_of(world.colony.ants[leader].tie.partner() else panic("she's leading"))
+  Viewport.of(tab).tap(world.bodies[leader].at)
+  tab.set_frame_rate(10)
+  tab.type(css("#patience"), "2")
+  tab.click("Play")
+  for _ in 0..6 {
+    tab.press("s")
+    wait(300ms)
+  }
+
+  expect tab.texts(css(".doing")) == ["Waiting for {pupil}."]
+  tab.press("s")
+  wait(500ms)
+  expect tab.texts(css(".doing")) == ["Running back for a nestmate."]
+}
+
+test "the wind starts a move only while its switch is on" {
+  set_time_limit(180s)
+  tab = open_paused()
+  tab.set_frame_rate(10)
+  tab.click("Notebook")
+  tab.click("Let the wind start each move")
+  tab.click("Start over on new sand")
+  tab.click("12×")
+  wait(2s)
+  expect count_of(tab, "sheltered") == 2400
+
+  tab.click("Notebook")
+  tab.click("Let the wind start each move")
+  wait(500ms)
+  expect count_of(tab, "sheltered") == 0
+}
+
 test "the keys work, and the page fits a phone" {
   set_time_limit(180s)
   tab = open_paused(390, 800)

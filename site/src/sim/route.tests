@@ -79,3 +79,19 @@ test "a miss on the way in to the new nest and another on the way back are two i
   run_until_crossed_off(edit world, id, known[1])
   expect world.bodies[id].task is :straying(_) and not world.colony.ants[id].knows_way
 }
+
+test "a guide who's down to one landmark finishes her lesson, and then settles" {
+  (start, id) = returning_guide()
+  var world = start
+  while pebbles_known(world, id).size > 1 {
+    // She finds her first pebble between any two misses, so she's never lost.
+    world.colony.look_again(id, 1, none)
+    world.colony.look_again(id, 0, copy world.colony.ants[id].landmarks[0])
+  }
+
+  world.bodies[id].trip.next = 0
+  while world.colony.ants[id].tie is :alone { world.step() }
+  expect world.colony.ants[id].tie is :leading(_, _)
+  while world.colony.ants[id].tie is not :alone { world.step() }
+  expect world.bodies[id].is_resting_in(world.bodies[id].trip.to)
+}

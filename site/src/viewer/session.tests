@@ -1,3 +1,4 @@
+import /site/src/rules/units { head_count }
 import /site/src/sim/world { moving_world }
 
 // One of the world's units is two pixels in this window.
@@ -58,4 +59,30 @@ test "the camera keeps up with the pupil who's watched, and draws back when she'
 test "there's no lesson to watch in a colony at rest" {
   var session = Session(World.new(1), window)
   expect not session.watch_a_lesson() and session.followed is none
+}
+
+test "a brush that's held still keeps ants off its spot, until it's let go" {
+  var session = Session(moving_world(seconds: 5), window)
+  spot = vec2(-128, 10)
+  session.drag(stroke(spot, spot), moves_view: false)
+  for _ in 0..300 { session.advance(1.0 / 30.0) }
+  expect not session.world.bodies.any(one => one.is_near(spot, 4))
+
+  session.grip = none
+  for _ in 0..300 { session.advance(1.0 / 30.0) }
+  expect session.world.bodies.count(one => one.is_near(spot, 4)) > 10
+}
+
+test "tapping a bud follows the ant whose branch it ends" {
+  var session = Session(moving_world(seconds: 100), window), tapped = 0
+  buds = session.world.tree.families.values().flat_map(family => family.branches)
+  for branch in buds {
+    // An ant who's walking over a bud would be tapped first.
+    if session.world.bodies.any(one => one.is_near(branch.bud, 5)) { continue }
+    _ = session.tap(pixel_at(branch.bud))
+    expect session.followed == branch.ant
+    tapped += 1
+  }
+
+  expect tapped > 10
 }
