@@ -85,37 +85,48 @@ fn separate_from_card(edit world: World, nth: Int) {
 
 // Moments in the life of a colony that's left to the wind. Its second move is from two nests to
 // one.
-table Stage             | seconds: F32 | move: Int {
-  first_carries         | 210          | 1
-  most_pairs            | 270          | 1
-  last_ants             | 320          | 1
-  calm                  | 375          | 1
-  second_move_begins    | 420          | 2
-  second_move_at_height | 620          | 2
-  third_move_at_height  | 1030         | 3
+type Stage =
+  | first_carries
+  | most_pairs
+  | last_ants
+  | calm
+  | second_move_begins
+  | second_move_at_height
+  | third_move_at_height
+
+fn has_reached(world: World, stage: Stage) -> Bool {
+  (move, census) = (world.record.current, Census.of(world))
+  is_at_height = census.in_lessons > 100 and census.in_carries > 200
+  match stage {
+    :first_carries => census.in_carries > 20
+    :most_pairs => is_at_height
+    :last_ants => census.waiting < 100
+    :calm => move.ended is some(ended) and world.now - ended >= ticks(8)
+    :second_move_begins => move.number == 2 and census.in_lessons > 10
+    :second_move_at_height => move.number == 2 and is_at_height
+    :third_move_at_height => move.number == 3 and is_at_height
+  }
 }
 
 fn world_at(stage: Stage) -> World {
   var world = moving_world(seconds: 0)
   world.is_windy = true
-  world.skip_ahead(ticks(stage.seconds))
-  world
+  for _ in 0..1500 {
+    if has_reached(world, stage) { return world }
+    world.skip_ahead(ticks(1))
+  }
+
+  panic("the colony never got to {stage.name}")
 }
 
-test "each stage is what its name says" {
-  set_time_limit(120s)
-  stage = each(Stage.all)
-  world = world_at(stage)
-  census = Census.of(world)
-  expect world.record.current.number == stage.move
-  expect match stage {
-    :first_carries => census.in_lessons > 200 and census.in_carries > 20
-    :most_pairs | :second_move_at_height | :third_move_at_height =>
-      census.in_lessons > 100 and census.in_carries > 100
-    :last_ants => census.waiting < 100 and census.in_carries > 100
-    :calm => census.sheltered == head_count
-    :second_move_begins => census.in_lessons > 10 and world.tree.families.size > 12
-  }
+test "at each stage, the rules hold while every pair on the sand is brushed and the wind gusts" {
+  set_time_limit(240s)
+  var world = world_at(each(Stage.all)), tallies = tallies_on_arrival(world)
+  watch(edit world, edit tallies, 10)
+  for y in -96..=96 by 8 { meddle(edit world, edit tallies, :sweep_along(i8(y))) }
+  watch(edit world, edit tallies, 10)
+  meddle(edit world, edit tallies, :gust)
+  watch(edit world, edit tallies, 40)
 }
 
 test "the rules hold at every stage of three moves, whatever the viewer does" (
