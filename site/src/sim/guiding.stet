@@ -58,12 +58,21 @@ fn choose_nestmate(edit world: World, id: AntId) {
 }
 
 pub fn fetch(edit world: World, id: AntId, nestmate: AntId) {
-  // She chooses by the quorum that the viewer has set, and by the helpers that count just now.
-  spec was = old world.colony.ants[id]
-  spec has_quorum = was.helpers.met_lately(old world.now) >= old world.temperament.quorum
-  claim world.colony.ants[id].tie == was.tie
-    or world.colony.ants[id].tie
-      == if has_quorum { :carrying(nestmate) } else { :leading(nestmate, 0) }
+  // She takes a nestmate who's resting within her reach. She chooses how by the quorum that the
+  // viewer has set, and by the helpers that count just now.
+  spec asker = old world.bodies[id]
+  spec asked = old world.bodies[nestmate]
+  spec met = (old world.colony.ants[id]).helpers.met_lately(old world.now)
+  claim if asked.is_resting_in(asker.home) and asker.is_near(asked.at, 2.4) {
+    world.colony.ants[id].tie
+      == if met >= old world.temperament.quorum {
+        :carrying(nestmate)
+      } else {
+        :leading(nestmate, 0)
+      }
+  } else {
+    identical(world.colony, old world.colony)
+  }
 
   if not world.bodies[nestmate].is_resting_in(world.bodies[id].home) {
     return choose_nestmate(edit world, id)

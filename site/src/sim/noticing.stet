@@ -57,15 +57,12 @@ pub fn look_around(edit world: World, id: AntId, study_seconds: F32) {
   proved require world.bodies[id].tumble is none
   claim learns_only_by_looking(old world, world)
 
-  // She stops for each pebble that she learns, and for nothing else.
-  spec had = old world.colony.ants[id].landmarks.size
-  claim if world.colony.ants[id].landmarks.size > had {
+  // An ant who's walking stops for each pebble that she learns, and for nothing else.
+  spec was = old world.colony.ants[id]
+  claim if world.colony.ants[id].landmarks.size > was.landmarks.size {
     world.bodies[id].pause == ticks(study_seconds)
-  }
-
-  claim if world.colony.ants[id].landmarks.size <= had
-      and world.colony.ants[id].tie is not :carried(_) {
-    identical(world.bodies, old world.bodies)
+  } else {
+    was.tie is :carried(_) or identical(world.bodies, old world.bodies)
   }
 
   edit one = world.bodies[id]

@@ -1,4 +1,3 @@
-import /site/src/rules/units { head_count }
 import /site/src/sim/world { moving_world }
 
 // One of the world's units is two pixels in this window.
