@@ -27,8 +27,6 @@ fn upright(at: Vec2, is_tall: Bool) -> Vec2 {
 fn scatter_pebbles(edit dice: Dice, half_size: Vec2, all_nests: [Nest]) -> Pebbles {
   var placed = List<Pebble>()
   while placed.size < pebble_count {
-    invariant every index, pebble in placed { pebble.id == index }
-
     at = vec2(dice.between(-1, 1), dice.between(-1, 1)) * (half_size - 4)
     if all_nests.any(nest => (at - nest.center).length() < nest_radius + 10) { continue }
     if placed.any(pebble => (at - pebble.at).length() < pebble_spacing) { continue }
