@@ -19,7 +19,8 @@ claim never uses Colony.look_again except [route.pass_landmark, route.search]
 
 // In the same way, these have claims that they tell the rules what's really so.
 claim never uses Colony.keep_pace except [guiding.lead]
-claim never uses Colony.finish_lesson except [guiding.lead]
+claim never uses Colony.finish_lesson except [guiding.finish_lesson]
+claim never uses guiding.finish_lesson except [guiding.lead]
 claim never uses Colony.recruit except [guiding.fetch]
 claim never uses Colony.meet except [meeting.introduce]
 

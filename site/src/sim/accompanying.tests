@@ -50,3 +50,16 @@ test "a pupil who's brushed away from a pebble stops studying, but remembers it"
   while world.bodies[pupil].tumble is not none { world.step() }
   expect world.colony.ants[pupil].landmarks == known
 }
+
+test "a leader who has only a second of patience may give up on a pupil who's studying" {
+  var world = moving_world(seconds: 30), given_up = 0
+  world.temperament.patience = 30
+  for _ in 0..20 * 30 {
+    studying = world.busy_ants()
+      .filter(id => world.bodies[id].task is :accompanying and world.bodies[id].pause > 1)
+    world.step()
+    given_up += studying.count(id => world.colony.ants[id].tie is :alone)
+  }
+
+  expect given_up > 0
+}

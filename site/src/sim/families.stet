@@ -63,8 +63,8 @@ pub type Tree {
   claim every id, _ in @families { id < @next_id }
   claim every _, family in @families { descends_from_founder(family.branches) }
 
-// Only the first branch has no teacher, and each of the others grows from an earlier one. So nobody
-// is her own ancestor, and every line ends at the scout who found the route.
+// Only the first branch has no teacher, and each of the others grows from an earlier one. So every
+// line leads back to the scout who found the route.
 spec fn descends_from_founder(branches: [Branch]) -> Bool {
   every index, branch in branches {
     if branch.teacher is some(teacher) { teacher < index } else { index == 0 }
