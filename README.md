@@ -25,26 +25,36 @@ branch to a family tree that's inked on the sand, in the color of the scout who 
 ## The rules
 
 The rules are kept in whole numbers in site/src/rules, and nothing else can change who's with whom or
-who knows what. They don't know where an ant is. The simulation tells them, and that's only tested.
+who knows what. They don't know where an ant is, so the simulation tells them. The functions that tell
+them of a landmark, a touch, a meeting or a quorum are proved to tell the truth, and app.stet has the
+compiler check that the page does so in no other way. Those proofs are each about one call. That the
+calls are made when they should be, and that each ant has one turn in a tick, is only tested.
 
 | Rule | Proved | Only tested |
 |-|-|-|
-| The head count never changes. | The colony always has 2,400 ants. | Each has one body, and all 2,400 are under a roof when a move ends. |
+| The head count never changes. | The colony always has 2,400 ants, each with one body, and the census's five counts add up to that. The check that ends a move does so just when every ant is resting, and her nest has a roof. | That each ant is drawn, and that a resting ant's body gets under her roof. |
 | Every ant has at most one partner. | Her partner's only partner is her, and nobody is her own. | A passenger is where her carrier is. |
-| A pupil remembers only landmarks that she passed on her own feet. | A pupil starts with no landmarks, so none come from her leader. A passenger has none, while she's carried or when she's put down. Each landmark lay within sight of the spot that's remembered with it. | She really stood on that spot, neither carried nor tumbling, and the pebble was really there. |
-| A leader waits when contact breaks, and gives up only after her patience runs out. | She's told to walk while she's touched, to wait while she isn't, and to give up just when she has waited out her patience. A touch renews it. A lesson can't end in any other way while she's waiting. | Whether the two are touching, that she really stands still, and that a lesson is finished only in the new nest. |
-| Carrying leaves an ant unable to guide. | Only an ant who knows the way leads or carries. A passenger is put down not knowing it, and it takes two landmarks to learn it. | A colony whose guides always carry gains no guides by it. |
-| A guide chooses by the helpers that she has lately met. | She carries just when she remembers meeting enough helpers in the last 20 seconds, and otherwise leads. Nobody counts twice, and meeting an ant who doesn't know the way counts for nothing. | Who meets whom is tested only by its effect: a move is mostly teaching at first, and mostly carrying later. |
-| A guide who has missed two pebbles in a row takes no other partner, until she has learned a way afresh. | She forgets the way on her second miss if she's alone, and otherwise just when her pair ends. One miss, or two with a find between them, costs her only those landmarks. | Whether a pebble is found or missed, and that she then wanders, or settles if she's in a nest. |
+| A pupil remembers only landmarks that she passed on her own feet. | A pupil starts with no landmarks, so none come from her leader. A passenger has none, while she's carried or when she's put down. When any ant gains a landmark, she's standing on its spot, neither carried nor tumbling, and its pebble really lies where she remembers it, within her sight. Both places are rounded to whole units, and the proof covers those within 999 of the middle. | That she walked to that spot, that the ants keep close to the sand, which ends at 170, and that she picks up any landmarks at all. |
+| A pupil pauses to study. | A new landmark starts her pause. While it lasts, her turn leaves her where she is, and takes one tick off it. | That it lasts 27 to 41 ticks unless she's brushed away, that she faces the pebble, and that her leader waits for her. |
+| A leader waits when contact breaks, and gives up only after her patience runs out. | If her pupil's body is out of reach, her turn leaves her where she is, and she gives up just when she has waited out the patience that's set. A touch renews it, and then the lesson ends only inside the nest that she's making for. Nothing else ends a lesson or uses up patience. | That nothing else moves her, that she walks on when she's touched, that the nest is the new one, and that the slider sets her patience. |
+| Carrying leaves an ant unable to guide. | Only an ant who knows the way leads or carries. A passenger is put down not knowing it. It's learned only in a lesson or by an ant who's alone, and takes two landmarks. | A colony whose guides always carry gains no guides by it. |
+| A guide chooses by the helpers that she has lately met. | She carries just when the helpers that she met in the last 20 seconds make up the quorum that's set, and otherwise leads. A meeting adds that one helper, and loses no other who still counts. She only meets an ant who knows the way and is in her own square of ground. Nobody counts twice, or counts herself. | That a square is three units across, and that guides who share one do meet, each with the one before her and the one after. That a move is mostly teaching at first, and mostly carrying later. |
+| The tree shows who taught whom. | A pupil who learns the way gets a branch that grows from the place that her leader holds in the tree. Only a family's first branch has no teacher, and each of the others grows from an earlier one. | That the place a guide holds is her own, that a branch has the route that she walked and never changes hands, that there are no other branches, the counts of pupils and heirs, and that a family fades only when it has no guide left. |
+| A guide who has missed two pebbles in a row takes no other partner, until she has learned a way afresh. | She forgets the way on her second miss if she's alone, and otherwise just when her pair ends. One miss, or two with a find between them, costs her only those landmarks at the time. | Whether a pebble is found or missed, and that she then wanders, or settles if she's in a nest. That one who's down to a single landmark settles at the new nest. |
 | Missing pebbles never part a pair, or cut a leader's patience short. | A miss changes nobody's partner and uses up no patience, and a leader waits as long however many she has missed. | That a carrier who has missed pebbles still takes her passenger all the way. |
 
-sim/observer.tests checks the ants' bodies against the first four rules and the last two at every tick,
-while a viewer brushes, moves pebbles and lifts roofs at random.
+The proofs are about calls that return, and don't rule out a panic. Some things are checked at run time,
+and would panic: that a guide who reaches a resting ant can pair with her, that each guide has a place
+in the tree, that only a guide looks for a landmark, that some nest has a roof, and some indexes.
 
-These are only tested, too: that the whole colony gets under a roof, that the tree has each guide
-under the ant who really led her, what a moved pebble does, and what Gust does and says. app.tests
-opens the page with a software GPU, reads its text, and looks in the picture for the ants, pairs,
-pebbles, roofs and tree. It hasn't been run on a real GPU.
+sim/observer.tests and sim/genealogist.tests check the ants' bodies and the tree against these rules at
+every tick. sim/meddling.tests runs them while a viewer brushes, separates pairs from the card, nudges
+and heaps pebbles, lifts roofs, presses Gust, and changes the wind and the sliders at random. That starts
+from eight stages of three moves, and also goes on all through three moves on other sand, wide and tall.
+
+These are only tested, too: that the whole colony gets under a roof, what a moved pebble does, and what
+Gust and the wind do and say. app.tests opens the page with a software GPU, reads its text, and looks in
+the picture for the ants, pairs, pebbles, roofs and tree. It hasn't been run on a real GPU.
 
 ## What the brief left open
 
@@ -58,6 +68,9 @@ pebbles, roofs and tree. It hasn't been run on a real GPU.
   she has no partner, whichever way she's going. One who has a partner goes on with her until the pair
   ends, and finding a later pebble doesn't save her. Only a pebble that's found comes between two
   misses, so turning round in a nest doesn't.
+- A guide who's down to one landmark settles when she next gets to the new nest.
+- A pupil studies a pebble for about a second, and her leader's patience runs meanwhile. So with only
+  a second of patience, a leader may give up on a pupil who's just studying.
 - A lost ant settles in the first nest that she finds, which may be the one that she's in.
 - The brush doesn't reach under a roof.
 
@@ -66,7 +79,7 @@ pebbles, roofs and tree. It hasn't been run on a real GPU.
 | In site/src | |
 |-|-|
 | rules/ | Pairs, patience and learning, with their claims |
-| sim/ | The terrain, the ants' bodies and the family tree, at 30 ticks a second |
+| sim/ | The terrain, the ants' bodies and the family tree, at 30 ticks a second, with the claims that tie them to the rules |
 | viewer/ | The camera, what a pointer does, and the words that the page shows |
 | draw/ | The shaders |
 | page/, app.stet | The views |
