@@ -177,6 +177,33 @@ test "tapping an ant tells her story, and her pair can be separated from her car
   expect not tab.is_visible(css(".ant-card"))
 }
 
+test "a tapped bud tells who taught its ant, though she has since been taken on another move" {
+  set_time_limit(180s)
+  (tab, world) = (open_paused(), opening_world(is_tall: false))
+  seen = Viewport.of(tab)
+  seen.tap(thyme)
+  tab.set_frame_rate(10)
+  tab.click("12×")
+  wait(8s)
+  tab.click("Pause")
+
+  var tapped = 0
+  family = world.tree.families.values().first_where(family => family.to == :thyme)
+    else panic("there's one")
+  for branch in family.branches {
+    teacher = family.branches[branch.teacher else continue].ant
+    seen.tap(branch.bud)
+
+    // An ant who's walking over a bud is tapped first.
+    if tab.texts(css(".ant-card h2")) != [name_of(branch.ant)] { continue }
+    expect tab.texts(css(".kin b")) == ["{family.pigment.title} family"]
+    expect tab.has_text(css(".kin"), "Learned from {name_of(teacher)},")
+    tapped += 1
+  }
+
+  expect tapped >= 5
+}
+
 test "a leader whose route is broken brings her pupil in, and then her card says that she rests" {
   set_time_limit(180s)
   (tab, world) = (open_paused(), opening_world(is_tall: false))
