@@ -3,7 +3,7 @@ import icons { Icon }
 import /site/src/viewer/story { Kin, Story }
 import ./stage
 
-live followed: Story? = stage.current.followed.map(id => Story.of(stage.current.world, id))
+live followed: Story? = stage.current.card()
 live quorum = stage.current.world.temperament.quorum
 
 pub view AntCard() {

@@ -5,7 +5,7 @@ import /site/src/draw/lessons { Lessons }
 import /site/src/draw/marks { Marks }
 import /site/src/rules/units { AntId, head_count }
 import /site/src/viewer/session { Session }
-import /site/src/viewer/story { Story }
+import /site/src/viewer/story { Story, name_of }
 import ./body { ticks }
 import ./brushing
 import ./census { Census }
@@ -229,6 +229,25 @@ fn show(world: World) {
   expect Marks.of(session).rings.all(ring => ring.at.length() < 220)
 }
 
+// Whatever has become of a bud's ant, tapping it tells of that branch, and spotlights its family.
+fn tap_every_bud(world: World) {
+  var session = Session(world, vec2(4000, 4000))
+  walkers = world.busy_ants().map(id => world.bodies[id].at)
+  for id, family in world.tree.families {
+    if family.retired is not none { continue }
+    for branch in family.branches {
+      // An ant who's walking over a bud would be tapped first.
+      if walkers.any(at => (at - branch.bud).length() < 3) { continue }
+      _ = session.tap(vec2(2000, 2000) + branch.bud * session.camera.scale())
+      card = session.card() else panic("a tapped bud shows no card")
+      expect card.name == name_of(branch.ant) and session.spotlit_family() == id
+      expect card.kin is some(kin)
+        and (kin.pigment, kin.pupils, kin.heirs) == (family.pigment, branch.pupils, branch.heirs)
+        and kin.teachers.first() == branch.teacher.map(elder => name_of(family.branches[elder].ant))
+    }
+  }
+}
+
 fn live_through_three_moves(seed: u32, is_tall: Bool) {
   var world = World.new(seed, is_tall), dice = Dice(seed), tallies = tallies_on_arrival(world)
   for move in 1..=3 {
@@ -238,6 +257,8 @@ fn live_through_three_moves(seed: u32, is_tall: Bool) {
       meddle(edit world, edit tallies, any_meddling(edit dice))
       show(world)
     }
+
+    tap_every_bud(world)
 
     // Left alone, the colony always gets under a roof.
     (world.is_windy, world.temperament) = (false, Temperament {})

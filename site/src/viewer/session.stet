@@ -7,6 +7,7 @@ import /site/src/sim/brushing
 import /site/src/sim/world { World }
 import ./camera { Camera }
 import ./picking { Target }
+import ./story { Story }
 
 // The page opens in the middle of a move, when there's already a tree to see.
 const head_start = ticks(203)
@@ -95,6 +96,9 @@ pub fn Session.watch_a_lesson(edit self) -> Bool {
   @gaze = :tracking(@camera.close_up())
   true
 }
+
+// What the card says of the ant who's followed.
+pub fn Session.card(self) -> Story? { Story.of(@world, try @followed) }
 
 // The family of the ant who's followed stands out from the others.
 pub fn Session.spotlit_family(self) -> Int? { @world.lineage_shown(try @followed)?.family }
