@@ -18,7 +18,8 @@ branch to a family tree that's inked on the sand, in the color of the scout who 
 - **Press Gust, or G,** to blow the roof off each crowded nest, and put one on each of the others. A nest
   is crowded if over 48 ants rest in it, and it isn't the emptiest. If that changes no roof, as for the
   first minutes of a move, a message says so. The wind's own gusts do the same, but show no message.
-- **Tap an ant, or a bud of the tree,** to follow her and read who taught her. Scroll or pinch to zoom.
+- **Tap an ant, or a bud of the tree,** to follow her and read who taught her. An ant has a bud for each
+  time that she has learned a way, and each tells of its own lesson. Scroll or pinch to zoom.
 - **Set how soon guides carry, and how long they wait.** The notebook compares the latest moves, and
   has a legend and the keys.
 

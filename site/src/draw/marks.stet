@@ -22,8 +22,8 @@ pub fn Marks.of(session: Session) -> Marks {
   var marks = Marks {}
   for id in session.world.busy_ants() { marks.add_thoughts(session.world, id, session.between) }
 
-  if session.followed is some(id) {
-    marks.add_ancestry(session.world, id)
+  if session.spotlit_place() is some(lineage) { marks.add_ancestry(session.world, lineage) }
+  if session.followed?.ant is some(id) {
     marks.add_memory(session.world, id)
     at = session.world.bodies[id].place(session.between)
     marks.rings.push(Ring { at, radius: 3.8, color: white.opaque() })
@@ -85,8 +85,7 @@ fn Marks.add_memory(edit self, world: World, id: AntId) {
 }
 
 // The limbs from the root of the tree to her own bud are outlined in white.
-fn Marks.add_ancestry(edit self, world: World, id: AntId) {
-  lineage = world.lineage_shown(id) else return
+fn Marks.add_ancestry(edit self, world: World, lineage: Lineage) {
   family = world.tree.family_of(lineage) else return
   limbs = family.ancestry(lineage.branch).map(
     elder => ink.limb_of(family, family.branches[elder], ink.color_of(family.pigment).opaque())

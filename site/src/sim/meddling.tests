@@ -4,6 +4,7 @@ import /site/src/draw/ants
 import /site/src/draw/lessons { Lessons }
 import /site/src/draw/marks { Marks }
 import /site/src/rules/units { AntId, head_count }
+import /site/src/viewer/picking { Subject }
 import /site/src/viewer/session { Session }
 import /site/src/viewer/story { Story, name_of }
 import ./body { ticks }
@@ -63,7 +64,7 @@ fn meddle(edit world: World, edit tallies: List<Tally>, meddling: Meddling) {
 fn separate_from_card(edit world: World, nth: Int) {
   busy = world.busy_ants()
   id = busy.get(nth % max(busy.size, 1)) else AntId(nth % head_count)
-  var session = Session { ..Session(world, vec2(728, 440)), followed: id }
+  var session = Session { ..Session(world, vec2(728, 440)), followed: Subject { ant: id } }
   session.separate_followed()
 
   thrown = match world.colony.ants[id].tie {
@@ -223,7 +224,7 @@ fn show(world: World) {
   var session = Session(world, vec2(728, 440))
   for id in world.busy_ants() {
     expect Story.of(world, id).has_partner == (world.colony.ants[id].tie is not :alone)
-    session.followed = id
+    session.followed = Subject { ant: id }
   }
 
   expect Marks.of(session).rings.all(ring => ring.at.length() < 220)

@@ -1,6 +1,7 @@
 // Finds what's under the pointer.
 import shading { Vec2 }
 import /site/src/rules/units { AntId, head_count }
+import /site/src/sim/families { Lineage }
 import /site/src/sim/nests { NestId }
 import /site/src/sim/world { World }
 
@@ -17,9 +18,13 @@ pub fn target_at(world: World, at: Vec2, slack: F32) -> Target {
   if pebble is some(found) { :pebble(found.id) } else { :sand }
 }
 
+// An ant has a bud for each time that she has learned a way. `bud` is the one that she was found
+// by.
+pub data Subject { ant: AntId, bud: Lineage? = none }
+
 // The nearest ant who's up and about outside the nests. Failing that, a bud of the tree stands for
 // its ant.
-pub fn ant_at(world: World, at: Vec2, slack: F32) -> AntId? {
+pub fn ant_at(world: World, at: Vec2, slack: F32) -> Subject? {
   if world.terrain.nest_at(at) is not none { return none }
   var nearest: AntId? = none, least = 2 + slack
   for id in 0..head_count {
@@ -31,16 +36,18 @@ pub fn ant_at(world: World, at: Vec2, slack: F32) -> AntId? {
     if is_on_top and distance < least { (nearest, least) = (id, distance) }
   }
 
-  nearest else ant_of_bud_at(world, at, 1 + slack)
+  if nearest is some(ant) { Subject { ant } } else { ant_of_bud_at(world, at, 1 + slack) }
 }
 
-fn ant_of_bud_at(world: World, at: Vec2, reach: F32) -> AntId? {
-  var nearest: AntId? = none, least = reach
-  for _, family in world.tree.families {
+fn ant_of_bud_at(world: World, at: Vec2, reach: F32) -> Subject? {
+  var nearest: Subject? = none, least = reach
+  for id, family in world.tree.families {
     if family.retired is not none { continue }
-    for branch in family.branches {
+    for index, branch in family.branches {
       distance = (branch.bud - at).length()
-      if distance < least { (nearest, least) = (branch.ant, distance) }
+      if distance >= least { continue }
+      nearest = Subject { ant: branch.ant, bud: Lineage { family: id, branch: index } }
+      least = distance
     }
   }
 

@@ -1,12 +1,12 @@
 // The world together with the person who's watching it: their view, their hand and their clock.
 import shading { Vec2, vec2 }
 import extra/gestures { Motion }
-import /site/src/rules/units { AntId }
 import /site/src/sim/body { tick_seconds, ticks }
 import /site/src/sim/brushing
+import /site/src/sim/families { Lineage }
 import /site/src/sim/world { World }
 import ./camera { Camera }
-import ./picking { Target }
+import ./picking { Subject, Target }
 import ./story { Story }
 
 // The page opens in the middle of a move, when there's already a tree to see.
@@ -32,7 +32,7 @@ pub data Session {
   camera: Camera,
   pointer: Vec2? = none,
   grip: Grip? = none,
-  followed: AntId? = none,
+  followed: Subject? = none,
   gaze: Gaze = :free,
   speed: Speed = :natural,
   is_paused: Bool = false,
@@ -76,8 +76,8 @@ pub fn Session.advance(edit self, seconds: F32) {
 
   match @gaze {
     :free => {}
-    :tracking(zoom) => if @followed is some(id) {
-      @camera.glide(@world.bodies[id].place(@between), zoom, seconds * F32(@speed.times))
+    :tracking(zoom) => if @followed is some(subject) {
+      @camera.glide(@world.bodies[subject.ant].place(@between), zoom, seconds * F32(@speed.times))
     }
     :overview => @camera.glide(Vec2.zero(), 1, seconds)
   }
@@ -92,21 +92,32 @@ pub fn Session.move_view(edit self, motion: Motion) {
 
 // Returns false if every ant is resting.
 pub fn Session.watch_a_lesson(edit self) -> Bool {
-  @followed = picking.ant_worth_watching(@world, except: @followed) else return false
+  ant = picking.ant_worth_watching(@world, except: @followed?.ant) else return false
+  @followed = Subject { ant }
   @gaze = :tracking(@camera.close_up())
   true
 }
 
-// What the card says of the ant who's followed.
-pub fn Session.card(self) -> Story? { Story.of(@world, try @followed) }
+// A bud that was tapped is shown in place of its ant's latest, until its family fades.
+fn Session.tapped_bud(self) -> Lineage? {
+  bud = (try @followed).bud
+  if (try @world.tree.family_of(bud)).retired is none { bud } else { none }
+}
 
-// The family of the ant who's followed stands out from the others.
-pub fn Session.spotlit_family(self) -> Int? { @world.lineage_shown(try @followed)?.family }
+// What the card says of the ant who's followed.
+pub fn Session.card(self) -> Story? { Story.of(@world, (try @followed).ant, bud: @tapped_bud()) }
+
+// The line and the family of the ant who's followed stand out from the others.
+pub fn Session.spotlit_place(self) -> Lineage? {
+  @tapped_bud() else @world.lineage_shown((try @followed).ant)
+}
+
+pub fn Session.spotlit_family(self) -> Int? { @spotlit_place()?.family }
 
 pub fn Session.stop_following(edit self) { (@followed, @gaze) = (none, :overview) }
 
 pub fn Session.separate_followed(edit self) {
-  id = @followed else return
+  id = @followed?.ant else return
   brushing.separate(edit @world, id, @world.bodies[id].facing.perpendicular())
 }
 
@@ -118,7 +129,7 @@ pub fn Session.target(self) -> Target? {
   picking.target_at(@world, @camera.to_world(try @pointer), @slack())
 }
 
-pub fn Session.ant_under_pointer(self) -> AntId? {
+pub fn Session.ant_under_pointer(self) -> Subject? {
   picking.ant_at(@world, @camera.to_world(try @pointer), @slack())
 }
 

@@ -45,7 +45,7 @@ test "the camera keeps up with the pupil who's watched, and draws back when she'
   var session = Session(moving_world(seconds: 40), window)
   expect session.watch_a_lesson()
   for _ in 0..180 { session.advance(1.0 / 60.0) }
-  pupil = session.followed else panic("somebody is followed")
+  pupil = session.followed?.ant else panic("somebody is followed")
   expect session.world.colony.ants[pupil].tie is :following(_)
   expect (session.camera.rectangle().size.y - 46).abs() < 1
     and session.world.bodies[pupil].is_near(session.camera.center, 5)
@@ -79,9 +79,20 @@ test "tapping a bud follows the ant whose branch it ends" {
     // An ant who's walking over a bud would be tapped first.
     if session.world.bodies.any(one => one.is_near(branch.bud, 5)) { continue }
     _ = session.tap(pixel_at(branch.bud))
-    expect session.followed == branch.ant
+    expect session.followed?.ant == branch.ant
     tapped += 1
   }
 
   expect tapped > 10
+}
+
+test "the card tells of a tapped bud until its family fades, and then of its ant as she is" {
+  var session = Session(moving_world(seconds: 100), window)
+  founder = copy session.world.tree.families.values()[0].branches[0].ant
+  session.followed = Subject { ant: founder, bud: Lineage { family: 0, branch: 0 } }
+  session.world.bodies[founder].lineage = none
+  expect session.card()?.kin is not none and session.spotlit_family() == 0
+
+  session.world.tree.retire_all_but(Set(), session.world.now)
+  expect session.card()?.kin is none and session.spotlit_family() is none
 }

@@ -1,7 +1,7 @@
 // One ant's story, in words.
 import /site/src/rules/units { AntId }
 import /site/src/sim/body { Body }
-import /site/src/sim/families { Pigment }
+import /site/src/sim/families { Lineage, Pigment }
 import /site/src/sim/world { World }
 
 const beginnings: List<Text> = [
@@ -35,7 +35,8 @@ pub data Story {
   kin: Kin?,
 }
 
-pub fn Story.of(world: World, id: AntId) -> Story {
+// Her kin are those of her latest place in the tree, unless another `bud` of hers is asked for.
+pub fn Story.of(world: World, id: AntId, bud: Lineage? = none) -> Story {
   ant = world.colony.ants[id]
   Story {
     name: name_of(id),
@@ -43,12 +44,12 @@ pub fn Story.of(world: World, id: AntId) -> Story {
     landmarks: ant.landmarks.size,
     helpers: if ant.knows_way { ant.helpers.met_lately(world.now) } else { none },
     has_partner: ant.tie is not :alone,
-    kin: kin_of(world, id),
+    kin: kin_of(world, bud else world.bodies[id].lineage),
   }
 }
 
-fn kin_of(world: World, id: AntId) -> Kin? {
-  lineage = try world.bodies[id].lineage
+fn kin_of(world: World, place: Lineage?) -> Kin? {
+  lineage = try place
   family = try world.tree.family_of(lineage)
   branch = family.branches[lineage.branch]
   teachers = family.ancestry(lineage.branch)[1..].map(elder => name_of(family.branches[elder].ant))
