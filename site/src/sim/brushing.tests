@@ -61,3 +61,31 @@ test "the brush doesn't reach under a roof" {
   sweep(edit world, vec2(-150, 10), vec2(-100, 10))
   expect world.bodies.all(one => one.tumble is none)
 }
+
+test "a brush that's held beside a leader keeps her pupil off, and doesn't drive her far away" {
+  var world = moving_world(seconds: 0)
+  (leader, pupil) = first_pair(edit world)
+  spot = world.bodies[leader].at - vec2(3, 0)
+  while world.colony.ants[leader].tie is :leading(_, _) {
+    sweep(edit world, spot, spot)
+    world.step()
+
+    // One throw rolls her for at most 24 units.
+    expect world.bodies[pupil].is_near(spot, 40)
+  }
+
+  expect world.bodies[pupil].task is :straying(_)
+}
+
+test "the brush doesn't reach a pupil who's under a roof by way of her leader" {
+  var world = moving_world(seconds: 0)
+  while not world.colony.ants.any(ant => ant.tie is :leading(_, _)) { world.step() }
+  leader = world.colony.ants.find_where(ant => ant.tie is :leading(_, _)) else panic("there's one")
+  pupil = world.colony.ants[leader].tie.partner() else panic("she's leading")
+  world.replace_roof(:old_oak)
+  while world.terrain.is_under_roof(world.bodies[leader].at) { world.step() }
+  expect world.terrain.is_under_roof(world.bodies[pupil].at)
+
+  sweep(edit world, world.bodies[leader].at, world.bodies[leader].at)
+  expect world.bodies[pupil].tumble is none
+}
