@@ -1,5 +1,5 @@
 // A viewer meddles at random, while the observer checks the rules at every tick.
-import shading { direction, vec2 }
+import shading { Vec2, direction, vec2 }
 import /site/src/draw/ants
 import /site/src/draw/lessons { Lessons }
 import /site/src/draw/marks { Marks }
@@ -13,7 +13,9 @@ import ./census { Census }
 import ./dice { Dice }
 import ./moves
 import ./nests { NestId }
-import ./observer { Tally, check_meddling, roofs_after_gust, roofs_of, tallies_on_arrival, watch }
+import ./observer {
+  Tally, check_meddling, check_stroke, roofs_after_gust, roofs_of, tallies_on_arrival, watch,
+}
 import ./world { Temperament, World, moving_world, run_for }
 
 type Meddling =
@@ -33,8 +35,8 @@ type Meddlings = List<Meddling> where it.size <= 8
 fn meddle(edit world: World, edit tallies: List<Tally>, meddling: Meddling) {
   before = copy world
   match meddling {
-    :sweep_across(x) => brushing.sweep(edit world, vec2(F32(x), -99), vec2(F32(x), 99))
-    :sweep_along(y) => brushing.sweep(edit world, vec2(-171, F32(y)), vec2(171, F32(y)))
+    :sweep_across(x) => brush(edit world, vec2(F32(x), -99), vec2(F32(x), 99))
+    :sweep_along(y) => brush(edit world, vec2(-171, F32(y)), vec2(171, F32(y)))
     :separate_from_card(nth) => separate_from_card(edit world, nth)
     :move_pebbles(first, x, y) => for k in 0..20 {
       world.terrain.move_pebble((Int(first) + k) % 100, vec2(F32(x) * 1.5, F32(y) + F32(k)))
@@ -58,6 +60,12 @@ fn meddle(edit world: World, edit tallies: List<Tally>, meddling: Meddling) {
   }
 
   check_meddling(before, world, edit tallies)
+}
+
+fn brush(edit world: World, from: Vec2, to: Vec2) {
+  before = copy world
+  brushing.sweep(edit world, from, to)
+  check_stroke(before, world, from, to)
 }
 
 // The card may be either partner's, and the S key works on an ant who has none too.
@@ -142,6 +150,23 @@ test "the rules hold at every stage of three moves, whatever the viewer does" (
   }
 
   watch(edit world, edit tallies, 5)
+}
+
+test "a brush that's scrubbed along any line moves just the ants that it reaches" (
+  from: (i8, i8),
+  to: (i8, i8),
+  is_roof_back: Bool,
+) {
+  set_time_limit(120s)
+  var world = World.new(1)
+  world.temperament.quorum = 2
+  expect world.lift_roof(:old_oak)
+  world.skip_ahead(ticks(80))
+  if is_roof_back { world.replace_roof(:old_oak) }
+  for _ in 0..20 {
+    brush(edit world, vec2(F32(from.0), F32(from.1)), vec2(F32(to.0), F32(to.1)))
+    run_for(edit world, 0.2)
+  }
 }
 
 test "the rules hold at every tick, whatever the viewer does" (meddlings: Meddlings) {

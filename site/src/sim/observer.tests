@@ -8,6 +8,7 @@ import ./brushing
 import ./census { Census }
 import ./dice { Dice }
 import ./genealogist { Learner, check_tree }
+import ./geometry { nearest_on_line }
 import ./nests { NestId }
 import ./noticing { place_of }
 import ./world { World, moving_world, run_for }
@@ -38,6 +39,32 @@ pub fn check_meddling(before: World, world: World, edit tallies: List<Tally>) {
 
   check_tree(before, world, [])
   expect world.terrain.nests.any(nest => nest.has_roof)
+}
+
+// A stroke knocks over each ant who's within 5 units of it, except that a guide who has a partner
+// keeps her feet, and her partner is thrown hard. It moves nobody who's far off or under a roof.
+pub fn check_stroke(before: World, world: World, from: Vec2, to: Vec2) {
+  is_touched = before.bodies.map(
+    one => (one.at - nearest_on_line(one.at, from, to)).length() <= 5
+      and not before.terrain.is_under_roof(one.at)
+  )
+
+  for id, was in before.bodies {
+    tumble = world.bodies[id].tumble
+    is_moved = tumble != was.tumble
+    is_thrown = is_moved and tumble is some(velocity) and velocity.length() > 50
+    match before.colony.ants[id].tie {
+      :alone => expect is_moved == is_touched[id]
+      :leading(_, _) | :carrying(_) => expect tumble is none
+      :carried(_) => expect is_thrown == is_touched[id]
+      :following(leader) => {
+        is_beside_her = was.is_near(before.bodies[leader].at, 6)
+          and not before.terrain.is_under_roof(was.at)
+        expect is_moved == is_thrown
+        expect is_thrown == (is_touched[id] or (is_touched[leader] and is_beside_her))
+      }
+    }
+  }
 }
 
 pub fn watch(edit world: World, edit tallies: List<Tally>, seconds: F32) {
