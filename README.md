@@ -73,7 +73,7 @@ the picture for the ants, pairs, pebbles, roofs and tree. It hasn't been run on 
 - A pupil studies a pebble for about a second, and her leader's patience runs meanwhile. So with only
   a second of patience, a leader may give up on a pupil who's just studying.
 - A lost ant settles in the first nest that she finds, which may be the one that she's in.
-- The brush doesn't reach under a roof.
+- The brush doesn't reach under a roof. Brushing a leader throws off her pupil only if she's beside her.
 
 ## The code
 

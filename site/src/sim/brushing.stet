@@ -8,12 +8,15 @@ import ./world { World }
 
 pub const brush_radius: F32 = 5
 
+// Brushing a leader throws off a pupil who's this close to her, as one who's studying still is.
+const pair_distance: F32 = 6
+
 pub fn sweep(edit world: World, from: Vec2, to: Vec2) {
-  for id in 0..head_count {
+  // They're all chosen first, so that a pair who are parted aren't then swept as two lone ants.
+  swept = List.filled_by(head_count, id => AntId(id)).filter(id => is_swept(world, id, from, to))
+  for id in swept {
     at = world.bodies[id].at
     offset = at - nearest_on_line(at, from, to)
-    if offset.length() > brush_radius or world.terrain.is_under_roof(at) { continue }
-
     way = (offset.normalize_or_zero() + (to - from).normalize_or_zero() * 0.6).normalize()
       else world.dice.heading()
     if world.colony.ants[id].tie is :alone {
@@ -22,6 +25,24 @@ pub fn sweep(edit world: World, from: Vec2, to: Vec2) {
       separate(edit world, id, way)
     }
   }
+}
+
+fn is_swept(world: World, id: AntId, from: Vec2, to: Vec2) -> Bool {
+  one = world.bodies[id]
+  match world.colony.ants[id].tie {
+    :alone | :carried(_) => touches(world, one.at, from, to)
+    :leading(_, _) | :carrying(_) => false
+    :following(leader) => {
+      ahead = world.bodies[leader].at
+      is_together = one.is_near(ahead, pair_distance) and not world.terrain.is_under_roof(one.at)
+      touches(world, one.at, from, to) or (is_together and touches(world, ahead, from, to))
+    }
+  }
+}
+
+fn touches(world: World, at: Vec2, from: Vec2, to: Vec2) -> Bool {
+  (at - nearest_on_line(at, from, to)).length() <= brush_radius
+    and not world.terrain.is_under_roof(at)
 }
 
 // Throws off the pupil or the passenger of the pair that this ant is in. The guide keeps her feet.

@@ -58,8 +58,8 @@ pub fn check_stroke(before: World, world: World, from: Vec2, to: Vec2) {
       :leading(_, _) | :carrying(_) => expect tumble is none
       :carried(_) => expect is_thrown == is_touched[id]
       :following(leader) => {
-        is_beside_her = was.is_near(before.bodies[leader].at, 6)
-          and not before.terrain.is_under_roof(was.at)
+        is_beside_her =
+          was.is_near(before.bodies[leader].at, 6) and not before.terrain.is_under_roof(was.at)
         expect is_moved == is_thrown
         expect is_thrown == (is_touched[id] or (is_touched[leader] and is_beside_her))
       }
