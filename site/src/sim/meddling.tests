@@ -259,14 +259,19 @@ fn show(world: World) {
 fn tap_every_bud(world: World) {
   var session = Session(world, vec2(4000, 4000))
   walkers = world.busy_ants().map(id => world.bodies[id].at)
-  for id, family in world.tree.families {
+  var spots = List<Vec2>()
+  for family in world.tree.families.values().reversed() {
     if family.retired is not none { continue }
-    for branch in family.branches {
+    for branch in family.branches.reversed() {
+      // Of the buds that share a spot, only the last to be drawn can be seen.
+      if spots.has(branch.bud) { continue }
+      spots.push(branch.bud)
+
       // An ant who's walking over a bud would be tapped first.
       if walkers.any(at => (at - branch.bud).length() < 3) { continue }
       _ = session.tap(vec2(2000, 2000) + branch.bud * session.camera.scale())
       card = session.card() else panic("a tapped bud shows no card")
-      expect card.name == name_of(branch.ant) and session.spotlit_family() == id
+      expect card.name == name_of(branch.ant) and session.spotlit_family() == family.id
       expect card.kin is some(kin)
         and (kin.pigment, kin.pupils, kin.heirs) == (family.pigment, branch.pupils, branch.heirs)
         and kin.teachers.first() == branch.teacher.map(elder => name_of(family.branches[elder].ant))

@@ -1,3 +1,5 @@
+import /site/src/rules/units { AntId }
+import /site/src/sim/course { Course }
 import /site/src/sim/world { moving_world }
 
 // One of the world's units is two pixels in this window.
@@ -84,6 +86,17 @@ test "tapping a bud follows the ant whose branch it ends" {
   }
 
   expect tapped > 10
+}
+
+test "of two buds on the same spot, a tap finds the one that's drawn on top" {
+  var session = Session(World.new(1), window)
+  course = Course { start: vec2(-100, 0), end: vec2(100, 0) }
+  for scout in [AntId(7), 8] {
+    _ = session.world.tree.found(scout, [course.start, course.end], :thyme, course, 0)
+  }
+
+  _ = session.tap(pixel_at(vec2(-66, 0)))
+  expect session.followed?.ant == 8
 }
 
 test "the card tells of a tapped bud until its family fades, and then of its ant as she is" {
