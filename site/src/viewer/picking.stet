@@ -39,13 +39,14 @@ pub fn ant_at(world: World, at: Vec2, slack: F32) -> Subject? {
   if nearest is some(ant) { Subject { ant } } else { ant_of_bud_at(world, at, 1 + slack) }
 }
 
+// Where two buds share a spot, the later one is drawn on top.
 fn ant_of_bud_at(world: World, at: Vec2, reach: F32) -> Subject? {
   var nearest: Subject? = none, least = reach
   for id, family in world.tree.families {
     if family.retired is not none { continue }
     for index, branch in family.branches {
       distance = (branch.bud - at).length()
-      if distance >= least { continue }
+      if distance > least { continue }
       nearest = Subject { ant: branch.ant, bud: Lineage { family: id, branch: index } }
       least = distance
     }
