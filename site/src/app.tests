@@ -1,7 +1,8 @@
 import shading { Vec2, vec2 }
 import test_tabs { BrowserTab, becomes_true, css, open_tab, wait }
+import ./sim/body { ticks }
 import ./sim/census { Census }
-import ./sim/world { World }
+import ./sim/world { Temperament, World }
 import ./tab {
   Viewport, brightness, is_dark, is_mica, is_near, is_sand, lone_leader, loneliest, zoom_in_on,
   open_paused, play_for, redraw,
@@ -358,6 +359,24 @@ test "the S key parts a pair, and her leader gives up when the slider says" {
   tab.press("s")
   wait(500ms)
   expect tab.texts(css(".doing")) == ["Running back for a nestmate."]
+}
+
+fn end_of_slider(tab: BrowserTab, slider: Str, end: Str) -> Int {
+  tab.attribute(css(slider), end)?.to_int() else panic("a slider has two ends")
+}
+
+test "the move ends with the least patience and the most helpers that the sliders allow" {
+  set_time_limit(180s)
+  tab = open_paused()
+  var world = opening_world(is_tall: false)
+  world.is_windy = false
+  world.temperament = Temperament {
+    quorum: Size(end_of_slider(tab, "#quorum", "max")),
+    patience: ticks(F32(end_of_slider(tab, "#patience", "min"))),
+  }
+
+  world.skip_ahead(ticks(1200))
+  expect Census.of(world) == Census { sheltered: 2400 }
 }
 
 test "the wind starts a move only while its switch is on" {
