@@ -1,6 +1,7 @@
 // The buttons and sliders along the bottom.
 import icons { Icon }
 import /site/src/rules/units { ticks_per_second }
+import /site/src/sim/world { least_patience_seconds }
 import /site/src/viewer/session { Speed }
 import ./stage
 
@@ -54,7 +55,7 @@ pub view Controls(on.notebook) {
         <input
           type="range"
           id="patience"
-          min="1"
+          min="{least_patience_seconds}"
           max="15"
           value={@patience_seconds}
           on.input={stage.set_patience(value)}

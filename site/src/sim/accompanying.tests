@@ -1,7 +1,7 @@
 import shading { vec2 }
 import /site/src/rules/units { head_count }
 import ./brushing
-import ./world { moving_world }
+import ./world { World, least_patience_seconds, moving_world }
 
 // Runs until a pupil picks out a landmark, and returns her leader and her.
 fn next_study(edit world: World) -> (AntId, AntId) {
@@ -62,4 +62,22 @@ test "a leader who has only a second of patience may give up on a pupil who's st
   }
 
   expect given_up > 0
+}
+
+test "left alone, a colony with the least patience that can be set moves as one with the most" (
+  seed: u32,
+  is_tall: Bool,
+) {
+  set_time_limit(120s)
+  var hasty = World.new(seed, is_tall)
+  expect hasty.lift_roof(:old_oak)
+  var patient = copy hasty
+  hasty.temperament.patience = least_patience_seconds * 30
+  patient.temperament.patience = 1_000_000
+  hasty.skip_ahead(90 * 30)
+  patient.skip_ahead(90 * 30)
+
+  expect patient.record.current.taught > 0
+  expect hasty.record.current.taught == patient.record.current.taught
+  expect hasty.bodies == patient.bodies
 }

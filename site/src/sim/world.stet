@@ -17,6 +17,9 @@ import ./terrain { Terrain }
 // A guide carries once she has lately met `quorum` helpers, and waits for a pupil for `patience`.
 pub data Temperament { quorum: Size = 8, patience: Tick = ticks(5) }
 
+// The least patience that the viewer can set.
+pub const least_patience_seconds = 1
+
 // Each ant has one body.
 pub type Bodies = List<Body> where it.size == head_count
 
