@@ -70,8 +70,8 @@ the picture for the ants, pairs, pebbles, roofs and tree. It hasn't been run on 
   ends, and finding a later pebble doesn't save her. Only a pebble that's found comes between two
   misses, so turning round in a nest doesn't.
 - A guide who's down to one landmark settles when she next gets to the new nest.
-- A pupil studies a pebble for about a second, and her leader's patience runs meanwhile. So with only
-  a second of patience, a leader may give up on a pupil who's just studying.
+- A pupil studies a pebble for about a second, and her leader's patience runs meanwhile. So the slider
+  starts at two seconds, which is long enough for any pupil who's left alone.
 - A lost ant settles in the first nest that she finds, which may be the one that she's in.
 - The brush doesn't reach under a roof. Brushing a leader throws off her pupil only if she's beside her.
 

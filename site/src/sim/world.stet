@@ -17,8 +17,9 @@ import ./terrain { Terrain }
 // A guide carries once she has lately met `quorum` helpers, and waits for a pupil for `patience`.
 pub data Temperament { quorum: Size = 8, patience: Tick = ticks(5) }
 
-// The least patience that the viewer can set.
-pub const least_patience_seconds = 1
+// The least patience that the viewer can set. It has to outlast a pupil's study and her catching
+// up, which take up to 1.7 seconds, or the slowest could never be taught.
+pub const least_patience_seconds = 2
 
 // Each ant has one body.
 pub type Bodies = List<Body> where it.size == head_count
