@@ -396,6 +396,21 @@ test "the wind starts a move only while its switch is on" {
   expect count_of(tab, "sheltered") == 0
 }
 
+// The hint tells whether the middle of the view is over the old nest.
+fn is_over_old_oak(tab: BrowserTab) -> Bool {
+  Viewport.of(tab).point_at(Vec2.zero())
+  tab.has_text(css(".hint"), "Tap to put the roof back.")
+}
+
+test "the arrow keys pan the view after a button has zoomed it" {
+  set_time_limit(180s)
+  tab = open_paused()
+  for _ in 0..2 { tab.click("Zoom in") }
+  expect not is_over_old_oak(tab)
+  for _ in 0..14 { tab.press("left") }
+  expect is_over_old_oak(tab)
+}
+
 test "the keys work, and the page fits a phone" {
   set_time_limit(180s)
   tab = open_paused(390, 800)
