@@ -411,6 +411,30 @@ test "the arrow keys pan the view after a button has zoomed it" {
   expect is_over_old_oak(tab)
 }
 
+test "the keys move the view wherever the focus is, except that a slider keeps its arrows" {
+  set_time_limit(180s)
+  tab = open_paused()
+  for button in ["Play", "1×", "4×", "12×", "Watch a lesson", "Gust", "Notebook", "Zoom in"] {
+    tab.focus(button)
+    for key in ["+", "+"] { tab.press(key) }
+    expect tab.is_enabled("Zoom out") and not is_over_old_oak(tab)
+    for _ in 0..14 { tab.press("left") }
+    expect is_over_old_oak(tab)
+    tab.press("0")
+    expect tab.is_disabled("Zoom out")
+  }
+
+  for slider in ["#quorum", "#patience"] {
+    tab.focus(css(slider))
+    for key in ["+", "+"] { tab.press(key) }
+    for _ in 0..14 { tab.press("left") }
+    expect tab.is_enabled("Zoom out") and not is_over_old_oak(tab)
+    tab.press("0")
+  }
+
+  expect tab.texts(css(".sliders b")) == ["0 helpers", "2 s"]
+}
+
 test "the keys work, and the page fits a phone" {
   set_time_limit(180s)
   tab = open_paused(390, 800)
