@@ -3,6 +3,7 @@ import icons { Icon }
 import /site/src/rules/units { ticks_per_second }
 import /site/src/sim/world { least_patience_seconds }
 import /site/src/viewer/session { Speed }
+import ./keys
 import ./stage
 
 live quorum: Int = stage.current.world.temperament.quorum
@@ -48,6 +49,7 @@ pub view Controls(on.notebook) {
           max="30"
           value={@quorum}
           on.input={stage.set_quorum(value)}
+          on.keydown={keys.keep_arrows(event)}
         />
       </label>
       <label>
@@ -59,6 +61,7 @@ pub view Controls(on.notebook) {
           max="15"
           value={@patience_seconds}
           on.input={stage.set_patience(value)}
+          on.keydown={keys.keep_arrows(event)}
         />
       </label>
     </div>

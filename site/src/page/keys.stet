@@ -18,7 +18,11 @@ var listener = shortcuts.Listener()
 
 pub fn press(event: KeyEvent) {
   window = stage.current.camera.window
-  if gestures.key(event, F64(window.x), F64(window.y)) is some(motion) {
+
+  // gestures.key leaves a key to whichever control has the focus, but no button has a use for
+  // these.
+  on_page = KeyEvent { ..event, target_is_self: true }
+  if gestures.key(on_page, F64(window.x), F64(window.y)) is some(motion) {
     return stage.move_view(motion)
   }
 
@@ -31,4 +35,9 @@ pub fn press(event: KeyEvent) {
     :stop_following => stage.stop_following()
     :gust => stage.gust()
   }
+}
+
+// A slider needs the arrows for itself, so they mustn't reach the page.
+pub fn keep_arrows(event: KeyEvent) {
+  if event.key.starts_with("Arrow") { event.stop_propagation() }
 }
