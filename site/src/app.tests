@@ -447,3 +447,16 @@ test "the keys work, and the page fits a phone" {
   expect not tab.overflows_horizontally(css("main"))
     and tab.bounding_box(css("canvas")).height > 560
 }
+
+fn is_card_on_stage(tab: BrowserTab) -> Bool {
+  (card, stage) = (tab.bounding_box(css(".ant-card")), tab.bounding_box(css(".stage")))
+  card.y + card.height <= stage.y + stage.height and card.x + card.width <= stage.x + stage.width
+}
+
+test "a guide's card isn't cut off on a phone that's on its side" {
+  set_time_limit(180s)
+  (tab, world) = (open_paused(), opening_world(is_tall: false))
+  Viewport.of(tab).tap(world.bodies[lone_leader(world)].at)
+  tab.resize(740, 360)
+  expect is_card_on_stage(tab)
+}
