@@ -460,3 +460,18 @@ test "a guide's card isn't cut off on a phone that's on its side" {
   tab.resize(740, 360)
   expect is_card_on_stage(tab)
 }
+
+test "in a window of any shape, a guide's card stays on the stage, and scrolls to its button" {
+  set_time_limit(180s)
+  (tab, world) = (open_paused(), opening_world(is_tall: false))
+  Viewport.of(tab).tap(world.bodies[lone_leader(world)].at)
+  for width in [320, 568, 700, 701, 844, 1280] {
+    for height in [320, 390, 568, 800] {
+      tab.resize(width, height)
+      expect is_card_on_stage(tab)
+      tab.scroll_by(css(".ant-card"), 0.0, 1000.0)
+      (card, button) = (tab.bounding_box(css(".ant-card")), tab.bounding_box("Separate them"))
+      expect button.y + button.height <= card.y + card.height
+    }
+  }
+}
