@@ -34,7 +34,7 @@ canvas { position: absolute; inset: 0; width: 100%; height: 100%; touch-action: 
 .stage > p { position: absolute; inset: auto 0.5rem 0.4rem; width: fit-content; margin: 0 auto; padding: 0.15rem 0.9rem; border-radius: 1rem; text-align: center; background: #131f15d9; pointer-events: none; }
 .stage > [role=alert] { bottom: 50%; font-size: 1.2rem; }
 
-.ant-card { position: absolute; top: 0.8rem; left: 0.8rem; width: 16.5rem; padding: 0.5rem 0.9rem 0.8rem; border-radius: 0.7rem; font-size: 0.85rem; background: #131f15ee; box-shadow: 0 4px 16px #0005; }
+.ant-card { position: absolute; z-index: 1; top: 0.8rem; left: 0.8rem; width: 16.5rem; max-height: calc(100% - 1.6rem); overflow-y: auto; padding: 0.5rem 0.9rem 0.8rem; border-radius: 0.7rem; font-size: 0.85rem; background: #131f15ee; box-shadow: 0 4px 16px #0005; }
 .ant-card header { display: flex; align-items: center; justify-content: space-between; }
 .ant-card h2 { margin: 0; font-size: 1.25rem; font-weight: 500; font-style: italic; }
 .ant-card p { margin: 0.15rem 0; color: var(--faded); }
@@ -65,6 +65,11 @@ canvas { position: absolute; inset: 0; width: 100%; height: 100%; touch-action: 
   .sliders { gap: 1rem; }
   .stage > .hint { right: 7.5rem; border-radius: 0.6rem; line-height: 1.3; }
   .controls button { padding-inline: 0.5rem; }
-  .ant-card { top: 0.4rem; left: 0.4rem; width: calc(100% - 0.8rem); font-size: 0.75rem; }
+  .ant-card { top: 0.4rem; left: 0.4rem; max-height: calc(100% - 0.8rem); font-size: 0.75rem; }
   .sliders label, .stage > p { font-size: 0.72rem; }
+}
+
+/* On a phone that's on its side, a card this wide would hide all of the sand. */
+@media (max-width: 700px) and (orientation: portrait) {
+  .ant-card { width: calc(100% - 0.8rem); }
 }
