@@ -62,6 +62,15 @@ test "there's no lesson to watch in a colony at rest" {
   expect not session.watch_a_lesson() and session.followed is none
 }
 
+test "the only ant who's out can be watched again" {
+  var session = Session(moving_world(seconds: 0), window)
+  while session.world.busy_ants().is_empty() { session.world.step() }
+  [scout] = session.world.busy_ants() else panic("scouts leave one at a time")
+  for _ in 0..2 {
+    expect session.watch_a_lesson() and session.followed?.ant == scout
+  }
+}
+
 test "a brush that's held still keeps ants off its spot, until it's let go" {
   var session = Session(moving_world(seconds: 5), window)
   spot = vec2(-128, 10)
