@@ -82,6 +82,8 @@ fn World.step_busy_ants(edit self) {
 
 // Everyone who isn't resting.
 pub fn World.busy_ants(self) -> List<AntId> {
+  claim result.is_empty() == every id in 0..head_count { @bodies[id].task is :resting }
+
   var busy = List<AntId>()
   for id, one in @bodies {
     if one.task is not :resting { busy.push(AntId(id)) }

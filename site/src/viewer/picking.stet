@@ -58,6 +58,9 @@ fn ant_of_bud_at(world: World, at: Vec2, reach: F32) -> Subject? {
 // Of the pupils who are early in their lessons, the one who's farthest from any other pupil. If
 // there are none, any ant who's up and about will do.
 pub fn ant_worth_watching(world: World, except: AntId?) -> AntId? {
+  // The page says that nobody is out when this is none.
+  claim (result is none) == every id in 0..head_count { world.bodies[id].task is :resting }
+
   busy = world.busy_ants().filter(id => some(id) != except)
   pupils = busy.filter(id => world.colony.ants[id].tie is :following(_))
   early = pupils.filter(id => 1 <= world.colony.ants[id].landmarks.size <= 4)
