@@ -56,15 +56,19 @@ fn ant_of_bud_at(world: World, at: Vec2, reach: F32) -> Subject? {
 }
 
 // Of the pupils who are early in their lessons, the one who's farthest from any other pupil. If
-// there are none, any ant who's up and about will do.
+// there are none, any ant who's up and about will do, even `except` if she's the only one.
 pub fn ant_worth_watching(world: World, except: AntId?) -> AntId? {
   // The page says that nobody is out when this is none.
   claim (result is none) == every id in 0..head_count { world.bodies[id].task is :resting }
 
-  busy = world.busy_ants().filter(id => some(id) != except)
-  pupils = busy.filter(id => world.colony.ants[id].tie is :following(_))
+  busy = world.busy_ants()
+  others = busy.filter(id => some(id) != except)
+  pupils = others.filter(id => world.colony.ants[id].tie is :following(_))
   early = pupils.filter(id => 1 <= world.colony.ants[id].landmarks.size <= 4)
-  early.max_by(id => distance_from_others(world, id, pupils)) else pupils.first() else busy.first()
+  early.max_by(id => distance_from_others(world, id, pupils))
+    else pupils.first()
+    else others.first()
+    else busy.first()
 }
 
 fn distance_from_others(world: World, id: AntId, others: [AntId]) -> F32 {
