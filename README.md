@@ -9,6 +9,26 @@ branch to a family tree that's inked on the sand, in the color of the scout who 
     stet test    # checks the code and runs its tests
     stet prove   # proves the rules
 
+## Questions for the owner
+
+The brief doesn't settle these, so each is left as it was built.
+
+- **Should a keyboard be able to do everything?** It can't move a pebble, brush, lift or replace one
+  chosen roof, or choose an ant or a bud. It has only Gust, Watch and Separate. A cursor that the keys
+  move would give it the rest.
+- **Should Separate work on a pair who are already apart?** Each press throws the pupil again. Enough
+  of them drive her across the sand, and if she lands past halfway she may found a family. It could do
+  nothing until she's back, as the brush does.
+- **Should the page say why a move is slow?** With the pebbles heaped or lined up, scouts learn no way,
+  and a move takes 40 to 60 minutes. Only starting over scatters them again. A move also takes an hour
+  if guides always carry.
+- **Should each family have its own color?** There are twelve, so a thirteenth family shares a color
+  and a name with another. Lifting a second roof during a move is enough.
+- **When is an ant sheltered?** She's counted as soon as her nest has a roof, though she may still be
+  walking in. A guide who's already going up to her still takes her away.
+- **Should anything be saved?** A reload, or Start over, wipes the tree, the pebbles' places and the
+  notebook's moves without asking.
+
 ## What you can do
 
 - **Brush across a pair** to separate them. A leader stands and waits, and a ring shows her patience
@@ -19,7 +39,9 @@ branch to a family tree that's inked on the sand, in the color of the scout who 
   is crowded if over 48 ants rest in it, and it isn't the emptiest. If that changes no roof, as for the
   first minutes of a move, a message says so. The wind's own gusts do the same, but show no message.
 - **Tap an ant, or a bud of the tree,** to follow her and read who taught her. An ant has a bud for each
-  time that she has learned a way, and each tells of its own lesson. Scroll or pinch to zoom.
+  time that she has learned a way, and each tells of its own lesson. You can't tap a faded bud, or an
+  ant who's resting or in a nest.
+- **Scroll or pinch to zoom,** or press +, - and 0. The arrow keys pan, unless a slider has the focus.
 - **Set how soon guides carry, and how long they wait.** The notebook compares the latest moves, and
   has a legend and the keys.
 
@@ -37,12 +59,14 @@ calls are made when they should be, and that each ant has one turn in a tick, is
 | Every ant has at most one partner. | Her partner's only partner is her, and nobody is her own. | A passenger is where her carrier is. |
 | A pupil remembers only landmarks that she passed on her own feet. | A pupil starts with no landmarks, so none come from her leader. A passenger has none, while she's carried or when she's put down. When any ant gains a landmark, she's standing on its spot, neither carried nor tumbling, and its pebble really lies where she remembers it, within her sight. Both places are rounded to whole units, and the proof covers those within 999 of the middle. | That she walked to that spot, that the ants keep close to the sand, which ends at 170, and that she picks up any landmarks at all. |
 | A pupil pauses to study. | A new landmark starts her pause. While it lasts, her turn leaves her where she is, and takes one tick off it. | That it lasts 27 to 41 ticks unless she's brushed away, that she faces the pebble, and that her leader waits for her. |
-| A leader waits when contact breaks, and gives up only after her patience runs out. | If her pupil's body is out of reach, her turn leaves her where she is, and she gives up just when she has waited out the patience that's set. A touch renews it, and then the lesson ends only inside the nest that she's making for. Nothing else ends a lesson or uses up patience. | That nothing else moves her, that she walks on when she's touched, that the nest is the new one, and that the slider sets her patience. |
+| A leader waits when contact breaks, and gives up only after her patience runs out. | If her pupil's body is out of reach, her turn leaves her where she is, and she gives up just when she has waited out the patience that's set. A touch renews it, and then the lesson ends only inside the nest that she's making for. Nothing else ends a lesson or uses up patience. | That her reach is about four units, that nothing else moves her, that she walks on when she's touched, that the nest is the new one, and that the slider sets her patience. |
 | Carrying leaves an ant unable to guide. | Only an ant who knows the way leads or carries. A passenger is put down not knowing it. It's learned only in a lesson or by an ant who's alone, and takes two landmarks. | A colony whose guides always carry gains no guides by it. |
 | A guide chooses by the helpers that she has lately met. | She carries just when the helpers that she met in the last 20 seconds make up the quorum that's set, and otherwise leads. A meeting adds that one helper, and loses no other who still counts. She only meets an ant who knows the way and is in her own square of ground. Nobody counts twice, or counts herself. | That a square is three units across, and that guides who share one do meet, each with the one before her and the one after. That a move is mostly teaching at first, and mostly carrying later. |
 | The tree shows who taught whom. | A pupil who learns the way gets a branch that grows from the place that her leader holds in the tree. Only a family's first branch has no teacher, and each of the others grows from an earlier one. | That the place a guide holds is her own, that a branch has the route that she walked and never changes hands, that there are no other branches, the counts of pupils and heirs, and that a family fades only when it has no guide left. |
 | A guide who has missed two pebbles in a row takes no other partner, until she has learned a way afresh. | She forgets the way on her second miss if she's alone, and otherwise just when her pair ends. One miss, or two with a find between them, costs her only those landmarks at the time. | Whether a pebble is found or missed, and that she then wanders, or settles if she's in a nest. That one who's down to a single landmark settles at the new nest. |
 | Missing pebbles never part a pair, or cut a leader's patience short. | A miss changes nobody's partner and uses up no patience, and a leader waits as long however many she has missed. | That a carrier who has missed pebbles still takes her passenger all the way. |
+
+It's also proved that Watch finds nobody to follow just when every ant is resting.
 
 The proofs are about calls that return, and don't rule out a panic. Some things are checked at run time,
 and would panic: that a guide who reaches a resting ant can pair with her, that each guide has a place
@@ -53,15 +77,17 @@ every tick. sim/meddling.tests runs them while a viewer brushes, separates pairs
 and heaps pebbles, lifts roofs, presses Gust, and changes the wind and the sliders at random. That starts
 from eight stages of three moves, and also goes on all through three moves on other sand, wide and tall.
 
-These are only tested, too: that the whole colony gets under a roof, what a moved pebble does, and what
-Gust and the wind do and say. app.tests opens the page with a software GPU, reads its text, and looks in
-the picture for the ants, pairs, pebbles, roofs and tree. It hasn't been run on a real GPU.
+These are only tested, too: that the whole colony gets under a roof, that no leader gives up on a pupil
+who's left alone, whom the brush moves, what a tapped bud tells, what a moved pebble does, and what Gust
+and the wind do and say. app.tests opens the page with a software GPU, reads its text, and looks in the
+picture for the ants, pairs, pebbles, roofs and tree. It hasn't been run on a real GPU.
 
 ## What the brief left open
 
 - There are three nests, and the last roof can't be lifted. Scouts follow a faint scent to the others.
-- The page opens three and a half minutes into a move, so that there's a tree to see. A move takes
-  five or six minutes. Fifteen seconds after it ends, the wind starts another, unless it's turned off.
+- The page opens three and a half minutes into a move, so that there's a tree to see. Left alone, a move
+  takes about six minutes, or three between the two nests that are side by side. Fifteen seconds after
+  it ends, the wind starts another, unless it's turned off.
 - An ant forgets the way once she has settled. The old tree fades when the next move begins.
 - A pupil who's given up on is lost, unless she has come over half of the way. Then she scouts for the
   rest, and founds a family of her own.

@@ -19,8 +19,7 @@ var listener = shortcuts.Listener()
 pub fn press(event: KeyEvent) {
   window = stage.current.camera.window
 
-  // gestures.key leaves a key to whichever control has the focus, but no button has a use for
-  // these.
+  // gestures.key would leave these keys to a button that has the focus, which has no use for them.
   on_page = KeyEvent { ..event, target_is_self: true }
   if gestures.key(on_page, F64(window.x), F64(window.y)) is some(motion) {
     return stage.move_view(motion)

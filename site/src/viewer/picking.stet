@@ -18,8 +18,7 @@ pub fn target_at(world: World, at: Vec2, slack: F32) -> Target {
   if pebble is some(found) { :pebble(found.id) } else { :sand }
 }
 
-// An ant has a bud for each time that she has learned a way. `bud` is the one that she was found
-// by.
+// An ant has a bud for each way that she has learned. `bud` is the one that was tapped, if any.
 pub data Subject { ant: AntId, bud: Lineage? = none }
 
 // The nearest ant who's up and about outside the nests. Failing that, a bud of the tree stands for
