@@ -361,6 +361,40 @@ test "the S key parts a pair, and her leader gives up when the slider says" {
   expect tab.texts(css(".doing")) == ["Running back for a nestmate."]
 }
 
+const no_pair = "There's no pair together to separate."
+
+test "Separate waits for a thrown pupil to come back, and S says so meanwhile" {
+  set_time_limit(180s)
+  (tab, world) = (open_paused(), opening_world(is_tall: false))
+  Viewport.of(tab).tap(world.bodies[ant_named("Ada")].at)
+  tab.click("Play")
+  tab.click("Separate them")
+  expect tab.is_disabled("Separate them") and not tab.is_visible(no_pair)
+
+  // The button had the focus when it was disabled, and that mustn't cost the page its keys.
+  wait(1s)
+  tab.press("s")
+  expect tab.is_visible(no_pair) and tab.is_disabled("Separate them")
+  tab.press("p")
+  expect tab.is_visible("Play") and tab.texts(css(".doing")) == ["Waiting for Pimith."]
+  tab.press("p")
+  expect becomes_true(3s, () => tab.texts(css(".doing")) == ["Leading Pimith."])
+  expect tab.is_enabled("Separate them")
+}
+
+test "S says that there's no pair when nobody is followed, or an ant who's alone" {
+  set_time_limit(180s)
+  (tab, world) = (open_paused(), opening_world(is_tall: false))
+  if each(false, true) {
+    runner = loneliest(world, id => world.bodies[id].task is :returning)
+    Viewport.of(tab).tap(world.bodies[runner].at)
+    expect tab.is_disabled("Separate them")
+  }
+
+  tab.press("s")
+  expect tab.is_visible(no_pair)
+}
+
 fn end_of_slider(tab: BrowserTab, slider: Str, end: Str) -> Int {
   tab.attribute(css(slider), end)?.to_int() else panic("a slider has two ends")
 }

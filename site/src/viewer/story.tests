@@ -4,7 +4,8 @@ import /site/src/rules/units { head_count }
 import /site/src/sim/body { ticks }
 import /site/src/sim/brushing
 import /site/src/sim/world { run_for }
-import ./session { opening_world }
+import ./picking { Subject }
+import ./session { Session, opening_world }
 
 pub fn ant_named(name: Str) -> AntId {
   List.filled_by(head_count, id => AntId(id)).first_where(id => name_of(id) == name)
@@ -100,4 +101,23 @@ test "a carrier who has missed two pebbles in a row is lost as her passenger is 
 
   run_for(edit world, 1)
   for name in ["Odadis", "Lilady"] { expect card(world, name) == ("Lost.", 0) }
+}
+
+test "Separate, pressed five times a second, throws a pupil only from beside her leader" {
+  (ada, pimith) = (ant_named("Ada"), ant_named("Pimith"))
+  var session = Session(opening_world(is_tall: false), vec2(1100, 588)), throws = 0
+  session.followed = Subject { ant: ada }
+  for _ in 0..50 {
+    was = copy session.world.bodies[pimith]
+    session.separate_followed()
+    if session.world.bodies[pimith].tumble != was.tumble {
+      expect was.tumble is none and was.is_near(session.world.bodies[ada].at, 6)
+      throws += 1
+    }
+
+    run_for(edit session.world, 0.2)
+    expect session.world.bodies[pimith].task is not :scouting(_)
+  }
+
+  expect throws >= 2
 }
