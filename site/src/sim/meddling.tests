@@ -37,7 +37,10 @@ fn meddle(edit world: World, edit tallies: List<Tally>, meddling: Meddling) {
   match meddling {
     :sweep_across(x) => brush(edit world, vec2(F32(x), -99), vec2(F32(x), 99))
     :sweep_along(y) => brush(edit world, vec2(-171, F32(y)), vec2(171, F32(y)))
-    :separate_from_card(nth) => separate_from_card(edit world, nth)
+    :separate_from_card(nth) => {
+      busy = world.busy_ants()
+      separate_from_card(edit world, busy.get(nth % max(busy.size, 1)) else AntId(nth % head_count))
+    }
     :move_pebbles(first, x, y) => for k in 0..20 {
       world.terrain.move_pebble((Int(first) + k) % 100, vec2(F32(x) * 1.5, F32(y) + F32(k)))
     }
@@ -68,17 +71,21 @@ fn brush(edit world: World, from: Vec2, to: Vec2) {
   check_stroke(before, world, from, to)
 }
 
+fn stands_beside(world: World, pupil: AntId, leader: AntId) -> Bool {
+  world.bodies[pupil].tumble is none and world.bodies[pupil].is_near(world.bodies[leader].at, 6)
+}
+
 // The card may be either partner's, and the S key works on an ant who has none too.
-fn separate_from_card(edit world: World, nth: Int) {
-  busy = world.busy_ants()
-  id = busy.get(nth % max(busy.size, 1)) else AntId(nth % head_count)
+fn separate_from_card(edit world: World, id: AntId) {
   var session = Session { ..Session(world, vec2(728, 440)), followed: Subject { ant: id } }
   session.separate_followed()
 
   thrown = match world.colony.ants[id].tie {
     :alone => none
-    :leading(partner, _) | :carrying(partner) => some(partner)
-    :following(_) | :carried(_) => some(id)
+    :carrying(passenger) => some(passenger)
+    :carried(_) => some(id)
+    :leading(pupil, _) => if stands_beside(world, pupil, id) { some(pupil) } else { none }
+    :following(leader) => if stands_beside(world, id, leader) { some(id) } else { none }
   }
 
   for other, one in session.world.bodies {
@@ -166,6 +173,22 @@ test "a brush that's scrubbed along any line moves just the ants that it reaches
   for _ in 0..20 {
     brush(edit world, vec2(F32(from.0), F32(from.1)), vec2(F32(to.0), F32(to.1)))
     run_for(edit world, 0.2)
+  }
+}
+
+test "Separate, pressed at any pace, throws only a partner who's with her guide" (
+  nth: u16,
+  gaps: [u8; 8],
+) {
+  set_time_limit(120s)
+  var world = World.new(1)
+  world.temperament.quorum = 2
+  expect world.lift_roof(:old_oak)
+  world.skip_ahead(ticks(80))
+  busy = world.busy_ants()
+  for gap in gaps {
+    separate_from_card(edit world, busy[nth % busy.size])
+    world.skip_ahead(gap % 60)
   }
 }
 

@@ -117,6 +117,14 @@ pub fn Session.spotlit_family(self) -> Int? { @spotlit_place()?.family }
 pub fn Session.stop_following(edit self) { (@followed, @gaze) = (none, :overview) }
 
 pub fn Session.separate_followed(edit self) {
+  // However often it's pressed, it leaves a pupil who's tumbling, or six units from her leader.
+  claim every pupil, was in old @world.bodies {
+    if old @world.colony.ants[pupil].tie is :following(leader)
+        and (was.tumble is not none or not was.is_near(old @world.bodies[leader].at, 6)) {
+      identical(@world.bodies[pupil], was)
+    }
+  }
+
   id = @followed?.ant else return
   brushing.separate(edit @world, id, @world.bodies[id].facing.perpendicular())
 }
