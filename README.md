@@ -16,9 +16,6 @@ The brief doesn't settle these, so each is left as it was built.
 - **Should a keyboard be able to do everything?** It can't move a pebble, brush, lift or replace one
   chosen roof, or choose an ant or a bud. It has only Gust, Watch and Separate. A cursor that the keys
   move would give it the rest.
-- **Should Separate work on a pair who are already apart?** Each press throws the pupil again. Enough
-  of them drive her across the sand, and if she lands past halfway she may found a family. It could do
-  nothing until she's back, as the brush does.
 - **Should the page say why a move is slow?** With the pebbles heaped or lined up, scouts learn no way,
   and a move takes 40 to 60 minutes. Only starting over scatters them again. A move also takes an hour
   if guides always carry.
@@ -33,6 +30,8 @@ The brief doesn't settle these, so each is left as it was built.
 
 - **Brush across a pair** to separate them. A leader stands and waits, and a ring shows her patience
   running out. A passenger who's dropped is lost.
+- **Press Separate on an ant's card, or S,** to part her pair. It does nothing while a pupil is tumbling,
+  or isn't beside her leader. The button is disabled then, and S says that there's no pair together.
 - **Drag a pebble.** Nudge it, and the routes that use it bend. Take it away, and guides search for it.
 - **Tap a nest** to lift its roof or put it back.
 - **Press Gust, or G,** to blow the roof off each crowded nest, and put one on each of the others. A nest
@@ -99,7 +98,8 @@ picture for the ants, pairs, pebbles, roofs and tree. It hasn't been run on a re
 - A pupil studies a pebble for about a second, and her leader's patience runs meanwhile. So the slider
   starts at two seconds, which is long enough for any pupil who's left alone.
 - A lost ant settles in the first nest that she finds, which may be the one that she's in.
-- The brush doesn't reach under a roof. Brushing a leader throws off her pupil only if she's beside her.
+- The brush doesn't reach under a roof. Brushing a leader throws off her pupil only if she's beside her,
+  which is within six units. Separate goes by the same distance, and does work under a roof.
 
 ## The code
 

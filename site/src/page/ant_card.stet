@@ -28,7 +28,7 @@ pub view AntCard() {
       </p>
     }
     if ant.kin is some(kin) { <Kinship kin={kin}/> }
-    <button class="small" disabled={not ant.has_partner} on.click={stage.separate()}>
+    <button class="small" disabled={not ant.can_separate} on.click={stage.separate()}>
       "Separate them"
     </button>
   </aside>

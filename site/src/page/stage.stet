@@ -87,7 +87,9 @@ pub fn watch_a_lesson() {
 
 pub fn stop_following() { @current.stop_following() }
 
-pub fn separate() { @current.separate_followed() }
+pub fn separate() {
+  if not @current.separate_followed() { toasts.show("There's no pair together to separate.") }
+}
 
 pub fn move_view(motion: Motion) { @current.move_view(motion) }
 

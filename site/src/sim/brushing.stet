@@ -8,7 +8,7 @@ import ./world { World }
 
 pub const brush_radius: F32 = 5
 
-// Brushing a leader throws off a pupil who's this close to her, as one who's studying still is.
+// A pupil is beside her leader while she's this close, as one who's studying still is.
 const pair_distance: F32 = 6
 
 pub fn sweep(edit world: World, from: Vec2, to: Vec2) {
@@ -22,7 +22,7 @@ pub fn sweep(edit world: World, from: Vec2, to: Vec2) {
     if world.colony.ants[id].tie is :alone {
       world.bodies[id].tumble = way * world.dice.between(12, 26)
     } else {
-      separate(edit world, id, way)
+      throw(edit world, id, way)
     }
   }
 }
@@ -45,22 +45,40 @@ fn touches(world: World, at: Vec2, from: Vec2, to: Vec2) -> Bool {
     and not world.terrain.is_under_roof(at)
 }
 
-// Throws off the pupil or the passenger of the pair that this ant is in. The guide keeps her feet.
-pub fn separate(edit world: World, id: AntId, way: Vec2) {
-  match world.colony.ants[id].tie {
-    :alone => {}
-    :leading(partner, _) | :carrying(partner) => separate(edit world, partner, way)
-    :following(_) => throw(edit world, id, way)
-    :carried(carrier) => {
-      world.colony.put_down(carrier)
-      guiding.turn_back(edit world, carrier)
-      straying.begin(edit world, id)
-      throw(edit world, id, way)
-    }
+// The passenger of the pair that this ant is in, or its pupil if she's on her feet beside her
+// leader.
+pub fn separable(world: World, id: AntId) -> AntId? {
+  (pupil, leader) = match world.colony.ants[id].tie {
+    :alone => return none
+    :carrying(passenger) => return passenger
+    :carried(_) => return id
+    :leading(other, _) => (other, id)
+    :following(other) => (id, other)
+  }
+
+  one = world.bodies[pupil]
+  if one.tumble is none and one.is_near(world.bodies[leader].at, pair_distance) {
+    pupil
+  } else {
+    none
   }
 }
 
+// Parts the pair that this ant is in. Returns false if she's in none that's together.
+pub fn separate(edit world: World, id: AntId, way: Vec2) -> ignorable Bool {
+  thrown = separable(world, id) else return false
+  throw(edit world, thrown, way)
+  true
+}
+
+// Throws off a pupil or a passenger. Her guide keeps her feet.
 fn throw(edit world: World, id: AntId, way: Vec2) {
+  if world.colony.ants[id].tie is :carried(carrier) {
+    world.colony.put_down(carrier)
+    guiding.turn_back(edit world, carrier)
+    straying.begin(edit world, id)
+  }
+
   edit one = world.bodies[id]
   one.tumble = way.rotate(direction(world.dice.between(-0.4, 0.4))) * world.dice.between(52, 85)
   one.pause = 0

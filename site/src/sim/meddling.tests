@@ -75,19 +75,21 @@ fn stands_beside(world: World, pupil: AntId, leader: AntId) -> Bool {
   world.bodies[pupil].tumble is none and world.bodies[pupil].is_near(world.bodies[leader].at, 6)
 }
 
-// The card may be either partner's, and the S key works on an ant who has none too.
-fn separate_from_card(edit world: World, id: AntId) {
-  var session = Session { ..Session(world, vec2(728, 440)), followed: Subject { ant: id } }
-  session.separate_followed()
-
-  thrown = match world.colony.ants[id].tie {
+fn thrown_by_separate(world: World, id: AntId) -> AntId? {
+  match world.colony.ants[id].tie {
     :alone => none
     :carrying(passenger) => some(passenger)
     :carried(_) => some(id)
     :leading(pupil, _) => if stands_beside(world, pupil, id) { some(pupil) } else { none }
     :following(leader) => if stands_beside(world, id, leader) { some(id) } else { none }
   }
+}
 
+// The card may be either partner's, and the S key works on an ant who has none too.
+fn separate_from_card(edit world: World, id: AntId) {
+  var session = Session { ..Session(world, vec2(728, 440)), followed: Subject { ant: id } }
+  thrown = thrown_by_separate(world, id)
+  expect session.separate_followed() == (thrown is not none)
   for other, one in session.world.bodies {
     if thrown == AntId.of(other) {
       expect one.tumble is not none and session.world.colony.ants[other].tie is not :carried(_)
@@ -271,7 +273,7 @@ fn show(world: World) {
   expect Lessons.of(world, 0.5).tandems.size * 2 == Census.of(world).in_lessons
   var session = Session(world, vec2(728, 440))
   for id in world.busy_ants() {
-    expect Story.of(world, id).has_partner == (world.colony.ants[id].tie is not :alone)
+    expect Story.of(world, id).can_separate == (thrown_by_separate(world, id) is not none)
     session.followed = Subject { ant: id }
   }
 

@@ -116,7 +116,8 @@ pub fn Session.spotlit_family(self) -> Int? { @spotlit_place()?.family }
 
 pub fn Session.stop_following(edit self) { (@followed, @gaze) = (none, :overview) }
 
-pub fn Session.separate_followed(edit self) {
+// Returns false if there's no pair together to separate.
+pub fn Session.separate_followed(edit self) -> ignorable Bool {
   // However often it's pressed, it leaves a pupil who's tumbling, or six units from her leader.
   claim every pupil, was in old @world.bodies {
     if old @world.colony.ants[pupil].tie is :following(leader)
@@ -125,7 +126,9 @@ pub fn Session.separate_followed(edit self) {
     }
   }
 
-  id = @followed?.ant else return
+  claim result or identical(self, old self)
+
+  id = @followed?.ant else return false
   brushing.separate(edit @world, id, @world.bodies[id].facing.perpendicular())
 }
 

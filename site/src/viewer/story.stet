@@ -1,6 +1,7 @@
 // One ant's story, in words.
 import /site/src/rules/units { AntId }
 import /site/src/sim/body { Body }
+import /site/src/sim/brushing
 import /site/src/sim/families { Lineage, Pigment }
 import /site/src/sim/world { World }
 
@@ -31,7 +32,7 @@ pub data Story {
   doing: Text,
   landmarks: Int,
   helpers: Int?,
-  has_partner: Bool,
+  can_separate: Bool,
   kin: Kin?,
 }
 
@@ -43,7 +44,7 @@ pub fn Story.of(world: World, id: AntId, bud: Lineage? = none) -> Story {
     doing: doing(world, id),
     landmarks: ant.landmarks.size,
     helpers: if ant.knows_way { ant.helpers.met_lately(world.now) } else { none },
-    has_partner: ant.tie is not :alone,
+    can_separate: brushing.separable(world, id) is not none,
     kin: kin_of(world, bud else world.bodies[id].lineage),
   }
 }
