@@ -430,6 +430,32 @@ test "the wind starts a move only while its switch is on" {
   expect count_of(tab, "sheltered") == 0
 }
 
+fn headline(tab: BrowserTab) -> Text { tab.texts(css(".masthead p"))[0] }
+
+test "the headline says that it's slow while guides always carry, and some ants have no roof" {
+  set_time_limit(180s)
+  tab = open_paused()
+  tab.type(css("#quorum"), "0")
+  expect headline(tab) == "Guides always carry now, so they gain no helpers. That's slow."
+  tab.type(css("#quorum"), "8")
+  expect headline(tab) == "Guides who have met enough helpers have begun to carry."
+  tab.type(css("#quorum"), "0")
+  Viewport.of(tab).tap(old_oak)
+  expect headline(tab) == "The last ants are on their way in."
+}
+
+const nobody_knows = "Nobody knows the way. Scouts need scattered pebbles to learn one."
+
+test "the headline says when heaped pebbles have left nobody knowing the way" {
+  set_time_limit(240s)
+  (tab, world) = (open_paused(), opening_world(is_tall: false))
+  seen = Viewport.of(tab)
+  for pebble in world.terrain.pebbles.all { seen.drag(pebble.at, vec2(-165, -95)) }
+  tab.set_frame_rate(10)
+  tab.click("12×")
+  expect becomes_true(20s, () => headline(tab) == nobody_knows)
+}
+
 // The hint tells whether the middle of the view is over the old nest.
 fn is_over_old_oak(tab: BrowserTab) -> Bool {
   Viewport.of(tab).point_at(Vec2.zero())
