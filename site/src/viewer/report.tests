@@ -1,0 +1,54 @@
+// The headline is read at every tick, against a stopwatch.
+import shading { vec2 }
+import /site/src/sim/nests { NestId }
+import /site/src/sim/world { World, moving_world }
+
+const nobody_knows = "Nobody knows the way. Scouts need scattered pebbles to learn one."
+const always_carry = "Guides always carry now, so they gain no helpers. That's slow."
+
+fn shown(world: World) -> Text { headline(Census.of(world)) }
+
+// `stopwatch` counts the ticks on end at which some ants had no roof, and none knew a way.
+fn read_for(edit world: World, edit stopwatch: Int, seconds: Int) {
+  for _ in 0..seconds * 30 {
+    world.skip_ahead(1)
+    is_roofless = Census.of(world).waiting > 0
+    is_way_known = world.colony.ants.any(ant => ant.knows_way)
+    stopwatch = if is_roofless and not is_way_known { stopwatch + 1 } else { 0 }
+
+    line = shown(world)
+    expect (line == nobody_knows) == (stopwatch >= 30 * 30)
+    expect (line == always_carry)
+      == (is_roofless and is_way_known and world.temperament.quorum == 0)
+  }
+}
+
+fn heap_pebbles(edit world: World) {
+  for id in 0..world.terrain.pebbles.all.size { world.terrain.move_pebble(id, vec2(-165, -95)) }
+}
+
+type Change = heap | toggle_roof(NestId) | set_quorum(u8)
+type Changes = List<(Change, u8)> where it.size <= 4
+
+test "each reason for a slow move is given just while it holds, whatever the viewer does" (
+  starts_heaped: Bool,
+  changes: Changes,
+) {
+  set_time_limit(240s)
+  var world = moving_world(seconds: 0), stopwatch = 0
+  if starts_heaped { heap_pebbles(edit world) }
+  read_for(edit world, edit stopwatch, 20)
+  for (change, seconds) in changes {
+    match change {
+      :heap => heap_pebbles(edit world)
+      :toggle_roof(id) => if world.terrain.nest(id).has_roof {
+        _ = world.lift_roof(id)
+      } else {
+        world.replace_roof(id)
+      }
+      :set_quorum(quorum) => world.temperament.quorum = quorum % 2
+    }
+
+    read_for(edit world, edit stopwatch, 1 + Int(seconds) % 40)
+  }
+}
