@@ -16,9 +16,6 @@ The brief doesn't settle these, so each is left as it was built.
 - **Should a keyboard be able to do everything?** It can't move a pebble, brush, lift or replace one
   chosen roof, or choose an ant or a bud. It has only Gust, Watch and Separate. A cursor that the keys
   move would give it the rest.
-- **Should the page say why a move is slow?** With the pebbles heaped or lined up, scouts learn no way,
-  and a move takes 40 to 60 minutes. Only starting over scatters them again. A move also takes an hour
-  if guides always carry.
 - **Should each family have its own color?** There are twelve, so a thirteenth family shares a color
   and a name with another. Lifting a second roof during a move is enough.
 - **When is an ant sheltered?** She's counted as soon as her nest has a roof, though she may still be
@@ -87,6 +84,10 @@ picture for the ants, pairs, pebbles, roofs and tree. It hasn't been run on a re
 - The page opens three and a half minutes into a move, so that there's a tree to see. Left alone, a move
   takes about six minutes, or three between the two nests that are side by side. Fifteen seconds after
   it ends, the wind starts another, unless it's turned off.
+- With the pebbles heaped or lined up, scouts learn no way, and a move takes 40 to 60 minutes. It takes an
+  hour if guides always carry. While the "No roof" count is above zero, the headline says so: that nobody
+  knows the way, once that has been so for 30 seconds on end, or that guides always carry, while some ant
+  knows a way and the carrying slider is at 0.
 - An ant forgets the way once she has settled. The old tree fades when the next move begins.
 - A pupil who's given up on is lost, unless she has come over half of the way. Then she scouts for the
   rest, and founds a family of her own.

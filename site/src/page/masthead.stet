@@ -10,7 +10,7 @@ pub view Masthead() {
   <header class="masthead">
     <hgroup>
       <h1>"Follow Me Next Door"</h1>
-      <p>{report.headline(@census)}</p>
+      <p>{report.headline(stage.current.world, @census)}</p>
     </hgroup>
     <dl class="census">
       <Count class="waiting" label="No roof" ants={@census.waiting}/>

@@ -24,7 +24,8 @@ pub const least_patience_seconds = 2
 // Each ant has one body.
 pub type Bodies = List<Body> where it.size == head_count
 
-// An ant's id is her place both in `bodies` and in the colony.
+// An ant's id is her place both in `bodies` and in the colony. `stumped_for` is how long on end
+// some ants have had no roof, with nobody knowing a way.
 pub data World {
   dice: Dice,
   terrain: Terrain,
@@ -35,6 +36,7 @@ pub data World {
   is_windy: Bool = false,
   temperament: Temperament = Temperament {},
   now: Tick = 0,
+  stumped_for: Tick = 0,
 }
 
 pub fn World.new(seed: u32, is_tall: Bool = false) -> World {
@@ -78,6 +80,11 @@ fn World.step_busy_ants(edit self) {
   }
 
   if @now % 3 == 0 { meeting.introduce(edit self, busy) }
+
+  // An ant forgets the way as she settles, so only the busy ones can know it.
+  is_stumped = not busy.any(id => @colony.ants[id].knows_way)
+    and @bodies.any(one => one.task is :resting and not @terrain.nest(one.home).has_roof)
+  @stumped_for = if is_stumped { @stumped_for + 1 } else { 0 }
 }
 
 // Everyone who isn't resting.

@@ -1,9 +1,30 @@
 // The move so far, in words.
 import /site/src/rules/units { Tick, ticks_per_second }
+import /site/src/sim/body { ticks }
 import /site/src/sim/census { Census }
 import /site/src/sim/moves { Move }
+import /site/src/sim/world { World }
 
-pub fn headline(census: Census) -> Str {
+// Scouts who have pebbles to go by find a way well within this time.
+const long_search = ticks(30)
+
+pub fn headline(world: World, census: Census) -> Str {
+  why_slow(world, census) else stage_of(census)
+}
+
+fn why_slow(world: World, census: Census) -> Str? {
+  if census.waiting == 0 {
+    none
+  } else if world.stumped_for >= long_search {
+    "Nobody knows the way. Scouts need scattered pebbles to learn one."
+  } else if world.temperament.quorum == 0 and world.colony.ants.any(ant => ant.knows_way) {
+    "Guides always carry now, so they gain no helpers. That's slow."
+  } else {
+    none
+  }
+}
+
+fn stage_of(census: Census) -> Str {
   pairs = census.in_lessons + census.in_carries
   if census.waiting + census.running + pairs == 0 {
     "Everyone is under a roof. Lift it, and they'll have to move."
@@ -21,12 +42,12 @@ pub fn headline(census: Census) -> Str {
 }
 
 test "the headline follows the move" {
-  expect headline(Census { sheltered: 9 }).starts_with("Everyone is under")
-  expect headline(Census { waiting: 8, running: 1 }).starts_with("The roof is off")
-  expect headline(Census { waiting: 7, in_lessons: 2 }).starts_with("The guides are teaching")
-  expect headline(Census { waiting: 3, in_lessons: 4, in_carries: 2 }).ends_with("begun to carry.")
-  expect headline(Census { waiting: 3, in_lessons: 2, in_carries: 4 }).starts_with("Most guides")
-  expect headline(Census { sheltered: 8, running: 1 }).starts_with("The last ants")
+  expect stage_of(Census { sheltered: 9 }).starts_with("Everyone is under")
+  expect stage_of(Census { waiting: 8, running: 1 }).starts_with("The roof is off")
+  expect stage_of(Census { waiting: 7, in_lessons: 2 }).starts_with("The guides are teaching")
+  expect stage_of(Census { waiting: 3, in_lessons: 4, in_carries: 2 }).ends_with("begun to carry.")
+  expect stage_of(Census { waiting: 3, in_lessons: 2, in_carries: 4 }).starts_with("Most guides")
+  expect stage_of(Census { sheltered: 8, running: 1 }).starts_with("The last ants")
 }
 
 pub fn duration_of(move: Move, now: Tick) -> Text {

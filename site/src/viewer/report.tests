@@ -1,12 +1,12 @@
 // The headline is read at every tick, against a stopwatch.
 import shading { vec2 }
 import /site/src/sim/nests { NestId }
-import /site/src/sim/world { World, moving_world }
+import /site/src/sim/world { moving_world }
 
 const nobody_knows = "Nobody knows the way. Scouts need scattered pebbles to learn one."
 const always_carry = "Guides always carry now, so they gain no helpers. That's slow."
 
-fn shown(world: World) -> Text { headline(Census.of(world)) }
+fn shown(world: World) -> Text { headline(world, Census.of(world)) }
 
 // `stopwatch` counts the ticks on end at which some ants had no roof, and none knew a way.
 fn read_for(edit world: World, edit stopwatch: Int, seconds: Int) {
@@ -50,5 +50,15 @@ test "each reason for a slow move is given just while it holds, whatever the vie
     }
 
     read_for(edit world, edit stopwatch, 1 + Int(seconds) % 40)
+  }
+}
+
+test "in three moves that nobody disturbs, the headline never says that nobody knows the way" {
+  set_time_limit(240s)
+  var world = World.new(each(1, 2, 3), is_tall: each(false, true))
+  world.is_windy = true
+  while world.record.current.number <= 3 {
+    world.skip_ahead(3)
+    expect shown(world) != nobody_knows
   }
 }
