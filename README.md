@@ -30,6 +30,7 @@ The brief doesn't settle these, so each is left as it was built.
 - **Press Separate on an ant's card, or S,** to part her pair. It does nothing while a pupil is tumbling,
   or isn't beside her leader. The button is disabled then, and S says that there's no pair together.
 - **Drag a pebble.** Nudge it, and the routes that use it bend. Take it away, and guides search for it.
+  The notebook's "Put the pebbles back" returns each to where it first lay, and changes nothing else.
 - **Tap a nest** to lift its roof or put it back.
 - **Press Gust, or G,** to blow the roof off each crowded nest, and put one on each of the others. A nest
   is crowded if over 48 ants rest in it, and it isn't the emptiest. If that changes no roof, as for the

@@ -446,7 +446,7 @@ test "the headline says that it's slow while guides always carry, and some ants 
 
 const nobody_knows = "Nobody knows the way. Scouts need scattered pebbles to learn one."
 
-test "the headline says when heaped pebbles have left nobody knowing the way" {
+test "the headline says when a heap has left nobody knowing the way, and the notebook undoes it" {
   set_time_limit(240s)
   (tab, world) = (open_paused(), opening_world(is_tall: false))
   seen = Viewport.of(tab)
@@ -454,6 +454,22 @@ test "the headline says when heaped pebbles have left nobody knowing the way" {
   tab.set_frame_rate(10)
   tab.click("12×")
   expect becomes_true(20s, () => headline(tab) == nobody_knows)
+
+  tab.click("Pause")
+  tab.click("Notebook")
+  figures = css(".census dd, .sliders b, .notebook td")
+  before = tab.texts(figures)
+  tab.click("Put the pebbles back")
+  expect tab.texts(figures) == before
+  tab.click("Close")
+  expect roofs_seen(seen) == [false, true, true]
+  for pebble in world.terrain.pebbles.all[..10] {
+    seen.point_at(pebble.at)
+    expect tab.has_text(css(".hint"), "Nudge this pebble")
+  }
+
+  tab.click("Play")
+  expect becomes_true(2.5s, () => headline(tab) != nobody_knows)
 }
 
 // The hint tells whether the middle of the view is over the old nest.

@@ -29,6 +29,7 @@ pub view Notebook(on.close) {
         />
         "Let the wind start each move"
       </label>
+      <button on.click={stage.put_pebbles_back()}>"Put the pebbles back"</button>
       <button
         on.click={
           stage.start_over()

@@ -75,6 +75,8 @@ pub fn start_over() {
   @fresh_starts += 1
 }
 
+pub fn put_pebbles_back() { @current.world.terrain.put_pebbles_back() }
+
 pub fn gust() {
   if not moves.gust(edit @current.world) {
     toasts.show("There's no crowded nest with a roof to blow off.")

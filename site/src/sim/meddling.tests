@@ -24,6 +24,7 @@ type Meddling =
   | separate_from_card(nth: u16)
   | move_pebbles(first: u8, x: i8, y: i8)
   | nudge_pebbles(first: u8, angle: u8)
+  | put_pebbles_back
   | toggle_roof(NestId)
   | gust
   | toggle_wind
@@ -48,6 +49,7 @@ fn meddle(edit world: World, edit tallies: List<Tally>, meddling: Meddling) {
       pebble = world.terrain.pebbles.all[(Int(first) + k) % 100]
       world.terrain.move_pebble(pebble.id, pebble.at + direction(F32(angle)) * F32(k))
     }
+    :put_pebbles_back => world.terrain.put_pebbles_back()
     :toggle_roof(id) => if world.terrain.nest(id).has_roof {
       _ = world.lift_roof(id)
     } else {

@@ -10,14 +10,15 @@ const pebble_spacing: F32 = 17
 
 pub type Nests = List<Nest> where it.size == NestId.all.size
 
-// The ants stay within `half_size` of the origin.
-pub data Terrain { half_size: Vec2, nests: Nests, pebbles: Pebbles }
+// The ants stay within `half_size` of the origin. `scattered` has the pebbles as they first lay.
+pub data Terrain { half_size: Vec2, nests: Nests, pebbles: Pebbles, scattered: Pebbles }
 
 // A tall terrain is a wide one on its side, to suit a phone.
 pub fn Terrain.new(edit dice: Dice, is_tall: Bool) -> Terrain {
   half_size = upright(vec2(170, 98), is_tall)
   all_nests = NestId.all.map(id => Nest { id, center: upright(id.center, is_tall) })
-  Terrain { half_size, pebbles: scatter_pebbles(edit dice, half_size, all_nests), nests: all_nests }
+  scattered = scatter_pebbles(edit dice, half_size, all_nests)
+  Terrain { half_size, nests: all_nests, pebbles: scattered, scattered }
 }
 
 fn upright(at: Vec2, is_tall: Bool) -> Vec2 {
@@ -71,6 +72,8 @@ pub fn Terrain.move_pebble(edit self, id: Size, to: Vec2) {
 
   @pebbles.move(id, at)
 }
+
+pub fn Terrain.put_pebbles_back(edit self) { @pebbles = @scattered }
 
 test "a pebble that's put anywhere lands on the sand" (seed: u8, x: i16, y: i16) {
   var dice = Dice(seed)

@@ -1,5 +1,6 @@
 // The headline is read at every tick, against a stopwatch.
 import shading { vec2 }
+import /site/src/sim/moves
 import /site/src/sim/nests { NestId }
 import /site/src/sim/world { moving_world }
 
@@ -27,7 +28,29 @@ fn heap_pebbles(edit world: World) {
   for id in 0..world.terrain.pebbles.all.size { world.terrain.move_pebble(id, vec2(-165, -95)) }
 }
 
-type Change = heap | toggle_roof(NestId) | set_quorum(u8)
+test "nobody learns a way from a heap, and somebody does soon after the pebbles are put back" {
+  set_time_limit(120s)
+  var world = World.new(each(1, 2, 3, 4)), stopwatch = 0
+  first = copy world.terrain.pebbles
+  heap_pebbles(edit world)
+  expect moves.gust(edit world)
+  read_for(edit world, edit stopwatch, 20)
+  expect shown(world) == "The roof is off. A few ants are out finding the way."
+  for seconds in [15, 85] {
+    read_for(edit world, edit stopwatch, seconds)
+    expect shown(world) == nobody_knows
+  }
+
+  var expected = copy world
+  expected.terrain.pebbles = first
+  world.terrain.put_pebbles_back()
+  expect world == expected
+
+  read_for(edit world, edit stopwatch, 30)
+  expect world.tree.families.size > 0 and shown(world) != nobody_knows
+}
+
+type Change = heap | put_back | toggle_roof(NestId) | set_quorum(u8)
 type Changes = List<(Change, u8)> where it.size <= 4
 
 test "each reason for a slow move is given just while it holds, whatever the viewer does" (
@@ -41,6 +64,7 @@ test "each reason for a slow move is given just while it holds, whatever the vie
   for (change, seconds) in changes {
     match change {
       :heap => heap_pebbles(edit world)
+      :put_back => world.terrain.put_pebbles_back()
       :toggle_roof(id) => if world.terrain.nest(id).has_roof {
         _ = world.lift_roof(id)
       } else {
