@@ -16,7 +16,7 @@ main { display: grid; grid-template: auto minmax(0, 1fr) auto / minmax(0, 1fr); 
 .masthead hgroup { display: block; min-width: 0; }
 .masthead h1 { margin: 0; font-size: 1.35rem; font-weight: 500; font-style: italic; line-height: 1.2; }
 
-/* The headline keeps to one line, so that the canvas doesn't jump when it changes. */
+/* The headline keeps its height, so that the canvas doesn't jump when it changes. */
 .masthead p { margin: 0; color: var(--faded); white-space: nowrap; overflow: hidden; text-overflow: ellipsis; }
 
 .census { display: flex; gap: 0.7rem; margin: 0; }
@@ -55,6 +55,11 @@ canvas { position: absolute; inset: 0; width: 100%; height: 100%; touch-action: 
 .notebook :is(ul, p) { color: var(--faded); }
 .notebook table :is(th, td, tr), .notebook table { background: var(--moss); }
 .notebook b { color: var(--cream); }
+
+/* Beside the counts in a narrow window, one line would cut off why a move is slow. */
+@media (700px < width < 940px) {
+  .masthead p { height: 2lh; font-size: 0.7rem; line-height: 1.1; white-space: normal; }
+}
 
 @media (max-width: 700px) {
   .masthead { flex-direction: column; align-items: stretch; }

@@ -437,6 +437,11 @@ test "the headline says that it's slow while guides always carry, and some ants 
   tab = open_paused()
   tab.type(css("#quorum"), "0")
   expect headline(tab) == "Guides always carry now, so they gain no helpers. That's slow."
+  for width in [390, 701, 740, 939, 940, 900] {
+    tab.resize(width, 620)
+    expect not tab.overflows_horizontally(css(".masthead p"))
+  }
+
   tab.type(css("#quorum"), "8")
   expect headline(tab) == "Guides who have met enough helpers have begun to carry."
   tab.type(css("#quorum"), "0")
