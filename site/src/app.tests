@@ -556,3 +556,29 @@ test "in a window of any shape, a guide's card stays on the stage, and scrolls t
     }
   }
 }
+
+// Each message that shows is whole, in the window, and over nothing that the viewer needs.
+fn check_messages(tab: BrowserTab, width: Int, height: Int) {
+  needed =
+    tab.bounding_boxes(css("button:not(.toast *), .sliders label, .census div, .hint, .ant-card"))
+  for message in tab.bounding_boxes(css(".toast")) {
+    expect needed.filter(box => box.overlaps(message)) == []
+    expect message.x >= 0.0 and message.x + message.width <= F64(width)
+    expect message.y >= 0.0 and message.y + message.height <= F64(height)
+  }
+
+  expect not tab.overflows_horizontally(css(".toast"))
+}
+
+test "three of Gust's messages cover no control, on a wide screen or a phone" {
+  set_time_limit(180s)
+  (width, height) = each((1100, 700), (390, 760), (740, 360))
+  tab = open_paused(width, height)
+  tab.click("Watch a lesson")
+  for _ in 0..3 {
+    tab.click("Gust")
+    wait(300ms)
+    expect tab.is_visible(no_roof_to_blow)
+    check_messages(tab, width, height)
+  }
+}
