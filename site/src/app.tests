@@ -582,3 +582,32 @@ test "three of Gust's messages cover no control, on a wide screen or a phone" {
     check_messages(tab, width, height)
   }
 }
+
+test "in a window of any shape, any number of messages leave the controls and a tall card clear" {
+  set_time_limit(240s)
+  (tab, world) = (open_paused(), opening_world(is_tall: false))
+  tab.set_frame_rate(10)
+  seen = Viewport.of(tab)
+  seen.tap(world.bodies[lone_leader(world)].at)
+  tab.press("s")
+  for width in [320, 390, 568, 700, 701, 844, 1280] {
+    for height in [320, 390, 568, 800] {
+      tab.resize(width, height)
+      for key in ["s", "g", "s", "g", "g"] { tab.press(key) }
+      wait(300ms)
+      expect tab.is_visible(no_roof_to_blow)
+      check_messages(tab, width, height)
+    }
+  }
+}
+
+test "a message doesn't cover the notebook" {
+  set_time_limit(180s)
+  (width, height) = each((1100, 700), (390, 760), (740, 360))
+  tab = open_paused(width, height)
+  tab.focus("Notebook")
+  for key in ["g", "g", "g"] { tab.press(key) }
+  expect tab.is_visible(no_roof_to_blow)
+  tab.press("enter")
+  expect tab.is_visible("Close") and not tab.is_visible(css(".toast"))
+}
