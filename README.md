@@ -89,6 +89,8 @@ picture for the ants, pairs, pebbles, roofs and tree. It hasn't been run on a re
   hour if guides always carry. While the "No roof" count is above zero, the headline says so: that nobody
   knows the way, once that has been so for 30 seconds on end, or that guides always carry, while some ant
   knows a way and the carrying slider is at 0.
+- Messages lie on the sand for five seconds, clear of the buttons, sliders, counts, hint and card. A small
+  window shows only the newest, and none shows while the notebook is open.
 - An ant forgets the way once she has settled. The old tree fades when the next move begins.
 - A pupil who's given up on is lost, unless she has come over half of the way. Then she scouts for the
   rest, and founds a family of her own.

@@ -7,6 +7,7 @@
   --faded: #b3b99c;
   --font-heading: "Iowan Old Style", "Palatino Linotype", Palatino, Georgia, serif;
   --font-size: 14px;
+  --card-width: min(16.5rem, 50vw);
 }
 
 html, body { margin: 0; height: 100%; overflow: hidden; background: var(--moss); }
@@ -29,12 +30,20 @@ main { display: grid; grid-template: auto minmax(0, 1fr) auto / minmax(0, 1fr); 
 .carrying { --bar: #f2c94c; }
 .sheltered { --bar: #8fdcd6; }
 
-.stage { position: relative; overflow: hidden; }
+.stage { position: relative; overflow: hidden; anchor-name: --stage; }
 canvas { position: absolute; inset: 0; width: 100%; height: 100%; touch-action: none; }
 .stage > p { position: absolute; inset: auto 0.5rem 0.4rem; width: fit-content; margin: 0 auto; padding: 0.15rem 0.9rem; border-radius: 1rem; text-align: center; background: #131f15d9; pointer-events: none; }
 .stage > [role=alert] { bottom: 50%; font-size: 1.2rem; }
+.hint { anchor-name: --hint; }
 
-.ant-card { position: absolute; z-index: 1; top: 0.8rem; left: 0.8rem; width: 16.5rem; max-height: calc(100% - 1.6rem); overflow-y: auto; padding: 0.5rem 0.9rem 0.8rem; border-radius: 0.7rem; font-size: 0.85rem; background: #131f15ee; box-shadow: 0 4px 16px #0005; }
+/* Messages lie on the sand, above the hint and the zoom buttons, and to the right of the card. */
+.toasts { --toasts-inset: auto 0.5rem max(anchor(--stage bottom) + 2.9rem, anchor(--hint top, 0px) + 0.1rem) auto; width: min(24rem, 100vw - var(--card-width) - 1.8rem); max-width: none; padding: 0; }
+.toasts .toast { margin: 0.25rem 0 0; padding-block: 0.15rem; min-height: 0; line-height: 1.25; }
+
+/* They would be drawn on top of the notebook. */
+:root:has(.notebook) .toasts { display: none; }
+
+.ant-card { position: absolute; z-index: 1; top: 0.8rem; left: 0.8rem; width: var(--card-width); max-height: calc(100% - 1.6rem); overflow-y: auto; padding: 0.5rem 0.9rem 0.8rem; border-radius: 0.7rem; font-size: 0.85rem; background: #131f15ee; box-shadow: 0 4px 16px #0005; }
 .ant-card header { display: flex; align-items: center; justify-content: space-between; }
 .ant-card h2 { margin: 0; font-size: 1.25rem; font-weight: 500; font-style: italic; }
 .ant-card p { margin: 0.15rem 0; color: var(--faded); }
@@ -72,9 +81,17 @@ canvas { position: absolute; inset: 0; width: 100%; height: 100%; touch-action: 
   .controls button { padding-inline: 0.5rem; }
   .ant-card { top: 0.4rem; left: 0.4rem; max-height: calc(100% - 0.8rem); font-size: 0.75rem; }
   .sliders label, .stage > p { font-size: 0.72rem; }
+  .toasts .toast { padding-block: 0; font-size: 0.72rem; }
+}
+
+/* A small stage has room for only the newest message, which comes first. */
+@media (max-width: 700px), (max-height: 420px) {
+  .toast + .toast { display: none; }
 }
 
 /* On a phone that's on its side, a card this wide would hide all of the sand. */
 @media (max-width: 700px) and (orientation: portrait) {
   .ant-card { width: calc(100% - 0.8rem); }
+  .toasts { width: min(24rem, 100vw - 1rem); }
+  :root:has(.toast) .ant-card { max-height: max(2rem, 100% - 7rem); }
 }
