@@ -2,7 +2,7 @@ import shading { Vec2, vec2 }
 import test_tabs { BrowserTab, becomes_true, css, open_tab, wait }
 import ./sim/body { ticks }
 import ./sim/census { Census }
-import ./sim/world { Temperament, World }
+import ./sim/world { Temperament, World, run_for }
 import ./tab {
   Viewport, brightness, is_dark, is_mica, is_near, is_sand, lone_leader, loneliest, zoom_in_on,
   open_paused, play_for, redraw,
@@ -203,6 +203,31 @@ test "a tapped bud tells who taught its ant, though she has since been taken on 
   }
 
   expect tapped >= 5
+}
+
+test "the families that a second open nest sends out have names of their own" {
+  set_time_limit(180s)
+  tab = open_paused()
+  seen = Viewport.of(tab)
+  seen.tap(thyme)
+  tab.set_frame_rate(10)
+  play_for(tab, 10s)
+
+  var world = opening_world(is_tall: false), names = List<Text>()
+  expect world.lift_roof(:thyme)
+  run_for(edit world, 10)
+  for _, family in world.tree.families {
+    seen.tap(family.branches[0].bud)
+
+    // An ant who's walking over a bud is tapped first.
+    if tab.texts(css(".ant-card h2")) == [name_of(family.branches[0].ant)] {
+      names.extend(tab.texts(css(".kin b")))
+    }
+
+    tab.press("escape")
+  }
+
+  expect Set.of(names).size == names.size and names.any(name => name.ends_with(" 2 family"))
 }
 
 test "a leader whose route is broken brings her pupil in, and then her card says that she rests" {
