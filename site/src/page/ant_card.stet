@@ -38,7 +38,7 @@ view Kinship(kin: Kin) {
   hex = kin.pigment.hex
 
   <div class="kin" style.border-color="rgb({hex >> 16} {(hex >> 8) & 255} {hex & 255})">
-    <b>"{kin.pigment.title} family"</b>
+    <b>"{kin.family} family"</b>
     <p>
       if kin.teachers.is_empty() {
         "She found the route herself."

@@ -44,6 +44,7 @@ pub data Branch {
 pub data Family {
   id: Int,
   pigment: Pigment,
+  name: Text,
   to: NestId,
   course: Course,
   branches: List<Branch> = [],
@@ -62,6 +63,15 @@ pub type Tree {
   // A new family never takes the place of an old one.
   claim every id, _ in @families { id < @next_id }
   claim every _, family in @families { descends_from_founder(family.branches) }
+  // No two unfaded families have the same name.
+  claim every id, one in @families {
+    every other_id, other in @families {
+      id == other_id
+        or one.retired is not none
+        or other.retired is not none
+        or one.name != other.name
+    }
+  }
 
 // Only the first branch has no teacher, and each of the others grows from an earlier one. So every
 // line leads back to the scout who found the route.
@@ -97,7 +107,8 @@ pub fn Tree.found(
   claim has_branch(self, result, scout, none)
 
   id = @next_id
-  var family = Family { id, pigment: Pigment.all[id % Pigment.all.size], to, course }
+  pigment = Pigment.all[id % Pigment.all.size]
+  var family = Family { id, pigment, name: pigment.title, to, course }
   family.sprout(scout, none, route, trunk_length, now)
   @families[id] = family
   @next_id += 1

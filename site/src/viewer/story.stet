@@ -24,7 +24,7 @@ test "no two ants have the same name" {
 }
 
 // `teachers` runs from her own back to the scout who found the route.
-pub data Kin { pigment: Pigment, teachers: List<Text>, pupils: Int, heirs: Int }
+pub data Kin { family: Text, pigment: Pigment, teachers: List<Text>, pupils: Int, heirs: Int }
 
 // `helpers` is none unless she's a guide.
 pub data Story {
@@ -54,7 +54,13 @@ fn kin_of(world: World, place: Lineage?) -> Kin? {
   family = try world.tree.family_of(lineage)
   branch = family.branches[lineage.branch]
   teachers = family.ancestry(lineage.branch)[1..].map(elder => name_of(family.branches[elder].ant))
-  Kin { pigment: family.pigment, teachers, pupils: branch.pupils, heirs: branch.heirs }
+  Kin {
+    family: family.name,
+    pigment: family.pigment,
+    teachers,
+    pupils: branch.pupils,
+    heirs: branch.heirs,
+  }
 }
 
 fn doing(world: World, id: AntId) -> Text {
