@@ -16,8 +16,6 @@ The brief doesn't settle these, so each is left as it was built.
 - **Should a keyboard be able to do everything?** It can't move a pebble, brush, lift or replace one
   chosen roof, or choose an ant or a bud. It has only Gust, Watch and Separate. A cursor that the keys
   move would give it the rest.
-- **Should each family have its own color?** There are twelve, so a thirteenth family shares a color
-  and a name with another. Lifting a second roof during a move is enough.
 - **When is an ant sheltered?** She's counted as soon as her nest has a roof, though she may still be
   walking in. A guide who's already going up to her still takes her away.
 - **Should anything be saved?** A reload, or Start over, wipes the tree, the pebbles' places and the
@@ -92,6 +90,9 @@ picture for the ants, pairs, pebbles, roofs and tree. It hasn't been run on a re
 - Messages lie on the sand for five seconds, clear of the buttons, sliders, counts, hint and card. A small
   window shows only the newest, and none shows while the notebook is open.
 - An ant forgets the way once she has settled. The old tree fades when the next move begins.
+- A new family takes the next of the twelve colors in turn that no unfaded family has. If all are taken,
+  it takes the next in turn, and its name gets the lowest number from 2 that's free among the unfaded, as
+  in "Madder 2". It keeps both for good. A family counts as faded from when it starts to fade.
 - A pupil who's given up on is lost, unless she has come over half of the way. Then she scouts for the
   rest, and founds a family of her own.
 - A guide crosses off a pebble that she can't find. If she misses two in a row, she's lost as soon as

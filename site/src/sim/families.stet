@@ -22,6 +22,10 @@ pub table Pigment | title: Str  | hex: u32 {
   violet          | "Violet"    | 0x9048e0
 }
 
+fn Pigment.plus(self, turns: Size) -> Pigment {
+  Pigment.all[(Int(self) + turns) % Pigment.all.size]
+}
+
 // A founder's branch ends this far along her course.
 const trunk_length: F32 = 0.17
 
@@ -58,6 +62,7 @@ pub data Lineage { family: Int, branch: Size }
 pub type Tree {
   pub readonly families: Map<Int, Family> = Map(),
   next_id: Int = 0,
+  pigment_in_turn: Pigment = :madder,
   pub readonly revision: Int = 0,
 }
   // A new family never takes the place of an old one.
@@ -107,13 +112,35 @@ pub fn Tree.found(
   claim has_branch(self, result, scout, none)
 
   id = @next_id
-  pigment = Pigment.all[id % Pigment.all.size]
-  var family = Family { id, pigment, name: pigment.title, to, course }
+  (pigment, name) = @next_pigment_and_name()
+  var family = Family { id, pigment, name, to, course }
   family.sprout(scout, none, route, trunk_length, now)
   @families[id] = family
   @next_id += 1
+  @pigment_in_turn = pigment.plus(1)
   @revision += 1
   Lineage { family: id, branch: 0 }
+}
+
+// The next color in turn that no unfaded family has. If they have them all, it's the next in turn,
+// and the name gets a number.
+fn Tree.next_pigment_and_name(self) -> (Pigment, Text) {
+  claim every _, family in @families { family.retired is not none or family.name != result.1 }
+
+  free = List
+    .filled_by(Pigment.all.size, turns => @pigment_in_turn.plus(turns))
+    .first_where(pigment => not @has_unfaded(family => family.pigment == pigment))
+  pigment = free else @pigment_in_turn
+  var number = if free is none { 2 } else { 1 }
+  loop {
+    name: Text = if number == 1 { pigment.title } else { "{pigment.title} {number}" }
+    if not @has_unfaded(family => family.name == name) { return (pigment, name) }
+    number += 1
+  }
+}
+
+fn Tree.has_unfaded(self, is_wanted: fn(Family) -> Bool) -> Bool {
+  @families.any((_, family) => family.retired is none and is_wanted(family))
 }
 
 pub fn Tree.record_lesson(

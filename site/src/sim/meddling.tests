@@ -300,6 +300,7 @@ fn tap_every_bud(world: World) {
       card = session.card() else panic("a tapped bud shows no card")
       expect card.name == name_of(branch.ant) and session.spotlit_family() == family.id
       expect card.kin is some(kin)
+        and kin.family == family.name
         and (kin.pigment, kin.pupils, kin.heirs) == (family.pigment, branch.pupils, branch.heirs)
         and kin.teachers.first() == branch.teacher.map(elder => name_of(family.branches[elder].ant))
     }

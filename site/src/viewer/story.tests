@@ -121,3 +121,19 @@ test "Separate, pressed five times a second, throws a pupil only from beside her
 
   expect throws >= 2
 }
+
+test "the six families from a second open nest are numbered, on their ants' and buds' cards" {
+  var world = opening_world(is_tall: false)
+  expect world.lift_roof(:thyme)
+
+  // The last of the six scouts gets there after 11.4 seconds.
+  run_for(edit world, 12)
+  names = Pigment.all.map(pigment => Text(pigment.title))
+    + ["Madder 2", "Cobalt 2", "Saffron 2", "Verdigris 2", "Orchid 2", "Fern 2"]
+  expect world.tree.families.size == names.size
+  for id, family in world.tree.families {
+    founder = family.branches[0].ant
+    expect Story.of(world, founder, bud: Lineage { family: id, branch: 0 }).kin?.family == names[id]
+    expect id < 12 or Story.of(world, founder).kin?.family == names[id]
+  }
+}
