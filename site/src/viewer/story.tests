@@ -137,3 +137,14 @@ test "the six families from a second open nest are numbered, on their ants' and 
     expect id < 12 or Story.of(world, founder).kin?.family == names[id]
   }
 }
+
+test "a guide who's going up to a nestmate leaves her if the roof is put back" {
+  var world = opening_world(is_tall: false)
+  expect card(world, "Marelo").0 == "Going up to Pimetissa."
+  world.replace_roof(:old_oak)
+  run_for(edit world, 1)
+  expect card(world, "Marelo").0 == "Going to the new nest, with nobody left to fetch."
+  expect card(world, "Pimetissa").0 == "Resting under a roof."
+  expect world.colony.ants[ant_named("Ada")].tie is :leading(pupil, _)
+    and name_of(pupil) == "Pimith"
+}
