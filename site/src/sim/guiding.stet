@@ -2,8 +2,9 @@
 // nestmate.
 import shading { random }
 import /site/src/rules/ant { fewest_landmarks }
-import /site/src/rules/units { AntId }
+import /site/src/rules/units { AntId, head_count }
 import ./body { Search }
+import ./census { is_sheltered }
 import ./families { Lineage, has_branch }
 import ./nests { NestId }
 import ./resting
@@ -72,6 +73,11 @@ pub fn fetch(edit world: World, id: AntId, nestmate: AntId) {
       }
   } else {
     identical(world.colony, old world.colony)
+  }
+
+  // An ant who rests under a roof is never taken.
+  claim every other in 0..head_count {
+    other == id or not is_sheltered(old world, other) or is_sheltered(world, other)
   }
 
   if not world.bodies[nestmate].is_resting_in(world.bodies[id].home) {

@@ -149,6 +149,13 @@ test "at each stage, the rules hold while every pair on the sand is brushed and 
   watch(edit world, edit tallies, 40)
 }
 
+test "at each stage, the rules hold when every roof is put back" {
+  set_time_limit(240s)
+  var world = world_at(each(Stage.all)), tallies = tallies_on_arrival(world)
+  for nest in NestId.all { world.replace_roof(nest) }
+  watch(edit world, edit tallies, 10)
+}
+
 test "the rules hold at every stage of three moves, whatever the viewer does" (
   stage: Stage,
   meddlings: Meddlings,

@@ -193,14 +193,15 @@ fn square_at(at: Vec2) -> (Int, Int) {
   ((at.x / 3).floor().to_int_clamped(), (at.y / 3).floor().to_int_clamped())
 }
 
-// A guide takes a nestmate who's resting within her reach, and carries her just if she has a
-// quorum.
+// A guide takes a nestmate who's resting within her reach and has no roof, and carries her just if
+// she has a quorum.
 fn check_choice(before: World, world: World, id: AntId) {
   (was, tie) = (before.colony.ants[id], world.colony.ants[id].tie)
   :leading(nestmate, _) | :carrying(nestmate) = tie else return
   if was.tie is not :alone { return }
 
   expect before.bodies[nestmate].is_resting_in(before.bodies[id].home)
+  expect not world.terrain.nest(before.bodies[nestmate].home).has_roof
   expect before.bodies[id].is_near(before.bodies[nestmate].at, 3.5)
   met = was.helpers.meetings.count(meeting => world.now - meeting.time < 600)
   expect (tie is :carrying(_)) == (met >= world.temperament.quorum)
