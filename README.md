@@ -16,8 +16,6 @@ The brief doesn't settle these, so each is left as it was built.
 - **Should a keyboard be able to do everything?** It can't move a pebble, brush, lift or replace one
   chosen roof, or choose an ant or a bud. It has only Gust, Watch and Separate. A cursor that the keys
   move would give it the rest.
-- **When is an ant sheltered?** She's counted as soon as her nest has a roof, though she may still be
-  walking in. A guide who's already going up to her still takes her away.
 - **Should anything be saved?** A reload, or Start over, wipes the tree, the pebbles' places and the
   notebook's moves without asking.
 
@@ -89,6 +87,8 @@ picture for the ants, pairs, pebbles, roofs and tree. It hasn't been run on a re
   knows a way and the carrying slider is at 0.
 - Messages lie on the sand for five seconds, clear of the buttons, sliders, counts, hint and card. A small
   window shows only the newest, and none shows while the notebook is open.
+- An ant counts as sheltered once her nest has a roof, even while she's walking in. A guide who was going
+  up to her leaves her, and goes to the new nest alone. Pairs that have already formed go on.
 - An ant forgets the way once she has settled. The old tree fades when the next move begins.
 - A new family takes the next of the twelve colors in turn that no unfaded family has. If all are taken,
   it takes the next in turn, and its name gets the lowest number from 2 that's free among the unfaded, as

@@ -59,12 +59,13 @@ fn choose_nestmate(edit world: World, id: AntId) {
 }
 
 pub fn fetch(edit world: World, id: AntId, nestmate: AntId) {
-  // She takes a nestmate who's resting within her reach. She chooses how by the quorum that the
-  // viewer has set, and by the helpers that count just now.
+  // She takes a nestmate who's resting within her reach, and has no roof. She chooses how by the
+  // quorum that the viewer has set, and by the helpers that count just now.
   spec asker = old world.bodies[id]
   spec asked = old world.bodies[nestmate]
   spec met = (old world.colony.ants[id]).helpers.met_lately(old world.now)
-  claim if asked.is_resting_in(asker.home) and asker.is_near(asked.at, 2.4) {
+  spec has_roof = (old world.terrain).nest(asker.home).has_roof
+  claim if asked.is_resting_in(asker.home) and not has_roof and asker.is_near(asked.at, 2.4) {
     world.colony.ants[id].tie
       == if met >= old world.temperament.quorum {
         :carrying(nestmate)
@@ -80,7 +81,8 @@ pub fn fetch(edit world: World, id: AntId, nestmate: AntId) {
     other == id or not is_sheltered(old world, other) or is_sheltered(world, other)
   }
 
-  if not world.bodies[nestmate].is_resting_in(world.bodies[id].home) {
+  home = world.bodies[id].home
+  if not world.bodies[nestmate].is_resting_in(home) or world.terrain.nest(home).has_roof {
     return choose_nestmate(edit world, id)
   }
 
