@@ -9,16 +9,6 @@ branch to a family tree that's inked on the sand, in the color of the scout who 
     stet test    # checks the code and runs its tests
     stet prove   # proves the rules
 
-## Questions for the owner
-
-The brief doesn't settle these, so each is left as it was built.
-
-- **Should a keyboard be able to do everything?** It can't move a pebble, brush, lift or replace one
-  chosen roof, or choose an ant or a bud. It has only Gust, Watch and Separate. A cursor that the keys
-  move would give it the rest.
-- **Should anything be saved?** A reload, or Start over, wipes the tree, the pebbles' places and the
-  notebook's moves without asking.
-
 ## What you can do
 
 - **Brush across a pair** to separate them. A leader stands and waits, and a ring shows her patience
@@ -35,6 +25,10 @@ The brief doesn't settle these, so each is left as it was built.
   time that she has learned a way, and each tells of its own lesson. You can't tap a faded bud, or an
   ant who's resting or in a nest.
 - **Scroll or pinch to zoom,** or press +, - and 0. The arrow keys pan, unless a slider has the focus.
+- **Do any of that with keys alone.** I, J, K and L move a cursor, which shows once one of its keys is
+  used. A press moves it half a unit at most, and a held key takes it across the window in about five
+  seconds. It stays in view, and at the edge it pans the view. T taps there. D starts a drag, and D again
+  lets go. The hint is for the cursor or the pointer, whichever was used last.
 - **Set how soon guides carry, and how long they wait.** The notebook compares the latest moves, and
   has a legend and the keys.
 
@@ -103,6 +97,7 @@ picture for the ants, pairs, pebbles, roofs and tree. It hasn't been run on a re
 - A pupil studies a pebble for about a second, and her leader's patience runs meanwhile. So the slider
   starts at two seconds, which is long enough for any pupil who's left alone.
 - A lost ant settles in the first nest that she finds, which may be the one that she's in.
+- Nothing is saved. A reload wipes everything, and starting over doesn't ask first.
 - The brush doesn't reach under a roof. Brushing a leader throws off her pupil only if she's beside her,
   which is within six units. Separate goes by the same distance, and does work under a roof.
 
