@@ -27,7 +27,7 @@ claim never uses Colony.meet except [meeting.introduce]
 view Page() {
   var shows_notebook = false
 
-  <main class="dark" on.keydown={keys.press(event)}>
+  <main class="dark" on.keydown={keys.press(event)} on.keyup={stage.release_key(event)}>
     <Masthead/>
     <Stage><AntCard/></Stage>
     <Controls on.notebook={@shows_notebook = true}/>

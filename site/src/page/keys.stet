@@ -1,9 +1,20 @@
 // The keyboard's shortcuts.
+import shading { vec2 }
 import extra/gestures
 import widgets/shortcuts { Command }
 import ./stage
 
-pub type Action = pause | change_speed | watch | separate | stop_following | gust
+pub type Action =
+  | pause
+  | change_speed
+  | watch
+  | separate
+  | stop_following
+  | gust
+  | up
+  | left
+  | down
+  | right
 
 pub const commands: List<Command<Action>> = [
   Command { id: :pause, label: "Pause or play", keys: "p" },
@@ -12,6 +23,10 @@ pub const commands: List<Command<Action>> = [
   Command { id: :separate, label: "Separate the pair that you're watching", keys: "s" },
   Command { id: :stop_following, label: "Stop following", keys: "escape" },
   Command { id: :gust, label: "Blow the roofs off", keys: "g" },
+  Command { id: :up, label: "Move the cursor up", keys: "i" },
+  Command { id: :left, label: "Move the cursor left", keys: "j" },
+  Command { id: :down, label: "Move the cursor down", keys: "k" },
+  Command { id: :right, label: "Move the cursor right", keys: "l" },
 ]
 
 var listener = shortcuts.Listener()
@@ -33,6 +48,10 @@ pub fn press(event: KeyEvent) {
     :separate => stage.separate()
     :stop_following => stage.stop_following()
     :gust => stage.gust()
+    :up => stage.push_cursor(event, vec2(0, -1))
+    :left => stage.push_cursor(event, vec2(-1, 0))
+    :down => stage.push_cursor(event, vec2(0, 1))
+    :right => stage.push_cursor(event, vec2(1, 0))
   }
 }
 

@@ -43,6 +43,9 @@ pub view Notebook(on.close) {
     <p>
       "Scroll or pinch to zoom. To pan, drag with Shift, the right button or two fingers, or use the arrow keys."
     </p>
+    <p>
+      "The keys also have a cursor, which does all that a pointer does. Hold a key to move it far, or press it briefly to aim."
+    </p>
     <shortcuts.Sheet commands={keys.commands}/>
   </dialog.Dialog>
 }

@@ -56,7 +56,16 @@ task play {
     graphics.resize_to_display(canvas)
     @current.camera.window =
       vec2(F32(max(canvas.client_width, 1)), F32(max(canvas.client_height, 1)))
+    @current.steer_cursor(now)
     scene.draw(canvas, @current, tree)
+  }
+}
+
+// A key that's let go in another window is never reported.
+task release_keys {
+  loop {
+    await Window.wait_for(["blur"])
+    @current.cursor.release_keys()
   }
 }
 
@@ -95,6 +104,12 @@ pub fn separate() {
 
 pub fn move_view(motion: Motion) { @current.move_view(motion) }
 
+pub fn push_cursor(event: KeyEvent, way: Vec2) {
+  if not event.repeat { @current.push_cursor(event.code, way, event.time_stamp) }
+}
+
+pub fn release_key(event: KeyEvent) { @current.stop_pushing_cursor(event.code, event.time_stamp) }
+
 fn zoom_by(scale: F64) {
   middle = @current.camera.window / 2
   move_view(Motion { x: F64(middle.x), y: F64(middle.y), scale })
@@ -107,6 +122,7 @@ pub view Stage(children: view()) {
   var moves_view = false
   live zoom = @current.camera.zoom
   live hint = hints.hint_for(@current)
+  live cursor = @current.shown_cursor()
 
   fn press(event: PointerEvent) {
     @pointers.press(event)
@@ -152,6 +168,9 @@ pub view Stage(children: view()) {
       <p role="alert">"This page needs WebGPU."</p>
     } else {
       <p class="hint">{@hint.text}</p>
+    }
+    if @cursor is some(point) {
+      <div class="cursor" style.left="{point.x}px" style.top="{point.y}px"></div>
     }
   </div>
 }

@@ -1,4 +1,4 @@
-// What the viewer can do with whatever is under the pointer.
+// What the viewer can do with whatever is under the pointer, or the keyboard's cursor.
 import ./session { Session }
 
 pub table Hint | cursor: Literal | text: Str {

@@ -6,6 +6,7 @@ import /site/src/sim/brushing
 import /site/src/sim/families { Lineage }
 import /site/src/sim/world { World }
 import ./camera { Camera }
+import ./cursor { Cursor }
 import ./picking { Subject, Target }
 import ./story { Story }
 
@@ -32,6 +33,7 @@ pub data Session {
   camera: Camera,
   pointer: Vec2? = none,
   grip: Grip? = none,
+  cursor: Cursor = Cursor {},
   followed: Subject? = none,
   gaze: Gaze = :free,
   speed: Speed = :natural,
@@ -62,7 +64,7 @@ pub fn Session.start_over(edit self, seed: u32) {
     is_windy: @world.is_windy,
   }
 
-  self = Session(fresh, @camera.window)
+  self = Session { ..Session(fresh, @camera.window), cursor: @cursor }
 }
 
 pub fn Session.advance(edit self, seconds: F32) {
@@ -136,8 +138,9 @@ pub fn Session.brush(self) -> Vec2? {
   if @grip is some(:brush) { @camera.to_world(try @pointer) } else { none }
 }
 
+// What's under the pointer or the cursor, whichever was used last.
 pub fn Session.target(self) -> Target? {
-  picking.target_at(@world, @camera.to_world(try @pointer), @slack())
+  picking.target_at(@world, @camera.to_world(try (@pointer else @shown_cursor())), @slack())
 }
 
 pub fn Session.ant_under_pointer(self) -> Subject? {
@@ -183,4 +186,47 @@ pub fn Session.tap(edit self, point: Vec2) -> Refusal? {
   }
 
   none
+}
+
+// ## The keyboard's cursor
+
+// In CSS pixels, like `pointer`.
+fn Session.cursor_point(self) -> Vec2 { @camera.window / 2 + @cursor.offset }
+
+pub fn Session.shown_cursor(self) -> Vec2? {
+  if @cursor.is_shown { @cursor_point() } else { none }
+}
+
+// A pointer that isn't dragging is forgotten until it next moves, so the hint is the cursor's.
+fn Session.use_cursor(edit self) {
+  @cursor.is_shown = true
+  if @grip is none { @pointer = none }
+}
+
+// The first step is two pixels, or half a unit if that's less, which can tell one ant from another.
+pub fn Session.push_cursor(edit self, key: Str, way: Vec2, now: F64) {
+  @use_cursor()
+  @cursor.hold_key(key, way, now)
+  @shift_cursor(way * min(2, @camera.scale() / 2))
+}
+
+pub fn Session.stop_pushing_cursor(edit self, key: Str, now: F64) {
+  @steer_cursor(now)
+  @cursor.release_key(key)
+}
+
+// This is called for each frame, even while the world is paused.
+pub fn Session.steer_cursor(edit self, now: F64) {
+  // The window may have shrunk.
+  _ = @cursor.shift_within(@camera.window, Vec2.zero())
+  shift = @cursor.take_shift(@camera.window, now)
+  if shift != Vec2.zero() { @shift_cursor(shift) }
+}
+
+// At the window's edge, the view moves in its place.
+fn Session.shift_cursor(edit self, shift: Vec2) {
+  beyond = @cursor.shift_within(@camera.window, shift)
+  if beyond != Vec2.zero() {
+    @move_view(Motion { x: 0.0, y: 0.0, dx: F64(-beyond.x), dy: F64(-beyond.y) })
+  }
 }

@@ -118,3 +118,27 @@ test "the card tells of a tapped bud until its family fades, and then of its ant
   session.world.tree.retire_all_but(Set(), session.world.now)
   expect session.card()?.kin is none and session.spotlit_family() is none
 }
+
+// Holds one of the cursor's keys, with this many frames in each second.
+fn hold_key(edit session: Session, way: Vec2, seconds: Int, frame_rate: Int = 20) {
+  session.push_cursor("key", way, 0.0)
+  for frame in 0..seconds * frame_rate { session.steer_cursor(F64(frame * 1000 / frame_rate)) }
+  session.stop_pushing_cursor("key", F64(seconds * 1000))
+}
+
+test "the cursor goes as far at any frame rate" {
+  var session = Session(World.new(1), window)
+  hold_key(edit session, vec2(1, 0), 2, frame_rate: each(1, 7, 144))
+  expect (session.cursor.offset - vec2(249, 0)).length() < 0.1
+}
+
+test "at any zoom, the cursor gets to each corner of the sand, and is in view there" {
+  var session = Session(World.new(1), window)
+  session.move_view(Motion { x: 100.0, y: 100.0, scale: each(1.0, 3.0, 12.0) })
+  for way in [vec2(-1, -1), vec2(1, -1), vec2(1, 1), vec2(-1, 1)] {
+    hold_key(edit session, way, 60)
+    point = session.cursor_point()
+    at = session.camera.to_world(point) * way
+    expect at.x >= 170 and at.y >= 98 and 0 < point.x < window.x and 0 < point.y < window.y
+  }
+}

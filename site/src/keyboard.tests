@@ -1,0 +1,103 @@
+// The page, worked with keys alone.
+import shading { Vec2, vec2 }
+import test_tabs { BrowserTab, css, wait }
+import ./tab { Viewport, open_paused }
+
+with test_tabs
+
+// The middle of the cursor, in pixels from the middle of the canvas.
+fn cursor_offset(tab: BrowserTab) -> Vec2 {
+  (cursor, canvas) = (tab.bounding_box(css(".cursor")), tab.bounding_box(css("canvas")))
+  vec2(
+    F32(cursor.x + cursor.width / 2.0 - canvas.x - canvas.width / 2.0),
+    F32(cursor.y + cursor.height / 2.0 - canvas.y - canvas.height / 2.0),
+  )
+}
+
+fn hold(tab: BrowserTab, key: Str, time: Duration) {
+  tab.key_down(key)
+  wait(time)
+  tab.key_up(key)
+}
+
+// Takes the cursor to within half a unit of a place, as someone who's watching it would. The view
+// has to show all of the sand.
+fn aim_at(tab: BrowserTab, place: Vec2) {
+  canvas = tab.bounding_box(css("canvas"))
+  scale = F32(min(canvas.width / 364.0, canvas.height / 220.0))
+  tab.press("l")
+  for _ in 0..100 {
+    gap = place * scale - cursor_offset(tab)
+    (pixels, key) = if gap.x.abs() > gap.y.abs() {
+      (gap.x.abs(), if gap.x < 0 { "j" } else { "l" })
+    } else {
+      (gap.y.abs(), if gap.y < 0 { "i" } else { "k" })
+    }
+
+    if pixels < scale * 0.3 { return }
+    milliseconds = if pixels > 80 { 400 + pixels * 4000 / F32(canvas.width) } else { 300 }
+    if pixels < 6 {
+      tab.press(key)
+    } else {
+      hold(tab, key, Duration.from_ms(milliseconds.to_int_clamped(0, 9000)))
+    }
+  }
+
+  panic("the cursor never got there")
+}
+
+fn open_wide() -> BrowserTab {
+  tab = open_paused(1100, 700)
+  tab.set_frame_rate(10)
+  wait(200ms)
+  tab
+}
+
+fn hint(tab: BrowserTab) -> Text { tab.texts(css(".hint"))[0] }
+
+test "the cursor shows once its keys are used, crosses the window in five seconds, and stays in it" {
+  set_time_limit(180s)
+  tab = open_wide()
+  for key in ["+", "left", "0", "w", "escape"] { tab.press(key) }
+  expect not tab.is_visible(css(".cursor"))
+  tab.press("j")
+  expect -2 <= cursor_offset(tab).x < 0 and cursor_offset(tab).y.abs() < 0.1
+
+  hold(tab, "j", 4s)
+  expect cursor_offset(tab).x == -542
+  tab.key_down("l")
+  wait(4.5s)
+  tab.key_repeat("l")
+  expect 380 < cursor_offset(tab).x < 480
+  wait(600ms)
+  expect cursor_offset(tab).x == 542
+
+  tab.key_up("l")
+  tab.resize(390, 760)
+  wait(200ms)
+  expect cursor_offset(tab).x == 187
+}
+
+test "the hint is for the cursor or the pointer, whichever was used last" {
+  set_time_limit(180s)
+  tab = open_wide()
+  aim_at(tab, vec2(114, -58))
+  expect hint(tab) == "Tap to lift this roof."
+  Viewport.of(tab).point_at(vec2(-128, 10))
+  expect hint(tab) == "Tap to put the roof back."
+  tab.press("k")
+  expect hint(tab) == "Tap to lift this roof."
+}
+
+test "the notebook lists the cursor's keys, and one that's let go in there stops the cursor" {
+  set_time_limit(180s)
+  tab = open_wide()
+  tab.focus("Notebook")
+  tab.key_down("l")
+  tab.press("enter")
+  tab.key_up("l")
+  stood = cursor_offset(tab)
+  wait(1s)
+  expect cursor_offset(tab) == stood
+  for way in ["up", "left", "down", "right"] { expect tab.is_visible("Move the cursor {way}") }
+}
