@@ -2,6 +2,8 @@
 import shading { Vec2, vec2 }
 import test_tabs { BrowserTab, css, wait }
 import ./tab { Viewport, open_paused }
+import ./viewer/session { opening_world }
+import ./viewer/story { ant_named, name_of }
 
 with test_tabs
 
@@ -100,4 +102,44 @@ test "the notebook lists the cursor's keys, and one that's let go in there stops
   wait(1s)
   expect cursor_offset(tab) == stood
   for way in ["up", "left", "down", "right"] { expect tab.is_visible("Move the cursor {way}") }
+}
+
+test "T lifts just the roof that the cursor is on, but not the last, and doesn't repeat" {
+  set_time_limit(180s)
+  tab = open_wide()
+  aim_at(tab, vec2(114, -58))
+  tab.key_down("t")
+  tab.key_repeat("t")
+  tab.key_up("t")
+  expect hint(tab) == "Tap to put the roof back."
+
+  aim_at(tab, vec2(126, 50))
+  tab.press("t")
+  expect tab.is_visible("That's the last roof. The ants need somewhere to go.")
+  expect hint(tab) == "Tap to lift this roof."
+  aim_at(tab, vec2(-128, 10))
+  expect hint(tab) == "Tap to put the roof back."
+}
+
+test "T opens the card of the ant or the bud that the cursor is on, even from a slider" {
+  set_time_limit(180s)
+  (tab, world) = (open_wide(), opening_world(is_tall: false))
+  tab.focus(css("#quorum"))
+  aim_at(tab, world.bodies[ant_named("Ada")].at)
+  tab.press("t")
+  expect tab.texts(css(".ant-card h2")) == ["Ada"]
+
+  family = world.tree.families[0]
+  branch = family.branches[1..].first_where(
+    branch => not world.bodies.any(one => one.is_near(branch.bud, 6))
+  ) else panic("some bud is clear of the ants")
+  aim_at(tab, branch.bud)
+  tab.press("t")
+  teacher = family.branches[branch.teacher else panic("she was taught")].ant
+  expect tab.texts(css(".ant-card h2")) == [name_of(branch.ant)]
+  expect tab.has_text(css(".kin"), "Learned from {name_of(teacher)},")
+
+  stood = cursor_offset(tab)
+  tab.press("left")
+  expect tab.texts(css(".sliders b")) == ["7 helpers", "5 s"] and cursor_offset(tab) == stood
 }

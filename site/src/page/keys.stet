@@ -15,6 +15,7 @@ pub type Action =
   | left
   | down
   | right
+  | tap
 
 pub const commands: List<Command<Action>> = [
   Command { id: :pause, label: "Pause or play", keys: "p" },
@@ -27,6 +28,7 @@ pub const commands: List<Command<Action>> = [
   Command { id: :left, label: "Move the cursor left", keys: "j" },
   Command { id: :down, label: "Move the cursor down", keys: "k" },
   Command { id: :right, label: "Move the cursor right", keys: "l" },
+  Command { id: :tap, label: "Tap at the cursor", keys: "t" },
 ]
 
 var listener = shortcuts.Listener()
@@ -52,6 +54,7 @@ pub fn press(event: KeyEvent) {
     :left => stage.push_cursor(event, vec2(-1, 0))
     :down => stage.push_cursor(event, vec2(0, 1))
     :right => stage.push_cursor(event, vec2(1, 0))
+    :tap => if not event.repeat { stage.tap_at_cursor() }
   }
 }
 

@@ -12,7 +12,7 @@ import /site/src/sim/body { ticks }
 import /site/src/sim/moves
 import /site/src/viewer/camera { most_zoom }
 import /site/src/viewer/hints
-import /site/src/viewer/session { Session, Speed, opening_world }
+import /site/src/viewer/session { Refusal, Session, Speed, opening_world }
 
 pub var current = first_session()
 var fresh_starts = 0
@@ -110,6 +110,14 @@ pub fn push_cursor(event: KeyEvent, way: Vec2) {
 
 pub fn release_key(event: KeyEvent) { @current.stop_pushing_cursor(event.code, event.time_stamp) }
 
+pub fn tap_at_cursor() { explain(@current.tap_at_cursor()) }
+
+fn explain(refusal: Refusal?) {
+  if refusal is some(:last_roof) {
+    toasts.show("That's the last roof. The ants need somewhere to go.")
+  }
+}
+
 fn zoom_by(scale: F64) {
   middle = @current.camera.window / 2
   move_view(Motion { x: F64(middle.x), y: F64(middle.y), scale })
@@ -137,9 +145,7 @@ pub view Stage(children: view()) {
   fn lift(event: PointerEvent) {
     is_tap = @pointers.lift(event) and not @moves_view
     if @pointers.count() == 0 { @current.grip = none }
-    if is_tap and @current.tap(point_of(event)) is some(:last_roof) {
-      toasts.show("That's the last roof. The ants need somewhere to go.")
-    }
+    if is_tap { explain(@current.tap(point_of(event))) }
   }
 
   <div class="stage">

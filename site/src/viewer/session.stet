@@ -143,10 +143,6 @@ pub fn Session.target(self) -> Target? {
   picking.target_at(@world, @camera.to_world(try (@pointer else @shown_cursor())), @slack())
 }
 
-pub fn Session.ant_under_pointer(self) -> Subject? {
-  picking.ant_at(@world, @camera.to_world(try @pointer), @slack())
-}
-
 // The pointer may miss a small thing by a few pixels.
 fn Session.slack(self) -> F32 { 5 / @camera.scale() }
 
@@ -172,9 +168,9 @@ fn Session.grip_at(self, point: Vec2) -> Grip {
 pub type Refusal = last_roof
 
 pub fn Session.tap(edit self, point: Vec2) -> Refusal? {
-  @pointer = point
-  some(:nest(id)) = @target() else {
-    @followed = @ant_under_pointer()
+  at = @camera.to_world(point)
+  :nest(id) = picking.target_at(@world, at, @slack()) else {
+    @followed = picking.ant_at(@world, at, @slack())
     @gaze = :tracking(@camera.zoom)
     return none
   }
@@ -213,6 +209,11 @@ pub fn Session.push_cursor(edit self, key: Str, way: Vec2, now: F64) {
 pub fn Session.stop_pushing_cursor(edit self, key: Str, now: F64) {
   @steer_cursor(now)
   @cursor.release_key(key)
+}
+
+pub fn Session.tap_at_cursor(edit self) -> Refusal? {
+  @use_cursor()
+  @tap(@cursor_point())
 }
 
 // This is called for each frame, even while the world is paused.
