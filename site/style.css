@@ -38,6 +38,7 @@ canvas { position: absolute; inset: 0; width: 100%; height: 100%; touch-action: 
 
 /* The keyboard's cursor is dark and light, to show on sand, moss and the card alike. */
 .cursor { position: absolute; z-index: 2; box-sizing: border-box; width: 26px; height: 26px; margin: -13px; border: 3px solid #000; border-radius: 50%; background: radial-gradient(#000 1.5px, #fff 2px 2.5px, #0000 3px); box-shadow: 0 0 0 2px #fff, inset 0 0 0 1.5px #fff; pointer-events: none; }
+.cursor.dragging { background-color: #f2c94c99; }
 
 /* Messages lie on the sand, above the hint and the zoom buttons, and to the right of the card. */
 .toasts { --toasts-inset: auto 0.5rem max(anchor(--stage bottom) + 2.9rem, anchor(--hint top, 0px) + 0.1rem) auto; width: min(24rem, 100vw - var(--card-width) - 1.8rem); max-width: none; padding: 0; }

@@ -1,7 +1,7 @@
 // The page, worked with keys alone.
 import shading { Vec2, vec2 }
 import test_tabs { BrowserTab, css, wait }
-import ./tab { Viewport, open_paused }
+import ./tab { Viewport, is_sand, loneliest, open_paused, play_for, redraw }
 import ./viewer/session { opening_world }
 import ./viewer/story { ant_named, name_of }
 
@@ -142,4 +142,42 @@ test "T opens the card of the ant or the bud that the cursor is on, even from a 
   stood = cursor_offset(tab)
   tab.press("left")
   expect tab.texts(css(".sliders b")) == ["7 helpers", "5 s"] and cursor_offset(tab) == stood
+}
+
+test "D drags a pebble to the corner, where it stays when the cursor moves on" {
+  set_time_limit(180s)
+  (tab, world) = (open_wide(), opening_world(is_tall: false))
+  pebble = world.terrain.pebbles.nearest(vec2(-68, -31))
+  aim_at(tab, pebble.at)
+  tab.press("d")
+  expect tab.is_visible(css(".cursor.dragging"))
+  aim_at(tab, vec2(-165, -95))
+  tab.press("d")
+  expect hint(tab).starts_with("Nudge this pebble") and not tab.is_visible(css(".cursor.dragging"))
+
+  aim_at(tab, pebble.at)
+  expect hint(tab).starts_with("Brush across a pair")
+  tab.set_frame_rate(60)
+  wait(100ms)
+  redraw(tab)
+  seen = Viewport.of(tab)
+  expect not is_sand(seen.color_at(vec2(-165, -95)))
+}
+
+test "D brushes from bare sand across a carrier, whose passenger is dropped and lost" {
+  set_time_limit(180s)
+  (tab, world) = (open_wide(), opening_world(is_tall: false))
+  passenger = loneliest(world, id => world.colony.ants[id].tie is :carried(_))
+  at = world.bodies[passenger].at
+  aim_at(tab, at)
+  tab.press("t")
+  expect tab.has_text(css(".doing"), "Being carried by")
+
+  aim_at(tab, at - vec2(0, 6))
+  tab.press("d")
+  expect hint(tab).starts_with("A leader waits") and tab.has_text(css(".doing"), "Being carried by")
+  aim_at(tab, at + vec2(0, 6))
+  tab.press("d")
+  play_for(tab, 2s)
+  expect tab.texts(css(".ant-card h2, .doing")) == [name_of(passenger), "Lost."]
 }

@@ -30,7 +30,7 @@ pub fn Marks.of(session: Session) -> Marks {
     marks.rings.push(Ring { at, radius: 4.05, color: charcoal.opaque() })
   }
 
-  if session.brush() is some(at) {
+  for at in session.brushes() {
     marks.rings.push(Ring { at, radius: brush_radius, color: charcoal.opaque() })
   }
 

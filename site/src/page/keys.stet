@@ -16,6 +16,7 @@ pub type Action =
   | down
   | right
   | tap
+  | drag
 
 pub const commands: List<Command<Action>> = [
   Command { id: :pause, label: "Pause or play", keys: "p" },
@@ -29,6 +30,7 @@ pub const commands: List<Command<Action>> = [
   Command { id: :down, label: "Move the cursor down", keys: "k" },
   Command { id: :right, label: "Move the cursor right", keys: "l" },
   Command { id: :tap, label: "Tap at the cursor", keys: "t" },
+  Command { id: :drag, label: "Drag from the cursor, or let go", keys: "d" },
 ]
 
 var listener = shortcuts.Listener()
@@ -55,6 +57,7 @@ pub fn press(event: KeyEvent) {
     :down => stage.push_cursor(event, vec2(0, 1))
     :right => stage.push_cursor(event, vec2(1, 0))
     :tap => if not event.repeat { stage.tap_at_cursor() }
+    :drag => if not event.repeat { stage.toggle_cursor_drag() }
   }
 }
 

@@ -84,7 +84,7 @@ pub fn start_over() {
   @fresh_starts += 1
 }
 
-pub fn put_pebbles_back() { @current.world.terrain.put_pebbles_back() }
+pub fn put_pebbles_back() { @current.put_pebbles_back() }
 
 pub fn gust() {
   if not moves.gust(edit @current.world) {
@@ -111,6 +111,8 @@ pub fn push_cursor(event: KeyEvent, way: Vec2) {
 pub fn release_key(event: KeyEvent) { @current.stop_pushing_cursor(event.code, event.time_stamp) }
 
 pub fn tap_at_cursor() { explain(@current.tap_at_cursor()) }
+
+pub fn toggle_cursor_drag() { @current.toggle_cursor_drag() }
 
 fn explain(refusal: Refusal?) {
   if refusal is some(:last_roof) {
@@ -176,7 +178,7 @@ pub view Stage(children: view()) {
       <p class="hint">{@hint.text}</p>
     }
     if @cursor is some(point) {
-      <div class="cursor" style.left="{point.x}px" style.top="{point.y}px"></div>
+      <div class="cursor" class.dragging={@current.cursor.grip is not none} style.left="{point.x}px" style.top="{point.y}px"></div>
     }
   </div>
 }

@@ -43,6 +43,7 @@ pub fn Pebbles.nearest(self, at: Vec2) -> read Pebble {
 }
 
 pub fn Pebbles.move(edit self, id: Size, to: Vec2) {
+  if @all[id].at == to { return }
   @all[id].at = to
   @nearest_in_cell = find_nearest_in_cells(@all)
 }

@@ -1,5 +1,6 @@
 // The keyboard's cursor, and how held keys move it.
 import shading { Vec2 }
+import ./session { Grip }
 
 // Its middle keeps this many pixels from the window's edge.
 const inset: F32 = 8
@@ -13,8 +14,9 @@ const crossing_seconds: F32 = 5
 // A key that has been held since a time in milliseconds, and how much of the window it has crossed.
 data Push { key: Text, way: Vec2, since: F64, crossed: F32 = 0 }
 
-// `offset` is in CSS pixels from the middle of the window.
-pub data Cursor { offset: Vec2 = Vec2.zero(), is_shown: Bool = false, pushes: List<Push> = [] }
+// `offset` is in CSS pixels from the middle of the window. It has its own grip, so a pointer can't
+// disturb its drag.
+pub data Cursor { offset: Vec2 = Vec2.zero(), is_shown: Bool = false, grip: Grip? = none, pushes: List<Push> = [] }
 
 pub fn Cursor.hold_key(edit self, key: Str, way: Vec2, now: F64) {
   @release_key(key)

@@ -10,8 +10,8 @@ pub table Hint | cursor: Literal | text: Str {
 }
 
 pub fn hint_for(session: Session) -> Hint {
-  if session.grip is some(:brush) { return :brush }
-  if session.grip is some(:pebble(_, _)) { return :pebble }
+  if session.held() is some(:brush) { return :brush }
+  if session.held() is some(:pebble(_, _)) { return :pebble }
   match session.target() else :sand {
     :sand => :anything
     :pebble(_) => :pebble

@@ -64,14 +64,20 @@ pub fn Session.start_over(edit self, seed: u32) {
     is_windy: @world.is_windy,
   }
 
-  self = Session { ..Session(fresh, @camera.window), cursor: @cursor }
+  self = Session { ..Session(fresh, @camera.window), cursor: Cursor { ..@cursor, grip: none } }
+}
+
+// The cursor lets go of a pebble, which would otherwise jump straight back to it.
+pub fn Session.put_pebbles_back(edit self) {
+  if @cursor.grip is some(:pebble(_, _)) { @cursor.grip = none }
+  @world.terrain.put_pebbles_back()
 }
 
 pub fn Session.advance(edit self, seconds: F32) {
   if not @is_paused { @between += seconds * F32(@speed.times) / tick_seconds }
   while @between >= 1 {
     // A brush that's held still goes on keeping ants away.
-    if @brush() is some(at) { brushing.sweep(edit @world, at, at) }
+    for at in @brushes() { brushing.sweep(edit @world, at, at) }
     @world.step()
     @between -= 1
   }
@@ -134,11 +140,20 @@ pub fn Session.separate_followed(edit self) -> ignorable Bool {
   brushing.separate(edit @world, id, @world.bodies[id].facing.perpendicular())
 }
 
-pub fn Session.brush(self) -> Vec2? {
-  if @grip is some(:brush) { @camera.to_world(try @pointer) } else { none }
+// The pointer and the cursor may each hold one.
+pub fn Session.brushes(self) -> List<Vec2> {
+  var places = List<Vec2>()
+  if @grip is some(:brush) and @pointer is some(point) { places.push(@camera.to_world(point)) }
+  if @cursor.grip is some(:brush) { places.push(@cursor_place()) }
+  places
 }
 
-// What's under the pointer or the cursor, whichever was used last.
+// What's held by the pointer or the cursor, whichever was used last.
+pub fn Session.held(self) -> Grip? {
+  if @pointer is none { @cursor.grip } else { @grip }
+}
+
+// What's under that one.
 pub fn Session.target(self) -> Target? {
   picking.target_at(@world, @camera.to_world(try (@pointer else @shown_cursor())), @slack())
 }
@@ -152,10 +167,16 @@ pub fn Session.drag(edit self, motion: Motion, moves_view: Bool) {
   from = to - vec2(F32(motion.dx), F32(motion.dy))
   grip = if moves_view or motion.pointer_count > 1 { Grip.view } else { @grip else @grip_at(from) }
   (@grip, @pointer) = (grip, to)
+  if grip is :view { return @move_view(motion) }
+  @pull(grip, @camera.to_world(from), @camera.to_world(to))
+}
+
+// What a drag does to the world, whether it's the pointer's or the cursor's.
+fn Session.pull(edit self, grip: Grip, from: Vec2, to: Vec2) {
   match grip {
-    :pebble(id, offset) => @world.terrain.move_pebble(id, @camera.to_world(to) - offset)
-    :brush => brushing.sweep(edit @world, @camera.to_world(from), @camera.to_world(to))
-    :view => @move_view(motion)
+    :pebble(id, offset) => @world.terrain.move_pebble(id, to - offset)
+    :brush => brushing.sweep(edit @world, from, to)
+    :view => {}
   }
 }
 
@@ -189,6 +210,8 @@ pub fn Session.tap(edit self, point: Vec2) -> Refusal? {
 // In CSS pixels, like `pointer`.
 fn Session.cursor_point(self) -> Vec2 { @camera.window / 2 + @cursor.offset }
 
+fn Session.cursor_place(self) -> Vec2 { @camera.to_world(@cursor_point()) }
+
 pub fn Session.shown_cursor(self) -> Vec2? {
   if @cursor.is_shown { @cursor_point() } else { none }
 }
@@ -216,18 +239,30 @@ pub fn Session.tap_at_cursor(edit self) -> Refusal? {
   @tap(@cursor_point())
 }
 
+// Takes hold of a pebble or the brush, or lets go of it.
+pub fn Session.toggle_cursor_drag(edit self) {
+  @use_cursor()
+  @cursor.grip = if @cursor.grip is none { @grip_at(@cursor_point()) } else { none }
+  @shift_cursor(Vec2.zero())
+}
+
 // This is called for each frame, even while the world is paused.
 pub fn Session.steer_cursor(edit self, now: F64) {
   // The window may have shrunk.
   _ = @cursor.shift_within(@camera.window, Vec2.zero())
   shift = @cursor.take_shift(@camera.window, now)
-  if shift != Vec2.zero() { @shift_cursor(shift) }
+
+  // A pebble stays with the cursor while the view moves under it.
+  if shift != Vec2.zero() or @cursor.grip is some(:pebble(_, _)) { @shift_cursor(shift) }
 }
 
 // At the window's edge, the view moves in its place.
 fn Session.shift_cursor(edit self, shift: Vec2) {
+  from = @cursor_place()
   beyond = @cursor.shift_within(@camera.window, shift)
   if beyond != Vec2.zero() {
     @move_view(Motion { x: 0.0, y: 0.0, dx: F64(-beyond.x), dy: F64(-beyond.y) })
   }
+
+  if @cursor.grip is some(grip) { @pull(grip, from, @cursor_place()) }
 }
