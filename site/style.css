@@ -37,15 +37,15 @@ canvas { position: absolute; inset: 0; width: 100%; height: 100%; touch-action: 
 .hint { anchor-name: --hint; }
 
 /* The keyboard's cursor is dark and light, to show on sand, moss and the card alike. */
-.cursor { position: absolute; z-index: 2; box-sizing: border-box; width: 26px; height: 26px; margin: -13px; border: 3px solid #000; border-radius: 50%; background: radial-gradient(#000 1.5px, #fff 2px 2.5px, #0000 3px); box-shadow: 0 0 0 2px #fff, inset 0 0 0 1.5px #fff; pointer-events: none; }
+.cursor { inset: anchor(--stage top) auto auto anchor(--stage left); box-sizing: border-box; width: 26px; height: 26px; padding: 0; translate: -50% -50%; border: 3px solid #000; border-radius: 50%; background: radial-gradient(#000 1.5px, #fff 2px 2.5px, #0000 3px); box-shadow: 0 0 0 2px #fff, inset 0 0 0 1.5px #fff; pointer-events: none; }
 .cursor.dragging { background-color: #f2c94c99; }
 
 /* Messages lie on the sand, above the hint and the zoom buttons, and to the right of the card. */
 .toasts { --toasts-inset: auto 0.5rem max(anchor(--stage bottom) + 2.9rem, anchor(--hint top, 0px) + 0.1rem) auto; width: min(24rem, 100vw - var(--card-width) - 1.8rem); max-width: none; padding: 0; }
 .toasts .toast { margin: 0.25rem 0 0; padding-block: 0.15rem; min-height: 0; line-height: 1.25; }
 
-/* They would be drawn on top of the notebook. */
-:root:has(.notebook) .toasts { display: none; }
+/* These would be drawn on top of the notebook. */
+:root:has(.notebook) :is(.toasts, .cursor) { display: none; }
 
 .ant-card { position: absolute; z-index: 1; top: 0.8rem; left: 0.8rem; width: var(--card-width); max-height: calc(100% - 1.6rem); overflow-y: auto; padding: 0.5rem 0.9rem 0.8rem; border-radius: 0.7rem; font-size: 0.85rem; background: #131f15ee; box-shadow: 0 4px 16px #0005; }
 .ant-card header { display: flex; align-items: center; justify-content: space-between; }

@@ -98,10 +98,14 @@ test "the notebook lists the cursor's keys, and one that's let go in there stops
   tab.key_down("l")
   tab.press("enter")
   tab.key_up("l")
+  for way in ["up", "left", "down", "right"] { expect tab.is_visible("Move the cursor {way}") }
+  expect tab.is_visible("Tap at the cursor") and tab.is_visible("Drag from the cursor, or let go")
+  expect not tab.is_visible(css(".cursor"))
+
+  tab.press("escape")
   stood = cursor_offset(tab)
   wait(1s)
-  expect cursor_offset(tab) == stood
-  for way in ["up", "left", "down", "right"] { expect tab.is_visible("Move the cursor {way}") }
+  expect cursor_offset(tab) == stood and stood.length() < 5
 }
 
 test "T lifts just the roof that the cursor is on, but not the last, and doesn't repeat" {

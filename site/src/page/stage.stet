@@ -178,7 +178,17 @@ pub view Stage(children: view()) {
       <p class="hint">{@hint.text}</p>
     }
     if @cursor is some(point) {
-      <div class="cursor" class.dragging={@current.cursor.grip is not none} style.left="{point.x}px" style.top="{point.y}px"></div>
+      // Only a popover can be drawn over a message, and it has to be its parent's only child.
+      <div>
+        <div
+          popover="manual"
+          on.mount={Window.show_above_modals(element)}
+          class="cursor"
+          class.dragging={@current.cursor.grip is not none}
+          style.margin-left="{point.x}px"
+          style.margin-top="{point.y}px"
+        ></div>
+      </div>
     }
   </div>
 }

@@ -16,7 +16,12 @@ data Push { key: Text, way: Vec2, since: F64, crossed: F32 = 0 }
 
 // `offset` is in CSS pixels from the middle of the window. It has its own grip, so a pointer can't
 // disturb its drag.
-pub data Cursor { offset: Vec2 = Vec2.zero(), is_shown: Bool = false, grip: Grip? = none, pushes: List<Push> = [] }
+pub data Cursor {
+  offset: Vec2 = Vec2.zero(),
+  is_shown: Bool = false,
+  grip: Grip? = none,
+  pushes: List<Push> = [],
+}
 
 pub fn Cursor.hold_key(edit self, key: Str, way: Vec2, now: F64) {
   @release_key(key)
