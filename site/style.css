@@ -64,6 +64,7 @@ canvas { position: absolute; inset: 0; width: 100%; height: 100%; touch-action: 
 
 .notebook { width: min(38rem, 94vw); max-width: none; color: var(--cream); background: var(--moss); }
 .notebook header, .notebook > .row { display: flex; align-items: center; justify-content: space-between; }
+.notebook > .row > label { width: 100%; }
 .notebook h2 { margin: 0; font-size: 1.35rem; font-weight: 500; font-style: italic; }
 .notebook :is(ul, p) { color: var(--faded); }
 .notebook table :is(th, td, tr), .notebook table { background: var(--moss); }

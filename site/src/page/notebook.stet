@@ -41,7 +41,7 @@ pub view Notebook(on.close) {
     </div>
     <h3>"Getting about"</h3>
     <p>
-      "Scroll or pinch to zoom. To pan, drag with Shift, the right button or two fingers, or use the arrow keys."
+      "Scroll or pinch to zoom, or press +, - and 0. To pan, drag with Shift, the right button or two fingers, or use the arrow keys."
     </p>
     <p>
       "The keys also have a cursor, which does all that a pointer does. Hold a key to move it far, or press it briefly to aim."
