@@ -52,6 +52,10 @@ calls are made when they should be, and that each ant has one turn in a tick, is
 | The tree shows who taught whom. | A pupil who learns the way gets a branch that grows from the place that her leader holds in the tree. Only a family's first branch has no teacher, and each of the others grows from an earlier one. | That the place a guide holds is her own, that a branch has the route that she walked and never changes hands, that there are no other branches, the counts of pupils and heirs, and that a family fades only when it has no guide left. |
 | A guide who has missed two pebbles in a row takes no other partner, until she has learned a way afresh. | She forgets the way on her second miss if she's alone, and otherwise just when her pair ends. One miss, or two with a find between them, costs her only those landmarks at the time. | Whether a pebble is found or missed, and that she then wanders, or settles if she's in a nest. That one who's down to a single landmark settles at the new nest. |
 | Missing pebbles never part a pair, or cut a leader's patience short. | A miss changes nobody's partner and uses up no patience, and a leader waits as long however many she has missed. | That a carrier who has missed pebbles still takes her passenger all the way. |
+| An ant who rests under a roof is never taken as a pupil or a passenger. | Only a guide's going up to a nestmate starts a pair, and that leaves every other ant who was resting in a roofed nest alone and resting there. She does take a nestmate within her reach who has no roof. | That she then goes to the new nest alone, and that pairs who have already formed go on. |
+| No two unfaded families have the same name. | That holds of the tree, whatever is done to it. | Which color and number a family gets, that it keeps them, and that the card shows its name. |
+| Separate works only on a pair who are together. | It leaves alone any pupil who's tumbling, or six units or more from her leader. When it finds nobody to separate, it changes nothing. | That it does part a pair who are together, and that the button and the message agree with it. |
+| Whatever a pointer can do to the ants, pebbles and roofs, keys alone can do, with the same result. | Nothing. | Random taps and drags by each leave the same world and the same hint. The cursor gets to each corner of the sand, zoomed in or not. |
 
 It's also proved that Watch finds nobody to follow just when every ant is resting.
 
@@ -60,14 +64,16 @@ and would panic: that a guide who reaches a resting ant can pair with her, that 
 in the tree, that only a guide looks for a landmark, that some nest has a roof, and some indexes.
 
 sim/observer.tests and sim/genealogist.tests check the ants' bodies and the tree against these rules at
-every tick. sim/meddling.tests runs them while a viewer brushes, separates pairs from the card, nudges
-and heaps pebbles, lifts roofs, presses Gust, and changes the wind and the sliders at random. That starts
+every tick. sim/meddling.tests runs them while a viewer brushes, separates pairs from the card, nudges,
+heaps and puts back pebbles, lifts roofs, presses Gust, and changes the wind and the sliders at random. That starts
 from eight stages of three moves, and also goes on all through three moves on other sand, wide and tall.
 
 These are only tested, too: that the whole colony gets under a roof, that no leader gives up on a pupil
-who's left alone, whom the brush moves, what a tapped bud tells, what a moved pebble does, and what Gust
-and the wind do and say. app.tests opens the page with a software GPU, reads its text, and looks in the
-picture for the ants, pairs, pebbles, roofs and tree. It hasn't been run on a real GPU.
+who's left alone, whom the brush moves, what a tapped bud tells, what a moved pebble does, what Gust and
+the wind do and say, when each headline shows, and where messages lie. app.tests and keyboard.tests open
+the page in Chromium with a software GPU, read its text, and look in the picture for the ants, pairs,
+pebbles, roofs and tree. It hasn't been run on a real GPU, or in another browser. Messages and the cursor
+are placed by CSS anchors, which an older browser may not have.
 
 ## What the brief left open
 
@@ -107,7 +113,7 @@ picture for the ants, pairs, pebbles, roofs and tree. It hasn't been run on a re
 |-|-|
 | rules/ | Pairs, patience and learning, with their claims |
 | sim/ | The terrain, the ants' bodies and the family tree, at 30 ticks a second, with the claims that tie them to the rules |
-| viewer/ | The camera, what a pointer does, and the words that the page shows |
+| viewer/ | The camera, what a pointer and the keyboard's cursor do, and the words that the page shows |
 | draw/ | The shaders |
 | page/, app.stet | The views |
 
