@@ -45,7 +45,7 @@ canvas { position: absolute; inset: 0; width: 100%; height: 100%; touch-action: 
 .toasts .toast { margin: 0.25rem 0 0; padding-block: 0.15rem; min-height: 0; line-height: 1.25; }
 
 /* These would be drawn on top of the notebook. */
-:root:has(.notebook) :is(.toasts, .cursor) { display: none; }
+.shows-notebook :is(.toasts, .cursor) { display: none; }
 
 .ant-card { position: absolute; z-index: 1; top: 0.8rem; left: 0.8rem; width: var(--card-width); max-height: calc(100% - 1.6rem); overflow-y: auto; padding: 0.5rem 0.9rem 0.8rem; border-radius: 0.7rem; font-size: 0.85rem; background: #131f15ee; box-shadow: 0 4px 16px #0005; }
 .ant-card header { display: flex; align-items: center; justify-content: space-between; }
@@ -98,5 +98,5 @@ canvas { position: absolute; inset: 0; width: 100%; height: 100%; touch-action: 
 @media (max-width: 700px) and (orientation: portrait) {
   .ant-card { width: calc(100% - 0.8rem); }
   .toasts { width: min(24rem, 100vw - 1rem); }
-  :root:has(.toast) .ant-card { max-height: max(2rem, 100% - 7rem); }
+  .stage:has(~ * .toast) .ant-card { max-height: max(2rem, 100% - 7rem); }
 }

@@ -27,7 +27,12 @@ claim never uses Colony.meet except [meeting.introduce]
 view Page() {
   var shows_notebook = false
 
-  <main class="dark" on.keydown={keys.press(event)} on.keyup={stage.release_key(event)}>
+  <main
+    class="dark"
+    class.shows-notebook={@shows_notebook}
+    on.keydown={keys.press(event)}
+    on.keyup={stage.release_key(event)}
+  >
     <Masthead/>
     <Stage><AntCard/></Stage>
     <Controls on.notebook={@shows_notebook = true}/>
