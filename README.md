@@ -28,7 +28,8 @@ branch to a family tree that's inked on the sand, in the color of the scout who 
 - **Do any of that with keys alone.** I, J, K and L move a cursor, which shows once one of its keys is
   used. A press moves it half a unit at most, and a held key takes it across the window in about five
   seconds. It stays in view, and at the edge it pans the view. T taps there. D starts a drag, and D again
-  lets go. The hint is for the cursor or the pointer, whichever was used last.
+  lets go, as does putting its pebble back or starting over. The hint is for the cursor or the pointer,
+  whichever was used last.
 - **Set how soon guides carry, and how long they wait.** The notebook compares the latest moves, and
   has a legend and the keys.
 
