@@ -30,10 +30,23 @@ branch to a family tree that's inked on the sand, in the color of the scout who 
   seconds. It stays in view, and at the edge it pans the view. T taps there. D starts a drag, and D again
   lets go, as does putting its pebble back or starting over. The hint is for the cursor or the pointer,
   whichever was used last.
-- **Set how soon guides carry, and how long they wait.** The notebook compares the latest moves, and
-  has a legend and the keys.
+- **Set how soon guides carry, and how long they wait.**
+- **Go back on the timeline,** with a pointer, or with the arrow keys, Home and End. Its stops are the
+  latest move's start, the latest 40 of its 15-second marks, and the present. Choosing one pauses, ends any
+  drag, and shows the world as it stood on reaching that time. The sliders, the speed, the wind switch,
+  the view and the ant who's followed stay as they are.
+- **Try something else.** At an earlier stop, playing, or changing any ant, pebble or roof, begins a new
+  try of that move. It inherits the old try's record, stops and curves up to there, and later meddling
+  isn't replayed. "Run again" in the notebook begins one at a move's start, paused. When a second or later
+  try ends, the world pauses, and a message gives its time.
+- **Compare in the notebook.** Each try has a row, with its settings and whether you meddled, and a curve
+  in each of two charts. Six rows are kept. The oldest is dropped, unless the current try came from it.
+  Starting over wipes the rows and the stops. The notebook also has a legend and the keys.
 
 ## The rules
+
+From the same stop, with the same settings and no meddling, a move goes exactly the same way, at any speed
+and with any pauses. Looking back changes nothing, and a later try never alters an earlier one.
 
 The rules are kept in whole numbers in site/src/rules, and nothing else can change who's with whom or
 who knows what. They don't know where an ant is, so the simulation tells them. The functions that tell
@@ -104,6 +117,15 @@ are placed by CSS anchors, which an older browser may not have.
 - A pupil studies a pebble for about a second, and her leader's patience runs meanwhile. So the slider
   starts at two seconds, which is long enough for any pupil who's left alone.
 - A lost ant settles in the first nest that she finds, which may be the one that she's in.
+- A stop doesn't have what you did while paused at its time. The present is the same stop as a mark that
+  it has only just reached, until you play or meddle.
+- A move has no stops from its end on, but the present's time goes on counting from its start.
+- A move's start is shown with its roofs right off. If the wind began it, the first scout of each open
+  nest has already stood up.
+- Lifting the roof that begins a move isn't meddling, and nor is anything that's done between moves. Nor is
+  a brush that reaches no ant, a pebble that's held but not moved, or a button that changes nothing.
+- A row gives only the settings at which time has passed, so a try that hasn't been played has none.
+- A try's number, like a move's, isn't used again once its row is dropped.
 - Nothing is saved. A reload wipes everything, and starting over doesn't ask first.
 - The brush doesn't reach under a roof. Brushing a leader throws off her pupil only if she's beside her,
   which is within six units. Separate goes by the same distance, and does work under a roof.
