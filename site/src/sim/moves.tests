@@ -36,3 +36,15 @@ test "lifting the roof off an empty nest starts no move" {
   var world = World.new(1)
   expect world.lift_roof(:thyme) and world.record.current.number == 0
 }
+
+// These are the owner's figures, so any change to how the ants go shows here.
+test "carrying after 8 helpers takes 6:17 and after 30 takes 6:28, but they differ most at 5:00" {
+  set_time_limit(120s)
+  (quorum, sheltered, seconds) = each((8, 1199, 377), (30, 111, 388))
+  var world = moving_world(seconds: 0)
+  world.temperament.quorum = Size(quorum)
+  run_for(edit world, 300)
+  expect Census.of(world).sheltered == sheltered
+  run_for(edit world, 90)
+  expect world.record.current.ended == Size(seconds * 30)
+}

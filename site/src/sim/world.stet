@@ -47,14 +47,7 @@ pub fn World.new(seed: u32, is_tall: Bool = false) -> World {
 }
 
 pub fn World.step(edit self) {
-  for id, edit one in @bodies {
-    if one.task is not :resting { continue }
-    one.was_at = one.at
-    if not one.keep_tumbling(@terrain) {
-      resting.step(edit one, AntId(id), edit @dice, @terrain.nests[Int(one.home)])
-    }
-  }
-
+  resting.step(edit @bodies, edit @dice, @terrain)
   @step_busy_ants()
 }
 
