@@ -11,6 +11,7 @@ import ./sim/guiding
 import ./sim/meeting
 import ./sim/noticing
 import ./sim/route
+import ./sim/world { World }
 
 // Whatever the viewer does, an ant's landmarks come only from these functions, each of which claims
 // that she was looking at them.
@@ -23,6 +24,9 @@ claim never uses Colony.finish_lesson except [guiding.finish_lesson]
 claim never uses guiding.finish_lesson except [guiding.lead]
 claim never uses Colony.recruit except [guiding.fetch]
 claim never uses Colony.meet except [meeting.introduce]
+
+// Time that was skipped would go another way when it's played again.
+claim never uses World.skip_ahead
 
 view Page() {
   var shows_notebook = false

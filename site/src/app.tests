@@ -234,14 +234,14 @@ test "a leader whose route is broken brings her pupil in, and then her card says
   set_time_limit(180s)
   (tab, world) = (open_paused(), opening_world(is_tall: false))
   seen = Viewport.of(tab)
-  for pebble in [vec2(-68, -31), vec2(-34, -29)] { seen.drag(pebble, vec2(-165, -95)) }
-  seen.tap(world.bodies[ant_named("Ada")].at)
-  expect tab.texts(css(".doing, .landmarks")) == ["Waiting for Pimith.", "Remembers 8 landmarks."]
+  for pebble in [vec2(-51, -50), vec2(-33, -55)] { seen.drag(pebble, vec2(-165, -95)) }
+  seen.tap(world.bodies[ant_named("Fenilia")].at)
+  expect tab.texts(css(".doing, .landmarks")) == ["Leading Galilie.", "Remembers 8 landmarks."]
 
   tab.set_frame_rate(10)
   tab.click("12×")
   wait(2s)
-  expect tab.has_text(css(".doing"), "Pimith")
+  expect tab.has_text(css(".doing"), "Galilie")
   expect tab.texts(css(".landmarks")) == ["Remembers 6 landmarks."]
   wait(1.8s)
   expect tab.texts(css(".doing, .landmarks")) == ["Resting under a roof.", "Remembers 0 landmarks."]
@@ -250,7 +250,13 @@ test "a leader whose route is broken brings her pupil in, and then her card says
 test "close up, a leader has a painted tail, a pupil behind her, and a ring of patience" {
   set_time_limit(180s)
   (tab, world) = (open_paused(), opening_world(is_tall: false))
-  id = lone_leader(world)
+
+  // A red or an orange wash would pass for sand.
+  id = loneliest(
+    world,
+    ant => world.colony.ants[ant].tie is :leading(_, 0)
+      and world.tree.family_of(world.bodies[ant].lineage)?.pigment is some(:cobalt | :indigo),
+  )
   (leader, pupil) = (
     world.bodies[id],
     world.bodies[world.colony.ants[id].tie.partner() else panic("she's leading")],
@@ -258,9 +264,9 @@ test "close up, a leader has a painted tail, a pupil behind her, and a ring of p
   paint = (world.tree.family_of(leader.lineage) else panic("a guide has one")).pigment.hex
   seen = zoom_in_on(tab, leader)
 
-  // This looks at the side of her tail that's away from the sun, where there's no white gleam.
+  // This looks at the sides of her tail and her head that are away from the sun, and have no gleam.
   expect is_near(seen.color_at(leader.was_at - leader.facing + vec2(0.12, 0.16)), paint, 60)
-  expect is_dark(seen.color_at(leader.was_at + leader.facing))
+  expect is_dark(seen.color_at(leader.was_at + leader.facing + vec2(0.12, 0.16)))
   expect is_dark(seen.color_at(pupil.was_at - pupil.facing * 1.1))
   expect seen.colors_around(1.9).count(is_sand) < 3
   expect seen.colors_around(3.8).count(color => is_near(color, 0xffffff, 30)) > 10
@@ -326,13 +332,17 @@ fn roofs_seen(seen: Viewport) -> List<Bool> {
 test "Gust and its key say so when there's no roof to blow off" {
   set_time_limit(180s)
   tab = open_paused()
+
+  // On the opening screen the upper right nest is already crowded, with 59 ants.
   tab.click("Gust")
-  expect tab.is_visible(no_roof_to_blow) and roofs_seen(Viewport.of(tab)) == [false, true, true]
+  expect not tab.is_visible(no_roof_to_blow)
+  tab.click("Gust")
+  expect tab.is_visible(no_roof_to_blow) and roofs_seen(Viewport.of(tab)) == [false, false, true]
 
   wait(6s)
   expect not tab.is_visible(no_roof_to_blow)
   tab.press("g")
-  expect tab.is_visible(no_roof_to_blow) and roofs_seen(Viewport.of(tab)) == [false, true, true]
+  expect tab.is_visible(no_roof_to_blow) and roofs_seen(Viewport.of(tab)) == [false, false, true]
 }
 
 // Roofs go on before any come off, since the last can't be lifted.
@@ -391,7 +401,7 @@ const no_pair = "There's no pair together to separate."
 test "Separate waits for a thrown pupil to come back, and S says so meanwhile" {
   set_time_limit(180s)
   (tab, world) = (open_paused(), opening_world(is_tall: false))
-  Viewport.of(tab).tap(world.bodies[ant_named("Ada")].at)
+  Viewport.of(tab).tap(world.bodies[ant_named("Rosovie")].at)
   tab.click("Play")
   tab.click("Separate them")
   expect tab.is_disabled("Separate them") and not tab.is_visible(no_pair)
@@ -401,9 +411,9 @@ test "Separate waits for a thrown pupil to come back, and S says so meanwhile" {
   tab.press("s")
   expect tab.is_visible(no_pair) and tab.is_disabled("Separate them")
   tab.press("p")
-  expect tab.is_visible("Play") and tab.texts(css(".doing")) == ["Waiting for Pimith."]
+  expect tab.is_visible("Play") and tab.texts(css(".doing")) == ["Waiting for Selumis."]
   tab.press("p")
-  expect becomes_true(3s, () => tab.texts(css(".doing")) == ["Leading Pimith."])
+  expect becomes_true(3s, () => tab.texts(css(".doing")) == ["Leading Selumis."])
   expect tab.is_enabled("Separate them")
 }
 
@@ -600,6 +610,9 @@ test "three of Gust's messages cover no control, on a wide screen or a phone" {
   (width, height) = each((1100, 700), (390, 760), (740, 360))
   tab = open_paused(width, height)
   tab.click("Watch a lesson")
+
+  // The first may find a roof to blow off.
+  tab.click("Gust")
   for _ in 0..3 {
     tab.click("Gust")
     wait(300ms)

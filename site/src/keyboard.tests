@@ -129,9 +129,9 @@ test "T opens the card of the ant or the bud that the cursor is on, even from a 
   set_time_limit(180s)
   (tab, world) = (open_wide(), opening_world(is_tall: false))
   tab.focus(css("#quorum"))
-  aim_at(tab, world.bodies[ant_named("Ada")].at)
+  aim_at(tab, world.bodies[ant_named("Fenilia")].at)
   tab.press("t")
-  expect tab.texts(css(".ant-card h2")) == ["Ada"]
+  expect tab.texts(css(".ant-card h2")) == ["Fenilia"]
 
   family = world.tree.families[0]
   branch = family.branches[1..].first_where(

@@ -51,7 +51,7 @@ pub fn World.step(edit self) {
   @step_busy_ants()
 }
 
-// Lets time pass quickly, by leaving the resting ants where they are.
+// Lets time pass quickly in a test, by leaving the resting ants where they are.
 pub fn World.skip_ahead(edit self, time: Tick) {
   for _ in 0..time { @step_busy_ants() }
 }

@@ -11,7 +11,7 @@ import ./picking { Subject, Target }
 import ./story { Story }
 
 // The page opens in the middle of a move, when there's already a tree to see.
-const head_start = ticks(203)
+const head_start = ticks(210)
 
 pub table Speed | times: Int {
   natural       | 1
@@ -49,10 +49,7 @@ pub fn opening_world(is_tall: Bool) -> World {
   var opening = World.new(1, is_tall)
   opening.is_windy = true
   _ = opening.lift_roof(:old_oak)
-  opening.skip_ahead(head_start)
-
-  // The resting ants need a few seconds to spread out.
-  for _ in 0..ticks(7) { opening.step() }
+  for _ in 0..head_start { opening.step() }
   opening
 }
 

@@ -1,15 +1,24 @@
-// What the cards say of the ants on the opening screen, once pebbles have been taken from a route.
+// What the cards say of the ants in the middle of a move, once pebbles have been taken from a
+// route.
 import shading { vec2 }
 import /site/src/rules/units { head_count }
 import /site/src/sim/body { ticks }
 import /site/src/sim/brushing
-import /site/src/sim/world { run_for }
+import /site/src/sim/world { moving_world, run_for }
 import ./picking { Subject }
-import ./session { Session, opening_world }
+import ./session { Session }
 
 pub fn ant_named(name: Str) -> AntId {
   List.filled_by(head_count, id => AntId(id)).first_where(id => name_of(id) == name)
     else panic("no ant has that name")
+}
+
+// The ants that these tests name are those of this world, at 3:30.
+fn busy_world() -> World {
+  var world = moving_world(seconds: 0)
+  world.skip_ahead(ticks(203))
+  run_for(edit world, 7)
+  world
 }
 
 // What she's doing, and how many landmarks she remembers.
@@ -19,8 +28,8 @@ fn card(world: World, name: Str) -> (Text, Int) {
 }
 
 // `taken` counts her landmarks from 1.
-fn opening_without(guide: Str, taken: [Int]) -> World {
-  var world = opening_world(is_tall: false)
+fn busy_world_without(guide: Str, taken: [Int]) -> World {
+  var world = busy_world()
   known = copy world.colony.ants[ant_named(guide)].landmarks
   expect known.size == 8
   for nth in taken {
@@ -38,7 +47,7 @@ fn run_until_parted(edit world: World, guide: Str) -> F32 {
 }
 
 test "a leader who misses two pebbles in a row finishes the lesson, and then settles" {
-  var world = opening_without("Ada", [3, 4])
+  var world = busy_world_without("Ada", [3, 4])
   run_for(edit world, 18)
   expect world.colony.ants[ant_named("Ada")].tie is :leading(_, _) and card(world, "Ada").1 == 6
 
@@ -54,21 +63,21 @@ test "a leader who misses two pebbles in a row finishes the lesson, and then set
 }
 
 test "one miss costs a leader only that landmark" {
-  var world = opening_without("Ada", [3])
+  var world = busy_world_without("Ada", [3])
   _ = run_until_parted(edit world, "Ada")
   run_for(edit world, 1)
   expect card(world, "Ada") == ("Running back for a nestmate.", 7)
 }
 
 test "two misses with a pebble found between them cost a leader only those landmarks" {
-  var world = opening_without("Ada", [3, 5])
+  var world = busy_world_without("Ada", [3, 5])
   _ = run_until_parted(edit world, "Ada")
   run_for(edit world, 1)
   expect card(world, "Ada") == ("Running back for a nestmate.", 6)
 }
 
 test "a leader who has missed two pebbles in a row waits out her patience, and then is lost" {
-  var world = opening_without("Ada", [3, 4])
+  var world = busy_world_without("Ada", [3, 4])
   run_for(edit world, 28)
   ada = ant_named("Ada")
   var last_touched = world.now, stood = world.bodies[ada].at
@@ -83,7 +92,7 @@ test "a leader who has missed two pebbles in a row waits out her patience, and t
 }
 
 test "a carrier who misses two pebbles in a row brings her passenger in, and then settles" {
-  var world = opening_without("Odadis", [4, 5])
+  var world = busy_world_without("Odadis", [4, 5])
   expect card(world, "Odadis").0 == "Carrying Lilady."
   arrival = run_until_parted(edit world, "Odadis")
   expect 12 < arrival < 14
@@ -94,7 +103,7 @@ test "a carrier who misses two pebbles in a row brings her passenger in, and the
 }
 
 test "a carrier who has missed two pebbles in a row is lost as her passenger is knocked off" {
-  var world = opening_without("Odadis", [4, 5])
+  var world = busy_world_without("Odadis", [4, 5])
   run_for(edit world, 11)
   brushing.separate(edit world, ant_named("Odadis"), vec2(0, 1))
   expect card(world, "Odadis") == ("Lost.", 0)
@@ -105,7 +114,7 @@ test "a carrier who has missed two pebbles in a row is lost as her passenger is 
 
 test "Separate, pressed five times a second, throws a pupil only from beside her leader" {
   (ada, pimith) = (ant_named("Ada"), ant_named("Pimith"))
-  var session = Session(opening_world(is_tall: false), vec2(1100, 588)), throws = 0
+  var session = Session(busy_world(), vec2(1100, 588)), throws = 0
   session.followed = Subject { ant: ada }
   for _ in 0..50 {
     was = copy session.world.bodies[pimith]
@@ -123,7 +132,7 @@ test "Separate, pressed five times a second, throws a pupil only from beside her
 }
 
 test "the six families from a second open nest are numbered, on their ants' and buds' cards" {
-  var world = opening_world(is_tall: false)
+  var world = busy_world()
   expect world.lift_roof(:thyme)
 
   // The last of the six scouts gets there after 11.4 seconds.
@@ -139,7 +148,7 @@ test "the six families from a second open nest are numbered, on their ants' and 
 }
 
 test "a guide who's going up to a nestmate leaves her if the roof is put back" {
-  var world = opening_world(is_tall: false)
+  var world = busy_world()
   expect card(world, "Marelo").0 == "Going up to Pimetissa."
   world.replace_roof(:old_oak)
   run_for(edit world, 1)
