@@ -62,7 +62,7 @@ canvas { position: absolute; inset: 0; width: 100%; height: 100%; touch-action: 
 .sliders b { color: var(--cream); font-weight: 600; }
 .sliders input { width: 100%; height: 1.2rem; min-height: 0; margin: 0; }
 
-.notebook { width: min(38rem, 94vw); max-width: none; color: var(--cream); background: var(--moss); }
+.notebook { width: min(52rem, 94vw); max-width: none; color: var(--cream); background: var(--moss); }
 .notebook header, .notebook > .row { display: flex; align-items: center; justify-content: space-between; }
 .notebook > .row > label { width: 100%; }
 .notebook h2 { margin: 0; font-size: 1.35rem; font-weight: 500; font-style: italic; }

@@ -38,7 +38,7 @@ fn count_of(tab: BrowserTab, kind: Str) -> Int {
 
 test "the first screen has moss, pebbles, roofs, a crowded nest and a colored tree" {
   set_time_limit(180s)
-  (tab, world) = (open_paused(), opening_world(is_tall: false))
+  (tab, world) = (open_paused(), opening_world())
   redraw(tab)
   seen = Viewport.of(tab)
   moss = seen.color_at(vec2(180, 108))
@@ -75,7 +75,7 @@ test "the first screen has moss, pebbles, roofs, a crowded nest and a colored tr
 
 test "some minutes on, the wind has moved the roofs and the old tree has faded" {
   set_time_limit(180s)
-  (tab, world) = (open_paused(), opening_world(is_tall: false))
+  (tab, world) = (open_paused(), opening_world())
   tab.set_frame_rate(10)
   tab.click("12×")
   expect becomes_true(25s, () => tab.has_text(css(".masthead"), "Everyone is under a roof."))
@@ -93,7 +93,7 @@ test "some minutes on, the wind has moved the roofs and the old tree has faded" 
 
 test "a pebble is drawn where it's dragged to, and every roof but the last can be tapped off" {
   set_time_limit(180s)
-  (tab, world) = (open_paused(), opening_world(is_tall: false))
+  (tab, world) = (open_paused(), opening_world())
   seen = Viewport.of(tab)
   pebble = world.terrain.pebbles.all.min_by(pebble => pebble.at.x + pebble.at.y)
     else panic("there are pebbles")
@@ -113,7 +113,7 @@ test "a pebble is drawn where it's dragged to, and every roof but the last can b
 
 test "the page shows the census, and brushing and the sliders change it" {
   set_time_limit(180s)
-  (tab, census) = (open_paused(), Census.of(opening_world(is_tall: false)))
+  (tab, census) = (open_paused(), Census.of(opening_world()))
   expect tab.texts(css(".census dt"))
     == ["No roof", "Out alone", "In lessons", "In carries", "Sheltered"]
   expect ["waiting", "running", "teaching", "carrying", "sheltered"].map(
@@ -154,7 +154,7 @@ test "a browser that has no GPU is told so" {
 
 test "tapping an ant tells her story, and her pair can be separated from her card" {
   set_time_limit(180s)
-  (tab, world) = (open_paused(), opening_world(is_tall: false))
+  (tab, world) = (open_paused(), opening_world())
   leader = lone_leader(world)
   Viewport.of(tab).tap(world.bodies[leader].at)
 
@@ -180,7 +180,7 @@ test "tapping an ant tells her story, and her pair can be separated from her car
 
 test "a tapped bud tells who taught its ant, though she has since been taken on another move" {
   set_time_limit(180s)
-  (tab, world) = (open_paused(), opening_world(is_tall: false))
+  (tab, world) = (open_paused(), opening_world())
   seen = Viewport.of(tab)
   seen.tap(thyme)
   tab.set_frame_rate(10)
@@ -213,7 +213,7 @@ test "the families that a second open nest sends out have names of their own" {
   tab.set_frame_rate(10)
   play_for(tab, 10s)
 
-  var world = opening_world(is_tall: false), names = List<Text>()
+  var world = opening_world(), names = List<Text>()
   expect world.lift_roof(:thyme)
   run_for(edit world, 10)
   for _, family in world.tree.families {
@@ -232,7 +232,7 @@ test "the families that a second open nest sends out have names of their own" {
 
 test "a leader whose route is broken brings her pupil in, and then her card says that she rests" {
   set_time_limit(180s)
-  (tab, world) = (open_paused(), opening_world(is_tall: false))
+  (tab, world) = (open_paused(), opening_world())
   seen = Viewport.of(tab)
   for pebble in [vec2(-51, -50), vec2(-33, -55)] { seen.drag(pebble, vec2(-165, -95)) }
   seen.tap(world.bodies[ant_named("Fenilia")].at)
@@ -249,7 +249,7 @@ test "a leader whose route is broken brings her pupil in, and then her card says
 
 test "close up, a leader has a painted tail, a pupil behind her, and a ring of patience" {
   set_time_limit(180s)
-  (tab, world) = (open_paused(), opening_world(is_tall: false))
+  (tab, world) = (open_paused(), opening_world())
 
   // A red or an orange wash would pass for sand.
   id = loneliest(
@@ -282,7 +282,7 @@ test "close up, a leader has a painted tail, a pupil behind her, and a ring of p
 
 test "close up, a passenger rides ahead of her carrier, and is ringed as lost when she's dropped" {
   set_time_limit(180s)
-  (tab, world) = (open_paused(), opening_world(is_tall: false))
+  (tab, world) = (open_paused(), opening_world())
   carrier = world.bodies[loneliest(world, id => world.colony.ants[id].tie is :carrying(_))]
   seen = zoom_in_on(tab, carrier)
   expect is_near(
@@ -305,10 +305,10 @@ test "close up, a passenger rides ahead of her carrier, and is ringed as lost wh
 
 test "the notebook lists the moves, and starting over clears the sand" {
   set_time_limit(180s)
-  (tab, world) = (open_paused(), opening_world(is_tall: false))
+  (tab, world) = (open_paused(), opening_world())
   tab.click("Notebook")
   move = world.record.current
-  expect tab.texts(css(".notebook td")) == ["1", "3:30 so far", "{move.taught}", "{move.carried}"]
+  expect tab.texts(css(".notebook td")) == ["1", "3:30 so far", "{move.taught}", "{move.carried}", "8", "5 s"]
 
   tab.click("Start over on new sand")
   redraw(tab)
@@ -378,7 +378,7 @@ test "however the roofs are, Gust either moves one or says that it can't, and ne
 
 test "the S key parts a pair, and her leader gives up when the slider says" {
   set_time_limit(180s)
-  (tab, world) = (open_paused(), opening_world(is_tall: false))
+  (tab, world) = (open_paused(), opening_world())
   leader = lone_leader(world)
   pupil = name_of(world.colony.ants[leader].tie.partner() else panic("she's leading"))
   Viewport.of(tab).tap(world.bodies[leader].at)
@@ -400,7 +400,7 @@ const no_pair = "There's no pair together to separate."
 
 test "Separate waits for a thrown pupil to come back, and S says so meanwhile" {
   set_time_limit(180s)
-  (tab, world) = (open_paused(), opening_world(is_tall: false))
+  (tab, world) = (open_paused(), opening_world())
   Viewport.of(tab).tap(world.bodies[ant_named("Rosovie")].at)
   tab.click("Play")
   tab.click("Separate them")
@@ -419,7 +419,7 @@ test "Separate waits for a thrown pupil to come back, and S says so meanwhile" {
 
 test "S says that there's no pair when nobody is followed, or an ant who's alone" {
   set_time_limit(180s)
-  (tab, world) = (open_paused(), opening_world(is_tall: false))
+  (tab, world) = (open_paused(), opening_world())
   if each(false, true) {
     runner = loneliest(world, id => world.bodies[id].task is :returning)
     Viewport.of(tab).tap(world.bodies[runner].at)
@@ -437,7 +437,7 @@ fn end_of_slider(tab: BrowserTab, slider: Str, end: Str) -> Int {
 test "the move ends with the least patience and the most helpers that the sliders allow" {
   set_time_limit(180s)
   tab = open_paused()
-  var world = opening_world(is_tall: false)
+  var world = opening_world()
   world.is_windy = false
   world.temperament = Temperament {
     quorum: Size(end_of_slider(tab, "#quorum", "max")),
@@ -488,7 +488,7 @@ const nobody_knows = "Nobody knows the way. Scouts need scattered pebbles to lea
 
 test "the headline says when a heap has left nobody knowing the way, and the notebook undoes it" {
   set_time_limit(240s)
-  (tab, world) = (open_paused(), opening_world(is_tall: false))
+  (tab, world) = (open_paused(), opening_world())
   seen = Viewport.of(tab)
   for pebble in world.terrain.pebbles.all { seen.drag(pebble.at, vec2(-165, -95)) }
   tab.set_frame_rate(10)
@@ -571,7 +571,7 @@ fn is_card_on_stage(tab: BrowserTab) -> Bool {
 
 test "a guide's card isn't cut off on a phone that's on its side" {
   set_time_limit(180s)
-  (tab, world) = (open_paused(), opening_world(is_tall: false))
+  (tab, world) = (open_paused(), opening_world())
   Viewport.of(tab).tap(world.bodies[lone_leader(world)].at)
   tab.resize(740, 360)
   expect is_card_on_stage(tab)
@@ -579,7 +579,7 @@ test "a guide's card isn't cut off on a phone that's on its side" {
 
 test "in a window of any shape, a guide's card stays on the stage, and scrolls to its button" {
   set_time_limit(180s)
-  (tab, world) = (open_paused(), opening_world(is_tall: false))
+  (tab, world) = (open_paused(), opening_world())
   Viewport.of(tab).tap(world.bodies[lone_leader(world)].at)
   for width in [320, 568, 700, 701, 844, 1280] {
     for height in [320, 390, 568, 800] {
@@ -623,7 +623,7 @@ test "three of Gust's messages cover no control, on a wide screen or a phone" {
 
 test "in a window of any shape, any number of messages leave the controls and a tall card clear" {
   set_time_limit(240s)
-  (tab, world) = (open_paused(), opening_world(is_tall: false))
+  (tab, world) = (open_paused(), opening_world())
   tab.set_frame_rate(10)
   seen = Viewport.of(tab)
   seen.tap(world.bodies[lone_leader(world)].at)

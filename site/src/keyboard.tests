@@ -127,7 +127,7 @@ test "T lifts just the roof that the cursor is on, but not the last, and doesn't
 
 test "T opens the card of the ant or the bud that the cursor is on, even from a slider" {
   set_time_limit(180s)
-  (tab, world) = (open_wide(), opening_world(is_tall: false))
+  (tab, world) = (open_wide(), opening_world())
   tab.focus(css("#quorum"))
   aim_at(tab, world.bodies[ant_named("Fenilia")].at)
   tab.press("t")
@@ -150,7 +150,7 @@ test "T opens the card of the ant or the bud that the cursor is on, even from a 
 
 test "D drags a pebble to the corner, where it stays when the cursor moves on" {
   set_time_limit(180s)
-  (tab, world) = (open_wide(), opening_world(is_tall: false))
+  (tab, world) = (open_wide(), opening_world())
   pebble = world.terrain.pebbles.nearest(vec2(-68, -31))
   aim_at(tab, pebble.at)
   tab.press("d")
@@ -170,7 +170,7 @@ test "D drags a pebble to the corner, where it stays when the cursor moves on" {
 
 test "D brushes from bare sand across a carrier, whose passenger is dropped and lost" {
   set_time_limit(180s)
-  (tab, world) = (open_wide(), opening_world(is_tall: false))
+  (tab, world) = (open_wide(), opening_world())
   passenger = loneliest(world, id => world.colony.ants[id].tie is :carried(_))
   at = world.bodies[passenger].at
   aim_at(tab, at)

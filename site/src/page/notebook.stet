@@ -1,14 +1,10 @@
 // A dialog that explains the picture, and lists the latest moves so that they can be compared.
-import fields { Fields }
 import extra/data_table { Table }
 import widgets/dialog
 import widgets/shortcuts
 import /site/src/viewer/report
 import ./keys
 import ./stage
-
-data MoveRow { number: Int, time: Text, taught: Int, carried: Int }
-MoveRow is Fields
 
 pub view Notebook(on.close) {
   <dialog.Dialog class="notebook" aria-label="Notebook" on.close={on.close()}>
@@ -74,29 +70,21 @@ view Legend() {
 }
 
 view Moves() {
-  live rows = latest_moves()
+  live rows = report.rows_of(stage.current.logbook)
   live columns = [
-    data_table.column("number", "Move", sortable: false),
+    data_table.column("name", "Move", sortable: false),
     data_table.column("time", "Time", sortable: false, numeric: true),
     data_table.column("taught", "Taught", sortable: false, numeric: true),
     data_table.column("carried", "Carried", sortable: false, numeric: true),
+    data_table.column("quorum", "Carry after", sortable: false, numeric: true),
+    data_table.column("patience", "Patience", sortable: false, numeric: true),
   ]
-  live table = data_table.table(@rows, row => "{row.number}", @columns, is_paged: false)
+  live table = data_table.table(@rows, row => row.name, @columns)
 
   <Table
     table={@table}
     label="The latest moves"
     empty="No roof has been lifted yet."
-    cards={false}
+    class="in-pane"
   />
-}
-
-fn latest_moves() -> List<MoveRow> {
-  world = stage.current.world
-  world.record.latest().map(move => MoveRow {
-    number: move.number,
-    time: report.duration_of(move, world.now),
-    taught: move.taught,
-    carried: move.carried,
-  })
 }

@@ -9,10 +9,9 @@ import widgets/toasts
 import /site/src/draw/ink { Ink }
 import /site/src/draw/scene
 import /site/src/sim/body { ticks }
-import /site/src/sim/moves
 import /site/src/viewer/camera { most_zoom }
 import /site/src/viewer/hints
-import /site/src/viewer/session { Refusal, Session, Speed, opening_world }
+import /site/src/viewer/session { Refusal, Session, Speed }
 
 pub var current = first_session()
 var fresh_starts = 0
@@ -21,7 +20,7 @@ var has_gpu: Bool? = none
 
 fn first_session() -> Session {
   (width, height) = Window.size()
-  Session(opening_world(is_tall: height > width), vec2(F32(width), F32(height)))
+  Session.opening(vec2(F32(width), F32(height)))
 }
 
 // A browser may take its GPU away, as after a long sleep, and then have none for a while.
@@ -87,7 +86,7 @@ pub fn start_over() {
 pub fn put_pebbles_back() { @current.put_pebbles_back() }
 
 pub fn gust() {
-  if not moves.gust(edit @current.world) {
+  if not @current.gust() {
     toasts.show("There's no crowded nest with a roof to blow off.")
   }
 }

@@ -1,28 +1,22 @@
-// The record of each move, and the wind that starts the next one.
+// The record of the latest move, and the wind that starts the next one.
 import /site/src/rules/units { Tick, head_count }
 import ./body { ticks }
 import ./census { Census, is_sheltered }
 import ./nests { NestId }
 import ./world { World }
 
-const moves_kept = 6
 const calm_ticks = ticks(15)
 
 // A move lasts from when an ant loses her roof until every ant rests under one.
 pub data Move { number: Int, began: Tick, ended: Tick? = none, taught: Int = 0, carried: Int = 0 }
 
-pub data Record { current: Move = Move { number: 0, began: 0, ended: 0 }, earlier: List<Move> = [] }
+// `moves_begun` is the highest number that a move has been given.
+pub data Record { current: Move = Move { number: 0, began: 0, ended: 0 }, moves_begun: Int = 0 }
 
 pub fn Record.begin(edit self, now: Tick) {
   if @current.ended is none { return }
-  @earlier = @latest()
-  @earlier.truncate(moves_kept - 1)
-  @current = Move { number: @current.number + 1, began: now }
-}
-
-// The newest comes first.
-pub fn Record.latest(self) -> List<Move> {
-  if @current.number == 0 { [] } else { [@current] + @earlier }
+  @moves_begun += 1
+  @current = Move { number: @moves_begun, began: now }
 }
 
 pub fn review(edit world: World) {

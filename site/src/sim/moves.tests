@@ -1,9 +1,11 @@
 import ./world { moving_world, run_for }
 
-fn run_until_move(edit world: World, number: Int) {
+// Returns the move before that one.
+fn run_until_move(edit world: World, number: Int) -> Move {
   for _ in 0..500 {
-    if world.record.current.number == number { return }
+    before = copy world.record.current
     run_for(edit world, 1)
+    if world.record.current.number == number { return before }
   }
 
   panic("move {number} never began")
@@ -13,16 +15,15 @@ test "the wind sends the colony out to two nests, back to one, and out again" {
   set_time_limit(120s)
   var world = moving_world(seconds: 0)
   world.is_windy = true
-  run_until_move(edit world, 2)
-  first = world.record.earlier[0]
+  first = run_until_move(edit world, 2)
   expect world.terrain.nests.map(nest => nest.has_roof) == [true, false, false]
   expect first.taught + first.carried + world.tree.families.size == head_count
   expect first.carried > 3 * first.taught > 600
   expect world.tree.families.all((_, family) => family.retired is not none)
 
-  run_until_move(edit world, 3)
+  second = run_until_move(edit world, 3)
   expect world.terrain.nests.map(nest => nest.has_roof) == [false, true, true]
-  expect world.record.earlier.map(move => move.number) == [2, 1]
+  expect [second.number, first.number] == [2, 1]
   expect world.tree.families.all((_, family) => family.to == :old_oak)
 }
 

@@ -80,6 +80,9 @@ fn World.step_busy_ants(edit self) {
   @stumped_for = if is_stumped { @stumped_for + 1 } else { 0 }
 }
 
+// How long ago the latest move began.
+pub fn World.move_time(self) -> Tick { @now - @record.current.began }
+
 // Everyone who isn't resting.
 pub fn World.busy_ants(self) -> List<AntId> {
   claim result.is_empty() == every id in 0..head_count { @bodies[id].task is :resting }

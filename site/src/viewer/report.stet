@@ -1,9 +1,10 @@
 // The move so far, in words.
+import fields { Fields }
 import /site/src/rules/units { Tick, ticks_per_second }
 import /site/src/sim/body { ticks }
 import /site/src/sim/census { Census }
-import /site/src/sim/moves { Move }
 import /site/src/sim/world { World }
+import ./logbook { Logbook, Span, Try }
 
 // Scouts who have pebbles to go by find a way well within this time.
 const long_search = ticks(30)
@@ -50,10 +51,34 @@ test "the headline follows the move" {
   expect stage_of(Census { sheltered: 8, running: 1 }).starts_with("The last ants")
 }
 
-pub fn duration_of(move: Move, now: Tick) -> Text {
-  seconds = ((move.ended else now) - move.began) / ticks_per_second
-  "{seconds / 60}:{(seconds % 60).zero_pad(2)}{if move.ended is none { " so far" } else { "" }}"
+pub fn minutes_and_seconds(time: Tick) -> Text {
+  seconds = time / ticks_per_second
+  "{seconds / 60}:{(seconds % 60).zero_pad(2)}"
 }
 
-expect duration_of(Move { number: 1, began: 100, ended: 2079 }, now: 9000) == "1:05"
-expect duration_of(Move { number: 1, began: 100 }, now: 9000) == "4:56 so far"
+expect minutes_and_seconds(1979) == "1:05"
+
+// One of the notebook's rows.
+pub data Row { name: Text, time: Text, taught: Int, carried: Int, quorum: Text, patience: Text }
+pub Row is Fields
+
+pub fn rows_of(logbook: Logbook) -> List<Row> {
+  logbook.rows.map(row => Row {
+    name: "{row.move.number}",
+    time: duration_of(row),
+    taught: row.move.taught,
+    carried: row.move.carried,
+    quorum: settings_of(row.quorum, unit: ""),
+    patience: settings_of(row.patience, unit: " s"),
+  })
+}
+
+fn duration_of(row: Try) -> Text {
+  time = minutes_and_seconds(row.time)
+  if row.move.ended is none { "{time} so far" } else { time }
+}
+
+fn settings_of(span: Span?, unit: Str) -> Text {
+  Span { least, most } = span else return "–"
+  if least == most { "{least}{unit}" } else { "{least}–{most}{unit}" }
+}

@@ -4,9 +4,11 @@ import extra/gestures { Motion }
 import /site/src/sim/body { tick_seconds, ticks }
 import /site/src/sim/brushing
 import /site/src/sim/families { Lineage }
+import /site/src/sim/moves
 import /site/src/sim/world { World }
 import ./camera { Camera }
 import ./cursor { Cursor }
+import ./logbook { Logbook }
 import ./picking { Subject, Target }
 import ./story { Story }
 
@@ -31,6 +33,7 @@ pub type Gaze = free | tracking(zoom: F32) | overview
 pub data Session {
   world: World,
   camera: Camera,
+  logbook: Logbook = Logbook(),
   pointer: Vec2? = none,
   grip: Grip? = none,
   cursor: Cursor = Cursor {},
@@ -45,12 +48,12 @@ pub fn Session.new(world: World, window: Vec2) -> Session {
   Session { camera: Camera { half_size: world.terrain.half_size, window }, world }
 }
 
-pub fn opening_world(is_tall: Bool) -> World {
-  var opening = World.new(1, is_tall)
-  opening.is_windy = true
-  _ = opening.lift_roof(:old_oak)
-  for _ in 0..head_start { opening.step() }
-  opening
+pub fn Session.opening(window: Vec2) -> Session {
+  var session = Session(World.new(1, is_tall: window.y > window.x), window)
+  session.world.is_windy = true
+  _ = session.gust()
+  for _ in 0..head_start { session.step() }
+  session
 }
 
 // A new colony rests on new sand, with the viewer's settings kept.
@@ -70,12 +73,25 @@ pub fn Session.put_pebbles_back(edit self) {
   @world.terrain.put_pebbles_back()
 }
 
+// Returns false if no roof has changed.
+pub fn Session.gust(edit self) -> Bool {
+  if not moves.gust(edit @world) { return false }
+  @logbook.note_new_move(@world)
+  true
+}
+
+fn Session.step(edit self) {
+  @world.step()
+  @logbook.note_tick(@world)
+  @logbook.note_new_move(@world)
+}
+
 pub fn Session.advance(edit self, seconds: F32) {
   if not @is_paused { @between += seconds * F32(@speed.times) / tick_seconds }
   while @between >= 1 {
     // A brush that's held still goes on keeping ants away.
     for at in @brushes() { brushing.sweep(edit @world, at, at) }
-    @world.step()
+    @step()
     @between -= 1
   }
 
@@ -199,6 +215,7 @@ pub fn Session.tap(edit self, point: Vec2) -> Refusal? {
     return :last_roof
   }
 
+  @logbook.note_new_move(@world)
   none
 }
 

@@ -6,6 +6,22 @@ import ./hints
 // One of the world's units is two pixels in this window.
 const window = vec2(728, 440)
 
+// The opening screen, paused before anything has moved.
+pub fn open_session() -> Session { Session { ..Session.opening(window), is_paused: true } }
+
+pub fn opening_world() -> World { open_session().world }
+
+pub fn play_for(edit session: Session, seconds: Int) {
+  session.is_paused = false
+  for _ in 0..seconds * 30 { session.advance(tick_seconds) }
+  session.is_paused = true
+}
+
+pub fn play_to_end(edit session: Session) {
+  session.is_paused = false
+  while session.world.record.current.ended is none { session.advance(tick_seconds) }
+}
+
 fn pixel_at(at: Vec2) -> Vec2 { window / 2 + at * 2 }
 
 fn stroke(from: Vec2, to: Vec2, fingers: Size = 1) -> Motion {

@@ -1,0 +1,44 @@
+// The notebook's rows, with one for each try of a move.
+import /site/src/rules/units { Tick, ticks_per_second }
+import /site/src/sim/moves { Move }
+import /site/src/sim/world { World }
+
+const rows_kept = 6
+
+// The least and the greatest that a slider has been set to.
+pub data Span { least: Int, most: Int }
+
+fn widened(span: Span?, setting: Int) -> Span {
+  was = span else return Span { least: setting, most: setting }
+  Span { least: min(was.least, setting), most: max(was.most, setting) }
+}
+
+// `time` is how long it has been played for, and it has no settings until that's more than 0.
+pub data Try { move: Move, time: Tick = 0, quorum: Span? = none, patience: Span? = none }
+
+fn Try.note_tick(edit self, world: World) {
+  @move = world.record.current
+  @time = world.move_time()
+  @quorum = widened(@quorum, world.temperament.quorum)
+  @patience = widened(@patience, world.temperament.patience / ticks_per_second)
+}
+
+// The newest row comes first, and is the current try.
+pub type Logbook { pub readonly rows: List<Try> = [] }
+
+pub fn Logbook.new() -> Logbook { Logbook {} }
+
+pub fn Logbook.is_under_way(self) -> Bool {
+  @rows.first() is some(current) and current.move.ended is none
+}
+
+pub fn Logbook.note_tick(edit self, world: World) {
+  if @is_under_way() { @rows[0].note_tick(world) }
+}
+
+// Adds a row if a move has just begun.
+pub fn Logbook.note_new_move(edit self, world: World) {
+  if @is_under_way() or world.record.current.ended is not none { return }
+  @rows.insert(0, Try { move: world.record.current })
+  @rows.truncate(rows_kept)
+}
