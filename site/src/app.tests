@@ -308,7 +308,8 @@ test "the notebook lists the moves, and starting over clears the sand" {
   (tab, world) = (open_paused(), opening_world())
   tab.click("Notebook")
   move = world.record.current
-  expect tab.texts(css(".notebook td")) == ["1", "3:30 so far", "{move.taught}", "{move.carried}", "8", "5 s"]
+  expect tab.texts(css(".notebook td"))
+    == ["1", "3:30 so far", "{move.taught}", "{move.carried}", "8", "5 s", "No"]
 
   tab.click("Start over on new sand")
   redraw(tab)

@@ -78,6 +78,7 @@ view Moves() {
     data_table.column("carried", "Carried", sortable: false, numeric: true),
     data_table.column("quorum", "Carry after", sortable: false, numeric: true),
     data_table.column("patience", "Patience", sortable: false, numeric: true),
+    data_table.column("meddled", "Meddled", sortable: false),
   ]
   live table = data_table.table(@rows, row => row.name, @columns)
 

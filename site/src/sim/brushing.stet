@@ -11,7 +11,8 @@ pub const brush_radius: F32 = 5
 // A pupil is beside her leader while she's this close, as one who's studying still is.
 const pair_distance: F32 = 6
 
-pub fn sweep(edit world: World, from: Vec2, to: Vec2) {
+// Returns false if it reached no ant.
+pub fn sweep(edit world: World, from: Vec2, to: Vec2) -> ignorable Bool {
   // They're all chosen first, so that a pair who are parted aren't then swept as two lone ants.
   swept = List.filled_by(head_count, id => AntId(id)).filter(id => is_swept(world, id, from, to))
   for id in swept {
@@ -25,6 +26,8 @@ pub fn sweep(edit world: World, from: Vec2, to: Vec2) {
       throw(edit world, id, way)
     }
   }
+
+  not swept.is_empty()
 }
 
 fn is_swept(world: World, id: AntId, from: Vec2, to: Vec2) -> Bool {

@@ -42,10 +42,12 @@ pub fn Pebbles.nearest(self, at: Vec2) -> read Pebble {
   @all[@nearest_in_cell[row * cells_across + column]]
 }
 
-pub fn Pebbles.move(edit self, id: Size, to: Vec2) {
-  if @all[id].at == to { return }
+// Returns false if it's there already.
+pub fn Pebbles.move(edit self, id: Size, to: Vec2) -> ignorable Bool {
+  if @all[id].at == to { return false }
   @all[id].at = to
   @nearest_in_cell = find_nearest_in_cells(@all)
+  true
 }
 
 test "the nearest pebble is still found after one has moved" {

@@ -61,8 +61,8 @@ pub fn Terrain.nearest_shelter(self, at: Vec2) -> Nest {
 
 pub fn Terrain.keep_inside(self, at: Vec2) -> Vec2 { at.min(@half_size).max(@half_size * -1) }
 
-// A pebble can go anywhere on the sand, but not into a nest.
-pub fn Terrain.move_pebble(edit self, id: Size, to: Vec2) {
+// A pebble can go anywhere on the sand, but not into a nest. Returns false if it hasn't moved.
+pub fn Terrain.move_pebble(edit self, id: Size, to: Vec2) -> ignorable Bool {
   var at = @keep_inside(to)
   for nest in @nests {
     clearance = nest_radius + @pebbles.all[id].radius + 2
@@ -73,7 +73,10 @@ pub fn Terrain.move_pebble(edit self, id: Size, to: Vec2) {
   @pebbles.move(id, at)
 }
 
-pub fn Terrain.put_pebbles_back(edit self) { @pebbles = @scattered }
+// Returns false if none had been moved.
+pub fn Terrain.put_pebbles_back(edit self) -> ignorable Bool {
+  replace(edit @pebbles, @scattered).all != @scattered.all
+}
 
 test "a pebble that's put anywhere lands on the sand" (seed: u8, x: i16, y: i16) {
   var dice = Dice(seed)

@@ -14,7 +14,13 @@ fn widened(span: Span?, setting: Int) -> Span {
 }
 
 // `time` is how long it has been played for, and it has no settings until that's more than 0.
-pub data Try { move: Move, time: Tick = 0, quorum: Span? = none, patience: Span? = none }
+pub data Try {
+  move: Move,
+  time: Tick = 0,
+  quorum: Span? = none,
+  patience: Span? = none,
+  is_meddled: Bool = false,
+}
 
 fn Try.note_tick(edit self, world: World) {
   @move = world.record.current
@@ -34,6 +40,10 @@ pub fn Logbook.is_under_way(self) -> Bool {
 
 pub fn Logbook.note_tick(edit self, world: World) {
   if @is_under_way() { @rows[0].note_tick(world) }
+}
+
+pub fn Logbook.note_meddling(edit self) {
+  if @is_under_way() { @rows[0].is_meddled = true }
 }
 
 // Adds a row if a move has just begun.

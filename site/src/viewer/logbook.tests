@@ -1,7 +1,7 @@
 // What the notebook's rows say.
 import shading { vec2 }
 import ./report { rows_of }
-import ./session { Session, open_session, play_for, play_to_end }
+import ./session { Session, drag, open_session, pixel_at, play_for, play_to_end, put_cursor_on }
 
 test "a row gives the least and the greatest settings at which time passed during its move" {
   set_time_limit(120s)
@@ -35,4 +35,49 @@ test "each move gets a row as its roof comes off, and the latest six are kept" {
 
   expect rows_of(session.logbook).map(row => "{row.name} {row.time}")
     == ["7 0:01", "6 0:01", "5 0:01", "4 0:01", "3 0:01", "2 0:01"]
+}
+
+type Deed = brush_ants | move_pebble | lift_roof | replace_roof | gust | separate
+
+test "a row says that the viewer meddled once they've changed an ant, a pebble or a roof" {
+  set_time_limit(120s)
+  var session = open_session()
+  expect rows_of(session.logbook)[0].meddled == "No"
+  match each(Deed.all) {
+    :brush_ants => drag(edit session, vec2(-128, 10), vec2(-120, 10))
+    :move_pebble => drag(edit session, vec2(-68, -31), vec2(-68, -32))
+    :lift_roof => expect session.tap(pixel_at(vec2(114, -58))) is none
+    :replace_roof => expect session.tap(pixel_at(vec2(-128, 10))) is none
+    :gust => expect session.gust()
+    :separate => expect session.watch_a_lesson() and session.separate_followed()
+  }
+
+  expect rows_of(session.logbook).map(row => row.meddled) == ["Yes"]
+}
+
+test "taking hold of a pebble anywhere doesn't move it, and isn't meddling" {
+  var session = Session(World.new(1), vec2(1100, 588))
+  expect session.gust()
+  for pebble in copy session.world.terrain.pebbles.all {
+    put_cursor_on(edit session, pebble.at + vec2(0.7, -1.1))
+    session.toggle_cursor_drag()
+    session.steer_cursor(0.0)
+    session.toggle_cursor_drag()
+  }
+
+  session.put_pebbles_back()
+  expect rows_of(session.logbook).map(row => row.meddled) == ["No"]
+}
+
+test "what's done between moves isn't meddling, and nor is lifting the roof that begins one" {
+  var session = Session(World.new(1), vec2(728, 440))
+  expect session.gust()
+  session.world.replace_roof(:old_oak)
+  play_to_end(edit session)
+  drag(edit session, vec2(-68, -31), vec2(0, 0))
+  expect session.tap(pixel_at(vec2(-128, 10))) is none
+  expect rows_of(session.logbook).map(row => row.meddled) == ["No", "No"]
+
+  session.put_pebbles_back()
+  expect rows_of(session.logbook).map(row => row.meddled) == ["Yes", "No"]
 }

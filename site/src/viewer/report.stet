@@ -59,7 +59,16 @@ pub fn minutes_and_seconds(time: Tick) -> Text {
 expect minutes_and_seconds(1979) == "1:05"
 
 // One of the notebook's rows.
-pub data Row { name: Text, time: Text, taught: Int, carried: Int, quorum: Text, patience: Text }
+pub data Row {
+  name: Text,
+  time: Text,
+  taught: Int,
+  carried: Int,
+  quorum: Text,
+  patience: Text,
+  meddled: Text,
+}
+
 pub Row is Fields
 
 pub fn rows_of(logbook: Logbook) -> List<Row> {
@@ -70,6 +79,7 @@ pub fn rows_of(logbook: Logbook) -> List<Row> {
     carried: row.move.carried,
     quorum: settings_of(row.quorum, unit: ""),
     patience: settings_of(row.patience, unit: " s"),
+    meddled: if row.is_meddled { "Yes" } else { "No" },
   })
 }
 

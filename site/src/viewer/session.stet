@@ -70,14 +70,20 @@ pub fn Session.start_over(edit self, seed: u32) {
 // The cursor lets go of a pebble, which would otherwise jump straight back to it.
 pub fn Session.put_pebbles_back(edit self) {
   if @cursor.grip is some(:pebble(_, _)) { @cursor.grip = none }
-  @world.terrain.put_pebbles_back()
+  if @world.terrain.put_pebbles_back() { @note_meddling() }
 }
 
 // Returns false if no roof has changed.
 pub fn Session.gust(edit self) -> Bool {
   if not moves.gust(edit @world) { return false }
-  @logbook.note_new_move(@world)
+  @note_meddling()
   true
+}
+
+// This is called just when the viewer has changed an ant, a pebble or a roof.
+fn Session.note_meddling(edit self) {
+  @logbook.note_meddling()
+  @logbook.note_new_move(@world)
 }
 
 fn Session.step(edit self) {
@@ -90,7 +96,7 @@ pub fn Session.advance(edit self, seconds: F32) {
   if not @is_paused { @between += seconds * F32(@speed.times) / tick_seconds }
   while @between >= 1 {
     // A brush that's held still goes on keeping ants away.
-    for at in @brushes() { brushing.sweep(edit @world, at, at) }
+    for at in @brushes() { @pull(:brush, at, at) }
     @step()
     @between -= 1
   }
@@ -150,7 +156,12 @@ pub fn Session.separate_followed(edit self) -> ignorable Bool {
   claim result or identical(self, old self)
 
   id = @followed?.ant else return false
-  brushing.separate(edit @world, id, @world.bodies[id].facing.perpendicular())
+  if not brushing.separate(edit @world, id, @world.bodies[id].facing.perpendicular()) {
+    return false
+  }
+
+  @note_meddling()
+  true
 }
 
 // The pointer and the cursor may each hold one.
@@ -186,11 +197,15 @@ pub fn Session.drag(edit self, motion: Motion, moves_view: Bool) {
 
 // What a drag does to the world, whether it's the pointer's or the cursor's.
 fn Session.pull(edit self, grip: Grip, from: Vec2, to: Vec2) {
-  match grip {
+  has_changed = match grip {
+    // Rounding would otherwise shift a pebble that's only being held.
+    :pebble(id, offset) if to - @world.terrain.pebbles.all[id].at == offset => false
     :pebble(id, offset) => @world.terrain.move_pebble(id, to - offset)
     :brush => brushing.sweep(edit @world, from, to)
-    :view => {}
+    :view => false
   }
+
+  if has_changed { @note_meddling() }
 }
 
 fn Session.grip_at(self, point: Vec2) -> Grip {
@@ -215,7 +230,7 @@ pub fn Session.tap(edit self, point: Vec2) -> Refusal? {
     return :last_roof
   }
 
-  @logbook.note_new_move(@world)
+  @note_meddling()
   none
 }
 

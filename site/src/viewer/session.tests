@@ -22,7 +22,7 @@ pub fn play_to_end(edit session: Session) {
   while session.world.record.current.ended is none { session.advance(tick_seconds) }
 }
 
-fn pixel_at(at: Vec2) -> Vec2 { window / 2 + at * 2 }
+pub fn pixel_at(at: Vec2) -> Vec2 { window / 2 + at * 2 }
 
 fn stroke(from: Vec2, to: Vec2, fingers: Size = 1) -> Motion {
   (end, moved) = (pixel_at(to), (to - from) * 2)
@@ -136,6 +136,11 @@ test "the card tells of a tapped bud until its family fades, and then of its ant
   expect session.card()?.kin is none and session.spotlit_family() is none
 }
 
+pub fn drag(edit session: Session, from: Vec2, to: Vec2) {
+  session.drag(stroke(from, to), moves_view: false)
+  session.grip = none
+}
+
 // Holds one of the cursor's keys, with this many frames in each second.
 fn hold_key(edit session: Session, way: Vec2, seconds: Int, frame_rate: Int = 20) {
   session.push_cursor("key", way, 0.0)
@@ -160,7 +165,7 @@ test "at any zoom, the cursor gets to each corner of the sand, and is in view th
   }
 }
 
-fn put_cursor_on(edit session: Session, place: Vec2) {
+pub fn put_cursor_on(edit session: Session, place: Vec2) {
   session.shift_cursor((place - session.cursor_place()) * session.camera.scale())
 }
 
