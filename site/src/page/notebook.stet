@@ -70,7 +70,7 @@ view Legend() {
 }
 
 view Moves() {
-  live rows = report.rows_of(stage.current.logbook)
+  live rows = report.rows_of(stage.current.history.logbook)
   live columns = [
     data_table.column("name", "Move", sortable: false),
     data_table.column("time", "Time", sortable: false, numeric: true),

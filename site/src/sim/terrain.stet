@@ -44,6 +44,12 @@ pub fn Terrain.step(edit self) {
   }
 }
 
+pub fn Terrain.finish_moving_roofs(edit self) {
+  for edit nest in @nests {
+    nest.openness = if nest.has_roof { 0 } else { 1 }
+  }
+}
+
 pub fn Terrain.nest(self, id: NestId) -> read Nest { @nests[Int(id)] }
 
 pub fn Terrain.nest_at(self, at: Vec2) -> NestId? {

@@ -80,6 +80,17 @@ fn World.step_busy_ants(edit self) {
   @stumped_for = if is_stumped { @stumped_for + 1 } else { 0 }
 }
 
+// Becomes as it was at another time, but keeps the viewer's settings, and uses no move's number
+// twice.
+pub fn World.restore(edit self, other: World) {
+  self = World {
+    ..other,
+    temperament: @temperament,
+    is_windy: @is_windy,
+    record: Record { ..other.record, moves_begun: @record.moves_begun },
+  }
+}
+
 // How long ago the latest move began.
 pub fn World.move_time(self) -> Tick { @now - @record.current.began }
 

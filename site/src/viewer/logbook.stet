@@ -13,9 +13,10 @@ fn widened(span: Span?, setting: Int) -> Span {
   Span { least: min(was.least, setting), most: max(was.most, setting) }
 }
 
-// `time` is how long it has been played for, and it has no settings until that's more than 0.
+// A move's `nth` try has been played for `time`, and has no settings until that's more than 0.
 pub data Try {
   move: Move,
+  nth: Int = 1,
   time: Tick = 0,
   quorum: Span? = none,
   patience: Span? = none,
@@ -46,9 +47,22 @@ pub fn Logbook.note_meddling(edit self) {
   if @is_under_way() { @rows[0].is_meddled = true }
 }
 
-// Adds a row if a move has just begun.
-pub fn Logbook.note_new_move(edit self, world: World) {
-  if @is_under_way() or world.record.current.ended is not none { return }
-  @rows.insert(0, Try { move: world.record.current })
-  @rows.truncate(rows_kept)
+pub fn Logbook.add_move(edit self, world: World) {
+  @add(Try { move: world.record.current }, parent: none)
+}
+
+// Begins another try of the move in the row `parent`, with what that had recorded `so_far`.
+pub fn Logbook.add_try(edit self, so_far: Try, parent: Size) {
+  latest = @rows.filter(row => row.move.number == so_far.move.number).map(row => row.nth).max()
+    else panic("its parent is a try of that move")
+  @add(Try { ..so_far, nth: latest + 1 }, parent)
+}
+
+fn Logbook.add(edit self, take row: Try, parent: Size?) {
+  if @rows.size == rows_kept {
+    oldest = rows_kept - 1
+    _ = @rows.remove(if parent == oldest { oldest - 1 } else { oldest })
+  }
+
+  @rows.insert(0, row)
 }

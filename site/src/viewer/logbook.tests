@@ -8,32 +8,32 @@ test "a row gives the least and the greatest settings at which time passed durin
   var session = open_session()
   session.world.temperament.quorum = 30
   play_for(edit session, 0)
-  expect rows_of(session.logbook).map(row => (row.quorum, row.patience)) == [("8", "5 s")]
+  expect rows_of(session.history.logbook).map(row => (row.quorum, row.patience)) == [("8", "5 s")]
 
   (session.world.temperament.quorum, session.world.temperament.patience) = (2, 9 * 30)
   play_for(edit session, 1)
   session.world.temperament.quorum = 5
   play_to_end(edit session)
-  ended = rows_of(session.logbook)
+  ended = rows_of(session.history.logbook)
   expect ended.map(row => (row.quorum, row.patience)) == [("2–8", "5–9 s")]
 
   session.world.temperament.quorum = 30
   play_for(edit session, 5)
-  expect rows_of(session.logbook) == ended
+  expect rows_of(session.history.logbook) == ended
 }
 
 test "each move gets a row as its roof comes off, and the latest six are kept" {
   var session = Session(World.new(1), vec2(728, 440))
-  expect session.logbook.rows.is_empty()
+  expect session.history.logbook.rows.is_empty()
   for _ in 0..7 {
     expect session.gust()
-    [row, ..] = rows_of(session.logbook) else panic("it has a row")
+    [row, ..] = rows_of(session.history.logbook) else panic("it has a row")
     expect (row.time, row.quorum, row.patience) == ("0:00 so far", "–", "–")
     session.world.replace_roof(:old_oak)
     play_to_end(edit session)
   }
 
-  expect rows_of(session.logbook).map(row => "{row.name} {row.time}")
+  expect rows_of(session.history.logbook).map(row => "{row.name} {row.time}")
     == ["7 0:01", "6 0:01", "5 0:01", "4 0:01", "3 0:01", "2 0:01"]
 }
 
@@ -42,7 +42,7 @@ type Deed = brush_ants | move_pebble | lift_roof | replace_roof | gust | separat
 test "a row says that the viewer meddled once they've changed an ant, a pebble or a roof" {
   set_time_limit(120s)
   var session = open_session()
-  expect rows_of(session.logbook)[0].meddled == "No"
+  expect rows_of(session.history.logbook)[0].meddled == "No"
   match each(Deed.all) {
     :brush_ants => drag(edit session, vec2(-128, 10), vec2(-120, 10))
     :move_pebble => drag(edit session, vec2(-68, -31), vec2(-68, -32))
@@ -52,7 +52,7 @@ test "a row says that the viewer meddled once they've changed an ant, a pebble o
     :separate => expect session.watch_a_lesson() and session.separate_followed()
   }
 
-  expect rows_of(session.logbook).map(row => row.meddled) == ["Yes"]
+  expect rows_of(session.history.logbook).map(row => row.meddled) == ["Yes"]
 }
 
 test "taking hold of a pebble anywhere doesn't move it, and isn't meddling" {
@@ -66,7 +66,7 @@ test "taking hold of a pebble anywhere doesn't move it, and isn't meddling" {
   }
 
   session.put_pebbles_back()
-  expect rows_of(session.logbook).map(row => row.meddled) == ["No"]
+  expect rows_of(session.history.logbook).map(row => row.meddled) == ["No"]
 }
 
 test "what's done between moves isn't meddling, and nor is lifting the roof that begins one" {
@@ -76,8 +76,8 @@ test "what's done between moves isn't meddling, and nor is lifting the roof that
   play_to_end(edit session)
   drag(edit session, vec2(-68, -31), vec2(0, 0))
   expect session.tap(pixel_at(vec2(-128, 10))) is none
-  expect rows_of(session.logbook).map(row => row.meddled) == ["No", "No"]
+  expect rows_of(session.history.logbook).map(row => row.meddled) == ["No", "No"]
 
   session.put_pebbles_back()
-  expect rows_of(session.logbook).map(row => row.meddled) == ["Yes", "No"]
+  expect rows_of(session.history.logbook).map(row => row.meddled) == ["Yes", "No"]
 }

@@ -72,20 +72,34 @@ pub data Row {
 pub Row is Fields
 
 pub fn rows_of(logbook: Logbook) -> List<Row> {
-  logbook.rows.map(row => Row {
-    name: "{row.move.number}",
-    time: duration_of(row),
+  List.filled_by(logbook.rows.size, index => row_of(logbook.rows[index], is_current: index == 0))
+}
+
+fn row_of(row: Try, is_current: Bool) -> Row {
+  Row {
+    name: name_of(row),
+    time: duration_of(row, is_current),
     taught: row.move.taught,
     carried: row.move.carried,
     quorum: settings_of(row.quorum, unit: ""),
     patience: settings_of(row.patience, unit: " s"),
     meddled: if row.is_meddled { "Yes" } else { "No" },
-  })
+  }
 }
 
-fn duration_of(row: Try) -> Text {
+pub fn name_of(row: Try) -> Text {
+  if row.nth == 1 { "{row.move.number}" } else { "{row.move.number} try {row.nth}" }
+}
+
+fn duration_of(row: Try, is_current: Bool) -> Text {
   time = minutes_and_seconds(row.time)
-  if row.move.ended is none { "{time} so far" } else { time }
+  if row.move.ended is not none {
+    time
+  } else if is_current {
+    "{time} so far"
+  } else {
+    "left at {time}"
+  }
 }
 
 fn settings_of(span: Span?, unit: Str) -> Text {

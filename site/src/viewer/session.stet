@@ -8,7 +8,7 @@ import /site/src/sim/moves
 import /site/src/sim/world { World }
 import ./camera { Camera }
 import ./cursor { Cursor }
-import ./logbook { Logbook }
+import ./history { History }
 import ./picking { Subject, Target }
 import ./story { Story }
 
@@ -33,7 +33,7 @@ pub type Gaze = free | tracking(zoom: F32) | overview
 pub data Session {
   world: World,
   camera: Camera,
-  logbook: Logbook = Logbook(),
+  history: History = History(),
   pointer: Vec2? = none,
   grip: Grip? = none,
   cursor: Cursor = Cursor {},
@@ -70,26 +70,25 @@ pub fn Session.start_over(edit self, seed: u32) {
 // The cursor lets go of a pebble, which would otherwise jump straight back to it.
 pub fn Session.put_pebbles_back(edit self) {
   if @cursor.grip is some(:pebble(_, _)) { @cursor.grip = none }
-  if @world.terrain.put_pebbles_back() { @note_meddling() }
+  if @world.terrain.put_pebbles_back() { @history.note_meddling(@world) }
 }
 
 // Returns false if no roof has changed.
 pub fn Session.gust(edit self) -> Bool {
   if not moves.gust(edit @world) { return false }
-  @note_meddling()
+  @history.note_meddling(@world)
   true
 }
 
-// This is called just when the viewer has changed an ant, a pebble or a roof.
-fn Session.note_meddling(edit self) {
-  @logbook.note_meddling()
-  @logbook.note_new_move(@world)
+// Shows the world at one of the timeline's positions.
+pub fn Session.go_to(edit self, position: Size) {
+  @history.go_to(position, edit @world)
+  (@is_paused, @grip, @cursor.grip) = (true, none, none)
 }
 
 fn Session.step(edit self) {
   @world.step()
-  @logbook.note_tick(@world)
-  @logbook.note_new_move(@world)
+  @history.note_tick(@world)
 }
 
 pub fn Session.advance(edit self, seconds: F32) {
@@ -125,10 +124,14 @@ pub fn Session.watch_a_lesson(edit self) -> Bool {
   true
 }
 
-// A bud that was tapped is shown in place of its ant's latest, until its family fades.
+// A bud that was tapped is shown in place of its ant's latest, until its family fades. At an
+// earlier stop it may not have grown yet, and in another try its place may be another ant's.
 fn Session.tapped_bud(self) -> Lineage? {
-  bud = (try @followed).bud
-  if (try @world.tree.family_of(bud)).retired is none { bud } else { none }
+  subject = try @followed
+  bud = try subject.bud
+  family = try @world.tree.family_of(bud)
+  is_hers = family.branches.get(bud.branch)?.ant == subject.ant
+  if is_hers and family.retired is none { bud } else { none }
 }
 
 // What the card says of the ant who's followed.
@@ -160,7 +163,7 @@ pub fn Session.separate_followed(edit self) -> ignorable Bool {
     return false
   }
 
-  @note_meddling()
+  @history.note_meddling(@world)
   true
 }
 
@@ -205,7 +208,7 @@ fn Session.pull(edit self, grip: Grip, from: Vec2, to: Vec2) {
     :view => false
   }
 
-  if has_changed { @note_meddling() }
+  if has_changed { @history.note_meddling(@world) }
 }
 
 fn Session.grip_at(self, point: Vec2) -> Grip {
@@ -230,7 +233,7 @@ pub fn Session.tap(edit self, point: Vec2) -> Refusal? {
     return :last_roof
   }
 
-  @note_meddling()
+  @history.note_meddling(@world)
   none
 }
 

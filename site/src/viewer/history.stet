@@ -1,0 +1,82 @@
+// The latest move's past: the stops that the viewer can go back to, and the tries that start there.
+import /site/src/rules/units { Tick, ticks_per_second }
+import /site/src/sim/world { World }
+import ./logbook { Logbook, Try }
+
+const stop_spacing = 15 * ticks_per_second
+
+// These are kept besides the move's start.
+const stops_kept = 40
+
+// The world and its try's row, as they stood on reaching a time.
+data Stop { world: Frozen<World>, row: Try }
+
+// The present is put by while an earlier stop is shown.
+data Lookback { stop: Size, present: Frozen<World> }
+
+// The last of the `stops` is the present too, until time passes or the viewer meddles.
+pub type History {
+  pub readonly logbook: Logbook = Logbook(),
+  stops: List<Stop> = [],
+  is_last_stop_present: Bool = false,
+  lookback: Lookback? = none,
+}
+
+pub fn History.new() -> History { History {} }
+
+// The timeline's positions run from 0, for the move's start, to this one.
+pub fn History.present_position(self) -> Size {
+  if @is_last_stop_present { @stops.size - 1 } else { @stops.size }
+}
+
+pub fn History.position(self) -> Size { @lookback?.stop else @present_position() }
+
+// Puts the world of that position in the place of the one that's shown.
+pub fn History.go_to(edit self, position: Size, edit world: World) {
+  require position <= @present_position()
+
+  present = @lookback.take()?.present else Frozen.of(world)
+  if position == @present_position() { return world.restore(present.value) }
+  @lookback = Lookback { stop: position, present }
+  world.restore(@stops[position].world.value)
+}
+
+// This is called after each of the world's ticks.
+pub fn History.note_tick(edit self, world: World) {
+  @move_on()
+  @logbook.note_tick(world)
+  if @logbook.is_under_way() and world.move_time() % stop_spacing == 0 { @add_stop(world) }
+  @note_new_move(world)
+}
+
+// This is called just when the viewer has changed an ant, a pebble or a roof.
+pub fn History.note_meddling(edit self, world: World) {
+  @move_on()
+  @logbook.note_meddling()
+  @note_new_move(world)
+}
+
+// The world that's shown has changed. If it was an earlier stop's, a new try has begun there.
+fn History.move_on(edit self) {
+  @is_last_stop_present = false
+  stop = @lookback.take()?.stop else return
+  @stops.truncate(stop + 1)
+  @logbook.add_try(@stops[stop].row, parent: 0)
+}
+
+fn History.note_new_move(edit self, world: World) {
+  if @logbook.is_under_way() or world.record.current.ended is not none { return }
+  @logbook.add_move(world)
+  @stops.clear()
+
+  // A roof takes a moment to rise, and the start would otherwise be drawn with it still on.
+  var start = world
+  start.terrain.finish_moving_roofs()
+  @add_stop(start)
+}
+
+fn History.add_stop(edit self, world: World) {
+  if @stops.size > stops_kept { _ = @stops.remove(1) }
+  @stops.push(Stop { world: Frozen.of(world), row: @logbook.rows[0] })
+  @is_last_stop_present = true
+}

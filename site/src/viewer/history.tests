@@ -1,0 +1,174 @@
+// The ticket's cases, on a session with no page.
+import shading { vec2 }
+import /site/src/sim/census { Census }
+import /site/src/sim/families { Lineage }
+import ./picking { Subject }
+import ./report { minutes_and_seconds, rows_of }
+import ./session { Session, drag, open_session, pixel_at, play_for, play_to_end, put_cursor_on }
+
+const thyme = vec2(114, -58)
+const corner = vec2(-165, -95)
+
+// The time of each of the timeline's positions.
+fn times_of(session: Session) -> List<Text> {
+  var looker = copy session, times = List<Text>()
+  for position in 0..=session.history.present_position() {
+    looker.go_to(position)
+    times.push(minutes_and_seconds(looker.world.move_time()))
+  }
+
+  times
+}
+
+fn every_15_seconds(first: Int, last: Int) -> List<Text> {
+  List.filled_by((last - first) / 15 + 1, k => minutes_and_seconds(Size((first + k * 15) * 30)))
+}
+
+fn choose(edit session: Session, time: Str) {
+  session.go_to(times_of(session).find(time) else panic("there's no stop at {time}"))
+}
+
+fn return_to_present(edit session: Session) { session.go_to(session.history.present_position()) }
+
+fn summary(session: Session) -> List<Text> {
+  rows_of(session.history.logbook).map(row => "{row.name}: {row.time}, {row.quorum}, {row.meddled}")
+}
+
+fn buds_of(world: World) -> Int {
+  world.tree.families.values().sum(family => family.branches.size)
+}
+
+test "looking back shows the move as it stood, and changes nothing" {
+  set_time_limit(120s)
+  var session = open_session()
+  var undisturbed = copy session
+  expect times_of(session) == every_15_seconds(0, 210)
+
+  choose(edit session, "0:00")
+  expect Census.of(session.world) == Census { waiting: 2400 } and buds_of(session.world) == 0
+  expect session.world.terrain.nests.map(nest => nest.openness) == [1, 0, 0]
+  choose(edit session, "2:00")
+  expect 12 < buds_of(session.world) < buds_of(undisturbed.world) / 2
+  expect summary(session) == ["1: 3:30 so far, 8, No"]
+  return_to_present(edit session)
+  expect session == undisturbed
+
+  play_to_end(edit session)
+  play_to_end(edit undisturbed)
+  expect session == undisturbed and summary(session) == ["1: 6:17, 8, No"]
+  play_for(edit session, 14)
+  expect times_of(session) == every_15_seconds(0, 375) + ["6:31"]
+}
+
+test "playing from an earlier stop begins a try that inherits the record and the stops" {
+  set_time_limit(120s)
+  var session = open_session()
+  first = copy session.history.logbook.rows[0]
+  choose(edit session, "2:00")
+  session.world.temperament.quorum = 2
+  play_for(edit session, 0)
+  expect summary(session) == ["1: 3:30 so far, 8, No"]
+
+  play_for(edit session, 20)
+  expect summary(session) == ["1 try 2: 2:20 so far, 2–8, No", "1: left at 3:30, 8, No"]
+  expect session.history.logbook.rows[1] == first
+  expect times_of(session) == every_15_seconds(0, 135) + ["2:20"]
+
+  choose(edit session, "0:00")
+  play_for(edit session, 1)
+  expect summary(session)[0] == "1 try 3: 0:01 so far, 2, No"
+}
+
+test "a stop has the pebbles and roofs of its time, and only a change there begins a try" {
+  set_time_limit(120s)
+  var session = open_session()
+  opening = copy session.world
+  pebble = opening.terrain.pebbles.nearest(vec2(-68, -31))
+  drag(edit session, pebble.at, corner)
+  expect session.tap(pixel_at(thyme)) is none
+  expect times_of(session) == every_15_seconds(0, 210) + ["3:30"]
+  play_for(edit session, 20)
+  expect summary(session) == ["1: 3:50 so far, 8, Yes"]
+
+  choose(edit session, "3:45")
+  expect (session.world.terrain.pebbles.all[pebble.id].at - corner).length() < 0.01
+  expect not session.world.terrain.nest(:thyme).has_roof and session.world.tree.families.size > 12
+  choose(edit session, "3:30")
+  expect session.world == opening
+  choose(edit session, "2:00")
+  expect session.world.terrain == opening.terrain and session.world.tree.families.size == 12
+
+  drag(edit session, vec2(-60, 97), vec2(60, 97))
+  session.put_pebbles_back()
+  expect not session.gust() and not session.separate_followed()
+  leader =
+    session.world.colony.ants.find_where(ant => ant.tie is :leading(_, 0)) else panic("some do")
+  expect session.tap(pixel_at(session.world.bodies[leader].at)) is none
+  expect summary(session) == ["1: 3:50 so far, 8, Yes"]
+
+  var played = copy session
+  play_for(edit played, 1)
+  expect summary(played) == ["1 try 2: 2:01 so far, 8, No", "1: left at 3:50, 8, Yes"]
+  expect session.separate_followed()
+  expect summary(session) == ["1 try 2: 2:00 so far, 8, Yes", "1: left at 3:50, 8, Yes"]
+}
+
+test "choosing a stop pauses and ends each drag, and leaves the settings and the view" {
+  set_time_limit(120s)
+  var session = open_session()
+  (session.world.temperament.patience, session.world.is_windy) = (60, false)
+  (session.speed, session.is_paused, session.camera.zoom) = (:brisk, false, 3)
+  session.grip = :brush
+  put_cursor_on(edit session, session.world.terrain.pebbles.nearest(vec2(0, 0)).at)
+  session.toggle_cursor_drag()
+  camera = copy session.camera
+  choose(edit session, "1:00")
+  expect session.is_paused and session.grip is none and session.cursor.grip is none
+  expect session.speed is :brisk and session.camera == camera
+  expect session.world.temperament.patience == 60 and not session.world.is_windy
+
+  session.world.temperament.quorum = 3
+  return_to_present(edit session)
+  expect session.world.temperament.quorum == 3
+}
+
+test "a tapped bud's card tells only what had happened by the stop, and in this try" {
+  set_time_limit(120s)
+  var session = open_session()
+  family = copy session.world.tree.families[0]
+  last = family.branches.size - 1
+  session.followed = Subject {
+    ant: family.branches[last].ant,
+    bud: Lineage { family: 0, branch: last },
+  }
+
+  told = session.card() else panic("she's followed")
+  expect told.kin is some(kin) and kin.family == "Madder" and kin.teachers.size > 0
+
+  for time in ["0:00", "1:00"] {
+    choose(edit session, time)
+    expect session.card() is some(card)
+      and (card.name, card.doing, card.landmarks) == (told.name, "Waiting to be shown the way.", 0)
+      and card.kin is none
+    expect session.spotlit_place() is none
+  }
+
+  return_to_present(edit session)
+  expect session.card() == told
+
+  choose(edit session, "1:00")
+  session.world.temperament.quorum = 30
+  drag(edit session, vec2(-128, 10), vec2(-100, 10))
+  while session.world.tree.families[0].branches.size <= last { play_for(edit session, 1) }
+  expect session.world.tree.families[0].branches[last].ant != family.branches[last].ant
+  expect session.spotlit_place() != Lineage { family: 0, branch: last }
+}
+
+test "a long move keeps its start and its latest 40 stops" {
+  set_time_limit(240s)
+  var session = open_session()
+  session.world.temperament.quorum = 0
+  choose(edit session, "0:00")
+  play_for(edit session, 1205)
+  expect times_of(session) == ["0:00"] + every_15_seconds(615, 1200) + ["20:05"]
+}
