@@ -58,9 +58,11 @@ canvas { position: absolute; inset: 0; width: 100%; height: 100%; touch-action: 
 .controls { flex-wrap: wrap; }
 .controls .row { --gap: 0.4rem; }
 .sliders { display: flex; gap: 1.5rem; }
-.sliders label { width: 13rem; gap: 0; color: var(--faded); font-size: 0.8rem; font-weight: 400; white-space: nowrap; }
-.sliders b { color: var(--cream); font-weight: 600; }
-.sliders input { width: 100%; height: 1.2rem; min-height: 0; margin: 0; }
+.sliders label { width: 13rem; }
+.timeline { flex: 1 1 14rem; font-variant-numeric: tabular-nums; }
+.controls label { gap: 0; color: var(--faded); font-size: 0.8rem; font-weight: 400; white-space: nowrap; }
+.controls b { color: var(--cream); font-weight: 600; }
+.controls input { width: 100%; height: 1.2rem; min-height: 0; margin: 0; }
 
 .notebook { width: min(52rem, 94vw); max-width: none; color: var(--cream); background: var(--moss); }
 .notebook header, .notebook > .row { display: flex; align-items: center; justify-content: space-between; }
@@ -85,7 +87,7 @@ canvas { position: absolute; inset: 0; width: 100%; height: 100%; touch-action: 
   .stage > .hint { right: 7.5rem; border-radius: 0.6rem; line-height: 1.3; }
   .controls button { padding-inline: 0.5rem; }
   .ant-card { top: 0.4rem; left: 0.4rem; max-height: calc(100% - 0.8rem); font-size: 0.75rem; }
-  .sliders label, .stage > p { font-size: 0.72rem; }
+  .controls label, .stage > p { font-size: 0.72rem; }
   .toasts .toast { padding-block: 0; font-size: 0.72rem; }
 }
 
@@ -99,4 +101,11 @@ canvas { position: absolute; inset: 0; width: 100%; height: 100%; touch-action: 
   .ant-card { width: calc(100% - 0.8rem); }
   .toasts { width: min(24rem, 100vw - 1rem); }
   .stage:has(~ * .toast) .ant-card { max-height: max(2rem, 100% - 7rem); }
+}
+
+/* The smallest windows give up the title's line for the timeline's. */
+@media (max-width: 700px) and (max-height: 420px) {
+  .masthead h1 { position: absolute; clip-path: inset(50%); }
+  .timeline { display: flex; align-items: center; }
+  .timeline span { flex: 0 0 10rem; }
 }

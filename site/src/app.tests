@@ -5,7 +5,7 @@ import ./sim/census { Census }
 import ./sim/world { Temperament, World, run_for }
 import ./tab {
   Viewport, brightness, is_dark, is_mica, is_near, is_sand, lone_leader, loneliest, zoom_in_on,
-  open_paused, play_for, redraw,
+  open_paused, play_for, redraw, trunks_seen,
 }
 import ./viewer/session { opening_world }
 import ./viewer/story { ant_named, name_of }
@@ -19,17 +19,6 @@ const clover = vec2(126, 50)
 // How many of ten places across a nest have an ant on them.
 fn crowding(seen: Viewport, center: Vec2) -> Int {
   List.filled_by(10, k => seen.color_at(center + vec2(F32(k) * 3 - 15, 4))).count(is_dark)
-}
-
-fn trunks_seen(seen: Viewport, world: World) -> Int {
-  world.tree.families.count((_, family) => {
-    founder = family.branches[0]
-    color = seen.color_at(founder.bud - founder.heading * 2.5)
-
-    // A gray pebble is fairly near some of the darker pigments, so the color must be vivid too.
-    is_near(color, family.pigment.hex, 70)
-      and max(color.r, max(color.g, color.b)) - min(color.r, min(color.g, color.b)) > 40
-  })
 }
 
 fn count_of(tab: BrowserTab, kind: Str) -> Int {
@@ -596,7 +585,7 @@ test "in a window of any shape, a guide's card stays on the stage, and scrolls t
 // Each message that shows is whole, in the window, and over nothing that the viewer needs.
 fn check_messages(tab: BrowserTab, width: Int, height: Int) {
   needed =
-    tab.bounding_boxes(css("button:not(.toast *), .sliders label, .census div, .hint, .ant-card"))
+    tab.bounding_boxes(css("button:not(.toast *), .controls label, .census div, .hint, .ant-card"))
   for message in tab.bounding_boxes(css(".toast")) {
     expect needed.filter(box => box.overlaps(message)) == []
     expect message.x >= 0.0 and message.x + message.width <= F64(width)

@@ -77,6 +77,17 @@ pub fn is_near(color: TestColor, hex: u32, slack: Int) -> Bool {
     and (color.b - wanted[2]).abs() <= slack
 }
 
+pub fn trunks_seen(seen: Viewport, world: World) -> Int {
+  world.tree.families.count((_, family) => {
+    founder = family.branches[0]
+    color = seen.color_at(founder.bud - founder.heading * 2.5)
+
+    // A gray pebble is fairly near some of the darker pigments, so the color must be vivid too.
+    is_near(color, family.pigment.hex, 70)
+      and max(color.r, max(color.g, color.b)) - min(color.r, min(color.g, color.b)) > 40
+  })
+}
+
 // How far an ant is from the nearest pebble, nest or ant who isn't her partner.
 pub fn elbow_room(world: World, id: AntId) -> F32 {
   at = world.bodies[id].at

@@ -5,6 +5,7 @@ import /site/src/sim/world { least_patience_seconds }
 import /site/src/viewer/session { Speed }
 import ./keys
 import ./stage
+import ./timeline { Timeline }
 
 live quorum: Int = stage.current.world.temperament.quorum
 live patience_seconds: Int = stage.current.world.temperament.patience / ticks_per_second
@@ -65,5 +66,6 @@ pub view Controls(on.notebook) {
         />
       </label>
     </div>
+    <Timeline/>
   </footer>
 }

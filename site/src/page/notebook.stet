@@ -37,6 +37,9 @@ pub view Notebook(on.close) {
     </div>
     <h3>"Getting about"</h3>
     <p>
+      "Drag the timeline to go back in the latest move, or Tab to it and use the arrow keys, Home and End. If you play or meddle back there, that begins a new try."
+    </p>
+    <p>
       "Scroll or pinch to zoom, or press +, - and 0. To pan, drag with Shift, the right button or two fingers, or use the arrow keys."
     </p>
     <p>

@@ -14,7 +14,10 @@ import /site/src/viewer/hints
 import /site/src/viewer/session { Refusal, Session, Speed }
 
 pub var current = first_session()
-var fresh_starts = 0
+var pointers = Pointers.new()
+
+// A tree's revision says nothing about another world's, so each jump to one is counted.
+var jumps = 0
 var screen: HTMLCanvasElement? = none
 var has_gpu: Bool? = none
 
@@ -40,9 +43,8 @@ task find_gpu {
 // again.
 task play {
   run while @has_gpu == true and @screen is some(canvas)
-  restart on @fresh_starts
 
-  var tree = Ink.of(@current.world.tree, spotlit: none)
+  var tree = Ink.of(@current.world.tree, spotlit: none), inked_at = @jumps
   var last_frame = await Window.next_frame()
   loop {
     now = await Window.next_frame()
@@ -50,6 +52,11 @@ task play {
     // A hidden tab gets no frames, so the gap is limited.
     @current.advance(F32(min(now - last_frame, 100.0) / 1000.0))
     last_frame = now
+    if inked_at != @jumps {
+      tree = Ink.of(@current.world.tree, @current.spotlit_family())
+    }
+
+    inked_at = @jumps
     tree.refresh(@current.world.tree, @current.spotlit_family())
 
     graphics.resize_to_display(canvas)
@@ -80,7 +87,15 @@ pub fn set_windy(is_windy: Bool) { @current.world.is_windy = is_windy }
 
 pub fn start_over() {
   @current.start_over(seed: u32(Random.below(1_000_000)))
-  @fresh_starts += 1
+  @jumps += 1
+}
+
+pub fn go_to(position: Int) {
+  @current.go_to(Size(position))
+  @jumps += 1
+
+  // A pointer that's still down would otherwise take hold again as soon as it moved.
+  @pointers = Pointers.new()
 }
 
 pub fn put_pebbles_back() { @current.put_pebbles_back() }
@@ -127,7 +142,6 @@ fn zoom_by(scale: F64) {
 fn point_of(event: PointerEvent) -> Vec2 { vec2(F32(event.x), F32(event.y)) }
 
 pub view Stage(children: view()) {
-  var pointers = Pointers.new()
   var moves_view = false
   live zoom = @current.camera.zoom
   live hint = hints.hint_for(@current)

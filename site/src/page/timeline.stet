@@ -1,0 +1,44 @@
+// The slider that goes back in the latest move.
+import /site/src/viewer/report
+import ./keys
+import ./stage
+
+live position: Int = stage.current.history.position()
+live present: Int = stage.current.history.present_position()
+live name: Text? = stage.current.history.logbook.rows.first().map(row => report.name_of(row))
+live time = report.minutes_and_seconds(stage.current.world.move_time())
+
+pub view Timeline() {
+  live is_present = @position == @present
+
+  // A slider sends no input when it's left where it is, but choosing the present still pauses.
+  <label class="timeline">
+    if @name is some(name) {
+      <span>"Move {name}, {if @is_present { "now" } else { "back" }} at " <b>{@time}</b></span>
+    } else {
+      <span>"No move yet"</span>
+    }
+    <input
+      type="range"
+      id="timeline"
+      aria-label="Timeline"
+      aria-valuetext={
+        if @name is none {
+          "No move yet"
+        } else if @is_present {
+          "{@time}, the present"
+        } else {
+          @time
+        }
+      }
+      min="0"
+      max={@present}
+      value={@position}
+      disabled={@name is none}
+      on.input={stage.go_to(value)}
+      on.pointerdown={if @name is not none { stage.go_to(@position) }}
+      on.keydown={keys.keep_arrows(event)}
+      on.keydown.end={stage.go_to(@present)}
+    />
+  </label>
+}
