@@ -298,7 +298,7 @@ test "the notebook lists the moves, and starting over clears the sand" {
   tab.click("Notebook")
   move = world.record.current
   expect tab.texts(css(".notebook td"))
-    == ["1", "3:30 so far", "{move.taught}", "{move.carried}", "8", "5 s", "No"]
+    == ["1", "3:30 so far", "{move.taught}", "{move.carried}", "8", "5 s", "No", "Run again"]
 
   tab.click("Start over on new sand")
   redraw(tab)

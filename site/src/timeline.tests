@@ -1,6 +1,6 @@
 // Going back on the page. viewer/history.tests has more of the rules, and is quicker.
 import shading { Vec2, direction, vec2 }
-import test_tabs { BrowserTab, css, wait }
+import test_tabs { BrowserTab, becomes_true, css, role, wait }
 import ./tab { Viewport, is_mica, open_paused, play_for, redraw, trunks_seen }
 import ./viewer/session { opening_world }
 import ./viewer/story { name_of }
@@ -96,4 +96,35 @@ test "starting over disables the timeline until a roof comes off" {
   expect tab.is_disabled("Timeline") and reading(tab) == "No move yet"
   tab.click("Gust")
   expect tab.is_enabled("Timeline") and reading(tab) == "Move 1, now at 0:00"
+}
+
+fn rows(tab: BrowserTab) -> List<Text> {
+  tab.click("Notebook")
+  cells = tab.texts(css(".notebook td"))
+  tab.click("Close")
+  cells.chunks(8).map(row => row[..7].join(" | "))
+}
+
+test "Run again closes the notebook, and the try repeats the move, pauses and gives its time" {
+  set_time_limit(480s)
+  tab = open_paused()
+  noted = counts(tab)
+  tab.set_frame_rate(10)
+  tab.click("12×")
+  expect becomes_true(15s, () => counts(tab)[4] == "2,400")
+  wait(200ms)
+  expect tab.is_visible("Pause") and not tab.is_visible(css(".toast"))
+
+  tab.click("Notebook")
+  tab.click(role(:button, "Run again"))
+  expect not tab.is_visible("Close") and counts(tab)[0] == "2,400"
+  expect reading(tab) == "Move 1 try 2, now at 0:00"
+  tab.click("Play")
+  expect becomes_true(33s, () => tab.is_visible("Move 1 try 2 took 6:17."))
+  expect tab.is_visible("Play") and reading(tab) == "Move 1 try 2, now at 6:17"
+
+  tab.type("Timeline", "14")
+  expect reading(tab) == "Move 1 try 2, back at 3:30" and counts(tab) == noted
+  [second, first] = rows(tab) else panic("there are two rows")
+  expect first.starts_with("1 | 6:17 | ") and second == "1 try 2" + first[1..]
 }

@@ -14,7 +14,12 @@ pub view Notebook(on.close) {
     </header>
     <Legend/>
     <h3>"The latest moves"</h3>
-    <Moves/>
+    <Moves
+      on.run_again={
+        stage.run_again(value)
+        on.close()
+      }
+    />
     <div class="row">
       <label>
         <input
@@ -72,7 +77,7 @@ view Legend() {
   </ul>
 }
 
-view Moves() {
+view Moves(on.run_again: Int) {
   live rows = report.rows_of(stage.current.history.logbook)
   live columns = [
     data_table.column("name", "Move", sortable: false),
@@ -82,6 +87,7 @@ view Moves() {
     data_table.column("quorum", "Carry after", sortable: false, numeric: true),
     data_table.column("patience", "Patience", sortable: false, numeric: true),
     data_table.column("meddled", "Meddled", sortable: false),
+    data_table.actions_column("Run again", width: 110),
   ]
   live table = data_table.table(@rows, row => row.name, @columns)
 
@@ -90,5 +96,12 @@ view Moves() {
     label="The latest moves"
     empty="No roof has been lifted yet."
     class="in-pane"
-  />
+  >
+    view cell(row, field) {
+      match field {
+        "actions" => <button class="small" on.click={on.run_again(row.index)}>"Run again"</button>
+        else => "{@table.cell_text(row, field)}"
+      }
+    }
+  </Table>
 }

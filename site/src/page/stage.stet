@@ -11,6 +11,7 @@ import /site/src/draw/scene
 import /site/src/sim/body { ticks }
 import /site/src/viewer/camera { most_zoom }
 import /site/src/viewer/hints
+import /site/src/viewer/report
 import /site/src/viewer/session { Refusal, Session, Speed }
 
 pub var current = first_session()
@@ -50,7 +51,10 @@ task play {
     now = await Window.next_frame()
 
     // A hidden tab gets no frames, so the gap is limited.
-    @current.advance(F32(min(now - last_frame, 100.0) / 1000.0))
+    if @current.advance(F32(min(now - last_frame, 100.0) / 1000.0)) {
+      toasts.show(report.ending_of(@current.history.logbook.rows[0]))
+    }
+
     last_frame = now
     if inked_at != @jumps {
       tree = Ink.of(@current.world.tree, @current.spotlit_family())
@@ -92,6 +96,15 @@ pub fn start_over() {
 
 pub fn go_to(position: Int) {
   @current.go_to(Size(position))
+  note_jump()
+}
+
+pub fn run_again(row: Int) {
+  @current.run_again(Size(row))
+  note_jump()
+}
+
+fn note_jump() {
   @jumps += 1
 
   // A pointer that's still down would otherwise take hold again as soon as it moved.

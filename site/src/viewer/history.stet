@@ -45,7 +45,10 @@ pub fn History.go_to(edit self, position: Size, edit world: World) {
 pub fn History.note_tick(edit self, world: World) {
   @move_on()
   @logbook.note_tick(world)
-  if @logbook.is_under_way() and world.move_time() % stop_spacing == 0 { @add_stop(world) }
+  if @logbook.is_under_way() and world.move_time() % stop_spacing == 0 {
+    @add_stop(Frozen.of(world))
+  }
+
   @note_new_move(world)
 }
 
@@ -66,17 +69,29 @@ fn History.move_on(edit self) {
 
 fn History.note_new_move(edit self, world: World) {
   if @logbook.is_under_way() or world.record.current.ended is not none { return }
-  @logbook.add_move(world)
-  @stops.clear()
 
   // A roof takes a moment to rise, and the start would otherwise be drawn with it still on.
   var start = world
   start.terrain.finish_moving_roofs()
-  @add_stop(start)
+  @logbook.add_move(Frozen.of(start))
+  @begin_stops()
 }
 
-fn History.add_stop(edit self, world: World) {
+// Begins a new try at the start of that row's move, and shows it.
+pub fn History.run_again(edit self, row: Size, edit world: World) {
+  start = @logbook.rows[row].start
+  @logbook.add_try(Try(start), parent: row)
+  @begin_stops()
+  world.restore(start.value)
+}
+
+fn History.begin_stops(edit self) {
+  (@stops, @lookback) = ([], none)
+  @add_stop(@logbook.rows[0].start)
+}
+
+fn History.add_stop(edit self, world: Frozen<World>) {
   if @stops.size > stops_kept { _ = @stops.remove(1) }
-  @stops.push(Stop { world: Frozen.of(world), row: @logbook.rows[0] })
+  @stops.push(Stop { world, row: @logbook.rows[0] })
   @is_last_stop_present = true
 }

@@ -3,7 +3,7 @@ import shading { vec2 }
 import /site/src/sim/census { Census }
 import /site/src/sim/families { Lineage }
 import ./picking { Subject }
-import ./report { minutes_and_seconds, rows_of }
+import ./report { ending_of, minutes_and_seconds, rows_of }
 import ./session { Session, drag, open_session, pixel_at, play_for, play_to_end, put_cursor_on }
 
 const thyme = vec2(114, -58)
@@ -171,4 +171,99 @@ test "a long move keeps its start and its latest 40 stops" {
   choose(edit session, "0:00")
   play_for(edit session, 1205)
   expect times_of(session) == ["0:00"] + every_15_seconds(615, 1200) + ["20:05"]
+}
+
+fn run_again(edit session: Session, name: Str) {
+  row = rows_of(session.history.logbook).find_where(row => row.name == name)
+    else panic("there's no row {name}")
+  session.run_again(row)
+}
+
+fn names_of(session: Session) -> List<Text> {
+  rows_of(session.history.logbook).map(row => row.name)
+}
+
+// Plays at 12×, in frames of uneven lengths, and pauses for every seventh. Returns whether the
+// world then paused by itself.
+fn hurry_to_end(edit session: Session) -> Bool {
+  session.speed = :time_lapse
+  var frame = 0
+  loop {
+    frame += 1
+    session.is_paused = frame % 7 == 0
+    has_paused = session.advance(F32(frame % 10 + 1) / 100)
+    if session.world.record.current.ended is not none { return has_paused and session.is_paused }
+  }
+}
+
+test "from any stop, at another speed and with pauses, an undisturbed move goes the same way" {
+  set_time_limit(240s)
+  var session = open_session()
+  session.world.is_windy = false
+  play_to_end(edit session)
+  expect not session.is_paused
+  first = copy session
+
+  choose(edit session, each("0:00", "1:00", "3:30", "6:15"))
+  expect hurry_to_end(edit session) and session.world == first.world
+  [second, earlier] = session.history.logbook.rows else panic("there are two rows")
+  expect earlier == first.history.logbook.rows[0] and second == Try { ..earlier, nth: 2 }
+  expect ending_of(second) == "Move 1 try 2 took 6:17."
+  expect session.history.stops.map(stop => stop.world.bodies)
+    == first.history.stops.map(stop => stop.world.bodies)
+}
+
+test "a move can be run again at other settings" {
+  set_time_limit(240s)
+  var session = open_session()
+  session.world.is_windy = false
+  play_to_end(edit session)
+  for quorum in [30, 2] {
+    session.world.temperament.quorum = Size(quorum)
+    run_again(edit session, "1")
+    expect session.is_paused and times_of(session) == ["0:00"]
+    expect hurry_to_end(edit session)
+  }
+
+  expect summary(session) == ["1 try 3: 8:30, 2, No", "1 try 2: 6:28, 30, No", "1: 6:17, 8, No"]
+  expect rows_of(session.history.logbook).all(row => row.patience == "5 s")
+}
+
+fn play_until_move(edit session: Session, name: Str) {
+  while names_of(session)[0] != name { play_for(edit session, 1) }
+}
+
+test "an earlier move can be run again, and its row is kept while the current try comes from it" {
+  set_time_limit(240s)
+  var session = open_session()
+  play_until_move(edit session, "3")
+  play_for(edit session, 20)
+  expect times_of(session) == ["0:00", "0:15", "0:20"]
+  choose(edit session, "0:15")
+  expect session.world.record.current.number == 3
+
+  run_again(edit session, "1")
+  expect session.world.bodies.all(one => one.is_resting_in(:old_oak))
+  expect Census.of(session.world) == Census { waiting: 2400 }
+  expect summary(session)[..2] == ["1 try 2: 0:00 so far, –, No", "3: left at 0:20, 8, No"]
+  expect hurry_to_end(edit session)
+  play_for(edit session, 15)
+  expect names_of(session) == ["4", "1 try 2", "3", "2", "1"]
+
+  for _ in 0..6 { run_again(edit session, "1") }
+  expect names_of(session) == ["1 try 8", "1 try 7", "1 try 6", "1 try 5", "1 try 4", "1"]
+
+  // A new move comes from no row, and doesn't take the number of one that was dropped.
+  expect hurry_to_end(edit session)
+  play_for(edit session, 15)
+  expect names_of(session) == ["5", "1 try 8", "1 try 7", "1 try 6", "1 try 5", "1 try 4"]
+
+  // The wind's moves repeat too.
+  play_to_end(edit session)
+  ended = copy session.world
+  run_again(edit session, "5")
+  expect hurry_to_end(edit session) and session.world == ended
+
+  session.start_over(seed: 2)
+  expect session.history == History()
 }

@@ -16,12 +16,15 @@ fn widened(span: Span?, setting: Int) -> Span {
 // A move's `nth` try has been played for `time`, and has no settings until that's more than 0.
 pub data Try {
   move: Move,
+  start: Frozen<World>,
   nth: Int = 1,
   time: Tick = 0,
   quorum: Span? = none,
   patience: Span? = none,
   is_meddled: Bool = false,
 }
+
+pub fn Try.new(start: Frozen<World>) -> Try { Try { move: start.record.current, start } }
 
 fn Try.note_tick(edit self, world: World) {
   @move = world.record.current
@@ -47,9 +50,7 @@ pub fn Logbook.note_meddling(edit self) {
   if @is_under_way() { @rows[0].is_meddled = true }
 }
 
-pub fn Logbook.add_move(edit self, world: World) {
-  @add(Try { move: world.record.current }, parent: none)
-}
+pub fn Logbook.add_move(edit self, start: Frozen<World>) { @add(Try(start), parent: none) }
 
 // Begins another try of the move in the row `parent`, with what that had recorded `so_far`.
 pub fn Logbook.add_try(edit self, so_far: Try, parent: Size) {

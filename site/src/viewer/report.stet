@@ -58,8 +58,11 @@ pub fn minutes_and_seconds(time: Tick) -> Text {
 
 expect minutes_and_seconds(1979) == "1:05"
 
-// One of the notebook's rows.
+pub fn ending_of(row: Try) -> Text { "Move {name_of(row)} took {minutes_and_seconds(row.time)}." }
+
+// One of the notebook's rows. `index` is its place in the logbook.
 pub data Row {
+  index: Int,
   name: Text,
   time: Text,
   taught: Int,
@@ -72,13 +75,14 @@ pub data Row {
 pub Row is Fields
 
 pub fn rows_of(logbook: Logbook) -> List<Row> {
-  List.filled_by(logbook.rows.size, index => row_of(logbook.rows[index], is_current: index == 0))
+  List.filled_by(logbook.rows.size, index => row_of(logbook.rows[index], index))
 }
 
-fn row_of(row: Try, is_current: Bool) -> Row {
+fn row_of(row: Try, index: Int) -> Row {
   Row {
+    index,
     name: name_of(row),
-    time: duration_of(row, is_current),
+    time: duration_of(row, is_current: index == 0),
     taught: row.move.taught,
     carried: row.move.carried,
     quorum: settings_of(row.quorum, unit: ""),

@@ -83,21 +83,31 @@ pub fn Session.gust(edit self) -> Bool {
 // Shows the world at one of the timeline's positions.
 pub fn Session.go_to(edit self, position: Size) {
   @history.go_to(position, edit @world)
-  (@is_paused, @grip, @cursor.grip) = (true, none, none)
+  @halt()
 }
+
+pub fn Session.run_again(edit self, row: Size) {
+  @history.run_again(row, edit @world)
+  @halt()
+}
+
+fn Session.halt(edit self) { (@is_paused, @grip, @cursor.grip) = (true, none, none) }
 
 fn Session.step(edit self) {
   @world.step()
   @history.note_tick(@world)
 }
 
-pub fn Session.advance(edit self, seconds: F32) {
+// Returns true if it has paused, because a second or later try has just ended.
+pub fn Session.advance(edit self, seconds: F32) -> ignorable Bool {
+  var has_paused = false
   if not @is_paused { @between += seconds * F32(@speed.times) / tick_seconds }
   while @between >= 1 {
     // A brush that's held still goes on keeping ants away.
     for at in @brushes() { @pull(:brush, at, at) }
     @step()
     @between -= 1
+    if @has_just_ended_a_later_try() { (has_paused, @is_paused, @between) = (true, true, 0) }
   }
 
   match @gaze {
@@ -107,6 +117,14 @@ pub fn Session.advance(edit self, seconds: F32) {
     }
     :overview => @camera.glide(Vec2.zero(), 1, seconds)
   }
+
+  has_paused
+}
+
+fn Session.has_just_ended_a_later_try(self) -> Bool {
+  @world.record.current.ended == @world.now
+    and @history.logbook.rows.first() is some(current)
+    and current.nth > 1
 }
 
 // Zooming goes on tracking an ant, but panning takes the camera back.
