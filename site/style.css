@@ -64,13 +64,36 @@ canvas { position: absolute; inset: 0; width: 100%; height: 100%; touch-action: 
 .controls b { color: var(--cream); font-weight: 600; }
 .controls input { width: 100%; height: 1.2rem; min-height: 0; margin: 0; }
 
-.notebook { width: min(52rem, 94vw); max-width: none; color: var(--cream); background: var(--moss); }
+.notebook { width: min(52rem, 94vw); max-width: none; container: notebook / inline-size; color: var(--cream); background: var(--moss); }
 .notebook header, .notebook > .row { display: flex; align-items: center; justify-content: space-between; }
 .notebook > .row > label { width: 100%; }
 .notebook h2 { margin: 0; font-size: 1.35rem; font-weight: 500; font-style: italic; }
 .notebook :is(ul, p) { color: var(--faded); }
 .notebook table :is(th, td, tr), .notebook table { background: var(--moss); }
 .notebook b { color: var(--cream); }
+
+/* At this width the table's rows become cards. Their figures go side by side, to be compared. */
+@container notebook (width < 48rem) {
+  .notebook tbody tr { display: grid; grid-template-columns: repeat(auto-fit, minmax(5.5rem, 1fr)); gap: 0.2rem 0; align-items: center; }
+  .notebook tbody td { display: block; grid-area: auto; width: auto; padding: 0; text-align: start; }
+  .notebook tbody td::before { position: static; display: block; float: none; width: auto; margin: 0; }
+  .notebook tbody tr::before, .notebook tbody tr::after { display: none; }
+  .notebook tbody td:first-child, .notebook tbody td:last-child { grid-area: 1 / 1 / auto / -1; }
+  .notebook tbody td:last-child { justify-self: end; }
+}
+
+.charts { display: grid; grid-template-columns: repeat(auto-fit, minmax(min(19rem, 100%), 1fr)); gap: 1rem; }
+.charts figure { width: 100%; max-width: 26rem; margin: 0 auto; }
+.charts figure > svg { display: block; width: 100%; height: auto; overflow: visible; }
+.charts line { stroke: #fff2; }
+.charts polyline { fill: none; stroke-width: 1.6; stroke-linejoin: round; }
+.charts path { stroke: var(--moss); stroke-width: 1.5; paint-order: stroke; }
+.charts text { fill: var(--faded); font-size: 11.5px; text-anchor: middle; }
+.charts .ants { text-anchor: end; }
+.charts .axis { fill: var(--cream); font-size: 12px; }
+.charts figcaption { display: flex; flex-wrap: wrap; justify-content: center; gap: 0.1rem 0.9rem; margin-top: 0.3rem; color: var(--cream); font-size: 0.8rem; }
+.charts figcaption span { display: flex; align-items: center; gap: 0.3rem; white-space: nowrap; }
+.charts figcaption svg { width: 40px; height: 12px; }
 
 /* Beside the counts in a narrow window, one line would cut off why a move is slow. */
 @media (700px < width < 940px) {

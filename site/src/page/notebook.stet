@@ -3,6 +3,7 @@ import extra/data_table { Table }
 import widgets/dialog
 import widgets/shortcuts
 import /site/src/viewer/report
+import ./charts { Charts }
 import ./keys
 import ./stage
 
@@ -20,6 +21,10 @@ pub view Notebook(on.close) {
         on.close()
       }
     />
+    <p>
+      "Any meddling reshuffles chance, so finishing times within about 20 s of each other may be luck."
+    </p>
+    <Charts/>
     <div class="row">
       <label>
         <input

@@ -2,6 +2,7 @@
 import shading { vec2 }
 import /site/src/sim/census { Census }
 import /site/src/sim/families { Lineage }
+import ./logbook { Sample }
 import ./picking { Subject }
 import ./report { ending_of, minutes_and_seconds, rows_of }
 import ./session { Session, drag, open_session, pixel_at, play_for, play_to_end, put_cursor_on }
@@ -72,6 +73,8 @@ test "playing from an earlier stop begins a try that inherits the record and the
   play_for(edit session, 20)
   expect summary(session) == ["1 try 2: 2:20 so far, 2–8, No", "1: left at 3:30, 8, No"]
   expect session.history.logbook.rows[1] == first
+  curve = session.history.logbook.rows[0].samples
+  expect (first.samples.size, curve.size) == (211, 141) and curve[..=120] == first.samples[..=120]
   expect times_of(session) == every_15_seconds(0, 135) + ["2:20"]
 
   choose(edit session, "0:00")
@@ -227,6 +230,12 @@ test "a move can be run again at other settings" {
 
   expect summary(session) == ["1 try 3: 8:30, 2, No", "1 try 2: 6:28, 30, No", "1: 6:17, 8, No"]
   expect rows_of(session.history.logbook).all(row => row.patience == "5 s")
+  expect [240, 300].map(
+    second => session.history.logbook.rows.map(row => row.samples[second].sheltered)
+  ) == [[391, 0, 244], [788, 111, 1199]]
+  expect session.history.logbook.rows.all(
+    row => row.samples.last() == Sample { time: row.time, sheltered: 2400, knowing: 0 }
+  )
 }
 
 fn play_until_move(edit session: Session, name: Str) {

@@ -1,5 +1,6 @@
 // The notebook's rows, with one for each try of a move.
 import /site/src/rules/units { Tick, ticks_per_second }
+import /site/src/sim/census { Census }
 import /site/src/sim/moves { Move }
 import /site/src/sim/world { World }
 
@@ -13,10 +14,22 @@ fn widened(span: Span?, setting: Int) -> Span {
   Span { least: min(was.least, setting), most: max(was.most, setting) }
 }
 
+// A point of the two curves. One is taken in each of a move's seconds, and at its end.
+pub data Sample { time: Tick, sheltered: Int, knowing: Int }
+
+fn Sample.of(world: World) -> Sample {
+  Sample {
+    time: world.move_time(),
+    sheltered: Census.of(world).sheltered,
+    knowing: world.colony.ants.count(ant => ant.knows_way),
+  }
+}
+
 // A move's `nth` try has been played for `time`, and has no settings until that's more than 0.
 pub data Try {
   move: Move,
   start: Frozen<World>,
+  samples: List<Sample>,
   nth: Int = 1,
   time: Tick = 0,
   quorum: Span? = none,
@@ -24,13 +37,16 @@ pub data Try {
   is_meddled: Bool = false,
 }
 
-pub fn Try.new(start: Frozen<World>) -> Try { Try { move: start.record.current, start } }
+pub fn Try.new(start: Frozen<World>) -> Try {
+  Try { move: start.record.current, start, samples: [Sample.of(start.value)] }
+}
 
 fn Try.note_tick(edit self, world: World) {
   @move = world.record.current
   @time = world.move_time()
   @quorum = widened(@quorum, world.temperament.quorum)
   @patience = widened(@patience, world.temperament.patience / ticks_per_second)
+  if @time % ticks_per_second == 0 or @move.ended is not none { @samples.push(Sample.of(world)) }
 }
 
 // The newest row comes first, and is the current try.

@@ -1,0 +1,94 @@
+// The notebook's rows and charts, on the page.
+import test_tabs { BrowserTab, css, wait }
+import ./tab { open_paused }
+
+with test_tabs
+
+// Where a curve ends, as a reader would tell from the grid: in seconds, and in ants.
+fn end_of_curve(tab: BrowserTab, chart: Str, nth: Int) -> (Int, Int) {
+  figure = ".chart-of-{chart} > svg"
+  points =
+    tab.attribute(css("{figure} polyline:nth-of-type({nth})"), "points") else panic("it's drawn")
+  (x, some(y)) = (points.cut_last(' ').1 else points).cut(',') else panic("a point has two parts")
+  (minutes, ants) = (last_label(tab, "{figure} .minutes"), last_label(tab, "{figure} .ants"))
+  (
+    ((number(x) - 50.0) / 258.0 * minutes * 60.0).round().to_int_clamped(0, 9999),
+    ((168.0 - number(y)) / 160.0 * ants).round().to_int_clamped(0, 9999),
+  )
+}
+
+fn number(text: Str) -> F64 { text.replace(",", "").to_float() else panic("it's a number") }
+
+fn last_label(tab: BrowserTab, labels: Str) -> F64 {
+  number(tab.texts(css(labels)).last() else panic("an axis has labels"))
+}
+
+test "each row has its figures and a curve in each chart, until starting over wipes them" {
+  set_time_limit(240s)
+  tab = open_paused()
+  tab.set_frame_rate(10)
+  tab.type("Timeline", "8")
+  tab.type(css("#quorum"), "2")
+  tab.click("4×")
+  wait(5.2s)
+  tab.click("Pause")
+  tab.click("Notebook")
+  expect tab.texts(css(".notebook td:is(:nth-child(-n + 2), :nth-child(n + 5))")) == [
+    "1 try 2", "2:20 so far", "2–8", "5 s", "No", "Run again",
+    "1", "left at 3:30", "8", "5 s", "No", "Run again",
+  ]
+  expect tab.texts(css(".chart-of-knowing figcaption span")) == ["1", "1 try 2"]
+  expect tab.texts(css(".charts .axis")) == [
+    "Minutes since its move began",
+    "Ants sheltered",
+    "Minutes since its move began",
+    "Ants who know a way",
+  ]
+  expect tab.has_text(css(".notebook"), "within about 20 s of each other may be luck")
+
+  // At 3:30, 60 ants are sheltered, and the 12 scouts have taught 188.
+  expect end_of_curve(tab, "sheltered", 1) == (210, 60)
+  expect end_of_curve(tab, "knowing", 1) == (210, 200)
+  expect end_of_curve(tab, "knowing", 2).0 == 140
+
+  tab.click("Start over on new sand")
+  tab.click("Notebook")
+  expect tab.is_visible("No roof has been lifted yet.") and tab.count(css(".charts")) == 0
+}
+
+test "after 20 minutes of a move, keys reach each stop, and six rows and their charts fit a phone" {
+  set_time_limit(600s)
+  tab = open_paused(1100, 700)
+  tab.set_frame_rate(10)
+  tab.type(css("#quorum"), "0")
+  for _ in 0..5 {
+    tab.click("Notebook")
+    tab.click(css(".notebook tr:last-child button"))
+  }
+
+  tab.click("12×")
+  wait(100.5s)
+  tab.press_in("Timeline", "home")
+  for seconds in [0] + List.filled_by(40, k => 615 + k * 15) {
+    expect tab.texts(css(".timeline b")) == ["{seconds / 60}:{(seconds % 60).zero_pad(2)}"]
+    tab.press("right")
+  }
+
+  expect tab.has_text(css(".timeline"), "Move 1 try 6, now at 20:0")
+  tab.click("Notebook")
+  for (width, height) in [(1100, 700), (390, 760), (740, 360), (320, 568), (872, 600)] {
+    tab.resize(width, height)
+    page = tab.bounding_box(css(".notebook"))
+    (cells, labels) =
+      (tab.bounding_boxes(css(".notebook td")), tab.bounding_boxes(css(".charts text")))
+    expect cells.size == 6 * 8 and cells.all(cell => cell.height < 48.0)
+    expect labels.all(label => label.height >= 10.0)
+    for box in cells + labels + tab.bounding_boxes(css(".charts span, .notebook td button")) {
+      expect box.x >= page.x and box.x + box.width <= page.x + page.width
+    }
+
+    expect not tab.overflows_horizontally(
+      css(".notebook, .notebook td, .notebook div:has(> table)")
+    )
+  }
+}
