@@ -44,6 +44,7 @@ test "each row has its figures and a curve in each chart, until starting over wi
     "Minutes since its move began",
     "Ants who know a way",
   ]
+  expect tab.is_visible("A ring round a pebble") and tab.is_visible("Black rings")
   expect tab.has_text(css(".notebook"), "within about 20 s of each other may be luck")
 
   // At 3:30, 60 ants are sheltered, and the 12 scouts have taught 188.

@@ -77,6 +77,14 @@ view Legend() {
       " has a trunk for each scout who found a route. Each bud is an ant, and grows from her teacher's. Tap one to find her."
     </li>
     <li>
+      <b>"A ring round a pebble"</b>
+      " shows that an ant is studying it, or that the ant you're following remembers it. A line joins it to where she stood."
+    </li>
+    <li>
+      <b>"Black rings"</b>
+      " on the line of the ant you're following mark her bud, her teacher's, and so on back to the scout's."
+    </li>
+    <li>
       <b>"Dashes"</b> " circle an ant who's lost, or the place where a pebble should have been."
     </li>
   </ul>
