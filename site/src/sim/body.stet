@@ -1,4 +1,5 @@
-// Where an ant is, what she's doing, and how she walks.
+// Where an ant is, what she's doing, and how she walks. What resting ants do is `inline`, since the
+// page plays some 15 million of their turns before it opens.
 import shading { Vec2, direction, noise, random, saturate, vec2 }
 import /site/src/rules/units { AntId, Tick, ticks_per_second }
 import ./families { Lineage }
@@ -60,19 +61,19 @@ pub fn Body.is_missing_a_pebble(self) -> Bool {
 // Where she's drawn, as `between` runs from 0 to 1 through the latest tick.
 pub fn Body.place(self, between: F32) -> Vec2 { @was_at.mix(@at, between) }
 
-pub fn Body.is_near(self, place: Vec2, distance: F32) -> Bool {
+pub inline fn Body.is_near(self, place: Vec2, distance: F32) -> Bool {
   (place - @at).length_squared() < distance * distance
 }
 
 // Counts a tick off her pause. Returns false if it's over.
-pub fn Body.keep_pausing(edit self) -> Bool {
+pub inline fn Body.keep_pausing(edit self) -> Bool {
   if @pause == 0 { return false }
   @pause -= 1
   true
 }
 
 // Rolls her on for a tick, and slows her down. Returns false if she's on her feet.
-pub fn Body.keep_tumbling(edit self, terrain: Terrain) -> Bool {
+pub inline fn Body.keep_tumbling(edit self, terrain: Terrain) -> Bool {
   velocity = @tumble else return false
   @at = terrain.keep_inside(@at + velocity * tick_seconds)
   @facing = @facing.rotate(direction(velocity.length() * 0.012))
@@ -81,21 +82,29 @@ pub fn Body.keep_tumbling(edit self, terrain: Terrain) -> Bool {
   true
 }
 
-pub fn Body.turn_toward(edit self, way: Vec2) {
+// This is `normalize_or_zero`, but it chooses between numbers and not between vectors, which a
+// browser would have to allocate.
+inline fn unit(way: Vec2) -> Vec2 {
+  length = way.length()
+  way * (if length > 0 { 1 / length } else { 0 })
+}
+
+pub inline fn Body.turn_toward(edit self, way: Vec2) {
   // Adding the opposite of her facing would never turn her, so she starts off to one side.
-  aim = if way.dot(@facing) < -0.95 { @facing.perpendicular() } else { way }
-  @facing = (@facing + aim * 0.28).normalize_or_zero()
+  is_behind = way.dot(@facing) < -0.95
+  aim = vec2(if is_behind { -@facing.y } else { way.x }, if is_behind { @facing.x } else { way.y })
+  @facing = unit(@facing + aim * 0.28)
 }
 
 // She slows down for a sharp turn, which keeps her from circling a goal that she can't reach.
-pub fn Body.walk(edit self, way: Vec2, speed: F32) {
+pub inline fn Body.walk(edit self, way: Vec2, speed: F32) {
   @turn_toward(way)
   distance = speed * tick_seconds * (0.2 + 0.8 * saturate(way.dot(@facing)))
   @at += @facing * distance
   @stride += distance
 }
 
-pub fn Body.way_to(self, place: Vec2) -> Vec2 { (place - @at).normalize_or_zero() }
+pub inline fn Body.way_to(self, place: Vec2) -> Vec2 { unit(place - @at) }
 
 // Walks toward a place, and swerves around the nearest pebble. She can climb too, so a heap of them
 // doesn't trap her.

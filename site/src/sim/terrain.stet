@@ -50,7 +50,7 @@ pub fn Terrain.finish_moving_roofs(edit self) {
   }
 }
 
-pub fn Terrain.nest(self, id: NestId) -> read Nest { @nests[Int(id)] }
+pub inline fn Terrain.nest(self, id: NestId) -> read Nest { @nests[Int(id)] }
 
 pub fn Terrain.nest_at(self, at: Vec2) -> NestId? {
   @nests.first_where(nest => nest.covers(at))?.id
