@@ -7,11 +7,15 @@ import ./page/masthead { Masthead }
 import ./page/notebook { Notebook }
 import ./page/stage { Stage }
 import ./rules/colony { Colony }
+import ./sim/brushing
 import ./sim/guiding
 import ./sim/meeting
+import ./sim/moves
 import ./sim/noticing
 import ./sim/route
+import ./sim/terrain { Terrain }
 import ./sim/world { World }
+import ./viewer/session { Session }
 
 // Whatever the viewer does, an ant's landmarks come only from these functions, each of which claims
 // that she was looking at them.
@@ -27,6 +31,16 @@ claim never uses Colony.meet except [meeting.introduce]
 
 // Time that was skipped would go another way when it's played again.
 claim never uses World.skip_ahead
+claim never uses World.step except [Session.step]
+
+// The viewer meddles only through these, each of which tells the history if anything has changed.
+claim never uses brushing.sweep except [Session.pull]
+claim never uses Terrain.move_pebble except [Session.pull]
+claim never uses Terrain.put_pebbles_back except [Session.put_pebbles_back]
+claim never uses brushing.separate except [Session.separate_followed]
+claim never uses moves.gust except [Session.gust, moves.review]
+claim never uses World.lift_roof except [Session.tap, moves.gust]
+claim never uses World.replace_roof except [Session.tap, moves.gust]
 
 view Page() {
   var shows_notebook = false

@@ -13,6 +13,8 @@ const pair_distance: F32 = 6
 
 // Returns false if it reached no ant.
 pub fn sweep(edit world: World, from: Vec2, to: Vec2) -> ignorable Bool {
+  claim result or identical(world, old world)
+
   // They're all chosen first, so that a pair who are parted aren't then swept as two lone ants.
   swept = List.filled_by(head_count, id => AntId(id)).filter(id => is_swept(world, id, from, to))
   for id in swept {

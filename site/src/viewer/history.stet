@@ -1,7 +1,7 @@
 // The latest move's past: the stops that the viewer can go back to, and the tries that start there.
-import /site/src/rules/units { Tick, ticks_per_second }
+import /site/src/rules/units { ticks_per_second }
 import /site/src/sim/world { World }
-import ./logbook { Logbook, Try }
+import ./logbook { Logbook, Try, has_row }
 
 const stop_spacing = 15 * ticks_per_second
 
@@ -31,9 +31,30 @@ pub fn History.present_position(self) -> Size {
 
 pub fn History.position(self) -> Size { @lookback?.stop else @present_position() }
 
+// Whether two worlds differ in nothing but the viewer's settings and the next move's number.
+spec fn is_same_moment(a: World, b: World) -> Bool {
+  identical(a.record.current, b.record.current) and identical(a, World {
+    ..b,
+    temperament: a.temperament,
+    is_windy: a.is_windy,
+    record: a.record,
+  })
+}
+
+spec fn present_of(history: History, shown: World) -> World {
+  if history.lookback is some(lookback) { lookback.present.value } else { shown }
+}
+
 // Puts the world of that position in the place of the one that's shown.
 pub fn History.go_to(edit self, position: Size, edit world: World) {
   require position <= @present_position()
+  claim @position() == position
+  claim position == @present_position() or is_same_moment(world, @stops[position].world.value)
+  claim world.temperament == old world.temperament and world.is_windy == old world.is_windy
+
+  // Looking back changes no row and no stop, and loses nothing of the present.
+  claim identical(self, History { ..old self, lookback: @lookback })
+  claim is_same_moment(present_of(self, world), present_of(old self, old world))
 
   present = @lookback.take()?.present else Frozen.of(world)
   if position == @present_position() { return world.restore(present.value) }
@@ -61,6 +82,16 @@ pub fn History.note_meddling(edit self, world: World) {
 
 // The world that's shown has changed. If it was an earlier stop's, a new try has begun there.
 fn History.move_on(edit self) {
+  // The new try has what the old one had at that stop, and the old one keeps its row.
+  claim if old @lookback is some(lookback) {
+    identical(@logbook.rows[0], Try {
+      ..(old @stops)[lookback.stop].row,
+      nth: @logbook.rows[0].nth,
+    }) and has_row(@logbook, old @logbook.rows[0])
+  } else {
+    identical(@logbook, old @logbook)
+  }
+
   @is_last_stop_present = false
   stop = @lookback.take()?.stop else return
   @stops.truncate(stop + 1)
@@ -79,6 +110,9 @@ fn History.note_new_move(edit self, world: World) {
 
 // Begins a new try at the start of that row's move, and shows it.
 pub fn History.run_again(edit self, row: Size, edit world: World) {
+  claim is_same_moment(world, (old @logbook).rows[row].start.value)
+  claim world.temperament == old world.temperament and world.is_windy == old world.is_windy
+
   start = @logbook.rows[row].start
   @logbook.add_try(Try(start), parent: row)
   @begin_stops()

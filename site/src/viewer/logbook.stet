@@ -51,6 +51,15 @@ fn Try.note_tick(edit self, world: World) {
 
 // The newest row comes first, and is the current try.
 pub type Logbook { pub readonly rows: List<Try> = [] }
+  claim @rows.size <= 6
+  // Only the current try's row is ever altered. Each of the others is just as it was.
+  claim every method {
+    every index in 1..@rows.size { has_row(old self, @rows[index]) }
+  }
+
+pub spec fn has_row(logbook: Logbook, row: Try) -> Bool {
+  any kept in logbook.rows { identical(kept, row) }
+}
 
 pub fn Logbook.new() -> Logbook { Logbook {} }
 
@@ -59,10 +68,14 @@ pub fn Logbook.is_under_way(self) -> Bool {
 }
 
 pub fn Logbook.note_tick(edit self, world: World) {
+  claim old @is_under_way() or identical(self, old self)
+
   if @is_under_way() { @rows[0].note_tick(world) }
 }
 
 pub fn Logbook.note_meddling(edit self) {
+  claim old @is_under_way() or identical(self, old self)
+
   if @is_under_way() { @rows[0].is_meddled = true }
 }
 
@@ -70,6 +83,16 @@ pub fn Logbook.add_move(edit self, start: Frozen<World>) { @add(Try(start), pare
 
 // Begins another try of the move in the row `parent`, with what that had recorded `so_far`.
 pub fn Logbook.add_try(edit self, so_far: Try, parent: Size) {
+  require parent < @rows.size
+  claim identical(@rows[0], Try { ..so_far, nth: @rows[0].nth })
+  claim every row in old @rows {
+    row.move.number != so_far.move.number or row.nth < @rows[0].nth
+  }
+
+  // A row is dropped only from a full notebook, and is never the one that this try came from.
+  claim @rows.size == min(old @rows.size + 1, 6)
+  claim has_row(self, old @rows[parent])
+
   latest = @rows.filter(row => row.move.number == so_far.move.number).map(row => row.nth).max()
     else panic("its parent is a try of that move")
   @add(Try { ..so_far, nth: latest + 1 }, parent)
