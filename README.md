@@ -69,6 +69,9 @@ calls are made when they should be, and that each ant has one turn in a tick, is
 | An ant who rests under a roof is never taken as a pupil or a passenger. | Only a guide's going up to a nestmate starts a pair, and that leaves every other ant who was resting in a roofed nest alone and resting there. She does take a nestmate within her reach who has no roof. | That she then goes to the new nest alone, and that pairs who have already formed go on. |
 | No two unfaded families have the same name. | That holds of the tree, whatever is done to it. | Which color and number a family gets, that it keeps them, and that the card shows its name. |
 | Separate works only on a pair who are together. | It leaves alone any pupil who's tumbling, or six units or more from her leader. When it finds nobody to separate, it changes nothing. | That it does part a pair who are together, and that the button and the message agree with it. |
+| From the same stop, with the same settings and no meddling, a move goes exactly the same way. | Choosing a stop, or Run again, gives the world that was kept for it, with nothing changed but the sliders, the wind switch and the next move's number. The page never uses the tests' shortcut, which skips the resting ants. | That the same world then goes the same way, at another speed and with pauses, for the opening move and for the wind's. That the worlds are kept at the right times. |
+| Looking back changes nothing. | Choosing a stop changes no row, curve or stop, leaves the sliders and the wind switch, and keeps the present whole, to be given back. | That it pauses and ends each drag, that zooming and following begin no try, and what the card and the picture show. |
+| A later try never alters an earlier one. | Only the current try's row and curves ever change, and only until its move ends. A new try starts with what its stop had recorded, has a higher number than its move's other rows, and doesn't drop the row that it came from. There are at most six rows. | That a try begins just when you play or change something at an earlier stop, each figure in a row, that the oldest row is the one dropped, the moves' numbers, and the charts. |
 | Whatever a pointer can do to the ants, pebbles and roofs, keys alone can do, with the same result. | Nothing. | Random taps and drags by each leave the same world and the same hint. The cursor gets to each corner of the sand, zoomed in or not. |
 
 It's also proved that Watch finds nobody to follow just when every ant is resting.
@@ -82,9 +85,13 @@ every tick. sim/meddling.tests runs them while a viewer brushes, separates pairs
 heaps and puts back pebbles, lifts roofs, presses Gust, and changes the wind and the sliders at random. That starts
 from eight stages of three moves, and also goes on all through three moves on other sand, wide and tall.
 
+viewer/wandering.tests plays, meddles and goes back at random, and compares the rows, curves and stops with
+a slow model's. The compiler checks that only five functions call for a sweep, a separation, or a change
+to a pebble or a roof. That they report each change is only tested.
+
 These are only tested, too: that the whole colony gets under a roof, that no leader gives up on a pupil
 who's left alone, whom the brush moves, what a tapped bud tells, what a moved pebble does, what Gust and
-the wind do and say, when each headline shows, and where messages lie. app.tests and keyboard.tests open
+the wind do and say, when each headline shows, and where messages lie. The tests in site/src itself open
 the page in Chromium with a software GPU, read its text, and look in the picture for the ants, pairs,
 pebbles, roofs and tree. It hasn't been run on a real GPU, or in another browser. Messages and the cursor
 are placed by CSS anchors, which an older browser may not have.
@@ -92,15 +99,15 @@ are placed by CSS anchors, which an older browser may not have.
 ## What the brief left open
 
 - There are three nests, and the last roof can't be lifted. Scouts follow a faint scent to the others.
-- The page opens three and a half minutes into a move, so that there's a tree to see. Left alone, a move
-  takes about six minutes, or three between the two nests that are side by side. Fifteen seconds after
-  it ends, the wind starts another, unless it's turned off.
+- The page opens three and a half minutes into a move, so that there's a tree to see. It plays all of
+  that first, which takes a second or two. Left alone, a move takes about six minutes, or three between the two nests
+  that are side by side. Fifteen seconds after it ends, the wind starts another, unless it's turned off.
 - With the pebbles heaped or lined up, scouts learn no way, and a move takes 40 to 60 minutes. It takes an
   hour if guides always carry. While the "No roof" count is above zero, the headline says so: that nobody
   knows the way, once that has been so for 30 seconds on end, or that guides always carry, while some ant
   knows a way and the carrying slider is at 0.
 - Messages lie on the sand for five seconds, clear of the buttons, sliders, counts, hint and card. A small
-  window shows only the newest, and none shows while the notebook is open.
+  window shows only the newest, and none shows while the notebook is open, even that a try has ended.
 - An ant counts as sheltered once her nest has a roof, even while she's walking in. A guide who was going
   up to her leaves her, and goes to the new nest alone. Pairs that have already formed go on.
 - An ant forgets the way once she has settled. The old tree fades when the next move begins.
@@ -126,6 +133,7 @@ are placed by CSS anchors, which an older browser may not have.
   a brush that reaches no ant, a pebble that's held but not moved, or a button that changes nothing.
 - A row gives only the settings at which time has passed, so a try that hasn't been played has none.
 - A try's number, like a move's, isn't used again once its row is dropped.
+- A window that's under 700 by 420 pixels gives up the title to make room for the timeline.
 - Nothing is saved. A reload wipes everything, and starting over doesn't ask first.
 - The brush doesn't reach under a roof. Brushing a leader throws off her pupil only if she's beside her,
   which is within six units. Separate goes by the same distance, and does work under a roof.
@@ -136,14 +144,15 @@ are placed by CSS anchors, which an older browser may not have.
 |-|-|
 | rules/ | Pairs, patience and learning, with their claims |
 | sim/ | The terrain, the ants' bodies and the family tree, at 30 ticks a second, with the claims that tie them to the rules |
-| viewer/ | The camera, what a pointer and the keyboard's cursor do, and the words that the page shows |
+| viewer/ | The camera, what a pointer and the keyboard's cursor do, the stops and tries, and the words and charts that the page shows |
 | draw/ | The shaders |
 | page/, app.stet | The views |
 
 The page uses Stet's look, icons, dialog, toasts, shortcuts, data_table, gestures and zoom buttons. It
-leaves three parts that might seem to fit:
+leaves four parts that might seem to fit:
 
 - The frame of extra/zoomable scales markup and pans with one finger. Here the canvas is drawn afresh at
   each zoom, and one finger is the brush, so it uses extra/gestures.
 - extra/tree_view shows rows. This tree is drawn on the ground, and an ant's card has just her own line.
+- extra/undo goes back one edit at a time. The timeline jumps to any stop, and keeps the first for good.
 - Tooltips belong to elements, and ants and pebbles aren't elements. A line of hints takes their place.

@@ -48,7 +48,7 @@ spec fn present_of(history: History, shown: World) -> World {
 // Puts the world of that position in the place of the one that's shown.
 pub fn History.go_to(edit self, position: Size, edit world: World) {
   require position <= @present_position()
-  claim @position() == position
+  claim @position() == position and (@lookback is none) == (position == @present_position())
   claim position == @present_position() or is_same_moment(world, @stops[position].world.value)
   claim world.temperament == old world.temperament and world.is_windy == old world.is_windy
 
