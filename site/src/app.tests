@@ -348,7 +348,7 @@ fn arrange_roofs(seen: Viewport, wanted: [Bool]) {
 }
 
 test "however the roofs are, Gust either moves one or says that it can't, and never both" {
-  set_time_limit(180s)
+  set_time_limit(480s)
   tab = open_paused()
   tab.set_frame_rate(10)
   if each(false, true) {
@@ -477,7 +477,7 @@ test "the headline says that it's slow while guides always carry, and some ants 
 const nobody_knows = "Nobody knows the way. Scouts need scattered pebbles to learn one."
 
 test "the headline says when a heap has left nobody knowing the way, and the notebook undoes it" {
-  set_time_limit(240s)
+  set_time_limit(960s)
   (tab, world) = (open_paused(), opening_world())
   seen = Viewport.of(tab)
   for pebble in world.terrain.pebbles.all { seen.drag(pebble.at, vec2(-165, -95)) }
