@@ -100,8 +100,9 @@ are placed by CSS anchors, which an older browser may not have.
 
 - There are three nests, and the last roof can't be lifted. Scouts follow a faint scent to the others.
 - The page opens three and a half minutes into a move, so that there's a tree to see. It plays all of
-  that first, which takes a second or two. Left alone, a move takes about six minutes, or three between the two nests
-  that are side by side. Fifteen seconds after it ends, the wind starts another, unless it's turned off.
+  that first, which takes a second or two. Left alone, a move takes about six minutes, or three between
+  the two nests that are side by side. Fifteen seconds after it ends, the wind starts another, unless
+  it's turned off.
 - With the pebbles heaped or lined up, scouts learn no way, and a move takes 40 to 60 minutes. It takes an
   hour if guides always carry. While the "No roof" count is above zero, the headline says so: that nobody
   knows the way, once that has been so for 30 seconds on end, or that guides always carry, while some ant
