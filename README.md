@@ -15,9 +15,13 @@ branch to a family tree that's inked on the sand, in the color of the scout who 
   running out. A passenger who's dropped is lost.
 - **Press Separate on an ant's card, or S,** to part her pair. It does nothing while a pupil is tumbling,
   or isn't beside her leader. The button is disabled then, and S says that there's no pair together.
+- **Press "Carry instead" or "Teach instead" on her card, or C,** to switch her pair, even while paused.
+  From then on it's a carry or a lesson like any other, and the guide chooses afresh for her next nestmate.
+  A switch changes only that pair, and counts as meddling. It needs a pair who are together, as Separate
+  does. Otherwise the button is disabled, and C says that there's no pair to switch.
 - **Drag a pebble.** Nudge it, and the routes that use it bend. Take it away, and guides search for it.
   The notebook's "Put the pebbles back" returns each to where it first lay, and changes nothing else.
-- **Tap a nest** to lift its roof or put it back.
+- **Tap a nest** to lift its roof or put it back. While the world is paused, it comes off or goes on at once.
 - **Press Gust, or G,** to blow the roof off each crowded nest, and put one on each of the others. A nest
   is crowded if over 48 ants rest in it, and it isn't the emptiest. If that changes no roof, as for the
   first minutes of a move, a message says so. The wind's own gusts do the same, but show no message.
@@ -124,6 +128,13 @@ are placed by CSS anchors, which an older browser may not have.
 - A guide who's down to one landmark settles when she next gets to the new nest.
 - A pupil studies a pebble for about a second, and her leader's patience runs meanwhile. So the slider
   starts at two seconds, which is long enough for any pupil who's left alone.
+- A leader can't pick up a pupil who's tumbling, or six units or more away. She waits for her as always.
+- A pupil who's picked up loses the landmarks that she had, since a passenger has none. A passenger is set
+  down just behind her guide, and studies only the pebbles that she passes from there. As a guide, she runs
+  straight between the first of them and the old nest, and the tree shows that as her route.
+- A journey is counted by how it ends. One who's set down too late to learn two landmarks settles, and
+  counts as neither taught nor carried, like any pupil who learned too few.
+- Holding C down switches a pair once.
 - A lost ant settles in the first nest that she finds, which may be the one that she's in.
 - A stop doesn't have what you did while paused at its time. The present is the same stop as a mark that
   it has only just reached, until you play or meddle.
