@@ -26,7 +26,9 @@ pub type Colony { pub readonly ants: List<Ant> }
   // The way is learned only by finding it or by being led.
   claim every method except [find_way, finish_lesson] { gains_no_guide(old self, self) }
   // Nothing else ends a lesson, or uses up any of a leader's patience.
-  claim every method except [keep_pace, finish_lesson] { keeps_every_lesson(old self, self) }
+  claim every method except [keep_pace, finish_lesson, switch_pair] {
+    keeps_every_lesson(old self, self)
+  }
 
 spec fn gains_no_landmark(before: Colony, after: Colony) -> Bool {
   every id in 0..head_count {
@@ -228,6 +230,33 @@ pub fn Colony.put_down(edit self, carrier: AntId) {
   :carrying(passenger) = @ants[carrier].tie else return
   @ants[carrier].go_alone()
   @ants[passenger].tie = :alone
+}
+
+// A leader picks her pupil up, or a carrier sets her passenger down to lead her. Either way the
+// nestmate starts with no landmarks, and her guide remembers all that she did.
+pub fn Colony.switch_pair(edit self, guide: AntId) {
+  spec before = old @ants[guide]
+  claim match before.tie {
+    :leading(pupil, _) => identical(@ants[guide], Ant { ..before, tie: :carrying(pupil) })
+      and @ants[pupil].landmarks.is_empty()
+      and others_are_unchanged(old self, self, guide, pupil)
+    :carrying(passenger) => identical(@ants[guide], Ant { ..before, tie: :leading(passenger, 0) })
+      and @ants[passenger].landmarks.is_empty()
+      and others_are_unchanged(old self, self, guide, passenger)
+    else => identical(self, old self)
+  }
+
+  match @ants[guide].tie {
+    :leading(pupil, _) => {
+      @ants[guide].tie = :carrying(pupil)
+      @ants[pupil] = Ant { tie: :carried(guide) }
+    }
+    :carrying(passenger) => {
+      @ants[guide].tie = :leading(passenger, 0)
+      @ants[passenger].tie = :following(guide)
+    }
+    else => {}
+  }
 }
 
 // ## Forgetting

@@ -85,3 +85,28 @@ test "a guide who has missed two pebbles in a row can recruit again only by lear
   colony.look_again(guide, 0, none)
   expect colony.recruit(guide, bystander, quorum, 0)
 }
+
+test "a pupil who's picked up loses her landmarks, and learns only those after she's set down" {
+  var colony = colony_with_pair(quorum: 1)
+  colony.notice(nestmate, landmark_at(20))
+  colony.switch_pair(guide)
+  expect colony == colony_with_pair(quorum: 0)
+
+  colony.notice(nestmate, landmark_at(40))
+  colony.switch_pair(guide)
+  expect colony == colony_with_pair(quorum: 1)
+
+  colony.notice(nestmate, landmark_at(60))
+  colony.notice(nestmate, landmark_at(80))
+  colony.finish_lesson(guide)
+  expect colony.ants[nestmate].landmarks.map(seen => seen.pebble) == [60, 80]
+}
+
+test "a guide who has missed two pebbles in a row can be switched, but that doesn't save her" {
+  var colony = colony_with_pair(quorum: 0)
+  for _ in 0..2 { colony.look_again(guide, 0, none) }
+  colony.switch_pair(guide)
+  expect colony.ants[guide].tie == :leading(nestmate, 0)
+  colony.finish_lesson(guide)
+  expect not colony.ants[guide].knows_way
+}
