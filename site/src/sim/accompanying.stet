@@ -23,7 +23,7 @@ pub fn step(edit world: World, id: AntId) {
 }
 
 // A passenger is curled over her carrier's back, upside down and facing the way that they came.
-fn ride(edit world: World, id: AntId, carrier: AntId) {
+pub fn ride(edit world: World, id: AntId, carrier: AntId) {
   (at, facing) = (world.bodies[carrier].at, world.bodies[carrier].facing)
   (world.bodies[id].at, world.bodies[id].facing) = (at, facing * -1)
 }

@@ -200,7 +200,7 @@ fn finish_lesson(edit world: World, id: AntId, pupil: AntId) {
   begin_or_settle(edit world, id, trip.to)
 }
 
-fn lineage_of(world: World, guide: AntId) -> Lineage {
+pub fn lineage_of(world: World, guide: AntId) -> Lineage {
   world.bodies[guide].lineage else panic("every guide has a place in the tree")
 }
 
