@@ -35,7 +35,8 @@ pub type Task =
 
 // `was_at` is where she was a tick ago, and `stride` is how far she has walked, which swings her
 // legs. `home` is the nest that she last rested in. She stands still while `pause` counts down.
-// `tumble` is her velocity while she rolls away from the brush.
+// `tumble` is her velocity while she rolls away from the brush. A pupil who was carried for part of
+// the way has walked only from `set_down_at`.
 pub data Body {
   at: Vec2,
   was_at: Vec2,
@@ -48,9 +49,10 @@ pub data Body {
   stride: F32 = 0,
   pause: Tick = 0,
   tumble: Vec2? = none,
+  set_down_at: Vec2? = none,
 }
 
-pub fn Body.start(edit self, task: Task) { (@task, @pause) = (task, 0) }
+pub fn Body.start(edit self, task: Task) { (@task, @pause, @set_down_at) = (task, 0, none) }
 
 pub fn Body.is_resting_in(self, nest: NestId) -> Bool { @task is :resting and @home == nest }
 

@@ -73,6 +73,11 @@ pub fn look_around(edit world: World, id: AntId, study_seconds: F32) {
   home = world.terrain.nest(one.home).center
   if one.is_near(home, nest_radius * 2) and one.facing.dot(one.way_to(home)) > -0.5 { return }
 
+  // A pebble that she was carried past is behind her too, but she has come no nearer to it on foot.
+  if one.set_down_at is some(start) and not one.is_near(pebble.at, (pebble.at - start).length()) {
+    return
+  }
+
   known = world.colony.ants[id].landmarks
   if known.last() is some(last) and one.is_near(place_of(last.stood), landmark_spacing) { return }
   if known.any(other => other.pebble == pebble.id) { return }

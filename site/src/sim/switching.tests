@@ -76,3 +76,27 @@ test "a passenger who's set down keeps up, and her bud grows beyond her teacher'
   // The rest were set down too late to learn two landmarks.
   expect passengers.size / 2 < taught < passengers.size
 }
+
+test "a passenger who's set down learns only the pebbles that she then walks past" {
+  var world = world_of_pairs(), learned = 0
+  pupils = ants_who(world, id => world.colony.ants[id].tie is :carried(_))
+  for pupil in pupils { expect switch_pair(edit world, pupil) }
+
+  var walked_toward = Set<(AntId, Size)>()
+  for _ in 0..ticks(8) {
+    before = copy world
+    world.skip_ahead(1)
+    for pupil in pupils {
+      (from, to) = (before.bodies[pupil].at, world.bodies[pupil].at)
+      for pebble in world.terrain.pebbles.all {
+        if (to - from).dot(pebble.at - from) > 0 { walked_toward.add((pupil, pebble.id)) }
+      }
+
+      landmarks = world.colony.ants[pupil].landmarks
+      expect landmarks.all(landmark => walked_toward.has((pupil, landmark.pebble)))
+      if landmarks.size > before.colony.ants[pupil].landmarks.size { learned += 1 }
+    }
+  }
+
+  expect learned > pupils.size
+}
