@@ -52,7 +52,7 @@ canvas { position: absolute; inset: 0; width: 100%; height: 100%; touch-action: 
 .ant-card h2 { margin: 0; font-size: 1.25rem; font-weight: 500; font-style: italic; }
 .ant-card p { margin: 0.15rem 0; color: var(--faded); }
 .ant-card .doing { color: var(--cream); }
-.ant-card > button { margin-top: 0.5rem; }
+.ant-card footer { display: flex; flex-wrap: wrap; gap: 0.4rem; margin-top: 0.5rem; }
 .kin { margin-top: 0.5rem; padding-left: 0.6rem; border-left: 4px solid; }
 
 .controls { flex-wrap: wrap; }
@@ -124,6 +124,12 @@ canvas { position: absolute; inset: 0; width: 100%; height: 100%; touch-action: 
   .ant-card { width: calc(100% - 0.8rem); }
   .toasts { width: min(24rem, 100vw - 1rem); }
   .stage:has(~ * .toast) .ant-card { max-height: max(2rem, 100% - 7rem); }
+}
+
+/* A short window scrolls the card, and its buttons stay in sight while there's room for them. */
+@media (width > 700px) and (max-height: 420px) {
+  .ant-card { padding-bottom: 0; }
+  .ant-card footer { position: sticky; bottom: 0; margin: 0.1rem -0.9rem 0; padding: 0.4rem 0.9rem; background: var(--moss); }
 }
 
 /* The smallest windows give up the title's line for the timeline's. */

@@ -13,6 +13,7 @@ import ./sim/meeting
 import ./sim/moves
 import ./sim/noticing
 import ./sim/route
+import ./sim/switching
 import ./sim/terrain { Terrain }
 import ./sim/world { World }
 import ./viewer/session { Session }
@@ -27,6 +28,7 @@ claim never uses Colony.keep_pace except [guiding.lead]
 claim never uses Colony.finish_lesson except [guiding.finish_lesson]
 claim never uses guiding.finish_lesson except [guiding.lead]
 claim never uses Colony.recruit except [guiding.fetch]
+claim never uses Colony.switch_pair except [switching.switch_pair]
 claim never uses Colony.meet except [meeting.introduce]
 
 // Time that was skipped would go another way when it's played again.
@@ -38,6 +40,7 @@ claim never uses brushing.sweep except [Session.pull]
 claim never uses Terrain.move_pebble except [Session.pull]
 claim never uses Terrain.put_pebbles_back except [Session.put_pebbles_back]
 claim never uses brushing.separate except [Session.separate_followed]
+claim never uses switching.switch_pair except [Session.switch_followed]
 claim never uses moves.gust except [Session.gust, moves.review]
 claim never uses World.lift_roof except [Session.tap, moves.gust]
 claim never uses World.replace_roof except [Session.tap, moves.gust]

@@ -28,9 +28,14 @@ pub view AntCard() {
       </p>
     }
     if ant.kin is some(kin) { <Kinship kin={kin}/> }
-    <button class="small" disabled={not ant.can_separate} on.click={stage.separate()}>
-      "Separate them"
-    </button>
+    <footer>
+      <button class="small" disabled={not ant.is_pair_together} on.click={stage.separate()}>
+        "Separate them"
+      </button>
+      <button class="small" disabled={not ant.is_pair_together} on.click={stage.switch_pair()}>
+        if ant.is_in_carry { "Teach instead" } else { "Carry instead" }
+      </button>
+    </footer>
   </aside>
 }
 

@@ -9,6 +9,7 @@ pub type Action =
   | change_speed
   | watch
   | separate
+  | switch_pair
   | stop_following
   | gust
   | up
@@ -23,6 +24,7 @@ pub const commands: List<Command<Action>> = [
   Command { id: :change_speed, label: "Change the speed", keys: "f" },
   Command { id: :watch, label: "Watch a lesson", keys: "w" },
   Command { id: :separate, label: "Separate the pair that you're watching", keys: "s" },
+  Command { id: :switch_pair, label: "Switch that pair between teaching and carrying", keys: "c" },
   Command { id: :stop_following, label: "Stop following", keys: "escape" },
   Command { id: :gust, label: "Blow the roofs off", keys: "g" },
   Command { id: :up, label: "Move the cursor up", keys: "i" },
@@ -50,6 +52,7 @@ pub fn press(event: KeyEvent) {
     :change_speed => stage.set_speed(stage.current.speed.next())
     :watch => stage.watch_a_lesson()
     :separate => stage.separate()
+    :switch_pair => if not event.repeat { stage.switch_pair() }
     :stop_following => stage.stop_following()
     :gust => stage.gust()
     :up => stage.push_cursor(event, vec2(0, -1))

@@ -129,6 +129,10 @@ pub fn separate() {
   if not @current.separate_followed() { toasts.show("There's no pair together to separate.") }
 }
 
+pub fn switch_pair() {
+  if not @current.switch_followed() { toasts.show("There's no pair to switch.") }
+}
+
 pub fn move_view(motion: Motion) { @current.move_view(motion) }
 
 pub fn push_cursor(event: KeyEvent, way: Vec2) {

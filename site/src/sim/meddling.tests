@@ -282,7 +282,7 @@ fn show(world: World) {
   expect Lessons.of(world, 0.5).tandems.size * 2 == Census.of(world).in_lessons
   var session = Session(world, vec2(728, 440))
   for id in world.busy_ants() {
-    expect Story.of(world, id).can_separate == (thrown_by_separate(world, id) is not none)
+    expect Story.of(world, id).is_pair_together == (thrown_by_separate(world, id) is not none)
     session.followed = Subject { ant: id }
   }
 

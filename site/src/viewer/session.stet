@@ -5,6 +5,7 @@ import /site/src/sim/body { tick_seconds, ticks }
 import /site/src/sim/brushing
 import /site/src/sim/families { Lineage }
 import /site/src/sim/moves
+import /site/src/sim/switching
 import /site/src/sim/world { World }
 import ./camera { Camera }
 import ./cursor { Cursor }
@@ -181,6 +182,14 @@ pub fn Session.separate_followed(edit self) -> ignorable Bool {
     return false
   }
 
+  @history.note_meddling(@world)
+  true
+}
+
+// Returns false if there's no pair together to switch.
+pub fn Session.switch_followed(edit self) -> ignorable Bool {
+  id = @followed?.ant else return false
+  if not switching.switch_pair(edit @world, id) { return false }
   @history.note_meddling(@world)
   true
 }

@@ -26,13 +26,14 @@ test "no two ants have the same name" {
 // `teachers` runs from her own back to the scout who found the route.
 pub data Kin { family: Text, pigment: Pigment, teachers: List<Text>, pupils: Int, heirs: Int }
 
-// `helpers` is none unless she's a guide.
+// `helpers` is none unless she's a guide. A pair who are together can be separated or switched.
 pub data Story {
   name: Text,
   doing: Text,
   landmarks: Int,
   helpers: Int?,
-  can_separate: Bool,
+  is_pair_together: Bool,
+  is_in_carry: Bool,
   kin: Kin?,
 }
 
@@ -44,7 +45,8 @@ pub fn Story.of(world: World, id: AntId, bud: Lineage? = none) -> Story {
     doing: doing(world, id),
     landmarks: ant.landmarks.size,
     helpers: if ant.knows_way { ant.helpers.met_lately(world.now) } else { none },
-    can_separate: brushing.separable(world, id) is not none,
+    is_pair_together: brushing.separable(world, id) is not none,
+    is_in_carry: ant.tie is :carrying(_) | :carried(_),
     kin: kin_of(world, bud else world.bodies[id].lineage),
   }
 }
