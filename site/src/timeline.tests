@@ -87,6 +87,19 @@ test "a pointer that's still down when a stop is chosen changes nothing there" {
   expect reading(tab) == "Move 1 try 2, now at 0:00"
 }
 
+test "a roof that's tapped at an earlier stop is drawn off, and then on, with no time passing" {
+  set_time_limit(240s)
+  (tab, thyme) = (open_paused(), vec2(114, -58))
+  seen = Viewport.of(tab)
+  tab.type("Timeline", "8")
+  for has_roof in [false, true] {
+    seen.tap(thyme)
+    redraw(tab)
+    expect is_roof_drawn(seen, thyme) == has_roof
+    expect tab.is_visible("Play") and reading(tab) == "Move 1 try 2, now at 2:00"
+  }
+}
+
 test "starting over disables the timeline until a roof comes off" {
   set_time_limit(240s)
   tab = open_paused()

@@ -77,8 +77,14 @@ pub fn Session.put_pebbles_back(edit self) {
 // Returns false if no roof has changed.
 pub fn Session.gust(edit self) -> Bool {
   if not moves.gust(edit @world) { return false }
-  @history.note_meddling(@world)
+  @note_roof_change()
   true
+}
+
+// Roofs rise and fall tick by tick, and a paused world has no ticks.
+fn Session.note_roof_change(edit self) {
+  if @is_paused { @world.terrain.finish_moving_roofs() }
+  @history.note_meddling(@world)
 }
 
 // Shows the world at one of the timeline's positions.
@@ -260,7 +266,7 @@ pub fn Session.tap(edit self, point: Vec2) -> Refusal? {
     return :last_roof
   }
 
-  @history.note_meddling(@world)
+  @note_roof_change()
   none
 }
 

@@ -60,6 +60,19 @@ test "a tap lifts a roof or puts it back, but never takes the last" {
   expect session.world.terrain.nests.map(nest => nest.has_roof) == [true, false, false]
 }
 
+test "a tap or a gust moves a roof at once while paused, and otherwise over about a second" {
+  is_paused = each(false, true)
+  var session = Session { ..Session(World.new(1), window), is_paused }
+  if each(false, true) { _ = session.gust() } else { _ = session.tap(pixel_at(vec2(-128, 10))) }
+  expect session.world.terrain.nests.map(nest => nest.openness)
+    == if is_paused { [1, 0, 0] } else { [0, 0, 0] }
+
+  for _ in 0..45 { session.advance(tick_seconds) }
+  expect session.world.terrain.nest(:old_oak).openness == 1
+  _ = session.tap(pixel_at(vec2(-128, 10)))
+  expect session.world.terrain.nest(:old_oak).openness == if is_paused { 0 } else { 1 }
+}
+
 test "the camera keeps up with the pupil who's watched, and draws back when she's let go" {
   var session = Session(moving_world(seconds: 40), window)
   expect session.watch_a_lesson()
