@@ -14,7 +14,8 @@ import ./dice { Dice }
 import ./moves
 import ./nests { NestId }
 import ./observer {
-  Tally, check_meddling, check_stroke, roofs_after_gust, roofs_of, tallies_on_arrival, watch,
+  Tally, check_meddling, check_stroke, check_switch, roofs_after_gust, roofs_of, tallies_on_arrival,
+  watch,
 }
 import ./world { Temperament, World, moving_world, run_for }
 
@@ -22,6 +23,7 @@ type Meddling =
   | sweep_across(x: i8)
   | sweep_along(y: i8)
   | separate_from_card(nth: u16)
+  | switch_from_cards(first: u16)
   | move_pebbles(first: u8, x: i8, y: i8)
   | nudge_pebbles(first: u8, angle: u8)
   | put_pebbles_back
@@ -41,6 +43,14 @@ fn meddle(edit world: World, edit tallies: List<Tally>, meddling: Meddling) {
     :separate_from_card(nth) => {
       busy = world.busy_ants()
       separate_from_card(edit world, busy.get(nth % max(busy.size, 1)) else AntId(nth % head_count))
+    }
+    :switch_from_cards(first) => {
+      busy = world.busy_ants()
+      for k in 0..min(busy.size, 20) {
+        switch_from_card(edit world, edit tallies, busy[(first + k) % busy.size])
+      }
+
+      return
     }
     :move_pebbles(first, x, y) => for k in 0..20 {
       world.terrain.move_pebble((Int(first) + k) % 100, vec2(F32(x) * 1.5, F32(y) + F32(k)))
@@ -103,6 +113,20 @@ fn separate_from_card(edit world: World, id: AntId) {
   world = session.world
 }
 
+// It works on just the pairs that Separate does.
+fn switch_from_card(edit world: World, edit tallies: List<Tally>, id: AntId) {
+  var session = Session { ..Session(world, vec2(728, 440)), followed: Subject { ant: id } }
+  nestmate = thrown_by_separate(world, id)
+  expect session.switch_followed() == (nestmate is not none)
+  if nestmate is some(switched) {
+    check_switch(world, session.world, switched, edit tallies)
+  } else {
+    expect session.world == world
+  }
+
+  world = session.world
+}
+
 // Moments in the life of a colony that's left to the wind. Its second move is from two nests to
 // one.
 type Stage =
@@ -147,6 +171,20 @@ test "at each stage, the rules hold while every pair on the sand is brushed and 
   watch(edit world, edit tallies, 10)
   meddle(edit world, edit tallies, :gust)
   watch(edit world, edit tallies, 40)
+}
+
+test "at each stage, the rules hold while pairs are switched to and fro, and pebbles go missing" {
+  set_time_limit(240s)
+  var world = world_at(each(Stage.all)), tallies = tallies_on_arrival(world), dice = Dice(1)
+  for round in 0..60 {
+    meddle(edit world, edit tallies, :switch_from_cards(u16(roll(edit dice, 1000))))
+    if round == 20 {
+      meddle(edit world, edit tallies, :move_pebbles(0, -110, -100))
+    }
+
+    if round % 10 == 5 { meddle(edit world, edit tallies, :sweep_across(i8(round))) }
+    watch(edit world, edit tallies, 0.7)
+  }
 }
 
 test "at each stage, the rules hold when every roof is put back" {
@@ -263,7 +301,7 @@ fn roll(edit dice: Dice, sides: Int) -> Int {
 // This leaves the pebbles spread out, since a colony that has no landmarks takes an hour to move.
 fn any_meddling(edit dice: Dice) -> Meddling {
   number = u8(roll(edit dice, 256))
-  match roll(edit dice, 12) {
+  match roll(edit dice, 14) {
     0 | 1 => :sweep_across(i8.wrap(number))
     2 | 3 => :sweep_along(i8.wrap(number))
     4 | 5 => :separate_from_card(number)
@@ -272,6 +310,7 @@ fn any_meddling(edit dice: Dice) -> Meddling {
     8 => :gust
     9 => :toggle_wind
     10 => :set_quorum(number % 12)
+    11 | 12 => :switch_from_cards(number)
     else => :set_patience(30 + number % 200)
   }
 }

@@ -1,6 +1,7 @@
 // Checks that watch the ants' bodies at every tick, as an observer with a ruler would. They cover
 // what the proofs leave out, and meddling.tests runs them while a viewer meddles.
 import shading { Vec2, vec2 }
+import /site/src/rules/ant { Ant }
 import /site/src/rules/helpers { Meeting }
 import /site/src/rules/units { AntId, head_count }
 import ./body { ticks }
@@ -27,7 +28,31 @@ pub fn tallies_on_arrival(world: World) -> List<Tally> {
   })
 }
 
-// Whatever a viewer does between ticks, it teaches nobody and ends no lesson.
+// A switch turns that pair's lesson into a carry, or their carry into a lesson. The nestmate ends up
+// within reach of her guide, who has changed only her line, and nothing else changes at all.
+pub fn check_switch(before: World, world: World, nestmate: AntId, edit tallies: List<Tally>) {
+  guide = before.colony.ants[nestmate].tie.partner() else panic("she was in a pair")
+  was_carried = before.colony.ants[nestmate].tie is :carried(_)
+  expect world.colony.ants[nestmate]
+    == Ant { tie: if was_carried { :following(guide) } else { :carried(guide) } }
+  expect world.colony.ants[guide] == Ant {
+    ..before.colony.ants[guide],
+    tie: if was_carried { :leading(nestmate, 0) } else { :carrying(nestmate) },
+  }
+
+  for id in 0..head_count {
+    check_partner(world, id)
+    expect id == guide or id == nestmate or world.colony.ants[id] == before.colony.ants[id]
+  }
+
+  var rest = World { ..world, colony: before.colony }
+  rest.bodies[nestmate] = before.bodies[nestmate]
+  rest.bodies[guide].trip.detour = before.bodies[guide].trip.detour
+  expect rest == before and world.bodies[nestmate].is_near(world.bodies[guide].at, 4.1)
+  (tallies[guide].apart, tallies[nestmate].study) = (0, 0)
+}
+
+// Whatever else a viewer does between ticks, it teaches nobody and ends no lesson.
 pub fn check_meddling(before: World, world: World, edit tallies: List<Tally>) {
   for id in 0..head_count {
     (was, ant) = (before.colony.ants[id], world.colony.ants[id])
@@ -87,7 +112,9 @@ pub fn watch(edit world: World, edit tallies: List<Tally>, seconds: F32) {
     }
 
     if world.now % 3 == 0 { check_neighbors_have_met(world) }
-    check_tree(before, world, find_learners(before, world))
+    learners = find_learners(before, world)
+    check_tree(before, world, learners)
+    check_record(before, world, learners)
     check_wind(before, world)
   }
 }
@@ -230,6 +257,19 @@ fn find_learners(before: World, world: World) -> List<Learner> {
   }
 
   learners
+}
+
+// A journey is counted once, as it ends, and by how it ends. A new move starts again from nothing.
+fn check_record(before: World, world: World, learners: [Learner]) {
+  taught = learners.count(learner => learner.leader is not none)
+  var carried = 0
+  for id, was in before.colony.ants {
+    if was.tie is :carried(_) and world.colony.ants[id].tie is not :carried(_) { carried += 1 }
+  }
+
+  (was, move) = (before.record.current, world.record.current)
+  expect (move.taught, move.carried)
+    == if move.number == was.number { (was.taught + taught, was.carried + carried) } else { (0, 0) }
 }
 
 fn check_patience(before: World, world: World, id: AntId, edit apart: Int) {

@@ -147,7 +147,7 @@ fn any_place(edit rng: Rng) -> Vec2 { vec2(F32(rng.below(340) - 170), F32(rng.be
 
 // Each of these may or may not change the world.
 fn meddle(edit session: Session, edit rng: Rng) {
-  match rng.below(7) {
+  match rng.below(8) {
     0 => _ = session.tap(pixel_at(NestId.all[rng.below(3)].center))
     1 => {
       buds = session.world.tree.families.values().flat_map(family => family.branches)
@@ -159,7 +159,8 @@ fn meddle(edit session: Session, edit rng: Rng) {
       session.toggle_cursor_drag()
     }
     4 => if session.watch_a_lesson() { session.separate_followed() }
-    5 => _ = session.gust()
+    5 => if session.watch_a_lesson() { session.switch_followed() }
+    6 => _ = session.gust()
     else => session.put_pebbles_back()
   }
 
