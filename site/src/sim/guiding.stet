@@ -6,6 +6,7 @@ import /site/src/rules/units { AntId, head_count }
 import ./body { Search }
 import ./census { is_sheltered }
 import ./families { Lineage, has_branch }
+import ./moves { Move }
 import ./nests { NestId }
 import ./resting
 import ./route { Trip }
@@ -109,6 +110,15 @@ fn set_out(edit world: World, id: AntId) {
 
 pub fn go_out(edit world: World, id: AntId) {
   proved require world.bodies[id].tumble is none
+
+  // A journey is counted only as its pair ends, and then as taught or as carried, but not as both.
+  spec was = old world.record.current
+  claim identical(world.record.current, was)
+    or (world.colony.ants[id].tie is :alone and match old world.colony.ants[id].tie {
+      :leading(_, _) => identical(world.record.current, Move { ..was, taught: was.taught + 1 })
+      :carrying(_) => identical(world.record.current, Move { ..was, carried: was.carried + 1 })
+      else => false
+    })
 
   to = world.bodies[id].trip.to
   match world.colony.ants[id].tie {

@@ -65,6 +65,14 @@ pub fn look_around(edit world: World, id: AntId, study_seconds: F32) {
     was.tie is :carried(_) or identical(world.bodies, old world.bodies)
   }
 
+  // One who has been set down learns only a pebble that she has come nearer to since.
+  claim every landmark in world.colony.ants[id].landmarks {
+    if old world.bodies[id].set_down_at is some(start) and not was.landmarks.has(landmark) {
+      lies = world.terrain.pebbles.all[landmark.pebble].at
+      world.bodies[id].is_near(lies, (lies - start).length())
+    }
+  }
+
   edit one = world.bodies[id]
   pebble = world.terrain.pebbles.nearest(one.at)
   if one.facing.dot(pebble.at - one.at) > 0 or world.terrain.nest_at(one.at) is not none { return }

@@ -28,8 +28,8 @@ pub fn tallies_on_arrival(world: World) -> List<Tally> {
   })
 }
 
-// A switch turns that pair's lesson into a carry, or their carry into a lesson. The nestmate ends up
-// within reach of her guide, who has changed only her line, and nothing else changes at all.
+// A switch turns that pair's lesson into a carry, or their carry into a lesson. The nestmate ends
+// up within reach of her guide, who has changed only her line, and nothing else changes at all.
 pub fn check_switch(before: World, world: World, nestmate: AntId, edit tallies: List<Tally>) {
   guide = before.colony.ants[nestmate].tie.partner() else panic("she was in a pair")
   was_carried = before.colony.ants[nestmate].tie is :carried(_)

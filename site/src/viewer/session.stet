@@ -194,6 +194,12 @@ pub fn Session.separate_followed(edit self) -> ignorable Bool {
 
 // Returns false if there's no pair together to switch.
 pub fn Session.switch_followed(edit self) -> ignorable Bool {
+  claim if result {
+    old @followed is some(subject) and switching.changes_only_pair(old @world, @world, subject.ant)
+  } else {
+    identical(self, old self)
+  }
+
   id = @followed?.ant else return false
   if not switching.switch_pair(edit @world, id) { return false }
   @history.note_meddling(@world)
