@@ -62,9 +62,9 @@ calls are made when they should be, and that each ant has one turn in a tick, is
 |-|-|-|
 | The head count never changes. | The colony always has 2,400 ants, each with one body, and the census's five counts add up to that. The check that ends a move does so just when every ant is resting, and her nest has a roof. | That each ant is drawn, and that a resting ant's body gets under her roof. |
 | Every ant has at most one partner. | Her partner's only partner is her, and nobody is her own. | A passenger is where her carrier is. |
-| A pupil remembers only landmarks that she passed on her own feet. | A pupil starts with no landmarks, so none come from her leader. A passenger has none, while she's carried or when she's put down. When any ant gains a landmark, she's standing on its spot, neither carried nor tumbling, and its pebble really lies where she remembers it, within her sight. Both places are rounded to whole units, and the proof covers those within 999 of the middle. | That she walked to that spot, that the ants keep close to the sand, which ends at 170, and that she picks up any landmarks at all. |
+| A pupil remembers only landmarks that she passed on her own feet. | A pupil starts with no landmarks, so none come from her leader. A passenger has none, while she's carried or when she's put down. When any ant gains a landmark, she's standing on its spot, neither carried nor tumbling, and its pebble really lies where she remembers it, within her sight. Both places are rounded to whole units, and the proof covers those within 999 of the middle. A switch leaves the nestmate with none. If she has a note of where she was set down, she learns only a pebble that she has come nearer to since. | That she walked to that spot, that she keeps that note for the whole lesson, that the ants keep close to the sand, which ends at 170, and that she picks up any landmarks at all. |
 | A pupil pauses to study. | A new landmark starts her pause. While it lasts, her turn leaves her where she is, and takes one tick off it. | That it lasts 27 to 41 ticks unless she's brushed away, that she faces the pebble, and that her leader waits for her. |
-| A leader waits when contact breaks, and gives up only after her patience runs out. | If her pupil's body is out of reach, her turn leaves her where she is, and she gives up just when she has waited out the patience that's set. A touch renews it, and then the lesson ends only inside the nest that she's making for. Nothing else ends a lesson or uses up patience. | That her reach is about four units, that nothing else moves her, that she walks on when she's touched, that the nest is the new one, and that the slider sets her patience. |
+| A leader waits when contact breaks, and gives up only after her patience runs out. | If her pupil's body is out of reach, her turn leaves her where she is, and she gives up just when she has waited out the patience that's set. A touch renews it, and then the lesson ends only inside the nest that she's making for. Nothing else ends a lesson or uses up patience, except that a switch turns it into a carry if her pupil is on her feet and within six units. | That her reach is about four units, that nothing else moves her, that she walks on when she's touched, that the nest is the new one, and that the slider sets her patience. |
 | Carrying leaves an ant unable to guide. | Only an ant who knows the way leads or carries. A passenger is put down not knowing it. It's learned only in a lesson or by an ant who's alone, and takes two landmarks. | A colony whose guides always carry gains no guides by it. |
 | A guide chooses by the helpers that she has lately met. | She carries just when the helpers that she met in the last 20 seconds make up the quorum that's set, and otherwise leads. A meeting adds that one helper, and loses no other who still counts. She only meets an ant who knows the way and is in her own square of ground. Nobody counts twice, or counts herself. | That a square is three units across, and that guides who share one do meet, each with the one before her and the one after. That a move is mostly teaching at first, and mostly carrying later. |
 | The tree shows who taught whom. | A pupil who learns the way gets a branch that grows from the place that her leader holds in the tree. Only a family's first branch has no teacher, and each of the others grows from an earlier one. | That the place a guide holds is her own, that a branch has the route that she walked and never changes hands, that there are no other branches, the counts of pupils and heirs, and that a family fades only when it has no guide left. |
@@ -73,6 +73,9 @@ calls are made when they should be, and that each ant has one turn in a tick, is
 | An ant who rests under a roof is never taken as a pupil or a passenger. | Only a guide's going up to a nestmate starts a pair, and that leaves every other ant who was resting in a roofed nest alone and resting there. She does take a nestmate within her reach who has no roof. | That she then goes to the new nest alone, and that pairs who have already formed go on. |
 | No two unfaded families have the same name. | That holds of the tree, whatever is done to it. | Which color and number a family gets, that it keeps them, and that the card shows its name. |
 | Separate works only on a pair who are together. | It leaves alone any pupil who's tumbling, or six units or more from her leader. When it finds nobody to separate, it changes nothing. | That it does part a pair who are together, and that the button and the message agree with it. |
+| A switch changes only that pair. | They stay partners, making for the same nest, and their lesson becomes a carry or their carry a lesson. No other ant changes, nor the tree, nor anyone's luck. It works just when they're together, and otherwise changes nothing. | Where the nestmate is put, how they go on from there, the guide's next choice, and that the card, the message and the notebook agree with it. |
+| No ant is counted as both taught and carried for one journey. | A switch counts nobody. A guide's turn on her way out counts at most one journey, and only as her pair ends: as taught if she was leading, or as carried if she was carrying. | That nothing else adds to those counts, and that each such journey is counted. |
+| A move in which nobody is switched goes as it did before there was a switch. | Nothing. | The opening move takes 6:17, with 467 taught and 1,921 carried. |
 | From the same stop, with the same settings and no meddling, a move goes exactly the same way. | Choosing a stop, or Run again, gives the world that was kept for it, with nothing changed but the sliders, the wind switch and the next move's number. The page never uses the tests' shortcut, which skips the resting ants. | That the same world then goes the same way, at another speed and with pauses, for the opening move and for the wind's. That the worlds are kept at the right times. |
 | Looking back changes nothing. | Choosing a stop changes no row, curve or stop, leaves the sliders and the wind switch, and keeps the present whole, to be given back. | That it pauses and ends each drag, that zooming and following begin no try, and what the card and the picture show. |
 | A later try never alters an earlier one. | Only the current try's row and curves ever change, and only until its move ends. A new try starts with what its stop had recorded, has a higher number than its move's other rows, and doesn't drop the row that it came from. There are at most six rows. | That a try begins just when you play or change something at an earlier stop, each figure in a row, that the oldest row is the one dropped, the moves' numbers, and the charts. |
@@ -85,20 +88,21 @@ and would panic: that a guide who reaches a resting ant can pair with her, that 
 in the tree, that only a guide looks for a landmark, that some nest has a roof, and some indexes.
 
 sim/observer.tests and sim/genealogist.tests check the ants' bodies and the tree against these rules at
-every tick. sim/meddling.tests runs them while a viewer brushes, separates pairs from the card, nudges,
-heaps and puts back pebbles, lifts roofs, presses Gust, and changes the wind and the sliders at random. That starts
-from eight stages of three moves, and also goes on all through three moves on other sand, wide and tall.
+every tick. sim/meddling.tests runs them while a viewer brushes, separates and switches pairs from the card,
+nudges, heaps and puts back pebbles, lifts roofs, presses Gust, and changes the wind and the sliders at
+random. That starts from eight stages of three moves, and also goes on all through three moves on other
+sand, wide and tall.
 
 viewer/wandering.tests plays, meddles and goes back at random, and compares the rows, curves and stops with
-a slow model's. The compiler checks that only five functions call for a sweep, a separation, or a change
-to a pebble or a roof. That they report each change is only tested.
+a slow model's. The compiler checks that only six functions call for a sweep, a separation, a switch, or a
+change to a pebble or a roof. That they report each change is only tested.
 
 These are only tested, too: that the whole colony gets under a roof, that no leader gives up on a pupil
 who's left alone, whom the brush moves, what a tapped bud tells, what a moved pebble does, what Gust and
-the wind do and say, when each headline shows, and where messages lie. The tests in site/src itself open
-the page in Chromium with a software GPU, read its text, and look in the picture for the ants, pairs,
-pebbles, roofs and tree. It hasn't been run on a real GPU, or in another browser. Messages and the cursor
-are placed by CSS anchors, which an older browser may not have.
+the wind do and say, when each headline shows, where messages lie, and that a roof moves while paused.
+The tests in site/src itself open the page in Chromium with a software GPU, read its text, and look in the
+picture for the ants, pairs, pebbles, roofs and tree. It hasn't been run on a real GPU, or in another
+browser. Messages and the cursor are placed by CSS anchors, which an older browser may not have.
 
 ## What the brief left open
 
