@@ -52,34 +52,40 @@ branch to a family tree that's inked on the sand, in the color of the scout who 
 From the same stop, with the same settings and no meddling, a move goes exactly the same way, at any speed
 and with any pauses. Looking back changes nothing, and a later try never alters an earlier one.
 
-The rules are kept in whole numbers in site/src/rules, and nothing else can change who's with whom or
-who knows what. They don't know where an ant is, so the simulation tells them. The functions that tell
-them of a landmark, a touch, a meeting or a quorum are proved to tell the truth, and app.stet has the
-compiler check that the page does so in no other way. Those proofs are each about one call. That the
-calls are made when they should be, and that each ant has one turn in a tick, is only tested.
+Each proof below is about one step, such as one ant's turn or one switch, and holds whatever came before.
+That the steps are taken when they should be, and that each ant has one turn in a tick, is only tested.
+So is all that the page draws and says. A tick is a thirtieth of a second, and an ant is about two units
+long. REVIEWS.md has the known bugs.
 
 | Rule | Proved | Only tested |
 |-|-|-|
-| The head count never changes. | The colony always has 2,400 ants, each with one body, and the census's five counts add up to that. The check that ends a move does so just when every ant is resting, and her nest has a roof. | That each ant is drawn, and that a resting ant's body gets under her roof. |
+| The head count never changes. | The colony always has 2,400 ants, each with one body, and the census's five counts add up to that. The check that ends a move does so just when every ant is resting, and her nest has a roof. | That a resting ant's body gets under her roof. |
 | Every ant has at most one partner. | Her partner's only partner is her, and nobody is her own. | A passenger is where her carrier is. |
-| A pupil remembers only landmarks that she passed on her own feet. | A pupil starts with no landmarks, so none come from her leader. A passenger has none, while she's carried or when she's put down. When any ant gains a landmark, she's standing on its spot, neither carried nor tumbling, and its pebble really lies where she remembers it, within her sight. Both places are rounded to whole units, and the proof covers those within 999 of the middle. A switch leaves the nestmate with none. If she has a note of where she was set down, she learns only a pebble that she has come nearer to since. | That she walked to that spot, that she keeps that note for the whole lesson, that the ants keep close to the sand, which ends at 170, and that she picks up any landmarks at all. |
-| A pupil pauses to study. | A new landmark starts her pause. While it lasts, her turn leaves her where she is, and takes one tick off it. | That it lasts 27 to 41 ticks unless she's brushed away, that she faces the pebble, and that her leader waits for her. |
-| A leader waits when contact breaks, and gives up only after her patience runs out. | If her pupil's body is out of reach, her turn leaves her where she is, and she gives up just when she has waited out the patience that's set. A touch renews it, and then the lesson ends only inside the nest that she's making for. Nothing else ends a lesson or uses up patience, except that a switch turns it into a carry if her pupil is on her feet and within six units. | That her reach is about four units, that nothing else moves her, that she walks on when she's touched, that the nest is the new one, and that the slider sets her patience. |
-| Carrying leaves an ant unable to guide. | Only an ant who knows the way leads or carries. A passenger is put down not knowing it. It's learned only in a lesson or by an ant who's alone, and takes two landmarks. | A colony whose guides always carry gains no guides by it. |
-| A guide chooses by the helpers that she has lately met. | She carries just when the helpers that she met in the last 20 seconds make up the quorum that's set, and otherwise leads. A meeting adds that one helper, and loses no other who still counts. She only meets an ant who knows the way and is in her own square of ground. Nobody counts twice, or counts herself. | That a square is three units across, and that guides who share one do meet, each with the one before her and the one after. That a move is mostly teaching at first, and mostly carrying later. |
-| The tree shows who taught whom. | A pupil who learns the way gets a branch that grows from the place that her leader holds in the tree. Only a family's first branch has no teacher, and each of the others grows from an earlier one. | That the place a guide holds is her own, that a branch has the route that she walked and never changes hands, that there are no other branches, the counts of pupils and heirs, and that a family fades only when it has no guide left. |
+| A pupil remembers only landmarks that she passed on her own feet. | A pupil starts with no landmarks, even after a switch, and a passenger never has any. An ant on the sand learns a pebble only while it's in her sight, and she's neither carried nor tumbling. She remembers where it really lay and where she stood, to the nearest unit. | That she learns any at all, and that in a lesson she learns none that she was carried past. |
+| A pupil pauses to study. | A new landmark starts her pause. While it lasts, her turn leaves her where she is, and takes one tick off it. | That it lasts 27 to 41 ticks unless she's thrown off or picked up, that she faces the pebble, and that her leader waits for her. |
+| A leader waits when contact breaks, and gives up only after her patience runs out. | While her pupil is out of reach, her turn leaves her where she is, and she gives up just when her patience has run out. A touch renews her patience, and only waiting uses it up. Otherwise a lesson ends only inside the nest that she's making for, or by a switch. | That her reach is about four units, that nothing else moves her, that she walks on when she's touched, that the nest is the new one, and that the slider sets her patience. |
+| Carrying leaves an ant unable to guide. | Only an ant who knows the way leads or carries. A passenger is put down not knowing it. An ant learns the way only in a lesson or by herself, and needs two landmarks for it. Any two will do, so one who's set down by "Teach instead" can become a guide. | A colony whose guides always carry gains no guides by it. |
+| A guide chooses by the helpers that she has lately met. | As she takes a nestmate, she carries if she has met as many helpers in the last 20 seconds as the slider asks for, and otherwise leads. A helper is an ant who knew the way when they met in the same square of ground. A meeting adds that one helper, and loses no other who still counts. Nobody counts twice, or counts herself. | That the slider sets that number, that a square is three units across, and that guides who share one do meet, each with the one before her and the one after. That a move is mostly teaching at first, and mostly carrying later. |
+| The tree shows who taught whom. | A pupil who learns the way by finishing a lesson gets a branch that grows from her leader's place in the tree. Only a family's first branch has no teacher, and each of the others grows from an earlier one. | That a guide's place is her own branch, that a branch runs by its ant's landmarks and never changes hands, that there are no other branches, the counts of pupils and heirs, and that a family fades only when it has no guide left. |
 | A guide who has missed two pebbles in a row takes no other partner, until she has learned a way afresh. | She forgets the way on her second miss if she's alone, and otherwise just when her pair ends. One miss, or two with a find between them, costs her only those landmarks at the time. | Whether a pebble is found or missed, and that she then wanders, or settles if she's in a nest. That one who's down to a single landmark settles at the new nest. |
 | Missing pebbles never part a pair, or cut a leader's patience short. | A miss changes nobody's partner and uses up no patience, and a leader waits as long however many she has missed. | That a carrier who has missed pebbles still takes her passenger all the way. |
-| An ant who rests under a roof is never taken as a pupil or a passenger. | Only a guide's going up to a nestmate starts a pair, and that leaves every other ant who was resting in a roofed nest alone and resting there. She does take a nestmate within her reach who has no roof. | That she then goes to the new nest alone, and that pairs who have already formed go on. |
-| No two unfaded families have the same name. | That holds of the tree, whatever is done to it. | Which color and number a family gets, that it keeps them, and that the card shows its name. |
-| Separate works only on a pair who are together. | It leaves alone any pupil who's tumbling, or six units or more from her leader. When it finds nobody to separate, it changes nothing. | That it does part a pair who are together, and that the button and the message agree with it. |
-| A switch changes only that pair. | They stay partners, making for the same nest, and their lesson becomes a carry or their carry a lesson. No other ant changes, nor the tree, nor anyone's luck. It works just when they're together, and otherwise changes nothing. | Where the nestmate is put, how they go on from there, the guide's next choice, and that the card, the message and the notebook agree with it. |
-| No ant is counted as both taught and carried for one journey. | A switch counts nobody. A guide's turn on her way out counts at most one journey, and only as her pair ends: as taught if she was leading, or as carried if she was carrying. | That nothing else adds to those counts, and that each such journey is counted. |
-| A move in which nobody is switched goes as it did before there was a switch. | Nothing. | The opening move takes 6:17, with 467 taught and 1,921 carried. |
-| From the same stop, with the same settings and no meddling, a move goes exactly the same way. | Choosing a stop, or Run again, gives the world that was kept for it, with nothing changed but the sliders, the wind switch and the next move's number. The page never uses the tests' shortcut, which skips the resting ants. | That the same world then goes the same way, at another speed and with pauses, for the opening move and for the wind's. That the worlds are kept at the right times. |
-| Looking back changes nothing. | Choosing a stop changes no row, curve or stop, leaves the sliders and the wind switch, and keeps the present whole, to be given back. | That it pauses and ends each drag, that zooming and following begin no try, and what the card and the picture show. |
-| A later try never alters an earlier one. | Only the current try's row and curves ever change, and only until its move ends. A new try starts with what its stop had recorded, has a higher number than its move's other rows, and doesn't drop the row that it came from. There are at most six rows. | That a try begins just when you play or change something at an earlier stop, each figure in a row, that the oldest row is the one dropped, the moves' numbers, and the charts. |
+| An ant who rests under a roof is never taken as a pupil or a passenger. | A pair starts only when a guide goes up to a nestmate, and she never takes one who's resting in a roofed nest. If the nest has no roof, she takes her once she's within reach. | That a guide who finds the roof back goes to the new nest alone, and that pairs who have already formed go on. |
+| No two unfaded families have the same name. | That holds of the tree, whatever is done to it. | Which color and number a family gets, and that it keeps them. |
+| Separate works only on a pair who are together. | It leaves alone any pupil who's tumbling, or six units or more from her leader. When it finds nobody to separate, it changes nothing. | That it does part a pair who are together. |
+| A switch changes only that pair. | They stay partners, making for the same nest, and their lesson becomes a carry or their carry a lesson. It works just when they're together, and otherwise changes nothing. At that moment no other ant changes, nor the tree. | Where the nestmate is put, how they go on from there, and the guide's next choice. |
+| No ant is counted as both taught and carried for one journey. | A switch counts nobody. A guide's turn on her way to the new nest counts at most one journey, and only as her pair ends: as taught if she was leading, or as carried if she was carrying. | That nothing else adds to those counts, and that each such journey is counted. |
+| A move in which nobody is switched goes as it did before there was a switch. | Nothing. | In a wide window, the opening move takes 6:17, with 467 taught and 1,921 carried. |
+| From the same stop, with the same settings and no meddling, a move goes exactly the same way. | Choosing a stop, or Run again, gives the world that was kept for it, with nothing changed but the sliders, the wind switch and the next move's number. | That the same world then goes the same way, at another speed and with pauses, for the opening move and for the wind's. That the worlds are kept at the right times. |
+| Looking back changes nothing. | Choosing a stop changes no row, curve or stop, leaves the sliders and the wind switch, and keeps the present whole, to be given back. | That it pauses and ends each drag, and that zooming and following begin no try. |
+| A later try never alters an earlier one. | Only the current try's row and curves ever change, and only until its move ends. A new try starts with what its stop had recorded, has a higher number than its move's other rows, and doesn't drop the row that it came from. There are at most six rows. | That a try begins just when you play or change something at an earlier stop, each figure in a row, that only the oldest row is dropped, and the moves' numbers. |
 | Whatever a pointer can do to the ants, pebbles and roofs, keys alone can do, with the same result. | Nothing. | Random taps and drags by each leave the same world and the same hint. The cursor gets to each corner of the sand, zoomed in or not. |
+
+Two of those proofs say less than their rules:
+
+- It's proved that an ant saw a landmark, but not that she walked past it. She may learn a pebble that's
+  dropped behind her. If her leader has given up, she may even learn one that she was carried past.
+- A switch leaves the other ants alone only at that moment. Like any meddling, it soon reshuffles the whole
+  colony's luck, so later changes in the tree and the counts may be chance.
 
 It's also proved that Watch finds nobody to follow just when every ant is resting.
 
@@ -94,12 +100,10 @@ random. That starts from eight stages of three moves, and also goes on all throu
 sand, wide and tall.
 
 viewer/wandering.tests plays, meddles and goes back at random, and compares the rows, curves and stops with
-a slow model's. The compiler checks that only six functions call for a sweep, a separation, a switch, or a
-change to a pebble or a roof. That they report each change is only tested.
+a slow model's. That each piece of meddling shows in the notebook is only tested.
 
 These are only tested, too: that the whole colony gets under a roof, that no leader gives up on a pupil
-who's left alone, whom the brush moves, what a tapped bud tells, what a moved pebble does, what Gust and
-the wind do and say, when each headline shows, where messages lie, and that a roof moves while paused.
+who's left alone, whom the brush moves, what a moved pebble does, and what Gust and the wind do.
 The tests in site/src itself open the page in Chromium with a software GPU, read its text, and look in the
 picture for the ants, pairs, pebbles, roofs and tree. It hasn't been run on a real GPU, or in another
 browser. Messages and the cursor are placed by CSS anchors, which an older browser may not have.
@@ -163,6 +167,10 @@ browser. Messages and the cursor are placed by CSS anchors, which an older brows
 | viewer/ | The camera, what a pointer and the keyboard's cursor do, the stops and tries, and the words and charts that the page shows |
 | draw/ | The shaders |
 | page/, app.stet | The views |
+
+Only rules/ can change who's with whom, or who knows what. It doesn't know where an ant is, so sim/ tells
+it of each landmark, touch and meeting. The claims in app.stet name the only functions that may do that,
+or carry out the viewer's meddling, and keep the page from using the tests' shortcut past resting ants.
 
 The page uses Stet's look, icons, dialog, toasts, shortcuts, data_table, gestures and zoom buttons. It
 leaves four parts that might seem to fit:
