@@ -61,3 +61,61 @@ with y running down.
 - A guide's card with a message showing, at 390 by 760 and 740 by 360.
 
 The GPU was a software one, and no other browser was tried.
+
+## 2027-01-09, of 24c979f
+
+This looked where the review above didn't: at touch, small screens, later and longer moves, and the
+notebook. The code is the same, so that review's bugs still stand. Two more small ones were found, both in
+following an ant on a phone. Each case starts on the opening screen, paused before anything has moved.
+
+### Bugs, worst first
+
+**1. Two fingers can't pan while an ant is followed.**
+
+- Input: on a touch screen of 390 by 760, press Watch, and let the view close in on Pimetette. Put two
+  fingers on the sand, about 80 pixels apart, slide both 160 pixels to the left, and lift them.
+- Right answer: the view stays where it was put. The notebook says "To pan, drag with Shift, the right
+  button or two fingers", and a phone has no other way to pan.
+- What it did: the view sprang back, with Pimetette in its middle as before. One press of an arrow key does
+  pan, and after that the same two fingers do too, with her card still open.
+
+**2. On a phone, a guide who's followed is hidden behind her own card.**
+
+- Input: on the same screen, press Watch and then Play. At about 3:50 Pimetette's lesson has ended, and her
+  card has grown to tell of her family. It says "Running back for a nestmate."
+- Right answer: she can be seen, which is what following her is for.
+- What it did: she runs behind the card's buttons, and only a trace of her ring shows through. Pausing
+  brings her just clear of it. At 390 by 664, about what a browser's bars leave of such a phone, she's
+  hidden even while paused. Bug 1 keeps the viewer from sliding her out from under it.
+
+### For the owner to decide
+
+- **A slightly clumsy pinch begins a new try.** At 390 by 760, go back to 2:30, and pinch over the ants. If
+  the first finger slides 12 pixels before the second lands, it has brushed them. That's "1 try 2", marked
+  as meddled, and the later stops and the present are gone, with no message. A slide of 8 pixels is safe.
+- **A pupil can learn a pebble that she was thrown to, with no switch.** At 1100 by 700, set the patience
+  to 2 s, tap Ideta, near (94, 41), press S, and play. She tumbles from 24 units off the pebble at (83, 62)
+  to within 4, and then walks away from it. Once she's given up on, it becomes her eighth landmark. Two of
+  the 107 pupils did so, and none at a patience of 5 s. Did she pass it on her own feet? If not, the
+  earlier review's bug 1 is wider than passengers.
+- **A lesson that's broken at the door erases the teacher.** Belovis had led Ideta to the new roof's edge,
+  past seven of her eight landmarks. Yet she founds Madder 2, and her card says "She found the route
+  herself." README.md gives this as a rule, but the tree is meant to show who taught whom.
+- **Holding P pauses and plays by turns,** at each of the key's repeats. C, T and D act just once.
+
+### What else was tried, and held
+
+- Six of the wind's moves in a row on each of 60 sands, wide and tall. Each took 5:55 to 7:44, and no ant
+  was lost.
+- 300 moves between the two nests that are side by side, which the wind never chose. Each took 2:43 to
+  4:35, and scouts always found a way within 9 s.
+- In the built page, a whole move in which guides always carry, at 12× with the notebook open. It took
+  56:28, the timeline kept its 41 stops, and the page's heap stayed near 34 MB.
+- Some 1,900 random steps with the browser's own mouse, touch and key events, among them resizes, canceled
+  touches, keys in the middle of a drag, and Run again. Nothing panicked, the counts always made 2,400, and
+  the timeline's thumb agreed with its label. The browser's swipe to go back had to be turned off for that,
+  since it left the page.
+- A brush that's let go over the controls, panning and zooming at an earlier stop, a double click on Run
+  again, keys that scroll and close the notebook, and a window shrunk until no sand showed and then restored.
+
+Touch was Chromium's emulation, and the GPU a software one. No real phone or other browser was tried.
