@@ -61,7 +61,7 @@ long. REVIEWS.md has the known bugs.
 |-|-|-|
 | The head count never changes. | The colony always has 2,400 ants, each with one body, and the census's five counts add up to that. The check that ends a move does so just when every ant is resting, and her nest has a roof. | That a resting ant's body gets under her roof. |
 | Every ant has at most one partner. | Her partner's only partner is her, and nobody is her own. | A passenger is where her carrier is. |
-| A pupil remembers only landmarks that she passed on her own feet. | A pupil starts with no landmarks, even after a switch, and a passenger never has any. An ant on the sand learns a pebble only while it's in her sight, and she's neither carried nor tumbling. She remembers where it really lay and where she stood, to the nearest unit. | That she learns any at all, and that in a lesson she learns none that she was carried past. |
+| An ant remembers only pebbles that she passed on her own feet. | A pupil starts with no landmarks, even after a switch, and a passenger never has any. An ant on the sand learns a pebble only while it's in her sight, and she's neither carried nor tumbling. She remembers where it really lay and where she stood, to the nearest unit. She learns no pebble that isn't counted as one that she has approached. Being carried or thrown wipes that count, and a moved pebble that's near her comes off it. | That it's counted rightly from her steps: a pebble counts just when they have brought her a unit nearer to it, where it now lies, since she was last carried or thrown. That she learns any at all, and keeps them when she's thrown. |
 | A pupil pauses to study. | A new landmark starts her pause. While it lasts, her turn leaves her where she is, and takes one tick off it. | That it lasts 27 to 41 ticks unless she's thrown off or picked up, that she faces the pebble, and that her leader waits for her. |
 | A leader waits when contact breaks, and gives up only after her patience runs out. | While her pupil is out of reach, her turn leaves her where she is, and she gives up just when her patience has run out. A touch renews her patience, and only waiting uses it up. Otherwise a lesson ends only inside the nest that she's making for, or by a switch. | That her reach is about four units, that nothing else moves her, that she walks on when she's touched, that the nest is the new one, and that the slider sets her patience. |
 | Carrying leaves an ant unable to guide. | Only an ant who knows the way leads or carries. A passenger is put down not knowing it. An ant learns the way only in a lesson or by herself, and needs two landmarks for it. Any two will do, so one who's set down by "Teach instead" can become a guide. | A colony whose guides always carry gains no guides by it. |
@@ -74,18 +74,14 @@ long. REVIEWS.md has the known bugs.
 | Separate works only on a pair who are together. | It leaves alone any pupil who's tumbling, or six units or more from her leader. When it finds nobody to separate, it changes nothing. | That it does part a pair who are together. |
 | A switch changes only that pair. | They stay partners, making for the same nest, and their lesson becomes a carry or their carry a lesson. It works just when they're together, and otherwise changes nothing. At that moment no other ant changes, nor the tree. | Where the nestmate is put, how they go on from there, and the guide's next choice. |
 | No ant is counted as both taught and carried for one journey. | A switch counts nobody. A guide's turn on her way to the new nest counts at most one journey, and only as her pair ends: as taught if she was leading, or as carried if she was carrying. | That nothing else adds to those counts, and that each such journey is counted. |
-| A move in which nobody is switched goes as it did before there was a switch. | Nothing. | In a wide window, the opening move takes 6:17, with 467 taught and 1,921 carried. |
+| A move that's left alone goes as it always has. | Nothing. | In a wide window, the opening move takes 6:17, with 467 taught and 1,921 carried. Three of the wind's moves keep their figures too, on wide sand and on tall. |
 | From the same stop, with the same settings and no meddling, a move goes exactly the same way. | Choosing a stop, or Run again, gives the world that was kept for it, with nothing changed but the sliders, the wind switch and the next move's number. | That the same world then goes the same way, at another speed and with pauses, for the opening move and for the wind's. That the worlds are kept at the right times. |
 | Looking back changes nothing. | Choosing a stop changes no row, curve or stop, leaves the sliders and the wind switch, and keeps the present whole, to be given back. | That it pauses and ends each drag, and that zooming and following begin no try. |
 | A later try never alters an earlier one. | Only the current try's row and curves ever change, and only until its move ends. A new try starts with what its stop had recorded, has a higher number than its move's other rows, and doesn't drop the row that it came from. There are at most six rows. | That a try begins just when you play or change something at an earlier stop, each figure in a row, that only the oldest row is dropped, and the moves' numbers. |
 | Whatever a pointer can do to the ants, pebbles and roofs, keys alone can do, with the same result. | Nothing. | Random taps and drags by each leave the same world and the same hint. The cursor gets to each corner of the sand, zoomed in or not. |
 
-Two of those proofs say less than their rules:
-
-- It's proved that an ant saw a landmark, but not that she walked past it. She may learn a pebble that's
-  dropped behind her. If her leader has given up, she may even learn one that she was carried past.
-- A switch leaves the other ants alone only at that moment. Like any meddling, it soon reshuffles the whole
-  colony's luck, so later changes in the tree and the counts may be chance.
+A switch leaves the other ants alone only at that moment. Like any meddling, it soon reshuffles the whole
+colony's luck, so later changes in the tree and the counts may be chance.
 
 It's also proved that Watch finds nobody to follow just when every ant is resting.
 
@@ -97,7 +93,8 @@ sim/observer.tests and sim/genealogist.tests check the ants' bodies and the tree
 every tick. sim/meddling.tests runs them while a viewer brushes, separates and switches pairs from the card,
 nudges, heaps and puts back pebbles, lifts roofs, presses Gust, and changes the wind and the sliders at
 random. That starts from eight stages of three moves, and also goes on all through three moves on other
-sand, wide and tall.
+sand, wide and tall. sim/noticing.tests keeps every step of every ant, and measures each new landmark
+against them while ants are thrown and switched, and pebbles are dropped among them.
 
 viewer/wandering.tests plays, meddles and goes back at random, and compares the rows, curves and stops with
 a slow model's. That each piece of meddling shows in the notebook is only tested.
@@ -129,6 +126,10 @@ browser. Messages and the cursor are placed by CSS anchors, which an older brows
   in "Madder 2". It keeps both for good. A family counts as faded from when it starts to fade.
 - A pupil who's given up on is lost, unless she has come over half of the way. Then she scouts for the
   rest, and founds a family of her own.
+- A pupil or a scout learns a pebble only if her own steps have brought her at least one unit nearer to it,
+  where it now lies, since she was last carried or thrown. Any run of steps will do, even if she walked away
+  first. Steps that she took before the pebble was put there don't count, and a scout whom the brush knocks
+  over has been thrown. She keeps the landmarks that she had, and a guide still follows one that's nudged.
 - A guide crosses off a pebble that she can't find. If she misses two in a row, she's lost as soon as
   she has no partner, whichever way she's going. One who has a partner goes on with her until the pair
   ends, and finding a later pebble doesn't save her. Only a pebble that's found comes between two

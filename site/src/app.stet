@@ -31,14 +31,18 @@ claim never uses Colony.recruit except [guiding.fetch]
 claim never uses Colony.switch_pair except [switching.switch_pair]
 claim never uses Colony.meet except [meeting.introduce]
 
+// No pebble moves without the ants' steps toward it being counted afresh.
+claim never uses Terrain.move_pebble except [World.move_pebble]
+claim never uses Terrain.put_pebbles_back except [World.put_pebbles_back]
+
 // Time that was skipped would go another way when it's played again.
 claim never uses World.skip_ahead
 claim never uses World.step except [Session.step]
 
 // The viewer meddles only through these, each of which tells the history if anything has changed.
 claim never uses brushing.sweep except [Session.pull]
-claim never uses Terrain.move_pebble except [Session.pull]
-claim never uses Terrain.put_pebbles_back except [Session.put_pebbles_back]
+claim never uses World.move_pebble except [Session.pull]
+claim never uses World.put_pebbles_back except [Session.put_pebbles_back]
 claim never uses brushing.separate except [Session.separate_followed]
 claim never uses switching.switch_pair except [Session.switch_followed]
 claim never uses moves.gust except [Session.gust, moves.review]

@@ -2,6 +2,7 @@
 import shading { direction }
 import /site/src/rules/units { AntId }
 import ./body { briskness, meander, tick_seconds }
+import ./footing { has_approached_none }
 import ./guiding { touching_distance }
 import ./noticing
 import ./world { World }
@@ -24,8 +25,11 @@ pub fn step(edit world: World, id: AntId) {
 
 // A passenger is curled over her carrier's back, upside down and facing the way that they came.
 pub fn ride(edit world: World, id: AntId, carrier: AntId) {
+  claim has_approached_none(world.bodies[id].footing)
+
   (at, facing) = (world.bodies[carrier].at, world.bodies[carrier].facing)
   (world.bodies[id].at, world.bodies[id].facing) = (at, facing * -1)
+  world.bodies[id].footing.lose()
 }
 
 fn follow(edit world: World, id: AntId, leader: AntId) {
@@ -47,13 +51,14 @@ fn follow(edit world: World, id: AntId, leader: AntId) {
     // She casts about in loops, with only a rough idea of where she lost touch.
     way = one.way_to(ahead).rotate(direction(meander(id, F32(world.now) * tick_seconds * 1.6) * 8))
     return one.walk(
+      world.terrain.pebbles,
       one.way_to(world.terrain.keep_inside(one.at + way * 4)),
       catching_up_speed * 0.7,
     )
   }
 
   if one.is_near(ahead, touching_distance - 0.5) { return one.turn_toward(one.way_to(ahead)) }
-  one.walk(one.way_to(ahead), catching_up_speed)
+  one.walk(world.terrain.pebbles, one.way_to(ahead), catching_up_speed)
   if one.is_near(ahead, touching_distance) {
     noticing.look_around(edit world, id, study_seconds / briskness(id))
   }

@@ -3,6 +3,7 @@
 import shading { Vec2, direction, noise, random, saturate, vec2 }
 import /site/src/rules/units { AntId, Tick, ticks_per_second }
 import ./families { Lineage }
+import ./footing { Footing, has_approached_none }
 import ./nests { NestId }
 import ./pebbles { Pebbles }
 import ./route { Trip }
@@ -35,8 +36,7 @@ pub type Task =
 
 // `was_at` is where she was a tick ago, and `stride` is how far she has walked, which swings her
 // legs. `home` is the nest that she last rested in. She stands still while `pause` counts down.
-// `tumble` is her velocity while she rolls away from the brush. A pupil who was carried for part of
-// the way has walked only from `set_down_at`.
+// `tumble` is her velocity while she rolls away from the brush.
 pub data Body {
   at: Vec2,
   was_at: Vec2,
@@ -49,10 +49,10 @@ pub data Body {
   stride: F32 = 0,
   pause: Tick = 0,
   tumble: Vec2? = none,
-  set_down_at: Vec2? = none,
+  footing: Footing = Footing(),
 }
 
-pub fn Body.start(edit self, task: Task) { (@task, @pause, @set_down_at) = (task, 0, none) }
+pub fn Body.start(edit self, task: Task) { (@task, @pause) = (task, 0) }
 
 pub fn Body.is_resting_in(self, nest: NestId) -> Bool { @task is :resting and @home == nest }
 
@@ -76,10 +76,13 @@ pub inline fn Body.keep_pausing(edit self) -> Bool {
 
 // Rolls her on for a tick, and slows her down. Returns false if she's on her feet.
 pub inline fn Body.keep_tumbling(edit self, terrain: Terrain) -> Bool {
+  claim if old @tumble is not none { has_approached_none(@footing) }
+
   velocity = @tumble else return false
   @at = terrain.keep_inside(@at + velocity * tick_seconds)
   @facing = @facing.rotate(direction(velocity.length() * 0.012))
   @stride += 0.4
+  @footing.lose()
   @tumble = if velocity.length() > 3 { velocity * 0.88 } else { none }
   true
 }
@@ -99,10 +102,11 @@ pub inline fn Body.turn_toward(edit self, way: Vec2) {
 }
 
 // She slows down for a sharp turn, which keeps her from circling a goal that she can't reach.
-pub inline fn Body.walk(edit self, way: Vec2, speed: F32) {
+pub inline fn Body.walk(edit self, pebbles: Pebbles, way: Vec2, speed: F32) {
   @turn_toward(way)
   distance = speed * tick_seconds * (0.2 + 0.8 * saturate(way.dot(@facing)))
-  @at += @facing * distance
+  from = replace(edit @at, @at + @facing * distance)
+  @footing.note_step(pebbles, from, @at)
   @stride += distance
 }
 
@@ -117,11 +121,12 @@ pub fn Body.walk_around(edit self, pebbles: Pebbles, place: Vec2, speed: F32) {
   if not @is_near(pebble.at, clearance)
       or way.dot(inward) < 0
       or (place - pebble.at).length() < clearance {
-    return @walk(way, speed)
+    return @walk(pebbles, way, speed)
   }
 
   aside = inward.perpendicular() * (if inward.cross(way) < 0 { -1 } else { 1 })
   @walk(
+    pebbles,
     way.mix(aside, saturate((clearance - (pebble.at - @at).length()) / 2.5)).normalize_or_zero(),
     speed,
   )

@@ -89,7 +89,9 @@ pub fn fetch(edit world: World, id: AntId, nestmate: AntId) {
 
   place = world.bodies[nestmate].at
   edit one = world.bodies[id]
-  if not one.is_near(place, 2.4) { return one.walk(one.way_to(place), running_speed * 0.6) }
+  if not one.is_near(place, 2.4) {
+    return one.walk(world.terrain.pebbles, one.way_to(place), running_speed * 0.6)
+  }
 
   is_paired = world.colony.recruit(id, nestmate, world.temperament.quorum, world.now)
   if not is_paired { panic("a guide and a resting ant can always pair") }

@@ -53,13 +53,13 @@ fn meddle(edit world: World, edit tallies: List<Tally>, meddling: Meddling) {
       return
     }
     :move_pebbles(first, x, y) => for k in 0..20 {
-      world.terrain.move_pebble((Int(first) + k) % 100, vec2(F32(x) * 1.5, F32(y) + F32(k)))
+      world.move_pebble((Int(first) + k) % 100, vec2(F32(x) * 1.5, F32(y) + F32(k)))
     }
     :nudge_pebbles(first, angle) => for k in 0..20 {
       pebble = world.terrain.pebbles.all[(Int(first) + k) % 100]
-      world.terrain.move_pebble(pebble.id, pebble.at + direction(F32(angle)) * F32(k))
+      world.move_pebble(pebble.id, pebble.at + direction(F32(angle)) * F32(k))
     }
-    :put_pebbles_back => world.terrain.put_pebbles_back()
+    :put_pebbles_back => world.put_pebbles_back()
     :toggle_roof(id) => if world.terrain.nest(id).has_roof {
       _ = world.lift_roof(id)
     } else {
@@ -282,7 +282,7 @@ test "guides are lost just when they should be, whichever pebbles are taken" (se
   // Pebbles go one at a time and all over the sand, so that some misses are in a row and some not.
   for _ in 0..20 {
     for _ in 0..3 {
-      world.terrain.move_pebble(dice.between(0, 100).to_int_clamped(0, 99), vec2(-165, -95))
+      world.move_pebble(dice.between(0, 100).to_int_clamped(0, 99), vec2(-165, -95))
     }
 
     meddle(

@@ -27,6 +27,25 @@ test "the wind sends the colony out to two nests, back to one, and out again" {
   expect world.tree.families.all((_, family) => family.to == :old_oak)
 }
 
+test "three moves that are left alone take the same times, with as many taught and carried" {
+  set_time_limit(120s)
+  is_tall = each(false, true)
+  var world = World.new(if is_tall { 2 } else { 1 }, is_tall)
+  world.is_windy = true
+  _ = run_until_move(edit world, 1)
+  figures = [2, 3, 4].map(next => {
+    move = run_until_move(edit world, next)
+    (((move.ended else panic("it's over")) - move.began) / 30, move.taught, move.carried)
+  })
+
+  expect figures
+    == if is_tall {
+      [(378, 453, 1935), (381, 492, 1896), (372, 414, 1974)]
+    } else {
+      [(379, 453, 1935), (403, 444, 1944), (379, 422, 1966)]
+    }
+}
+
 test "without wind a sheltered colony is left in peace" {
   var world = World.new(1)
   run_for(edit world, 30)

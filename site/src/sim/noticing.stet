@@ -65,12 +65,9 @@ pub fn look_around(edit world: World, id: AntId, study_seconds: F32) {
     was.tie is :carried(_) or identical(world.bodies, old world.bodies)
   }
 
-  // One who has been set down learns only a pebble that she has come nearer to since.
+  // She learns only a pebble that her own steps have brought her nearer to.
   claim every landmark in world.colony.ants[id].landmarks {
-    if old world.bodies[id].set_down_at is some(start) and not was.landmarks.has(landmark) {
-      lies = world.terrain.pebbles.all[landmark.pebble].at
-      world.bodies[id].is_near(lies, (lies - start).length())
-    }
+    was.landmarks.has(landmark) or (old world.bodies[id]).footing.has_approached(landmark.pebble)
   }
 
   edit one = world.bodies[id]
@@ -81,10 +78,8 @@ pub fn look_around(edit world: World, id: AntId, study_seconds: F32) {
   home = world.terrain.nest(one.home).center
   if one.is_near(home, nest_radius * 2) and one.facing.dot(one.way_to(home)) > -0.5 { return }
 
-  // A pebble that she was carried past is behind her too, but she has come no nearer to it on foot.
-  if one.set_down_at is some(start) and not one.is_near(pebble.at, (pebble.at - start).length()) {
-    return
-  }
+  // A pebble can also be behind her because she was carried or thrown, or it was dropped there.
+  if not one.footing.has_approached(pebble.id) { return }
 
   known = world.colony.ants[id].landmarks
   if known.last() is some(last) and one.is_near(place_of(last.stood), landmark_spacing) { return }

@@ -39,8 +39,17 @@ fn Survey.watch(edit self, edit world: World, seconds: F32) {
         expect @gain(id, world.terrain.pebbles.all[landmark.pebble]) > 0.999
         @landmarks_checked += 1
       }
+
+      if world.bodies[id].task is :accompanying | :scouting(_) { @check_footing(world, id) }
     }
   }
+}
+
+// The rule keeps her from no pebble that she has come a unit nearer to.
+fn Survey.check_footing(self, world: World, id: Int) {
+  one = world.bodies[id]
+  pebble = world.terrain.pebbles.nearest(one.at)
+  expect one.footing.has_approached(pebble.id) or @gain(id, pebble) < 1.001
 }
 
 fn Survey.note_step(edit self, before: World, world: World, id: Int) {
@@ -82,13 +91,13 @@ fn Survey.upset(edit self, edit world: World, upset: Upset) {
       learners = world.busy_ants().filter(id => not world.colony.ants[id].knows_way)
       for k, id in learners[..min(learners.size, 20)] {
         offset = direction(F32(angle) + F32(k)) * F32(distance % 18)
-        world.terrain.move_pebble((angle + k) % 100, world.bodies[id].at + offset)
+        world.move_pebble((angle + k) % 100, world.bodies[id].at + offset)
       }
     }
     :nudge_pebbles(angle) => for pebble in pebbles.filter(pebble => pebble.id % 4 == angle % 4) {
-      world.terrain.move_pebble(pebble.id, pebble.at + direction(F32(angle)))
+      world.move_pebble(pebble.id, pebble.at + direction(F32(angle)))
     }
-    :put_pebbles_back => world.terrain.put_pebbles_back()
+    :put_pebbles_back => world.put_pebbles_back()
   }
 
   for pebble in world.terrain.pebbles.all {

@@ -49,7 +49,8 @@ pub fn step(edit bodies: [Body], edit dice: Dice, terrain: Terrain) {
 
   for id in walkers {
     edit body = bodies[id]
-    body.walk(body.way_to(body.goal), if terrain.nest(body.home).has_roof { 6 } else { 10 })
+    speed: F32 = if terrain.nest(body.home).has_roof { 6 } else { 10 }
+    body.walk(terrain.pebbles, body.way_to(body.goal), speed)
   }
 }
 

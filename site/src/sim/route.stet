@@ -96,7 +96,11 @@ fn search(edit world: World, id: AntId, place: Vec2, speed: F32) {
   edit one = world.bodies[id]
   one.trip.searched += 1
   around = direction(F32(one.trip.searched) * 0.09 + F32(id)) * (3 + F32(id % 4))
-  one.walk(one.way_to(world.terrain.keep_inside(place + around)), min(speed, 14))
+  one.walk(
+    world.terrain.pebbles,
+    one.way_to(world.terrain.keep_inside(place + around)),
+    min(speed, 14),
+  )
   if one.trip.searched < search_ticks { return }
 
   world.colony.look_again(id, Size(one.trip.next), none)

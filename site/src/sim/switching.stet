@@ -72,7 +72,6 @@ fn set_down(edit world: World, leader: AntId, pupil: AntId) {
   gap = ahead.facing * setting_down_distance
   edit one = world.bodies[pupil]
   (one.at, one.was_at, one.facing) = (ahead.at - gap, ahead.was_at - gap, ahead.facing)
-  one.set_down_at = one.at
 
   // Rolling the world's own dice would change every other ant's luck.
   var dice = copy world.dice

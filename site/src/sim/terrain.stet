@@ -79,10 +79,7 @@ pub fn Terrain.move_pebble(edit self, id: Size, to: Vec2) -> ignorable Bool {
   @pebbles.move(id, at)
 }
 
-// Returns false if none had been moved.
-pub fn Terrain.put_pebbles_back(edit self) -> ignorable Bool {
-  replace(edit @pebbles, @scattered).all != @scattered.all
-}
+pub fn Terrain.put_pebbles_back(edit self) { @pebbles = @scattered }
 
 test "a pebble that's put anywhere lands on the sand" (seed: u8, x: i16, y: i16) {
   var dice = Dice(seed)

@@ -1,4 +1,5 @@
 // Everything that's simulated. It knows nothing of the page or the GPU.
+import shading { Vec2 }
 import /site/src/rules/colony { Colony }
 import /site/src/rules/units { AntId, Tick, head_count }
 import ./accompanying
@@ -133,6 +134,25 @@ pub fn World.lift_roof(edit self, id: NestId) -> Bool {
   }
 
   true
+}
+
+// Returns false if it hasn't moved.
+pub fn World.move_pebble(edit self, id: Size, to: Vec2) -> ignorable Bool {
+  if not @terrain.move_pebble(id, to) { return false }
+  @note_moved(id)
+  true
+}
+
+// Returns false if none had been moved.
+pub fn World.put_pebbles_back(edit self) -> ignorable Bool {
+  moved = @terrain.pebbles.all.filter(pebble => pebble != @terrain.scattered.all[pebble.id])
+  @terrain.put_pebbles_back()
+  for pebble in moved { @note_moved(pebble.id) }
+  not moved.is_empty()
+}
+
+fn World.note_moved(edit self, pebble: Size) {
+  for edit one in @bodies { one.footing.note_moved(@terrain.pebbles.all[pebble], one.at) }
 }
 
 // A pupil or a passenger has no place in the tree, so she's shown with her guide's.

@@ -71,7 +71,7 @@ pub fn Session.start_over(edit self, seed: u32) {
 // The cursor lets go of a pebble, which would otherwise jump straight back to it.
 pub fn Session.put_pebbles_back(edit self) {
   if @cursor.grip is some(:pebble(_, _)) { @cursor.grip = none }
-  if @world.terrain.put_pebbles_back() { @history.note_meddling(@world) }
+  if @world.put_pebbles_back() { @history.note_meddling(@world) }
 }
 
 // Returns false if no roof has changed.
@@ -242,7 +242,7 @@ fn Session.pull(edit self, grip: Grip, from: Vec2, to: Vec2) {
   has_changed = match grip {
     // Rounding would otherwise shift a pebble that's only being held.
     :pebble(id, offset) if to - @world.terrain.pebbles.all[id].at == offset => false
-    :pebble(id, offset) => @world.terrain.move_pebble(id, to - offset)
+    :pebble(id, offset) => @world.move_pebble(id, to - offset)
     :brush => brushing.sweep(edit @world, from, to)
     :view => false
   }
