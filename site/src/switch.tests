@@ -128,3 +128,16 @@ test "on a phone, both of the card's buttons are in sight, and no message covers
     tab.click("Teach instead")
   }
 }
+
+test "the headline says that guides have met enough helpers only if one has chosen to carry" {
+  set_time_limit(180s)
+  tab = open_paused(1100, 700)
+  (stop, in_lessons, in_carries, headline) = each(
+    (2, "22", "2", "The guides are teaching. It's slow, but every pupil becomes a guide."),
+    (11, "150", "6", "Guides who have met enough helpers have begun to carry."),
+  )
+  tab.type("Timeline", "{stop}")
+  tab.click("Watch a lesson")
+  tab.click("Carry instead")
+  expect paired(tab) == [in_lessons, in_carries] and tab.texts(css(".masthead p")) == [headline]
+}
