@@ -1,7 +1,10 @@
 // The headline is read at every tick, against a stopwatch.
 import shading { vec2 }
+import /site/src/rules/units { AntId }
+import /site/src/sim/brushing
 import /site/src/sim/moves
 import /site/src/sim/nests { NestId }
+import /site/src/sim/switching
 import /site/src/sim/world { moving_world }
 
 const nobody_knows = "Nobody knows the way. Scouts need scattered pebbles to learn one."
@@ -84,5 +87,62 @@ test "in three moves that nobody disturbs, the headline never says that nobody k
   while world.record.current.number <= 3 {
     world.skip_ahead(3)
     expect shown(world) != nobody_knows
+  }
+}
+
+const teaching = "The guides are teaching. It's slow, but every pupil becomes a guide."
+const begun_to_carry = "Guides who have met enough helpers have begun to carry."
+const most_carry = "Most guides are carrying. It's quick, but a passenger learns nothing."
+
+// `choosers` are the guides who were seen to pick a nestmate up, and haven't let go of her since.
+fn check_reason(world: World, edit choosers: List<AntId>) {
+  choosers.retain(id => world.colony.ants[id].tie is :carrying(_))
+  census = Census.of(world)
+  if census.in_lessons + census.in_carries == 0 { return }
+  expect shown(world)
+    == if census.in_carries >= census.in_lessons {
+      most_carry
+    } else if choosers.is_empty() {
+      teaching
+    } else {
+      begun_to_carry
+    }
+}
+
+fn read_reasons_for(edit world: World, edit choosers: List<AntId>, time: Tick) {
+  for _ in 0..time {
+    alone = world.busy_ants().filter(id => world.colony.ants[id].tie is :alone)
+    world.skip_ahead(1)
+    choosers.extend(alone)
+    check_reason(world, edit choosers)
+  }
+}
+
+type Interference = switch_one(nth: u8) | switch_carries_twice | drop_passengers | set_quorum(u8)
+type Interferences = List<(Interference, u8)> where it.size <= 8
+
+test "the headline credits helpers just while a guide carries by choice, whoever is switched" (
+  starting_quorum: u8,
+  interferences: Interferences,
+) {
+  set_time_limit(240s)
+  var world = moving_world(seconds: 0), choosers = List<AntId>()
+  world.temperament.quorum = 1 + starting_quorum % 4
+  read_reasons_for(edit world, edit choosers, ticks(60))
+  for (interference, time) in interferences {
+    guides = world.busy_ants().filter(id => world.colony.ants[id].knows_way)
+    carriers = guides.filter(id => world.colony.ants[id].tie is :carrying(_))
+    match interference {
+      :switch_one(nth) => switching.switch_pair(edit world, guides[nth % guides.size])
+      :switch_carries_twice => for id in carriers + carriers {
+        expect switching.switch_pair(edit world, id)
+        check_reason(world, edit choosers)
+      }
+      :drop_passengers => for id in carriers { brushing.separate(edit world, id, vec2(0, 1)) }
+      :set_quorum(quorum) => world.temperament.quorum = 1 + quorum % 30
+    }
+
+    check_reason(world, edit choosers)
+    read_reasons_for(edit world, edit choosers, time)
   }
 }
