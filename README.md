@@ -74,6 +74,7 @@ long. REVIEWS.md has the known bugs.
 | Separate works only on a pair who are together. | It leaves alone any pupil who's tumbling, or six units or more from her leader. When it finds nobody to separate, it changes nothing. | That it does part a pair who are together. |
 | A switch changes only that pair. | They stay partners, making for the same nest, and their lesson becomes a carry or their carry a lesson. It works just when they're together, and otherwise changes nothing. At that moment no other ant changes, nor the tree. | Where the nestmate is put, how they go on from there, and the guide's next choice. |
 | No ant is counted as both taught and carried for one journey. | A switch counts nobody. A guide's turn on her way to the new nest counts at most one journey, and only as her pair ends: as taught if she was leading, or as carried if she was carrying. | That nothing else adds to those counts, and that each such journey is counted. |
+| The headline gives no false reason for a carry. | It says that guides who have met enough helpers have begun to carry only while some carry is its guide's choice. A switch never makes one of those. | Which line it shows otherwise. |
 | A move that's left alone goes as it always has. | Nothing. | In a wide window, the opening move takes 6:17, with 467 taught and 1,921 carried. Three of the wind's moves keep their figures too, on wide sand and on tall. |
 | From the same stop, with the same settings and no meddling, a move goes exactly the same way. | Choosing a stop, or Run again, gives the world that was kept for it, with nothing changed but the sliders, the wind switch and the next move's number. | That the same world then goes the same way, at another speed and with pauses, for the opening move and for the wind's. That the worlds are kept at the right times. |
 | Looking back changes nothing. | Choosing a stop changes no row, curve or stop, leaves the sliders and the wind switch, and keeps the present whole, to be given back. | That it pauses and ends each drag, and that zooming and following begin no try. |
@@ -116,6 +117,9 @@ browser. Messages and the cursor are placed by CSS anchors, which an older brows
   hour if guides always carry. While the "No roof" count is above zero, the headline says so: that nobody
   knows the way, once that has been so for 30 seconds on end, or that guides always carry, while some ant
   knows a way and the carrying slider is at 0.
+- The headline says that guides who have met enough helpers have begun to carry only while a carry that its
+  guide chose is under way, and otherwise that the guides are teaching. A carry that a switch made doesn't
+  count, even if the pair began as a carry. "Most guides are carrying" goes by the counts alone.
 - Messages lie on the sand for five seconds, clear of the buttons, sliders, counts, hint and card. A small
   window shows only the newest, and none shows while the notebook is open, even that a try has ended.
 - An ant counts as sheltered once her nest has a roof, even while she's walking in. A guide who was going

@@ -272,7 +272,7 @@ test "close up, a leader has a painted tail, a pupil behind her, and a ring of p
 test "close up, a passenger rides ahead of her carrier, and is ringed as lost when she's dropped" {
   set_time_limit(180s)
   (tab, world) = (open_paused(), opening_world())
-  carrier = world.bodies[loneliest(world, id => world.colony.ants[id].tie is :carrying(_))]
+  carrier = world.bodies[loneliest(world, id => world.colony.ants[id].tie is :carrying(_, _))]
   seen = zoom_in_on(tab, carrier)
   expect is_near(
     seen.color_at(carrier.was_at + carrier.facing * 2 + vec2(0.12, 0.16)),

@@ -6,12 +6,15 @@ import ./units { AntId, Tick }
 // A way isn't learned until it has this many landmarks.
 pub const fewest_landmarks = 2
 
+// A carry begins by its guide's own choice, or by the viewer's switch.
+pub type Cause = choice | switch
+
 // `waited` is how long it's been since the pupil last touched her leader.
 pub type Tie =
   | alone
   | leading(pupil: AntId, waited: Tick)
   | following(leader: AntId)
-  | carrying(passenger: AntId)
+  | carrying(passenger: AntId, cause: Cause)
   | carried(carrier: AntId)
 
 pub fn Tie.partner(self) -> AntId? {
@@ -19,7 +22,7 @@ pub fn Tie.partner(self) -> AntId? {
 
   match self {
     :alone => none
-    :leading(other, _) | :following(other) | :carrying(other) | :carried(other) => other
+    :leading(other, _) | :following(other) | :carrying(other, _) | :carried(other) => other
   }
 }
 
@@ -45,7 +48,7 @@ pub fn Ant.go_alone(edit self) {
 pub spec fn is_fit_for_her_part(ant: Ant) -> Bool {
   match ant.tie {
     :alone => true
-    :leading(_, _) | :carrying(_) => ant.knows_way
+    :leading(_, _) | :carrying(_, _) => ant.knows_way
     :following(_) => not ant.knows_way
     :carried(_) => not ant.knows_way and ant.landmarks.is_empty()
   }
@@ -57,7 +60,7 @@ pub spec fn is_tied_back(ants: [Ant], id: Int) -> Bool {
     :alone => true
     :leading(pupil, _) => ants[pupil].tie is :following(back) and back == id
     :following(leader) => ants[leader].tie is :leading(back, _) and back == id
-    :carrying(passenger) => ants[passenger].tie is :carried(back) and back == id
-    :carried(carrier) => ants[carrier].tie is :carrying(back) and back == id
+    :carrying(passenger, _) => ants[passenger].tie is :carried(back) and back == id
+    :carried(carrier) => ants[carrier].tie is :carrying(back, _) and back == id
   }
 }

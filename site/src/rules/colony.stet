@@ -25,6 +25,8 @@ pub type Colony { pub readonly ants: List<Ant> }
   claim every method except [notice, look_again] { gains_no_landmark(old self, self) }
   // The way is learned only by finding it or by being led.
   claim every method except [find_way, finish_lesson] { gains_no_guide(old self, self) }
+  // A carry counts as its guide's choice only if it began as she took her nestmate.
+  claim every method except [recruit] { gains_no_chosen_carry(old self, self) }
   // Nothing else ends a lesson, or uses up any of a leader's patience.
   claim every method except [keep_pace, finish_lesson, switch_pair] {
     keeps_every_lesson(old self, self)
@@ -45,6 +47,12 @@ spec fn gains_no_helper(before: Colony, after: Colony) -> Bool {
 
 spec fn gains_no_guide(before: Colony, after: Colony) -> Bool {
   every id in 0..head_count { before.ants[id].knows_way or not after.ants[id].knows_way }
+}
+
+spec fn gains_no_chosen_carry(before: Colony, after: Colony) -> Bool {
+  every id in 0..head_count {
+    after.ants[id].tie is not :carrying(_, :choice) or after.ants[id].tie == before.ants[id].tie
+  }
 }
 
 spec fn keeps_every_lesson(before: Colony, after: Colony) -> Bool {
@@ -135,7 +143,7 @@ pub fn Colony.recruit(edit self, guide: AntId, nestmate: AntId, quorum: Size, no
   claim if result {
     identical(@ants[guide], Ant {
       ..asker,
-      tie: if has_quorum { :carrying(nestmate) } else { :leading(nestmate, 0) },
+      tie: if has_quorum { :carrying(nestmate, :choice) } else { :leading(nestmate, 0) },
     })
   }
 
@@ -147,7 +155,7 @@ pub fn Colony.recruit(edit self, guide: AntId, nestmate: AntId, quorum: Size, no
   if not @ants[guide].knows_way or @ants[nestmate].knows_way { return false }
 
   if @ants[guide].helpers.met_lately(now) >= quorum {
-    @ants[guide].tie = :carrying(nestmate)
+    @ants[guide].tie = :carrying(nestmate, :choice)
     @ants[nestmate] = Ant { tie: :carried(guide) }
   } else {
     @ants[guide].tie = :leading(nestmate, 0)
@@ -219,7 +227,7 @@ pub fn Colony.finish_lesson(edit self, leader: AntId) {
 // Wherever a passenger is put down, she has learned nothing, and so can't guide anyone.
 pub fn Colony.put_down(edit self, carrier: AntId) {
   claim match old @ants[carrier].tie {
-    :carrying(passenger) => identical(@ants[carrier], once_parted(old @ants[carrier]))
+    :carrying(passenger, _) => identical(@ants[carrier], once_parted(old @ants[carrier]))
       and @ants[passenger].tie is :alone
       and @ants[passenger].landmarks.is_empty()
       and not @ants[passenger].knows_way
@@ -227,7 +235,7 @@ pub fn Colony.put_down(edit self, carrier: AntId) {
     else => identical(self, old self)
   }
 
-  :carrying(passenger) = @ants[carrier].tie else return
+  :carrying(passenger, _) = @ants[carrier].tie else return
   @ants[carrier].go_alone()
   @ants[passenger].tie = :alone
 }
@@ -237,10 +245,13 @@ pub fn Colony.put_down(edit self, carrier: AntId) {
 pub fn Colony.switch_pair(edit self, guide: AntId) {
   spec before = old @ants[guide]
   claim match before.tie {
-    :leading(pupil, _) => identical(@ants[guide], Ant { ..before, tie: :carrying(pupil) })
+    :leading(pupil, _) => identical(@ants[guide], Ant { ..before, tie: :carrying(pupil, :switch) })
       and @ants[pupil].landmarks.is_empty()
       and others_are_unchanged(old self, self, guide, pupil)
-    :carrying(passenger) => identical(@ants[guide], Ant { ..before, tie: :leading(passenger, 0) })
+    :carrying(passenger, _) => identical(@ants[guide], Ant {
+      ..before,
+      tie: :leading(passenger, 0),
+    })
       and @ants[passenger].landmarks.is_empty()
       and others_are_unchanged(old self, self, guide, passenger)
     else => identical(self, old self)
@@ -248,10 +259,10 @@ pub fn Colony.switch_pair(edit self, guide: AntId) {
 
   match @ants[guide].tie {
     :leading(pupil, _) => {
-      @ants[guide].tie = :carrying(pupil)
+      @ants[guide].tie = :carrying(pupil, :switch)
       @ants[pupil] = Ant { tie: :carried(guide) }
     }
-    :carrying(passenger) => {
+    :carrying(passenger, _) => {
       @ants[guide].tie = :leading(passenger, 0)
       @ants[passenger].tie = :following(guide)
     }

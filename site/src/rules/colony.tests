@@ -50,7 +50,7 @@ test "a guide carries once she has met enough ants who know the way" (helper_cou
   }
 
   expect colony.recruit(guide, nestmate, 3, 5)
-  expect (colony.ants[guide].tie is :carrying(_)) == (helper_count % 6 >= 3)
+  expect (colony.ants[guide].tie is :carrying(_, _)) == (helper_count % 6 >= 3)
 }
 
 test "a touch renews a leader's patience" {
@@ -90,7 +90,9 @@ test "a pupil who's picked up loses her landmarks, and learns only those after s
   var colony = colony_with_pair(quorum: 1)
   colony.notice(nestmate, landmark_at(20))
   colony.switch_pair(guide)
-  expect colony == colony_with_pair(quorum: 0)
+  var carrying = copy colony_with_pair(quorum: 0).ants
+  carrying[guide].tie = :carrying(nestmate, :switch)
+  expect colony.ants == carrying
 
   colony.notice(nestmate, landmark_at(40))
   colony.switch_pair(guide)

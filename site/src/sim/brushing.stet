@@ -36,7 +36,7 @@ fn is_swept(world: World, id: AntId, from: Vec2, to: Vec2) -> Bool {
   one = world.bodies[id]
   match world.colony.ants[id].tie {
     :alone | :carried(_) => touches(world, one.at, from, to)
-    :leading(_, _) | :carrying(_) => false
+    :leading(_, _) | :carrying(_, _) => false
     :following(leader) => {
       ahead = world.bodies[leader].at
       is_together = one.is_near(ahead, pair_distance) and not world.terrain.is_under_roof(one.at)
@@ -55,7 +55,7 @@ fn touches(world: World, at: Vec2, from: Vec2, to: Vec2) -> Bool {
 pub fn separable(world: World, id: AntId) -> AntId? {
   (pupil, leader) = match world.colony.ants[id].tie {
     :alone => return none
-    :carrying(passenger) => return passenger
+    :carrying(passenger, _) => return passenger
     :carried(_) => return id
     :leading(other, _) => (other, id)
     :following(other) => (id, other)

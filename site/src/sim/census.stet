@@ -33,7 +33,7 @@ pub fn Census.of(world: World) -> Census {
 
     match world.colony.ants[id].tie {
       :leading(_, _) | :following(_) => census.in_lessons += 1
-      :carrying(_) | :carried(_) => census.in_carries += 1
+      :carrying(_, _) | :carried(_) => census.in_carries += 1
       :alone if one.task is not :resting => census.running += 1
       :alone if world.terrain.nest(one.home).has_roof => census.sheltered += 1
       :alone => census.waiting += 1

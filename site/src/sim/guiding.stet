@@ -69,7 +69,7 @@ pub fn fetch(edit world: World, id: AntId, nestmate: AntId) {
   claim if asked.is_resting_in(asker.home) and not has_roof and asker.is_near(asked.at, 2.4) {
     world.colony.ants[id].tie
       == if met >= old world.temperament.quorum {
-        :carrying(nestmate)
+        :carrying(nestmate, :choice)
       } else {
         :leading(nestmate, 0)
       }
@@ -118,14 +118,14 @@ pub fn go_out(edit world: World, id: AntId) {
   claim identical(world.record.current, was)
     or (world.colony.ants[id].tie is :alone and match old world.colony.ants[id].tie {
       :leading(_, _) => identical(world.record.current, Move { ..was, taught: was.taught + 1 })
-      :carrying(_) => identical(world.record.current, Move { ..was, carried: was.carried + 1 })
+      :carrying(_, _) => identical(world.record.current, Move { ..was, carried: was.carried + 1 })
       else => false
     })
 
   to = world.bodies[id].trip.to
   match world.colony.ants[id].tie {
     :leading(pupil, _) => lead(edit world, id, pupil)
-    :carrying(passenger) => if route.follow(edit world, id, carrying_speed) is :arrived {
+    :carrying(passenger, _) => if route.follow(edit world, id, carrying_speed) is :arrived {
       world.colony.put_down(id)
       world.record.current.carried += 1
       resting.settle(edit world, passenger, to)

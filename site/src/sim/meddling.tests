@@ -90,7 +90,7 @@ fn stands_beside(world: World, pupil: AntId, leader: AntId) -> Bool {
 fn thrown_by_separate(world: World, id: AntId) -> AntId? {
   match world.colony.ants[id].tie {
     :alone => none
-    :carrying(passenger) => some(passenger)
+    :carrying(passenger, _) => some(passenger)
     :carried(_) => some(id)
     :leading(pupil, _) => if stands_beside(world, pupil, id) { some(pupil) } else { none }
     :following(leader) => if stands_beside(world, id, leader) { some(id) } else { none }

@@ -37,7 +37,7 @@ pub fn check_switch(before: World, world: World, nestmate: AntId, edit tallies: 
     == Ant { tie: if was_carried { :following(guide) } else { :carried(guide) } }
   expect world.colony.ants[guide] == Ant {
     ..before.colony.ants[guide],
-    tie: if was_carried { :leading(nestmate, 0) } else { :carrying(nestmate) },
+    tie: if was_carried { :leading(nestmate, 0) } else { :carrying(nestmate, :switch) },
   }
 
   for id in 0..head_count {
@@ -57,7 +57,7 @@ pub fn check_meddling(before: World, world: World, edit tallies: List<Tally>) {
   for id in 0..head_count {
     (was, ant) = (before.colony.ants[id], world.colony.ants[id])
     expect world.bodies[id].at == before.bodies[id].at
-    expect ant == was or was.tie is :carrying(_) | :carried(_)
+    expect ant == was or was.tie is :carrying(_, _) | :carried(_)
     check_partner(world, id)
     check_lost(before, world, id, edit tallies[id])
   }
@@ -80,7 +80,7 @@ pub fn check_stroke(before: World, world: World, from: Vec2, to: Vec2) {
     is_thrown = is_moved and tumble is some(velocity) and velocity.length() > 50
     match before.colony.ants[id].tie {
       :alone => expect is_moved == is_touched[id]
-      :leading(_, _) | :carrying(_) => expect tumble is none
+      :leading(_, _) | :carrying(_, _) => expect tumble is none
       :carried(_) => expect is_thrown == is_touched[id]
       :following(leader) => {
         is_beside_her =
@@ -142,7 +142,7 @@ fn check_partner(world: World, id: AntId) {
   expect one.is_near(world.terrain.keep_inside(one.at), 12)
   expect (one.task is :accompanying) == (tie is :following(_) | :carried(_))
   if tie is :carried(carrier) { expect one.at == world.bodies[carrier].at }
-  if tie is :leading(_, _) | :carrying(_) { expect one.task is :outbound }
+  if tie is :leading(_, _) | :carrying(_, _) { expect one.task is :outbound }
 }
 
 // An ant on her own feet walks to wherever she gets. The quickest runs 1.28 units in a tick.
@@ -224,14 +224,14 @@ fn square_at(at: Vec2) -> (Int, Int) {
 // she has a quorum.
 fn check_choice(before: World, world: World, id: AntId) {
   (was, tie) = (before.colony.ants[id], world.colony.ants[id].tie)
-  :leading(nestmate, _) | :carrying(nestmate) = tie else return
+  :leading(nestmate, _) | :carrying(nestmate, _) = tie else return
   if was.tie is not :alone { return }
 
   expect before.bodies[nestmate].is_resting_in(before.bodies[id].home)
   expect not world.terrain.nest(before.bodies[nestmate].home).has_roof
   expect before.bodies[id].is_near(before.bodies[nestmate].at, 3.5)
   met = was.helpers.meetings.count(meeting => world.now - meeting.time < 600)
-  expect (tie is :carrying(_)) == (met >= world.temperament.quorum)
+  expect (tie is :carrying(_, _)) == (met >= world.temperament.quorum)
 }
 
 fn was_in_reach(before: World, world: World, leader: AntId, pupil: AntId) -> Bool {
@@ -291,7 +291,7 @@ fn check_patience(before: World, world: World, id: AntId, edit apart: Int) {
 
 // Only the viewer can end a carry before it gets to the new nest.
 fn check_carrying(before: World, world: World, id: AntId) {
-  if before.colony.ants[id].tie is :carrying(_) and world.colony.ants[id].tie is :alone {
+  if before.colony.ants[id].tie is :carrying(_, _) and world.colony.ants[id].tie is :alone {
     expect world.terrain.nest_at(world.bodies[id].at) == before.bodies[id].trip.to
   }
 }

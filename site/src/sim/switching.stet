@@ -30,7 +30,7 @@ spec fn is_beside(world: World, pupil: AntId, leader: AntId) -> Bool {
 }
 
 spec fn is_in_carry(world: World, id: AntId) -> Bool {
-  world.colony.ants[id].tie is :carrying(_) | :carried(_)
+  world.colony.ants[id].tie is :carrying(_, _) | :carried(_)
 }
 
 // Switches the pair that this ant is in. Returns false if she's in none that's together, since a
@@ -42,7 +42,7 @@ pub fn switch_pair(edit world: World, id: AntId) -> ignorable Bool {
     :alone => false
     :leading(pupil, _) => is_beside(old world, pupil, id)
     :following(leader) => is_beside(old world, id, leader)
-    :carrying(_) | :carried(_) => true
+    :carrying(_, _) | :carried(_) => true
   }
 
   claim if result { is_in_carry(world, id) != is_in_carry(old world, id) }
@@ -51,7 +51,7 @@ pub fn switch_pair(edit world: World, id: AntId) -> ignorable Bool {
   guide = world.colony.ants[nestmate].tie.partner() else panic("she's in a pair")
   world.colony.switch_pair(guide)
   world.bodies[nestmate].start(:accompanying)
-  if world.colony.ants[guide].tie is :carrying(_) {
+  if world.colony.ants[guide].tie is :carrying(_, _) {
     pick_up(edit world, guide, nestmate)
   } else {
     set_down(edit world, guide, nestmate)

@@ -1,3 +1,4 @@
+import /site/src/rules/ant { Ant }
 import ./body { ticks }
 import ./world { moving_world, run_for }
 
@@ -40,13 +41,24 @@ test "a pupil is picked up from her studies, but not once she has been thrown of
 test "a carry that's switched an even number of times goes on as if it hadn't been" {
   var world = world_of_pairs()
   var switched = copy world
-  for carrier in ants_who(world, id => world.colony.ants[id].tie is :carrying(_)) {
+  for carrier in ants_who(world, id => world.colony.ants[id].tie is :carrying(_, _)) {
     for _ in 0..4 { expect switch_pair(edit switched, carrier) }
   }
 
   run_for(edit world, 10)
   run_for(edit switched, 10)
-  expect switched == world
+  expect World { ..switched, colony: world.colony } == world
+
+  // All that's left of it is that a carry which is still under way isn't its guide's choice.
+  for id, ant in switched.colony.ants {
+    tie = if ant.tie is :carrying(passenger, :switch) {
+      :carrying(passenger, :choice)
+    } else {
+      ant.tie
+    }
+
+    expect Ant { ..ant, tie } == world.colony.ants[id]
+  }
 }
 
 test "a passenger who's set down keeps up, and her bud grows beyond her teacher's" {

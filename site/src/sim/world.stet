@@ -69,7 +69,7 @@ fn World.step_busy_ants(edit self) {
 
   // Pupils and passengers go last, so that they keep up with where their guides are now.
   for id in busy {
-    :leading(partner, _) | :carrying(partner) = @colony.ants[id].tie else continue
+    :leading(partner, _) | :carrying(partner, _) = @colony.ants[id].tie else continue
     if @bodies[partner].tumble is none { accompanying.step(edit self, partner) }
   }
 

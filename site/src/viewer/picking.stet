@@ -31,7 +31,7 @@ pub fn ant_at(world: World, at: Vec2, slack: F32) -> Subject? {
 
     // A passenger is drawn on top of her carrier, so she's the one who's tapped.
     is_on_top =
-      world.bodies[id].task is not :resting and world.colony.ants[id].tie is not :carrying(_)
+      world.bodies[id].task is not :resting and world.colony.ants[id].tie is not :carrying(_, _)
     if is_on_top and distance < least { (nearest, least) = (id, distance) }
   }
 

@@ -10,7 +10,12 @@ import ./logbook { Logbook, Span, Try }
 const long_search = ticks(30)
 
 pub fn headline(world: World, census: Census) -> Str {
-  why_slow(world, census) else stage_of(census)
+  claim if result == "Guides who have met enough helpers have begun to carry." {
+    any ant in world.colony.ants { ant.tie is :carrying(_, :choice) }
+  }
+
+  has_chosen_carry = world.colony.ants.any(ant => ant.tie is :carrying(_, :choice))
+  why_slow(world, census) else stage_of(census, has_chosen_carry)
 }
 
 fn why_slow(world: World, census: Census) -> Str? {
@@ -25,7 +30,7 @@ fn why_slow(world: World, census: Census) -> Str? {
   }
 }
 
-fn stage_of(census: Census) -> Str {
+fn stage_of(census: Census, has_chosen_carry: Bool) -> Str {
   pairs = census.in_lessons + census.in_carries
   if census.waiting + census.running + pairs == 0 {
     "Everyone is under a roof. Lift it, and they'll have to move."
@@ -33,22 +38,25 @@ fn stage_of(census: Census) -> Str {
     "The last ants are on their way in."
   } else if pairs == 0 {
     "The roof is off. A few ants are out finding the way."
-  } else if census.in_carries == 0 {
-    "The guides are teaching. It's slow, but every pupil becomes a guide."
-  } else if census.in_carries < census.in_lessons {
+  } else if census.in_carries >= census.in_lessons {
+    "Most guides are carrying. It's quick, but a passenger learns nothing."
+  } else if has_chosen_carry {
     "Guides who have met enough helpers have begun to carry."
   } else {
-    "Most guides are carrying. It's quick, but a passenger learns nothing."
+    "The guides are teaching. It's slow, but every pupil becomes a guide."
   }
 }
 
 test "the headline follows the move" {
-  expect stage_of(Census { sheltered: 9 }).starts_with("Everyone is under")
-  expect stage_of(Census { waiting: 8, running: 1 }).starts_with("The roof is off")
-  expect stage_of(Census { waiting: 7, in_lessons: 2 }).starts_with("The guides are teaching")
-  expect stage_of(Census { waiting: 3, in_lessons: 4, in_carries: 2 }).ends_with("begun to carry.")
-  expect stage_of(Census { waiting: 3, in_lessons: 2, in_carries: 4 }).starts_with("Most guides")
-  expect stage_of(Census { sheltered: 8, running: 1 }).starts_with("The last ants")
+  expect stage_of(Census { sheltered: 9 }, false).starts_with("Everyone is under")
+  expect stage_of(Census { waiting: 8, running: 1 }, false).starts_with("The roof is off")
+  expect stage_of(Census { waiting: 7, in_lessons: 2 }, false)
+    .starts_with("The guides are teaching")
+  expect stage_of(Census { waiting: 3, in_lessons: 4, in_carries: 2 }, true)
+    .ends_with("begun to carry.")
+  expect stage_of(Census { waiting: 3, in_lessons: 2, in_carries: 4 }, true)
+    .starts_with("Most guides")
+  expect stage_of(Census { sheltered: 8, running: 1 }, false).starts_with("The last ants")
 }
 
 pub fn minutes_and_seconds(time: Tick) -> Text {

@@ -96,7 +96,7 @@ const most_carry = "Most guides are carrying. It's quick, but a passenger learns
 
 // `choosers` are the guides who were seen to pick a nestmate up, and haven't let go of her since.
 fn check_reason(world: World, edit choosers: List<AntId>) {
-  choosers.retain(id => world.colony.ants[id].tie is :carrying(_))
+  choosers.retain(id => world.colony.ants[id].tie is :carrying(_, _))
   census = Census.of(world)
   if census.in_lessons + census.in_carries == 0 { return }
   expect shown(world)
@@ -131,7 +131,7 @@ test "the headline credits helpers just while a guide carries by choice, whoever
   read_reasons_for(edit world, edit choosers, ticks(60))
   for (interference, time) in interferences {
     guides = world.busy_ants().filter(id => world.colony.ants[id].knows_way)
-    carriers = guides.filter(id => world.colony.ants[id].tie is :carrying(_))
+    carriers = guides.filter(id => world.colony.ants[id].tie is :carrying(_, _))
     match interference {
       :switch_one(nth) => switching.switch_pair(edit world, guides[nth % guides.size])
       :switch_carries_twice => for id in carriers + carriers {

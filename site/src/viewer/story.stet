@@ -46,7 +46,7 @@ pub fn Story.of(world: World, id: AntId, bud: Lineage? = none) -> Story {
     landmarks: ant.landmarks.size,
     helpers: if ant.knows_way { ant.helpers.met_lately(world.now) } else { none },
     is_pair_together: brushing.separable(world, id) is not none,
-    is_in_carry: ant.tie is :carrying(_) | :carried(_),
+    is_in_carry: ant.tie is :carrying(_, _) | :carried(_),
     kin: kin_of(world, bud else world.bodies[id].lineage),
   }
 }
@@ -77,7 +77,7 @@ fn doing(world: World, id: AntId) -> Text {
     :following(leader) if not one.is_near(world.bodies[leader].at, 6) =>
       "Searching for {name_of(leader)}."
     :following(leader) => "Following {name_of(leader)}."
-    :carrying(passenger) => "Carrying {name_of(passenger)}."
+    :carrying(passenger, _) => "Carrying {name_of(passenger)}."
     :carried(carrier) => "Being carried by {name_of(carrier)}, and learning nothing."
     :alone => doing_alone(one, has_roof: world.terrain.nest(one.home).has_roof)
   }

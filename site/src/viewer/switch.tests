@@ -64,7 +64,7 @@ test "a passenger who's set down is led all the way, even if guides now always c
   expect pupil.kin is some(kin) and kin.family == "Saffron" and kin.teachers[0] == "Roselis"
 
   while session.world.colony.ants[roselis].tie is :alone { play_for(edit session, 1) }
-  expect quorum > 0 or session.world.colony.ants[roselis].tie is :carrying(_)
+  expect quorum > 0 or session.world.colony.ants[roselis].tie is :carrying(_, _)
 }
 
 test "a switch that finds no pair changes nothing, and the move goes as it always has" {
