@@ -3,19 +3,20 @@ import browser
 import gpu
 import graphics
 import shading { Vec2, vec2 }
-import extra/gestures { Motion, Pointers }
+import extra/gestures { Motion }
 import extra/zoomable/buttons { Buttons }
 import widgets/toasts
 import /site/src/draw/ink { Ink }
 import /site/src/draw/scene
 import /site/src/sim/body { ticks }
 import /site/src/viewer/camera { most_zoom }
+import /site/src/viewer/hand { Hand }
 import /site/src/viewer/hints
 import /site/src/viewer/report
 import /site/src/viewer/session { Refusal, Session, Speed }
 
 pub var current = first_session()
-var pointers = Pointers.new()
+var hand = Hand()
 
 // A tree's revision says nothing about another world's, so each jump to one is counted.
 var jumps = 0
@@ -108,7 +109,7 @@ fn note_jump() {
   @jumps += 1
 
   // A pointer that's still down would otherwise take hold again as soon as it moved.
-  @pointers = Pointers.new()
+  @hand = Hand()
 }
 
 pub fn put_pebbles_back() { @current.put_pebbles_back() }
@@ -156,29 +157,10 @@ fn zoom_by(scale: F64) {
   move_view(Motion { x: F64(middle.x), y: F64(middle.y), scale })
 }
 
-fn point_of(event: PointerEvent) -> Vec2 { vec2(F32(event.x), F32(event.y)) }
-
 pub view Stage(children: view()) {
-  var moves_view = false
   live zoom = @current.camera.zoom
   live hint = hints.hint_for(@current)
   live cursor = @current.shown_cursor()
-
-  fn press(event: PointerEvent) {
-    @pointers.press(event)
-    @moves_view = event.button != 0 or event.shift
-  }
-
-  fn move(event: PointerEvent) {
-    @current.pointer = point_of(event)
-    if @pointers.move(event) is some(motion) { @current.drag(motion, @moves_view) }
-  }
-
-  fn lift(event: PointerEvent) {
-    is_tap = @pointers.lift(event) and not @moves_view
-    if @pointers.count() == 0 { @current.grip = none }
-    if is_tap { explain(@current.tap(point_of(event))) }
-  }
 
   <div class="stage">
     <canvas
@@ -186,13 +168,10 @@ pub view Stage(children: view()) {
       style.cursor={@hint.cursor}
       aria-label="Ants moving between three nests on a patch of sand, over a colored family tree of their routes"
       on.mount={@screen = element}
-      on.pointerdown={press(event)}
-      on.pointermove={move(event)}
-      on.pointerup={lift(event)}
-      on.pointercancel={
-        @pointers.cancel(event)
-        @current.grip = none
-      }
+      on.pointerdown={@hand.press(event)}
+      on.pointermove={@hand.move(edit @current, event)}
+      on.pointerup={explain(@hand.lift(edit @current, event))}
+      on.pointercancel={@hand.cancel(edit @current, event)}
       on.pointerleave={@current.pointer = none}
       on.contextmenu={event.prevent_default()}
       on.wheel={
