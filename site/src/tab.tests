@@ -6,8 +6,9 @@ import ./sim/body { Body }
 import ./sim/world { World }
 
 // The page is paused before its first tick, so it shows just what `opening_world` holds.
-pub fn open_paused(width: Int = 900, height: Int = 620) -> BrowserTab {
+pub fn open_paused(width: Int = 900, height: Int = 620, has_touch: Bool = false) -> BrowserTab {
   tab = open_blank_tab()
+  if has_touch { tab.add_touch_screen() }
   tab.add_gpu()
   tab.resize(width, height)
   tab.set_gpu_drawing(false)
@@ -15,6 +16,9 @@ pub fn open_paused(width: Int = 900, height: Int = 620) -> BrowserTab {
   tab.click("Pause")
   tab
 }
+
+// A touch screen of 390 by 760, paused in the same way. Its sand is tall.
+pub fn open_phone() -> BrowserTab { open_paused(390, 760, has_touch: true) }
 
 // Drawing in software is slow, so it's only turned on for a frame or two before a look.
 pub fn redraw(tab: BrowserTab) {

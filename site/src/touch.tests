@@ -1,0 +1,48 @@
+// Fingers on a phone.
+import test_tabs { BrowserTab, css, wait }
+import ./tab { open_phone }
+
+with test_tabs
+
+const sand = css("canvas")
+
+// What the timeline says, and each row's name, time and whether the viewer meddled.
+fn tries(tab: BrowserTab) -> List<Text> {
+  reading = tab.texts(css(".timeline span"))
+  tab.click("Notebook")
+  rows = tab.texts(css(".notebook td")).chunks(8).map(row => "{row[0]}: {row[1]}, {row[6]}")
+  tab.click("Close")
+  reading + rows
+}
+
+// At 2:30, a finger lands on the crowd in the open nest, and slides 12 pixels.
+fn slide_over_the_crowd() -> BrowserTab {
+  tab = open_phone()
+  tab.type("Timeline", "10")
+  tab.finger_down(sand, 200.0, 76.0)
+  tab.finger_move(sand, 212.0, 76.0)
+  tab
+}
+
+test "a pinch whose first finger slides before the second lands only zooms" {
+  set_time_limit(180s)
+  tab = slide_over_the_crowd()
+  wait(250ms)
+  tab.finger_down(sand, 212.0, 140.0, finger: 2)
+  tab.finger_move(sand, 212.0, 200.0, finger: 2)
+  tab.finger_move(sand, 212.0, 40.0)
+  wait(1s)
+  for finger in [1, 2] { tab.finger_up(finger) }
+  expect tries(tab) == ["Move 1, back at 2:30", "1: 3:30 so far, No"]
+  expect tab.is_enabled("Zoom out")
+  tab.press_in("Timeline", "end")
+  expect tries(tab)[0] == "Move 1, now at 3:30"
+}
+
+test "the same slide begins a new try if the finger is lifted, or stays alone for 0.3 s" {
+  set_time_limit(180s)
+  tab = slide_over_the_crowd()
+  if each(true, false) { tab.finger_up() } else { wait(330ms) }
+  expect tries(tab)
+    == ["Move 1 try 2, now at 2:30", "1 try 2: 2:30 so far, Yes", "1: left at 3:30, No"]
+}
