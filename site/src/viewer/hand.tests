@@ -1,0 +1,156 @@
+// Touches that are drawn at random, as the page would report them.
+import /site/src/sim/world { World }
+import ./session { pixel_at }
+
+// `now` is in milliseconds, and `points` has the fingers that are down.
+data Screen {
+  session: Session,
+  hand: Hand = Hand(),
+  is_touch: Bool = true,
+  now: F64 = 0.0,
+  points: Map<Int, Vec2> = Map(),
+}
+
+// Paused at the start of a move that has since gone on, so that any meddling would begin a try.
+fn looking_back() -> Screen {
+  var session = Session(World.new(1), vec2(728, 440))
+  expect session.gust()
+  session.advance(1)
+  session.go_to(0)
+  Screen { session }
+}
+
+fn Screen.event(self, id: Int) -> PointerEvent {
+  point = @points[id]
+  PointerEvent { id, x: F64(point.x), y: F64(point.y), touch: @is_touch, time_stamp: @now }
+}
+
+fn Screen.press(edit self, id: Int, point: Vec2) {
+  @points[id] = point
+  @hand.press(@event(id))
+}
+
+fn Screen.slide(edit self, id: Int, shift: Vec2) {
+  @points[id] += shift
+  @hand.move(edit @session, @event(id))
+}
+
+fn Screen.lift(edit self, id: Int) {
+  _ = @hand.lift(edit @session, @event(id))
+  _ = @points.swap_remove(id)
+}
+
+fn Screen.cancel(edit self, id: Int) {
+  @hand.cancel(edit @session, @event(id))
+  _ = @points.swap_remove(id)
+}
+
+// One frame comes at the end of that time.
+fn Screen.wait(edit self, milliseconds: Int) {
+  @now += F64(milliseconds)
+  @session.advance(F32(milliseconds) / 1000)
+}
+
+type Start = crowd | pebble | roof | sand
+
+fn Screen.point_on(self, start: Start) -> Vec2 {
+  pixel_at(match start {
+    :crowd => vec2(-128, 10)
+    :pebble => @session.world.terrain.pebbles.all[3].at
+    :roof => vec2(114, -58)
+    :sand => vec2(-90, 10)
+  })
+}
+
+type Shift = (i8, i8)
+type Shifts = List<Shift> where it.size <= 5
+
+fn pixels(shift: Shift) -> Vec2 { vec2(F32(shift.0), F32(shift.1)) }
+
+// The first finger lands, and makes these slides over this many milliseconds.
+fn Screen.stroke(edit self, start: Start, shifts: [Shift], time: Int) {
+  @press(1, @point_on(start))
+  for shift in shifts {
+    @wait(time / shifts.size)
+    @slide(1, pixels(shift))
+  }
+
+  @wait(time - time / max(shifts.size, 1) * shifts.size)
+}
+
+type Fingering = slide(nth: u8, Shift) | lift(nth: u8) | cancel(nth: u8) | add(Start) | wait(u8)
+type Fingerings = List<Fingering> where it.size <= 12
+
+// It stops early if the touch ends.
+fn Screen.go_on(edit self, fingerings: Fingerings) {
+  for k, fingering in fingerings {
+    ids = @points.keys()
+    if ids.is_empty() { return }
+    match fingering {
+      :slide(nth, shift) => @slide(ids[nth % ids.size], pixels(shift))
+      :lift(nth) => @lift(ids[nth % ids.size])
+      :cancel(nth) => @cancel(ids[nth % ids.size])
+      :add(start) => @press(10 + k, @point_on(start))
+      :wait(time) => @wait(Int(time) * 4)
+    }
+  }
+
+  for id in @points.keys() { @lift(id) }
+}
+
+type Soon = Int where 0 <= it <= 300
+
+test "a touch whose second finger lands within 0.3 s changes no ant, pebble, roof, stop or try" (
+  starts: (Start, Start),
+  shifts: Shifts,
+  gap: Soon,
+  fingerings: Fingerings,
+) {
+  var screen = looking_back()
+  before = copy screen.session
+  screen.stroke(starts.0, shifts, gap)
+  screen.press(2, screen.point_on(starts.1) + vec2(0, 9))
+  screen.go_on(fingerings)
+  screen.wait(1000)
+  expect screen.session.world == before.world and screen.session.history == before.history
+  expect screen.session.followed is none and screen.session.grip is none
+}
+
+type Ending = lifted(Soon) | held(longer: u8) | joined(later: u8)
+
+test "a finger that's lifted, or is alone for over 0.3 s, has done all that a mouse would have" (
+  start: Start,
+  shifts: Shifts,
+  ending: Ending,
+) {
+  var finger = looking_back(), mouse = Screen { ..finger, is_touch: false }
+  time = match ending {
+    :lifted(soon) => Int(soon)
+    :held(longer) => 301 + Int(longer)
+    :joined(_) => 300
+  }
+
+  // A finger may slide farther than a mouse and still tap, so a stroke begins with 12 pixels.
+  var slides = List<Shift>()
+  if not shifts.is_empty() { slides.push((12, 0)) }
+  slides.extend(shifts)
+  finger.stroke(start, slides, time)
+  mouse.stroke(start, slides, time)
+  match ending {
+    :lifted(_) => {
+      finger.lift(1)
+      mouse.lift(1)
+    }
+    :held(_) => expect finger.session.grip == mouse.session.grip
+
+    // On a busy page, there may have been no frame since the time ran out.
+    :joined(later) => {
+      finger.now += 1.0 + F64(later)
+      finger.press(2, vec2(300, 300))
+    }
+  }
+
+  expect finger.session.world == mouse.session.world
+  expect finger.session.history == mouse.session.history
+  expect finger.session.followed == mouse.session.followed
+}
