@@ -57,6 +57,8 @@ view Page() {
     class.shows-notebook={@shows_notebook}
     on.keydown={keys.press(event)}
     on.keyup={stage.release_key(event)}
+    on.pointerdown={stage.press_off_sand(event)}
+    on.pointerup={stage.lift_off_sand()}
   >
     <Masthead/>
     <Stage><AntCard/></Stage>

@@ -46,3 +46,28 @@ test "the same slide begins a new try if the finger is lifted, or stays alone fo
   expect tries(tab)
     == ["Move 1 try 2, now at 2:30", "1 try 2: 2:30 so far, Yes", "1: left at 3:30, No"]
 }
+
+test "a pinch that has a finger on the card brushes nothing, whichever finger lands first" {
+  set_time_limit(180s)
+  tab = open_phone()
+  tab.type("Timeline", "10")
+  tab.click("Watch a lesson")
+  wait(3s)
+  for is_card_first in [true, false] {
+    if is_card_first { tab.finger_down(css(".ant-card"), 200.0, 50.0, finger: 2) }
+    tab.finger_down(sand, 180.0, 256.0)
+    tab.finger_move(sand, 205.0, 256.0)
+    if not is_card_first { tab.finger_down(css(".ant-card"), 200.0, 50.0, finger: 2) }
+    wait(1s)
+    tab.finger_move(sand, 180.0, 256.0)
+    for finger in [2, 1] { tab.finger_up(finger) }
+    expect tries(tab) == ["Move 1, back at 2:30", "1: 3:30 so far, No"]
+  }
+
+  // A finger that has been lifted is no part of the next touch.
+  tab.tap(css(".ant-card h2"))
+  tab.finger_down(sand, 180.0, 256.0)
+  tab.finger_move(sand, 205.0, 256.0)
+  tab.finger_up()
+  expect tries(tab)[0] == "Move 1 try 2, now at 2:30"
+}

@@ -50,6 +50,7 @@ task play {
   var last_frame = await Window.next_frame()
   loop {
     now = await Window.next_frame()
+    @hand.catch_up(edit @current, now)
 
     // A hidden tab gets no frames, so the gap is limited.
     if @current.advance(F32(min(now - last_frame, 100.0) / 1000.0)) {
@@ -136,6 +137,10 @@ pub fn switch_pair() {
 
 pub fn move_view(motion: Motion) { @current.move_view(motion) }
 
+pub fn press_off_sand(event: PointerEvent) { @hand.press_off_sand(edit @current, event) }
+
+pub fn lift_off_sand() { @hand.lift_off_sand() }
+
 pub fn push_cursor(event: KeyEvent, way: Vec2) {
   if not event.repeat { @current.push_cursor(event.code, way, event.time_stamp) }
 }
@@ -168,7 +173,11 @@ pub view Stage(children: view()) {
       style.cursor={@hint.cursor}
       aria-label="Ants moving between three nests on a patch of sand, over a colored family tree of their routes"
       on.mount={@screen = element}
-      on.pointerdown={@hand.press(event)}
+      on.pointerdown={
+        // The rest of the page would take it for a press off the sand.
+        event.stop_propagation()
+        @hand.press(edit @current, event)
+      }
       on.pointermove={@hand.move(edit @current, event)}
       on.pointerup={explain(@hand.lift(edit @current, event))}
       on.pointercancel={@hand.cancel(edit @current, event)}

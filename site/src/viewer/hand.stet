@@ -1,31 +1,122 @@
-// The mouse or the fingers that are on the sand, and what their presses come to.
+// The mouse or the fingers that are on the sand, and what their presses come to. Times are in
+// milliseconds.
 import shading { Vec2, vec2 }
 import extra/gestures { Pointers }
-import ./session { Refusal, Session }
+import ./session { Leg, Refusal, Session }
 
-pub type Hand { pointers: Pointers = Pointers.new(), moves_view: Bool = false }
+// A second finger that lands this soon after the first makes the whole touch a pinch.
+const pinch_delay = 300.0
+
+// A lone finger is `undecided` for that long, and the legs of its stroke are held back.
+type Intent = undecided(landed: F64, legs: List<Leg>) | drag | move_view
+
+// A pinch may have a finger on the card or the controls. `landed_off_sand` is when one came down
+// there, until it's lifted.
+pub type Hand {
+  pointers: Pointers = Pointers.new(),
+  intent: Intent = :drag,
+  landed_off_sand: F64? = none,
+}
 
 pub fn Hand.new() -> Hand { Hand {} }
 
 fn point_of(event: PointerEvent) -> Vec2 { vec2(F32(event.x), F32(event.y)) }
 
-pub fn Hand.press(edit self, event: PointerEvent) {
-  @pointers.press(event)
-  @moves_view = event.button != 0 or event.shift
+spec fn is_untouched(before: Session, after: Session) -> Bool {
+  identical(after.world, before.world) and identical(after.history, before.history)
 }
 
+// Whether the touch may yet be a pinch, or is known only to move the view.
+spec fn is_harmless(hand: Hand, now: F64) -> Bool {
+  match hand.intent {
+    :undecided(landed, _) => now - landed <= 300.0
+    :drag => false
+    :move_view => true
+  }
+}
+
+// This is called for each frame, since a finger that's held still sends no events.
+pub fn Hand.catch_up(edit self, edit session: Session, now: F64) {
+  claim if is_harmless(old self, now) { is_untouched(old session, session) }
+
+  if @intent is :undecided(landed, _) and now - landed > pinch_delay { @let_drag(edit session) }
+}
+
+fn Hand.let_drag(edit self, edit session: Session) {
+  :undecided(_, legs) = copy @intent else return
+  @intent = :drag
+  for leg in legs { session.drag_along(leg) }
+}
+
+pub fn Hand.press(edit self, edit session: Session, event: PointerEvent) {
+  claim if is_harmless(old self, event.time_stamp) { is_untouched(old session, session) }
+  claim if is_harmless(old self, event.time_stamp) and @pointers.count() > 1 {
+    @intent is :move_view
+  }
+
+  @pointers.press(event)
+  if @pointers.count() > 1 { return @join(edit session, event.time_stamp) }
+
+  is_second =
+    event.touch and @landed_off_sand is some(first) and event.time_stamp - first <= pinch_delay
+  @intent = if is_second or event.button != 0 or event.shift {
+    :move_view
+  } else if event.touch {
+    :undecided(event.time_stamp, [])
+  } else {
+    :drag
+  }
+}
+
+// Another finger has landed.
+fn Hand.join(edit self, edit session: Session, now: F64) {
+  @catch_up(edit session, now)
+  if @intent is :undecided(_, _) { @intent = :move_view }
+}
+
+pub fn Hand.press_off_sand(edit self, edit session: Session, event: PointerEvent) {
+  claim if is_harmless(old self, event.time_stamp) {
+    is_untouched(old session, session) and (not event.touch or @intent is :move_view)
+  }
+
+  if not event.touch { return }
+  @landed_off_sand = event.time_stamp
+  @join(edit session, event.time_stamp)
+}
+
+pub fn Hand.lift_off_sand(edit self) { @landed_off_sand = none }
+
 pub fn Hand.move(edit self, edit session: Session, event: PointerEvent) {
+  claim if is_harmless(old self, event.time_stamp) { is_untouched(old session, session) }
+  claim if old @intent is :move_view { @intent is :move_view }
+
+  @catch_up(edit session, event.time_stamp)
   session.pointer = point_of(event)
-  if @pointers.move(event) is some(motion) { session.drag(motion, @moves_view) }
+  motion = @pointers.move(event) else return
+  if edit @intent is :undecided(_, legs) {
+    legs.push(session.leg_of(motion, legs.last()?.grip))
+  } else {
+    session.drag(motion, moves_view: @intent is :move_view)
+  }
 }
 
 pub fn Hand.lift(edit self, edit session: Session, event: PointerEvent) -> Refusal? {
-  is_tap = @pointers.lift(event) and not @moves_view
+  claim if old @intent is :move_view {
+    @intent is :move_view and is_untouched(old session, session)
+  }
+
+  @let_drag(edit session)
+  is_tap = @pointers.lift(event) and @intent is :drag
   if @pointers.count() == 0 { session.grip = none }
   if is_tap { session.tap(point_of(event)) } else { none }
 }
 
+// A stroke that the browser takes away while it's held back never shows.
 pub fn Hand.cancel(edit self, edit session: Session, event: PointerEvent) {
+  claim is_untouched(old session, session)
+  claim if old @intent is :move_view { @intent is :move_view }
+
   @pointers.cancel(event)
   session.grip = none
+  if @intent is :undecided(_, _) { @intent = :drag }
 }

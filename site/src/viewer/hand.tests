@@ -27,7 +27,7 @@ fn Screen.event(self, id: Int) -> PointerEvent {
 
 fn Screen.press(edit self, id: Int, point: Vec2) {
   @points[id] = point
-  @hand.press(@event(id))
+  @hand.press(edit @session, @event(id))
 }
 
 fn Screen.slide(edit self, id: Int, shift: Vec2) {
@@ -48,6 +48,7 @@ fn Screen.cancel(edit self, id: Int) {
 // One frame comes at the end of that time.
 fn Screen.wait(edit self, milliseconds: Int) {
   @now += F64(milliseconds)
+  @hand.catch_up(edit @session, @now)
   @session.advance(F32(milliseconds) / 1000)
 }
 
@@ -153,4 +154,25 @@ test "a finger that's lifted, or is alone for over 0.3 s, has done all that a mo
   expect finger.session.world == mouse.session.world
   expect finger.session.history == mouse.session.history
   expect finger.session.followed == mouse.session.followed
+}
+
+test "a stroke that's held back is where the finger made it, though the view has since moved" {
+  var finger = looking_back(), mouse = Screen { ..finger, is_touch: false }
+  start = each(Start.crowd, Start.pebble)
+  finger.stroke(start, [(12, 0), (5, 9)], 100)
+  mouse.stroke(start, [(12, 0), (5, 9)], 100)
+  expect finger.session.world != mouse.session.world
+
+  finger.session.camera.glide(vec2(90, 40), 6, 1)
+  finger.lift(1)
+  expect finger.session.world == mouse.session.world
+}
+
+test "a stroke that's canceled while it's held back changes nothing" {
+  var screen = looking_back()
+  before = copy screen.session.world
+  screen.stroke(:crowd, [(12, 0)], 100)
+  screen.cancel(1)
+  screen.wait(1000)
+  expect screen.session.world == before and screen.session.grip is none
 }

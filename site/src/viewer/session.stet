@@ -27,6 +27,9 @@ pub fn Speed.next(self) -> Speed { Speed.all[(Int(self) + 1) % Speed.all.size] }
 // A pebble is held by a point that's `offset` from its middle.
 pub type Grip = pebble(id: Size, offset: Vec2) | brush | view
 
+// A straight part of a drag. It's in the world's units, so it stays put if the view moves on.
+pub data Leg { grip: Grip, from: Vec2, to: Vec2 }
+
 // The camera is left to the viewer, or keeps up with the ant that's followed, or shows everything.
 pub type Gaze = free | tracking(zoom: F32) | overview
 
@@ -136,6 +139,8 @@ fn Session.has_just_ended_a_later_try(self) -> Bool {
 
 // Zooming goes on tracking an ant, but panning takes the camera back.
 pub fn Session.move_view(edit self, motion: Motion) {
+  claim identical(self, Session { ..old self, camera: @camera, gaze: @gaze })
+
   @camera.follow(motion)
   is_zoom = motion.scale != 1.0
   @gaze = if @gaze is :tracking(_) and is_zoom { :tracking(@camera.zoom) } else { :free }
@@ -229,12 +234,25 @@ fn Session.slack(self) -> F32 { 5 / @camera.scale() }
 
 // This is called once the pointer has moved too far for its press to be a tap.
 pub fn Session.drag(edit self, motion: Motion, moves_view: Bool) {
+  @pointer = vec2(F32(motion.x), F32(motion.y))
+  if moves_view or motion.pointer_count > 1 or @grip is some(:view) {
+    @grip = :view
+    @move_view(motion)
+  } else {
+    @drag_along(@leg_of(motion, @grip))
+  }
+}
+
+// A drag that has no grip yet takes hold of what's under its start.
+pub fn Session.leg_of(self, motion: Motion, grip: Grip?) -> Leg {
   to = vec2(F32(motion.x), F32(motion.y))
   from = to - vec2(F32(motion.dx), F32(motion.dy))
-  grip = if moves_view or motion.pointer_count > 1 { Grip.view } else { @grip else @grip_at(from) }
-  (@grip, @pointer) = (grip, to)
-  if grip is :view { return @move_view(motion) }
-  @pull(grip, @camera.to_world(from), @camera.to_world(to))
+  Leg { grip: grip else @grip_at(from), from: @camera.to_world(from), to: @camera.to_world(to) }
+}
+
+pub fn Session.drag_along(edit self, leg: Leg) {
+  @grip = leg.grip
+  @pull(leg.grip, leg.from, leg.to)
 }
 
 // What a drag does to the world, whether it's the pointer's or the cursor's.
