@@ -1,6 +1,6 @@
 // Fingers on a phone.
-import test_tabs { BrowserTab, css, wait }
-import ./tab { open_phone }
+import test_tabs { BrowserTab, TestColor, css, wait }
+import ./tab { open_phone, redraw }
 
 with test_tabs
 
@@ -70,4 +70,35 @@ test "a pinch that has a finger on the card brushes nothing, whichever finger la
   tab.finger_move(sand, 205.0, 256.0)
   tab.finger_up()
   expect tries(tab)[0] == "Move 1 try 2, now at 2:30"
+}
+
+// The view has closed in on Pimetette, and two fingers are on the sand, 80 pixels apart.
+fn watch_with_two_fingers() -> BrowserTab {
+  tab = open_phone()
+  tab.click("Watch a lesson")
+  wait(4s)
+  tab.finger_down(sand, 220.0, 380.0)
+  tab.finger_down(sand, 300.0, 380.0, finger: 2)
+  tab
+}
+
+fn picture(tab: BrowserTab) -> List<TestColor> {
+  redraw(tab)
+  List.filled_by(30, k => tab.color_at(sand, F64(20 + k % 6 * 70), F64(230 + k / 6 * 50)))
+}
+
+test "two fingers pan away from an ant who's followed, and her card stays open" {
+  set_time_limit(180s)
+  tab = watch_with_two_fingers()
+  before = picture(tab)
+  for slid in 20..=160 by 20 {
+    tab.finger_move(sand, F64(220 - slid), 380.0)
+    tab.finger_move(sand, F64(300 - slid), 380.0, finger: 2)
+  }
+
+  for finger in [1, 2] { tab.finger_up(finger) }
+  left = picture(tab)
+  wait(3s)
+  expect left != before and picture(tab) == left
+  expect tab.texts(css(".ant-card h2")) == ["Pimetette"]
 }
