@@ -176,3 +176,48 @@ test "a stroke that's canceled while it's held back changes nothing" {
   screen.wait(1000)
   expect screen.session.world == before and screen.session.grip is none
 }
+
+fn following() -> Screen {
+  var screen = looking_back()
+  screen.session.go_to(1)
+  expect screen.session.watch_a_lesson()
+  screen.wait(4000)
+  screen
+}
+
+// Each has a slide of one finger or the other, and the time until the next.
+type Slides = List<(Bool, Shift, u8)> where it.size <= 8
+
+test "two fingers take the view from an ant just when they've moved more than they've pinched" (
+  apart: Shift,
+  slides: Slides,
+  last_slide: Shift,
+) {
+  var screen = following(), is_pan = false
+  followed = copy screen.session.followed
+  (first, second) = (vec2(364, 220), vec2(364.5, 220) + pixels(apart))
+  screen.press(1, first)
+  screen.press(2, second)
+  for (is_first, shift, time) in slides {
+    screen.slide(if is_first { 1 } else { 2 }, pixels(shift))
+    (one, other) = (screen.points[1], screen.points[2])
+    moved = ((one + other) / 2 - (first + second) / 2).length()
+    pinched = ((one - other).length() - (first - second).length()).abs()
+
+    // Rounding could decide a tie either way.
+    if (moved - pinched).abs() < 0.001 and moved > 30 { return }
+    if moved > 30 and moved > pinched { is_pan = true }
+    expect (screen.session.gaze is :free) == is_pan
+    screen.wait(time)
+  }
+
+  // Fingers seldom leave together, and the last may slip a little.
+  screen.lift(1)
+  screen.slide(2, pixels(last_slide) / 8)
+  screen.lift(2)
+  left = copy screen.session.camera
+  screen.wait(3000)
+  expect screen.session.followed == followed
+  expect (screen.session.camera.zoom - left.zoom).abs() < 0.01
+  expect if is_pan { screen.session.camera == left } else { screen.session.gaze is :tracking(_) }
+}
