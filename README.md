@@ -32,6 +32,9 @@ branch to a family tree that's inked on the sand, in the color of the scout who 
 - **Pinch without brushing.** If a second finger lands within 0.3 s of the first, the whole touch only moves
   the view, however far the first had slid. A finger that's alone for longer, or is lifted sooner, brushes or
   drags along its whole stroke, which may show up to 0.3 s late.
+- **Pan with two fingers,** even while you follow an ant. It's a pan once the point between them has moved
+  over 30 pixels, and by more than the gap between them has changed. Then the view stays where you put it, and
+  her card stays open. Any other pinch zooms, and the view goes on keeping up with her.
 - **Do any of that with keys alone.** I, J, K and L move a cursor, which shows once one of its keys is
   used. A press moves it half a unit at most, and a held key takes it across the window in about five
   seconds. It stays in view, and at the edge it pans the view. T taps there. D starts a drag, and D again
@@ -82,7 +85,7 @@ long. REVIEWS.md has the known bugs.
 | From the same stop, with the same settings and no meddling, a move goes exactly the same way. | Choosing a stop, or Run again, gives the world that was kept for it, with nothing changed but the sliders, the wind switch and the next move's number. | That the same world then goes the same way, at another speed and with pauses, for the opening move and for the wind's. That the worlds are kept at the right times. |
 | Looking back changes nothing. | Choosing a stop changes no row, curve or stop, leaves the sliders and the wind switch, and keeps the present whole, to be given back. | That it pauses and ends each drag, and that zooming and following begin no try. |
 | A later try never alters an earlier one. | Only the current try's row and curves ever change, and only until its move ends. A new try starts with what its stop had recorded, has a higher number than its move's other rows, and doesn't drop the row that it came from. There are at most six rows. | That a try begins just when you play or change something at an earlier stop, each figure in a row, that only the oldest row is dropped, and the moves' numbers. |
-| Zooming and panning change no ant, pebble, stop or try. | Moving the view changes only the view. A lone finger's slides change nothing for 0.3 s. If a second lands in that time, the touch is one that moves the view, and no slide or lift of such a touch changes the world, the stops or the tries. | That the page passes on each finger and its time, and that a finger that's alone does all that a mouse would. |
+| Zooming and panning change no ant, pebble, stop or try. | Moving the view changes only the view. A lone finger's slides change nothing for 0.3 s. If a second lands in that time, the touch is one that moves the view, and no slide or lift of such a touch changes the world, the stops or the tries. | That the page passes on each finger and its time, and that a finger that's alone does all that a mouse would. Which touches are pans. |
 | Whatever a pointer can do to the ants, pebbles and roofs, keys alone can do, with the same result. | Nothing. | Random taps and drags by each leave the same world and the same hint. The cursor gets to each corner of the sand, zoomed in or not. |
 
 A switch leaves the other ants alone only at that moment. Like any meddling, it soon reshuffles the whole
@@ -166,6 +169,8 @@ browser. Messages and the cursor are placed by CSS anchors, which an older brows
 - Nothing is saved. A reload wipes everything, and starting over doesn't ask first.
 - A finger that lands on the card or the controls counts toward the 0.3 s of a pinch. A stroke that the browser
   cancels within that time, as for a phone call, does nothing.
+- A pan is measured afresh whenever a finger lands or leaves. So the finger that's left after a pinch may slip
+  30 pixels before it takes the view from an ant.
 - The brush doesn't reach under a roof. Brushing a leader throws off her pupil only if she's beside her,
   which is within six units. Separate goes by the same distance, and does work under a roof.
 

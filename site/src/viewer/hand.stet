@@ -2,6 +2,7 @@
 // milliseconds.
 import shading { Vec2, vec2 }
 import extra/gestures { Pointers }
+import ./fingers { Fingers }
 import ./session { Leg, Refusal, Session }
 
 // A second finger that lands this soon after the first makes the whole touch a pinch.
@@ -14,6 +15,7 @@ type Intent = undecided(landed: F64, legs: List<Leg>) | drag | move_view
 // there, until it's lifted.
 pub type Hand {
   pointers: Pointers = Pointers.new(),
+  fingers: Fingers = Fingers(),
   intent: Intent = :drag,
   landed_off_sand: F64? = none,
 }
@@ -55,6 +57,7 @@ pub fn Hand.press(edit self, edit session: Session, event: PointerEvent) {
   }
 
   @pointers.press(event)
+  @fingers.land(event.id, point_of(event))
   if @pointers.count() > 1 { return @join(edit session, event.time_stamp) }
 
   is_second =
@@ -92,9 +95,13 @@ pub fn Hand.move(edit self, edit session: Session, event: PointerEvent) {
 
   @catch_up(edit session, event.time_stamp)
   session.pointer = point_of(event)
+  @fingers.slide(event.id, point_of(event))
   motion = @pointers.move(event) else return
+  if motion.pointer_count > 1 { @intent = :move_view }
   if edit @intent is :undecided(_, legs) {
     legs.push(session.leg_of(motion, legs.last()?.grip))
+  } else if @intent is :move_view and event.touch {
+    session.pinch(motion, @fingers.is_pan())
   } else {
     session.drag(motion, moves_view: @intent is :move_view)
   }
@@ -106,6 +113,7 @@ pub fn Hand.lift(edit self, edit session: Session, event: PointerEvent) -> Refus
   }
 
   @let_drag(edit session)
+  @fingers.leave(event.id)
   is_tap = @pointers.lift(event) and @intent is :drag
   if @pointers.count() == 0 { session.grip = none }
   if is_tap { session.tap(point_of(event)) } else { none }
@@ -117,6 +125,7 @@ pub fn Hand.cancel(edit self, edit session: Session, event: PointerEvent) {
   claim if old @intent is :move_view { @intent is :move_view }
 
   @pointers.cancel(event)
+  @fingers.leave(event.id)
   session.grip = none
   if @intent is :undecided(_, _) { @intent = :drag }
 }

@@ -137,13 +137,23 @@ fn Session.has_just_ended_a_later_try(self) -> Bool {
     and current.nth > 1
 }
 
-// Zooming goes on tracking an ant, but panning takes the camera back.
+// A key, a wheel or a mouse either zooms or pans.
 pub fn Session.move_view(edit self, motion: Motion) {
+  @follow_motion(motion, is_pan: motion.scale == 1.0)
+}
+
+// Fingers do some of each at once.
+pub fn Session.pinch(edit self, motion: Motion, is_pan: Bool) {
+  @grip = :view
+  @follow_motion(motion, is_pan)
+}
+
+// Zooming goes on tracking an ant, but panning takes the camera back.
+fn Session.follow_motion(edit self, motion: Motion, is_pan: Bool) {
   claim identical(self, Session { ..old self, camera: @camera, gaze: @gaze })
 
   @camera.follow(motion)
-  is_zoom = motion.scale != 1.0
-  @gaze = if @gaze is :tracking(_) and is_zoom { :tracking(@camera.zoom) } else { :free }
+  @gaze = if @gaze is :tracking(_) and not is_pan { :tracking(@camera.zoom) } else { :free }
 }
 
 // Returns false if every ant is resting.
