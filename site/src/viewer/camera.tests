@@ -1,0 +1,118 @@
+// An ant is followed in windows of all shapes, and looked for at every frame.
+import /site/src/rules/units { AntId }
+import /site/src/sim/body { ticks }
+import /site/src/sim/world { World }
+import ./picking { Subject }
+import ./session { Session, Speed }
+
+// The sand's size in each window, the width of the card's right edge, how far down its bottom edge
+// may reach, and the height of the hint's strip.
+table Layout        | window: Vec2     | card_right: F32 | lowest_card: F32 | footer: F32 {
+  phone             | vec2(390, 513)   | 384             | 407              | 41
+  short_phone       | vec2(390, 417)   | 384             | 311              | 41
+  least_upright     | vec2(320, 186)   | 314             | 80               | 56
+  on_its_side       | vec2(740, 193)   | 277             | 180              | 40
+  least_on_its_side | vec2(480, 116)   | 246             | 110              | 41
+  wide              | vec2(1100, 535)  | 277             | 522              | 40
+  huge              | vec2(3840, 2000) | 277             | 400              | 40
+}
+
+// `hidden_for` is how long on end she has been out of sight.
+data Watcher { session: Session, layout: Layout, card_bottom: F32 = 60, hidden_for: F32 = 0 }
+
+fn watcher(layout: Layout, is_tall: Bool, nth: Int) -> Watcher {
+  var world = World.new(1, is_tall)
+  world.temperament.quorum = 2
+  expect world.lift_roof(:old_oak)
+  world.skip_ahead(ticks(45))
+  busy = world.busy_ants()
+  session = Session {
+    ..Session(world, layout.window),
+    followed: Subject { ant: busy[nth % busy.size] },
+    gaze: :tracking(1),
+  }
+
+  Watcher { session, layout }
+}
+
+fn Watcher.ant(self) -> AntId { @session.followed?.ant else panic("she's followed") }
+
+// Where she's drawn, going by the rectangle that the GPU is given.
+fn Watcher.point(self) -> Vec2 {
+  shown = @session.camera.rectangle()
+  (@session.world.bodies[@ant()].place(@session.between) - shown.top_left).over(shown.size)
+    .times(@layout.window)
+}
+
+fn Watcher.is_in_sight(self) -> Bool {
+  (point, window) = (@point(), @layout.window)
+  2 < point.x < window.x - 2
+    and 2 < point.y < window.y - @layout.footer - 2
+    and (point.x > @layout.card_right + 2 or point.y > @card_bottom + 2)
+}
+
+fn Watcher.watch(edit self, frames: Int, frame_rate: Int) {
+  seconds = 1 / F32(frame_rate)
+  for _ in 0..frames {
+    @session.advance(seconds)
+    @hidden_for = if @is_in_sight() { 0 } else { @hidden_for + seconds }
+    expect @hidden_for < 1
+  }
+}
+
+type Change =
+  | set_speed(Speed)
+  | pause
+  | zoom(x: u8, y: u8, tenths: u8)
+  | resize_card(share: u8)
+  | jump_to_edge(x: i8, y: i8)
+
+type Changes = List<Change> where it.size <= 5
+
+fn Watcher.change(edit self, change: Change) {
+  match change {
+    :set_speed(speed) => (@session.speed, @session.is_paused) = (speed, false)
+    :pause => @session.is_paused = true
+    :zoom(x, y, tenths) => @session.move_view(Motion {
+      x: F64(@layout.window.x) * F64(x) / 255.0,
+      y: F64(@layout.window.y) * F64(y) / 255.0,
+      scale: F64(tenths) / 10.0 + 0.01,
+    })
+    :resize_card(share) => @card_bottom = max(@layout.lowest_card * F32(255 - share) / 255, 60)
+
+    // Choosing a stop can put her anywhere. Most of these places are on the sand's edge.
+    :jump_to_edge(x, y) => {
+      at = @session.world.terrain.keep_inside(vec2(F32(x), F32(y)) * 9)
+      edit one = @session.world.bodies[@ant()]
+      (one.at, one.was_at) = (at, at)
+    }
+  }
+}
+
+test "at any speed and zoom, an ant who's followed is never out of sight for a second" (
+  layout: Layout,
+  is_tall: Bool,
+  nth: u8,
+  is_smooth: Bool,
+  changes: Changes,
+) {
+  set_time_limit(120s)
+  var seen = watcher(layout, is_tall, nth)
+  frame_rate = if is_smooth { 60 } else { 10 }
+  for change in changes {
+    seen.change(change)
+    seen.watch(frames: frame_rate * 2, frame_rate)
+  }
+}
+
+test "she's in sight in each corner of the sand, under the tallest card, zoomed right in or out" {
+  var seen = watcher(each(Layout.all), is_tall: each(false, true), nth: 0)
+  for change in [Change.pause, :resize_card(0), :zoom(0, 0, each(0, 255))] { seen.change(change) }
+  for corner in [
+    Change.jump_to_edge(-99, -99), :jump_to_edge(99, 99), :jump_to_edge(99, -99),
+    :jump_to_edge(-99, 99),
+  ] {
+    seen.change(corner)
+    seen.watch(frames: 90, frame_rate: 60)
+  }
+}
