@@ -28,6 +28,10 @@ branch to a family tree that's inked on the sand, in the color of the scout who 
 - **Tap an ant, or a bud of the tree,** to follow her and read who taught her. An ant has a bud for each
   time that she has learned a way, and each tells of its own lesson. You can't tap a faded bud, or an
   ant who's resting or in a nest.
+- **Keep her in sight.** While the view keeps up with an ant, she's never behind her card or out of the
+  picture for more than a second, at any speed and zoom. The view gives way, past the sand's edges if need be,
+  and a card that would leave her no room scrolls. That needs a window of at least 320 by 480 pixels, or 480
+  by 320. In a smaller one, the card may hide her.
 - **Scroll or pinch to zoom,** or press +, - and 0. The arrow keys pan, unless a slider has the focus.
 - **Pinch without brushing.** If a second finger lands within 0.3 s of the first, the whole touch only moves
   the view, however far the first had slid. A finger that's alone for longer, or is lifted sooner, brushes or
@@ -86,6 +90,7 @@ long. REVIEWS.md has the known bugs.
 | Looking back changes nothing. | Choosing a stop changes no row, curve or stop, leaves the sliders and the wind switch, and keeps the present whole, to be given back. | That it pauses and ends each drag, and that zooming and following begin no try. |
 | A later try never alters an earlier one. | Only the current try's row and curves ever change, and only until its move ends. A new try starts with what its stop had recorded, has a higher number than its move's other rows, and doesn't drop the row that it came from. There are at most six rows. | That a try begins just when you play or change something at an earlier stop, each figure in a row, that only the oldest row is dropped, and the moves' numbers. |
 | Zooming and panning change no ant, pebble, stop or try. | Moving the view changes only the view. A lone finger's slides change nothing for 0.3 s. If a second lands in that time, the touch is one that moves the view, and no slide or lift of such a touch changes the world, the stops or the tries. | That the page passes on each finger and its time, and that a finger that's alone does all that a mouse would. Which touches are pans. |
+| An ant who's followed stays in sight. | Nothing. | She's looked for at every frame, in seven shapes of window, while the speed, the zoom and her card change and she's put on the sand's edges. On a phone, her ring is found in the picture, clear of the card. |
 | Whatever a pointer can do to the ants, pebbles and roofs, keys alone can do, with the same result. | Nothing. | Random taps and drags by each leave the same world and the same hint. The cursor gets to each corner of the sand, zoomed in or not. |
 
 A switch leaves the other ants alone only at that moment. Like any meddling, it soon reshuffles the whole
@@ -169,6 +174,9 @@ browser. Messages and the cursor are placed by CSS anchors, which an older brows
 - Nothing is saved. A reload wipes everything, and starting over doesn't ask first.
 - A finger that lands on the card or the controls counts toward the 0.3 s of a pinch. A stroke that the browser
   cancels within that time, as for a phone call, does nothing.
+- An ant who's followed is kept clear of the hint and the zoom buttons too, but a message may lie over her.
+  A view that has gone past an edge to show her can be panned back, but no farther out. It comes back by
+  itself when her card closes, or when you press 0.
 - A pan is measured afresh whenever a finger lands or leaves. So the finger that's left after a pinch may slip
   30 pixels before it takes the view from an ant.
 - The brush doesn't reach under a roof. Brushing a leader throws off her pupil only if she's beside her,
@@ -180,7 +188,7 @@ browser. Messages and the cursor are placed by CSS anchors, which an older brows
 |-|-|
 | rules/ | Pairs, patience and learning, with their claims |
 | sim/ | The terrain, the ants' bodies and the family tree, at 30 ticks a second, with the claims that tie them to the rules |
-| viewer/ | The camera, what a pointer and the keyboard's cursor do, the stops and tries, and the words and charts that the page shows |
+| viewer/ | The camera, what a mouse, fingers and the keyboard's cursor do, the stops and tries, and the words and charts that the page shows |
 | draw/ | The shaders |
 | page/, app.stet | The views |
 

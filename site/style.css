@@ -119,9 +119,10 @@ canvas { position: absolute; inset: 0; width: 100%; height: 100%; touch-action: 
   .toast + .toast { display: none; }
 }
 
-/* On a phone that's on its side, a card this wide would hide all of the sand. */
+/* On a phone that's on its side, a card this wide would hide all of the sand. It scrolls if it
+   would leave no room below it for its ant. */
 @media (max-width: 700px) and (orientation: portrait) {
-  .ant-card { width: calc(100% - 0.8rem); }
+  .ant-card { width: calc(100% - 0.8rem); max-height: min(100% - 0.8rem, max(4.5rem, 100% - 7rem)); }
   .toasts { width: min(24rem, 100vw - 1rem); }
   .stage:has(~ * .toast) .ant-card { max-height: max(2rem, 100% - 7rem); }
 }

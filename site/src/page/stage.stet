@@ -2,6 +2,7 @@
 import browser
 import gpu
 import graphics
+import page
 import shading { Vec2, vec2 }
 import extra/gestures { Motion }
 import extra/zoomable/buttons { Buttons }
@@ -10,6 +11,7 @@ import /site/src/draw/ink { Ink }
 import /site/src/draw/scene
 import /site/src/sim/body { ticks }
 import /site/src/viewer/camera { most_zoom }
+import /site/src/viewer/cover { Cover }
 import /site/src/viewer/hand { Hand }
 import /site/src/viewer/hints
 import /site/src/viewer/report
@@ -68,8 +70,19 @@ task play {
     graphics.resize_to_display(canvas)
     @current.camera.window =
       vec2(F32(max(canvas.client_width, 1)), F32(max(canvas.client_height, 1)))
+    @current.camera.cover = measure_cover() else Cover {}
     @current.steer_cursor(now)
     scene.draw(canvas, @current, tree)
+  }
+}
+
+// It's none unless an ant's card is open.
+fn measure_cover() -> Cover? {
+  (card, sand) = (try page.rect(".ant-card"), try page.rect("canvas"))
+  footer_top = min((try page.rect(".hint")).y, (try page.rect("[aria-label='Zoom in']")).y)
+  Cover {
+    card_end: vec2(F32(card.x + card.width - sand.x), F32(card.y + card.height - sand.y)),
+    footer: F32(sand.y + sand.height - footer_top),
   }
 }
 

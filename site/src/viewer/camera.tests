@@ -55,6 +55,11 @@ fn Watcher.watch(edit self, frames: Int, frame_rate: Int) {
   seconds = 1 / F32(frame_rate)
   for _ in 0..frames {
     @session.advance(seconds)
+    @session.camera.cover = Cover {
+      card_end: vec2(@layout.card_right, @card_bottom),
+      footer: @layout.footer,
+    }
+
     @hidden_for = if @is_in_sight() { 0 } else { @hidden_for + seconds }
     expect @hidden_for < 1
   }
@@ -115,4 +120,62 @@ test "she's in sight in each corner of the sand, under the tallest card, zoomed 
     seen.change(corner)
     seen.watch(frames: 90, frame_rate: 60)
   }
+}
+
+test "on a phone, Pimetette stays in sight for a minute, as her card grows" {
+  set_time_limit(120s)
+  layout = each(Layout.phone, Layout.short_phone, Layout.on_its_side)
+  var seen = Watcher { session: Session.opening(vec2(390, 760)), layout }
+  seen.session.camera.window = layout.window
+  expect seen.session.watch_a_lesson() and seen.session.card()?.name == "Pimetette"
+  for _ in 0..60 {
+    seen.card_bottom =
+      min(if seen.session.card()?.kin is none { 147 } else { 250 }, layout.lowest_card)
+    seen.watch(frames: 60, frame_rate: 60)
+  }
+}
+
+// She's paused in the top left corner, and the view has gone past its edges to show her.
+fn past_the_edge(layout: Layout) -> Watcher {
+  var seen = watcher(layout, is_tall: false, nth: 0)
+  for change in [Change.pause, :resize_card(0), :jump_to_edge(-99, -99)] { seen.change(change) }
+  seen.watch(frames: 180, frame_rate: 60)
+  expect seen.session.camera.center.length() > 10
+  seen
+}
+
+test "a view that's past an edge stays where it's panned to, and can't be panned farther out" {
+  var seen = past_the_edge(each(Layout.phone, Layout.wide))
+  before = seen.point()
+  seen.session.move_view(Motion { x: 0.0, y: 0.0, dx: 50.0, dy: 50.0 })
+  expect (seen.point() - before).length() < 0.01
+
+  seen.session.move_view(Motion { x: 0.0, y: 0.0, dx: -5.0, dy: -5.0 })
+  seen.session.advance(3)
+  expect 4.99 < (seen.point() - before).length() < 7.1
+}
+
+test "all of the sand shows again once she's let go, or the view is zoomed right out" {
+  var seen = past_the_edge(each(Layout.phone, Layout.wide))
+  match each(0, 1, 2) {
+    0 => seen.session.stop_following()
+    1 => _ = seen.session.tap(seen.point() + vec2(25, 5))
+    else => for motion in [Motion { x: 0.0, y: 0.0 }, Motion { x: 0.0, y: 0.0, scale: 0.0 }] {
+      seen.session.move_view(motion)
+    }
+  }
+
+  seen.session.advance(3)
+  expect seen.session.camera.center.length() < 0.01
+}
+
+test "the view gives way only as far as it has to" {
+  var seen = watcher(:wide, is_tall: false, nth: 0)
+  for change in [Change.pause, :resize_card(128), :jump_to_edge(-99, 5)] { seen.change(change) }
+  seen.watch(frames: 180, frame_rate: 60)
+  expect seen.session.camera.center == Vec2.zero()
+
+  for change in [Change.jump_to_edge(0, 0), :zoom(0, 0, 60)] { seen.change(change) }
+  seen.watch(frames: 300, frame_rate: 60)
+  expect (seen.point() - seen.layout.window / 2).length() < 0.1
 }

@@ -111,6 +111,7 @@ fn Session.step(edit self) {
 // Returns true if it has paused, because a second or later try has just ended.
 pub fn Session.advance(edit self, seconds: F32) -> ignorable Bool {
   var has_paused = false
+  was_at = @followed_place()
   if not @is_paused { @between += seconds * F32(@speed.times) / tick_seconds }
   while @between >= 1 {
     // A brush that's held still goes on keeping ants away.
@@ -120,16 +121,17 @@ pub fn Session.advance(edit self, seconds: F32) -> ignorable Bool {
     if @has_just_ended_a_later_try() { (has_paused, @is_paused, @between) = (true, true, 0) }
   }
 
-  match @gaze {
-    :free => {}
-    :tracking(zoom) => if @followed is some(subject) {
-      @camera.glide(@world.bodies[subject.ant].place(@between), zoom, seconds * F32(@speed.times))
-    }
-    :overview => @camera.glide(Vec2.zero(), 1, seconds)
+  match (@gaze, was_at, @followed_place()) {
+    (:overview, _, _) => @camera.glide(Vec2.zero(), 1, seconds)
+    (:tracking(zoom), some(from), some(to)) =>
+      @camera.keep_up(from, to, zoom, seconds, speed: F32(@speed.times))
+    else => if @followed is none { @camera.settle(seconds) }
   }
 
   has_paused
 }
+
+fn Session.followed_place(self) -> Vec2? { @world.bodies[(try @followed).ant].place(@between) }
 
 fn Session.has_just_ended_a_later_try(self) -> Bool {
   @world.record.current.ended == @world.now
