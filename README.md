@@ -65,13 +65,13 @@ and with any pauses. Looking back changes nothing, and a later try never alters 
 Each proof below is about one step, such as one ant's turn or one switch, and holds whatever came before.
 That the steps are taken when they should be, and that each ant has one turn in a tick, is only tested.
 So is all that the page draws and says. A tick is a thirtieth of a second, and an ant is about two units
-long. REVIEWS.md has the known bugs.
+long. REVIEWS.md has the reviews, whose bugs have all been fixed.
 
 | Rule | Proved | Only tested |
 |-|-|-|
 | The head count never changes. | The colony always has 2,400 ants, each with one body, and the census's five counts add up to that. The check that ends a move does so just when every ant is resting, and her nest has a roof. | That a resting ant's body gets under her roof. |
 | Every ant has at most one partner. | Her partner's only partner is her, and nobody is her own. | A passenger is where her carrier is. |
-| An ant remembers only pebbles that she passed on her own feet. | A pupil starts with no landmarks, even after a switch, and a passenger never has any. An ant on the sand learns a pebble only while it's in her sight, and she's neither carried nor tumbling. She remembers where it really lay and where she stood, to the nearest unit. She learns no pebble that isn't counted as one that she has approached. Being carried or thrown wipes that count, and a moved pebble that's near her comes off it. | That it's counted rightly from her steps: a pebble counts just when they have brought her a unit nearer to it, where it now lies, since she was last carried or thrown. That she learns any at all, and keeps them when she's thrown. |
+| An ant remembers only pebbles that she passed on her own feet. | A pupil starts with no landmarks, even after a switch, and a passenger never has any. An ant on the sand learns a pebble only while it's in her sight, and she's neither carried nor tumbling. She remembers where it really lay and where she stood, to the nearest unit. A pupil or a scout learns only a pebble that's marked as one she has approached. A tick of riding or tumbling wipes all her marks, and dragging a pebble near her wipes that one's. | That a pebble is marked just when her steps have brought her a unit nearer to it, and that putting the pebbles back wipes their marks. That she learns any at all, and keeps them when she's thrown. |
 | A pupil pauses to study. | A new landmark starts her pause. While it lasts, her turn leaves her where she is, and takes one tick off it. | That it lasts 27 to 41 ticks unless she's thrown off or picked up, that she faces the pebble, and that her leader waits for her. |
 | A leader waits when contact breaks, and gives up only after her patience runs out. | While her pupil is out of reach, her turn leaves her where she is, and she gives up just when her patience has run out. A touch renews her patience, and only waiting uses it up. Otherwise a lesson ends only inside the nest that she's making for, or by a switch. | That her reach is about four units, that nothing else moves her, that she walks on when she's touched, that the nest is the new one, and that the slider sets her patience. |
 | Carrying leaves an ant unable to guide. | Only an ant who knows the way leads or carries. A passenger is put down not knowing it. An ant learns the way only in a lesson or by herself, and needs two landmarks for it. Any two will do, so one who's set down by "Teach instead" can become a guide. | A colony whose guides always carry gains no guides by it. |
@@ -89,9 +89,12 @@ long. REVIEWS.md has the known bugs.
 | From the same stop, with the same settings and no meddling, a move goes exactly the same way. | Choosing a stop, or Run again, gives the world that was kept for it, with nothing changed but the sliders, the wind switch and the next move's number. | That the same world then goes the same way, at another speed and with pauses, for the opening move and for the wind's. That the worlds are kept at the right times. |
 | Looking back changes nothing. | Choosing a stop changes no row, curve or stop, leaves the sliders and the wind switch, and keeps the present whole, to be given back. | That it pauses and ends each drag, and that zooming and following begin no try. |
 | A later try never alters an earlier one. | Only the current try's row and curves ever change, and only until its move ends. A new try starts with what its stop had recorded, has a higher number than its move's other rows, and doesn't drop the row that it came from. There are at most six rows. | That a try begins just when you play or change something at an earlier stop, each figure in a row, that only the oldest row is dropped, and the moves' numbers. |
-| Zooming and panning change no ant, pebble, stop or try. | Moving the view changes only the view. A lone finger's slides change nothing for 0.3 s. If a second lands in that time, the touch is one that moves the view, and no slide or lift of such a touch changes the world, the stops or the tries. | That the page passes on each finger and its time, and that a finger that's alone does all that a mouse would. Which touches are pans. |
+| Zooming and panning change no ant, pebble, stop or try. | Moving the view changes only the view. A lone finger's slides change nothing for 0.3 s. If a second lands in that time, the touch is one that moves the view, and no slide or lift of such a touch changes the world, the stops or the tries. | That the page passes on each finger and its time, that one which lands first on the card counts too, and that a finger that's alone does all that a mouse would. Which touches are pans. |
 | An ant who's followed stays in sight. | Nothing. | She's looked for at every frame, in seven shapes of window, while the speed, the zoom and her card change and she's put on the sand's edges. On a phone, her ring is found in the picture, clear of the card. |
 | Whatever a pointer can do to the ants, pebbles and roofs, keys alone can do, with the same result. | Nothing. | Random taps and drags by each leave the same world and the same hint. The cursor gets to each corner of the sand, zoomed in or not. |
+
+A pebble or a brush that the keyboard's cursor is holding goes with the cursor when the view moves, since
+that's a drag.
 
 A switch leaves the other ants alone only at that moment. Like any meddling, it soon reshuffles the whole
 colony's luck, so later changes in the tree and the counts may be chance.

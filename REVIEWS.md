@@ -1,5 +1,8 @@
 # Reviews
 
+The four bugs below have been fixed. So have three of the questions: the pebble that's dropped behind a pupil,
+the one that she's thrown to, and the clumsy pinch. The owner has decided that the others need no change.
+
 ## 2027-01-09, of 505dc9e
 
 Two small bugs were found, and both need a switched pair. Each case starts on the opening screen at 1100

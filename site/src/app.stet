@@ -7,7 +7,9 @@ import ./page/masthead { Masthead }
 import ./page/notebook { Notebook }
 import ./page/stage { Stage }
 import ./rules/colony { Colony }
+import ./sim/body { Body }
 import ./sim/brushing
+import ./sim/footing { Footing }
 import ./sim/guiding
 import ./sim/meeting
 import ./sim/moves
@@ -31,7 +33,8 @@ claim never uses Colony.recruit except [guiding.fetch]
 claim never uses Colony.switch_pair except [switching.switch_pair]
 claim never uses Colony.meet except [meeting.introduce]
 
-// No pebble moves without the ants' steps toward it being counted afresh.
+// Only a step brings an ant nearer to a pebble, and her steps are counted afresh when it's moved.
+claim never uses Footing.note_step except [Body.walk]
 claim never uses Terrain.move_pebble except [World.move_pebble]
 claim never uses Terrain.put_pebbles_back except [World.put_pebbles_back]
 

@@ -138,6 +138,15 @@ pub fn World.lift_roof(edit self, id: NestId) -> Bool {
 
 // Returns false if it hasn't moved.
 pub fn World.move_pebble(edit self, id: Size, to: Vec2) -> ignorable Bool {
+  // No ant who's near it has approached it yet, wherever she has walked.
+  claim if result {
+    every one in @bodies {
+      if (@terrain.pebbles.all[id].at - one.at).length() < 15.5 {
+        not one.footing.has_approached(id)
+      }
+    }
+  }
+
   if not @terrain.move_pebble(id, to) { return false }
   @note_moved(id)
   true

@@ -39,7 +39,9 @@ spec fn is_harmless(hand: Hand, now: F64) -> Bool {
 
 // This is called for each frame, since a finger that's held still sends no events.
 pub fn Hand.catch_up(edit self, edit session: Session, now: F64) {
-  claim if is_harmless(old self, now) { is_untouched(old session, session) }
+  claim if is_harmless(old self, now) {
+    is_untouched(old session, session) and identical(self, old self)
+  }
 
   if @intent is :undecided(landed, _) and now - landed > pinch_delay { @let_drag(edit session) }
 }
@@ -54,6 +56,11 @@ pub fn Hand.press(edit self, edit session: Session, event: PointerEvent) {
   claim if is_harmless(old self, event.time_stamp) { is_untouched(old session, session) }
   claim if is_harmless(old self, event.time_stamp) and @pointers.count() > 1 {
     @intent is :move_view
+  }
+
+  // No finger drags as soon as it lands.
+  claim if event.touch and @pointers.count() == 1 {
+    @intent is :move_view or identical(@intent, :undecided(event.time_stamp, []))
   }
 
   @pointers.press(event)
@@ -90,7 +97,10 @@ pub fn Hand.press_off_sand(edit self, edit session: Session, event: PointerEvent
 pub fn Hand.lift_off_sand(edit self) { @landed_off_sand = none }
 
 pub fn Hand.move(edit self, edit session: Session, event: PointerEvent) {
-  claim if is_harmless(old self, event.time_stamp) { is_untouched(old session, session) }
+  claim if is_harmless(old self, event.time_stamp) {
+    is_untouched(old session, session) and is_harmless(self, event.time_stamp)
+  }
+
   claim if old @intent is :move_view { @intent is :move_view }
 
   @catch_up(edit session, event.time_stamp)
