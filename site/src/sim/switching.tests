@@ -1,3 +1,4 @@
+// The moment of a switch, and how the pair go on from it, in a world with no viewer.
 import /site/src/rules/ant { Ant }
 import ./body { ticks }
 import ./world { moving_world, run_for }

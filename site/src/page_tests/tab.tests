@@ -1,9 +1,9 @@
 // Helpers for tests that open the page in a tab with a GPU.
 import shading { Vec2, direction }
 import test_tabs { BrowserTab, TestColor, css, open_blank_tab, wait }
-import ./rules/units { AntId, head_count }
-import ./sim/body { Body }
-import ./sim/world { World }
+import /site/src/rules/units { AntId, head_count }
+import /site/src/sim/body { Body }
+import /site/src/sim/world { World }
 
 // The page is paused before its first tick, so it shows just what `opening_world` holds.
 pub fn open_paused(width: Int = 900, height: Int = 620, has_touch: Bool = false) -> BrowserTab {

@@ -1,9 +1,9 @@
 // Going back on the page. viewer/history.tests has more of the rules, and is quicker.
 import shading { Vec2, direction, vec2 }
 import test_tabs { BrowserTab, becomes_true, css, role, wait }
+import /site/src/viewer/session { opening_world }
+import /site/src/viewer/story { name_of }
 import ./tab { Viewport, is_mica, open_paused, play_for, redraw, trunks_seen }
-import ./viewer/session { opening_world }
-import ./viewer/story { name_of }
 
 with test_tabs
 

@@ -1,9 +1,9 @@
-// The page, worked with keys alone.
+// The keyboard's cursor, which does with keys all that a pointer does.
 import shading { Vec2, vec2 }
 import test_tabs { BrowserTab, css, wait }
+import /site/src/viewer/session { opening_world }
+import /site/src/viewer/story { ant_named, name_of }
 import ./tab { Viewport, is_sand, loneliest, open_paused, play_for, redraw }
-import ./viewer/session { opening_world }
-import ./viewer/story { ant_named, name_of }
 
 with test_tabs
 

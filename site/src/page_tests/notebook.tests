@@ -1,6 +1,8 @@
 // The notebook's rows and charts, on the page.
 import test_tabs { BrowserTab, css, wait }
-import ./tab { open_paused }
+import /site/src/viewer/session { opening_world }
+import ./readings { count_of, no_roof_to_blow }
+import ./tab { Viewport, open_paused, redraw, trunks_seen }
 
 with test_tabs
 
@@ -92,4 +94,21 @@ test "after 20 minutes of a move, keys reach each stop, and six rows and their c
       css(".notebook, .notebook td, .notebook div:has(> table)")
     )
   }
+}
+
+test "the notebook lists the moves, and starting over clears the sand" {
+  set_time_limit(180s)
+  (tab, world) = (open_paused(), opening_world())
+  tab.click("Notebook")
+  move = world.record.current
+  expect tab.texts(css(".notebook td"))
+    == ["1", "3:30 so far", "{move.taught}", "{move.carried}", "8", "5 s", "No", "Run again"]
+
+  tab.click("Start over on new sand")
+  redraw(tab)
+  expect count_of(tab, "sheltered") == 2400 and trunks_seen(Viewport.of(tab), world) == 0
+  tab.click("Watch a lesson")
+  expect tab.is_visible("Nobody is out just now. Lift a roof first.")
+  tab.click("Gust")
+  expect count_of(tab, "waiting") == 2400 and not tab.is_visible(no_roof_to_blow)
 }

@@ -1,8 +1,9 @@
-// Switching a pair on the page. viewer/switch.tests follows the same ants to their journeys' ends.
+// The card's Carry instead and Teach instead button, and its key. viewer/switched_journeys.tests
+// follows the same ants to their journeys' ends.
 import test_tabs { BrowserTab, becomes_true, css, wait }
+import /site/src/viewer/session { opening_world }
+import /site/src/viewer/story { ant_named }
 import ./tab { Viewport, loneliest, open_paused }
-import ./viewer/session { opening_world }
-import ./viewer/story { ant_named }
 
 with test_tabs
 

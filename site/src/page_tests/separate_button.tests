@@ -1,0 +1,62 @@
+// The card's Separate button, and its key.
+import test_tabs { becomes_true, css, wait }
+import /site/src/sim/world
+import /site/src/viewer/session { opening_world }
+import /site/src/viewer/story { ant_named, name_of }
+import ./tab { Viewport, lone_leader, loneliest, open_paused }
+
+with test_tabs
+
+const no_pair = "There's no pair together to separate."
+
+test "the S key parts a pair, and her leader gives up when the slider says" {
+  set_time_limit(180s)
+  (tab, world) = (open_paused(), opening_world())
+  leader = lone_leader(world)
+  pupil = name_of(world.colony.ants[leader].tie.partner() else panic("she's leading"))
+  Viewport.of(tab).tap(world.bodies[leader].at)
+  tab.set_frame_rate(10)
+  tab.type(css("#patience"), "2")
+  tab.click("Play")
+  for _ in 0..6 {
+    tab.press("s")
+    wait(300ms)
+  }
+
+  expect tab.texts(css(".doing")) == ["Waiting for {pupil}."]
+  tab.press("s")
+  wait(500ms)
+  expect tab.texts(css(".doing")) == ["Running back for a nestmate."]
+}
+
+test "Separate waits for a thrown pupil to come back, and S says so meanwhile" {
+  set_time_limit(180s)
+  (tab, world) = (open_paused(), opening_world())
+  Viewport.of(tab).tap(world.bodies[ant_named("Rosovie")].at)
+  tab.click("Play")
+  tab.click("Separate them")
+  expect tab.is_disabled("Separate them") and not tab.is_visible(no_pair)
+
+  // The button had the focus when it was disabled, and that mustn't cost the page its keys.
+  wait(1s)
+  tab.press("s")
+  expect tab.is_visible(no_pair) and tab.is_disabled("Separate them")
+  tab.press("p")
+  expect tab.is_visible("Play") and tab.texts(css(".doing")) == ["Waiting for Selumis."]
+  tab.press("p")
+  expect becomes_true(3s, () => tab.texts(css(".doing")) == ["Leading Selumis."])
+  expect tab.is_enabled("Separate them")
+}
+
+test "S says that there's no pair when nobody is followed, or an ant who's alone" {
+  set_time_limit(180s)
+  (tab, world) = (open_paused(), opening_world())
+  if each(false, true) {
+    runner = loneliest(world, id => world.bodies[id].task is :returning)
+    Viewport.of(tab).tap(world.bodies[runner].at)
+    expect tab.is_disabled("Separate them")
+  }
+
+  tab.press("s")
+  expect tab.is_visible(no_pair)
+}
