@@ -1,11 +1,11 @@
 // What an ant's card tells of her.
 import shading { vec2 }
 import test_tabs { css, wait }
-import /site/src/sim/places { thyme }
+import /site/src/sim/places { far_corner, thyme }
 import /site/src/sim/world { run_for }
 import /site/src/viewer/session { opening_world }
-import /site/src/viewer/story { ant_named, name_of }
-import ./tab { Viewport, lone_leader, open_paused, play_for }
+import /site/src/viewer/story { name_of }
+import ./tab { Viewport, lone_leader, open_paused, play_for, tap_ant }
 
 with test_tabs
 
@@ -89,10 +89,10 @@ test "the families that a second open nest sends out have names of their own" {
 
 test "a leader whose route is broken brings her pupil in, and then her card says that she rests" {
   set_time_limit(180s)
-  (tab, world) = (open_paused(), opening_world())
+  tab = open_paused()
   seen = Viewport.of(tab)
-  for pebble in [vec2(-51, -50), vec2(-33, -55)] { seen.drag(pebble, vec2(-165, -95)) }
-  seen.tap(world.bodies[ant_named("Fenilia")].at)
+  for pebble in [vec2(-51, -50), vec2(-33, -55)] { seen.drag(pebble, far_corner) }
+  tap_ant(tab, "Fenilia")
   expect tab.texts(css(".doing, .landmarks")) == ["Leading Galilie.", "Remembers 8 landmarks."]
 
   tab.set_frame_rate(10)

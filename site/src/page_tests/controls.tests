@@ -5,12 +5,18 @@ import /site/src/sim/body { ticks }
 import /site/src/sim/census { Census }
 import /site/src/sim/world { Temperament }
 import /site/src/viewer/session { opening_world }
-import ./tab { Viewport, open_paused }
+import ./tab { Viewport, open_paused, sand }
 
 with test_tabs
 
 fn end_of_slider(tab: BrowserTab, slider: Str, end: Str) -> Int {
   tab.attribute(css(slider), end)?.to_int() else panic("a slider has two ends")
+}
+
+// The hint tells whether the middle of the view is over the old nest.
+fn is_over_old_oak(tab: BrowserTab) -> Bool {
+  Viewport.of(tab).point_at(Vec2.zero())
+  tab.has_text(css(".hint"), "Tap to put the roof back.")
 }
 
 test "the move ends with the least patience and the most helpers that the sliders allow" {
@@ -25,12 +31,6 @@ test "the move ends with the least patience and the most helpers that the slider
 
   world.skip_ahead(ticks(1200))
   expect Census.of(world) == Census { sheltered: 2400 }
-}
-
-// The hint tells whether the middle of the view is over the old nest.
-fn is_over_old_oak(tab: BrowserTab) -> Bool {
-  Viewport.of(tab).point_at(Vec2.zero())
-  tab.has_text(css(".hint"), "Tap to put the roof back.")
 }
 
 test "the arrow keys pan the view after a button has zoomed it" {
@@ -75,6 +75,5 @@ test "the keys work, and the page fits a phone" {
   expect not tab.is_visible(css(".ant-card"))
   tab.press("f")
   expect tab.attribute("4×", "aria-pressed") == "true" and tab.is_visible("Pause")
-  expect not tab.overflows_horizontally(css("main"))
-    and tab.bounding_box(css("canvas")).height > 560
+  expect not tab.overflows_horizontally(css("main")) and tab.bounding_box(sand).height > 560
 }

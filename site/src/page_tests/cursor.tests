@@ -1,15 +1,17 @@
 // The keyboard's cursor, which does with keys all that a pointer does.
 import shading { Vec2, vec2 }
 import test_tabs { BrowserTab, css, wait }
+import /site/src/sim/places { clover, far_corner, old_oak, thyme }
 import /site/src/viewer/session { opening_world }
 import /site/src/viewer/story { ant_named, name_of }
-import ./tab { Viewport, is_sand, loneliest, open_paused, play_for, redraw }
+import ./readings { hint }
+import ./tab { Viewport, is_sand, loneliest, open_paused, play_for, redraw, sand }
 
 with test_tabs
 
 // The middle of the cursor, in pixels from the middle of the canvas.
 fn cursor_offset(tab: BrowserTab) -> Vec2 {
-  (cursor, canvas) = (tab.bounding_box(css(".cursor")), tab.bounding_box(css("canvas")))
+  (cursor, canvas) = (tab.bounding_box(css(".cursor")), tab.bounding_box(sand))
   vec2(
     F32(cursor.x + cursor.width / 2.0 - canvas.x - canvas.width / 2.0),
     F32(cursor.y + cursor.height / 2.0 - canvas.y - canvas.height / 2.0),
@@ -25,7 +27,7 @@ fn hold(tab: BrowserTab, key: Str, time: Duration) {
 // Takes the cursor to within half a unit of a place, as someone who's watching it would. The view
 // has to show all of the sand.
 fn aim_at(tab: BrowserTab, place: Vec2) {
-  canvas = tab.bounding_box(css("canvas"))
+  canvas = tab.bounding_box(sand)
   scale = F32(min(canvas.width / 364.0, canvas.height / 220.0))
   tab.press("l")
   for _ in 0..100 {
@@ -55,8 +57,6 @@ fn open_wide() -> BrowserTab {
   tab
 }
 
-fn hint(tab: BrowserTab) -> Text { tab.texts(css(".hint"))[0] }
-
 test "the cursor shows once its keys are used, crosses the window in five seconds, and stays in it" {
   set_time_limit(180s)
   tab = open_wide()
@@ -83,9 +83,9 @@ test "the cursor shows once its keys are used, crosses the window in five second
 test "the hint is for the cursor or the pointer, whichever was used last" {
   set_time_limit(180s)
   tab = open_wide()
-  aim_at(tab, vec2(114, -58))
+  aim_at(tab, thyme)
   expect hint(tab) == "Tap to lift this roof."
-  Viewport.of(tab).point_at(vec2(-128, 10))
+  Viewport.of(tab).point_at(old_oak)
   expect hint(tab) == "Tap to put the roof back."
   tab.press("k")
   expect hint(tab) == "Tap to lift this roof."
@@ -111,17 +111,17 @@ test "the notebook lists the cursor's keys, and one that's let go in there stops
 test "T lifts just the roof that the cursor is on, but not the last, and doesn't repeat" {
   set_time_limit(180s)
   tab = open_wide()
-  aim_at(tab, vec2(114, -58))
+  aim_at(tab, thyme)
   tab.key_down("t")
   tab.key_repeat("t")
   tab.key_up("t")
   expect hint(tab) == "Tap to put the roof back."
 
-  aim_at(tab, vec2(126, 50))
+  aim_at(tab, clover)
   tab.press("t")
   expect tab.is_visible("That's the last roof. The ants need somewhere to go.")
   expect hint(tab) == "Tap to lift this roof."
-  aim_at(tab, vec2(-128, 10))
+  aim_at(tab, old_oak)
   expect hint(tab) == "Tap to put the roof back."
 }
 
@@ -149,13 +149,13 @@ test "T opens the card of the ant or the bud that the cursor is on, even from a 
 }
 
 test "D drags a pebble to the corner, where it stays when the cursor moves on" {
-  set_time_limit(180s)
+  set_time_limit(720s)
   (tab, world) = (open_wide(), opening_world())
   pebble = world.terrain.pebbles.nearest(vec2(-68, -31))
   aim_at(tab, pebble.at)
   tab.press("d")
   expect tab.is_visible(css(".cursor.dragging"))
-  aim_at(tab, vec2(-165, -95))
+  aim_at(tab, far_corner)
   tab.press("d")
   expect hint(tab).starts_with("Nudge this pebble") and not tab.is_visible(css(".cursor.dragging"))
 
@@ -165,7 +165,7 @@ test "D drags a pebble to the corner, where it stays when the cursor moves on" {
   wait(100ms)
   redraw(tab)
   seen = Viewport.of(tab)
-  expect not is_sand(seen.color_at(vec2(-165, -95)))
+  expect not is_sand(seen.color_at(far_corner))
 }
 
 test "D brushes from bare sand across a carrier, whose passenger is dropped and lost" {

@@ -2,11 +2,9 @@
 // her.
 import shading { Vec2, direction, vec2 }
 import test_tabs { BrowserTab, css, wait }
-import ./tab { open_phone, play_for, redraw }
+import ./tab { open_phone, play_for, redraw, sand }
 
 with test_tabs
-
-const sand = css("canvas")
 
 // The ring is thin, so it may be half sand. Moss is greener, and ants are redder.
 fn is_charcoal(tab: BrowserTab, size: Vec2, point: Vec2) -> Bool {

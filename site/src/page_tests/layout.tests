@@ -1,6 +1,5 @@
 // Where the card and the messages lie, in windows of all shapes.
 import test_tabs { BrowserTab, css, wait }
-import /site/src/sim/world
 import /site/src/viewer/session { opening_world }
 import ./readings { no_roof_to_blow }
 import ./tab { Viewport, lone_leader, open_paused }
@@ -10,6 +9,19 @@ with test_tabs
 fn is_card_on_stage(tab: BrowserTab) -> Bool {
   (card, stage) = (tab.bounding_box(css(".ant-card")), tab.bounding_box(css(".stage")))
   card.y + card.height <= stage.y + stage.height and card.x + card.width <= stage.x + stage.width
+}
+
+// Each message that shows is whole, in the window, and over nothing that the viewer needs.
+fn check_messages(tab: BrowserTab, width: Int, height: Int) {
+  needed =
+    tab.bounding_boxes(css("button:not(.toast *), .controls label, .census div, .hint, .ant-card"))
+  for message in tab.bounding_boxes(css(".toast")) {
+    expect needed.filter(box => box.overlaps(message)) == []
+    expect message.x >= 0.0 and message.x + message.width <= F64(width)
+    expect message.y >= 0.0 and message.y + message.height <= F64(height)
+  }
+
+  expect not tab.overflows_horizontally(css(".toast"))
 }
 
 test "a guide's card isn't cut off on a phone that's on its side" {
@@ -33,19 +45,6 @@ test "in a window of any shape, a guide's card stays on the stage, and scrolls t
       expect button.y + button.height <= card.y + card.height
     }
   }
-}
-
-// Each message that shows is whole, in the window, and over nothing that the viewer needs.
-fn check_messages(tab: BrowserTab, width: Int, height: Int) {
-  needed =
-    tab.bounding_boxes(css("button:not(.toast *), .controls label, .census div, .hint, .ant-card"))
-  for message in tab.bounding_boxes(css(".toast")) {
-    expect needed.filter(box => box.overlaps(message)) == []
-    expect message.x >= 0.0 and message.x + message.width <= F64(width)
-    expect message.y >= 0.0 and message.y + message.height <= F64(height)
-  }
-
-  expect not tab.overflows_horizontally(css(".toast"))
 }
 
 test "three of Gust's messages cover no control, on a wide screen or a phone" {

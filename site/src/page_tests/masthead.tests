@@ -2,27 +2,31 @@
 import shading { vec2 }
 import test_tabs { becomes_true, css, wait }
 import /site/src/sim/census { Census }
-import /site/src/sim/places { old_oak }
-import /site/src/sim/world
+import /site/src/sim/places { far_corner, old_oak }
 import /site/src/viewer/session { opening_world }
-import ./readings { count_of, headline, roofs_seen }
+import ./readings { counts, headline, roofs_seen }
 import ./tab { Viewport, open_paused }
 
 with test_tabs
+
+const nobody_knows = "Nobody knows the way. Scouts need scattered pebbles to learn one."
 
 test "the page shows the census, and brushing and the sliders change it" {
   set_time_limit(180s)
   (tab, census) = (open_paused(), Census.of(opening_world()))
   expect tab.texts(css(".census dt"))
     == ["No roof", "Out alone", "In lessons", "In carries", "Sheltered"]
-  expect ["waiting", "running", "teaching", "carrying", "sheltered"].map(
-    kind => count_of(tab, kind)
-  ) == [census.waiting, census.running, census.in_lessons, census.in_carries, census.sheltered]
+  expect counts(tab) == census
+
+  // A count's class gives it its color.
+  expect ["waiting", "running", "teaching", "carrying", "sheltered"].flat_map(
+    kind => tab.texts(css(".census .{kind} dd"))
+  ) == ["1,997", "57", "214", "72", "60"]
   expect tab.is_visible("Guides who have met enough helpers have begun to carry.")
 
   seen = Viewport.of(tab)
   for x in -80..80 by 16 { seen.drag(vec2(F32(x), -104), vec2(F32(x), 100)) }
-  expect count_of(tab, "carrying") < census.in_carries
+  expect counts(tab).in_carries < census.in_carries
 
   tab.type(css("#quorum"), "0")
   tab.type(css("#patience"), "9")
@@ -30,7 +34,7 @@ test "the page shows the census, and brushing and the sliders change it" {
   tab.set_frame_rate(10)
   tab.click("12×")
   wait(6s)
-  expect count_of(tab, "teaching") == 0 and count_of(tab, "sheltered") > 500
+  expect counts(tab).in_lessons == 0 and counts(tab).sheltered > 500
 }
 
 test "the headline says that it's slow while guides always carry, and some ants have no roof" {
@@ -50,13 +54,11 @@ test "the headline says that it's slow while guides always carry, and some ants 
   expect headline(tab) == "The last ants are on their way in."
 }
 
-const nobody_knows = "Nobody knows the way. Scouts need scattered pebbles to learn one."
-
 test "the headline says when a heap has left nobody knowing the way, and the notebook undoes it" {
   set_time_limit(960s)
   (tab, world) = (open_paused(), opening_world())
   seen = Viewport.of(tab)
-  for pebble in world.terrain.pebbles.all { seen.drag(pebble.at, vec2(-165, -95)) }
+  for pebble in world.terrain.pebbles.all { seen.drag(pebble.at, far_corner) }
   tab.set_frame_rate(10)
   tab.click("12×")
   expect becomes_true(20s, () => headline(tab) == nobody_knows)

@@ -1,7 +1,7 @@
 // The notebook's rows and charts, on the page.
 import test_tabs { BrowserTab, css, wait }
 import /site/src/viewer/session { opening_world }
-import ./readings { count_of, no_roof_to_blow }
+import ./readings { counts, no_roof_to_blow }
 import ./tab { Viewport, open_paused, redraw, trunks_seen }
 
 with test_tabs
@@ -106,9 +106,9 @@ test "the notebook lists the moves, and starting over clears the sand" {
 
   tab.click("Start over on new sand")
   redraw(tab)
-  expect count_of(tab, "sheltered") == 2400 and trunks_seen(Viewport.of(tab), world) == 0
+  expect counts(tab).sheltered == 2400 and trunks_seen(Viewport.of(tab), world) == 0
   tab.click("Watch a lesson")
   expect tab.is_visible("Nobody is out just now. Lift a roof first.")
   tab.click("Gust")
-  expect count_of(tab, "waiting") == 2400 and not tab.is_visible(no_roof_to_blow)
+  expect counts(tab).waiting == 2400 and not tab.is_visible(no_roof_to_blow)
 }

@@ -2,9 +2,8 @@
 import shading { Vec2, vec2 }
 import test_tabs { becomes_true, css, open_tab, wait }
 import /site/src/sim/places { clover, old_oak, thyme }
-import /site/src/sim/world
 import /site/src/viewer/session { opening_world }
-import ./readings { count_of, no_roof_to_blow }
+import ./readings { counts, no_roof_to_blow }
 import ./tab {
   Viewport, brightness, is_dark, is_mica, is_near, is_sand, lone_leader, loneliest, open_paused,
   play_for, redraw, trunks_seen, zoom_in_on,
@@ -68,7 +67,7 @@ test "some minutes on, the wind has moved the roofs and the old tree has faded" 
 
   seen = Viewport.of(tab)
   expect not tab.is_visible(no_roof_to_blow)
-  expect count_of(tab, "waiting") > 2300 and trunks_seen(seen, world) == 0
+  expect counts(tab).waiting > 2300 and trunks_seen(seen, world) == 0
   expect is_mica(seen.color_at(old_oak)) and crowding(seen, thyme) >= 4
 }
 

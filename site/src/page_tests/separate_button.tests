@@ -1,13 +1,11 @@
 // The card's Separate button, and its key.
 import test_tabs { becomes_true, css, wait }
-import /site/src/sim/world
 import /site/src/viewer/session { opening_world }
-import /site/src/viewer/story { ant_named, name_of }
-import ./tab { Viewport, lone_leader, loneliest, open_paused }
+import /site/src/viewer/story { name_of }
+import ./readings { no_pair_to_separate }
+import ./tab { Viewport, lone_leader, loneliest, open_paused, tap_ant }
 
 with test_tabs
-
-const no_pair = "There's no pair together to separate."
 
 test "the S key parts a pair, and her leader gives up when the slider says" {
   set_time_limit(180s)
@@ -31,16 +29,16 @@ test "the S key parts a pair, and her leader gives up when the slider says" {
 
 test "Separate waits for a thrown pupil to come back, and S says so meanwhile" {
   set_time_limit(180s)
-  (tab, world) = (open_paused(), opening_world())
-  Viewport.of(tab).tap(world.bodies[ant_named("Rosovie")].at)
+  tab = open_paused()
+  tap_ant(tab, "Rosovie")
   tab.click("Play")
   tab.click("Separate them")
-  expect tab.is_disabled("Separate them") and not tab.is_visible(no_pair)
+  expect tab.is_disabled("Separate them") and not tab.is_visible(no_pair_to_separate)
 
   // The button had the focus when it was disabled, and that mustn't cost the page its keys.
   wait(1s)
   tab.press("s")
-  expect tab.is_visible(no_pair) and tab.is_disabled("Separate them")
+  expect tab.is_visible(no_pair_to_separate) and tab.is_disabled("Separate them")
   tab.press("p")
   expect tab.is_visible("Play") and tab.texts(css(".doing")) == ["Waiting for Selumis."]
   tab.press("p")
@@ -58,5 +56,5 @@ test "S says that there's no pair when nobody is followed, or an ant who's alone
   }
 
   tab.press("s")
-  expect tab.is_visible(no_pair)
+  expect tab.is_visible(no_pair_to_separate)
 }

@@ -2,16 +2,10 @@
 // follows the same ants to their journeys' ends.
 import test_tabs { BrowserTab, becomes_true, css, wait }
 import /site/src/viewer/session { opening_world }
-import /site/src/viewer/story { ant_named }
-import ./tab { Viewport, loneliest, open_paused }
+import ./readings { counts, headline, no_pair_to_switch, notebook_rows }
+import ./tab { Viewport, loneliest, open_paused, tap_ant }
 
 with test_tabs
-
-const no_pair = "There's no pair to switch."
-
-fn tap_ant(tab: BrowserTab, name: Str) {
-  Viewport.of(tab).tap(opening_world().bodies[ant_named(name)].at)
-}
 
 // Her name, what she's doing, and the second button.
 fn card(tab: BrowserTab) -> List<Text> {
@@ -19,13 +13,9 @@ fn card(tab: BrowserTab) -> List<Text> {
 }
 
 // The ants in lessons, and those in carries.
-fn paired(tab: BrowserTab) -> List<Text> { tab.texts(css(".teaching dd, .carrying dd")) }
-
-fn meddled(tab: BrowserTab) -> List<Text> {
-  tab.click("Notebook")
-  cells = tab.texts(css(".notebook td:nth-child(7)"))
-  tab.click("Close")
-  cells
+fn paired(tab: BrowserTab) -> (Int, Int) {
+  shown = counts(tab)
+  (shown.in_lessons, shown.in_carries)
 }
 
 test "Carry instead has a pupil picked up at once, and she's soon resting, with no bud" {
@@ -33,11 +23,11 @@ test "Carry instead has a pupil picked up at once, and she's soon resting, with 
   tab = open_paused()
   tab.click("Watch a lesson")
   expect card(tab) == ["Norely", "Following Eline.", "Carry instead"]
-  expect paired(tab) == ["214", "72"]
+  expect paired(tab) == (214, 72)
 
   tab.click("Carry instead")
   expect card(tab) == ["Norely", "Being carried by Eline, and learning nothing.", "Teach instead"]
-  expect paired(tab) == ["212", "74"] and meddled(tab) == ["Yes"]
+  expect paired(tab) == (212, 74) and notebook_rows(tab).map(row => row.meddled) == ["Yes"]
 
   tab.set_frame_rate(10)
   tab.click("Play")
@@ -51,16 +41,17 @@ test "C switches a leader's pair once for each press, and the notebook lists it"
   tap_ant(tab, "Eline")
   for _ in 0..2 {
     expect card(tab) == ["Eline", "Leading Norely.", "Carry instead"]
-    expect paired(tab) == ["214", "72"]
+    expect paired(tab) == (214, 72)
     tab.key_down("c")
     tab.key_repeat("c")
     tab.key_up("c")
     expect card(tab) == ["Eline", "Carrying Norely.", "Teach instead"]
-    expect paired(tab) == ["212", "74"]
+    expect paired(tab) == (212, 74)
     tab.press("c")
   }
 
-  expect not tab.is_visible(no_pair) and meddled(tab) == ["Yes"]
+  expect not tab.is_visible(no_pair_to_switch)
+    and notebook_rows(tab).map(row => row.meddled) == ["Yes"]
   tab.click("Notebook")
   expect tab.is_visible("Switch that pair between teaching and carrying")
 }
@@ -71,7 +62,7 @@ test "Teach instead has a passenger set down at once, and she joins her teacher'
   tap_ant(tab, "Hesania")
   tab.click("Teach instead")
   expect card(tab) == ["Hesania", "Following Roselis.", "Carry instead"]
-  expect paired(tab) == ["216", "70"]
+  expect paired(tab) == (216, 70)
 
   tab.set_frame_rate(10)
   tab.click("4×")
@@ -84,15 +75,17 @@ test "C says that there's no pair when nobody is followed, or an ant who's alone
   set_time_limit(180s)
   (tab, world) = (open_paused(), opening_world())
   tab.press("c")
-  expect tab.is_visible(no_pair)
+  expect tab.is_visible(no_pair_to_switch)
   wait(6s)
-  expect not tab.is_visible(no_pair)
+  expect not tab.is_visible(no_pair_to_switch)
 
   runner = loneliest(world, id => world.bodies[id].task is :returning)
   Viewport.of(tab).tap(world.bodies[runner].at)
   expect card(tab)[1] == "Running back for a nestmate." and tab.is_disabled("Carry instead")
   tab.press("c")
-  expect tab.is_visible(no_pair) and paired(tab) == ["214", "72"] and meddled(tab) == ["No"]
+  expect tab.is_visible(no_pair_to_switch)
+    and paired(tab) == (214, 72)
+    and notebook_rows(tab).map(row => row.meddled) == ["No"]
 }
 
 test "a pupil who has been thrown off can't be picked up until she's back" {
@@ -101,8 +94,8 @@ test "a pupil who has been thrown off can't be picked up until she's back" {
   tap_ant(tab, "Rosovie")
   tab.click("Separate them")
   tab.press("c")
-  expect tab.is_disabled("Carry instead") and tab.is_visible(no_pair)
-  expect paired(tab) == ["214", "72"]
+  expect tab.is_disabled("Carry instead") and tab.is_visible(no_pair_to_switch)
+  expect paired(tab) == (214, 72)
 
   tab.click("Play")
   expect becomes_true(4s, () => tab.is_enabled("Carry instead"))
@@ -133,12 +126,12 @@ test "on a phone, both of the card's buttons are in sight, and no message covers
 test "the headline says that guides have met enough helpers only if one has chosen to carry" {
   set_time_limit(180s)
   tab = open_paused(1100, 700)
-  (stop, in_lessons, in_carries, headline) = each(
-    (2, "22", "2", "The guides are teaching. It's slow, but every pupil becomes a guide."),
-    (11, "150", "6", "Guides who have met enough helpers have begun to carry."),
+  (stop, in_lessons, in_carries, line) = each(
+    (2, 22, 2, "The guides are teaching. It's slow, but every pupil becomes a guide."),
+    (11, 150, 6, "Guides who have met enough helpers have begun to carry."),
   )
   tab.type("Timeline", "{stop}")
   tab.click("Watch a lesson")
   tab.click("Carry instead")
-  expect paired(tab) == [in_lessons, in_carries] and tab.texts(css(".masthead p")) == [headline]
+  expect paired(tab) == (in_lessons, in_carries) and headline(tab) == line
 }

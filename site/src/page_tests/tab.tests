@@ -4,6 +4,10 @@ import test_tabs { BrowserTab, TestColor, css, open_blank_tab, wait }
 import /site/src/rules/units { AntId, head_count }
 import /site/src/sim/body { Body }
 import /site/src/sim/world { World }
+import /site/src/viewer/session { opening_world }
+import /site/src/viewer/story { ant_named }
+
+pub const sand = css("canvas")
 
 // The page is paused before its first tick, so it shows just what `opening_world` holds.
 pub fn open_paused(width: Int = 900, height: Int = 620, has_touch: Bool = false) -> BrowserTab {
@@ -37,7 +41,7 @@ pub fn play_for(tab: BrowserTab, time: Duration) {
 pub data Viewport { tab: BrowserTab, middle: (F64, F64), scale: F64, center: Vec2 }
 
 pub fn Viewport.of(tab: BrowserTab, center: Vec2 = Vec2.zero(), zoom: F64 = 1.0) -> Viewport {
-  box = tab.bounding_box(css("canvas"))
+  box = tab.bounding_box(sand)
   scale = min(box.width / 364.0, box.height / 220.0) * zoom
   Viewport { tab, middle: (box.width / 2.0, box.height / 2.0), scale, center }
 }
@@ -48,12 +52,12 @@ fn Viewport.pixel(self, at: Vec2) -> (F64, F64) {
 
 pub fn Viewport.color_at(self, at: Vec2) -> TestColor {
   (x, y) = @pixel(at)
-  @tab.color_at(css("canvas"), x, y)
+  @tab.color_at(sand, x, y)
 }
 
 pub fn Viewport.point_at(self, at: Vec2) {
   (x, y) = @pixel(at)
-  @tab.point_at(css("canvas"), x, y)
+  @tab.point_at(sand, x, y)
 }
 
 pub fn Viewport.drag(self, from: Vec2, to: Vec2) {
@@ -64,6 +68,11 @@ pub fn Viewport.drag(self, from: Vec2, to: Vec2) {
 }
 
 pub fn Viewport.tap(self, at: Vec2) { @drag(at, at) }
+
+// Taps her where she stands on the opening screen.
+pub fn tap_ant(tab: BrowserTab, name: Str) {
+  Viewport.of(tab).tap(opening_world().bodies[ant_named(name)].at)
+}
 
 pub fn brightness(color: TestColor) -> Int { color.r + color.g + color.b }
 
@@ -122,7 +131,7 @@ pub fn lone_leader(world: World) -> AntId {
 // Taps an ant in a paused tab, and zooms all the way in. The view then keeps her in its middle.
 pub fn zoom_in_on(tab: BrowserTab, one: Body) -> Viewport {
   Viewport.of(tab).tap(one.at)
-  for _ in 0..12 { tab.scroll_by(css("canvas"), 0.0, -400.0) }
+  for _ in 0..12 { tab.scroll_by(sand, 0.0, -400.0) }
   wait(3s)
   redraw(tab)
   Viewport.of(tab, center: one.was_at, zoom: 12.0)

@@ -1,15 +1,14 @@
 // Going back on the page. viewer/history.tests has more of the rules, and is quicker.
 import shading { Vec2, direction, vec2 }
-import test_tabs { BrowserTab, becomes_true, css, role, wait }
+import test_tabs { becomes_true, css, role, wait }
+import /site/src/sim/census { Census }
+import /site/src/sim/places { clover, old_oak, thyme }
 import /site/src/viewer/session { opening_world }
 import /site/src/viewer/story { name_of }
-import ./tab { Viewport, is_mica, open_paused, play_for, redraw, trunks_seen }
+import ./readings { NotebookRow, counts, notebook_rows, timeline_label }
+import ./tab { Viewport, is_mica, open_paused, redraw, trunks_seen }
 
 with test_tabs
-
-fn counts(tab: BrowserTab) -> List<Text> { tab.texts(css(".census dd")) }
-
-fn reading(tab: BrowserTab) -> Text { tab.texts(css(".timeline span"))[0] }
 
 // This looks at a nest's wall, which no resting ant covers.
 fn is_roof_drawn(seen: Viewport, nest: Vec2) -> Bool {
@@ -20,19 +19,19 @@ test "the timeline's keys go through each stop, and show the ants, roofs and tre
   set_time_limit(240s)
   (tab, world) = (open_paused(), opening_world())
   (seen, noted) = (Viewport.of(tab), counts(tab))
-  expect reading(tab) == "Move 1, now at 3:30"
+  expect timeline_label(tab) == "Move 1, now at 3:30"
   tab.press_in("Timeline", "home")
   redraw(tab)
-  expect counts(tab) == ["2,400", "0", "0", "0", "0"] and trunks_seen(seen, world) == 0
-  expect [vec2(-128, 10), vec2(126, 50)].map(nest => is_roof_drawn(seen, nest)) == [false, true]
+  expect counts(tab) == Census { waiting: 2400 } and trunks_seen(seen, world) == 0
+  expect [old_oak, clover].map(nest => is_roof_drawn(seen, nest)) == [false, true]
 
   for stop in 0..14 {
-    expect reading(tab) == "Move 1, back at {stop / 4}:{(stop % 4 * 15).zero_pad(2)}"
+    expect timeline_label(tab) == "Move 1, back at {stop / 4}:{(stop % 4 * 15).zero_pad(2)}"
     tab.press("right")
   }
 
   redraw(tab)
-  expect reading(tab) == "Move 1, now at 3:30" and counts(tab) == noted
+  expect timeline_label(tab) == "Move 1, now at 3:30" and counts(tab) == noted
   expect trunks_seen(seen, world) >= 7
 
   // The thumb keeps to the present as the move gains stops, and choosing the present pauses.
@@ -42,7 +41,7 @@ test "the timeline's keys go through each stop, and show the ants, roofs and tre
   tab.press_in("Timeline", "end")
   expect tab.is_visible("Play") and tab.value("Timeline") == "16"
   tab.press("left")
-  expect reading(tab) == "Move 1, back at 3:45"
+  expect timeline_label(tab) == "Move 1, back at 3:45"
   tab.click("Notebook")
   expect tab.count(css(".notebook tbody tr")) == 1
 }
@@ -79,24 +78,24 @@ test "a pointer that's still down when a stop is chosen changes nothing there" {
   tab.pointer_down()
   seen.point_at(vec2(-60, -31))
   tab.press_in("Timeline", "home")
-  seen.point_at(vec2(-128, 10))
+  seen.point_at(old_oak)
   tab.pointer_up()
-  expect reading(tab) == "Move 1, back at 0:00"
+  expect timeline_label(tab) == "Move 1, back at 0:00"
 
-  seen.drag(vec2(-128, 10), vec2(-120, 10))
-  expect reading(tab) == "Move 1 try 2, now at 0:00"
+  seen.drag(old_oak, vec2(-120, 10))
+  expect timeline_label(tab) == "Move 1 try 2, now at 0:00"
 }
 
 test "a roof that's tapped at an earlier stop is drawn off, and then on, with no time passing" {
   set_time_limit(240s)
-  (tab, thyme) = (open_paused(), vec2(114, -58))
+  tab = open_paused()
   seen = Viewport.of(tab)
   tab.type("Timeline", "8")
   for has_roof in [false, true] {
     seen.tap(thyme)
     redraw(tab)
     expect is_roof_drawn(seen, thyme) == has_roof
-    expect tab.is_visible("Play") and reading(tab) == "Move 1 try 2, now at 2:00"
+    expect tab.is_visible("Play") and timeline_label(tab) == "Move 1 try 2, now at 2:00"
   }
 }
 
@@ -106,16 +105,9 @@ test "starting over disables the timeline until a roof comes off" {
   tab.press_in("Timeline", "left")
   tab.click("Notebook")
   tab.click("Start over on new sand")
-  expect tab.is_disabled("Timeline") and reading(tab) == "No move yet"
+  expect tab.is_disabled("Timeline") and timeline_label(tab) == "No move yet"
   tab.click("Gust")
-  expect tab.is_enabled("Timeline") and reading(tab) == "Move 1, now at 0:00"
-}
-
-fn rows(tab: BrowserTab) -> List<Text> {
-  tab.click("Notebook")
-  cells = tab.texts(css(".notebook td"))
-  tab.click("Close")
-  cells.chunks(8).map(row => row[..7].join(" | "))
+  expect tab.is_enabled("Timeline") and timeline_label(tab) == "Move 1, now at 0:00"
 }
 
 test "Run again closes the notebook, and the try repeats the move, pauses and gives its time" {
@@ -124,20 +116,21 @@ test "Run again closes the notebook, and the try repeats the move, pauses and gi
   noted = counts(tab)
   tab.set_frame_rate(10)
   tab.click("12×")
-  expect becomes_true(15s, () => counts(tab)[4] == "2,400")
+  expect becomes_true(15s, () => counts(tab).sheltered == 2400)
   wait(200ms)
   expect tab.is_visible("Pause") and not tab.is_visible(css(".toast"))
 
   tab.click("Notebook")
   tab.click(role(:button, "Run again"))
-  expect not tab.is_visible("Close") and counts(tab)[0] == "2,400"
-  expect reading(tab) == "Move 1 try 2, now at 0:00"
+  expect not tab.is_visible("Close") and counts(tab).waiting == 2400
+  expect timeline_label(tab) == "Move 1 try 2, now at 0:00"
   tab.click("Play")
   expect becomes_true(33s, () => tab.is_visible("Move 1 try 2 took 6:17."))
-  expect tab.is_visible("Play") and reading(tab) == "Move 1 try 2, now at 6:17"
+  expect tab.is_visible("Play") and timeline_label(tab) == "Move 1 try 2, now at 6:17"
 
   tab.type("Timeline", "14")
-  expect reading(tab) == "Move 1 try 2, back at 3:30" and counts(tab) == noted
-  [second, first] = rows(tab) else panic("there are two rows")
-  expect first.starts_with("1 | 6:17 | ") and second == "1 try 2" + first[1..]
+  expect timeline_label(tab) == "Move 1 try 2, back at 3:30" and counts(tab) == noted
+  [second, first] = notebook_rows(tab) else panic("there are two rows")
+  expect (first.name, first.time) == ("1", "6:17")
+  expect second == NotebookRow { ..first, name: "1 try 2" }
 }

@@ -1,19 +1,9 @@
 // Fingers on a phone.
 import test_tabs { BrowserTab, TestColor, css, wait }
-import ./tab { open_phone, redraw }
+import ./readings { timeline_label, tries }
+import ./tab { open_phone, redraw, sand }
 
 with test_tabs
-
-const sand = css("canvas")
-
-// What the timeline says, and each row's name, time and whether the viewer meddled.
-fn tries(tab: BrowserTab) -> List<Text> {
-  reading = tab.texts(css(".timeline span"))
-  tab.click("Notebook")
-  rows = tab.texts(css(".notebook td")).chunks(8).map(row => "{row[0]}: {row[1]}, {row[6]}")
-  tab.click("Close")
-  reading + rows
-}
 
 // At 2:30, a finger lands on the crowd in the open nest, and slides 12 pixels.
 fn slide_over_the_crowd() -> BrowserTab {
@@ -22,6 +12,21 @@ fn slide_over_the_crowd() -> BrowserTab {
   tab.finger_down(sand, 200.0, 76.0)
   tab.finger_move(sand, 212.0, 76.0)
   tab
+}
+
+// The view has closed in on Pimetette, and two fingers are on the sand, 80 pixels apart.
+fn watch_with_two_fingers() -> BrowserTab {
+  tab = open_phone()
+  tab.click("Watch a lesson")
+  wait(4s)
+  tab.finger_down(sand, 220.0, 380.0)
+  tab.finger_down(sand, 300.0, 380.0, finger: 2)
+  tab
+}
+
+fn picture(tab: BrowserTab) -> List<TestColor> {
+  redraw(tab)
+  List.filled_by(30, k => tab.color_at(sand, F64(20 + k % 6 * 70), F64(230 + k / 6 * 50)))
 }
 
 test "a pinch whose first finger slides before the second lands only zooms" {
@@ -36,7 +41,7 @@ test "a pinch whose first finger slides before the second lands only zooms" {
   expect tries(tab) == ["Move 1, back at 2:30", "1: 3:30 so far, No"]
   expect tab.is_enabled("Zoom out")
   tab.press_in("Timeline", "end")
-  expect tries(tab)[0] == "Move 1, now at 3:30"
+  expect timeline_label(tab) == "Move 1, now at 3:30"
 }
 
 test "the same slide begins a new try if the finger is lifted, or stays alone for 0.3 s" {
@@ -69,22 +74,7 @@ test "a pinch that has a finger on the card brushes nothing, whichever finger la
   tab.finger_down(sand, 180.0, 256.0)
   tab.finger_move(sand, 205.0, 256.0)
   tab.finger_up()
-  expect tries(tab)[0] == "Move 1 try 2, now at 2:30"
-}
-
-// The view has closed in on Pimetette, and two fingers are on the sand, 80 pixels apart.
-fn watch_with_two_fingers() -> BrowserTab {
-  tab = open_phone()
-  tab.click("Watch a lesson")
-  wait(4s)
-  tab.finger_down(sand, 220.0, 380.0)
-  tab.finger_down(sand, 300.0, 380.0, finger: 2)
-  tab
-}
-
-fn picture(tab: BrowserTab) -> List<TestColor> {
-  redraw(tab)
-  List.filled_by(30, k => tab.color_at(sand, F64(20 + k % 6 * 70), F64(230 + k / 6 * 50)))
+  expect timeline_label(tab) == "Move 1 try 2, now at 2:30"
 }
 
 test "two fingers pan away from an ant who's followed, and her card stays open" {

@@ -1,10 +1,22 @@
 // The Gust button, and the switch that lets the wind blow by itself.
 import test_tabs { wait }
 import /site/src/sim/places { clover, old_oak, thyme }
-import ./readings { count_of, no_roof_to_blow, roofs_seen }
+import ./readings { counts, no_roof_to_blow, roofs_seen }
 import ./tab { Viewport, open_paused }
 
 with test_tabs
+
+// Roofs go on before any come off, since the last can't be lifted.
+fn arrange_roofs(seen: Viewport, wanted: [Bool]) {
+  for has_roof in [true, false] {
+    roofs = roofs_seen(seen)
+    for k, nest in [old_oak, thyme, clover] {
+      if wanted[k] == has_roof and roofs[k] != has_roof { seen.tap(nest) }
+    }
+  }
+
+  expect roofs_seen(seen) == wanted
+}
 
 test "Gust and its key say so when there's no roof to blow off" {
   set_time_limit(180s)
@@ -20,18 +32,6 @@ test "Gust and its key say so when there's no roof to blow off" {
   expect not tab.is_visible(no_roof_to_blow)
   tab.press("g")
   expect tab.is_visible(no_roof_to_blow) and roofs_seen(Viewport.of(tab)) == [false, false, true]
-}
-
-// Roofs go on before any come off, since the last can't be lifted.
-fn arrange_roofs(seen: Viewport, wanted: [Bool]) {
-  for has_roof in [true, false] {
-    roofs = roofs_seen(seen)
-    for k, nest in [old_oak, thyme, clover] {
-      if wanted[k] == has_roof and roofs[k] != has_roof { seen.tap(nest) }
-    }
-  }
-
-  expect roofs_seen(seen) == wanted
 }
 
 test "however the roofs are, Gust either moves one or says that it can't, and never both" {
@@ -62,10 +62,10 @@ test "the wind starts a move only while its switch is on" {
   tab.click("Start over on new sand")
   tab.click("12×")
   wait(2s)
-  expect count_of(tab, "sheltered") == 2400
+  expect counts(tab).sheltered == 2400
 
   tab.click("Notebook")
   tab.click("Let the wind start each move")
   wait(500ms)
-  expect count_of(tab, "sheltered") == 0
+  expect counts(tab).sheltered == 0
 }
