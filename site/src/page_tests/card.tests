@@ -5,7 +5,7 @@ import /site/src/sim/places { far_corner, thyme }
 import /site/src/sim/world { run_for }
 import /site/src/viewer/session { opening_world }
 import /site/src/viewer/story { name_of }
-import ./tab { Viewport, lone_leader, open_paused, play_for, tap_ant }
+import ./tab { Viewport, lone_leader, open_paused, open_wide, play_for, tap_ant }
 
 with test_tabs
 
@@ -33,6 +33,24 @@ test "tapping an ant tells her story, and her pair can be separated from her car
   expect tab.texts(css(".doing")) == ["Waiting for {pupil}."]
   tab.click("Stop following")
   expect not tab.is_visible(css(".ant-card"))
+}
+
+test "a scout's card tells of her heirs, and whether she'd teach or carry as the slider stands" {
+  set_time_limit(180s)
+  tab = open_wide()
+  Viewport.of(tab).tap(vec2(-2, 24))
+  expect tab.texts(css(".ant-card h2, .helpers, .kin b, .kin p")) == [
+    "Noresie",
+    "Has lately met 5 helpers, so she'd now teach.",
+    "Madder family",
+    "She found the route herself.",
+    "Has taught 5, and has 24 heirs in all.",
+  ]
+
+  for (quorum, choice) in [("6", "teach"), ("5", "carry")] {
+    tab.type(css("#quorum"), quorum)
+    expect tab.texts(css(".helpers")) == ["Has lately met 5 helpers, so she'd now {choice}."]
+  }
 }
 
 test "a tapped bud tells who taught its ant, though she has since been taken on another move" {

@@ -5,7 +5,7 @@ import /site/src/sim/body { ticks }
 import /site/src/sim/census { Census }
 import /site/src/sim/world { Temperament }
 import /site/src/viewer/session { opening_world }
-import ./tab { Viewport, open_paused, sand }
+import ./tab { Viewport, open_paused, open_wide, sand }
 
 with test_tabs
 
@@ -76,4 +76,14 @@ test "the keys work, and the page fits a phone" {
   tab.press("f")
   expect tab.attribute("4×", "aria-pressed") == "true" and tab.is_visible("Pause")
   expect not tab.overflows_horizontally(css("main")) and tab.bounding_box(sand).height > 560
+}
+
+test "F goes round the three speeds, and plays at each" {
+  set_time_limit(180s)
+  tab = open_wide()
+  for speed in ["4×", "12×", "1×"] {
+    tab.press("f")
+    expect tab.texts(css("[aria-pressed='true']")) == [speed] and tab.is_visible("Pause")
+    tab.press("p")
+  }
 }

@@ -5,7 +5,7 @@ import /site/src/sim/places { clover, far_corner, old_oak, thyme }
 import /site/src/viewer/session { opening_world }
 import /site/src/viewer/story { ant_named, name_of }
 import ./readings { hint }
-import ./tab { Viewport, is_sand, loneliest, open_paused, play_for, redraw, sand }
+import ./tab { Viewport, is_sand, loneliest, open_wide, play_for, redraw, sand }
 
 with test_tabs
 
@@ -50,8 +50,9 @@ fn aim_at(tab: BrowserTab, place: Vec2) {
   panic("the cursor never got there")
 }
 
-fn open_wide() -> BrowserTab {
-  tab = open_paused(1100, 700)
+// A key that's held takes seconds, so the frames are slowed down.
+fn open_for_keys() -> BrowserTab {
+  tab = open_wide()
   tab.set_frame_rate(10)
   wait(200ms)
   tab
@@ -59,7 +60,7 @@ fn open_wide() -> BrowserTab {
 
 test "the cursor shows once its keys are used, crosses the window in five seconds, and stays in it" {
   set_time_limit(180s)
-  tab = open_wide()
+  tab = open_for_keys()
   for key in ["+", "left", "0", "w", "escape"] { tab.press(key) }
   expect not tab.is_visible(css(".cursor"))
   tab.press("j")
@@ -82,7 +83,7 @@ test "the cursor shows once its keys are used, crosses the window in five second
 
 test "the hint is for the cursor or the pointer, whichever was used last" {
   set_time_limit(180s)
-  tab = open_wide()
+  tab = open_for_keys()
   aim_at(tab, thyme)
   expect hint(tab) == "Tap to lift this roof."
   Viewport.of(tab).point_at(old_oak)
@@ -93,7 +94,7 @@ test "the hint is for the cursor or the pointer, whichever was used last" {
 
 test "the notebook lists the cursor's keys, and one that's let go in there stops the cursor" {
   set_time_limit(180s)
-  tab = open_wide()
+  tab = open_for_keys()
   tab.focus("Notebook")
   tab.key_down("l")
   tab.press("enter")
@@ -110,7 +111,7 @@ test "the notebook lists the cursor's keys, and one that's let go in there stops
 
 test "T lifts just the roof that the cursor is on, but not the last, and doesn't repeat" {
   set_time_limit(180s)
-  tab = open_wide()
+  tab = open_for_keys()
   aim_at(tab, thyme)
   tab.key_down("t")
   tab.key_repeat("t")
@@ -127,7 +128,7 @@ test "T lifts just the roof that the cursor is on, but not the last, and doesn't
 
 test "T opens the card of the ant or the bud that the cursor is on, even from a slider" {
   set_time_limit(180s)
-  (tab, world) = (open_wide(), opening_world())
+  (tab, world) = (open_for_keys(), opening_world())
   tab.focus(css("#quorum"))
   aim_at(tab, world.bodies[ant_named("Fenilia")].at)
   tab.press("t")
@@ -150,7 +151,7 @@ test "T opens the card of the ant or the bud that the cursor is on, even from a 
 
 test "D drags a pebble to the corner, where it stays when the cursor moves on" {
   set_time_limit(720s)
-  (tab, world) = (open_wide(), opening_world())
+  (tab, world) = (open_for_keys(), opening_world())
   pebble = world.terrain.pebbles.nearest(vec2(-68, -31))
   aim_at(tab, pebble.at)
   tab.press("d")
@@ -170,7 +171,7 @@ test "D drags a pebble to the corner, where it stays when the cursor moves on" {
 
 test "D brushes from bare sand across a carrier, whose passenger is dropped and lost" {
   set_time_limit(180s)
-  (tab, world) = (open_wide(), opening_world())
+  (tab, world) = (open_for_keys(), opening_world())
   passenger = loneliest(world, id => world.colony.ants[id].tie is :carried(_))
   at = world.bodies[passenger].at
   aim_at(tab, at)

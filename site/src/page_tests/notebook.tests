@@ -1,8 +1,11 @@
 // The notebook's rows and charts, on the page.
+import shading { vec2 }
 import test_tabs { BrowserTab, css, wait }
+import /site/src/sim/places { old_oak }
+import /site/src/viewer/chart { Pen }
 import /site/src/viewer/session { opening_world }
-import ./readings { counts, no_roof_to_blow }
-import ./tab { Viewport, open_paused, redraw, trunks_seen }
+import ./readings { counts, headline, hint, no_roof_to_blow, timeline_label }
+import ./tab { Viewport, open_paused, open_wide, redraw, trunks_seen }
 
 with test_tabs
 
@@ -23,6 +26,21 @@ fn number(text: Str) -> F64 { text.replace(",", "").to_float() else panic("it's 
 
 fn last_label(tab: BrowserTab, labels: Str) -> F64 {
   number(tab.texts(css(labels)).last() else panic("an axis has labels"))
+}
+
+// The name of each curve in a chart's key, and the color and the outline of its mark.
+fn chart_key(tab: BrowserTab) -> List<(Text, Text?, Text?)> {
+  entries = ".chart-of-knowing figcaption span"
+  names = tab.texts(css(entries))
+  List.filled_by(names.size, k => {
+    mark = css("{entries}:nth-of-type({k + 1}) path")
+    (names[k], tab.attribute(mark, "fill"), tab.attribute(mark, "d"))
+  })
+}
+
+fn run_newest_again(tab: BrowserTab) {
+  tab.click(css(".notebook tr:first-child button"))
+  tab.click("Notebook")
 }
 
 test "each row has its figures and a curve in each chart, until starting over wipes them" {
@@ -61,7 +79,7 @@ test "each row has its figures and a curve in each chart, until starting over wi
 
 test "after 20 minutes of a move, keys reach each stop, and six rows and their charts fit a phone" {
   set_time_limit(600s)
-  tab = open_paused(1100, 700)
+  tab = open_wide()
   tab.set_frame_rate(10)
   tab.type(css("#quorum"), "0")
   for _ in 0..5 {
@@ -111,4 +129,48 @@ test "the notebook lists the moves, and starting over clears the sand" {
   expect tab.is_visible("Nobody is out just now. Lift a roof first.")
   tab.click("Gust")
   expect counts(tab).waiting == 2400 and not tab.is_visible(no_roof_to_blow)
+}
+
+test "the curves take their pens in order, so each changes its pen when the oldest row is dropped" {
+  set_time_limit(180s)
+  tab = open_wide()
+  tab.click("Notebook")
+  for _ in 0..5 { run_newest_again(tab) }
+  full = chart_key(tab)
+  expect full.map(entry => entry.0) == ["1", "1 try 2", "1 try 3", "1 try 4", "1 try 5", "1 try 6"]
+  expect full[1] == ("1 try 2", "#f2a65a", Text(Pen.square.mark))
+
+  run_newest_again(tab)
+  shifted = chart_key(tab)
+  expect shifted.map(entry => entry.0) == List.filled_by(6, k => "1 try {k + 2}")
+  expect shifted[0] == ("1 try 2", "#f3e9d2", Text(Pen.circle.mark))
+}
+
+test "starting over keeps the sliders, but not the speed, the pause, the view or the card" {
+  set_time_limit(180s)
+  tab = open_wide()
+  tab.type(css("#quorum"), "3")
+  tab.type(css("#patience"), "9")
+  for button in ["4×", "Pause", "Watch a lesson"] { tab.click(button) }
+  wait(3s)
+  expect tab.is_enabled("Zoom out") and tab.is_visible(css(".ant-card"))
+
+  for button in ["Notebook", "Start over on new sand"] { tab.click(button) }
+  expect tab.texts(css(".sliders b")) == ["3 helpers", "9 s"]
+  expect tab.is_visible("Pause") and tab.texts(css("[aria-pressed='true']")) == ["1×"]
+  expect tab.is_disabled("Zoom out") and not tab.is_visible(css(".ant-card"))
+  expect headline(tab) == "Everyone is under a roof. Lift it, and they'll have to move."
+}
+
+test "a pointer that's still down after starting over drags on, on the new sand" {
+  set_time_limit(180s)
+  tab = open_wide()
+  seen = Viewport.of(tab)
+  seen.point_at(old_oak)
+  tab.pointer_down()
+  seen.point_at(old_oak + vec2(9, 0))
+  for button in ["Notebook", "Start over on new sand"] { tab.press_in(button, "enter") }
+  expect timeline_label(tab) == "No move yet" and hint(tab).starts_with("Brush across a pair")
+  seen.point_at(old_oak)
+  expect hint(tab).starts_with("A leader waits")
 }

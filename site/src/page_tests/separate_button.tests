@@ -3,7 +3,7 @@ import test_tabs { becomes_true, css, wait }
 import /site/src/viewer/session { opening_world }
 import /site/src/viewer/story { name_of }
 import ./readings { no_pair_to_separate }
-import ./tab { Viewport, lone_leader, loneliest, open_paused, tap_ant }
+import ./tab { Viewport, lone_leader, loneliest, open_paused, open_wide, tap_ant }
 
 with test_tabs
 
@@ -25,6 +25,20 @@ test "the S key parts a pair, and her leader gives up when the slider says" {
   tab.press("s")
   wait(500ms)
   expect tab.texts(css(".doing")) == ["Running back for a nestmate."]
+}
+
+test "a pupil who's thrown off tumbles, searches for her leader, and then is lost" {
+  set_time_limit(180s)
+  tab = open_wide()
+  tab.click("Watch a lesson")
+  tab.press("s")
+  expect tab.texts(css(".ant-card h2, .doing")) == ["Norely", "Tumbling head over heels."]
+  tab.set_frame_rate(10)
+  tab.click("Play")
+  wait(2s)
+  expect tab.texts(css(".doing")) == ["Searching for Eline."]
+  wait(4s)
+  expect tab.texts(css(".doing, .landmarks")) == ["Lost.", "Remembers 0 landmarks."]
 }
 
 test "Separate waits for a thrown pupil to come back, and S says so meanwhile" {

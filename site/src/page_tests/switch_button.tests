@@ -3,7 +3,7 @@
 import test_tabs { BrowserTab, becomes_true, css, wait }
 import /site/src/viewer/session { opening_world }
 import ./readings { counts, headline, no_pair_to_switch, notebook_rows }
-import ./tab { Viewport, loneliest, open_paused, tap_ant }
+import ./tab { Viewport, loneliest, open_paused, open_wide, tap_ant }
 
 with test_tabs
 
@@ -125,7 +125,7 @@ test "on a phone, both of the card's buttons are in sight, and no message covers
 
 test "the headline says that guides have met enough helpers only if one has chosen to carry" {
   set_time_limit(180s)
-  tab = open_paused(1100, 700)
+  tab = open_wide()
   (stop, in_lessons, in_carries, line) = each(
     (2, 22, 2, "The guides are teaching. It's slow, but every pupil becomes a guide."),
     (11, 150, 6, "Guides who have met enough helpers have begun to carry."),

@@ -21,6 +21,8 @@ pub fn open_paused(width: Int = 900, height: Int = 620, has_touch: Bool = false)
   tab
 }
 
+pub fn open_wide() -> BrowserTab { open_paused(1100, 700) }
+
 // A touch screen of 390 by 760, paused in the same way. Its sand is tall.
 pub fn open_phone() -> BrowserTab { open_paused(390, 760, has_touch: true) }
 

@@ -1,6 +1,6 @@
 // Fingers on a phone.
 import test_tabs { BrowserTab, TestColor, css, wait }
-import ./readings { timeline_label, tries }
+import ./readings { counts, timeline_label, tries }
 import ./tab { open_phone, redraw, sand }
 
 with test_tabs
@@ -50,6 +50,28 @@ test "the same slide begins a new try if the finger is lifted, or stays alone fo
   if each(true, false) { tab.finger_up() } else { wait(330ms) }
   expect tries(tab)
     == ["Move 1 try 2, now at 2:30", "1 try 2: 2:30 so far, Yes", "1: left at 3:30, No"]
+}
+
+test "a brush that a second finger has turned into a pinch brushes no more, even once it's alone" {
+  set_time_limit(180s)
+  tab = open_phone()
+  tab.finger_down(sand, 200.0, 76.0)
+  tab.finger_move(sand, 212.0, 76.0)
+  wait(500ms)
+  is_pinched = each(true, false)
+  if is_pinched {
+    tab.finger_down(sand, 212.0, 141.0, finger: 2)
+    tab.finger_move(sand, 212.0, 161.0, finger: 2)
+    tab.finger_up(2)
+  }
+
+  for k in 0..8 {
+    tab.finger_move(sand, if k % 2 == 0 { 100.0 } else { 290.0 }, F64(150 + k * 30))
+  }
+
+  tab.finger_up()
+  expect tab.is_enabled("Zoom out") == is_pinched
+  expect if is_pinched { counts(tab).in_carries == 62 } else { counts(tab).in_carries < 62 }
 }
 
 test "a pinch that has a finger on the card brushes nothing, whichever finger lands first" {
