@@ -1,7 +1,8 @@
-import shading { vec2 }
+import /site/src/sim/places { far_corner }
 import /site/src/sim/world { moving_world }
+import /site/src/viewer/session { session_on }
 
-fn marks_of(world: World) -> Marks { Marks.of(Session(world, vec2(728, 440))) }
+fn marks_of(world: World) -> Marks { Marks.of(session_on(world)) }
 
 test "the pebble that a pupil is studying is ringed" {
   var world = moving_world(seconds: 35)
@@ -17,7 +18,7 @@ test "dashes mark the place of a pebble that a guide can't find" {
   last = guide.landmarks[guide.landmarks.size - 1]
   expect marks_of(world).rings.all(ring => not ring.is_dashed)
 
-  world.terrain.move_pebble(last.pebble, vec2(-165, -95))
+  world.terrain.move_pebble(last.pebble, far_corner)
   while not world.bodies.any(one => one.is_missing_a_pebble()) { world.step() }
   expect marks_of(world).rings.any(ring => ring.is_dashed and ring.at == place_of(last.lay))
 }

@@ -5,7 +5,7 @@ import /site/src/draw/lessons { Lessons }
 import /site/src/draw/marks { Marks }
 import /site/src/rules/units { AntId, head_count }
 import /site/src/viewer/picking { Subject }
-import /site/src/viewer/session { Session }
+import /site/src/viewer/session { Session, session_on }
 import /site/src/viewer/story { Story, name_of }
 import ./body { ticks }
 import ./brushing
@@ -17,7 +17,8 @@ import ./observer {
   Tally, check_meddling, check_stroke, check_switch, roofs_after_gust, roofs_of, tallies_on_arrival,
   watch,
 }
-import ./world { Temperament, World, moving_world, run_for }
+import ./places { far_corner }
+import ./world { Temperament, World, hurried_world, moving_world, run_for }
 
 type Meddling =
   | sweep_across(x: i8)
@@ -99,7 +100,7 @@ fn thrown_by_separate(world: World, id: AntId) -> AntId? {
 
 // The card may be either partner's, and the S key works on an ant who has none too.
 fn separate_from_card(edit world: World, id: AntId) {
-  var session = Session { ..Session(world, vec2(728, 440)), followed: Subject { ant: id } }
+  var session = Session { ..session_on(world), followed: Subject { ant: id } }
   thrown = thrown_by_separate(world, id)
   expect session.separate_followed() == (thrown is not none)
   for other, one in session.world.bodies {
@@ -115,7 +116,7 @@ fn separate_from_card(edit world: World, id: AntId) {
 
 // It works on just the pairs that Separate does.
 fn switch_from_card(edit world: World, edit tallies: List<Tally>, id: AntId) {
-  var session = Session { ..Session(world, vec2(728, 440)), followed: Subject { ant: id } }
+  var session = Session { ..session_on(world), followed: Subject { ant: id } }
   nestmate = thrown_by_separate(world, id)
   expect session.switch_followed() == (nestmate is not none)
   if nestmate is some(switched) {
@@ -214,10 +215,7 @@ test "a brush that's scrubbed along any line moves just the ants that it reaches
   is_roof_back: Bool,
 ) {
   set_time_limit(120s)
-  var world = World.new(1)
-  world.temperament.quorum = 2
-  expect world.lift_roof(:old_oak)
-  world.skip_ahead(ticks(80))
+  var world = hurried_world(seconds: 80)
   if is_roof_back { world.replace_roof(:old_oak) }
   for _ in 0..20 {
     brush(edit world, vec2(F32(from.0), F32(from.1)), vec2(F32(to.0), F32(to.1)))
@@ -230,10 +228,7 @@ test "Separate, pressed at any pace, throws only a partner who's with her guide"
   gaps: [u8; 8],
 ) {
   set_time_limit(120s)
-  var world = World.new(1)
-  world.temperament.quorum = 2
-  expect world.lift_roof(:old_oak)
-  world.skip_ahead(ticks(80))
+  var world = hurried_world(seconds: 80)
   busy = world.busy_ants()
   for gap in gaps {
     separate_from_card(edit world, busy[nth % busy.size])
@@ -273,16 +268,13 @@ test "a colony that's meddled with at the height of its move keeps the rules, an
 
 test "guides are lost just when they should be, whichever pebbles are taken" (seed: u32) {
   set_time_limit(240s)
-  var world = World.new(1), dice = Dice(seed)
-  world.temperament.quorum = seed % 4
-  expect world.lift_roof(:old_oak)
-  world.skip_ahead(ticks(70))
+  var world = hurried_world(seconds: 70, quorum: seed % 4), dice = Dice(seed)
   var tallies = tallies_on_arrival(world)
 
   // Pebbles go one at a time and all over the sand, so that some misses are in a row and some not.
   for _ in 0..20 {
     for _ in 0..3 {
-      world.move_pebble(dice.between(0, 100).to_int_clamped(0, 99), vec2(-165, -95))
+      world.move_pebble(dice.between(0, 100).to_int_clamped(0, 99), far_corner)
     }
 
     meddle(
@@ -319,7 +311,7 @@ fn any_meddling(edit dice: Dice) -> Meddling {
 fn show(world: World) {
   expect ants.figures(world, 0.5).size == head_count
   expect Lessons.of(world, 0.5).tandems.size * 2 == Census.of(world).in_lessons
-  var session = Session(world, vec2(728, 440))
+  var session = session_on(world)
   for id in world.busy_ants() {
     expect Story.of(world, id).is_pair_together == (thrown_by_separate(world, id) is not none)
     session.followed = Subject { ant: id }

@@ -1,4 +1,5 @@
 import shading { vec2 }
+import ./places { far_corner }
 import ./world { moving_world, run_for }
 
 // A world in which a guide has just turned back from the new nest, and that guide.
@@ -15,8 +16,6 @@ fn returning_guide() -> (World, AntId) {
 fn pebbles_known(world: World, id: AntId) -> List<Size> {
   world.colony.ants[id].landmarks.map(landmark => landmark.pebble)
 }
-
-const far_corner = vec2(-165, -95)
 
 test "a route bends to follow a pebble that's nudged" {
   (start, id) = returning_guide()

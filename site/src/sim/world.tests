@@ -10,6 +10,16 @@ pub fn moving_world(seconds: F32) -> World {
   world
 }
 
+// The same, but its guides carry after so few helpers that there are soon pairs of both kinds. The
+// resting ants haven't stirred, which saves time.
+pub fn hurried_world(seconds: F32, quorum: Size = 2, is_tall: Bool = false) -> World {
+  var world = World.new(1, is_tall)
+  world.temperament.quorum = quorum
+  expect world.lift_roof(:old_oak)
+  world.skip_ahead(ticks(seconds))
+  world
+}
+
 test "a colony that has a roof stays under it" {
   var world = World.new(1)
   run_for(edit world, 20)

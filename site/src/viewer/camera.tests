@@ -1,7 +1,6 @@
 // An ant is followed in windows of all shapes, and looked for at every frame.
 import /site/src/rules/units { AntId }
-import /site/src/sim/body { ticks }
-import /site/src/sim/world { World }
+import /site/src/sim/world { hurried_world }
 import ./picking { Subject }
 import ./session { Session, Speed }
 
@@ -21,10 +20,7 @@ table Layout        | window: Vec2     | card_right: F32 | lowest_card: F32 | fo
 data Watcher { session: Session, layout: Layout, card_bottom: F32 = 60, hidden_for: F32 = 0 }
 
 fn watcher(layout: Layout, is_tall: Bool, nth: Int) -> Watcher {
-  var world = World.new(1, is_tall)
-  world.temperament.quorum = 2
-  expect world.lift_roof(:old_oak)
-  world.skip_ahead(ticks(45))
+  world = hurried_world(seconds: 45, is_tall: is_tall)
   busy = world.busy_ants()
   session = Session {
     ..Session(world, layout.window),

@@ -1,6 +1,7 @@
 // Touches that are drawn at random, as the page would report them.
+import /site/src/sim/places { old_oak, thyme }
 import /site/src/sim/world { World }
-import ./session { pixel_at }
+import ./session { pixel_at, session_on }
 
 // `now` is in milliseconds, and `points` has the fingers that are down.
 data Screen {
@@ -13,7 +14,7 @@ data Screen {
 
 // Paused at the start of a move that has since gone on, so that any meddling would begin a try.
 fn looking_back() -> Screen {
-  var session = Session(World.new(1), vec2(728, 440))
+  var session = session_on(World.new(1))
   expect session.gust()
   session.advance(1)
   session.go_to(0)
@@ -56,9 +57,9 @@ type Start = crowd | pebble | roof | sand
 
 fn Screen.point_on(self, start: Start) -> Vec2 {
   pixel_at(match start {
-    :crowd => vec2(-128, 10)
+    :crowd => old_oak
     :pebble => @session.world.terrain.pebbles.all[3].at
-    :roof => vec2(114, -58)
+    :roof => thyme
     :sand => vec2(-90, 10)
   })
 }

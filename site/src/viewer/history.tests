@@ -2,13 +2,13 @@
 import shading { vec2 }
 import /site/src/sim/census { Census }
 import /site/src/sim/families { Lineage }
+import /site/src/sim/places { far_corner, old_oak, thyme }
 import ./logbook { Sample }
 import ./picking { Subject }
 import ./report { ending_of, minutes_and_seconds, rows_of }
-import ./session { Session, drag, open_session, pixel_at, play_for, play_to_end, put_cursor_on }
-
-const thyme = vec2(114, -58)
-const corner = vec2(-165, -95)
+import ./session {
+  Session, drag, open_session, pixel_at, play_for, play_to_end, put_cursor_on, summary,
+}
 
 // The time of each of the timeline's positions.
 fn times_of(session: Session) -> List<Text> {
@@ -30,10 +30,6 @@ fn choose(edit session: Session, time: Str) {
 }
 
 fn return_to_present(edit session: Session) { session.go_to(session.history.present_position()) }
-
-fn summary(session: Session) -> List<Text> {
-  rows_of(session.history.logbook).map(row => "{row.name}: {row.time}, {row.quorum}, {row.meddled}")
-}
 
 fn buds_of(world: World) -> Int {
   world.tree.families.values().sum(family => family.branches.size)
@@ -87,14 +83,14 @@ test "a stop has the pebbles and roofs of its time, and only a change there begi
   var session = open_session()
   opening = copy session.world
   pebble = opening.terrain.pebbles.nearest(vec2(-68, -31))
-  drag(edit session, pebble.at, corner)
+  drag(edit session, pebble.at, far_corner)
   expect session.tap(pixel_at(thyme)) is none
   expect times_of(session) == every_15_seconds(0, 210) + ["3:30"]
   play_for(edit session, 20)
   expect summary(session) == ["1: 3:50 so far, 8, Yes"]
 
   choose(edit session, "3:45")
-  expect (session.world.terrain.pebbles.all[pebble.id].at - corner).length() < 0.01
+  expect (session.world.terrain.pebbles.all[pebble.id].at - far_corner).length() < 0.01
   expect not session.world.terrain.nest(:thyme).has_roof and session.world.tree.families.size > 12
   choose(edit session, "3:30")
   expect session.world == opening
@@ -161,7 +157,7 @@ test "a tapped bud's card tells only what had happened by the stop, and in this 
 
   choose(edit session, "1:00")
   session.world.temperament.quorum = 30
-  drag(edit session, vec2(-128, 10), vec2(-100, 10))
+  drag(edit session, old_oak, vec2(-100, 10))
   while session.world.tree.families[0].branches.size <= last { play_for(edit session, 1) }
   expect session.world.tree.families[0].branches[last].ant != family.branches[last].ant
   expect session.spotlit_place() != Lineage { family: 0, branch: last }

@@ -1,17 +1,11 @@
 // Which pebbles the opening screen's ants learn once they've been carried or thrown, or a pebble
 // has been moved.
 import shading { Vec2, vec2 }
-import /site/src/sim/body { tick_seconds, ticks }
-import ./session { Session, drag, open_session, pixel_at }
+import /site/src/sim/body { ticks }
+import ./session { Session, drag, open_session, pixel_at, play_ticks }
 
 fn tap_ant(edit session: Session, name: Str, near: Vec2) {
   expect session.tap(pixel_at(near)) is none and session.card()?.name == name
-}
-
-fn play_ticks(edit session: Session, count: Int) {
-  session.is_paused = false
-  for _ in 0..count { session.advance(tick_seconds) }
-  session.is_paused = true
 }
 
 fn card(session: Session) -> (Text, Int) {

@@ -1,7 +1,10 @@
 // What the notebook's rows say.
 import shading { vec2 }
+import /site/src/sim/places { old_oak, thyme }
 import ./report { rows_of }
-import ./session { Session, drag, open_session, pixel_at, play_for, play_to_end, put_cursor_on }
+import ./session {
+  Session, drag, open_session, pixel_at, play_for, play_to_end, put_cursor_on, session_on,
+}
 
 test "a row gives the least and the greatest settings at which time passed during its move" {
   set_time_limit(120s)
@@ -23,7 +26,7 @@ test "a row gives the least and the greatest settings at which time passed durin
 }
 
 test "each move gets a row as its roof comes off, and the latest six are kept" {
-  var session = Session(World.new(1), vec2(728, 440))
+  var session = session_on(World.new(1))
   expect session.history.logbook.rows.is_empty()
   for _ in 0..7 {
     expect session.gust()
@@ -44,10 +47,10 @@ test "a row says that the viewer meddled once they've changed an ant, a pebble o
   var session = open_session()
   expect rows_of(session.history.logbook)[0].meddled == "No"
   match each(Deed.all) {
-    :brush_ants => drag(edit session, vec2(-128, 10), vec2(-120, 10))
+    :brush_ants => drag(edit session, old_oak, vec2(-120, 10))
     :move_pebble => drag(edit session, vec2(-68, -31), vec2(-68, -32))
-    :lift_roof => expect session.tap(pixel_at(vec2(114, -58))) is none
-    :replace_roof => expect session.tap(pixel_at(vec2(-128, 10))) is none
+    :lift_roof => expect session.tap(pixel_at(thyme)) is none
+    :replace_roof => expect session.tap(pixel_at(old_oak)) is none
     :gust => expect session.gust()
     :separate => expect session.watch_a_lesson() and session.separate_followed()
   }
@@ -70,12 +73,12 @@ test "taking hold of a pebble anywhere doesn't move it, and isn't meddling" {
 }
 
 test "what's done between moves isn't meddling, and nor is lifting the roof that begins one" {
-  var session = Session(World.new(1), vec2(728, 440))
+  var session = session_on(World.new(1))
   expect session.gust()
   session.world.replace_roof(:old_oak)
   play_to_end(edit session)
   drag(edit session, vec2(-68, -31), vec2(0, 0))
-  expect session.tap(pixel_at(vec2(-128, 10))) is none
+  expect session.tap(pixel_at(old_oak)) is none
   expect rows_of(session.history.logbook).map(row => row.meddled) == ["No", "No"]
 
   session.put_pebbles_back()

@@ -4,6 +4,7 @@ import /site/src/rules/units { AntId }
 import /site/src/sim/brushing
 import /site/src/sim/moves
 import /site/src/sim/nests { NestId }
+import /site/src/sim/places { far_corner }
 import /site/src/sim/switching
 import /site/src/sim/world { moving_world }
 
@@ -28,7 +29,7 @@ fn read_for(edit world: World, edit stopwatch: Int, seconds: Int) {
 }
 
 fn heap_pebbles(edit world: World) {
-  for id in 0..world.terrain.pebbles.all.size { world.terrain.move_pebble(id, vec2(-165, -95)) }
+  for id in 0..world.terrain.pebbles.all.size { world.terrain.move_pebble(id, far_corner) }
 }
 
 test "nobody learns a way from a heap, and somebody does soon after the pebbles are put back" {

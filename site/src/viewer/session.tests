@@ -1,25 +1,36 @@
 import /site/src/rules/units { AntId }
 import /site/src/sim/course { Course }
-import /site/src/sim/world { moving_world }
+import /site/src/sim/places { clover, old_oak, thyme }
+import /site/src/sim/world { hurried_world, moving_world }
 import ./hints
+import ./report { rows_of }
 
 // One of the world's units is two pixels in this window.
 const window = vec2(728, 440)
+
+pub fn session_on(world: World) -> Session { Session(world, window) }
 
 // The opening screen, paused before anything has moved.
 pub fn open_session() -> Session { Session { ..Session.opening(window), is_paused: true } }
 
 pub fn opening_world() -> World { open_session().world }
 
-pub fn play_for(edit session: Session, seconds: Int) {
+pub fn play_ticks(edit session: Session, count: Int) {
   session.is_paused = false
-  for _ in 0..seconds * 30 { session.advance(tick_seconds) }
+  for _ in 0..count { session.advance(tick_seconds) }
   session.is_paused = true
 }
+
+pub fn play_for(edit session: Session, seconds: Int) { play_ticks(edit session, seconds * 30) }
 
 pub fn play_to_end(edit session: Session) {
   session.is_paused = false
   while session.world.record.current.ended is none { session.advance(tick_seconds) }
+}
+
+// Each of the notebook's rows, with its carrying slider's settings and whether the viewer meddled.
+pub fn summary(session: Session) -> List<Text> {
+  rows_of(session.history.logbook).map(row => "{row.name}: {row.time}, {row.quorum}, {row.meddled}")
 }
 
 pub fn pixel_at(at: Vec2) -> Vec2 { window / 2 + at * 2 }
@@ -36,45 +47,43 @@ fn stroke(from: Vec2, to: Vec2, fingers: Size = 1) -> Motion {
 }
 
 test "a drag that begins on a pebble moves it, and sweeps nobody" {
-  var session = Session(moving_world(seconds: 5), window)
+  var session = session_on(moving_world(seconds: 5))
   from = session.world.terrain.pebbles.all[3].at + vec2(1, 0)
-  session.drag(stroke(from, vec2(-128, 10)), moves_view: false)
-  session.drag(stroke(vec2(-128, 10), vec2(21, 30)), moves_view: false)
+  session.drag(stroke(from, old_oak), moves_view: false)
+  session.drag(stroke(old_oak, vec2(21, 30)), moves_view: false)
   expect (session.world.terrain.pebbles.all[3].at - vec2(20, 30)).length() < 0.01
   expect session.world.bodies.all(one => one.tumble is none)
 }
 
 test "one finger sweeps the ants, but two move the view" {
-  var session = Session(moving_world(seconds: 5), window)
+  var session = session_on(moving_world(seconds: 5))
   fingers = each(1, 2)
   session.drag(stroke(vec2(-140, 10), vec2(-120, 10), fingers), moves_view: false)
   expect session.world.bodies.any(one => one.tumble is not none) == (fingers == 1)
 }
 
 test "a tap lifts a roof or puts it back, but never takes the last" {
-  var session = Session(moving_world(seconds: 0), window)
-  (oak, thyme, clover) =
-    (pixel_at(vec2(-128, 10)), pixel_at(vec2(114, -58)), pixel_at(vec2(126, 50)))
-  expect [thyme, clover, oak, clover].map(point => session.tap(point))
+  var session = session_on(moving_world(seconds: 0))
+  expect [thyme, clover, old_oak, clover].map(nest => session.tap(pixel_at(nest)))
     == [none, :last_roof, none, none]
   expect session.world.terrain.nests.map(nest => nest.has_roof) == [true, false, false]
 }
 
 test "a tap or a gust moves a roof at once while paused, and otherwise over about a second" {
   is_paused = each(false, true)
-  var session = Session { ..Session(World.new(1), window), is_paused }
-  if each(false, true) { _ = session.gust() } else { _ = session.tap(pixel_at(vec2(-128, 10))) }
+  var session = Session { ..session_on(World.new(1)), is_paused }
+  if each(false, true) { _ = session.gust() } else { _ = session.tap(pixel_at(old_oak)) }
   expect session.world.terrain.nests.map(nest => nest.openness)
     == if is_paused { [1, 0, 0] } else { [0, 0, 0] }
 
   for _ in 0..45 { session.advance(tick_seconds) }
   expect session.world.terrain.nest(:old_oak).openness == 1
-  _ = session.tap(pixel_at(vec2(-128, 10)))
+  _ = session.tap(pixel_at(old_oak))
   expect session.world.terrain.nest(:old_oak).openness == if is_paused { 0 } else { 1 }
 }
 
 test "the camera keeps up with the pupil who's watched, and draws back when she's let go" {
-  var session = Session(moving_world(seconds: 40), window)
+  var session = session_on(moving_world(seconds: 40))
   expect session.watch_a_lesson()
   for _ in 0..180 { session.advance(1.0 / 60.0) }
   pupil = session.followed?.ant else panic("somebody is followed")
@@ -88,12 +97,12 @@ test "the camera keeps up with the pupil who's watched, and draws back when she'
 }
 
 test "there's no lesson to watch in a colony at rest" {
-  var session = Session(World.new(1), window)
+  var session = session_on(World.new(1))
   expect not session.watch_a_lesson() and session.followed is none
 }
 
 test "the only ant who's out can be watched again" {
-  var session = Session(moving_world(seconds: 0), window)
+  var session = session_on(moving_world(seconds: 0))
   while session.world.busy_ants().is_empty() { session.world.step() }
   [scout] = session.world.busy_ants() else panic("scouts leave one at a time")
   for _ in 0..2 {
@@ -102,19 +111,18 @@ test "the only ant who's out can be watched again" {
 }
 
 test "a brush that's held still keeps ants off its spot, until it's let go" {
-  var session = Session(moving_world(seconds: 5), window)
-  spot = vec2(-128, 10)
-  session.drag(stroke(spot, spot), moves_view: false)
+  var session = session_on(moving_world(seconds: 5))
+  session.drag(stroke(old_oak, old_oak), moves_view: false)
   for _ in 0..300 { session.advance(1.0 / 30.0) }
-  expect not session.world.bodies.any(one => one.is_near(spot, 4))
+  expect not session.world.bodies.any(one => one.is_near(old_oak, 4))
 
   session.grip = none
   for _ in 0..300 { session.advance(1.0 / 30.0) }
-  expect session.world.bodies.count(one => one.is_near(spot, 4)) > 10
+  expect session.world.bodies.count(one => one.is_near(old_oak, 4)) > 10
 }
 
 test "tapping a bud follows the ant whose branch it ends" {
-  var session = Session(moving_world(seconds: 100), window), tapped = 0
+  var session = session_on(moving_world(seconds: 100)), tapped = 0
   buds = session.world.tree.families.values().flat_map(family => family.branches)
   for branch in buds {
     // An ant who's walking over a bud would be tapped first.
@@ -128,7 +136,7 @@ test "tapping a bud follows the ant whose branch it ends" {
 }
 
 test "of two buds on the same spot, a tap finds the one that's drawn on top" {
-  var session = Session(World.new(1), window)
+  var session = session_on(World.new(1))
   course = Course { start: vec2(-100, 0), end: vec2(100, 0) }
   for scout in [AntId(7), 8] {
     _ = session.world.tree.found(scout, [course.start, course.end], :thyme, course, 0)
@@ -139,7 +147,7 @@ test "of two buds on the same spot, a tap finds the one that's drawn on top" {
 }
 
 test "the card tells of a tapped bud until its family fades, and then of its ant as she is" {
-  var session = Session(moving_world(seconds: 100), window)
+  var session = session_on(moving_world(seconds: 100))
   founder = copy session.world.tree.families.values()[0].branches[0].ant
   session.followed = Subject { ant: founder, bud: Lineage { family: 0, branch: 0 } }
   session.world.bodies[founder].lineage = none
@@ -162,13 +170,13 @@ fn hold_key(edit session: Session, way: Vec2, seconds: Int, frame_rate: Int = 20
 }
 
 test "the cursor goes as far at any frame rate" {
-  var session = Session(World.new(1), window)
+  var session = session_on(World.new(1))
   hold_key(edit session, vec2(1, 0), 2, frame_rate: each(1, 7, 144))
   expect (session.cursor.offset - vec2(249, 0)).length() < 0.1
 }
 
 test "at any zoom, the cursor gets to each corner of the sand, and is in view there" {
-  var session = Session(World.new(1), window)
+  var session = session_on(World.new(1))
   session.move_view(Motion { x: 100.0, y: 100.0, scale: each(1.0, 3.0, 12.0) })
   for way in [vec2(-1, -1), vec2(1, -1), vec2(1, 1), vec2(-1, 1)] {
     hold_key(edit session, way, 60)
@@ -183,7 +191,7 @@ pub fn put_cursor_on(edit session: Session, place: Vec2) {
 }
 
 test "a pebble stays with the cursor as the view moves, until the pebbles are put back" {
-  var session = Session(World.new(1), window)
+  var session = session_on(World.new(1))
   first = copy session.world.terrain.pebbles
   put_cursor_on(edit session, first.all[3].at)
   session.toggle_cursor_drag()
@@ -199,7 +207,7 @@ test "a pebble stays with the cursor as the view moves, until the pebbles are pu
 }
 
 test "the pointer and the cursor can drag at once, and each keeps what it holds" {
-  var session = Session(moving_world(seconds: 5), window)
+  var session = session_on(moving_world(seconds: 5))
   put_cursor_on(edit session, session.world.terrain.pebbles.all[3].at)
   session.toggle_cursor_drag()
   session.drag(stroke(vec2(-140, 10), vec2(-120, 10)), moves_view: false)
@@ -219,11 +227,7 @@ test "whatever a pointer does, the cursor does with the same result and the same
   is_zoomed: Bool,
 ) {
   set_time_limit(120s)
-  var world = World.new(1)
-  world.temperament.quorum = 2
-  expect world.lift_roof(:old_oak)
-  world.skip_ahead(ticks(80))
-  var by_keys = Session(world, window)
+  var by_keys = session_on(hurried_world(seconds: 80))
   if is_zoomed { by_keys.move_view(Motion { x: 100.0, y: 220.0, scale: 2.0 }) }
   by_keys.use_cursor()
 

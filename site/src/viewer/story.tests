@@ -4,6 +4,7 @@ import shading { vec2 }
 import /site/src/rules/units { head_count }
 import /site/src/sim/body { ticks }
 import /site/src/sim/brushing
+import /site/src/sim/places { far_corner }
 import /site/src/sim/world { moving_world, run_for }
 import ./picking { Subject }
 import ./session { Session }
@@ -32,9 +33,7 @@ fn busy_world_without(guide: Str, taken: [Int]) -> World {
   var world = busy_world()
   known = copy world.colony.ants[ant_named(guide)].landmarks
   expect known.size == 8
-  for nth in taken {
-    world.terrain.move_pebble(known[nth - 1].pebble, vec2(-165, -95))
-  }
+  for nth in taken { world.terrain.move_pebble(known[nth - 1].pebble, far_corner) }
 
   world
 }

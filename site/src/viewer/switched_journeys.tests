@@ -2,8 +2,7 @@
 import /site/src/rules/units { AntId }
 import /site/src/sim/census { Census }
 import ./picking { Subject }
-import ./report { rows_of }
-import ./session { Session, open_session, play_for, play_to_end }
+import ./session { Session, open_session, play_for, play_to_end, summary }
 import ./story { Story, ant_named }
 
 fn switch(edit session: Session, name: Str) {
@@ -24,10 +23,6 @@ fn play_until_alone(edit session: Session, id: AntId) -> Int {
 
 fn has_bud(session: Session, id: AntId) -> Bool {
   session.world.tree.families.any((_, family) => family.branches.any(branch => branch.ant == id))
-}
-
-fn summary(session: Session) -> List<Text> {
-  rows_of(session.history.logbook).map(row => "{row.name}: {row.time}, {row.meddled}")
 }
 
 test "a pupil who's picked up is under the roof much sooner, and has no bud" {
@@ -80,7 +75,7 @@ test "a switch that finds no pair changes nothing, and the move goes as it alway
   session.world.is_windy = false
   play_to_end(edit session)
   move = session.world.record.current
-  expect summary(session) == ["1: 6:17, No"] and (move.taught, move.carried) == (467, 1921)
+  expect summary(session) == ["1: 6:17, 8, No"] and (move.taught, move.carried) == (467, 1921)
 }
 
 test "a switch at an earlier stop begins a new try, and leaves that stop as it was" {
@@ -89,7 +84,7 @@ test "a switch at an earlier stop begins a new try, and leaves that stop as it w
   session.go_to(8)
   (stop, lessons) = (copy session.world, Census.of(session.world).in_lessons)
   expect session.watch_a_lesson() and session.switch_followed() and session.is_paused
-  expect summary(session) == ["1 try 2: 2:00 so far, Yes", "1: left at 3:30, No"]
+  expect summary(session) == ["1 try 2: 2:00 so far, 8, Yes", "1: left at 3:30, 8, No"]
   expect Census.of(session.world).in_lessons == lessons - 2
 
   session.go_to(8)

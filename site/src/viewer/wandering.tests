@@ -11,7 +11,7 @@ import /site/src/sim/nests { NestId }
 import /site/src/sim/world { Temperament, World }
 import ./logbook { Sample }
 import ./report { Row, rows_of }
-import ./session { Session, drag, pixel_at, put_cursor_on }
+import ./session { Session, drag, pixel_at, put_cursor_on, session_on }
 
 // `quorums` and `patiences` have the settings of every tick that was played.
 data Attempt {
@@ -199,7 +199,7 @@ fn end_move(edit session: Session, edit model: Model) {
 test "the rows, the curves and the stops are the model's, whatever the viewer does" {
   set_time_limit(240s)
   var rng = random.new(each(0..6)), model = Model {}
-  var session = Session(World.new(1), vec2(728, 440)), present = copy session.world
+  var session = session_on(World.new(1)), present = copy session.world
   session.world.is_windy = true
   for _ in 0..250 {
     before = copy session.world
