@@ -18,7 +18,7 @@ test "dashes mark the place of a pebble that a guide can't find" {
   last = guide.landmarks[guide.landmarks.size - 1]
   expect marks_of(world).rings.all(ring => not ring.is_dashed)
 
-  world.terrain.move_pebble(last.pebble, far_corner)
+  world.move_pebble(last.pebble, far_corner)
   while not world.bodies.any(one => one.is_missing_a_pebble()) { world.step() }
   expect marks_of(world).rings.any(ring => ring.is_dashed and ring.at == place_of(last.lay))
 }

@@ -21,7 +21,7 @@ test "a route bends to follow a pebble that's nudged" {
   (start, id) = returning_guide()
   var world = start
   (known, before) = (pebbles_known(world, id), world.colony.ants[id].landmarks[2])
-  world.terrain.move_pebble(before.pebble, place_of(before.lay) + vec2(0, 9))
+  world.move_pebble(before.pebble, place_of(before.lay) + vec2(0, 9))
   run_for(edit world, 9)
 
   after = world.colony.ants[id].landmarks[2]
@@ -33,7 +33,7 @@ test "a guide crosses off a pebble that's gone, and goes on" {
   (start, id) = returning_guide()
   var world = start
   known = pebbles_known(world, id)
-  world.terrain.move_pebble(known[2], far_corner)
+  world.move_pebble(known[2], far_corner)
   run_for(edit world, 16)
   expect pebbles_known(world, id) == known[..2] + known[3..]
   expect world.colony.ants[id].tie is :leading(_, _)
@@ -42,7 +42,7 @@ test "a guide crosses off a pebble that's gone, and goes on" {
 test "a guide who misses two pebbles in a row is lost, and in time finds a nest" {
   (start, id) = returning_guide()
   var world = start
-  for pebble in pebbles_known(world, id)[2..4] { world.terrain.move_pebble(pebble, far_corner) }
+  for pebble in pebbles_known(world, id)[2..4] { world.move_pebble(pebble, far_corner) }
   run_for(edit world, 16)
   expect world.bodies[id].task is :straying(_) and not world.colony.ants[id].knows_way
 
@@ -60,7 +60,7 @@ test "a guide who's going to the new nest alone is lost at once on her second mi
   world.replace_roof(:old_oak)
   while world.bodies[id].task is not :outbound { world.step() }
   known = pebbles_known(world, id)
-  for pebble in known[2..4] { world.terrain.move_pebble(pebble, far_corner) }
+  for pebble in known[2..4] { world.move_pebble(pebble, far_corner) }
   run_until_crossed_off(edit world, id, known[3])
   expect world.bodies[id].task is :straying(_) and not world.colony.ants[id].knows_way
 }
@@ -70,11 +70,11 @@ test "a miss on the way in to the new nest and another on the way back are two i
   var world = start
   while world.bodies[id].task is not :outbound { world.step() }
   known = pebbles_known(world, id).reversed()
-  world.terrain.move_pebble(known[0], far_corner)
+  world.move_pebble(known[0], far_corner)
   while world.bodies[id].task is :outbound { world.step() }
   expect world.bodies[id].task is :returning and pebbles_known(world, id) == known[1..].reversed()
 
-  world.terrain.move_pebble(known[1], far_corner)
+  world.move_pebble(known[1], far_corner)
   run_until_crossed_off(edit world, id, known[1])
   expect world.bodies[id].task is :straying(_) and not world.colony.ants[id].knows_way
 }

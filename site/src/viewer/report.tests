@@ -29,7 +29,7 @@ fn read_for(edit world: World, edit stopwatch: Int, seconds: Int) {
 }
 
 fn heap_pebbles(edit world: World) {
-  for id in 0..world.terrain.pebbles.all.size { world.terrain.move_pebble(id, far_corner) }
+  for id in 0..world.terrain.pebbles.all.size { world.move_pebble(id, far_corner) }
 }
 
 test "nobody learns a way from a heap, and somebody does soon after the pebbles are put back" {
@@ -47,7 +47,15 @@ test "nobody learns a way from a heap, and somebody does soon after the pebbles 
 
   var expected = copy world
   expected.terrain.pebbles = first
-  world.terrain.put_pebbles_back()
+  expect world.put_pebbles_back()
+
+  // All else that changes is that no ant has yet approached a pebble that's now in her sight.
+  for id, one in world.bodies {
+    in_sight = first.all.filter(pebble => one.is_near(pebble.at, 13))
+    expect in_sight.all(pebble => not one.footing.has_approached(pebble.id))
+    expected.bodies[id].footing = one.footing
+  }
+
   expect world == expected
 
   read_for(edit world, edit stopwatch, 30)
@@ -68,7 +76,7 @@ test "each reason for a slow move is given just while it holds, whatever the vie
   for (change, seconds) in changes {
     match change {
       :heap => heap_pebbles(edit world)
-      :put_back => world.terrain.put_pebbles_back()
+      :put_back => world.put_pebbles_back()
       :toggle_roof(id) => if world.terrain.nest(id).has_roof {
         _ = world.lift_roof(id)
       } else {

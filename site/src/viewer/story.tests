@@ -1,25 +1,16 @@
-// What the cards say of the ants in the middle of a move, once pebbles have been taken from a
-// route.
+// What the cards say of the opening screen's ants, once pebbles have been taken from a route.
 import shading { vec2 }
 import /site/src/rules/units { head_count }
 import /site/src/sim/body { ticks }
 import /site/src/sim/brushing
 import /site/src/sim/places { far_corner }
-import /site/src/sim/world { moving_world, run_for }
+import /site/src/sim/world { run_for }
 import ./picking { Subject }
-import ./session { Session }
+import ./session { opening_world, session_on }
 
 pub fn ant_named(name: Str) -> AntId {
   List.filled_by(head_count, id => AntId(id)).first_where(id => name_of(id) == name)
     else panic("no ant has that name")
-}
-
-// The ants that these tests name are those of this world, at 3:30.
-fn busy_world() -> World {
-  var world = moving_world(seconds: 0)
-  world.skip_ahead(ticks(203))
-  run_for(edit world, 7)
-  world
 }
 
 // What she's doing, and how many landmarks she remembers.
@@ -29,11 +20,11 @@ fn card(world: World, name: Str) -> (Text, Int) {
 }
 
 // `taken` counts her landmarks from 1.
-fn busy_world_without(guide: Str, taken: [Int]) -> World {
-  var world = busy_world()
+fn opening_without(guide: Str, taken: [Int]) -> World {
+  var world = opening_world()
   known = copy world.colony.ants[ant_named(guide)].landmarks
   expect known.size == 8
-  for nth in taken { world.terrain.move_pebble(known[nth - 1].pebble, far_corner) }
+  for nth in taken { world.move_pebble(known[nth - 1].pebble, far_corner) }
 
   world
 }
@@ -46,92 +37,96 @@ fn run_until_parted(edit world: World, guide: Str) -> F32 {
 }
 
 test "a leader who misses two pebbles in a row finishes the lesson, and then settles" {
-  var world = busy_world_without("Ada", [3, 4])
+  var world = opening_without("Fenarissa", [3, 4])
   run_for(edit world, 18)
-  expect world.colony.ants[ant_named("Ada")].tie is :leading(_, _) and card(world, "Ada").1 == 6
+  expect world.colony.ants[ant_named("Fenarissa")].tie is :leading(_, _)
+    and card(world, "Fenarissa").1 == 6
 
-  arrival = 18 + run_until_parted(edit world, "Ada")
-  expect 36 < arrival < 38
-  pupil = Story.of(world, ant_named("Pimith"))
+  arrival = 18 + run_until_parted(edit world, "Fenarissa")
+  expect 31 < arrival < 33
+  pupil = Story.of(world, ant_named("Coretie"))
   expect pupil.doing == "Running back for a nestmate."
-  expect pupil.kin is some(kin) and kin.teachers[0] == "Ada"
+  expect pupil.kin is some(kin) and kin.teachers[0] == "Fenarissa"
 
-  run_for(edit world, 45 - arrival)
-  expect card(world, "Ada") == ("Resting under a roof.", 0)
-  expect world.bodies[ant_named("Ada")].home == world.bodies[ant_named("Pimith")].trip.to
+  run_for(edit world, 40 - arrival)
+  expect card(world, "Fenarissa") == ("Resting under a roof.", 0)
+  expect world.bodies[ant_named("Fenarissa")].home == world.bodies[ant_named("Coretie")].trip.to
 }
 
 test "one miss costs a leader only that landmark" {
-  var world = busy_world_without("Ada", [3])
-  _ = run_until_parted(edit world, "Ada")
+  var world = opening_without("Fenarissa", [3])
+  _ = run_until_parted(edit world, "Fenarissa")
   run_for(edit world, 1)
-  expect card(world, "Ada") == ("Running back for a nestmate.", 7)
+  expect card(world, "Fenarissa") == ("Running back for a nestmate.", 7)
 }
 
 test "two misses with a pebble found between them cost a leader only those landmarks" {
-  var world = busy_world_without("Ada", [3, 5])
-  _ = run_until_parted(edit world, "Ada")
+  var world = opening_without("Fenarissa", [3, 5])
+  _ = run_until_parted(edit world, "Fenarissa")
   run_for(edit world, 1)
-  expect card(world, "Ada") == ("Running back for a nestmate.", 6)
+  expect card(world, "Fenarissa") == ("Running back for a nestmate.", 6)
 }
 
 test "a leader who has missed two pebbles in a row waits out her patience, and then is lost" {
-  var world = busy_world_without("Ada", [3, 4])
+  var world = opening_without("Fenarissa", [3, 4])
   run_for(edit world, 28)
-  ada = ant_named("Ada")
-  var last_touched = world.now, stood = world.bodies[ada].at
-  while world.colony.ants[ada].tie is :leading(_, waited) {
-    if waited == 0 { (last_touched, stood) = (world.now, world.bodies[ada].at) }
-    brushing.separate(edit world, ada, world.bodies[ada].facing.perpendicular())
+  leader = ant_named("Fenarissa")
+  var last_touched = world.now, stood = world.bodies[leader].at
+  while world.colony.ants[leader].tie is :leading(_, waited) {
+    if waited == 0 { (last_touched, stood) = (world.now, world.bodies[leader].at) }
+    brushing.separate(edit world, leader, world.bodies[leader].facing.perpendicular())
     world.step()
   }
 
-  expect world.now - last_touched == ticks(5) + 1 and world.bodies[ada].at == stood
-  expect card(world, "Ada") == ("Lost.", 0)
+  expect world.now - last_touched == ticks(5) + 1 and world.bodies[leader].at == stood
+  expect card(world, "Fenarissa") == ("Lost.", 0)
 }
 
 test "a carrier who misses two pebbles in a row brings her passenger in, and then settles" {
-  var world = busy_world_without("Odadis", [4, 5])
-  expect card(world, "Odadis").0 == "Carrying Lilady."
-  arrival = run_until_parted(edit world, "Odadis")
+  var world = opening_without("Vivelissa", [4, 5])
+  expect card(world, "Vivelissa").0 == "Carrying Rosilissa."
+  arrival = run_until_parted(edit world, "Vivelissa")
   expect 12 < arrival < 14
 
   run_for(edit world, 20 - arrival)
-  for name in ["Odadis", "Lilady"] { expect card(world, name) == ("Resting under a roof.", 0) }
-  expect world.bodies[ant_named("Odadis")].home == world.bodies[ant_named("Lilady")].home
+  for name in ["Vivelissa", "Rosilissa"] {
+    expect card(world, name) == ("Resting under a roof.", 0)
+  }
+
+  expect world.bodies[ant_named("Vivelissa")].home == world.bodies[ant_named("Rosilissa")].home
 }
 
 test "a carrier who has missed two pebbles in a row is lost as her passenger is knocked off" {
-  var world = busy_world_without("Odadis", [4, 5])
+  var world = opening_without("Vivelissa", [4, 5])
   run_for(edit world, 11)
-  brushing.separate(edit world, ant_named("Odadis"), vec2(0, 1))
-  expect card(world, "Odadis") == ("Lost.", 0)
+  brushing.separate(edit world, ant_named("Vivelissa"), vec2(0, 1))
+  expect card(world, "Vivelissa") == ("Lost.", 0)
 
   run_for(edit world, 1)
-  for name in ["Odadis", "Lilady"] { expect card(world, name) == ("Lost.", 0) }
+  for name in ["Vivelissa", "Rosilissa"] { expect card(world, name) == ("Lost.", 0) }
 }
 
 test "Separate, pressed five times a second, throws a pupil only from beside her leader" {
-  (ada, pimith) = (ant_named("Ada"), ant_named("Pimith"))
-  var session = Session(busy_world(), vec2(1100, 588)), throws = 0
-  session.followed = Subject { ant: ada }
+  (leader, pupil) = (ant_named("Rosovie"), ant_named("Selumis"))
+  var session = session_on(opening_world()), throws = 0
+  session.followed = Subject { ant: leader }
   for _ in 0..50 {
-    was = copy session.world.bodies[pimith]
+    was = copy session.world.bodies[pupil]
     session.separate_followed()
-    if session.world.bodies[pimith].tumble != was.tumble {
-      expect was.tumble is none and was.is_near(session.world.bodies[ada].at, 6)
+    if session.world.bodies[pupil].tumble != was.tumble {
+      expect was.tumble is none and was.is_near(session.world.bodies[leader].at, 6)
       throws += 1
     }
 
     run_for(edit session.world, 0.2)
-    expect session.world.bodies[pimith].task is not :scouting(_)
+    expect session.world.bodies[pupil].task is not :scouting(_)
   }
 
   expect throws >= 2
 }
 
 test "the six families from a second open nest are numbered, on their ants' and buds' cards" {
-  var world = busy_world()
+  var world = opening_world()
   expect world.lift_roof(:thyme)
 
   // The last of the six scouts gets there after 11.4 seconds.
@@ -147,12 +142,12 @@ test "the six families from a second open nest are numbered, on their ants' and 
 }
 
 test "a guide who's going up to a nestmate leaves her if the roof is put back" {
-  var world = busy_world()
-  expect card(world, "Marelo").0 == "Going up to Pimetissa."
+  var world = opening_world()
+  expect card(world, "Hesetia").0 == "Going up to Norumith."
   world.replace_roof(:old_oak)
   run_for(edit world, 1)
-  expect card(world, "Marelo").0 == "Going to the new nest, with nobody left to fetch."
-  expect card(world, "Pimetissa").0 == "Resting under a roof."
-  expect world.colony.ants[ant_named("Ada")].tie is :leading(pupil, _)
-    and name_of(pupil) == "Pimith"
+  expect card(world, "Hesetia").0 == "Going to the new nest, with nobody left to fetch."
+  expect card(world, "Norumith").0 == "Resting under a roof."
+  expect world.colony.ants[ant_named("Fenarissa")].tie is :leading(pupil, _)
+    and name_of(pupil) == "Coretie"
 }
