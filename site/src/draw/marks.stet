@@ -7,6 +7,7 @@ import /site/src/sim/families { Lineage }
 import /site/src/sim/noticing { place_of }
 import /site/src/sim/route
 import /site/src/sim/world { World }
+import /site/src/viewer/following
 import /site/src/viewer/session { Session }
 import ./curves { Curve }
 import ./ink
@@ -22,7 +23,10 @@ pub fn Marks.of(session: Session) -> Marks {
   var marks = Marks {}
   for id in session.world.busy_ants() { marks.add_thoughts(session.world, id, session.between) }
 
-  if session.spotlit_place() is some(lineage) { marks.add_ancestry(session.world, lineage) }
+  if following.spotlit_place(session) is some(lineage) {
+    marks.add_ancestry(session.world, lineage)
+  }
+
   if session.followed?.ant is some(id) {
     marks.add_memory(session.world, id)
     at = session.world.bodies[id].place(session.between)

@@ -1,9 +1,10 @@
 // A card about the ant whom the viewer is following.
 import icons { Icon }
+import /site/src/viewer/following
 import /site/src/viewer/story { Kin, Story }
 import ./stage
 
-live followed: Story? = stage.current.card()
+live followed: Story? = following.card(stage.current)
 live quorum = stage.current.world.temperament.quorum
 
 pub view AntCard() {

@@ -12,6 +12,8 @@ import /site/src/draw/scene
 import /site/src/sim/body { ticks }
 import /site/src/viewer/camera { most_zoom }
 import /site/src/viewer/cover { Cover }
+import /site/src/viewer/following
+import /site/src/viewer/gaze
 import /site/src/viewer/hand { Hand }
 import /site/src/viewer/hints
 import /site/src/viewer/report
@@ -61,11 +63,11 @@ task play {
 
     last_frame = now
     if inked_at != @jumps {
-      tree = Ink.of(@current.world.tree, @current.spotlit_family())
+      tree = Ink.of(@current.world.tree, following.spotlit_family(@current))
     }
 
     inked_at = @jumps
-    tree.refresh(@current.world.tree, @current.spotlit_family())
+    tree.refresh(@current.world.tree, following.spotlit_family(@current))
 
     graphics.resize_to_display(canvas)
     @current.camera.window =
@@ -135,10 +137,12 @@ pub fn gust() {
 }
 
 pub fn watch_a_lesson() {
-  if not @current.watch_a_lesson() { toasts.show("Nobody is out just now. Lift a roof first.") }
+  if not following.watch_a_lesson(edit @current) {
+    toasts.show("Nobody is out just now. Lift a roof first.")
+  }
 }
 
-pub fn stop_following() { @current.stop_following() }
+pub fn stop_following() { following.stop(edit @current) }
 
 pub fn separate() {
   if not @current.separate_followed() { toasts.show("There's no pair together to separate.") }
@@ -148,7 +152,7 @@ pub fn switch_pair() {
   if not @current.switch_followed() { toasts.show("There's no pair to switch.") }
 }
 
-pub fn move_view(motion: Motion) { @current.move_view(motion) }
+pub fn move_view(motion: Motion) { gaze.move_view(edit @current, motion) }
 
 pub fn press_off_sand(event: PointerEvent) { @hand.press_off_sand(edit @current, event) }
 

@@ -4,6 +4,7 @@ import /site/src/draw/ants
 import /site/src/draw/lessons { Lessons }
 import /site/src/draw/marks { Marks }
 import /site/src/rules/units { AntId, head_count }
+import /site/src/viewer/following
 import /site/src/viewer/picking { Subject }
 import /site/src/viewer/session { Session, session_on }
 import /site/src/viewer/story { Story, name_of }
@@ -335,8 +336,8 @@ fn tap_every_bud(world: World) {
       // An ant who's walking over a bud would be tapped first.
       if walkers.any(at => (at - branch.bud).length() < 3) { continue }
       _ = session.tap(vec2(2000, 2000) + branch.bud * session.camera.scale())
-      card = session.card() else panic("a tapped bud shows no card")
-      expect card.name == name_of(branch.ant) and session.spotlit_family() == family.id
+      card = following.card(session) else panic("a tapped bud shows no card")
+      expect card.name == name_of(branch.ant) and following.spotlit_family(session) == family.id
       expect card.kin is some(kin)
         and kin.family == family.name
         and (kin.pigment, kin.pupils, kin.heirs) == (family.pigment, branch.pupils, branch.heirs)

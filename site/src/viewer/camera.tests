@@ -1,6 +1,8 @@
 // An ant is followed in windows of all shapes, and looked for at every frame.
 import /site/src/rules/units { AntId }
 import /site/src/sim/world { hurried_world }
+import ./following
+import ./gaze
 import ./picking { Subject }
 import ./session { Session, Speed }
 
@@ -74,7 +76,7 @@ fn Watcher.change(edit self, change: Change) {
   match change {
     :set_speed(speed) => (@session.speed, @session.is_paused) = (speed, false)
     :pause => @session.is_paused = true
-    :zoom(x, y, tenths) => @session.move_view(Motion {
+    :zoom(x, y, tenths) => gaze.move_view(edit @session, Motion {
       x: F64(@layout.window.x) * F64(x) / 255.0,
       y: F64(@layout.window.y) * F64(y) / 255.0,
       scale: F64(tenths) / 10.0 + 0.01,
@@ -123,10 +125,11 @@ test "on a phone, Pimetette stays in sight for a minute, as her card grows" {
   layout = each(Layout.phone, Layout.short_phone, Layout.on_its_side)
   var seen = Watcher { session: Session.opening(vec2(390, 760)), layout }
   seen.session.camera.window = layout.window
-  expect seen.session.watch_a_lesson() and seen.session.card()?.name == "Pimetette"
+  expect following.watch_a_lesson(edit seen.session)
+    and following.card(seen.session)?.name == "Pimetette"
   for _ in 0..60 {
     seen.card_bottom =
-      min(if seen.session.card()?.kin is none { 147 } else { 250 }, layout.lowest_card)
+      min(if following.card(seen.session)?.kin is none { 147 } else { 250 }, layout.lowest_card)
     seen.watch(frames: 60, frame_rate: 60)
   }
 }
@@ -143,10 +146,10 @@ fn past_the_edge(layout: Layout) -> Watcher {
 test "a view that's past an edge stays where it's panned to, and can't be panned farther out" {
   var seen = past_the_edge(each(Layout.phone, Layout.wide))
   before = seen.point()
-  seen.session.move_view(Motion { x: 0.0, y: 0.0, dx: 50.0, dy: 50.0 })
+  gaze.move_view(edit seen.session, Motion { x: 0.0, y: 0.0, dx: 50.0, dy: 50.0 })
   expect (seen.point() - before).length() < 0.01
 
-  seen.session.move_view(Motion { x: 0.0, y: 0.0, dx: -5.0, dy: -5.0 })
+  gaze.move_view(edit seen.session, Motion { x: 0.0, y: 0.0, dx: -5.0, dy: -5.0 })
   seen.session.advance(3)
   expect 4.99 < (seen.point() - before).length() < 7.1
 }
@@ -154,10 +157,10 @@ test "a view that's past an edge stays where it's panned to, and can't be panned
 test "all of the sand shows again once she's let go, or the view is zoomed right out" {
   var seen = past_the_edge(each(Layout.phone, Layout.wide))
   match each(0, 1, 2) {
-    0 => seen.session.stop_following()
+    0 => following.stop(edit seen.session)
     1 => _ = seen.session.tap(seen.point() + vec2(25, 5))
     else => for motion in [Motion { x: 0.0, y: 0.0 }, Motion { x: 0.0, y: 0.0, scale: 0.0 }] {
-      seen.session.move_view(motion)
+      gaze.move_view(edit seen.session, motion)
     }
   }
 

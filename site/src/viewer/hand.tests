@@ -1,6 +1,7 @@
 // Touches that are drawn at random, as the page would report them.
 import /site/src/sim/places { old_oak, thyme }
 import /site/src/sim/world { World }
+import ./following
 import ./session { pixel_at, session_on }
 
 // `now` is in milliseconds, and `points` has the fingers that are down.
@@ -178,10 +179,10 @@ test "a stroke that's canceled while it's held back changes nothing" {
   expect screen.session.world == before and screen.session.grip is none
 }
 
-fn following() -> Screen {
+fn following_an_ant() -> Screen {
   var screen = looking_back()
   screen.session.go_to(1)
-  expect screen.session.watch_a_lesson()
+  expect following.watch_a_lesson(edit screen.session)
   screen.wait(4000)
   screen
 }
@@ -194,7 +195,7 @@ test "two fingers take the view from an ant just when they've moved more than th
   slides: Slides,
   last_slide: Shift,
 ) {
-  var screen = following(), is_pan = false
+  var screen = following_an_ant(), is_pan = false
   followed = copy screen.session.followed
   (first, second) = (vec2(364, 220), vec2(364.5, 220) + pixels(apart))
   screen.press(1, first)

@@ -3,6 +3,7 @@ import shading { vec2 }
 import /site/src/sim/census { Census }
 import /site/src/sim/families { Lineage }
 import /site/src/sim/places { far_corner, old_oak, thyme }
+import ./following
 import ./logbook { Sample }
 import ./picking { Subject }
 import ./report { ending_of, minutes_and_seconds, rows_of }
@@ -141,26 +142,26 @@ test "a tapped bud's card tells only what had happened by the stop, and in this 
     bud: Lineage { family: 0, branch: last },
   }
 
-  told = session.card() else panic("she's followed")
+  told = following.card(session) else panic("she's followed")
   expect told.kin is some(kin) and kin.family == "Madder" and kin.teachers.size > 0
 
   for time in ["0:00", "1:00"] {
     choose(edit session, time)
-    expect session.card() is some(card)
+    expect following.card(session) is some(card)
       and (card.name, card.doing, card.landmarks) == (told.name, "Waiting to be shown the way.", 0)
       and card.kin is none
-    expect session.spotlit_place() is none
+    expect following.spotlit_place(session) is none
   }
 
   return_to_present(edit session)
-  expect session.card() == told
+  expect following.card(session) == told
 
   choose(edit session, "1:00")
   session.world.temperament.quorum = 30
   drag(edit session, old_oak, vec2(-100, 10))
   while session.world.tree.families[0].branches.size <= last { play_for(edit session, 1) }
   expect session.world.tree.families[0].branches[last].ant != family.branches[last].ant
-  expect session.spotlit_place() != Lineage { family: 0, branch: last }
+  expect following.spotlit_place(session) != Lineage { family: 0, branch: last }
 }
 
 test "a long move keeps its start and its latest 40 stops" {

@@ -2,14 +2,15 @@
 // has been moved.
 import shading { Vec2, vec2 }
 import /site/src/sim/body { ticks }
+import ./following
 import ./session { Session, drag, open_session, pixel_at, play_ticks }
 
 fn tap_ant(edit session: Session, name: Str, near: Vec2) {
-  expect session.tap(pixel_at(near)) is none and session.card()?.name == name
+  expect session.tap(pixel_at(near)) is none and following.card(session)?.name == name
 }
 
 fn card(session: Session) -> (Text, Int) {
-  story = session.card() else panic("somebody is followed")
+  story = following.card(session) else panic("somebody is followed")
   (story.doing, story.landmarks)
 }
 

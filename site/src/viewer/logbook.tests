@@ -1,6 +1,7 @@
 // What the notebook's rows say.
 import shading { vec2 }
 import /site/src/sim/places { old_oak, thyme }
+import ./following
 import ./report { rows_of }
 import ./session {
   Session, drag, open_session, pixel_at, play_for, play_to_end, put_cursor_on, session_on,
@@ -52,7 +53,7 @@ test "a row says that the viewer meddled once they've changed an ant, a pebble o
     :lift_roof => expect session.tap(pixel_at(thyme)) is none
     :replace_roof => expect session.tap(pixel_at(old_oak)) is none
     :gust => expect session.gust()
-    :separate => expect session.watch_a_lesson() and session.separate_followed()
+    :separate => expect following.watch_a_lesson(edit session) and session.separate_followed()
   }
 
   expect rows_of(session.history.logbook).map(row => row.meddled) == ["Yes"]

@@ -4,11 +4,16 @@ import /site/src/rules/units { AntId, head_count }
 import /site/src/sim/families { Lineage }
 import /site/src/sim/nests { NestId }
 import /site/src/sim/world { World }
+import ./camera { Camera }
 
 pub type Target = sand | pebble(Size) | nest(NestId)
 
-// `slack` is how far the pointer may miss a small thing, in the world's units.
-pub fn target_at(world: World, at: Vec2, slack: F32) -> Target {
+// The pointer may miss a small thing by a few pixels. This is how far that is in the world's units.
+fn slack_for(camera: Camera) -> F32 { 5 / camera.scale() }
+
+// `point` is in CSS pixels, here and in `ant_at`.
+pub fn target_at(world: World, camera: Camera, point: Vec2) -> Target {
+  (at, slack) = (camera.to_world(point), slack_for(camera))
   if world.terrain.nest_at(at) is some(nest) { return :nest(nest) }
 
   // In a heap, the last pebble is the one that's drawn on top.
@@ -23,7 +28,8 @@ pub data Subject { ant: AntId, bud: Lineage? = none }
 
 // The nearest ant who's up and about outside the nests. Failing that, a bud of the tree stands for
 // its ant.
-pub fn ant_at(world: World, at: Vec2, slack: F32) -> Subject? {
+pub fn ant_at(world: World, camera: Camera, point: Vec2) -> Subject? {
+  (at, slack) = (camera.to_world(point), slack_for(camera))
   if world.terrain.nest_at(at) is not none { return none }
   var nearest: AntId? = none, least = 2 + slack
   for id in 0..head_count {

@@ -3,15 +3,15 @@ import shading { Vec2, vec2 }
 import extra/gestures { Motion }
 import /site/src/sim/body { tick_seconds, ticks }
 import /site/src/sim/brushing
-import /site/src/sim/families { Lineage }
 import /site/src/sim/moves
 import /site/src/sim/switching
 import /site/src/sim/world { World }
 import ./camera { Camera }
 import ./cursor { Cursor }
+import ./following
+import ./gaze { Gaze }
 import ./history { History }
 import ./picking { Subject, Target }
-import ./story { Story }
 
 // The page opens in the middle of a move, when there's already a tree to see.
 const head_start = ticks(210)
@@ -29,9 +29,6 @@ pub type Grip = pebble(id: Size, offset: Vec2) | brush | view
 
 // A straight part of a drag. It's in the world's units, so it stays put if the view moves on.
 pub data Leg { grip: Grip, from: Vec2, to: Vec2 }
-
-// The camera is left to the viewer, or keeps up with the ant that's followed, or shows everything.
-pub type Gaze = free | tracking(zoom: F32) | overview
 
 // `pointer` is in CSS pixels. `between` is the part of a tick that has passed since the last.
 pub data Session {
@@ -111,7 +108,7 @@ fn Session.step(edit self) {
 // Returns true if it has paused, because a second or later try has just ended.
 pub fn Session.advance(edit self, seconds: F32) -> ignorable Bool {
   var has_paused = false
-  was_at = @followed_place()
+  was_at = following.place(self)
   if not @is_paused { @between += seconds * F32(@speed.times) / tick_seconds }
   while @between >= 1 {
     // A brush that's held still goes on keeping ants away.
@@ -121,17 +118,9 @@ pub fn Session.advance(edit self, seconds: F32) -> ignorable Bool {
     if @has_just_ended_a_later_try() { (has_paused, @is_paused, @between) = (true, true, 0) }
   }
 
-  match (@gaze, was_at, @followed_place()) {
-    (:overview, _, _) => @camera.glide(Vec2.zero(), 1, seconds)
-    (:tracking(zoom), some(from), some(to)) =>
-      @camera.keep_up(from, to, zoom, seconds, speed: F32(@speed.times))
-    else => if @followed is none { @camera.settle(seconds) }
-  }
-
+  gaze.advance(edit self, was_at, seconds)
   has_paused
 }
-
-fn Session.followed_place(self) -> Vec2? { @world.bodies[(try @followed).ant].place(@between) }
 
 fn Session.has_just_ended_a_later_try(self) -> Bool {
   @world.record.current.ended == @world.now
@@ -139,54 +128,11 @@ fn Session.has_just_ended_a_later_try(self) -> Bool {
     and current.nth > 1
 }
 
-// A key, a wheel or a mouse either zooms or pans.
-pub fn Session.move_view(edit self, motion: Motion) {
-  @follow_motion(motion, is_pan: motion.scale == 1.0)
-}
-
 // Fingers do some of each at once.
 pub fn Session.pinch(edit self, motion: Motion, is_pan: Bool) {
   @grip = :view
-  @follow_motion(motion, is_pan)
+  gaze.move_view(edit self, motion, is_pan: is_pan)
 }
-
-// Zooming goes on tracking an ant, but panning takes the camera back.
-fn Session.follow_motion(edit self, motion: Motion, is_pan: Bool) {
-  claim identical(self, Session { ..old self, camera: @camera, gaze: @gaze })
-
-  @camera.follow(motion)
-  @gaze = if @gaze is :tracking(_) and not is_pan { :tracking(@camera.zoom) } else { :free }
-}
-
-// Returns false if every ant is resting.
-pub fn Session.watch_a_lesson(edit self) -> Bool {
-  ant = picking.ant_worth_watching(@world, except: @followed?.ant) else return false
-  @followed = Subject { ant }
-  @gaze = :tracking(@camera.close_up())
-  true
-}
-
-// A bud that was tapped is shown in place of its ant's latest, until its family fades. At an
-// earlier stop it may not have grown yet, and in another try its place may be another ant's.
-fn Session.tapped_bud(self) -> Lineage? {
-  subject = try @followed
-  bud = try subject.bud
-  family = try @world.tree.family_of(bud)
-  is_hers = family.branches.get(bud.branch)?.ant == subject.ant
-  if is_hers and family.retired is none { bud } else { none }
-}
-
-// What the card says of the ant who's followed.
-pub fn Session.card(self) -> Story? { Story.of(@world, (try @followed).ant, bud: @tapped_bud()) }
-
-// The line and the family of the ant who's followed stand out from the others.
-pub fn Session.spotlit_place(self) -> Lineage? {
-  @tapped_bud() else @world.lineage_shown((try @followed).ant)
-}
-
-pub fn Session.spotlit_family(self) -> Int? { @spotlit_place()?.family }
-
-pub fn Session.stop_following(edit self) { (@followed, @gaze) = (none, :overview) }
 
 // Returns false if there's no pair together to separate.
 pub fn Session.separate_followed(edit self) -> ignorable Bool {
@@ -238,18 +184,15 @@ pub fn Session.held(self) -> Grip? {
 
 // What's under that one.
 pub fn Session.target(self) -> Target? {
-  picking.target_at(@world, @camera.to_world(try (@pointer else @shown_cursor())), @slack())
+  picking.target_at(@world, @camera, try (@pointer else @shown_cursor()))
 }
-
-// The pointer may miss a small thing by a few pixels.
-fn Session.slack(self) -> F32 { 5 / @camera.scale() }
 
 // This is called once the pointer has moved too far for its press to be a tap.
 pub fn Session.drag(edit self, motion: Motion, moves_view: Bool) {
   @pointer = vec2(F32(motion.x), F32(motion.y))
   if moves_view or motion.pointer_count > 1 or @grip is some(:view) {
     @grip = :view
-    @move_view(motion)
+    gaze.move_view(edit self, motion)
   } else {
     @drag_along(@leg_of(motion, @grip))
   }
@@ -281,18 +224,15 @@ fn Session.pull(edit self, grip: Grip, from: Vec2, to: Vec2) {
 }
 
 fn Session.grip_at(self, point: Vec2) -> Grip {
-  at = @camera.to_world(point)
-  :pebble(id) = picking.target_at(@world, at, @slack()) else return :brush
-  :pebble(id, at - @world.terrain.pebbles.all[id].at)
+  :pebble(id) = picking.target_at(@world, @camera, point) else return :brush
+  :pebble(id, @camera.to_world(point) - @world.terrain.pebbles.all[id].at)
 }
 
 pub type Refusal = last_roof
 
 pub fn Session.tap(edit self, point: Vec2) -> Refusal? {
-  at = @camera.to_world(point)
-  :nest(id) = picking.target_at(@world, at, @slack()) else {
-    @followed = picking.ant_at(@world, at, @slack())
-    @gaze = :tracking(@camera.zoom)
+  :nest(id) = picking.target_at(@world, @camera, point) else {
+    following.choose_at(edit self, point)
     return none
   }
 
@@ -362,7 +302,7 @@ fn Session.shift_cursor(edit self, shift: Vec2) {
   from = @cursor_place()
   beyond = @cursor.shift_within(@camera.window, shift)
   if beyond != Vec2.zero() {
-    @move_view(Motion { x: 0.0, y: 0.0, dx: F64(-beyond.x), dy: F64(-beyond.y) })
+    gaze.move_view(edit self, Motion { x: 0.0, y: 0.0, dx: F64(-beyond.x), dy: F64(-beyond.y) })
   }
 
   if @cursor.grip is some(grip) { @pull(grip, from, @cursor_place()) }

@@ -1,5 +1,3 @@
-import /site/src/rules/units { AntId }
-import /site/src/sim/course { Course }
 import /site/src/sim/places { clover, old_oak, thyme }
 import /site/src/sim/world { hurried_world, moving_world }
 import ./hints
@@ -82,34 +80,6 @@ test "a tap or a gust moves a roof at once while paused, and otherwise over abou
   expect session.world.terrain.nest(:old_oak).openness == if is_paused { 0 } else { 1 }
 }
 
-test "the camera keeps up with the pupil who's watched, and draws back when she's let go" {
-  var session = session_on(moving_world(seconds: 40))
-  expect session.watch_a_lesson()
-  for _ in 0..180 { session.advance(1.0 / 60.0) }
-  pupil = session.followed?.ant else panic("somebody is followed")
-  expect session.world.colony.ants[pupil].tie is :following(_)
-  expect (session.camera.rectangle().size.y - 46).abs() < 1
-    and session.world.bodies[pupil].is_near(session.camera.center, 5)
-
-  session.stop_following()
-  for _ in 0..180 { session.advance(1.0 / 60.0) }
-  expect session.camera.zoom < 1.01
-}
-
-test "there's no lesson to watch in a colony at rest" {
-  var session = session_on(World.new(1))
-  expect not session.watch_a_lesson() and session.followed is none
-}
-
-test "the only ant who's out can be watched again" {
-  var session = session_on(moving_world(seconds: 0))
-  while session.world.busy_ants().is_empty() { session.world.step() }
-  [scout] = session.world.busy_ants() else panic("scouts leave one at a time")
-  for _ in 0..2 {
-    expect session.watch_a_lesson() and session.followed?.ant == scout
-  }
-}
-
 test "a brush that's held still keeps ants off its spot, until it's let go" {
   var session = session_on(moving_world(seconds: 5))
   session.drag(stroke(old_oak, old_oak), moves_view: false)
@@ -119,42 +89,6 @@ test "a brush that's held still keeps ants off its spot, until it's let go" {
   session.grip = none
   for _ in 0..300 { session.advance(1.0 / 30.0) }
   expect session.world.bodies.count(one => one.is_near(old_oak, 4)) > 10
-}
-
-test "tapping a bud follows the ant whose branch it ends" {
-  var session = session_on(moving_world(seconds: 100)), tapped = 0
-  buds = session.world.tree.families.values().flat_map(family => family.branches)
-  for branch in buds {
-    // An ant who's walking over a bud would be tapped first.
-    if session.world.bodies.any(one => one.is_near(branch.bud, 5)) { continue }
-    _ = session.tap(pixel_at(branch.bud))
-    expect session.followed?.ant == branch.ant
-    tapped += 1
-  }
-
-  expect tapped > 10
-}
-
-test "of two buds on the same spot, a tap finds the one that's drawn on top" {
-  var session = session_on(World.new(1))
-  course = Course { start: vec2(-100, 0), end: vec2(100, 0) }
-  for scout in [AntId(7), 8] {
-    _ = session.world.tree.found(scout, [course.start, course.end], :thyme, course, 0)
-  }
-
-  _ = session.tap(pixel_at(vec2(-66, 0)))
-  expect session.followed?.ant == 8
-}
-
-test "the card tells of a tapped bud until its family fades, and then of its ant as she is" {
-  var session = session_on(moving_world(seconds: 100))
-  founder = copy session.world.tree.families.values()[0].branches[0].ant
-  session.followed = Subject { ant: founder, bud: Lineage { family: 0, branch: 0 } }
-  session.world.bodies[founder].lineage = none
-  expect session.card()?.kin is not none and session.spotlit_family() == 0
-
-  session.world.tree.retire_all_but(Set(), session.world.now)
-  expect session.card()?.kin is none and session.spotlit_family() is none
 }
 
 pub fn drag(edit session: Session, from: Vec2, to: Vec2) {
@@ -177,7 +111,7 @@ test "the cursor goes as far at any frame rate" {
 
 test "at any zoom, the cursor gets to each corner of the sand, and is in view there" {
   var session = session_on(World.new(1))
-  session.move_view(Motion { x: 100.0, y: 100.0, scale: each(1.0, 3.0, 12.0) })
+  gaze.move_view(edit session, Motion { x: 100.0, y: 100.0, scale: each(1.0, 3.0, 12.0) })
   for way in [vec2(-1, -1), vec2(1, -1), vec2(1, 1), vec2(-1, 1)] {
     hold_key(edit session, way, 60)
     point = session.cursor_point()
@@ -196,7 +130,7 @@ test "a pebble stays with the cursor as the view moves, until the pebbles are pu
   put_cursor_on(edit session, first.all[3].at)
   session.toggle_cursor_drag()
   put_cursor_on(edit session, Vec2.zero())
-  session.move_view(Motion { x: 364.0, y: 220.0, dx: 80.0, scale: 4.0 })
+  gaze.move_view(edit session, Motion { x: 364.0, y: 220.0, dx: 80.0, scale: 4.0 })
   session.steer_cursor(0.0)
   expect session.cursor_place().x < -9
   expect (session.world.terrain.pebbles.all[3].at - session.cursor_place()).length() < 0.01
@@ -228,7 +162,10 @@ test "whatever a pointer does, the cursor does with the same result and the same
 ) {
   set_time_limit(120s)
   var by_keys = session_on(hurried_world(seconds: 80))
-  if is_zoomed { by_keys.move_view(Motion { x: 100.0, y: 220.0, scale: 2.0 }) }
+  if is_zoomed {
+    gaze.move_view(edit by_keys, Motion { x: 100.0, y: 220.0, scale: 2.0 })
+  }
+
   by_keys.use_cursor()
 
   var point = window / 2, by_pointer = Session { ..by_keys, pointer: point, cursor: Cursor {} }

@@ -1,6 +1,7 @@
 // What becomes of the opening screen's pairs when they're switched, on a session with no page.
 import /site/src/rules/units { AntId }
 import /site/src/sim/census { Census }
+import ./following
 import ./picking { Subject }
 import ./session { Session, open_session, play_for, play_to_end, summary }
 import ./story { Story, ant_named }
@@ -83,7 +84,7 @@ test "a switch at an earlier stop begins a new try, and leaves that stop as it w
   var session = open_session()
   session.go_to(8)
   (stop, lessons) = (copy session.world, Census.of(session.world).in_lessons)
-  expect session.watch_a_lesson() and session.switch_followed() and session.is_paused
+  expect following.watch_a_lesson(edit session) and session.switch_followed() and session.is_paused
   expect summary(session) == ["1 try 2: 2:00 so far, 8, Yes", "1: left at 3:30, 8, No"]
   expect Census.of(session.world).in_lessons == lessons - 2
 

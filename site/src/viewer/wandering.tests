@@ -9,6 +9,7 @@ import /site/src/sim/census { Census }
 import /site/src/sim/moves { Move }
 import /site/src/sim/nests { NestId }
 import /site/src/sim/world { Temperament, World }
+import ./following
 import ./logbook { Sample }
 import ./report { Row, rows_of }
 import ./session { Session, drag, pixel_at, put_cursor_on, session_on }
@@ -139,7 +140,7 @@ fn Model.check(self, session: Session) {
   if @chosen is some(stop) { expect are_alike(session.world, @stops[stop].1) }
 
   // A panic in either would stop the page's frames, or blank the card.
-  expect (session.card() is none) == (session.followed is none)
+  expect (following.card(session) is none) == (session.followed is none)
   expect Marks.of(session).rings.all(ring => ring.at.length() < 220)
 }
 
@@ -158,8 +159,8 @@ fn meddle(edit session: Session, edit rng: Rng) {
       put_cursor_on(edit session, any_place(edit rng))
       session.toggle_cursor_drag()
     }
-    4 => if session.watch_a_lesson() { session.separate_followed() }
-    5 => if session.watch_a_lesson() { session.switch_followed() }
+    4 => if following.watch_a_lesson(edit session) { session.separate_followed() }
+    5 => if following.watch_a_lesson(edit session) { session.switch_followed() }
     6 => _ = session.gust()
     else => session.put_pebbles_back()
   }
