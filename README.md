@@ -106,7 +106,7 @@ and would panic: that a guide who reaches a resting ant can pair with her, that 
 in the tree, that only a guide looks for a landmark, that some nest has a roof, and some indexes.
 
 sim/observer.tests and sim/genealogist.tests check the ants' bodies and the tree against these rules at
-every tick. sim/meddling.tests runs them while a viewer brushes, separates and switches pairs from the card,
+every tick. sim/meddler.tests runs them while a viewer brushes, separates and switches pairs from the card,
 nudges, heaps and puts back pebbles, lifts roofs, presses Gust, and changes the wind and the sliders at
 random. That starts from eight stages of three moves, and also goes on all through three moves on other
 sand, wide and tall. sim/noticing.tests keeps every step of every ant, and measures each new landmark

@@ -18,6 +18,7 @@ import ./sim/route
 import ./sim/switching
 import ./sim/terrain { Terrain }
 import ./sim/world { World }
+import ./viewer/meddling
 import ./viewer/session { Session }
 
 // Whatever the viewer does, an ant's landmarks come only from these functions, each of which claims
@@ -43,14 +44,14 @@ claim never uses World.skip_ahead
 claim never uses World.step except [Session.step]
 
 // The viewer meddles only through these, each of which tells the history if anything has changed.
-claim never uses brushing.sweep except [Session.pull]
-claim never uses World.move_pebble except [Session.pull]
-claim never uses World.put_pebbles_back except [Session.put_pebbles_back]
-claim never uses brushing.separate except [Session.separate_followed]
-claim never uses switching.switch_pair except [Session.switch_followed]
-claim never uses moves.gust except [Session.gust, moves.review]
-claim never uses World.lift_roof except [Session.tap, moves.gust]
-claim never uses World.replace_roof except [Session.tap, moves.gust]
+claim never uses brushing.sweep except [meddling.pull]
+claim never uses World.move_pebble except [meddling.pull]
+claim never uses World.put_pebbles_back except [meddling.put_pebbles_back]
+claim never uses brushing.separate except [meddling.separate_followed]
+claim never uses switching.switch_pair except [meddling.switch_followed]
+claim never uses moves.gust except [meddling.gust, moves.review]
+claim never uses World.lift_roof except [meddling.tap, moves.gust]
+claim never uses World.replace_roof except [meddling.tap, moves.gust]
 
 view Page() {
   var shows_notebook = false

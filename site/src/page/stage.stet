@@ -16,8 +16,9 @@ import /site/src/viewer/following
 import /site/src/viewer/gaze
 import /site/src/viewer/hand { Hand }
 import /site/src/viewer/hints
+import /site/src/viewer/meddling { Refusal }
 import /site/src/viewer/report
-import /site/src/viewer/session { Refusal, Session, Speed }
+import /site/src/viewer/session { Session, Speed }
 
 pub var current = first_session()
 var hand = Hand()
@@ -128,10 +129,10 @@ fn note_jump() {
   @hand = Hand()
 }
 
-pub fn put_pebbles_back() { @current.put_pebbles_back() }
+pub fn put_pebbles_back() { meddling.put_pebbles_back(edit @current) }
 
 pub fn gust() {
-  if not @current.gust() {
+  if not meddling.gust(edit @current) {
     toasts.show("There's no crowded nest with a roof to blow off.")
   }
 }
@@ -145,11 +146,13 @@ pub fn watch_a_lesson() {
 pub fn stop_following() { following.stop(edit @current) }
 
 pub fn separate() {
-  if not @current.separate_followed() { toasts.show("There's no pair together to separate.") }
+  if not meddling.separate_followed(edit @current) {
+    toasts.show("There's no pair together to separate.")
+  }
 }
 
 pub fn switch_pair() {
-  if not @current.switch_followed() { toasts.show("There's no pair to switch.") }
+  if not meddling.switch_followed(edit @current) { toasts.show("There's no pair to switch.") }
 }
 
 pub fn move_view(motion: Motion) { gaze.move_view(edit @current, motion) }

@@ -1,5 +1,5 @@
 // Checks that watch the ants' bodies at every tick, as an observer with a ruler would. They cover
-// what the proofs leave out, and meddling.tests runs them while a viewer meddles.
+// what the proofs leave out, and meddler.tests runs them while a viewer meddles.
 import shading { Vec2, vec2 }
 import /site/src/rules/ant { Ant }
 import /site/src/rules/helpers { Meeting }

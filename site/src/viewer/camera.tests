@@ -3,6 +3,7 @@ import /site/src/rules/units { AntId }
 import /site/src/sim/world { hurried_world }
 import ./following
 import ./gaze
+import ./meddling
 import ./picking { Subject }
 import ./session { Session, Speed }
 
@@ -158,7 +159,7 @@ test "all of the sand shows again once she's let go, or the view is zoomed right
   var seen = past_the_edge(each(Layout.phone, Layout.wide))
   match each(0, 1, 2) {
     0 => following.stop(edit seen.session)
-    1 => _ = seen.session.tap(seen.point() + vec2(25, 5))
+    1 => _ = meddling.tap(edit seen.session, seen.point() + vec2(25, 5))
     else => for motion in [Motion { x: 0.0, y: 0.0 }, Motion { x: 0.0, y: 0.0, scale: 0.0 }] {
       gaze.move_view(edit seen.session, motion)
     }

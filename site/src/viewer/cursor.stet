@@ -1,6 +1,6 @@
 // The keyboard's cursor, and how held keys move it.
 import shading { Vec2 }
-import ./session { Grip }
+import ./meddling { Grip }
 
 // Its middle keeps this many pixels from the window's edge.
 const inset: F32 = 8

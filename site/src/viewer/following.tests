@@ -2,6 +2,7 @@ import shading { vec2 }
 import /site/src/rules/units { AntId }
 import /site/src/sim/course { Course }
 import /site/src/sim/world { World, moving_world }
+import ./meddling
 import ./session { pixel_at, session_on }
 
 test "the camera keeps up with the pupil who's watched, and draws back when she's let go" {
@@ -38,7 +39,7 @@ test "tapping a bud follows the ant whose branch it ends" {
   for branch in buds {
     // An ant who's walking over a bud would be tapped first.
     if session.world.bodies.any(one => one.is_near(branch.bud, 5)) { continue }
-    _ = session.tap(pixel_at(branch.bud))
+    _ = meddling.tap(edit session, pixel_at(branch.bud))
     expect session.followed?.ant == branch.ant
     tapped += 1
   }
@@ -53,7 +54,7 @@ test "of two buds on the same spot, a tap finds the one that's drawn on top" {
     _ = session.world.tree.found(scout, [course.start, course.end], :thyme, course, 0)
   }
 
-  _ = session.tap(pixel_at(vec2(-66, 0)))
+  _ = meddling.tap(edit session, pixel_at(vec2(-66, 0)))
   expect session.followed?.ant == 8
 }
 

@@ -3,7 +3,8 @@
 import shading { Vec2, vec2 }
 import extra/gestures { Pointers }
 import ./fingers { Fingers }
-import ./session { Leg, Refusal, Session }
+import ./meddling { Refusal }
+import ./session { Leg, Session }
 
 // A second finger that lands this soon after the first makes the whole touch a pinch.
 const pinch_delay = 300.0
@@ -126,7 +127,7 @@ pub fn Hand.lift(edit self, edit session: Session, event: PointerEvent) -> Refus
   @fingers.leave(event.id)
   is_tap = @pointers.lift(event) and @intent is :drag
   if @pointers.count() == 0 { session.grip = none }
-  if is_tap { session.tap(point_of(event)) } else { none }
+  if is_tap { meddling.tap(edit session, point_of(event)) } else { none }
 }
 
 // A stroke that the browser takes away while it's held back never shows.

@@ -16,7 +16,7 @@ data Screen {
 // Paused at the start of a move that has since gone on, so that any meddling would begin a try.
 fn looking_back() -> Screen {
   var session = session_on(World.new(1))
-  expect session.gust()
+  expect meddling.gust(edit session)
   session.advance(1)
   session.go_to(0)
   Screen { session }

@@ -5,6 +5,7 @@ import /site/src/sim/families { Lineage }
 import /site/src/sim/places { far_corner, old_oak, thyme }
 import ./following
 import ./logbook { Sample }
+import ./meddling
 import ./picking { Subject }
 import ./report { ending_of, minutes_and_seconds, rows_of }
 import ./session {
@@ -85,7 +86,7 @@ test "a stop has the pebbles and roofs of its time, and only a change there begi
   opening = copy session.world
   pebble = opening.terrain.pebbles.nearest(vec2(-68, -31))
   drag(edit session, pebble.at, far_corner)
-  expect session.tap(pixel_at(thyme)) is none
+  expect meddling.tap(edit session, pixel_at(thyme)) is none
   expect times_of(session) == every_15_seconds(0, 210) + ["3:30"]
   play_for(edit session, 20)
   expect summary(session) == ["1: 3:50 so far, 8, Yes"]
@@ -99,17 +100,17 @@ test "a stop has the pebbles and roofs of its time, and only a change there begi
   expect session.world.terrain == opening.terrain and session.world.tree.families.size == 12
 
   drag(edit session, vec2(-60, 97), vec2(60, 97))
-  session.put_pebbles_back()
-  expect not session.gust() and not session.separate_followed()
+  meddling.put_pebbles_back(edit session)
+  expect not meddling.gust(edit session) and not meddling.separate_followed(edit session)
   leader =
     session.world.colony.ants.find_where(ant => ant.tie is :leading(_, 0)) else panic("some do")
-  expect session.tap(pixel_at(session.world.bodies[leader].at)) is none
+  expect meddling.tap(edit session, pixel_at(session.world.bodies[leader].at)) is none
   expect summary(session) == ["1: 3:50 so far, 8, Yes"]
 
   var played = copy session
   play_for(edit played, 1)
   expect summary(played) == ["1 try 2: 2:01 so far, 8, No", "1: left at 3:50, 8, Yes"]
-  expect session.separate_followed()
+  expect meddling.separate_followed(edit session)
   expect summary(session) == ["1 try 2: 2:00 so far, 8, Yes", "1: left at 3:50, 8, Yes"]
 }
 

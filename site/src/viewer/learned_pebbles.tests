@@ -3,10 +3,12 @@
 import shading { Vec2, vec2 }
 import /site/src/sim/body { ticks }
 import ./following
+import ./meddling
 import ./session { Session, drag, open_session, pixel_at, play_ticks }
 
 fn tap_ant(edit session: Session, name: Str, near: Vec2) {
-  expect session.tap(pixel_at(near)) is none and following.card(session)?.name == name
+  expect meddling.tap(edit session, pixel_at(near)) is none
+    and following.card(session)?.name == name
 }
 
 fn card(session: Session) -> (Text, Int) {
@@ -20,7 +22,7 @@ test "a passenger who's set down and given up on doesn't learn a pebble that she
   session.world.temperament.patience = ticks(2)
   tap_ant(edit session, "Galovette", vec2(-73, -37))
   play_ticks(edit session, 200)
-  expect session.switch_followed() and session.separate_followed()
+  expect meddling.switch_followed(edit session) and meddling.separate_followed(edit session)
   play_ticks(edit session, 66)
   expect card(session) == ("Scouting for a new nest.", 0)
 }
@@ -30,7 +32,7 @@ test "a pupil keeps her landmarks when she's thrown, but doesn't learn the pebbl
   var session = open_session()
   session.world.temperament.patience = ticks(2)
   tap_ant(edit session, "Ideta", vec2(94, 41))
-  expect card(session).1 == 7 and session.separate_followed()
+  expect card(session).1 == 7 and meddling.separate_followed(edit session)
   play_ticks(edit session, 75)
   expect card(session) == ("Scouting for a new nest.", 7)
 }

@@ -2,6 +2,7 @@
 import shading { vec2 }
 import /site/src/sim/places { old_oak, thyme }
 import ./following
+import ./meddling
 import ./report { rows_of }
 import ./session {
   Session, drag, open_session, pixel_at, play_for, play_to_end, put_cursor_on, session_on,
@@ -30,7 +31,7 @@ test "each move gets a row as its roof comes off, and the latest six are kept" {
   var session = session_on(World.new(1))
   expect session.history.logbook.rows.is_empty()
   for _ in 0..7 {
-    expect session.gust()
+    expect meddling.gust(edit session)
     [row, ..] = rows_of(session.history.logbook) else panic("it has a row")
     expect (row.time, row.quorum, row.patience) == ("0:00 so far", "–", "–")
     session.world.replace_roof(:old_oak)
@@ -50,10 +51,11 @@ test "a row says that the viewer meddled once they've changed an ant, a pebble o
   match each(Deed.all) {
     :brush_ants => drag(edit session, old_oak, vec2(-120, 10))
     :move_pebble => drag(edit session, vec2(-68, -31), vec2(-68, -32))
-    :lift_roof => expect session.tap(pixel_at(thyme)) is none
-    :replace_roof => expect session.tap(pixel_at(old_oak)) is none
-    :gust => expect session.gust()
-    :separate => expect following.watch_a_lesson(edit session) and session.separate_followed()
+    :lift_roof => expect meddling.tap(edit session, pixel_at(thyme)) is none
+    :replace_roof => expect meddling.tap(edit session, pixel_at(old_oak)) is none
+    :gust => expect meddling.gust(edit session)
+    :separate =>
+      expect following.watch_a_lesson(edit session) and meddling.separate_followed(edit session)
   }
 
   expect rows_of(session.history.logbook).map(row => row.meddled) == ["Yes"]
@@ -61,7 +63,7 @@ test "a row says that the viewer meddled once they've changed an ant, a pebble o
 
 test "taking hold of a pebble anywhere doesn't move it, and isn't meddling" {
   var session = Session(World.new(1), vec2(1100, 588))
-  expect session.gust()
+  expect meddling.gust(edit session)
   for pebble in copy session.world.terrain.pebbles.all {
     put_cursor_on(edit session, pebble.at + vec2(0.7, -1.1))
     session.toggle_cursor_drag()
@@ -69,19 +71,19 @@ test "taking hold of a pebble anywhere doesn't move it, and isn't meddling" {
     session.toggle_cursor_drag()
   }
 
-  session.put_pebbles_back()
+  meddling.put_pebbles_back(edit session)
   expect rows_of(session.history.logbook).map(row => row.meddled) == ["No"]
 }
 
 test "what's done between moves isn't meddling, and nor is lifting the roof that begins one" {
   var session = session_on(World.new(1))
-  expect session.gust()
+  expect meddling.gust(edit session)
   session.world.replace_roof(:old_oak)
   play_to_end(edit session)
   drag(edit session, vec2(-68, -31), vec2(0, 0))
-  expect session.tap(pixel_at(old_oak)) is none
+  expect meddling.tap(edit session, pixel_at(old_oak)) is none
   expect rows_of(session.history.logbook).map(row => row.meddled) == ["No", "No"]
 
-  session.put_pebbles_back()
+  meddling.put_pebbles_back(edit session)
   expect rows_of(session.history.logbook).map(row => row.meddled) == ["Yes", "No"]
 }

@@ -2,15 +2,13 @@
 import shading { Vec2, vec2 }
 import extra/gestures { Motion }
 import /site/src/sim/body { tick_seconds, ticks }
-import /site/src/sim/brushing
-import /site/src/sim/moves
-import /site/src/sim/switching
 import /site/src/sim/world { World }
 import ./camera { Camera }
 import ./cursor { Cursor }
 import ./following
 import ./gaze { Gaze }
 import ./history { History }
+import ./meddling { Grip, Refusal }
 import ./picking { Subject, Target }
 
 // The page opens in the middle of a move, when there's already a tree to see.
@@ -23,9 +21,6 @@ pub table Speed | times: Int {
 }
 
 pub fn Speed.next(self) -> Speed { Speed.all[(Int(self) + 1) % Speed.all.size] }
-
-// A pebble is held by a point that's `offset` from its middle.
-pub type Grip = pebble(id: Size, offset: Vec2) | brush | view
 
 // A straight part of a drag. It's in the world's units, so it stays put if the view moves on.
 pub data Leg { grip: Grip, from: Vec2, to: Vec2 }
@@ -52,7 +47,7 @@ pub fn Session.new(world: World, window: Vec2) -> Session {
 pub fn Session.opening(window: Vec2) -> Session {
   var session = Session(World.new(1, is_tall: window.y > window.x), window)
   session.world.is_windy = true
-  _ = session.gust()
+  _ = meddling.gust(edit session)
   for _ in 0..head_start { session.step() }
   session
 }
@@ -66,25 +61,6 @@ pub fn Session.start_over(edit self, seed: u32) {
   }
 
   self = Session { ..Session(fresh, @camera.window), cursor: Cursor { ..@cursor, grip: none } }
-}
-
-// The cursor lets go of a pebble, which would otherwise jump straight back to it.
-pub fn Session.put_pebbles_back(edit self) {
-  if @cursor.grip is some(:pebble(_, _)) { @cursor.grip = none }
-  if @world.put_pebbles_back() { @history.note_meddling(@world) }
-}
-
-// Returns false if no roof has changed.
-pub fn Session.gust(edit self) -> Bool {
-  if not moves.gust(edit @world) { return false }
-  @note_roof_change()
-  true
-}
-
-// Roofs rise and fall tick by tick, and a paused world has no ticks.
-fn Session.note_roof_change(edit self) {
-  if @is_paused { @world.terrain.finish_moving_roofs() }
-  @history.note_meddling(@world)
 }
 
 // Shows the world at one of the timeline's positions.
@@ -112,7 +88,7 @@ pub fn Session.advance(edit self, seconds: F32) -> ignorable Bool {
   if not @is_paused { @between += seconds * F32(@speed.times) / tick_seconds }
   while @between >= 1 {
     // A brush that's held still goes on keeping ants away.
-    for at in @brushes() { @pull(:brush, at, at) }
+    for at in @brushes() { meddling.pull(edit self, :brush, at, at) }
     @step()
     @between -= 1
     if @has_just_ended_a_later_try() { (has_paused, @is_paused, @between) = (true, true, 0) }
@@ -132,41 +108,6 @@ fn Session.has_just_ended_a_later_try(self) -> Bool {
 pub fn Session.pinch(edit self, motion: Motion, is_pan: Bool) {
   @grip = :view
   gaze.move_view(edit self, motion, is_pan: is_pan)
-}
-
-// Returns false if there's no pair together to separate.
-pub fn Session.separate_followed(edit self) -> ignorable Bool {
-  // However often it's pressed, it leaves a pupil who's tumbling, or six units from her leader.
-  claim every pupil, was in old @world.bodies {
-    if old @world.colony.ants[pupil].tie is :following(leader)
-        and (was.tumble is not none or not was.is_near(old @world.bodies[leader].at, 6)) {
-      identical(@world.bodies[pupil], was)
-    }
-  }
-
-  claim result or identical(self, old self)
-
-  id = @followed?.ant else return false
-  if not brushing.separate(edit @world, id, @world.bodies[id].facing.perpendicular()) {
-    return false
-  }
-
-  @history.note_meddling(@world)
-  true
-}
-
-// Returns false if there's no pair together to switch.
-pub fn Session.switch_followed(edit self) -> ignorable Bool {
-  claim if result {
-    old @followed is some(subject) and switching.changes_only_pair(old @world, @world, subject.ant)
-  } else {
-    identical(self, old self)
-  }
-
-  id = @followed?.ant else return false
-  if not switching.switch_pair(edit @world, id) { return false }
-  @history.note_meddling(@world)
-  true
 }
 
 // The pointer and the cursor may each hold one.
@@ -202,48 +143,16 @@ pub fn Session.drag(edit self, motion: Motion, moves_view: Bool) {
 pub fn Session.leg_of(self, motion: Motion, grip: Grip?) -> Leg {
   to = vec2(F32(motion.x), F32(motion.y))
   from = to - vec2(F32(motion.dx), F32(motion.dy))
-  Leg { grip: grip else @grip_at(from), from: @camera.to_world(from), to: @camera.to_world(to) }
+  Leg {
+    grip: grip else meddling.grip_at(self, from),
+    from: @camera.to_world(from),
+    to: @camera.to_world(to),
+  }
 }
 
 pub fn Session.drag_along(edit self, leg: Leg) {
   @grip = leg.grip
-  @pull(leg.grip, leg.from, leg.to)
-}
-
-// What a drag does to the world, whether it's the pointer's or the cursor's.
-fn Session.pull(edit self, grip: Grip, from: Vec2, to: Vec2) {
-  has_changed = match grip {
-    // Rounding would otherwise shift a pebble that's only being held.
-    :pebble(id, offset) if to - @world.terrain.pebbles.all[id].at == offset => false
-    :pebble(id, offset) => @world.move_pebble(id, to - offset)
-    :brush => brushing.sweep(edit @world, from, to)
-    :view => false
-  }
-
-  if has_changed { @history.note_meddling(@world) }
-}
-
-fn Session.grip_at(self, point: Vec2) -> Grip {
-  :pebble(id) = picking.target_at(@world, @camera, point) else return :brush
-  :pebble(id, @camera.to_world(point) - @world.terrain.pebbles.all[id].at)
-}
-
-pub type Refusal = last_roof
-
-pub fn Session.tap(edit self, point: Vec2) -> Refusal? {
-  :nest(id) = picking.target_at(@world, @camera, point) else {
-    following.choose_at(edit self, point)
-    return none
-  }
-
-  if not @world.terrain.nest(id).has_roof {
-    @world.replace_roof(id)
-  } else if not @world.lift_roof(id) {
-    return :last_roof
-  }
-
-  @note_roof_change()
-  none
+  meddling.pull(edit self, leg.grip, leg.from, leg.to)
 }
 
 // ## The keyboard's cursor
@@ -277,13 +186,13 @@ pub fn Session.stop_pushing_cursor(edit self, key: Str, now: F64) {
 
 pub fn Session.tap_at_cursor(edit self) -> Refusal? {
   @use_cursor()
-  @tap(@cursor_point())
+  meddling.tap(edit self, @cursor_point())
 }
 
 // Takes hold of a pebble or the brush, or lets go of it.
 pub fn Session.toggle_cursor_drag(edit self) {
   @use_cursor()
-  @cursor.grip = if @cursor.grip is none { @grip_at(@cursor_point()) } else { none }
+  @cursor.grip = if @cursor.grip is none { meddling.grip_at(self, @cursor_point()) } else { none }
   @shift_cursor(Vec2.zero())
 }
 
@@ -305,5 +214,5 @@ fn Session.shift_cursor(edit self, shift: Vec2) {
     gaze.move_view(edit self, Motion { x: 0.0, y: 0.0, dx: F64(-beyond.x), dy: F64(-beyond.y) })
   }
 
-  if @cursor.grip is some(grip) { @pull(grip, from, @cursor_place()) }
+  if @cursor.grip is some(grip) { meddling.pull(edit self, grip, from, @cursor_place()) }
 }

@@ -1,4 +1,4 @@
-import /site/src/sim/places { clover, old_oak, thyme }
+import /site/src/sim/places { old_oak }
 import /site/src/sim/world { hurried_world, moving_world }
 import ./hints
 import ./report { rows_of }
@@ -60,26 +60,6 @@ test "one finger sweeps the ants, but two move the view" {
   expect session.world.bodies.any(one => one.tumble is not none) == (fingers == 1)
 }
 
-test "a tap lifts a roof or puts it back, but never takes the last" {
-  var session = session_on(moving_world(seconds: 0))
-  expect [thyme, clover, old_oak, clover].map(nest => session.tap(pixel_at(nest)))
-    == [none, :last_roof, none, none]
-  expect session.world.terrain.nests.map(nest => nest.has_roof) == [true, false, false]
-}
-
-test "a tap or a gust moves a roof at once while paused, and otherwise over about a second" {
-  is_paused = each(false, true)
-  var session = Session { ..session_on(World.new(1)), is_paused }
-  if each(false, true) { _ = session.gust() } else { _ = session.tap(pixel_at(old_oak)) }
-  expect session.world.terrain.nests.map(nest => nest.openness)
-    == if is_paused { [1, 0, 0] } else { [0, 0, 0] }
-
-  for _ in 0..45 { session.advance(tick_seconds) }
-  expect session.world.terrain.nest(:old_oak).openness == 1
-  _ = session.tap(pixel_at(old_oak))
-  expect session.world.terrain.nest(:old_oak).openness == if is_paused { 0 } else { 1 }
-}
-
 test "a brush that's held still keeps ants off its spot, until it's let go" {
   var session = session_on(moving_world(seconds: 5))
   session.drag(stroke(old_oak, old_oak), moves_view: false)
@@ -135,7 +115,7 @@ test "a pebble stays with the cursor as the view moves, until the pebbles are pu
   expect session.cursor_place().x < -9
   expect (session.world.terrain.pebbles.all[3].at - session.cursor_place()).length() < 0.01
 
-  session.put_pebbles_back()
+  meddling.put_pebbles_back(edit session)
   hold_key(edit session, vec2(1, 0), 1)
   expect session.world.terrain.pebbles == first
 }
@@ -182,7 +162,7 @@ test "whatever a pointer does, the cursor does with the same result and the same
         }
       }
       :tap => {
-        expect by_keys.tap_at_cursor() == by_pointer.tap(point)
+        expect by_keys.tap_at_cursor() == meddling.tap(edit by_pointer, point)
 
         // A view that moved by itself would carry the cursor's pebble along a move sooner.
         (by_keys.gaze, by_pointer.gaze) = (:free, :free)

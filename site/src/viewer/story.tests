@@ -5,6 +5,7 @@ import /site/src/sim/body { ticks }
 import /site/src/sim/brushing
 import /site/src/sim/places { far_corner }
 import /site/src/sim/world { run_for }
+import ./meddling
 import ./picking { Subject }
 import ./session { opening_world, session_on }
 
@@ -112,7 +113,7 @@ test "Separate, pressed five times a second, throws a pupil only from beside her
   session.followed = Subject { ant: leader }
   for _ in 0..50 {
     was = copy session.world.bodies[pupil]
-    session.separate_followed()
+    meddling.separate_followed(edit session)
     if session.world.bodies[pupil].tumble != was.tumble {
       expect was.tumble is none and was.is_near(session.world.bodies[leader].at, 6)
       throws += 1

@@ -2,13 +2,14 @@
 import /site/src/rules/units { AntId }
 import /site/src/sim/census { Census }
 import ./following
+import ./meddling
 import ./picking { Subject }
 import ./session { Session, open_session, play_for, play_to_end, summary }
 import ./story { Story, ant_named }
 
 fn switch(edit session: Session, name: Str) {
   session.followed = Subject { ant: ant_named(name) }
-  expect session.switch_followed()
+  expect meddling.switch_followed(edit session)
 }
 
 // Returns how many seconds that took, rounded up.
@@ -70,7 +71,7 @@ test "a switch that finds no pair changes nothing, and the move goes as it alway
   for followed in [none, some(Subject { ant: AntId(runner) })] {
     session.followed = followed
     before = copy session
-    expect not session.switch_followed() and session == before
+    expect not meddling.switch_followed(edit session) and session == before
   }
 
   session.world.is_windy = false
@@ -84,7 +85,9 @@ test "a switch at an earlier stop begins a new try, and leaves that stop as it w
   var session = open_session()
   session.go_to(8)
   (stop, lessons) = (copy session.world, Census.of(session.world).in_lessons)
-  expect following.watch_a_lesson(edit session) and session.switch_followed() and session.is_paused
+  expect following.watch_a_lesson(edit session)
+    and meddling.switch_followed(edit session)
+    and session.is_paused
   expect summary(session) == ["1 try 2: 2:00 so far, 8, Yes", "1: left at 3:30, 8, No"]
   expect Census.of(session.world).in_lessons == lessons - 2
 

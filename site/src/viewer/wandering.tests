@@ -11,6 +11,7 @@ import /site/src/sim/nests { NestId }
 import /site/src/sim/world { Temperament, World }
 import ./following
 import ./logbook { Sample }
+import ./meddling
 import ./report { Row, rows_of }
 import ./session { Session, drag, pixel_at, put_cursor_on, session_on }
 
@@ -149,20 +150,22 @@ fn any_place(edit rng: Rng) -> Vec2 { vec2(F32(rng.below(340) - 170), F32(rng.be
 // Each of these may or may not change the world.
 fn meddle(edit session: Session, edit rng: Rng) {
   match rng.below(8) {
-    0 => _ = session.tap(pixel_at(NestId.all[rng.below(3)].center))
+    0 => _ = meddling.tap(edit session, pixel_at(NestId.all[rng.below(3)].center))
     1 => {
       buds = session.world.tree.families.values().flat_map(family => family.branches)
-      if not buds.is_empty() { _ = session.tap(pixel_at(buds[rng.below(buds.size)].bud)) }
+      if not buds.is_empty() {
+        _ = meddling.tap(edit session, pixel_at(buds[rng.below(buds.size)].bud))
+      }
     }
     2 => drag(edit session, any_place(edit rng), any_place(edit rng))
     3 => {
       put_cursor_on(edit session, any_place(edit rng))
       session.toggle_cursor_drag()
     }
-    4 => if following.watch_a_lesson(edit session) { session.separate_followed() }
-    5 => if following.watch_a_lesson(edit session) { session.switch_followed() }
-    6 => _ = session.gust()
-    else => session.put_pebbles_back()
+    4 => if following.watch_a_lesson(edit session) { meddling.separate_followed(edit session) }
+    5 => if following.watch_a_lesson(edit session) { meddling.switch_followed(edit session) }
+    6 => _ = meddling.gust(edit session)
+    else => meddling.put_pebbles_back(edit session)
   }
 
   // The view has to stay still for `pixel_at`.
@@ -190,7 +193,7 @@ fn end_move(edit session: Session, edit model: Model) {
   session.cursor.grip = none
   for nest in copy session.world.terrain.nests {
     if nest.has_roof { continue }
-    expect session.tap(pixel_at(nest.center)) is none
+    expect meddling.tap(edit session, pixel_at(nest.center)) is none
     model.see_change(session.world, is_tick: false)
   }
 

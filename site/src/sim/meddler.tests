@@ -5,6 +5,7 @@ import /site/src/draw/lessons { Lessons }
 import /site/src/draw/marks { Marks }
 import /site/src/rules/units { AntId, head_count }
 import /site/src/viewer/following
+import /site/src/viewer/meddling
 import /site/src/viewer/picking { Subject }
 import /site/src/viewer/session { Session, session_on }
 import /site/src/viewer/story { Story, name_of }
@@ -103,7 +104,7 @@ fn thrown_by_separate(world: World, id: AntId) -> AntId? {
 fn separate_from_card(edit world: World, id: AntId) {
   var session = Session { ..session_on(world), followed: Subject { ant: id } }
   thrown = thrown_by_separate(world, id)
-  expect session.separate_followed() == (thrown is not none)
+  expect meddling.separate_followed(edit session) == (thrown is not none)
   for other, one in session.world.bodies {
     if thrown == AntId.of(other) {
       expect one.tumble is not none and session.world.colony.ants[other].tie is not :carried(_)
@@ -119,7 +120,7 @@ fn separate_from_card(edit world: World, id: AntId) {
 fn switch_from_card(edit world: World, edit tallies: List<Tally>, id: AntId) {
   var session = Session { ..session_on(world), followed: Subject { ant: id } }
   nestmate = thrown_by_separate(world, id)
-  expect session.switch_followed() == (nestmate is not none)
+  expect meddling.switch_followed(edit session) == (nestmate is not none)
   if nestmate is some(switched) {
     check_switch(world, session.world, switched, edit tallies)
   } else {
@@ -335,7 +336,7 @@ fn tap_every_bud(world: World) {
 
       // An ant who's walking over a bud would be tapped first.
       if walkers.any(at => (at - branch.bud).length() < 3) { continue }
-      _ = session.tap(vec2(2000, 2000) + branch.bud * session.camera.scale())
+      _ = meddling.tap(edit session, vec2(2000, 2000) + branch.bud * session.camera.scale())
       card = following.card(session) else panic("a tapped bud shows no card")
       expect card.name == name_of(branch.ant) and following.spotlit_family(session) == family.id
       expect card.kin is some(kin)
