@@ -12,6 +12,7 @@ import /site/src/draw/scene
 import /site/src/sim/body { ticks }
 import /site/src/viewer/camera { most_zoom }
 import /site/src/viewer/cover { Cover }
+import /site/src/viewer/cursor
 import /site/src/viewer/following
 import /site/src/viewer/gaze
 import /site/src/viewer/hand { Hand }
@@ -74,7 +75,7 @@ task play {
     @current.camera.window =
       vec2(F32(max(canvas.client_width, 1)), F32(max(canvas.client_height, 1)))
     @current.camera.cover = measure_cover() else Cover {}
-    @current.steer_cursor(now)
+    cursor.steer(edit @current, now)
     scene.draw(canvas, @current, tree)
   }
 }
@@ -162,14 +163,18 @@ pub fn press_off_sand(event: PointerEvent) { @hand.press_off_sand(edit @current,
 pub fn lift_off_sand() { @hand.lift_off_sand() }
 
 pub fn push_cursor(event: KeyEvent, way: Vec2) {
-  if not event.repeat { @current.push_cursor(event.code, way, event.time_stamp) }
+  if not event.repeat {
+    cursor.start_pushing(edit @current, event.code, way, event.time_stamp)
+  }
 }
 
-pub fn release_key(event: KeyEvent) { @current.stop_pushing_cursor(event.code, event.time_stamp) }
+pub fn release_key(event: KeyEvent) {
+  cursor.stop_pushing(edit @current, event.code, event.time_stamp)
+}
 
-pub fn tap_at_cursor() { explain(@current.tap_at_cursor()) }
+pub fn tap_at_cursor() { explain(cursor.tap(edit @current)) }
 
-pub fn toggle_cursor_drag() { @current.toggle_cursor_drag() }
+pub fn toggle_cursor_drag() { cursor.toggle_drag(edit @current) }
 
 fn explain(refusal: Refusal?) {
   if refusal is some(:last_roof) {
@@ -185,7 +190,7 @@ fn zoom_by(scale: F64) {
 pub view Stage(children: view()) {
   live zoom = @current.camera.zoom
   live hint = hints.hint_for(@current)
-  live cursor = @current.shown_cursor()
+  live cursor_point = @current.cursor.shown_point(@current.camera)
 
   <div class="stage">
     <canvas
@@ -215,7 +220,7 @@ pub view Stage(children: view()) {
     } else {
       <p class="hint">{@hint.text}</p>
     }
-    if @cursor is some(point) {
+    if @cursor_point is some(point) {
       // Only a popover can be drawn over a message, and it has to be its parent's only child.
       <div>
         <div

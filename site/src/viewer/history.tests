@@ -3,14 +3,13 @@ import shading { vec2 }
 import /site/src/sim/census { Census }
 import /site/src/sim/families { Lineage }
 import /site/src/sim/places { far_corner, old_oak, thyme }
+import ./cursor { put_cursor_on }
 import ./following
 import ./logbook { Sample }
 import ./meddling
 import ./picking { Subject }
 import ./report { ending_of, minutes_and_seconds, rows_of }
-import ./session {
-  Session, drag, open_session, pixel_at, play_for, play_to_end, put_cursor_on, summary,
-}
+import ./session { Session, drag, open_session, pixel_at, play_for, play_to_end, summary }
 
 // The time of each of the timeline's positions.
 fn times_of(session: Session) -> List<Text> {
@@ -121,7 +120,7 @@ test "choosing a stop pauses and ends each drag, and leaves the settings and the
   (session.speed, session.is_paused, session.camera.zoom) = (:brisk, false, 3)
   session.grip = :brush
   put_cursor_on(edit session, session.world.terrain.pebbles.nearest(vec2(0, 0)).at)
-  session.toggle_cursor_drag()
+  cursor.toggle_drag(edit session)
   camera = copy session.camera
   choose(edit session, "1:00")
   expect session.is_paused and session.grip is none and session.cursor.grip is none

@@ -1,12 +1,11 @@
 // What the notebook's rows say.
 import shading { vec2 }
 import /site/src/sim/places { old_oak, thyme }
+import ./cursor { put_cursor_on }
 import ./following
 import ./meddling
 import ./report { rows_of }
-import ./session {
-  Session, drag, open_session, pixel_at, play_for, play_to_end, put_cursor_on, session_on,
-}
+import ./session { Session, drag, open_session, pixel_at, play_for, play_to_end, session_on }
 
 test "a row gives the least and the greatest settings at which time passed during its move" {
   set_time_limit(120s)
@@ -66,9 +65,9 @@ test "taking hold of a pebble anywhere doesn't move it, and isn't meddling" {
   expect meddling.gust(edit session)
   for pebble in copy session.world.terrain.pebbles.all {
     put_cursor_on(edit session, pebble.at + vec2(0.7, -1.1))
-    session.toggle_cursor_drag()
-    session.steer_cursor(0.0)
-    session.toggle_cursor_drag()
+    cursor.toggle_drag(edit session)
+    cursor.steer(edit session, 0.0)
+    cursor.toggle_drag(edit session)
   }
 
   meddling.put_pebbles_back(edit session)

@@ -64,7 +64,7 @@ pub fn pull(edit session: Session, grip: Grip, from: Vec2, to: Vec2) {
 
 // The cursor lets go of a pebble, which would otherwise jump straight back to it.
 pub fn put_pebbles_back(edit session: Session) {
-  if session.cursor.grip is some(:pebble(_, _)) { session.cursor.grip = none }
+  if session.cursor.grip is some(:pebble(_, _)) { session.cursor.let_go() }
   if session.world.put_pebbles_back() { session.history.note_meddling(session.world) }
 }
 

@@ -8,7 +8,7 @@ import ./cursor { Cursor }
 import ./following
 import ./gaze { Gaze }
 import ./history { History }
-import ./meddling { Grip, Refusal }
+import ./meddling { Grip }
 import ./picking { Subject, Target }
 
 // The page opens in the middle of a move, when there's already a tree to see.
@@ -32,7 +32,7 @@ pub data Session {
   history: History = History(),
   pointer: Vec2? = none,
   grip: Grip? = none,
-  cursor: Cursor = Cursor {},
+  cursor: Cursor = Cursor(),
   followed: Subject? = none,
   gaze: Gaze = :free,
   speed: Speed = :natural,
@@ -60,7 +60,8 @@ pub fn Session.start_over(edit self, seed: u32) {
     is_windy: @world.is_windy,
   }
 
-  self = Session { ..Session(fresh, @camera.window), cursor: Cursor { ..@cursor, grip: none } }
+  self = Session { ..Session(fresh, @camera.window), cursor: @cursor }
+  @cursor.let_go()
 }
 
 // Shows the world at one of the timeline's positions.
@@ -74,7 +75,10 @@ pub fn Session.run_again(edit self, row: Size) {
   @halt()
 }
 
-fn Session.halt(edit self) { (@is_paused, @grip, @cursor.grip) = (true, none, none) }
+fn Session.halt(edit self) {
+  (@is_paused, @grip) = (true, none)
+  @cursor.let_go()
+}
 
 fn Session.step(edit self) {
   @world.step()
@@ -114,7 +118,7 @@ pub fn Session.pinch(edit self, motion: Motion, is_pan: Bool) {
 pub fn Session.brushes(self) -> List<Vec2> {
   var places = List<Vec2>()
   if @grip is some(:brush) and @pointer is some(point) { places.push(@camera.to_world(point)) }
-  if @cursor.grip is some(:brush) { places.push(@cursor_place()) }
+  if @cursor.grip is some(:brush) { places.push(@cursor.place(@camera)) }
   places
 }
 
@@ -125,7 +129,7 @@ pub fn Session.held(self) -> Grip? {
 
 // What's under that one.
 pub fn Session.target(self) -> Target? {
-  picking.target_at(@world, @camera, try (@pointer else @shown_cursor()))
+  picking.target_at(@world, @camera, try (@pointer else @cursor.shown_point(@camera)))
 }
 
 // This is called once the pointer has moved too far for its press to be a tap.
@@ -153,66 +157,4 @@ pub fn Session.leg_of(self, motion: Motion, grip: Grip?) -> Leg {
 pub fn Session.drag_along(edit self, leg: Leg) {
   @grip = leg.grip
   meddling.pull(edit self, leg.grip, leg.from, leg.to)
-}
-
-// ## The keyboard's cursor
-
-// In CSS pixels, like `pointer`.
-fn Session.cursor_point(self) -> Vec2 { @camera.window / 2 + @cursor.offset }
-
-fn Session.cursor_place(self) -> Vec2 { @camera.to_world(@cursor_point()) }
-
-pub fn Session.shown_cursor(self) -> Vec2? {
-  if @cursor.is_shown { @cursor_point() } else { none }
-}
-
-// A pointer that isn't dragging is forgotten until it next moves, so the hint is the cursor's.
-fn Session.use_cursor(edit self) {
-  @cursor.is_shown = true
-  if @grip is none { @pointer = none }
-}
-
-// The first step is two pixels, or half a unit if that's less, which can tell one ant from another.
-pub fn Session.push_cursor(edit self, key: Str, way: Vec2, now: F64) {
-  @use_cursor()
-  @cursor.hold_key(key, way, now)
-  @shift_cursor(way * min(2, @camera.scale() / 2))
-}
-
-pub fn Session.stop_pushing_cursor(edit self, key: Str, now: F64) {
-  @steer_cursor(now)
-  @cursor.release_key(key)
-}
-
-pub fn Session.tap_at_cursor(edit self) -> Refusal? {
-  @use_cursor()
-  meddling.tap(edit self, @cursor_point())
-}
-
-// Takes hold of a pebble or the brush, or lets go of it.
-pub fn Session.toggle_cursor_drag(edit self) {
-  @use_cursor()
-  @cursor.grip = if @cursor.grip is none { meddling.grip_at(self, @cursor_point()) } else { none }
-  @shift_cursor(Vec2.zero())
-}
-
-// This is called for each frame, even while the world is paused.
-pub fn Session.steer_cursor(edit self, now: F64) {
-  // The window may have shrunk.
-  _ = @cursor.shift_within(@camera.window, Vec2.zero())
-  shift = @cursor.take_shift(@camera.window, now)
-
-  // A pebble stays with the cursor while the view moves under it.
-  if shift != Vec2.zero() or @cursor.grip is some(:pebble(_, _)) { @shift_cursor(shift) }
-}
-
-// At the window's edge, the view moves in its place.
-fn Session.shift_cursor(edit self, shift: Vec2) {
-  from = @cursor_place()
-  beyond = @cursor.shift_within(@camera.window, shift)
-  if beyond != Vec2.zero() {
-    gaze.move_view(edit self, Motion { x: 0.0, y: 0.0, dx: F64(-beyond.x), dy: F64(-beyond.y) })
-  }
-
-  if @cursor.grip is some(grip) { meddling.pull(edit self, grip, from, @cursor_place()) }
 }

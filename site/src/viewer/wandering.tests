@@ -9,11 +9,12 @@ import /site/src/sim/census { Census }
 import /site/src/sim/moves { Move }
 import /site/src/sim/nests { NestId }
 import /site/src/sim/world { Temperament, World }
+import ./cursor { put_cursor_on }
 import ./following
 import ./logbook { Sample }
 import ./meddling
 import ./report { Row, rows_of }
-import ./session { Session, drag, pixel_at, put_cursor_on, session_on }
+import ./session { Session, drag, pixel_at, session_on }
 
 // `quorums` and `patiences` have the settings of every tick that was played.
 data Attempt {
@@ -160,7 +161,7 @@ fn meddle(edit session: Session, edit rng: Rng) {
     2 => drag(edit session, any_place(edit rng), any_place(edit rng))
     3 => {
       put_cursor_on(edit session, any_place(edit rng))
-      session.toggle_cursor_drag()
+      cursor.toggle_drag(edit session)
     }
     4 => if following.watch_a_lesson(edit session) { meddling.separate_followed(edit session) }
     5 => if following.watch_a_lesson(edit session) { meddling.switch_followed(edit session) }
@@ -190,7 +191,7 @@ fn play_a_tick(edit session: Session, edit model: Model) {
 
 // With every roof on, the ants who are out soon settle.
 fn end_move(edit session: Session, edit model: Model) {
-  session.cursor.grip = none
+  session.cursor.let_go()
   for nest in copy session.world.terrain.nests {
     if nest.has_roof { continue }
     expect meddling.tap(edit session, pixel_at(nest.center)) is none
