@@ -206,7 +206,7 @@ pub view Stage(children: view()) {
       on.pointermove={@hand.move(edit @current, event)}
       on.pointerup={explain(@hand.lift(edit @current, event))}
       on.pointercancel={@hand.cancel(edit @current, event)}
-      on.pointerleave={@current.pointer = none}
+      on.pointerleave={@current.pointer.leave()}
       on.contextmenu={event.prevent_default()}
       on.wheel={
         event.prevent_default()

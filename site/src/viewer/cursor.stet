@@ -74,10 +74,9 @@ pub fn toggle_drag(edit session: Session) {
   move_by(edit session, Vec2.zero())
 }
 
-// A pointer that isn't dragging is forgotten until it next moves, so the hint is the cursor's.
 fn take_up(edit session: Session) {
   session.cursor.is_shown = true
-  if session.grip is none { session.pointer = none }
+  session.pointer.give_way()
 }
 
 // This is called for each frame, even while the world is paused.

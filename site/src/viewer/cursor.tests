@@ -1,7 +1,8 @@
 import shading { vec2 }
 import /site/src/sim/world { World, hurried_world, moving_world }
+import ./hand { drag_and_hold, drag_by }
 import ./hints
-import ./session { session_on, stroke, window }
+import ./session { session_on, window }
 
 // Holds one of the cursor's keys, with this many frames in each second.
 fn hold_key(edit session: Session, way: Vec2, seconds: Int, frame_rate: Int = 20) {
@@ -52,11 +53,11 @@ test "the pointer and the cursor can drag at once, and each keeps what it holds"
   var session = session_on(moving_world(seconds: 5))
   put_cursor_on(edit session, session.world.terrain.pebbles.all[3].at)
   toggle_drag(edit session)
-  session.drag(stroke(vec2(-140, 10), vec2(-120, 10)), moves_view: false)
+  drag_and_hold(edit session, vec2(-140, 10), vec2(-120, 10))
   put_cursor_on(edit session, vec2(20, 30))
   expect session.brushes() == [vec2(-120, 10)]
 
-  session.grip = none
+  session.pointer.let_go()
   put_cursor_on(edit session, vec2(20, 40))
   expect (session.world.terrain.pebbles.all[3].at - vec2(20, 40)).length() < 0.01
 }
@@ -76,17 +77,18 @@ test "whatever a pointer does, the cursor does with the same result and the same
 
   take_up(edit by_keys)
 
-  var point = window / 2, by_pointer = Session { ..by_keys, pointer: point, cursor: Cursor {} }
+  var point = window / 2, by_pointer = Session { ..by_keys, cursor: Cursor() }
+  by_pointer.pointer.move_to(point)
   for gesture in gestures {
     match gesture {
       :go_to(x, y) => {
         shift = window / 2 + vec2(F32(x) * 2.5, F32(y) * 1.5) - point
         point += shift
         move_by(edit by_keys, shift)
-        by_pointer.pointer = point
-        if by_pointer.grip is not none {
+        by_pointer.pointer.move_to(point)
+        if by_pointer.pointer.grip is not none {
           motion = Motion { x: F64(point.x), y: F64(point.y), dx: F64(shift.x), dy: F64(shift.y) }
-          by_pointer.drag(motion, moves_view: false)
+          drag_by(edit by_pointer, motion)
         }
       }
       :tap => {
@@ -97,10 +99,10 @@ test "whatever a pointer does, the cursor does with the same result and the same
       }
       :press_or_lift => {
         toggle_drag(edit by_keys)
-        if by_pointer.grip is none {
-          by_pointer.drag(Motion { x: F64(point.x), y: F64(point.y) }, moves_view: false)
+        if by_pointer.pointer.grip is none {
+          drag_by(edit by_pointer, Motion { x: F64(point.x), y: F64(point.y) })
         } else {
-          by_pointer.grip = none
+          by_pointer.pointer.let_go()
         }
       }
       :play(frames) => for _ in 0..frames % 20 {

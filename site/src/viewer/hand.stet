@@ -1,13 +1,17 @@
 // The mouse or the fingers that are on the sand, and what their presses come to. Times are in
 // milliseconds.
 import shading { Vec2, vec2 }
-import extra/gestures { Pointers }
+import extra/gestures { Motion, Pointers }
 import ./fingers { Fingers }
-import ./meddling { Refusal }
-import ./session { Leg, Session }
+import ./gaze
+import ./meddling { Grip, Refusal }
+import ./session { Session }
 
 // A second finger that lands this soon after the first makes the whole touch a pinch.
 const pinch_delay = 300.0
+
+// A straight part of a drag. It's in the world's units, so it stays put if the view moves on.
+data Leg { grip: Grip, from: Vec2, to: Vec2 }
 
 // A lone finger is `undecided` for that long, and the legs of its stroke are held back.
 type Intent = undecided(landed: F64, legs: List<Leg>) | drag | move_view
@@ -24,6 +28,23 @@ pub type Hand {
 pub fn Hand.new() -> Hand { Hand {} }
 
 fn point_of(event: PointerEvent) -> Vec2 { vec2(F32(event.x), F32(event.y)) }
+
+fn end_of(motion: Motion) -> Vec2 { vec2(F32(motion.x), F32(motion.y)) }
+
+// A drag that has no grip yet takes hold of what's under its start.
+fn leg_of(session: Session, motion: Motion, grip: Grip?) -> Leg {
+  start = end_of(motion) - vec2(F32(motion.dx), F32(motion.dy))
+  Leg {
+    grip: grip else meddling.grip_at(session, start),
+    from: session.camera.to_world(start),
+    to: session.camera.to_world(end_of(motion)),
+  }
+}
+
+fn drag_along(edit session: Session, leg: Leg) {
+  session.pointer.drag(holding: leg.grip)
+  meddling.pull(edit session, leg.grip, leg.from, leg.to)
+}
 
 spec fn is_untouched(before: Session, after: Session) -> Bool {
   identical(after.world, before.world) and identical(after.history, before.history)
@@ -50,7 +71,7 @@ pub fn Hand.catch_up(edit self, edit session: Session, now: F64) {
 fn Hand.let_drag(edit self, edit session: Session) {
   :undecided(_, legs) = copy @intent else return
   @intent = :drag
-  for leg in legs { session.drag_along(leg) }
+  for leg in legs { drag_along(edit session, leg) }
 }
 
 pub fn Hand.press(edit self, edit session: Session, event: PointerEvent) {
@@ -105,16 +126,23 @@ pub fn Hand.move(edit self, edit session: Session, event: PointerEvent) {
   claim if old @intent is :move_view { @intent is :move_view }
 
   @catch_up(edit session, event.time_stamp)
-  session.pointer = point_of(event)
+  session.pointer.move_to(point_of(event))
   @fingers.slide(event.id, point_of(event))
   motion = @pointers.move(event) else return
   if motion.pointer_count > 1 { @intent = :move_view }
-  if edit @intent is :undecided(_, legs) {
-    legs.push(session.leg_of(motion, legs.last()?.grip))
-  } else if @intent is :move_view and event.touch {
-    session.pinch(motion, @fingers.is_pan())
-  } else {
-    session.drag(motion, moves_view: @intent is :move_view)
+  match edit @intent {
+    :undecided(_, legs) => legs.push(leg_of(session, motion, legs.last()?.grip))
+    :drag => drag_along(edit session, leg_of(session, motion, session.pointer.grip))
+    :move_view => {
+      session.pointer.drag(holding: none)
+      if event.touch {
+        return gaze.move_view(edit session, motion, is_pan: @fingers.is_pan())
+      }
+
+      // If a finger has joined the mouse, this is the point between them.
+      session.pointer.move_to(end_of(motion))
+      gaze.move_view(edit session, motion)
+    }
   }
 }
 
@@ -126,7 +154,7 @@ pub fn Hand.lift(edit self, edit session: Session, event: PointerEvent) -> Refus
   @let_drag(edit session)
   @fingers.leave(event.id)
   is_tap = @pointers.lift(event) and @intent is :drag
-  if @pointers.count() == 0 { session.grip = none }
+  if @pointers.count() == 0 { session.pointer.let_go() }
   if is_tap { meddling.tap(edit session, point_of(event)) } else { none }
 }
 
@@ -137,6 +165,6 @@ pub fn Hand.cancel(edit self, edit session: Session, event: PointerEvent) {
 
   @pointers.cancel(event)
   @fingers.leave(event.id)
-  session.grip = none
+  session.pointer.let_go()
   if @intent is :undecided(_, _) { @intent = :drag }
 }

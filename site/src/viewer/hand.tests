@@ -1,8 +1,47 @@
-// Touches that are drawn at random, as the page would report them.
+// Drags, and whole touches that are drawn at random, as the page would report them.
 import /site/src/sim/places { old_oak, thyme }
-import /site/src/sim/world { World }
+import /site/src/sim/world { World, moving_world }
+import ./cursor
 import ./following
+import ./hints
 import ./session { pixel_at, session_on }
+
+// One step of a mouse's drag, however short.
+pub fn drag_by(edit session: Session, motion: Motion) {
+  session.pointer.move_to(end_of(motion))
+  drag_along(edit session, leg_of(session, motion, session.pointer.grip))
+}
+
+// These places are in the world's units, and the view has to show all of the sand.
+pub fn drag_and_hold(edit session: Session, from: Vec2, to: Vec2) {
+  (end, moved) = (pixel_at(to), (to - from) * 2)
+  drag_by(edit session, Motion { x: F64(end.x), y: F64(end.y), dx: F64(moved.x), dy: F64(moved.y) })
+}
+
+pub fn drag(edit session: Session, from: Vec2, to: Vec2) {
+  drag_and_hold(edit session, from, to)
+  session.pointer.let_go()
+}
+
+test "a drag that begins on a pebble moves it, and sweeps nobody" {
+  var session = session_on(moving_world(seconds: 5))
+  from = session.world.terrain.pebbles.all[3].at + vec2(1, 0)
+  drag_and_hold(edit session, from, old_oak)
+  drag_and_hold(edit session, old_oak, vec2(21, 30))
+  expect (session.world.terrain.pebbles.all[3].at - vec2(20, 30)).length() < 0.01
+  expect session.world.bodies.all(one => one.tumble is none)
+}
+
+test "a brush that's held still keeps ants off its spot, until it's let go" {
+  var session = session_on(moving_world(seconds: 5))
+  drag_and_hold(edit session, old_oak, old_oak)
+  for _ in 0..300 { session.advance(1.0 / 30.0) }
+  expect not session.world.bodies.any(one => one.is_near(old_oak, 4))
+
+  session.pointer.let_go()
+  for _ in 0..300 { session.advance(1.0 / 30.0) }
+  expect session.world.bodies.count(one => one.is_near(old_oak, 4)) > 10
+}
 
 // `now` is in milliseconds, and `points` has the fingers that are down.
 data Screen {
@@ -52,6 +91,30 @@ fn Screen.wait(edit self, milliseconds: Int) {
   @now += F64(milliseconds)
   @hand.catch_up(edit @session, @now)
   @session.advance(F32(milliseconds) / 1000)
+}
+
+test "one finger sweeps the ants, but two move the view" {
+  var screen = Screen { session: session_on(moving_world(seconds: 5)) }
+  is_alone = each(true, false)
+  screen.press(1, pixel_at(vec2(-140, 10)))
+  if not is_alone { screen.press(2, pixel_at(vec2(-120, 40))) }
+  screen.slide(1, vec2(0, -40))
+  screen.lift(1)
+  expect screen.session.world.bodies.any(one => one.tumble is not none) == is_alone
+  expect (screen.session.camera.zoom == 1) == is_alone
+}
+
+test "the hint stays with fingers that are moving the view, though the cursor's keys are pressed" {
+  var screen = Screen { session: session_on(World.new(1)) }
+  screen.press(1, pixel_at(thyme))
+  screen.press(2, pixel_at(thyme) + vec2(0, 30))
+  screen.slide(1, vec2(0, 12))
+  cursor.start_pushing(edit screen.session, "key", vec2(1, 0), 0.0)
+  expect hints.hint_for(screen.session) is :roof
+
+  for id in [1, 2] { screen.lift(id) }
+  cursor.start_pushing(edit screen.session, "key", vec2(1, 0), 0.0)
+  expect hints.hint_for(screen.session) is not :roof
 }
 
 type Start = crowd | pebble | roof | sand
@@ -116,7 +179,7 @@ test "a touch whose second finger lands within 0.3 s changes no ant, pebble, roo
   screen.go_on(fingerings)
   screen.wait(1000)
   expect screen.session.world == before.world and screen.session.history == before.history
-  expect screen.session.followed is none and screen.session.grip is none
+  expect screen.session.followed is none and screen.session.pointer.grip is none
 }
 
 type Ending = lifted(Soon) | held(longer: u8) | joined(later: u8)
@@ -144,7 +207,7 @@ test "a finger that's lifted, or is alone for over 0.3 s, has done all that a mo
       finger.lift(1)
       mouse.lift(1)
     }
-    :held(_) => expect finger.session.grip == mouse.session.grip
+    :held(_) => expect finger.session.pointer.grip == mouse.session.pointer.grip
 
     // On a busy page, there may have been no frame since the time ran out.
     :joined(later) => {
@@ -176,7 +239,7 @@ test "a stroke that's canceled while it's held back changes nothing" {
   screen.stroke(:crowd, [(12, 0)], 100)
   screen.cancel(1)
   screen.wait(1000)
-  expect screen.session.world == before and screen.session.grip is none
+  expect screen.session.world == before and screen.session.pointer.grip is none
 }
 
 fn following_an_ant() -> Screen {

@@ -1,4 +1,5 @@
 // What the viewer can do with whatever is under the pointer, or the keyboard's cursor.
+import ./picking
 import ./session { Session }
 
 pub table Hint | cursor: Literal | text: Str {
@@ -9,10 +10,15 @@ pub table Hint | cursor: Literal | text: Str {
   open_nest    | "pointer"       | "Tap to put the roof back."
 }
 
+// It's for whichever of the two was used last.
 pub fn hint_for(session: Session) -> Hint {
-  if session.held() is some(:brush) { return :brush }
-  if session.held() is some(:pebble(_, _)) { return :pebble }
-  match session.target() else :sand {
+  held = if session.pointer.point is none { session.cursor.grip } else { session.pointer.grip }
+  if held is some(:brush) { return :brush }
+  if held is some(:pebble(_, _)) { return :pebble }
+
+  point =
+    session.pointer.point else session.cursor.shown_point(session.camera) else return :anything
+  match picking.target_at(session.world, session.camera, point) {
     :sand => :anything
     :pebble(_) => :pebble
     :nest(id) => if session.world.terrain.nest(id).has_roof { :roof } else { :open_nest }

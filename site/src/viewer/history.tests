@@ -5,11 +5,12 @@ import /site/src/sim/families { Lineage }
 import /site/src/sim/places { far_corner, old_oak, thyme }
 import ./cursor { put_cursor_on }
 import ./following
+import ./hand { drag }
 import ./logbook { Sample }
 import ./meddling
 import ./picking { Subject }
 import ./report { ending_of, minutes_and_seconds, rows_of }
-import ./session { Session, drag, open_session, pixel_at, play_for, play_to_end, summary }
+import ./session { Session, open_session, pixel_at, play_for, play_to_end, summary }
 
 // The time of each of the timeline's positions.
 fn times_of(session: Session) -> List<Text> {
@@ -118,12 +119,12 @@ test "choosing a stop pauses and ends each drag, and leaves the settings and the
   var session = open_session()
   (session.world.temperament.patience, session.world.is_windy) = (60, false)
   (session.speed, session.is_paused, session.camera.zoom) = (:brisk, false, 3)
-  session.grip = :brush
+  session.pointer.drag(holding: :brush)
   put_cursor_on(edit session, session.world.terrain.pebbles.nearest(vec2(0, 0)).at)
   cursor.toggle_drag(edit session)
   camera = copy session.camera
   choose(edit session, "1:00")
-  expect session.is_paused and session.grip is none and session.cursor.grip is none
+  expect session.is_paused and session.pointer.grip is none and session.cursor.grip is none
   expect session.speed is :brisk and session.camera == camera
   expect session.world.temperament.patience == 60 and not session.world.is_windy
 

@@ -3,8 +3,9 @@
 import shading { Vec2, vec2 }
 import /site/src/sim/body { ticks }
 import ./following
+import ./hand { drag }
 import ./meddling
-import ./session { Session, drag, open_session, pixel_at, play_ticks }
+import ./session { Session, open_session, pixel_at, play_ticks }
 
 fn tap_ant(edit session: Session, name: Str, near: Vec2) {
   expect meddling.tap(edit session, pixel_at(near)) is none

@@ -3,9 +3,10 @@ import shading { vec2 }
 import /site/src/sim/places { old_oak, thyme }
 import ./cursor { put_cursor_on }
 import ./following
+import ./hand { drag }
 import ./meddling
 import ./report { rows_of }
-import ./session { Session, drag, open_session, pixel_at, play_for, play_to_end, session_on }
+import ./session { Session, open_session, pixel_at, play_for, play_to_end, session_on }
 
 test "a row gives the least and the greatest settings at which time passed during its move" {
   set_time_limit(120s)

@@ -41,7 +41,7 @@ fn note_roof_change(edit session: Session) {
 }
 
 // A pebble is held by a point that's `offset` from its middle.
-pub type Grip = pebble(id: Size, offset: Vec2) | brush | view
+pub type Grip = pebble(id: Size, offset: Vec2) | brush
 
 // What a drag takes hold of, if it starts at this point of the window.
 pub fn grip_at(session: Session, point: Vec2) -> Grip {
@@ -56,7 +56,6 @@ pub fn pull(edit session: Session, grip: Grip, from: Vec2, to: Vec2) {
     :pebble(id, offset) if to - session.world.terrain.pebbles.all[id].at == offset => false
     :pebble(id, offset) => session.world.move_pebble(id, to - offset)
     :brush => brushing.sweep(edit session.world, from, to)
-    :view => false
   }
 
   if has_changed { session.history.note_meddling(session.world) }

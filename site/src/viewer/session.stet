@@ -1,6 +1,6 @@
-// The world together with the person who's watching it: their view, their hand and their clock.
-import shading { Vec2, vec2 }
-import extra/gestures { Motion }
+// The world together with the person who's watching it, and the clock that runs it or turns it
+// back. What that person does is in the modules that take a Session, such as gaze and meddling.
+import shading { Vec2 }
 import /site/src/sim/body { tick_seconds, ticks }
 import /site/src/sim/world { World }
 import ./camera { Camera }
@@ -8,8 +8,9 @@ import ./cursor { Cursor }
 import ./following
 import ./gaze { Gaze }
 import ./history { History }
-import ./meddling { Grip }
-import ./picking { Subject, Target }
+import ./meddling
+import ./picking { Subject }
+import ./pointer { Pointer }
 
 // The page opens in the middle of a move, when there's already a tree to see.
 const head_start = ticks(210)
@@ -22,16 +23,12 @@ pub table Speed | times: Int {
 
 pub fn Speed.next(self) -> Speed { Speed.all[(Int(self) + 1) % Speed.all.size] }
 
-// A straight part of a drag. It's in the world's units, so it stays put if the view moves on.
-pub data Leg { grip: Grip, from: Vec2, to: Vec2 }
-
-// `pointer` is in CSS pixels. `between` is the part of a tick that has passed since the last.
+// `between` is the part of a tick that has passed since the last.
 pub data Session {
   world: World,
   camera: Camera,
   history: History = History(),
-  pointer: Vec2? = none,
-  grip: Grip? = none,
+  pointer: Pointer = Pointer(),
   cursor: Cursor = Cursor(),
   followed: Subject? = none,
   gaze: Gaze = :free,
@@ -76,7 +73,8 @@ pub fn Session.run_again(edit self, row: Size) {
 }
 
 fn Session.halt(edit self) {
-  (@is_paused, @grip) = (true, none)
+  @is_paused = true
+  @pointer.let_go()
   @cursor.let_go()
 }
 
@@ -108,53 +106,13 @@ fn Session.has_just_ended_a_later_try(self) -> Bool {
     and current.nth > 1
 }
 
-// Fingers do some of each at once.
-pub fn Session.pinch(edit self, motion: Motion, is_pan: Bool) {
-  @grip = :view
-  gaze.move_view(edit self, motion, is_pan: is_pan)
-}
-
 // The pointer and the cursor may each hold one.
 pub fn Session.brushes(self) -> List<Vec2> {
   var places = List<Vec2>()
-  if @grip is some(:brush) and @pointer is some(point) { places.push(@camera.to_world(point)) }
+  if @pointer.grip is some(:brush) and @pointer.point is some(point) {
+    places.push(@camera.to_world(point))
+  }
+
   if @cursor.grip is some(:brush) { places.push(@cursor.place(@camera)) }
   places
-}
-
-// What's held by the pointer or the cursor, whichever was used last.
-pub fn Session.held(self) -> Grip? {
-  if @pointer is none { @cursor.grip } else { @grip }
-}
-
-// What's under that one.
-pub fn Session.target(self) -> Target? {
-  picking.target_at(@world, @camera, try (@pointer else @cursor.shown_point(@camera)))
-}
-
-// This is called once the pointer has moved too far for its press to be a tap.
-pub fn Session.drag(edit self, motion: Motion, moves_view: Bool) {
-  @pointer = vec2(F32(motion.x), F32(motion.y))
-  if moves_view or motion.pointer_count > 1 or @grip is some(:view) {
-    @grip = :view
-    gaze.move_view(edit self, motion)
-  } else {
-    @drag_along(@leg_of(motion, @grip))
-  }
-}
-
-// A drag that has no grip yet takes hold of what's under its start.
-pub fn Session.leg_of(self, motion: Motion, grip: Grip?) -> Leg {
-  to = vec2(F32(motion.x), F32(motion.y))
-  from = to - vec2(F32(motion.dx), F32(motion.dy))
-  Leg {
-    grip: grip else meddling.grip_at(self, from),
-    from: @camera.to_world(from),
-    to: @camera.to_world(to),
-  }
-}
-
-pub fn Session.drag_along(edit self, leg: Leg) {
-  @grip = leg.grip
-  meddling.pull(edit self, leg.grip, leg.from, leg.to)
 }

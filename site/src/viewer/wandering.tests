@@ -11,10 +11,11 @@ import /site/src/sim/nests { NestId }
 import /site/src/sim/world { Temperament, World }
 import ./cursor { put_cursor_on }
 import ./following
+import ./hand { drag }
 import ./logbook { Sample }
 import ./meddling
 import ./report { Row, rows_of }
-import ./session { Session, drag, pixel_at, session_on }
+import ./session { Session, pixel_at, session_on }
 
 // `quorums` and `patiences` have the settings of every tick that was played.
 data Attempt {
