@@ -6,6 +6,7 @@ import ./page/keys
 import ./page/masthead { Masthead }
 import ./page/notebook { Notebook }
 import ./page/stage { Stage }
+import ./page/state
 import ./rules/colony { Colony }
 import ./sim/body { Body }
 import ./sim/brushing
@@ -60,9 +61,9 @@ view Page() {
     class="dark"
     class.shows-notebook={@shows_notebook}
     on.keydown={keys.press(event)}
-    on.keyup={stage.release_key(event)}
-    on.pointerdown={stage.press_off_sand(event)}
-    on.pointerup={stage.lift_off_sand()}
+    on.keyup={state.release_key(event)}
+    on.pointerdown={state.press_off_sand(event)}
+    on.pointerup={state.lift_off_sand()}
   >
     <Masthead/>
     <Stage><AntCard/></Stage>

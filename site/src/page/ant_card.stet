@@ -2,10 +2,10 @@
 import icons { Icon }
 import /site/src/viewer/following
 import /site/src/viewer/story { Kin, Story }
-import ./stage
+import ./state
 
-live followed: Story? = following.card(stage.current)
-live quorum = stage.current.world.temperament.quorum
+live followed: Story? = following.card(state.current)
+live quorum = state.current.world.temperament.quorum
 
 pub view AntCard() {
   ant = @followed else return
@@ -16,7 +16,7 @@ pub view AntCard() {
       <button
         class="ghost icon small"
         aria-label="Stop following"
-        on.click={stage.stop_following()}
+        on.click={state.stop_following()}
       >
         <Icon name={icons.x}/>
       </button>
@@ -30,10 +30,10 @@ pub view AntCard() {
     }
     if ant.kin is some(kin) { <Kinship kin={kin}/> }
     <footer>
-      <button class="small" disabled={not ant.is_pair_together} on.click={stage.separate()}>
+      <button class="small" disabled={not ant.is_pair_together} on.click={state.separate()}>
         "Separate them"
       </button>
-      <button class="small" disabled={not ant.is_pair_together} on.click={stage.switch_pair()}>
+      <button class="small" disabled={not ant.is_pair_together} on.click={state.switch_pair()}>
         if ant.is_in_carry { "Teach instead" } else { "Carry instead" }
       </button>
     </footer>

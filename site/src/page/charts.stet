@@ -1,10 +1,10 @@
 // The notebook's two charts.
 import /site/src/viewer/chart { Chart, Measure, Pen, Series, bottom, left, right, top }
-import ./stage
+import ./state
 
 pub view Charts() {
   // This changes only once in each of a move's seconds, so most frames draw nothing here.
-  live series = chart.series_of(stage.current.history.logbook)
+  live series = chart.series_of(state.current.history.logbook)
 
   if @series.is_empty() { return }
   <div class="charts">

@@ -4,36 +4,36 @@ import /site/src/rules/units { ticks_per_second }
 import /site/src/sim/world { least_patience_seconds }
 import /site/src/viewer/session { Speed }
 import ./keys
-import ./stage
+import ./state
 import ./timeline { Timeline }
 
-live quorum: Int = stage.current.world.temperament.quorum
-live patience_seconds: Int = stage.current.world.temperament.patience / ticks_per_second
+live quorum: Int = state.current.world.temperament.quorum
+live patience_seconds: Int = state.current.world.temperament.patience / ticks_per_second
 
 pub view Controls(on.notebook) {
-  live is_paused = stage.current.is_paused
-  live speed = stage.current.speed
+  live is_paused = state.current.is_paused
+  live speed = state.current.speed
 
   <footer class="controls">
     <div class="row">
       <button
         class="ghost icon"
         aria-label={if @is_paused { "Play" } else { "Pause" }}
-        on.click={stage.toggle_pause()}
+        on.click={state.toggle_pause()}
       >
         <Icon name={if @is_paused { icons.play } else { icons.pause }}/>
       </button>
       <div class="segmented" role="group" aria-label="Speed">
         for choice in Speed.all {
-          <button aria-pressed={choice == @speed} on.click={stage.set_speed(choice)}>
+          <button aria-pressed={choice == @speed} on.click={state.set_speed(choice)}>
             "{choice.times}×"
           </button>
         }
       </div>
-      <button class="primary" aria-label="Watch a lesson" on.click={stage.watch_a_lesson()}>
+      <button class="primary" aria-label="Watch a lesson" on.click={state.watch_a_lesson()}>
         <Icon name={icons.eye}/><span>"Watch" <span class="wide-only">" a lesson"</span></span>
       </button>
-      <button class="ghost" aria-label="Gust" on.click={stage.gust()}>
+      <button class="ghost" aria-label="Gust" on.click={state.gust()}>
         <Icon name={icons.wind}/><span class="wide-only">"Gust"</span>
       </button>
       <button class="ghost" aria-label="Notebook" on.click={on.notebook()}>
@@ -49,7 +49,7 @@ pub view Controls(on.notebook) {
           min="0"
           max="30"
           value={@quorum}
-          on.input={stage.set_quorum(value)}
+          on.input={state.set_quorum(value)}
           on.keydown={keys.keep_arrows(event)}
         />
       </label>
@@ -61,7 +61,7 @@ pub view Controls(on.notebook) {
           min="{least_patience_seconds}"
           max="15"
           value={@patience_seconds}
-          on.input={stage.set_patience(value)}
+          on.input={state.set_patience(value)}
           on.keydown={keys.keep_arrows(event)}
         />
       </label>

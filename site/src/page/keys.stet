@@ -2,7 +2,7 @@
 import shading { vec2 }
 import extra/gestures
 import widgets/shortcuts { Command }
-import ./stage
+import ./state
 
 pub type Action =
   | pause
@@ -38,29 +38,29 @@ pub const commands: List<Command<Action>> = [
 var listener = shortcuts.Listener()
 
 pub fn press(event: KeyEvent) {
-  window = stage.current.camera.window
+  window = state.current.camera.window
 
   // gestures.key would leave these keys to a button that has the focus, which has no use for them.
   on_page = KeyEvent { ..event, target_is_self: true }
   if gestures.key(on_page, F64(window.x), F64(window.y)) is some(motion) {
-    return stage.move_view(motion)
+    return state.move_view(motion)
   }
 
   chosen = @listener.press(event, commands) else return
   match chosen {
-    :pause => stage.toggle_pause()
-    :change_speed => stage.set_speed(stage.current.speed.next())
-    :watch => stage.watch_a_lesson()
-    :separate => stage.separate()
-    :switch_pair => if not event.repeat { stage.switch_pair() }
-    :stop_following => stage.stop_following()
-    :gust => stage.gust()
-    :up => stage.push_cursor(event, vec2(0, -1))
-    :left => stage.push_cursor(event, vec2(-1, 0))
-    :down => stage.push_cursor(event, vec2(0, 1))
-    :right => stage.push_cursor(event, vec2(1, 0))
-    :tap => if not event.repeat { stage.tap_at_cursor() }
-    :drag => if not event.repeat { stage.toggle_cursor_drag() }
+    :pause => state.toggle_pause()
+    :change_speed => state.set_speed(state.current.speed.next())
+    :watch => state.watch_a_lesson()
+    :separate => state.separate()
+    :switch_pair => if not event.repeat { state.switch_pair() }
+    :stop_following => state.stop_following()
+    :gust => state.gust()
+    :up => state.push_cursor(event, vec2(0, -1))
+    :left => state.push_cursor(event, vec2(-1, 0))
+    :down => state.push_cursor(event, vec2(0, 1))
+    :right => state.push_cursor(event, vec2(1, 0))
+    :tap => if not event.repeat { state.tap_at_cursor() }
+    :drag => if not event.repeat { state.toggle_cursor_drag() }
   }
 }
 

@@ -2,15 +2,15 @@
 import /site/src/rules/units { head_count }
 import /site/src/sim/census { Census }
 import /site/src/viewer/report
-import ./stage
+import ./state
 
-live census = Census.of(stage.current.world)
+live census = Census.of(state.current.world)
 
 pub view Masthead() {
   <header class="masthead">
     <hgroup>
       <h1>"Follow Me Next Door"</h1>
-      <p>{report.headline(stage.current.world, @census)}</p>
+      <p>{report.headline(state.current.world, @census)}</p>
     </hgroup>
     <dl class="census">
       <Count class="waiting" label="No roof" ants={@census.waiting}/>

@@ -5,7 +5,7 @@ import widgets/shortcuts
 import /site/src/viewer/report
 import ./charts { Charts }
 import ./keys
-import ./stage
+import ./state
 
 pub view Notebook(on.close) {
   <dialog.Dialog class="notebook" aria-label="Notebook" on.close={on.close()}>
@@ -17,7 +17,7 @@ pub view Notebook(on.close) {
     <h3>"The latest moves"</h3>
     <Moves
       on.run_again={
-        stage.run_again(value)
+        state.run_again(value)
         on.close()
       }
     />
@@ -30,15 +30,15 @@ pub view Notebook(on.close) {
         <input
           type="checkbox"
           role="switch"
-          checked={stage.current.world.is_windy}
-          on.change={stage.set_windy(checked)}
+          checked={state.current.world.is_windy}
+          on.change={state.set_windy(checked)}
         />
         "Let the wind start each move"
       </label>
-      <button on.click={stage.put_pebbles_back()}>"Put the pebbles back"</button>
+      <button on.click={state.put_pebbles_back()}>"Put the pebbles back"</button>
       <button
         on.click={
-          stage.start_over()
+          state.start_over()
           on.close()
         }
       >
@@ -91,7 +91,7 @@ view Legend() {
 }
 
 view Moves(on.run_again: Int) {
-  live rows = report.rows_of(stage.current.history.logbook)
+  live rows = report.rows_of(state.current.history.logbook)
   live columns = [
     data_table.column("name", "Move", sortable: false),
     data_table.column("time", "Time", sortable: false, numeric: true),

@@ -1,12 +1,12 @@
 // The slider that goes back in the latest move.
 import /site/src/viewer/report
 import ./keys
-import ./stage
+import ./state
 
-live position: Int = stage.current.history.position()
-live present: Int = stage.current.history.present_position()
-live name: Text? = stage.current.history.logbook.rows.first().map(row => report.name_of(row))
-live time = report.minutes_and_seconds(stage.current.world.move_time())
+live position: Int = state.current.history.position()
+live present: Int = state.current.history.present_position()
+live name: Text? = state.current.history.logbook.rows.first().map(row => report.name_of(row))
+live time = report.minutes_and_seconds(state.current.world.move_time())
 
 pub view Timeline() {
   live is_present = @position == @present
@@ -35,10 +35,10 @@ pub view Timeline() {
       max={@present}
       value={@position}
       disabled={@name is none}
-      on.input={stage.go_to(value)}
-      on.pointerdown={if @name is not none { stage.go_to(@position) }}
+      on.input={state.go_to(value)}
+      on.pointerdown={if @name is not none { state.go_to(@position) }}
       on.keydown={keys.keep_arrows(event)}
-      on.keydown.end={stage.go_to(@present)}
+      on.keydown.end={state.go_to(@present)}
     />
   </label>
 }
