@@ -3,13 +3,11 @@ import shading { Vec2, direction }
 import /site/src/rules/units { AntId, head_count }
 import ./geometry { nearest_on_line }
 import ./guiding
+import ./pairs
 import ./straying
 import ./world { World }
 
 pub const brush_radius: F32 = 5
-
-// A pupil is beside her leader while she's this close, as one who's studying still is.
-const pair_distance: F32 = 6
 
 // Returns false if it reached no ant.
 pub fn sweep(edit world: World, from: Vec2, to: Vec2) -> ignorable Bool {
@@ -38,9 +36,10 @@ fn is_swept(world: World, id: AntId, from: Vec2, to: Vec2) -> Bool {
     :alone | :carried(_) => touches(world, one.at, from, to)
     :leading(_, _) | :carrying(_, _) => false
     :following(leader) => {
-      ahead = world.bodies[leader].at
-      is_together = one.is_near(ahead, pair_distance) and not world.terrain.is_under_roof(one.at)
-      touches(world, one.at, from, to) or (is_together and touches(world, ahead, from, to))
+      goes_with_leader =
+        pairs.is_beside(world, id, leader) and not world.terrain.is_under_roof(one.at)
+      touches(world, one.at, from, to)
+        or (goes_with_leader and touches(world, world.bodies[leader].at, from, to))
     }
   }
 }
@@ -50,28 +49,9 @@ fn touches(world: World, at: Vec2, from: Vec2, to: Vec2) -> Bool {
     and not world.terrain.is_under_roof(at)
 }
 
-// The passenger of the pair that this ant is in, or its pupil if she's on her feet beside her
-// leader.
-pub fn separable(world: World, id: AntId) -> AntId? {
-  (pupil, leader) = match world.colony.ants[id].tie {
-    :alone => return none
-    :carrying(passenger, _) => return passenger
-    :carried(_) => return id
-    :leading(other, _) => (other, id)
-    :following(other) => (id, other)
-  }
-
-  one = world.bodies[pupil]
-  if one.tumble is none and one.is_near(world.bodies[leader].at, pair_distance) {
-    pupil
-  } else {
-    none
-  }
-}
-
 // Parts the pair that this ant is in. Returns false if she's in none that's together.
 pub fn separate(edit world: World, id: AntId, way: Vec2) -> ignorable Bool {
-  thrown = separable(world, id) else return false
+  thrown = pairs.nestmate_if_together(world, id) else return false
   throw(edit world, thrown, way)
   true
 }

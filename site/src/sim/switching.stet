@@ -1,9 +1,9 @@
 // The viewer's switch, which turns one pair's lesson into a carry, or their carry into a lesson.
 import /site/src/rules/units { AntId, head_count }
 import ./accompanying
-import ./brushing
 import ./course { Detour }
 import ./guiding
+import ./pairs
 import ./world { World }
 
 // A passenger is set down this far behind her guide, which is within her feelers' reach.
@@ -25,6 +25,8 @@ pub spec fn changes_only_pair(before: World, after: World, id: AntId) -> Bool {
     }
 }
 
+// The claim below has its own words and its own distance for this, so that it checks those of
+// pairs.stet.
 spec fn is_beside(world: World, pupil: AntId, leader: AntId) -> Bool {
   world.bodies[pupil].tumble is none and world.bodies[pupil].is_near(world.bodies[leader].at, 6)
 }
@@ -47,7 +49,7 @@ pub fn switch_pair(edit world: World, id: AntId) -> ignorable Bool {
 
   claim if result { is_in_carry(world, id) != is_in_carry(old world, id) }
 
-  nestmate = brushing.separable(world, id) else return false
+  nestmate = pairs.nestmate_if_together(world, id) else return false
   guide = world.colony.ants[nestmate].tie.partner() else panic("she's in a pair")
   world.colony.switch_pair(guide)
   world.bodies[nestmate].start(:accompanying)

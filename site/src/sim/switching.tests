@@ -1,6 +1,7 @@
 // The moment of a switch, and how the pair go on from it, in a world with no viewer.
 import /site/src/rules/ant { Ant }
 import ./body { ticks }
+import ./brushing
 import ./world { moving_world, run_for }
 
 // There are lessons and carries all over the sand.

@@ -1,8 +1,8 @@
 // One ant's story, in words.
 import /site/src/rules/units { AntId }
 import /site/src/sim/body { Body }
-import /site/src/sim/brushing
 import /site/src/sim/families { Lineage, Pigment }
+import /site/src/sim/pairs
 import /site/src/sim/world { World }
 
 const beginnings: List<Text> = [
@@ -45,7 +45,7 @@ pub fn Story.of(world: World, id: AntId, bud: Lineage? = none) -> Story {
     doing: doing(world, id),
     landmarks: ant.landmarks.size,
     helpers: if ant.knows_way { ant.helpers.met_lately(world.now) } else { none },
-    is_pair_together: brushing.separable(world, id) is not none,
+    is_pair_together: pairs.nestmate_if_together(world, id) is not none,
     is_in_carry: ant.tie is :carrying(_, _) | :carried(_),
     kin: kin_of(world, bud else world.bodies[id].lineage),
   }
@@ -74,7 +74,7 @@ fn doing(world: World, id: AntId) -> Text {
     :leading(pupil, waited) if waited > 2 => "Waiting for {name_of(pupil)}."
     :leading(pupil, _) => "Leading {name_of(pupil)}."
     :following(_) if one.pause > 0 => "Studying a pebble."
-    :following(leader) if not one.is_near(world.bodies[leader].at, 6) =>
+    :following(leader) if not pairs.is_beside(world, id, leader) =>
       "Searching for {name_of(leader)}."
     :following(leader) => "Following {name_of(leader)}."
     :carrying(passenger, _) => "Carrying {name_of(passenger)}."
