@@ -15,15 +15,17 @@ const far: F32 = F32(sight) + 1.5 + least_gain
 // from it since she came to be near it.
 data Unapproached { pebble: Pebble, farthest: F32 }
 
-// Only the exceptions are listed, so most ants have none, and their steps cost nothing more.
-// There's no list from when she's taken off her feet until her next step.
-pub type Footing { unapproached: List<Unapproached>? }
+// She has approached `nothing` from when she's taken off her feet until her next step. Otherwise
+// only the exceptions are listed, so most ants have none, and their steps cost nothing more.
+type Approached = nothing | all_but(List<Unapproached>)
 
-pub fn Footing.new() -> Footing { Footing { unapproached: some([]) } }
+pub type Footing { approached: Approached }
+
+pub fn Footing.new() -> Footing { Footing { approached: :all_but([]) } }
 
 // This is only for a pebble that's in her sight.
 pub fn Footing.has_approached(self, pebble: Size) -> Bool {
-  @unapproached is some(all) and not all.any(one => one.pebble.id == pebble)
+  @approached is :all_but(exceptions) and not exceptions.any(one => one.pebble.id == pebble)
 }
 
 pub spec fn has_approached_none(footing: Footing) -> Bool {
@@ -31,36 +33,45 @@ pub spec fn has_approached_none(footing: Footing) -> Bool {
 }
 
 // She's being carried or thrown, so none of her earlier steps count.
-pub inline fn Footing.lose(edit self) { @unapproached = none }
+pub inline fn Footing.lose(edit self) { @approached = :nothing }
 
 // Her earlier steps were toward where this pebble used to lie. She's standing at `at`.
 pub fn Footing.note_moved(edit self, pebble: Pebble, at: Vec2) {
+  // 15.5 is the 13 units that she can see, 1.5 for rounding, and the unit that she has to gain. It's
+  // written out so that the claim would catch a `far` that's too small.
   claim if (pebble.at - at).length() < 15.5 { not @has_approached(pebble.id) }
 
-  if edit @unapproached is some(all) {
-    all.retain(one => one.pebble.id != pebble.id)
-    if if_near(pebble, at) is some(one) { all.push(one) }
+  if edit @approached is :all_but(exceptions) {
+    exceptions.retain(one => one.pebble.id != pebble.id)
+    if unapproached_if_near(pebble, at) is some(one) { exceptions.push(one) }
   }
 }
 
 pub inline fn Footing.note_step(edit self, pebbles: Pebbles, from: Vec2, to: Vec2) {
-  if @unapproached is some(all) and all.is_empty() { return }
-  @unapproached = after_step(@unapproached else around(pebbles, from), to)
+  if @approached is :all_but(exceptions) and exceptions.is_empty() { return }
+  @count_step(pebbles, from, to)
 }
 
-fn around(pebbles: Pebbles, at: Vec2) -> List<Unapproached> {
-  pebbles.all.filter_map(pebble => if_near(pebble, at))
+fn Footing.count_step(edit self, pebbles: Pebbles, from: Vec2, to: Vec2) {
+  @approached = match @approached {
+    :nothing => after_step(pebbles.all.filter_map(pebble => unapproached_if_near(pebble, from)), to)
+    :all_but(exceptions) => after_step(exceptions, to)
+  }
 }
 
-fn if_near(pebble: Pebble, at: Vec2) -> Unapproached? {
+// Begins to count her steps toward a pebble from `at`. One that's far needs no count.
+fn unapproached_if_near(pebble: Pebble, at: Vec2) -> Unapproached? {
   distance = (pebble.at - at).length()
   if distance < far { Unapproached { pebble, farthest: distance } } else { none }
 }
 
-fn after_step(all: [Unapproached], to: Vec2) -> List<Unapproached> {
-  all.filter_map(one => {
-    now = try if_near(one.pebble, to)
-    if now.farthest <= one.farthest - least_gain { return none }
-    Unapproached { ..one, farthest: max(one.farthest, now.farthest) }
+// A pebble is no longer an exception once a step has approached it, or has left it far off.
+fn after_step(exceptions: [Unapproached], to: Vec2) -> Approached {
+  left = exceptions.filter_map(one => {
+    distance = (one.pebble.at - to).length()
+    if distance >= far or distance <= one.farthest - least_gain { return none }
+    Unapproached { ..one, farthest: max(one.farthest, distance) }
   })
+
+  :all_but(left)
 }

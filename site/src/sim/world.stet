@@ -138,7 +138,8 @@ pub fn World.lift_roof(edit self, id: NestId) -> Bool {
 
 // Returns false if it hasn't moved.
 pub fn World.move_pebble(edit self, id: Size, to: Vec2) -> ignorable Bool {
-  // No ant who's near it has approached it yet, wherever she has walked.
+  // No ant who's near it has approached it yet, wherever she has walked. From 15.5 units off, she
+  // has to gain a unit on it anyway before it's in her sight, which is 13 and 1.5 for rounding.
   claim if result {
     every one in @bodies {
       if (@terrain.pebbles.all[id].at - one.at).length() < 15.5 {
