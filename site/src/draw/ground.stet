@@ -1,5 +1,5 @@
 // The sand, the moss around it, and the shade of the leaves overhead.
-import shading { Rgb, Vec2, abs, fract, noise, rgb, sin, smoothstep, srgb, vec2, white }
+import shading { Rgb, Vec2, abs, noise, rgb, sin, smoothstep, srgb, vec2, white }
 import ./paint { Lens, clouds, shadow_direction }
 
 const pale_sand = srgb(0xf1e3c4)

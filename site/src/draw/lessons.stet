@@ -1,7 +1,7 @@
 // What's drawn for the lessons that are under way.
 import math { tau }
 import shading { Quad, Rgb, Rgba, Vec2, fract, smoothstep, transparent, white }
-import /site/src/rules/units { AntId, head_count }
+import /site/src/rules/units { head_count }
 import /site/src/sim/route
 import /site/src/sim/world { World }
 import ./curves { Curve }

@@ -1,5 +1,4 @@
 // The page's state. Only this module can change it, so the views' commands are a part of it.
-import browser
 import shading { Vec2, vec2 }
 import extra/gestures { Motion }
 import widgets/toasts

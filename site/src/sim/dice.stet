@@ -12,8 +12,6 @@ pub fn Dice.between(edit self, low: F32, high: F32) -> F32 {
   low + (high - low) * random(@rolls)
 }
 
-pub fn Dice.chance(edit self, probability: F32) -> Bool { @between(0, 1) < probability }
-
 pub fn Dice.heading(edit self) -> Vec2 { direction(@between(0, tau)) }
 
 // Any point of a disc around the origin, with none likelier than another.

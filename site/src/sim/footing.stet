@@ -37,8 +37,8 @@ pub inline fn Footing.lose(edit self) { @approached = :nothing }
 
 // Her earlier steps were toward where this pebble used to lie. She's standing at `at`.
 pub fn Footing.note_moved(edit self, pebble: Pebble, at: Vec2) {
-  // 15.5 is the 13 units that she can see, 1.5 for rounding, and the unit that she has to gain. It's
-  // written out so that the claim would catch a `far` that's too small.
+  // 15.5 is the 13 units that she can see, 1.5 for rounding, and the unit that she has to gain.
+  // It's written out so that the claim would catch a `far` that's too small.
   claim if (pebble.at - at).length() < 15.5 { not @has_approached(pebble.id) }
 
   if edit @approached is :all_but(exceptions) {

@@ -57,7 +57,7 @@ test "lifting the roof off an empty nest starts no move" {
   expect world.lift_roof(:thyme) and world.record.current.number == 0
 }
 
-// These are the owner's figures, so any change to how the ants go shows here.
+// These figures are exact, so any change to how the ants go shows here.
 test "carrying after 8 helpers takes 6:17 and after 30 takes 6:28, but they differ most at 5:00" {
   set_time_limit(120s)
   (quorum, sheltered, seconds) = each((8, 1199, 377), (30, 111, 388))

@@ -1,18 +1,15 @@
 // Checks that watch the ants' bodies at every tick, as an observer with a ruler would. They cover
 // what the proofs leave out, and meddler.tests runs them while a viewer meddles.
-import shading { Vec2, vec2 }
+import shading { Vec2 }
 import /site/src/rules/ant { Ant }
 import /site/src/rules/helpers { Meeting }
 import /site/src/rules/units { AntId, head_count }
 import ./body { ticks }
-import ./brushing
-import ./census { Census }
-import ./dice { Dice }
 import ./genealogist { Learner, check_tree }
 import ./geometry { nearest_on_line }
 import ./nests { NestId }
 import ./noticing { place_of }
-import ./world { World, moving_world, run_for }
+import ./world { World }
 
 // What the observer has counted of one ant: the ticks for which she has been out of her pupil's
 // reach, the pebbles that she has missed since she last found one, whether that ever came to two

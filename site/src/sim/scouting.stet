@@ -1,9 +1,9 @@
 // Ants who are out by themselves without knowing the way.
-import shading { Vec2, direction, exp, fract, noise, smoothstep, vec2 }
+import shading { direction, exp, fract }
 import /site/src/rules/units { AntId }
 import ./body { Search, briskness, meander, tick_seconds }
 import ./guiding
-import ./nests { Nest, NestId }
+import ./nests { NestId }
 import ./noticing
 import ./resting
 import ./route

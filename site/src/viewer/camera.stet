@@ -33,7 +33,7 @@ pub fn Camera.rectangle(self) -> Camera2d {
 }
 
 // What was under the gesture stays under it, until the view comes to an edge.
-pub fn Camera.follow(edit self, motion: Motion) {
+pub fn Camera.move_by(edit self, motion: Motion) {
   point = vec2(F32(motion.x), F32(motion.y))
   held = @to_world(point - vec2(F32(motion.dx), F32(motion.dy)))
   wanted = @zoom * F32(motion.scale)
@@ -88,24 +88,24 @@ pub fn Camera.close_up(self) -> F32 {
 }
 
 // How far the center can go each way before the view comes to an edge.
-fn Camera.slack(self) -> Vec2 {
+fn Camera.pan_limit(self) -> Vec2 {
   (@half_size + margin - @window / @scale() / 2).max(Vec2.zero())
 }
 
 // How far the view is past its edges, where it may have gone to show an ant.
-fn Camera.overshoot(self) -> Vec2 { @center - @center.min(@slack()).max(@slack() * -1) }
+fn Camera.overshoot(self) -> Vec2 { @center - @center.min(@pan_limit()).max(@pan_limit() * -1) }
 
 // It goes no farther past an edge than `overshoot`.
 fn Camera.look_at(edit self, center: Vec2, overshoot: Vec2) {
-  @center =
-    center.min(@slack() + overshoot.max(Vec2.zero())).max(overshoot.min(Vec2.zero()) - @slack())
+  @center = center.min(@pan_limit() + overshoot.max(Vec2.zero()))
+    .max(overshoot.min(Vec2.zero()) - @pan_limit())
 }
 
 test "zooming keeps the place under the pointer, and zooming out shows everything again" {
   var camera = Camera { half_size: vec2(170, 98), window: vec2(728, 440) }
   expect camera.to_world(vec2(464, 180)) == vec2(50, -20)
-  camera.follow(Motion { x: 464.0, y: 180.0, scale: 4.0 })
+  camera.move_by(Motion { x: 464.0, y: 180.0, scale: 4.0 })
   expect camera.scale() == 8 and camera.to_world(vec2(464, 180)) == vec2(50, -20)
-  camera.follow(Motion { x: 0.0, y: 0.0, dx: 900.0, scale: 0.0 })
+  camera.move_by(Motion { x: 0.0, y: 0.0, dx: 900.0, scale: 0.0 })
   expect camera.rectangle() == Camera2d { top_left: vec2(-182, -110), size: vec2(364, 220) }
 }

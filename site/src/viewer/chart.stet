@@ -36,7 +36,8 @@ pub table Pen | color: Literal | dashes: Literal | mark: Literal {
 
 pub data Series { name: Text, samples: List<Sample> }
 
-// The oldest comes first, so that a new row leaves the others their pens.
+// The oldest comes first, and pens go by that order. So a new row leaves the others their pens
+// until the notebook is full. Then each row that's newer than the dropped one moves up a pen.
 pub fn series_of(logbook: Logbook) -> List<Series> {
   logbook.rows.map(row => Series { name: report.name_of(row), samples: row.samples }).reversed()
 }

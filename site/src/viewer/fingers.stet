@@ -5,16 +5,16 @@ import shading { Vec2 }
 const least_pan: F32 = 30
 
 // The point between the fingers, and the gap between them, which is 0 for one alone.
-data Span { middle: Vec2 = Vec2.zero(), gap: F32 = 0 }
+data Spread { middle: Vec2 = Vec2.zero(), gap: F32 = 0 }
 
-// `began` is their span when a finger last landed or left.
-pub type Fingers { places: Map<Int, Vec2> = Map(), began: Span = Span {} }
+// `began` is their spread when a finger last landed or left.
+pub type Fingers { places: Map<Int, Vec2> = Map(), began: Spread = Spread {} }
 
 pub fn Fingers.new() -> Fingers { Fingers {} }
 
 pub fn Fingers.land(edit self, id: Int, place: Vec2) {
   @places[id] = place
-  @began = @span()
+  @began = @spread()
 }
 
 pub fn Fingers.slide(edit self, id: Int, place: Vec2) {
@@ -23,19 +23,19 @@ pub fn Fingers.slide(edit self, id: Int, place: Vec2) {
 
 pub fn Fingers.leave(edit self, id: Int) {
   _ = @places.swap_remove(id)
-  @began = @span()
+  @began = @spread()
 }
 
 // A third finger is left out.
-fn Fingers.span(self) -> Span {
+fn Fingers.spread(self) -> Spread {
   match @places.values() {
-    [] => Span {}
-    [only] => Span { middle: only }
-    [one, other, ..] => Span { middle: (one + other) / 2, gap: (one - other).length() }
+    [] => Spread {}
+    [only] => Spread { middle: only }
+    [one, other, ..] => Spread { middle: (one + other) / 2, gap: (one - other).length() }
   }
 }
 
 pub fn Fingers.is_pan(self) -> Bool {
-  now = @span()
+  now = @spread()
   (now.middle - @began.middle).length() > max(least_pan, (now.gap - @began.gap).abs())
 }

@@ -12,7 +12,7 @@ pub type Gaze = free | tracking(zoom: F32) | overview
 pub fn move_view(edit session: Session, motion: Motion, is_pan: Bool? = none) {
   claim identical(session, Session { ..old session, camera: session.camera, gaze: session.gaze })
 
-  session.camera.follow(motion)
+  session.camera.move_by(motion)
   pans = is_pan else (motion.scale == 1.0)
   session.gaze = if session.gaze is :tracking(_) and not pans {
     :tracking(session.camera.zoom)

@@ -1,4 +1,4 @@
-// The ticket's cases, on a session with no page.
+// Going back, trying again and running a move again, on a session with no page.
 import shading { vec2 }
 import /site/src/sim/census { Census }
 import /site/src/sim/families { Lineage }
