@@ -13,7 +13,7 @@ const pinch_delay = 300.0
 // A straight part of a drag. It's in the world's units, so it stays put if the view moves on.
 data Leg { grip: Grip, from: Vec2, to: Vec2 }
 
-// A lone finger is `undecided` for that long, and the legs of its stroke are held back.
+// A lone finger is `undecided` for `pinch_delay`, and the legs of its stroke are held back.
 type Intent = undecided(landed: F64, legs: List<Leg>) | drag | move_view
 
 // A pinch may have a finger on the card or the controls. `landed_off_sand` is when one came down

@@ -10,7 +10,7 @@ pub table Hint | cursor: Literal | text: Str {
   open_nest    | "pointer"       | "Tap to put the roof back."
 }
 
-// It's for whichever of the two was used last.
+// It's for the pointer or the cursor, whichever was used last.
 pub fn hint_for(session: Session) -> Hint {
   held = if session.pointer.point is none { session.cursor.grip } else { session.pointer.grip }
   if held is some(:brush) { return :brush }

@@ -1,3 +1,4 @@
+// Helpers for tests that play a session with no page.
 import shading { vec2 }
 import ./report { rows_of }
 
