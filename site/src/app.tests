@@ -1,7 +1,7 @@
-// The example in README.md, step by step.
+// The example in README.md, step by step. The other tests that open the page are in page_tests/.
 import test_tabs { becomes_true, css, wait }
-import ./readings { counts, timeline_label }
-import ./tab { open_wide, play_for }
+import ./page_tests/readings { counts, timeline_label }
+import ./page_tests/tab { open_wide, play_for }
 
 with test_tabs
 
